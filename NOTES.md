@@ -1,0 +1,18 @@
+# Notes
+
+## Open questions
+SPEC.md is a brief, so these were decided here.
+
+1. **What do the sensors send?** Taken to be one byte for each sensor, line after line, from 0 for black to 255 for white. The backing behind the paper is black, which shows where a sheet starts, ends and lies sideways.
+2. **Is a bubble just under the threshold a "mark" that can be too close?** Yes, if the darkest is above the threshold. A person then decides, which is safer than choosing between 101 and 99.
+3. **What about two marks above the threshold that aren't close?** The darker is the answer, and the other is taken for an erasure.
+4. **May a row hold several questions?** Yes, in blocks side by side. The rules on blanks and review then apply to each question's part of the row.
+
+## Rules that must always hold
+1. A sheet with the wrong number of bars on either edge is rejected whole. My answers never slide onto other questions.
+2. If my two darkest marks are too close in darkness, a person looks at them. The reader never guesses.
+3. If nothing I marked is above the threshold, my answer is blank, always.
+4. If one mark is clearly my darkest, it's my answer, even though I erased another, or the paper slipped or tilted. If the feed was too rough to tell, my sheet is rejected and not misread.
+5. My sheet is reported once, in its turn, and the sheets around it don't change my answers.
+6. How the bytes were cut into chunks makes no difference.
+7. The reader keeps only a few rows of sums, however long the sheet or the run.
