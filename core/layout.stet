@@ -1,0 +1,88 @@
+// Where things are printed across a sheet. Nothing here says how far down a row is, since only
+// the bars tell that.
+
+must only panic explicitly
+
+// Distances are counted in sensors. The limit lets one line's sum of darkness fit in 32 bits.
+pub type Position = Int where 0 <= it <= 1 << 24
+pub type Width = Int where 1 <= it <= 1 << 24
+
+pub type Count = Int where it >= 1
+
+// Paper is recognized by this many light sensors side by side, so that dust isn't taken for it.
+pub const paper_run = 3
+
+// Positions are of left sides, and are measured from the paper's left edge.
+pub data Layout {
+  // The number of bytes in a scan line.
+  sensors: Width,
+  paper_width: Width,
+  // If the two tracks are at different distances from their edges, by more than a bar's width,
+  // then a sheet that's fed upside down shows no bars and is rejected.
+  left_bar: Position,
+  right_bar: Position,
+  bar_width: Width,
+  // The number of bars down each edge.
+  rows: Count,
+  // The first bubble of each block of questions, from left to right. Questions are numbered from
+  // 0, down one block and then down the next.
+  blocks: List<Position>,
+  choices: Width,
+  bubble_pitch: Width,
+  // The part of a bubble that's read is this wide and as tall as a bar. It should fit inside the
+  // printed outline.
+  bubble_width: Width,
+}
+
+pub table LayoutError | reason: Str {
+  paper_too_wide      | "the paper is wider than the line of sensors"
+  no_margin           | "each bar needs 3 sensors of white paper outside it"
+  no_blocks           | "there are no blocks of questions"
+  bubbles_overlap     | "bubbles overlap, or the blocks aren't in order from left to right"
+  bubbles_beyond_bars | "the bubbles aren't all between the bars"
+}
+
+LayoutError is Shown {
+  fn text(self) -> Text { @reason }
+}
+
+pub fn Layout.check(self) fails LayoutError {
+  if @paper_width > @sensors { fail :paper_too_wide }
+  if @left_bar < paper_run or @right_bar + @bar_width + paper_run > @paper_width { fail :no_margin }
+  if @blocks.is_empty() { fail :no_blocks }
+  if @choices > 1 and @bubble_width > @bubble_pitch { fail :bubbles_overlap }
+
+  block_width = (@choices - 1) * @bubble_pitch + @bubble_width
+  for index, block in @blocks {
+    if index > 0 and block < @blocks[index - 1] + block_width { fail :bubbles_overlap }
+    if block < @left_bar + @bar_width or block + block_width > @right_bar {
+      fail :bubbles_beyond_bars
+    }
+  }
+}
+
+// The position of each bubble in a row, from left to right.
+pub fn Layout.columns(self) -> List<Int> {
+  var columns = List<Int>()
+  for block in @blocks {
+    for choice in 0..@choices { columns.push(block + choice * @bubble_pitch) }
+  }
+
+  columns
+}
+
+// An A4 sheet at 200 sensors to the inch, with 200 questions of 5 choices.
+pub fn Layout.a4() -> Layout {
+  Layout {
+    sensors: 1920,
+    paper_width: 1654,
+    left_bar: 40,
+    right_bar: 1514,
+    bar_width: 40,
+    rows: 50,
+    blocks: [180, 520, 860, 1200],
+    choices: 5,
+    bubble_pitch: 48,
+    bubble_width: 24,
+  }
+}

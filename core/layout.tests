@@ -1,0 +1,27 @@
+import ./samples { small_layout }
+
+test "the columns run through each block in turn" {
+  expect small_layout().columns() == [24, 38, 52, 66, 92, 106, 120, 134]
+}
+
+test "a layout may be as tight as it can be read" {
+  Layout.a4().check()
+  small_layout().check()
+  Layout { ..small_layout(), sensors: 180, left_bar: 3, right_bar: 169 }.check()
+  Layout { ..small_layout(), blocks: [14, 64] }.check()
+  Layout { ..small_layout(), blocks: [104], bubble_pitch: 14 }.check()
+  Layout { ..small_layout(), bubble_pitch: 8 }.check()
+  Layout { ..small_layout(), choices: 1, bubble_pitch: 1 }.check()
+}
+
+test "a layout that can't be read is refused, with the reason" {
+  expect Layout { ..small_layout(), sensors: 179 }.check() fails :paper_too_wide
+  expect Layout { ..small_layout(), left_bar: 2 }.check() fails :no_margin
+  expect Layout { ..small_layout(), right_bar: 170 }.check() fails :no_margin
+  expect Layout { ..small_layout(), blocks: [] }.check() fails :no_blocks
+  expect Layout { ..small_layout(), bubble_pitch: 7 }.check() fails :bubbles_overlap
+  expect Layout { ..small_layout(), blocks: [14, 63] }.check() fails :bubbles_overlap
+  expect Layout { ..small_layout(), blocks: [92, 24] }.check() fails :bubbles_overlap
+  expect Layout { ..small_layout(), blocks: [13] }.check() fails :bubbles_beyond_bars
+  expect Layout { ..small_layout(), blocks: [105] }.check() fails :bubbles_beyond_bars
+}

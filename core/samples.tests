@@ -1,0 +1,18 @@
+// What the tests of several modules share.
+import ./layout { Layout }
+
+// A form that's small enough to scan many times: 12 questions of 4 choices, in two blocks.
+pub fn small_layout() -> Layout {
+  Layout {
+    sensors: 224,
+    paper_width: 180,
+    left_bar: 6,
+    right_bar: 154,
+    bar_width: 8,
+    rows: 6,
+    blocks: [24, 92],
+    choices: 4,
+    bubble_pitch: 14,
+    bubble_width: 8,
+  }
+}
