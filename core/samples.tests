@@ -1,4 +1,5 @@
 // What the tests of several modules share.
+import ../simulator { Page, Spacing }
 import ./layout { Layout }
 
 // A form that's small enough to scan many times: 12 questions of 4 choices, in two blocks.
@@ -15,4 +16,9 @@ pub fn small_layout() -> Layout {
     bubble_pitch: 14,
     bubble_width: 8,
   }
+}
+
+// Its rows start at 24, 48, 72, 96, 120 and 144.
+pub fn small_page() -> Page {
+  Page.new(small_layout(), Spacing { margin: 24, row_pitch: 24, bar_height: 12 })
 }

@@ -1,0 +1,46 @@
+import ./core/samples { small_page }
+
+const sensors = 224
+
+// The numbers of the lines in which a sensor sees ink.
+fn inked_lines(bytes: [u8], sensor: Int) -> List<Int> {
+  var lines = List<Int>()
+  for line in 0..bytes.size / sensors {
+    if bytes[line * sensors + sensor] == ink_brightness { lines.push(line) }
+  }
+
+  lines
+}
+
+test "a straight feed shows the page as it was printed, on the backing" {
+  var page = small_page()
+  page.mark(7, 2, 180)
+  bytes = page.scan()
+  expect bytes.size == (4 + page.height + 5) * sensors
+  expect bytes[..4 * sensors].all(byte => byte == backing_brightness)
+  for y in 0..page.height {
+    expect bytes[(4 + y) * sensors + 22..][..180] == page.pixels[y * 180..][..180]
+  }
+
+  // Question 7 is in the second row of the second block.
+  expect page.pixels[54 * 180 + 124] == 75
+}
+
+test "a positive tilt brings the left bar first" {
+  bytes = small_page().scan(Feed { tilt: 2.0 })
+  expect inked_lines(bytes, 180)[0] - inked_lines(bytes, 32)[0] == 5
+}
+
+test "speed and stalls change how long the bars take" {
+  expect inked_lines(small_page().scan(), 32).size == 72
+  expect inked_lines(small_page().scan(Feed { first_speed: 2.0, last_speed: 2.0 }), 32).size == 36
+  stalls: List<Stall> = [Stall { at: 30, lines: 9 }, Stall { at: 40, lines: 100 }]
+  expect inked_lines(small_page().scan(Feed { stalls }), 32).size == 81
+}
+
+test "noise stays within its size" {
+  clean = small_page().scan()
+  noisy = small_page().scan(Feed { noise: 30 })
+  expect noisy != clean
+  for at, byte in noisy { expect (Int(byte) - clean[at]).abs() <= 30 }
+}
