@@ -1,0 +1,38 @@
+// Follows the bars down one edge of a sheet.
+
+must only panic explicitly
+
+import ./marks { Darkness }
+
+// A bar begins and ends at different levels, so that noise on its blurred border can't split it.
+const ink: Darkness = 160
+const paper: Darkness = 96
+
+// The scan lines from `start` up to, but not including, `end`.
+pub data Lines { start: Size, end: Size } where start < end
+
+pub fn Lines.size(self) -> Size { @end - @start }
+
+// A bar has paper before and after it. That's how it's told from the backing, which a track sees at
+// the corners of a tilted sheet.
+type Surface = backing | paper | bar_since(Size)
+
+pub type Track { surface: Surface = :backing, pub readonly bars: Size = 0 }
+
+pub fn Track.new() -> Track { Track {} }
+
+pub fn Track.is_on_bar(self) -> Bool { @surface is :bar_since(_) }
+
+// Takes the track's darkness in the next line, and returns the bar that has just ended, if any. Ink
+// that lasts for fewer than `min_lines` is a speck.
+pub fn Track.step(edit self, line: Size, darkness: Darkness, min_lines: Int) -> Lines? {
+  require min_lines >= 1
+  claim @bars == old @bars + Int(result is not none)
+
+  if darkness >= ink and @surface is :paper { @surface = :bar_since(line) }
+  if darkness > paper { return none }
+  :bar_since(start) = replace(edit @surface, :paper) else return none
+  if line - start < min_lines { return none }
+  @bars += 1
+  Lines { start, end: line }
+}
