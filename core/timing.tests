@@ -1,0 +1,46 @@
+fn lines(start: Size, end: Size) -> Lines { Lines { start, end } }
+
+fn passage(left: (Size, Size), right: (Size, Size)) -> Passage {
+  Passage { left: lines(left.0, left.1), right: lines(right.0, right.1) }
+}
+
+test "a bubble's lines are between those of the two bars" {
+  tilted = passage((100, 112), (120, 132))
+  expect tilted.whole() == lines(100, 132)
+  expect tilted.lines_at(0, 100) == lines(100, 112)
+  expect tilted.lines_at(28, 100) == lines(106, 118)
+  expect tilted.lines_at(100, 100) == lines(120, 132)
+  expect passage((120, 132), (100, 112)).lines_at(28, 100) == lines(114, 126)
+}
+
+test "a bubble always has some lines, inside the passage" (row: Passage, a: u8, b: u8) {
+  if row.whole().size() > 1 << 24 { return }  // The reader never keeps a longer row.
+  found = row.lines_at(a, Int(a) + b + 1)
+  expect row.whole().start <= found.start < found.end <= row.whole().end
+}
+
+test "a steady row is trusted whole, even if the paper has sped up" {
+  first = passage((100, 112), (120, 132))
+  expect first.trusted(none) == first
+  faster = passage((124, 132), (137, 145))
+  expect faster.trusted(first) == faster
+}
+
+test "a row that slipped is read while both bars were under the sensors" {
+  before = passage((76, 88), (80, 92))
+  expect passage((100, 142), (134, 146)).trusted(before) == passage((134, 142), (134, 142))
+  expect passage((100, 142), (134, 146)).trusted(none) == passage((134, 142), (134, 142))
+
+  // The bars took equally long, since the paper stalled once for each.
+  expect passage((100, 182), (174, 256)).trusted(before) is none
+  expect passage((100, 182), (174, 186)).trusted(before) == passage((174, 182), (174, 182))
+}
+
+test "a slip is refused if the tilt leaves too little of the row" {
+  expect passage((100, 142), (139, 151)).trusted(none) is none
+  expect passage((100, 112), (130, 142)).trusted(passage((76, 88), (90, 102))) is none
+}
+
+test "a row that contradicts a steeply tilted one is refused" {
+  expect passage((100, 112), (104, 116)).trusted(passage((60, 72), (80, 92))) is none
+}
