@@ -1,6 +1,7 @@
 // What the tests of several modules share.
 import ../simulator { Page, Spacing }
 import ./layout { Layout }
+import ./report { Outcome, Reading }
 
 // A form that's small enough to scan many times: 12 questions of 4 choices, in two blocks.
 pub fn small_layout() -> Layout {
@@ -21,4 +22,16 @@ pub fn small_layout() -> Layout {
 // Its rows start at 24, 48, 72, 96, 120 and 144.
 pub fn small_page() -> Page {
   Page.new(small_layout(), Spacing { margin: 24, row_pitch: 24, bar_height: 12 })
+}
+
+// A small page on which no two neighboring questions have the same answer.
+pub fn answered_page() -> Page {
+  var page = small_page()
+  for question in 0..12 { page.mark(question, question % 4) }
+  page
+}
+
+// What answered_page says.
+pub fn usual_reading() -> Outcome {
+  :read(Reading.new(List.filled_by(12, question => :marked(question % 4))))
 }

@@ -1,0 +1,57 @@
+// What the reader says about a sheet.
+
+must only panic explicitly
+
+import ./marks { Answer }
+
+// Sheets are numbered from 0 in the order that they went by, rejected ones included.
+pub data Sheet { number: Size, outcome: Outcome }
+
+// A rejected sheet has no answers at all.
+pub type Outcome = read(Reading) | rejected(Rejection)
+
+pub type Reading {
+  // One for each question.
+  pub readonly answers: List<Answer>,
+  // The questions that a person has to look at, in order.
+  pub readonly reviews: List<Size>,
+}
+  claim every question in 0..@answers.size {
+    @reviews.has(question) == (@answers[question] is :too_close)
+  }
+
+Reading is Equal
+
+pub fn Reading.new(take answers: List<Answer>) -> Reading {
+  claim result.answers == old answers
+
+  var reviews = List<Size>()
+  for question, answer in answers {
+    if answer is :too_close { reviews.push(question) }
+  }
+
+  Reading { answers, reviews }
+}
+
+pub data BarCounts { left: Size, right: Size }
+
+pub type Rejection =
+  | wrong_bar_count(BarCounts)
+  | out_of_step
+  | slipped
+  | stalled
+  | edges_lost
+  | cut_off
+
+Rejection is Shown {
+  fn text(self) -> Text {
+    match self {
+      :wrong_bar_count(bars) => "wrong number of bars: {bars.left} left and {bars.right} right"
+      :out_of_step => "one edge got two bars ahead, from too much tilt or a false bar"
+      :slipped => "a row's two bars disagree, from a slip while tilted or a damaged bar"
+      :stalled => "a row took more than max_row_lines to go by"
+      :edges_lost => "the paper is torn, the wrong width, or partly off the sensors"
+      :cut_off => "the input ended in the middle of the sheet"
+    }
+  }
+}

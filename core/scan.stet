@@ -1,0 +1,102 @@
+// One sheet on its way past the sensors.
+
+import ./clock { RowClock }
+import ./history { History }
+import ./layout { Layout, Width }
+import ./line { Extent, sum_darkness }
+import ./marks { Answer, Thresholds, decide }
+import ./report { BarCounts, Outcome, Reading, Rejection }
+import ./timing { Passage }
+
+pub data Options {
+  thresholds: Thresholds = Thresholds {},
+  // Ink on a track that lasts for fewer scan lines than this is a speck, and not a bar.
+  min_bar_lines: Width = 3,
+  // The most scan lines that a row may take, from the start of its first bar to the end of its
+  // second. The reader keeps this many lines of sums, at 4 bytes for each bubble in a row.
+  max_row_lines: Width = 128,
+}
+
+pub type Scan {
+  // The sensor at the paper's left edge, once both edges have been seen. It drifts if the sheet is
+  // tilted.
+  offset: Size? = none,
+  // Whether both edges have been seen since the last row, so that the offset is still good.
+  is_offset_fresh: Bool = false,
+  lines: Size = 0,
+  clock: RowClock,
+  previous: Passage? = none,
+  // Each row's answers, one for each block.
+  rows: List<List<Answer>> = [],
+  // The first reason why a row couldn't be read. No later row is read, but bars are still counted.
+  fault: Rejection? = none,
+}
+
+pub fn Scan.new() -> Scan { Scan { clock: RowClock.new() } }
+
+// Takes the sheet's next scan line, in which the paper was found at `extent`.
+pub fn Scan.add_line(
+  edit self,
+  line: [u8],
+  extent: Extent,
+  layout: Layout,
+  options: Options,
+  edit history: History,
+) {
+  if paper_offset(extent, layout) is some(found) {
+    @offset = found
+    @is_offset_fresh = true
+  }
+
+  offset = @offset else return
+  paper = line[offset..offset + layout.paper_width]
+  var tracks = [u32(0); 2]
+  sum_darkness(paper, [layout.left_bar, layout.right_bar], layout.bar_width, edit tracks)
+  (left, right) = (u8(tracks[0] / layout.bar_width), u8(tracks[1] / layout.bar_width))
+  if @clock.step(@lines, left, right, options.min_bar_lines) is some(passage) {
+    if @fault is none and @rows.size < layout.rows {
+      @read_row(passage, layout.choices, options.thresholds, history) catch fault { @fault = fault }
+    }
+  }
+
+  if @clock.is_in_row() { history.record(@lines, paper) }
+  @lines += 1
+}
+
+// Where the paper's left edge is, if the line shows the paper's whole width. The tolerance allows
+// for blurred edges, and moves the bubbles by an eighth of their width at most.
+fn paper_offset(extent: Extent, layout: Layout) -> Size? {
+  excess = extent.right - extent.left - layout.paper_width
+  offset = extent.left + excess / 2
+  is_whole = excess.abs() <= max(layout.bubble_width / 4, 2)
+  if is_whole and 0 <= offset <= layout.sensors - layout.paper_width { offset } else { none }
+}
+
+fn Scan.read_row(
+  edit self,
+  passage: Passage,
+  choices: Width,
+  thresholds: Thresholds,
+  history: History,
+) fails Rejection {
+  if not @is_offset_fresh { fail :edges_lost }
+  if passage.whole().size() > history.capacity { fail :stalled }
+  trusted = passage.trusted(@previous) else fail :slipped
+  @rows.push(history.darkness(trusted).chunks(choices).map(bubbles => decide(bubbles, thresholds)))
+  @previous = passage
+  @is_offset_fresh = false
+}
+
+// The verdict on a sheet that has gone by.
+pub fn Scan.outcome(self, layout: Layout) -> Outcome {
+  if @offset is none { return :rejected(:edges_lost) }
+  bars = BarCounts { left: @clock.left.bars, right: @clock.right.bars }
+  if bars.left != layout.rows or bars.right != layout.rows {
+    return :rejected(:wrong_bar_count(bars))
+  }
+
+  if not @clock.is_in_step { return :rejected(:out_of_step) }
+  if @fault is some(fault) { return :rejected(fault) }
+  count = layout.rows * layout.blocks.size
+  :read(Reading.new(List.filled_by(count, at => @rows[at % layout.rows][at / layout.rows])))
+}

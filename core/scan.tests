@@ -1,0 +1,104 @@
+import ../simulator { Feed, Page, Spacing, Stall, ink_brightness, paper_brightness }
+import ./line { find_paper }
+import ./samples { answered_page, small_layout, small_page, usual_reading }
+
+fn read(page: Page, feed: Feed = Feed {}, options: Options = Options {}) -> Outcome {
+  layout = small_layout()
+  var scan = Scan.new(), history = History.new(layout, options.max_row_lines)
+  for line in page.scan(feed).chunks(layout.sensors) {
+    if find_paper(line) is some(extent) {
+      scan.add_line(line, extent, layout, options, edit history)
+    }
+  }
+
+  scan.outcome(layout)
+}
+
+fn miscounted(left: Size, right: Size) -> Outcome {
+  :rejected(:wrong_bar_count(BarCounts { left, right }))
+}
+
+test "blanks, erasures and double marks are told apart" {
+  var page = small_page()
+  page.mark(0, 3)
+  page.mark(2, 0, 120)
+  page.mark(2, 1)
+  page.mark(3, 2, 100)
+  page.mark(5, 0, 180)
+  page.mark(5, 3)
+  page.mark(6, 2, 101)
+  page.mark(7, 0)
+  page.mark(7, 1)
+  :read(reading) = read(page) else panic("the sheet was rejected")
+  expect reading.answers[..6] == [:marked(3), :blank, :marked(1), :blank, :blank, :too_close]
+  expect reading.answers[6..] == [:marked(2), :too_close, :blank, :blank, :blank, :blank]
+  expect reading.reviews == [5, 7]
+}
+
+test "a sheet is read at any tilt of less than a row, as it speeds up" {
+  tilt = each(-8.0, -4.0, 0.0, 1.0, 8.0)
+  feed = Feed { tilt, shift: 5, first_speed: 0.7, last_speed: 1.3, noise: 15 }
+  expect read(answered_page(), feed) == usual_reading()
+}
+
+test "a slightly tilted sheet is read wherever the rollers stall" {
+  feed = Feed { tilt: each(0.0, -2.0), stalls: [Stall { at: 44 + 2 * each(0..12), lines: 60 }] }
+  expect read(answered_page(), feed) == usual_reading()
+}
+
+test "a missing bar rejects the sheet" {
+  var page = answered_page()
+  top = page.row_top(each(0..6))
+  page.paint_bar(:left, top, paper_brightness)
+  expect read(page) == miscounted(5, 6)
+  page.paint_bar(:right, top, paper_brightness)
+  expect read(page) == miscounted(5, 5)
+}
+
+test "an extra bar rejects the sheet" {
+  var page = answered_page()
+  top = each(6, 40, 165)
+  page.paint(154, top, 8, 4, ink_brightness)
+  expect read(page) == miscounted(6, 7)
+  page.paint(6, top, 8, 4, ink_brightness)
+  expect read(page) == miscounted(7, 7)
+}
+
+test "a false bar doesn't make up for a missing one" {
+  var page = answered_page()
+  page.paint_bar(:left, page.row_top(2), paper_brightness)
+  page.paint_bar(:left, 162, ink_brightness)
+  expect read(page) == :rejected(:out_of_step)
+  expect read(page, Feed { tilt: 5.0 }) is :rejected(_)
+}
+
+test "a speck on a track and a nick in the edge do no harm" {
+  var page = answered_page()
+  page.paint(6, 41, 8, 2, ink_brightness)
+  page.paint(0, 66, 5, 20, 0)
+  expect read(page, Feed { tilt: 3.0 }) == usual_reading()
+}
+
+test "a sheet is rejected if its edges can't be followed" {
+  var page = answered_page()
+  expect read(page, Feed { shift: 26 }) == :rejected(:edges_lost)
+  page.paint(170, 50, 10, 70, 0)
+  expect read(page) == :rejected(:edges_lost)
+}
+
+test "a sheet is rejected if the feed is too rough to read it" {
+  stalls: List<Stall> = [Stall { at: 78, lines: 60 }]
+  expect read(answered_page(), Feed { tilt: 7.0, stalls }) == :rejected(:slipped)
+}
+
+test "a sheet is rejected if it's tilted by more than a row, or more than its top margin" {
+  page = Page.new(small_layout(), Spacing { margin: 40, row_pitch: 24, bar_height: 12 })
+  expect read(page, Feed { tilt: 10.0 }) == :rejected(:out_of_step)
+  expect read(small_page(), Feed { tilt: 10.0 }) == miscounted(5, 6)
+}
+
+test "a row may take exactly max_row_lines" {
+  feed = Feed { stalls: [Stall { at: 78, lines: 60 }] }
+  expect read(answered_page(), feed, Options { max_row_lines: 72 }) == usual_reading()
+  expect read(answered_page(), feed, Options { max_row_lines: 71 }) == :rejected(:stalled)
+}
