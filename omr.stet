@@ -1,11 +1,96 @@
 // Reads pencil-marked answer sheets from the bytes of a line of light sensors.
+//
+// Each scan line has a byte for every sensor, from 0 for black to 255 for white, and the backing
+// behind the paper is black. Give a Reader those bytes in chunks of any size, and it returns each
+// sheet once it has gone by.
 
 pub module
 
+import ./core/history { History }
 import ./core/layout
+import ./core/line { find_paper }
+import ./core/marks
+import ./core/report
+import ./core/scan { Scan }
 
 pub type Layout = layout.Layout
 pub type LayoutError = layout.LayoutError
 pub type Position = layout.Position
 pub type Width = layout.Width
 pub type Count = layout.Count
+
+pub type Options = scan.Options
+pub type Thresholds = marks.Thresholds
+pub type Darkness = marks.Darkness
+pub type Lead = marks.Lead
+
+pub type Sheet = report.Sheet
+pub type Outcome = report.Outcome
+pub type Reading = report.Reading
+pub type Answer = marks.Answer
+pub type Rejection = report.Rejection
+pub type BarCounts = report.BarCounts
+
+pub unique type Reader {
+  layout: Layout,
+  options: Options,
+  history: History,
+  // The start of a line that the last chunk didn't finish.
+  partial_line: List<u8> = [],
+  // The sheet that's under the sensors.
+  current: Scan? = none,
+  sheets_done: Size = 0,
+}
+
+pub fn Reader.new(take layout: Layout, options: Options = Options {}) -> Reader fails LayoutError {
+  layout.check()
+  Reader { history: History.new(layout, options.max_row_lines), layout, options }
+}
+
+// Takes the next bytes from the sensors, and returns the sheets that ended within them.
+pub fn Reader.push(edit self, chunk: [u8]) -> List<Sheet> {
+  sensors = @layout.sensors
+  var sheets = List<Sheet>(), at: Size = 0
+  if not @partial_line.is_empty() {
+    at = min(sensors - @partial_line.size, chunk.size)
+    @partial_line.extend(chunk[..at])
+    if @partial_line.size < sensors { return sheets }
+
+    // The buffer is lent out, and not copied, while its line is read.
+    line = replace(edit @partial_line, [])
+    @add_line(line, edit sheets)
+    @partial_line = line
+    @partial_line.clear()
+  }
+
+  while chunk.size - at >= sensors {
+    @add_line(chunk[at..at + sensors], edit sheets)
+    at += sensors
+  }
+
+  @partial_line.extend(chunk[at..])
+  sheets
+}
+
+// Ends the input. A sheet that's still under the sensors is rejected, since more bars might have
+// followed.
+pub fn Reader.finish(take self) -> Sheet? {
+  if @current is none { return none }
+  Sheet { number: @sheets_done, outcome: :rejected(:cut_off) }
+}
+
+// A sheet begins when half of its width is in view, and ends when less than a quarter is. The two
+// differ so that a ragged corner can't be taken for a sheet of its own.
+fn Reader.add_line(edit self, line: [u8], edit sheets: List<Sheet>) {
+  extent = find_paper(line)
+  in_view = extent.map(paper => paper.right - paper.left) else 0
+  if @current is none and 2 * in_view >= @layout.paper_width { @current = Scan.new() }
+  edit sheet = @current else return
+  if extent is some(paper) and 4 * in_view >= @layout.paper_width {
+    sheet.add_line(line, paper, @layout, @options, edit @history)
+  } else {
+    sheets.push(Sheet { number: @sheets_done, outcome: sheet.outcome(@layout) })
+    @sheets_done += 1
+    @current = none
+  }
+}
