@@ -24,37 +24,49 @@ pub fn Passage.lines_at(self, along: Int, across: Int) -> Lines {
 // Returns the part of a passage that can be trusted, or none if the row can't be read safely.
 //
 // If the rollers slipped while the row was going by, lines_at could point beside a bubble. But
-// while both bars are under the sensors, so is every bubble between them, at any speed. So an
-// unsteady row is read from those lines alone, as long as the tilt is small enough to leave some.
+// while both bars are under the sensors, so is every bubble between them, at any speed. So a row
+// that isn't known to be steady is read from those lines alone, if the tilt leaves enough of them.
 pub fn Passage.trusted(self, previous: Passage?) -> Passage? {
-  if @has_equal_bars() and (previous is none or previous is some(row) and @has_tilt_of(row)) {
-    return self
+  before = previous else {
+    if @overlap() is some(overlap) { return overlap }
+
+    // A steep first row is read whole, and the second row then has to bear it out.
+    return if @has_equal_bars() { self } else { none }
   }
 
-  // A lurch after a steeply tilted row may mean that it was that row which was mistimed.
-  if previous is some(row) and row.overlap() is none { return none }
-  overlap = try @overlap()
-  if 3 * overlap.size() < min(@left.size(), @right.size()) { return none }
-  Passage { left: overlap, right: overlap }
+  // If the speed didn't change and the tilt seems to have, then a bar is out of place.
+  if @has_speed_of(before) {
+    return if @has_tilt_of(before) { self } else { none }
+  }
+
+  // It may be the row before that slipped, and it can't be read again.
+  if before.overlap() is none { return none }
+  @overlap()
 }
 
-fn Passage.overlap(self) -> Lines? {
+// The lines in which both bars were under the sensors, if that's at least a third of a bar.
+fn Passage.overlap(self) -> Passage? {
   (start, end) = (max(@left.start, @right.start), min(@left.end, @right.end))
-  if start < end { Lines { start, end } } else { none }
+  if 3 * (end - start) < min(@left.size(), @right.size()) { return none }
+  Passage { left: Lines { start, end }, right: Lines { start, end } }
 }
 
-// Whether the bars took the same time, to within a third, and a line for rounding.
-fn Passage.has_equal_bars(self) -> Bool {
-  (@left.size() - @right.size()).abs() <= min(@left.size(), @right.size()) / 3 + 1
+fn Passage.has_equal_bars(self) -> Bool { are_close(@left.size(), @right.size()) }
+
+fn Passage.has_speed_of(self, other: Passage) -> Bool {
+  @has_equal_bars() and other.has_equal_bars() and are_close(@duration(), other.duration())
 }
 
-// Whether two rows agree on the tilt, to within half a bar's height. The lag over the duration is
-// the tilt in bar heights, which doesn't depend on the speed.
-fn Passage.has_tilt_of(self, other: Passage) -> Bool {
-  difference = @lag() * other.duration() - other.lag() * @duration()
-  2 * difference.abs() <= @duration() * other.duration()
-}
+// Whether two times agree to within a quarter, and a line for rounding.
+fn are_close(a: Int, b: Int) -> Bool { (a - b).abs() <= min(a, b) / 4 + 1 }
 
-fn Passage.lag(self) -> Int { (@right.start - @left.start) + (@right.end - @left.end) }
+// Whether two rows agree on the tilt, to within a third of a bar's height.
+fn Passage.has_tilt_of(self, other: Passage) -> Bool { (@tilt() - other.tilt()).abs() <= 1.0 / 3.0 }
+
+// How far the left bar led the right one, in bar heights. That doesn't depend on the speed.
+pub fn Passage.tilt(self) -> F64 {
+  lag = (@right.start - @left.start) + (@right.end - @left.end)
+  F64(lag) / F64(@duration())
+}
 
 fn Passage.duration(self) -> Int { @left.size() + @right.size() }

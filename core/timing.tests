@@ -22,8 +22,26 @@ test "a bubble always has some lines, inside the passage" (row: Passage, a: u8, 
 test "a steady row is trusted whole, even if the paper has sped up" {
   first = passage((100, 112), (120, 132))
   expect first.trusted(none) == first
-  faster = passage((124, 132), (137, 145))
+  faster = passage((124, 134), (141, 151))
   expect faster.trusted(first) == faster
+}
+
+test "a slightly tilted first row is read from its overlap, and a steady second one whole" {
+  first = passage((76, 88), (80, 92))
+  expect first.trusted(none) == passage((80, 88), (80, 88))
+  second = passage((100, 112), (104, 116))
+  expect second.trusted(first) == second
+}
+
+test "two equal stalls don't pass for a steady row" {
+  expect passage((100, 135), (139, 174)).trusted(passage((76, 88), (92, 104))) is none
+
+  // As a first row, it's only found out by the second.
+  expect passage((160, 172), (169, 181)).trusted(passage((100, 130), (127, 157))) is none
+}
+
+test "a bar that's out of place is refused" {
+  expect passage((100, 112), (99, 111)).trusted(passage((76, 88), (80, 92))) is none
 }
 
 test "a row that slipped is read while both bars were under the sensors" {
