@@ -14,19 +14,16 @@ const backing_brightness: u8 = 10
 // The bubbles' outlines are printed in an ink that the sensors barely see.
 const outline_brightness: u8 = 205
 
-// Where the rows are printed. The defaults suit Layout.a4.
-pub data Spacing { margin: Width = 160, row_pitch: Width = 40, bar_height: Width = 20 }
-
 pub type Side = left | right
 
-pub type Page { layout: Layout, spacing: Spacing, pub readonly height: Int, pixels: List<u8> }
+pub type Page { layout: Layout, margin: Width, pub readonly height: Int, pixels: List<u8> }
 
-// Prints an empty form.
-pub fn Page.new(take layout: Layout, spacing: Spacing = Spacing {}) -> Page {
-  height = 2 * spacing.margin + (layout.rows - 1) * spacing.row_pitch + spacing.bar_height
+// Prints an empty form, with a margin above its first bar and below its last.
+pub fn Page.new(take layout: Layout, margin: Width = 160) -> Page {
+  height = 2 * margin + (layout.rows - 1) * layout.row_pitch + layout.bar_height
   pixels = List.filled(height * layout.paper_width, paper_brightness)
   columns = layout.columns()
-  var page = Page { layout, spacing, height, pixels }
+  var page = Page { layout, margin, height, pixels }
   for row in 0..page.layout.rows {
     for side in Side.all { page.paint_bar(side, page.row_top(row), ink_brightness) }
     for column in columns {
@@ -38,7 +35,7 @@ pub fn Page.new(take layout: Layout, spacing: Spacing = Spacing {}) -> Page {
   page
 }
 
-pub fn Page.row_top(self, row: Int) -> Int { @spacing.margin + row * @spacing.row_pitch }
+pub fn Page.row_top(self, row: Int) -> Int { @margin + row * @layout.row_pitch }
 
 // Fills a bubble. A firm pencil has a darkness of about 200, and an erasure leaves about 70.
 pub fn Page.mark(edit self, question: Int, choice: Int, darkness: u8 = 200) {
@@ -55,7 +52,7 @@ pub fn Page.paint_bar(edit self, side: Side, top: Int, brightness: u8) {
     :right => @layout.right_bar
   }
 
-  @paint(x, top, @layout.bar_width, @spacing.bar_height, brightness)
+  @paint(x, top, @layout.bar_width, @layout.bar_height, brightness)
 }
 
 // Paints as much of a rectangle as is on the page, to make a blot, a crease or a tear.
@@ -70,9 +67,9 @@ pub fn Page.paint(edit self, x: Int, y: Int, width: Int, height: Int, brightness
 // A bubble is an ellipse that just holds the rectangle that's read.
 fn Page.paint_bubble(edit self, column: Int, row: Int, border: Int, brightness: u8) {
   middle_x = F64(column) + F64(@layout.bubble_width) / 2.0
-  middle_y = F64(@row_top(row)) + F64(@spacing.bar_height) / 2.0
+  middle_y = F64(@row_top(row)) + F64(@layout.bar_height) / 2.0
   radius_x = 0.7 * F64(@layout.bubble_width) + F64(border)
-  radius_y = 0.7 * F64(@spacing.bar_height) + F64(border)
+  radius_y = 0.7 * F64(@layout.bar_height) + F64(border)
   for y in pixel(middle_y - radius_y)..=pixel(middle_y + radius_y) {
     rise = (F64(y) + 0.5 - middle_y) / radius_y
     if rise.abs() >= 1.0 { continue }
@@ -124,7 +121,7 @@ fn Page.travels(self, feed: Feed) -> List<F64> {
   while travel < height + overhang {
     progress = (travel / height).clamp(0.0, 1.0)
     speed = feed.first_speed + (feed.last_speed - feed.first_speed) * progress
-    step = speed * (1.0 + feed.wobble * (2.0 * travel / F64(@spacing.row_pitch)).sin())
+    step = speed * (1.0 + feed.wobble * (2.0 * travel / F64(@layout.row_pitch)).sin())
     stalled = feed.stalls.filter(stall => travel <= F64(stall.at) < travel + step)
     travels.grow_by(1 + stalled.sum(stall => stall.lines), travel)
     travel += step

@@ -1,9 +1,9 @@
-// Where things are printed across a sheet. Nothing here says how far down a row is, since only
-// the bars tell that.
+// Where things are printed on a sheet.
 
 must only panic explicitly
 
-// Distances are counted in sensors. The limit lets one line's sum of darkness fit in 32 bits.
+// Distances are counted in sensors, down the page as well as across it. The limit lets one line's
+// sum of darkness fit in 32 bits.
 pub type Position = Int where 0 <= it <= 1 << 24
 pub type Width = Int where 1 <= it <= 1 << 24
 
@@ -22,6 +22,9 @@ pub data Layout {
   left_bar: Position,
   right_bar: Position,
   bar_width: Width,
+  // Only the bars say when a row is passing. These two are for checking the sheet's tilt.
+  bar_height: Width,
+  row_pitch: Width,
   // The number of bars down each edge.
   rows: Count,
   // The first bubble of each block of questions, from left to right. Questions are numbered from
@@ -37,6 +40,7 @@ pub data Layout {
 pub table LayoutError | reason: Str {
   paper_too_wide      | "the paper is wider than the line of sensors"
   no_margin           | "each bar needs 3 sensors of white paper outside it"
+  bars_touch          | "there's no paper between one bar and the next"
   no_blocks           | "there are no blocks of questions"
   bubbles_overlap     | "bubbles overlap, or the blocks aren't in order from left to right"
   bubbles_beyond_bars | "the bubbles aren't all between the bars"
@@ -49,6 +53,7 @@ LayoutError is Shown {
 pub fn Layout.check(self) fails LayoutError {
   if @paper_width > @sensors { fail :paper_too_wide }
   if @left_bar < paper_run or @right_bar + @bar_width + paper_run > @paper_width { fail :no_margin }
+  if @bar_height >= @row_pitch { fail :bars_touch }
   if @blocks.is_empty() { fail :no_blocks }
   if @choices > 1 and @bubble_width > @bubble_pitch { fail :bubbles_overlap }
 
@@ -79,6 +84,8 @@ pub fn Layout.a4() -> Layout {
     left_bar: 40,
     right_bar: 1514,
     bar_width: 40,
+    bar_height: 20,
+    row_pitch: 40,
     rows: 50,
     blocks: [180, 520, 860, 1200],
     choices: 5,

@@ -18,6 +18,7 @@ test "a layout that can't be read is refused, with the reason" {
   expect Layout { ..small_layout(), sensors: 179 }.check() fails :paper_too_wide
   expect Layout { ..small_layout(), left_bar: 2 }.check() fails :no_margin
   expect Layout { ..small_layout(), right_bar: 170 }.check() fails :no_margin
+  expect Layout { ..small_layout(), bar_height: 24 }.check() fails :bars_touch
   expect Layout { ..small_layout(), blocks: [] }.check() fails :no_blocks
   expect Layout { ..small_layout(), bubble_pitch: 7 }.check() fails :bubbles_overlap
   expect Layout { ..small_layout(), blocks: [14, 63] }.check() fails :bubbles_overlap

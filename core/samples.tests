@@ -1,5 +1,5 @@
 // What the tests of several modules share.
-import ../simulator { Page, Spacing }
+import ../simulator { Page }
 import ./layout { Layout }
 import ./report { Outcome, Reading }
 
@@ -11,6 +11,8 @@ pub fn small_layout() -> Layout {
     left_bar: 6,
     right_bar: 154,
     bar_width: 8,
+    bar_height: 12,
+    row_pitch: 24,
     rows: 6,
     blocks: [24, 92],
     choices: 4,
@@ -20,9 +22,7 @@ pub fn small_layout() -> Layout {
 }
 
 // Its rows start at 24, 48, 72, 96, 120 and 144.
-pub fn small_page() -> Page {
-  Page.new(small_layout(), Spacing { margin: 24, row_pitch: 24, bar_height: 12 })
-}
+pub fn small_page() -> Page { Page.new(small_layout(), margin: 24) }
 
 // A small page on which no two neighboring questions have the same answer.
 pub fn answered_page() -> Page {

@@ -1,6 +1,7 @@
 // One sheet on its way past the sensors.
 
 import ./clock { RowClock }
+import ./drift { Drift }
 import ./history { History }
 import ./layout { Layout, Width }
 import ./line { Extent, sum_darkness }
@@ -26,13 +27,14 @@ pub type Scan {
   lines: Size = 0,
   clock: RowClock,
   previous: Passage? = none,
+  drift: Drift,
   // Each row's answers, one for each block.
   rows: List<List<Answer>> = [],
   // The first reason why a row couldn't be read. No later row is read, but bars are still counted.
   fault: Rejection? = none,
 }
 
-pub fn Scan.new() -> Scan { Scan { clock: RowClock.new() } }
+pub fn Scan.new() -> Scan { Scan { clock: RowClock.new(), drift: Drift.new() } }
 
 // Takes the sheet's next scan line, in which the paper was found at `extent`.
 pub fn Scan.add_line(
@@ -54,6 +56,7 @@ pub fn Scan.add_line(
   sum_darkness(paper, [layout.left_bar, layout.right_bar], layout.bar_width, edit tracks)
   (left, right) = (u8(tracks[0] / layout.bar_width), u8(tracks[1] / layout.bar_width))
   if @clock.step(@lines, left, right, options.min_bar_lines) is some(passage) {
+    @drift.add_row(offset, passage.tilt())
     if @fault is none and @rows.size < layout.rows {
       @read_row(passage, layout.choices, options.thresholds, history) catch fault { @fault = fault }
     }
@@ -97,6 +100,7 @@ pub fn Scan.outcome(self, layout: Layout) -> Outcome {
 
   if not @clock.is_in_step { return :rejected(:out_of_step) }
   if @fault is some(fault) { return :rejected(fault) }
+  if not @drift.agrees_with_bars(layout) { return :rejected(:false_tilt) }
   count = layout.rows * layout.blocks.size
   :read(Reading.new(List.filled_by(count, at => @rows[at % layout.rows][at / layout.rows])))
 }

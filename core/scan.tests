@@ -1,4 +1,4 @@
-import ../simulator { Feed, Page, Spacing, Stall, ink_brightness, paper_brightness }
+import ../simulator { Feed, Page, Side, Stall, ink_brightness, paper_brightness }
 import ./line { find_paper }
 import ./samples { answered_page, small_layout, small_page, usual_reading }
 
@@ -72,6 +72,14 @@ test "a false bar doesn't make up for a missing one" {
   expect read(page, Feed { tilt: 5.0 }) is :rejected(_)
 }
 
+test "a false first bar and a missing last one don't pass for a tilt" {
+  (side, tilt) = each((Side.left, -3.0), (Side.left, -7.0), (Side.right, 3.0), (Side.right, 7.0))
+  var page = Page.new(small_layout(), margin: 50)
+  page.paint_bar(side, page.row_top(-1), ink_brightness)
+  page.paint_bar(side, page.row_top(5), paper_brightness)
+  expect read(page, Feed { tilt }) == :rejected(:false_tilt)
+}
+
 test "a speck on a track and a nick in the edge do no harm" {
   var page = answered_page()
   page.paint(6, 41, 8, 2, ink_brightness)
@@ -92,7 +100,7 @@ test "a sheet is rejected if the feed is too rough to read it" {
 }
 
 test "a sheet is rejected if it's tilted by more than a row, or more than its top margin" {
-  page = Page.new(small_layout(), Spacing { margin: 40, row_pitch: 24, bar_height: 12 })
+  page = Page.new(small_layout(), margin: 40)
   expect read(page, Feed { tilt: 10.0 }) == :rejected(:out_of_step)
   expect read(small_page(), Feed { tilt: 10.0 }) == miscounted(5, 6)
 }
