@@ -39,6 +39,9 @@ pub fn Passage.trusted(self, previous: Passage?) -> Passage? {
     return if @has_tilt_of(before) { self } else { none }
   }
 
+  // So it is if the other edge now leads, which no slip can cause.
+  if @leans_against(before) { return none }
+
   // It may be the row before that slipped, and it can't be read again.
   if before.overlap() is none { return none }
   @overlap()
@@ -62,6 +65,11 @@ fn are_close(a: Int, b: Int) -> Bool { (a - b).abs() <= min(a, b) / 4 + 1 }
 
 // Whether two rows agree on the tilt, to within a third of a bar's height.
 fn Passage.has_tilt_of(self, other: Passage) -> Bool { (@tilt() - other.tilt()).abs() <= 1.0 / 3.0 }
+
+// Whether two rows are tilted in opposite directions, each by more than rounding would explain.
+fn Passage.leans_against(self, other: Passage) -> Bool {
+  min(@tilt(), other.tilt()) < -1.0 / 6.0 and max(@tilt(), other.tilt()) > 1.0 / 6.0
+}
 
 // How far the left bar led the right one, in bar heights. That doesn't depend on the speed.
 pub fn Passage.tilt(self) -> F64 {

@@ -42,6 +42,9 @@ test "two equal stalls don't pass for a steady row" {
 
 test "a bar that's out of place is refused" {
   expect passage((100, 112), (99, 111)).trusted(passage((76, 88), (80, 92))) is none
+
+  // A change of speed doesn't excuse it.
+  expect passage((100, 118), (109, 127)).trusted(passage((76, 88), (70, 82))) is none
 }
 
 test "a row that slipped is read while both bars were under the sensors" {
