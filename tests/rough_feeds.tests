@@ -1,0 +1,92 @@
+// Random candidates, feeds and damage. The right answers come from what was drawn on the page, and
+// never from the reader's own code.
+import omr { Answer, Outcome, Reader }
+import random
+import ../core/samples { small_layout, small_page }
+import ../simulator { Feed, Page, Side, Stall, ink_brightness, paper_brightness }
+
+type Script { page: Page, answers: List<Answer> }
+
+fn random_script(edit rng: random.Rng) -> Script {
+  var page = small_page(), answers = List<Answer>()
+  for question in 0..12 {
+    choice = rng.below(4)
+    other = (choice + rng.between(1, 3)) % 4
+    if rng.chance(0.5) { page.mark(question, other, u8(rng.between(40, 85))) }
+    match rng.below(5) {
+      0 => answers.push(:blank)
+      1 => {
+        page.mark(question, choice, 200)
+        page.mark(question, other, u8(rng.between(190, 210)))
+        answers.push(:too_close)
+      }
+      else => {
+        page.mark(question, choice, u8(rng.between(170, 230)))
+        answers.push(:marked(choice))
+      }
+    }
+  }
+
+  Script { page, answers }
+}
+
+fn between(edit rng: random.Rng, low: F64, high: F64) -> F64 { low + (high - low) * rng.float() }
+
+// On the small page, a tilt of 4.6 degrees is a bar's height, and 9.2 is a row.
+fn random_feed(edit rng: random.Rng, max_tilt: F64, max_wobble: F64, stalls: Size) -> Feed {
+  Feed {
+    tilt: between(edit rng, -max_tilt, max_tilt),
+    shift: rng.between(-6, 6),
+    first_speed: between(edit rng, 0.7, 1.4),
+    last_speed: between(edit rng, 0.7, 1.4),
+    wobble: between(edit rng, 0.0, max_wobble),
+    stalls: List.filled_by(stalls, _ => Stall { at: rng.below(180), lines: rng.below(25) }),
+    noise: 15,
+    seed: rng.below(1000),
+  }
+}
+
+fn read(page: Page, feed: Feed) -> Outcome {
+  var reader = Reader.new(small_layout())
+  sheets = reader.push(page.scan(feed))
+  expect sheets.size == 1 and reader.finish() is none
+  sheets[0].outcome
+}
+
+fn is_right(outcome: Outcome, script: Script) -> Bool {
+  outcome is :read(reading) and reading.answers == script.answers
+}
+
+// The stalls are in different rows. Two in one row may be rejected, and the rough feeds try those.
+test "a slightly tilted sheet is read through lurches and stalls" (seed: Int) {
+  var rng = random.new(seed)
+  script = random_script(edit rng)
+  var feed = random_feed(edit rng, 1.5, 0.4, 0)
+  for top in [0, 60, 120] {
+    feed.stalls.push(Stall { at: top + rng.below(40), lines: rng.below(70) })
+  }
+
+  expect is_right(read(script.page, feed), script)
+}
+
+test "a steeply tilted sheet is read while its speed changes smoothly" (seed: Int) {
+  var rng = random.new(seed)
+  script = random_script(edit rng)
+  expect is_right(read(script.page, random_feed(edit rng, 6.0, 0.03, 0)), script)
+}
+
+test "however rough the feed, a sheet is read correctly or rejected" (seed: Int) {
+  var rng = random.new(seed)
+  script = random_script(edit rng)
+  outcome = read(script.page, random_feed(edit rng, 11.0, 0.6, rng.below(6)))
+  expect outcome is :rejected(_) or is_right(outcome, script)
+}
+
+test "a hidden bar and a false one never slide the answers" (seed: Int) {
+  var rng = random.new(seed)
+  var script = random_script(edit rng)
+  script.page.paint_bar(Side.all[rng.below(2)], script.page.row_top(rng.below(6)), paper_brightness)
+  script.page.paint_bar(Side.all[rng.below(2)], rng.below(170), ink_brightness)
+  outcome = read(script.page, random_feed(edit rng, 7.0, 0.2, 0))
+  expect outcome is :rejected(_) or is_right(outcome, script)
+}
