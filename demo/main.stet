@@ -1,0 +1,65 @@
+// Simulates four sheets of a short quiz, and reads them as one stream of bytes.
+import ../omr { Answer, Layout, Reader, Sheet }
+import ../simulator { Feed, Page, Stall, paper_brightness }
+
+const letters = "ABCDE"
+
+fn quiz_layout() -> Layout { Layout { ..Layout.a4(), rows: 6, blocks: [180, 860] } }
+
+// Fills in a form from a letter for each question, or a dash to leave one out.
+fn filled_in(answers: Str) -> Page {
+  var page = Page.new(quiz_layout())
+  for question, letter in answers.bytes {
+    if letters.find(letter) is some(choice) { page.mark(question, choice) }
+  }
+
+  page
+}
+
+fn sensor_bytes() -> List<u8> {
+  neat = filled_in("ABCDEABCDEAB")
+
+  // This candidate rubbed out an answer to question 3, and another to question 5.
+  var erased = filled_in("EEDC-BAABCDE")
+  erased.mark(2, 0, darkness: 120)
+  erased.mark(4, 1, darkness: 70)
+
+  // This one gave two answers to question 8.
+  var undecided = filled_in("CCABDEEABBDC")
+  undecided.mark(7, 3, darkness: 185)
+
+  var damaged = filled_in("AAAAAABBBBBB")
+  damaged.paint_bar(:left, damaged.row_top(2), paper_brightness)
+
+  neat.scan(Feed { tilt: 1.2, first_speed: 0.8, last_speed: 1.3, noise: 20 })
+    + erased.scan(Feed { tilt: -0.3, stalls: [Stall { at: 245, lines: 70 }], noise: 20 })
+    + undecided.scan(Feed { shift: 60, wobble: 0.3, noise: 20 })
+    + damaged.scan(Feed { noise: 20 })
+}
+
+fn symbol(answer: Answer) -> Str {
+  match answer {
+    :marked(choice) => letters[choice..choice + 1]
+    :blank => "-"
+    :too_close => "?"
+  }
+}
+
+fn print_sheet(sheet: Sheet) {
+  match sheet.outcome {
+    :rejected(reason) => Console.print("sheet {sheet.number + 1}: rejected, {reason}")
+    :read(reading) => {
+      Console.print("sheet {sheet.number + 1}: {reading.answers.map(symbol).join("")}")
+      for question in reading.reviews { Console.print("  review question {question + 1}") }
+    }
+  }
+}
+
+fn main() {
+  var reader = Reader.new(quiz_layout())
+  for chunk in sensor_bytes().chunks(4096) {
+    for sheet in reader.push(chunk) { print_sheet(sheet) }
+  }
+
+  if reader.finish() is some(sheet) { print_sheet(sheet) }
+}
