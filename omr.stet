@@ -31,6 +31,8 @@ pub type Answer = marks.Answer
 pub type Rejection = report.Rejection
 pub type BarCounts = report.BarCounts
 
+const cache_line = 64
+
 pub unique type Reader {
   layout: Layout,
   options: Options,
@@ -64,6 +66,12 @@ pub fn Reader.push(edit self, chunk: [u8]) -> List<Sheet> {
   }
 
   while chunk.size - at >= sensors {
+    // A line is read from both ends, which the processor doesn't foresee, so a later one is
+    // fetched.
+    for ahead in at + 2 * sensors..min(at + 3 * sensors, chunk.size) by cache_line {
+      chunk.prefetch(ahead)
+    }
+
     @add_line(chunk[at..at + sensors], edit sheets)
     at += sensors
   }

@@ -43,8 +43,13 @@ pub fn History.darkness(self, row: Passage) -> List<Darkness> {
 
   List.filled_by(@columns.size, column => {
     lines = row.lines_at(@along[column], @across)
-    var total = 0
-    for line in lines.start..lines.end { total += @sums[line % @capacity * @columns.size + column] }
+    var total = 0, at = lines.start % @capacity * @columns.size + column
+    for _ in 0..lines.size() {
+      total += @sums[at]
+      at += @columns.size
+      if at >= @sums.size { at = column }
+    }
+
     u8(total / (lines.size() * @bubble_width))
   })
 }

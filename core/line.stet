@@ -67,9 +67,34 @@ inline fn is_run(line: [u8], start: Int) -> Bool {
 pub simd fn sum_darkness(line: [u8], starts: [Int], width: Width, edit sums: [u32]) {
   require sums.size == starts.size
 
+  // A bubble is about one vector wide, so what's left after the whole vectors is summed as one
+  // more, with its spare lanes masked off.
+  whole = width - width % lanes
+  var mask = [u8(0); lanes]
+  for k in 0..lanes {
+    mask[k] = if u8(k) < u8(width % lanes) { 255 } else { 0 }
+  }
+
   for index, start in starts {
     var sum: u32 = 0
-    for byte in line[start..start + width] { sum +%= 255 - byte }
+    for at in 0..whole by lanes { sum +%= masked_darkness(line, start + at, [255; lanes]) }
+    rest = start + whole
+    if rest <= line.size - lanes {
+      sum +%= masked_darkness(line, rest, mask)
+    } else {
+      for byte in line[rest..start + width] { sum +%= 255 - byte }
+    }
+
     sums[index] = sum
   }
+}
+
+const lanes = 32
+
+inline fn masked_darkness(line: [u8], at: Size, mask: [u8; lanes]) -> u32 {
+  require at + lanes <= line.size
+
+  var sum: u32 = 0
+  for k in 0..lanes { sum +%= u32(~line[at + k] & mask[k]) }
+  sum
 }
