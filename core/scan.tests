@@ -110,3 +110,17 @@ test "a row may take exactly max_row_lines" {
   expect read(answered_page(), feed, Options { max_row_lines: 72 }) == usual_reading()
   expect read(answered_page(), feed, Options { max_row_lines: 71 }) == :rejected(:stalled)
 }
+
+test "an endless sheet needs no more memory, and its bars are all counted" {
+  layout = small_layout()
+  one_row = copy answered_page().scan()[22 * layout.sensors..46 * layout.sensors]
+  var scan = Scan.new(), history = History.new(layout, 128)
+  for _ in 0..1000 {
+    for line in one_row.chunks(layout.sensors) {
+      scan.add_line(line, Extent { left: 22, right: 202 }, layout, Options {}, edit history)
+    }
+  }
+
+  expect scan.rows.size == 6
+  expect scan.outcome(layout) == miscounted(1000, 1000)
+}

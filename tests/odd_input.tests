@@ -1,0 +1,97 @@
+// Tiny layouts, and bytes that no real sheet would give.
+import omr { Layout, Options, Position, Reader, Sheet, Thresholds }
+import random
+
+// As tight as a layout can be, or nearly, with bubbles that may be wider than a vector.
+fn random_layout(edit rng: random.Rng) -> Layout {
+  (bar_width, bubble_width) =
+    (rng.between(1, 5), rng.between(1, if rng.chance(0.8) { 4 } else { 70 }))
+  (choices, left_bar) = (rng.between(1, 3), rng.between(3, 4))
+  blocks: List<Position> =
+    List.filled_by(rng.between(1, 2), at => left_bar + bar_width + at * choices * bubble_width)
+  right_bar = left_bar + bar_width + blocks.size * choices * bubble_width
+  paper_width = right_bar + bar_width + 3
+  Layout {
+    sensors: paper_width + rng.below(4),
+    paper_width,
+    left_bar,
+    right_bar,
+    bar_width,
+    bar_height: 1,
+    row_pitch: rng.between(2, 5),
+    rows: rng.between(1, 3),
+    blocks,
+    choices,
+    bubble_pitch: bubble_width,
+    bubble_width,
+  }
+}
+
+// Mostly paper with random bars and grays, so that some of it is read, and the rest is backing and
+// junk.
+fn random_bytes(edit rng: random.Rng, layout: Layout) -> List<u8> {
+  var bytes = List<u8>(), left = false, right = false
+  for _ in 0..300 {
+    var line = List.filled(layout.sensors, u8(0))
+    if rng.chance(0.9) {
+      if rng.chance(0.4) { left = not left }
+      if rng.chance(0.8) { right = left }
+      edit paper = line[rng.between(0, layout.sensors - layout.paper_width)..][..layout.paper_width]
+      paper.fill(255)
+      if left { paper[layout.left_bar..][..layout.bar_width].fill(0) }
+      if right { paper[layout.right_bar..][..layout.bar_width].fill(0) }
+      paper[layout.blocks[0]..layout.right_bar].copy_from(
+        rng.bytes(layout.right_bar - layout.blocks[0])
+      )
+    }
+
+    bytes.extend(if rng.chance(0.02) { rng.bytes(layout.sensors) } else { line })
+  }
+
+  bytes
+}
+
+fn read(bytes: [u8], layout: Layout, options: Options, chunk_size: Int) -> List<Sheet> {
+  var reader = Reader.new(layout, options), sheets = List<Sheet>()
+  for chunk in bytes.chunks(chunk_size) { sheets.append(reader.push(chunk)) }
+  if reader.finish() is some(sheet) { sheets.push(sheet) }
+  sheets
+}
+
+// Returns how many sheets were read.
+fn check_stream(seed: Int, thresholds: Thresholds) -> Int {
+  var rng = random.new(seed)
+  layout = random_layout(edit rng)
+  options = Options {
+    thresholds,
+    min_bar_lines: rng.between(1, 2),
+    max_row_lines: rng.between(1, 9),
+  }
+
+  bytes = random_bytes(edit rng, layout)
+  sheets = read(bytes, layout, options, bytes.size)
+  expect read(bytes, layout, options, rng.between(1, 3 * layout.sensors)) == sheets
+  for number, sheet in sheets {
+    expect sheet.number == number
+    if sheet.outcome is :read(reading) {
+      expect reading.answers.size == layout.rows * layout.blocks.size
+    }
+  }
+
+  sheets.count(sheet => sheet.outcome is :read(_))
+}
+
+test "any bytes give whole sheets, however they're cut" (seed: Int, thresholds: Thresholds) {
+  _ = check_stream(seed, thresholds)
+}
+
+test "those bytes do reach the code that reads a sheet" {
+  var count = 0
+  for seed in 0..200 { count += check_stream(seed, Thresholds {}) }
+  expect count > 100
+}
+
+test "any layout is either accepted or refused" (layout: Layout) {
+  layout.check() catch _ { return }
+  expect layout.blocks.all(block => layout.left_bar < block < layout.right_bar)
+}
