@@ -34,7 +34,15 @@ pub type Scan {
   fault: Rejection? = none,
 }
 
-pub fn Scan.new() -> Scan { Scan { clock: RowClock.new(), drift: Drift.new() } }
+pub fn Scan.new() -> Scan {
+  claim every layout: Layout { result.has_every_row(layout) }
+
+  Scan { clock: RowClock.new(), drift: Drift.new() }
+}
+
+pub spec fn Scan.has_every_row(self, layout: Layout) -> Bool {
+  @rows.size <= layout.rows and (@fault is not none or @rows.size == min(@clock.rows, layout.rows))
+}
 
 // Takes the sheet's next scan line, in which the paper was found at `extent`.
 pub fn Scan.add_line(
@@ -45,6 +53,9 @@ pub fn Scan.add_line(
   options: Options,
   edit history: History,
 ) {
+  // No row is skipped or read twice, and no more are kept than the sheet should have.
+  claim if (old self).has_every_row(layout) { @has_every_row(layout) }
+
   if paper_offset(extent, layout) is some(found) {
     @offset = found
     @is_offset_fresh = true
@@ -92,6 +103,26 @@ fn Scan.read_row(
 
 // The verdict on a sheet that has gone by.
 pub fn Scan.outcome(self, layout: Layout) -> Outcome {
+  spec is_count_right = @clock.left.bars == layout.rows and @clock.right.bars == layout.rows
+
+  claim if not is_count_right { result is :rejected(_) }
+  claim (result is :read(_))
+    == (is_count_right
+      and @offset is not none
+      and @clock.is_in_step
+      and @fault is none
+      and @drift.agrees_with_bars(layout))
+
+  // No bar of a sheet that's read was left without a partner, and each question gets the answer
+  // from its own row and block.
+  claim if result is :read(reading) {
+    @clock.rows == layout.rows
+      and reading.answers.size == layout.rows * layout.blocks.size
+      and every question, answer in reading.answers {
+        answer == @rows[question % layout.rows][question / layout.rows]
+      }
+  }
+
   if @offset is none { return :rejected(:edges_lost) }
   bars = BarCounts { left: @clock.left.bars, right: @clock.right.bars }
   if bars.left != layout.rows or bars.right != layout.rows {
