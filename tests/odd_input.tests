@@ -91,7 +91,18 @@ test "those bytes do reach the code that reads a sheet" {
   expect count > 100
 }
 
-test "any layout is either accepted or refused" (layout: Layout) {
+test "a layout that's slightly off is refused, or else can be read" (seed: Int) {
+  var rng = random.new(seed)
+  tight = random_layout(edit rng)
+  layout = Layout {
+    ..tight,
+    left_bar: tight.left_bar + rng.between(-1, 1),
+    right_bar: tight.right_bar + rng.between(-1, 1),
+    paper_width: tight.paper_width + rng.between(-1, 1),
+    bubble_pitch: tight.bubble_pitch + rng.below(2),
+  }
+
   layout.check() catch _ { return }
-  expect layout.blocks.all(block => layout.left_bar < block < layout.right_bar)
+  bytes = random_bytes(edit rng, layout)
+  expect not read(bytes, layout, Options { min_bar_lines: 1 }, 100).is_empty()
 }
