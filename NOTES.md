@@ -7,6 +7,7 @@ SPEC.md is a brief, so these were decided here.
 2. **Is a bubble just under the threshold a "mark" that can be too close?** Yes, if the darkest is above the threshold. A person then decides, which is safer than choosing between 101 and 99.
 3. **What about two marks above the threshold that aren't close?** The darker is the answer, and the other is taken for an erasure.
 4. **May a row hold several questions?** Yes, in blocks side by side. The rules on blanks and review then apply to each question's part of the row.
+5. **Do the rollers pull straight?** Taken to be so, which makes a tilted sheet drift sideways. A sheet whose drift and bars disagree by more than half a row of tilt is rejected, so a sensor line that is mounted that far askew would reject every sheet.
 
 ## Rules that must always hold
 1. A sheet with the wrong number of bars on either edge is rejected whole. My answers never slide onto other questions.
@@ -16,3 +17,12 @@ SPEC.md is a brief, so these were decided here.
 5. My sheet is reported once, in its turn, and the sheets around it don't change my answers.
 6. How the bytes were cut into chunks makes no difference.
 7. The reader keeps only a few rows of sums, however long the sheet or the run.
+
+## Other rules
+- A sheet begins when half of its width is in view, and ends when less than a quarter is. Anything narrower is ignored, and gets no number.
+- Bars are followed from the first line that shows the paper's whole width, so the top margin has to be deeper than a tilted sheet's leading corner.
+- The paper may be wider or narrower than the layout says by a quarter of a bubble's width, or 2 sensors if that's more.
+- A nick in the paper's edge is passed over. A tear that lasts from the end of one row to the end of the next rejects the sheet.
+- The first row, and a row during which the speed changed, are read only from the lines in which both bars were under the sensors. A first row that's too tilted for that is read whole.
+- A sheet with several faults gets one reason. Being cut off comes first, then never showing both edges, then the count of bars.
+- An unfinished scan line at the end of the input is ignored.
