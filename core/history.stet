@@ -7,6 +7,7 @@ import ./marks { Darkness }
 import ./timing { Passage }
 
 pub type History {
+  paper_width: Width,
   // Where each bubble starts on the paper.
   columns: List<Int>,
   bubble_width: Width,
@@ -25,6 +26,7 @@ pub fn History.new(layout: Layout, capacity: Width) -> History {
     along: columns.map(at => at - layout.left_bar + (layout.bubble_width - layout.bar_width) / 2),
     across: layout.right_bar - layout.left_bar,
     sums: List.filled(capacity * columns.size, u32(0)),
+    paper_width: layout.paper_width,
     columns,
     bubble_width: layout.bubble_width,
     capacity,
@@ -33,6 +35,8 @@ pub fn History.new(layout: Layout, capacity: Width) -> History {
 
 // Sums each bubble in a line's view of the paper, and forgets the line `capacity` before it.
 pub fn History.record(edit self, line: Size, paper: [u8]) {
+  require paper.size == @paper_width
+
   at = line % @capacity * @columns.size
   sum_darkness(paper, @columns, @bubble_width, edit @sums[at..at + @columns.size])
 }

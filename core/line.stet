@@ -66,6 +66,7 @@ inline fn is_run(line: [u8], start: Int) -> Bool {
 // Adds up the darkness of `width` sensors from each of the starts.
 pub simd fn sum_darkness(line: [u8], starts: [Int], width: Width, edit sums: [u32]) {
   require sums.size == starts.size
+  require every start in starts { 0 <= start <= line.size - width }
 
   // A bubble is about one vector wide, so what's left after the whole vectors is summed as one
   // more, with its spare lanes masked off.

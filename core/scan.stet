@@ -53,6 +53,8 @@ pub fn Scan.add_line(
   options: Options,
   edit history: History,
 ) {
+  require line.size == layout.sensors
+
   // No row is skipped or read twice, and no more are kept than the sheet should have.
   claim if (old self).has_every_row(layout) { @has_every_row(layout) }
 
