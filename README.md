@@ -74,7 +74,7 @@ Sheets, questions and choices count from 0. An answer is `:marked(choice)`, `:bl
 - **Slips:** lurches and stalls are read through if one edge leads by less than about half a bar (0.4°). Two stalls in one row may still reject the sheet.
 - **What it can't see:** if both edges lose a bar at the same height, and both gain a false one, that looks just like a change of speed, and the rows between are misread.
 
-It keeps at most one line of bytes, and `max_row_lines` lines of sums: about three rows of the A4 sheet, in 10 KB. test/exam_day.stet reads 5,000 A4 sheets (22 GB, from memory) in under 3 seconds on one core of a Xeon server.
+It keeps at most one line of bytes, and `max_row_lines` lines of sums: about three rows of the A4 sheet, in 10 KB. test/exam_day.stet reads 5,000 A4 sheets (22 GB, from memory) in about 3 seconds on one core of a Xeon server.
 
 ## What's proved
 - A question is blank exactly when none of its bubbles is above the threshold.
