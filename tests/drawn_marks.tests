@@ -1,0 +1,106 @@
+// Random marks of every shape, on the first rows of the A4 form. The right answers come from the
+// mean darkness of each bubble on the paper, and never from the reader's own code.
+import omr { Answer, Layout, Outcome, Reader }
+import random
+import ../simulator { Feed, Page }
+
+const rows = 4
+const margin = 50
+
+fn short_layout() -> Layout { Layout { ..Layout.a4(), rows } }
+
+// The top left corner of the part of a bubble that's read, which is 24 by 20.
+fn corner(question: Int, choice: Int) -> (Int, Int) {
+  (180 + 340 * (question / rows) + 48 * choice, margin + 40 * (question % rows))
+}
+
+// Draws a band across the top, the bottom or the middle of a bubble, or an oval that's off center.
+fn scribble(edit page: Page, edit rng: random.Rng, question: Int, choice: Int) {
+  (x, y) = corner(question, choice)
+  (height, brightness) = (rng.between(1, 20), u8(rng.between(40, 130)))
+  match rng.below(4) {
+    0 => page.paint(x, y, 24, height, brightness)
+    1 => page.paint(x, y + 20 - height, 24, height, brightness)
+    2 => page.paint(x, y + rng.between(0, 20 - height), 24, height, brightness)
+    else => {
+      (middle_x, middle_y) = (x + 12 + rng.between(-4, 4), y + 10 + rng.between(-4, 4))
+      radius = rng.between(6, 13)
+      for rise in -radius..=radius {
+        reach = (196 - 196 * rise * rise / (radius * radius)).isqrt()
+        page.paint(middle_x - reach, middle_y + rise, 2 * reach, 1, brightness)
+      }
+    }
+  }
+}
+
+fn scribbled_page(edit rng: random.Rng) -> Page {
+  var page = Page.new(short_layout(), margin)
+  for question in 0..4 * rows {
+    for choice in rng.sample([0, 1, 2, 3, 4], Size(rng.below(3))) {
+      scribble(edit page, edit rng, question, choice)
+    }
+  }
+
+  page
+}
+
+// Each question's bubbles, from a picture of the page.
+fn darkness_on_paper(page: Page) -> List<List<F64>> {
+  picture = page.scan()
+  List.filled_by(4 * rows, question => List.filled_by(5, choice => {
+    (x, y) = corner(question, choice)
+    var total = 0
+    for line in 4 + y..4 + y + 20 {
+      total += picture[line * 1920 + 133 + x..][..24].sum(byte => 255 - Int(byte))
+    }
+
+    F64(total) / 480.0
+  }))
+}
+
+// Whether an answer is right, or would be after a change of 20 in the darkest bubble or its lead.
+fn is_allowed(answer: Answer, bubbles: [F64]) -> Bool {
+  ranked = bubbles.sorted_by(darkness => -darkness)
+  (darkest, lead) = (ranked[0], ranked[0] - ranked[1])
+  match answer {
+    :blank => darkest <= 120.0
+    :marked(choice) => bubbles[choice] == darkest and darkest > 80.0 and lead >= 20.0
+    :too_close => darkest > 80.0 and lead < 60.0
+  }
+}
+
+fn is_right(outcome: Outcome, page: Page) -> Bool {
+  :read(reading) = outcome else return false
+  for question, bubbles in darkness_on_paper(page) {
+    if not is_allowed(reading.answers[question], bubbles) { return false }
+  }
+
+  true
+}
+
+fn read(page: Page, feed: Feed) -> Outcome {
+  var reader = Reader.new(short_layout())
+  [sheet] = reader.push(page.scan(feed)) else panic("one sheet was fed")
+  sheet.outcome
+}
+
+fn between(edit rng: random.Rng, low: F64, high: F64) -> F64 { low + (high - low) * rng.float() }
+
+fn random_feed(edit rng: random.Rng, max_tilt: F64, max_wobble: F64) -> Feed {
+  speed = between(edit rng, 0.8, 1.2)
+  Feed {
+    tilt: between(edit rng, -max_tilt, max_tilt),
+    shift: rng.between(-60, 60),
+    first_speed: speed,
+    last_speed: speed + between(edit rng, -0.1, 0.1),
+    wobble: between(edit rng, 0.0, max_wobble),
+    noise: 20,
+    seed: rng.below(1000),
+  }
+}
+
+test "uneven marks are read at any tilt while the speed changes smoothly" (seed: Int) {
+  var rng = random.new(seed)
+  page = scribbled_page(edit rng)
+  expect is_right(read(page, random_feed(edit rng, 1.4, 0.05)), page)
+}
