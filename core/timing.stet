@@ -27,12 +27,8 @@ pub fn Passage.lines_at(self, along: Int, across: Int) -> Lines {
 // while both bars are under the sensors, so is every bubble between them, at any speed. So a row
 // that isn't known to be steady is read from those lines alone, if the tilt leaves enough of them.
 pub fn Passage.trusted(self, previous: Passage?) -> Passage? {
-  before = previous else {
-    if @overlap() is some(overlap) { return overlap }
-
-    // A steep first row is read whole, and the second row then has to bear it out.
-    return if @has_equal_bars() { self } else { none }
-  }
+  // The second row has to bear the first one out.
+  before = previous else return if @has_equal_bars() { self } else { @overlap() }
 
   // If the speed didn't change and the tilt seems to have, then a bar is out of place.
   if @has_speed_of(before) {

@@ -26,9 +26,9 @@ test "a steady row is trusted whole, even if the paper has sped up" {
   expect faster.trusted(first) == faster
 }
 
-test "a slightly tilted first row is read from its overlap, and a steady second one whole" {
+test "a slightly tilted first row is read whole, like a steady second one" {
   first = passage((76, 88), (80, 92))
-  expect first.trusted(none) == passage((80, 88), (80, 88))
+  expect first.trusted(none) == first
   second = passage((100, 112), (104, 116))
   expect second.trusted(first) == second
 }

@@ -1,6 +1,6 @@
 // Marks that don't fill their bubbles, on the A4 page.
 import omr { Answer, Layout, Outcome, Reader }
-import ../simulator { Feed, Page }
+import ../simulator { Feed, Page, Stall }
 
 // Each patch is an x, a y, a width and a height.
 fn page_with(patches: [(Int, Int, Int, Int)]) -> Page {
@@ -30,4 +30,27 @@ test "a slight tilt doesn't lose a mark in the first row" {
 test "a slight tilt doesn't make an answer of a sliver in the first row" {
   outcome = read(page_with([(180, 174, 24, 6)]), Feed { tilt: each(0.4, 0.5) })
   expect has_only(outcome, 0, :blank)
+}
+
+fn has_each_choice_in_turn(outcome: Outcome) -> Bool {
+  outcome is :read(reading)
+    and reading.answers == List.filled_by(200, question => Answer.marked(question % 5))
+}
+
+// Each mark leaves the top 3 of its bubble's 20 lines white.
+fn page_of_low_marks() -> Page {
+  page_with(List.filled_by(200, question => {
+    (180 + 340 * (question / 50) + 48 * (question % 5), 163 + 40 * (question % 50), 24, 17)
+  }))
+}
+
+test "uneven marks are read at every tilt as the paper speeds up" {
+  set_time_limit(120s)
+  feed = Feed { tilt: F64(each(-14..15)) / 10.0, first_speed: 0.8, last_speed: 1.3, noise: 20 }
+  expect has_each_choice_in_turn(read(page_of_low_marks(), feed))
+}
+
+test "uneven marks are read through a stall between rows" {
+  feed = Feed { tilt: each(0.0, 0.7), stalls: [Stall { at: 590, lines: 60 }], noise: 20 }
+  expect has_each_choice_in_turn(read(page_of_low_marks(), feed))
 }
