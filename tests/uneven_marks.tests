@@ -54,3 +54,44 @@ test "uneven marks are read through a stall between rows" {
   feed = Feed { tilt: each(0.0, 0.7), stalls: [Stall { at: 590, lines: 60 }], noise: 20 }
   expect has_each_choice_in_turn(read(page_of_low_marks(), feed))
 }
+
+const low_mark = (276, 563, 24, 17)
+const stray_stroke = (180, 560, 24, 3)
+
+// Question 10 has its answer on a steady feed. A stall may reject the sheet, but not change that.
+fn survives_a_stall(page: Page, answer: Answer) -> Bool {
+  stalled = read(page, Feed { stalls: [Stall { at: 561, lines: 30 }] })
+  has_only(read(page), 10, answer)
+    and (has_only(stalled, 10, answer) or stalled == :rejected(:slipped))
+}
+
+test "a stall doesn't lose a mark that leaves some of its bubble white" {
+  expect survives_a_stall(page_with([low_mark]), :marked(2))
+}
+
+test "a stall doesn't make an answer of a stray stroke" {
+  expect survives_a_stall(page_with([stray_stroke]), :blank)
+  expect survives_a_stall(page_with([stray_stroke, low_mark]), :marked(2))
+}
+
+test "a stall doesn't hide a double mark" {
+  var page = page_with([low_mark])
+  page.mark(10, 4, 180)
+  expect survives_a_stall(page, :too_close)
+}
+
+test "a swing in speed doesn't lose a mark on a tilted sheet" {
+  page = page_with(List.filled_by(50, row => (180, 160 + 40 * row, 24, 12)))
+  match read(page, Feed { tilt: 0.5, wobble: 0.2 }) {
+    :read(reading) => expect reading.answers[..50].all(answer => answer == :marked(0))
+    :rejected(reason) => expect reason == :slipped
+  }
+}
+
+test "even marks are read wherever in a row the rollers stall" {
+  set_time_limit(120s)
+  var page = Page.new(Layout.a4())
+  for question in 0..200 { page.mark(question, question % 5) }
+  feed = Feed { tilt: 0.3, stalls: [Stall { at: each(555..585), lines: 60 }], noise: 20 }
+  expect has_each_choice_in_turn(read(page, feed))
+}
