@@ -2,7 +2,7 @@
 // mean darkness of each bubble on the paper, and never from the reader's own code.
 import omr { Answer, Layout, Outcome, Reader }
 import random
-import ../simulator { Feed, Page }
+import ../simulator { Feed, Page, Stall }
 
 const rows = 4
 const margin = 50
@@ -103,4 +103,33 @@ test "uneven marks are read at any tilt while the speed changes smoothly" (seed:
   var rng = random.new(seed)
   page = scribbled_page(edit rng)
   expect is_right(read(page, random_feed(edit rng, 1.4, 0.05)), page)
+}
+
+test "uneven marks are read through stalls between the rows" (seed: Int) {
+  var rng = random.new(seed)
+  page = scribbled_page(edit rng)
+  var feed = random_feed(edit rng, 0.65, 0.05)
+  for row in 0..rows {
+    if rng.chance(0.7) {
+      feed.stalls.push(Stall { at: margin + 40 * row + 30, lines: rng.below(200) })
+    }
+  }
+
+  expect is_right(read(page, feed), page)
+}
+
+// A stall of less than 4 lines may be too brief to show in the bars, as README.md says.
+fn random_stall(edit rng: random.Rng) -> Stall {
+  lines = rng.between(4, if rng.chance(0.5) { 15 } else { 90 })
+  Stall { at: margin - 10 + rng.below(40 * rows), lines }
+}
+
+test "a slip may reject a sheet, but never changes a clear answer" (seed: Int) {
+  var rng = random.new(seed)
+  page = scribbled_page(edit rng)
+  var feed = random_feed(edit rng, if rng.chance(0.7) { 0.5 } else { 1.4 }, 0.4)
+  if rng.chance(0.5) { feed.wobble = 0.0 }
+  feed.stalls = List.filled_by(Size(rng.below(4)), _ => random_stall(edit rng))
+  outcome = read(page, feed)
+  expect outcome is :rejected(:slipped | :stalled) or is_right(outcome, page)
 }
