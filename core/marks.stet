@@ -47,3 +47,79 @@ pub spec fn is_clear(bubbles: [Darkness], choice: Int, thresholds: Thresholds) -
       other == choice or bubbles[choice] >= bubble + thresholds.lead
     }
 }
+
+// The least and the most that a bubble's darkness can be, if the paper slipped as it went by.
+pub data Bounds { low: Darkness, high: Darkness }
+
+// How far past a threshold the bounds may reach. An answer that a change of 20 would alter may go
+// either way, and the rest of that 20 is kept for the error of scanning in whole lines.
+const leeway = 12
+
+// Decides from the darkness that's certain, or returns none if the bounds leave the answer in
+// doubt.
+pub fn decide_within(bubbles: [Bounds], thresholds: Thresholds) -> Answer? {
+  // A slip never gives an answer to a question with nothing above the threshold.
+  claim every paper: [Darkness] {
+    if is_within(paper, bubbles) and result is some(answer) and answer is not :blank {
+      any bubble in paper { bubble > thresholds.mark }
+    }
+  }
+
+  // Nor does it lose a mark, make a choice of one that's too close, or send a clear one to review.
+  claim every paper: [Darkness] {
+    if is_within(paper, bubbles) and result is some(answer) { is_near(answer, paper, thresholds) }
+  }
+
+  // Narrow bounds never leave any doubt, and exact ones give the usual answer.
+  claim if result is some(answer) {
+    answer == decide(bubbles.map(bubble => bubble.low), thresholds)
+  }
+
+  claim if every bubble in bubbles { bubble.high <= bubble.low + 12 } { result is not none }
+
+  answer = decide(bubbles.map(bubble => bubble.low), thresholds)
+  for choice, bubble in bubbles {
+    is_sure = match answer {
+      :blank => bubble.high <= Int(thresholds.mark) + leeway
+      :marked(chosen) =>
+        choice == chosen or Int(bubbles[chosen].low) - bubble.high >= thresholds.lead - leeway
+      :too_close => not may_lead(bubbles, choice, thresholds.lead + leeway)
+    }
+
+    if not is_sure { return none }
+  }
+
+  answer
+}
+
+// Whether a choice could be ahead of every other by this much.
+fn may_lead(bubbles: [Bounds], choice: Size, lead: Int) -> Bool {
+  require choice < bubbles.size
+
+  for other, rival in bubbles {
+    if other != choice and Int(bubbles[choice].high) - rival.low < lead { return false }
+  }
+
+  true
+}
+
+spec fn is_within(paper: [Darkness], bubbles: [Bounds]) -> Bool {
+  paper.size == bubbles.size
+    and every at, bubble in bubbles { bubble.low <= paper[at] <= bubble.high }
+}
+
+// Whether an answer is right for what's on the paper, or would be if a threshold were moved by 12.
+spec fn is_near(answer: Answer, paper: [Darkness], thresholds: Thresholds) -> Bool {
+  match answer {
+    :blank => every bubble in paper { bubble <= thresholds.mark + 12 }
+    :marked(choice) => leads_by(paper, choice, thresholds.lead - 12)
+    :too_close => every choice in 0..paper.size {
+      not leads_by(paper, choice, thresholds.lead + 12)
+    }
+  }
+}
+
+spec fn leads_by(paper: [Darkness], choice: Int, lead: Int) -> Bool {
+  0 <= choice < paper.size
+    and every other, bubble in paper { other == choice or paper[choice] >= bubble + lead }
+}

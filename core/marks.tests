@@ -24,3 +24,22 @@ test "marks that are too close go to review" {
 test "a rival just under the threshold still counts" {
   expect decide([99, 101], usual) == :too_close
 }
+
+fn within(bubbles: [(Darkness, Darkness)]) -> Answer? {
+  decide_within(bubbles.map(((low, high)) => Bounds { low, high }), usual)
+}
+
+test "wide bounds don't matter if they all give the same answer" {
+  expect within([(20, 100), (20, 20)]) == :blank
+  expect within([(20, 80), (120, 255)]) == :marked(1)
+  expect within([(170, 200), (175, 205)]) == :too_close
+}
+
+test "bounds that reach well past a threshold leave the answer in doubt" {
+  expect within([(100, 112), (20, 20)]) == :blank
+  expect within([(100, 113), (20, 20)]) is none
+  expect within([(200, 200), (20, 172)]) == :marked(0)
+  expect within([(200, 200), (20, 173)]) is none
+  expect within([(180, 231), (180, 180)]) == :too_close
+  expect within([(180, 232), (180, 180)]) is none
+}
