@@ -14,7 +14,8 @@ test "a bubble's darkness is the mean of its own sensors and lines" {
   }
 
   bar = Lines { start: 1, end: 5 }
-  expect history.darkness(Passage { left: bar, right: bar }) == [20, 65, 20, 20, 20, 20, 20, 49]
+  expect history.row(Passage { left: bar, right: bar }).darkness(small_layout())
+    == [20, 65, 20, 20, 20, 20, 20, 49]
 }
 
 test "a tilted row is read later toward the later bar, wherever it is in the ring" {
@@ -23,6 +24,7 @@ test "a tilted row is read later toward the later bar, wherever it is in the rin
   for line in 0..first + 40 { history.record(line, gray_line(max(line - first, 0))) }
   left = Lines { start: first, end: first + 3 }
   right = Lines { start: first + 37, end: first + 40 }
-  expect history.darkness(Passage { left, right }) == [6, 9, 13, 16, 23, 26, 30, 33]
+  expect history.row(Passage { left, right }).darkness(small_layout())
+    == [5, 9, 12, 16, 22, 26, 29, 33]
   expect history.sums.size == 40 * 8
 }

@@ -76,6 +76,11 @@ pub fn Layout.columns(self) -> List<Int> {
   columns
 }
 
+// Where the middle of a bubble is, from 0 at the middle of the left bar to 1 at that of the right.
+pub fn Layout.part_across(self, column: Position) -> F64 {
+  F64(2 * (column - @left_bar) + @bubble_width - @bar_width) / F64(2 * (@right_bar - @left_bar))
+}
+
 // An A4 sheet at 200 sensors to the inch, with 200 questions of 5 choices.
 pub fn Layout.a4() -> Layout {
   Layout {

@@ -5,6 +5,11 @@ must only panic explicitly
 // From 0 for white to 255 for black.
 pub type Darkness = u8
 
+// The mean of equal values may come out a hair under them, which mustn't cost a whole step.
+pub fn rounded_down(mean: F64) -> Darkness {
+  u8((mean + 1e-6).floor().to_int(0, 255) else panic("a mean is between the values that it's of"))
+}
+
 pub data Thresholds {
   // A bubble has to be darker than this to be an answer.
   mark: Darkness = 100,

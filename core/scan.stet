@@ -71,7 +71,7 @@ pub fn Scan.add_line(
   if @clock.step(@lines, left, right, options.min_bar_lines) is some(passage) {
     @drift.add_row(offset, passage.tilt())
     if @fault is none and @rows.size < layout.rows {
-      @read_row(passage, layout.choices, options.thresholds, history) catch fault { @fault = fault }
+      @read_row(passage, layout, options.thresholds, history) catch fault { @fault = fault }
     }
   }
 
@@ -91,14 +91,15 @@ fn paper_offset(extent: Extent, layout: Layout) -> Size? {
 fn Scan.read_row(
   edit self,
   passage: Passage,
-  choices: Width,
+  layout: Layout,
   thresholds: Thresholds,
   history: History,
 ) fails Rejection {
   if not @is_offset_fresh { fail :edges_lost }
   if passage.whole().size() > history.capacity { fail :stalled }
   trusted = passage.trusted(@previous) else fail :slipped
-  @rows.push(history.darkness(trusted).chunks(choices).map(bubbles => decide(bubbles, thresholds)))
+  darkness = history.row(trusted).darkness(layout)
+  @rows.push(darkness.chunks(layout.choices).map(bubbles => decide(bubbles, thresholds)))
   @previous = passage
   @is_offset_fresh = false
 }

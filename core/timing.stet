@@ -10,20 +10,38 @@ pub fn Passage.whole(self) -> Lines {
   Lines { start: min(@left.start, @right.start), end: max(@left.end, @right.end) }
 }
 
-// The lines in which a bubble went by, if it's `along` of the `across` from the left bar to the
-// right one. This supposes that the paper's speed was steady.
-pub fn Passage.lines_at(self, along: Int, across: Int) -> Lines {
-  require 0 <= along <= across, across > 0
+// A stretch of time, in lines. It may begin and end partway through one.
+pub data Span { start: F64, end: F64 }
 
-  Lines {
-    start: @left.start + ((@right.start - @left.start) * along + across / 2).floor_div(across),
-    end: @left.end + ((@right.end - @left.end) * along + across / 2).floor_div(across),
+pub fn Span.size(self) -> F64 { @end - @start }
+
+// The lines that it touches.
+pub fn Span.lines(self) -> Lines {
+  Lines { start: line_number(@start.floor()), end: line_number(@end.ceil()) }
+}
+
+fn line_number(time: F64) -> Int { time.to_int() else panic("a time is finite") }
+
+// How much of a line it covers, from 0 to 1.
+pub fn Span.share_of(self, line: Int) -> F64 {
+  max(min(F64(line + 1), @end) - max(F64(line), @start), 0.0)
+}
+
+// When a bubble went by, counted from the start of the passage, if it's that part of the way from
+// the left bar to the right one. This supposes that the paper's speed was steady.
+pub fn Passage.span_at(self, part: F64) -> Span {
+  require 0.0 <= part <= 1.0
+
+  first = @whole().start
+  Span {
+    start: F64(@left.start - first) + F64(@right.start - @left.start) * part,
+    end: F64(@left.end - first) + F64(@right.end - @left.end) * part,
   }
 }
 
 // Returns the part of a passage that can be trusted, or none if the row can't be read safely.
 //
-// If the rollers slipped while the row was going by, lines_at could point beside a bubble. But
+// If the rollers slipped while the row was going by, span_at could point beside a bubble. But
 // while both bars are under the sensors, so is every bubble between them, at any speed. So a row
 // that isn't known to be steady is read from those lines alone, if the tilt leaves enough of them.
 pub fn Passage.trusted(self, previous: Passage?) -> Passage? {

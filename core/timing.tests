@@ -7,16 +7,22 @@ fn passage(left: (Size, Size), right: (Size, Size)) -> Passage {
 test "a bubble's lines are between those of the two bars" {
   tilted = passage((100, 112), (120, 132))
   expect tilted.whole() == lines(100, 132)
-  expect tilted.lines_at(0, 100) == lines(100, 112)
-  expect tilted.lines_at(28, 100) == lines(106, 118)
-  expect tilted.lines_at(100, 100) == lines(120, 132)
-  expect passage((120, 132), (100, 112)).lines_at(28, 100) == lines(114, 126)
+  expect tilted.span_at(0.0) == Span { start: 0.0, end: 12.0 }
+  expect tilted.span_at(0.375) == Span { start: 7.5, end: 19.5 }
+  expect tilted.span_at(1.0) == Span { start: 20.0, end: 32.0 }
+  expect passage((120, 132), (100, 112)).span_at(0.375) == Span { start: 12.5, end: 24.5 }
+}
+
+test "a span covers part of the lines at its ends" {
+  span = Span { start: 1.25, end: 3.5 }
+  expect span.lines() == lines(1, 4)
+  expect List.filled_by(5, line => span.share_of(line)) == [0.0, 0.75, 1.0, 0.5, 0.0]
 }
 
 test "a bubble always has some lines, inside the passage" (row: Passage, a: u8, b: u8) {
   if row.whole().size() > 1 << 24 { return }  // The reader never keeps a longer row.
-  found = row.lines_at(a, Int(a) + b + 1)
-  expect row.whole().start <= found.start < found.end <= row.whole().end
+  found = row.span_at(F64(a) / F64(Int(a) + b + 1)).lines()
+  expect 0 <= found.start < found.end <= row.whole().size()
 }
 
 test "a steady row is trusted whole, even if the paper has sped up" {
