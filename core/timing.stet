@@ -10,6 +10,16 @@ pub fn Passage.whole(self) -> Lines {
   Lines { start: min(@left.start, @right.start), end: max(@left.end, @right.end) }
 }
 
+// For how many lines both bars were under the sensors. It's negative if they didn't even meet.
+pub fn Passage.overlap_lines(self) -> Int {
+  min(@left.end, @right.end) - max(@left.start, @right.start)
+}
+
+// How many lines one bar was behind the other, at their tops or their bottoms, whichever is less.
+pub fn Passage.shortest_lag(self) -> Int {
+  min((@right.start - @left.start).abs(), (@right.end - @left.end).abs())
+}
+
 // A stretch of time, in lines. It may begin and end partway through one.
 pub data Span { start: F64, end: F64 }
 

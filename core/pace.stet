@@ -1,0 +1,88 @@
+// Notices a slip, by comparing how long a row took with the gaps and the bars around it.
+
+import ./layout { Layout }
+import ./timing { Passage }
+import ./track { Lines }
+
+// How many lines a row would have taken, if it hadn't slipped.
+pub data Pace {
+  // For a bar to go by, and for the later bar to follow the earlier one.
+  bar: F64,
+  lag: F64,
+  // The first and last rows have a neighbor on one side only. If the paper was faster the nearer it
+  // was to such a row, then the row may have needed only this part of those lines.
+  trend: F64,
+}
+
+// Returns none if the row went by steadily, as far as the bars can show.
+pub fn find_slip(before: Passage?, row: Passage, after: Passage?, layout: Layout) -> Pace? {
+  rows = [before, row, after].filter_map(passage => passage)
+  at = if before is none { 0 } else { 2 }
+  left = Edge.new(rows.map(passage => passage.left), layout)
+  right = Edge.new(rows.map(passage => passage.right), layout)
+  (leading, trailing) = if row.tilt() >= 0.0 { (left, right) } else { (right, left) }
+  quickest = min(least(left.times), least(right.times))
+
+  // On a steep row, there's a time after one bar and before the other, which only the gaps show.
+  is_steady = left.is_smooth(at)
+    and right.is_smooth(at)
+    and max(left.times[at], right.times[at]) <= 1.25 * quickest + 1.0
+    and (row.overlap_lines() >= 0 or (leading.is_smooth(at + 1) and trailing.is_smooth(at - 1)))
+  if is_steady { return none }
+
+  // A stall only adds lines, so the quickest times are the ones to believe.
+  around = left.beside(at) + right.beside(at)
+  bar = if around.is_empty() { quickest } else { least(around) }
+  lag = least(rows.map(passage => F64(passage.shortest_lag()))) * bar / quickest
+  Pace { bar, lag, trend: min(left.trend(at), right.trend(at)) }
+}
+
+// The lines that an edge's bars and the gaps between them took, in turn. A gap's are scaled to the
+// height of a bar.
+type Edge { times: List<F64> }
+
+fn Edge.new(bars: [Lines], layout: Layout) -> Edge {
+  scale = F64(layout.bar_height) / F64(layout.row_pitch - layout.bar_height)
+
+  // A narrow gap that was rounded down by a line mustn't make the bars look slow.
+  rounding = max(scale - 1.0, 0.0)
+  var times = List<F64>()
+  for index, bar in bars {
+    if index > 0 {
+      times.push(F64(bar.start - bars[index - 1].end) * scale + rounding)
+    }
+
+    times.push(F64(bar.size()))
+  }
+
+  Edge { times }
+}
+
+// The times on each side of one. Either may hold a stall of its own, so it's only believed up to a
+// tenth more than the time beyond it.
+fn Edge.beside(self, at: Int) -> List<F64> {
+  [-1, 1].filter_map(step => {
+    near = try @times.get(at + step)
+    if @times.get(at + 2 * step) is some(far) { min(near, 1.1 * far) } else { near }
+  })
+}
+
+// Whether a time is neither longer than the mean of those beside it, nor shorter than all the
+// others.
+fn Edge.is_smooth(self, at: Int) -> Bool {
+  time = @times.get(at) else return true
+  around = @beside(at)
+  if around.is_empty() { return true }
+  not is_clearly_longer(time, around.sum() / F64(around.size))
+    and not is_clearly_longer(least(@times[..at] + @times[at + 1..]), time)
+}
+
+// Two lines are allowed for rounding, and a twentieth for a smooth change of speed.
+fn is_clearly_longer(time: F64, than: F64) -> Bool { time - than >= 2.0 + than / 20.0 }
+
+fn Edge.trend(self, at: Int) -> F64 {
+  [first, gap, last] = @times else return 1.0
+  (gap / (if at == 0 { last } else { first })).clamp(0.75, 1.0)
+}
+
+fn least(times: [F64]) -> F64 { times.min_by(time => time) else panic("there's a time") }

@@ -1,0 +1,66 @@
+import arrays
+
+// Times three rows of the A4 form, whose bars and gaps take 20 lines each. The right bar is `lag`
+// lines behind the left, and each slip is a line and how many are added there.
+fn rows(lag: Int, slips: [(Int, Int)]) -> List<Passage> {
+  List.filled_by(3, row => {
+    Passage { left: bar_from(100 + 40 * row, slips), right: bar_from(100 + 40 * row + lag, slips) }
+  })
+}
+
+fn bar_from(start: Int, slips: [(Int, Int)]) -> Lines {
+  Lines { start: delayed(start, slips), end: delayed(start + 20, slips) }
+}
+
+fn delayed(line: Int, slips: [(Int, Int)]) -> Int {
+  line + slips.sum(((at, lines)) => if at < line { lines } else { 0 })
+}
+
+fn slip_in(row: Int, passages: [Passage]) -> Pace? {
+  find_slip(passages.get(row - 1), passages[row], passages.get(row + 1), Layout.a4())
+}
+
+test "a steady row has no slip, at any tilt" {
+  expect slip_in(each(0..3), rows(each(-38, -8, 0, 20, 38), [])) is none
+}
+
+test "a stall of 3 lines is found anywhere in any row, and one of 2 isn't" {
+  (row, lag) = (each(0..3), each(-30, -8, 0, 8, 30))
+  for at in 100 + 40 * row + min(lag, 0)..120 + 40 * row + max(lag, 0) {
+    expect slip_in(row, rows(lag, [(at, 3)])) is some(pace)
+      and pace.bar == 20.0
+      and pace.lag == F64(lag.abs())
+    expect slip_in(row, rows(lag, [(at, 2)])) is none
+  }
+}
+
+test "a lurch that skips 3 lines is found" {
+  row = each(0..3)
+  expect slip_in(row, rows(0, [(110 + 40 * row, -3)])) is some(pace) and pace.bar == 20.0
+}
+
+test "stalls between rows aren't slips in them" {
+  expect slip_in(each(0..3), rows(each(0, 8), [(132, each(0, 5, 500)), (172, 60)])) is none
+}
+
+test "a stall isn't hidden by others around it" {
+  others: List<(Int, Int)> =
+    each([(130, 30), (170, 30)], [(110, 30), (190, 30)], [(110, 30), (130, 30)])
+  expect slip_in(1, rows(0, others + [(150, 30)])) is some(pace) and pace.bar <= 22.0
+}
+
+test "a first row may be faster than the paper that's slowing down after it" {
+  passages = rows(0, [(110, 30), (130, 4), (150, 10)])
+  expect slip_in(0, passages) == Pace { bar: 24.0, lag: 0.0, trend: 0.8 }
+}
+
+test "a lone row only shows a slip in the difference between its bars" {
+  expect slip_in(0, rows(8, [(110, 30)])[..1]) is none
+  expect slip_in(0, rows(8, [(104, 30)])[..1]) == Pace { bar: 20.0, lag: 8.0, trend: 1.0 }
+}
+
+test "narrow gaps don't look like slips, though they're rounded" {
+  bars = [Lines { start: 0, end: 16 }, Lines { start: 17, end: 33 }, Lines { start: 34, end: 50 }]
+  [before, row, after] = arrays.map(bars, bar => Passage { left: bar, right: bar })
+  expect find_slip(before, row, after, Layout { ..Layout.a4(), row_pitch: 22 }) is none
+}
