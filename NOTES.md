@@ -23,6 +23,6 @@ SPEC.md is a brief, so these were decided here.
 - Bars are followed from the first line that shows the paper's whole width, so the top margin has to be deeper than a tilted sheet's leading corner.
 - The paper may be wider or narrower than the layout says by a quarter of a bubble's width, or 2 sensors if that's more.
 - A nick in the paper's edge is passed over. A tear that lasts from the end of one row to the end of the next rejects the sheet.
-- A row during which the speed changed is read only from the lines in which both bars were under the sensors.
+- A row that slipped is decided from the darkness that its bubbles are sure to have, so a mark that's just above the threshold may be blank there.
 - A sheet with several faults gets one reason. Being cut off comes first, then never showing both edges, then the count of bars.
 - An unfinished scan line at the end of the input is ignored.

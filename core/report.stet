@@ -50,7 +50,7 @@ Rejection is Shown {
       :wrong_bar_count(bars) => "wrong number of bars: {bars.left} left and {bars.right} right"
       :out_of_step => "one edge got two bars ahead, from too much tilt or a false bar"
       :false_tilt => "the bars show another tilt than the paper's, so one may be false"
-      :slipped => "a row's two bars disagree, from a slip while tilted or a damaged bar"
+      :slipped => "a slip or a damaged bar left a row in doubt"
       :stalled => "a row took more than max_row_lines to go by"
       :edges_lost => "the paper is torn, the wrong width, or partly off the sensors"
       :cut_off => "the input ended in the middle of the sheet"

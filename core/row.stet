@@ -1,11 +1,33 @@
 // One row of bubbles, as the sensors saw it.
 
 import ./layout { Layout }
-import ./marks { Darkness, rounded_down }
+import ./marks { Answer, Bounds, Darkness, Thresholds, decide, decide_within, rounded_down }
+import ./pace { Pace, find_slip }
+import ./slip
 import ./timing { Passage }
 
 // `sums` has a sum for every bubble, for each line of the whole passage.
 pub data Row { passage: Passage, sums: List<u32> }
+
+// The answer for each block, or none if a slip leaves any of them in doubt. It takes the rows on
+// both sides to tell whether this one slipped.
+pub fn Row.answers(
+  self,
+  before: Passage?,
+  after: Passage?,
+  layout: Layout,
+  thresholds: Thresholds,
+) -> List<Answer>? {
+  pace = find_slip(before, @passage, after, layout)
+    else return @darkness(layout).chunks(layout.choices).map(bubbles => decide(bubbles, thresholds))
+
+  var answers = List<Answer>()
+  for bubbles in @bounds(pace, layout).chunks(layout.choices) {
+    answers.push(try decide_within(bubbles, thresholds))
+  }
+
+  answers
+}
 
 // The mean darkness of each bubble, if the paper's speed was steady.
 pub fn Row.darkness(self, layout: Layout) -> List<Darkness> {
@@ -18,5 +40,16 @@ pub fn Row.darkness(self, layout: Layout) -> List<Darkness> {
     }
 
     rounded_down(total / (span.size() * F64(layout.bubble_width)))
+  })
+}
+
+fn Row.bounds(self, pace: Pace, layout: Layout) -> List<Bounds> {
+  columns = layout.columns()
+  List.filled_by(columns.size, column => {
+    lines = List.filled_by(@passage.whole().size(), line => {
+      F64(@sums[line * columns.size + column]) / F64(layout.bubble_width)
+    })
+
+    slip.bounds(lines, @passage, pace, layout.part_across(columns[column]))
   })
 }

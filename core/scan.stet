@@ -5,8 +5,9 @@ import ./drift { Drift }
 import ./history { History }
 import ./layout { Layout, Width }
 import ./line { Extent, sum_darkness }
-import ./marks { Answer, Thresholds, decide }
+import ./marks { Answer, Thresholds }
 import ./report { BarCounts, Outcome, Reading, Rejection }
+import ./row { Row }
 import ./timing { Passage }
 
 pub data Options {
@@ -26,6 +27,8 @@ pub type Scan {
   is_offset_fresh: Bool = false,
   lines: Size = 0,
   clock: RowClock,
+  // The latest row, which isn't decided until the next one has gone by, and the row before it.
+  latest: Row? = none,
   previous: Passage? = none,
   drift: Drift,
   // Each row's answers, one for each block.
@@ -41,7 +44,10 @@ pub fn Scan.new() -> Scan {
 }
 
 pub spec fn Scan.has_every_row(self, layout: Layout) -> Bool {
-  @rows.size <= layout.rows and (@fault is not none or @rows.size == min(@clock.rows, layout.rows))
+  waiting = Int(@latest is not none)
+  @rows.size + waiting <= layout.rows
+    and (@fault is not none or @rows.size + waiting == min(@clock.rows, layout.rows))
+    and (@fault is not none or @clock.rows < layout.rows or @latest is none)
 }
 
 // Takes the sheet's next scan line, in which the paper was found at `extent`.
@@ -97,11 +103,19 @@ fn Scan.read_row(
 ) fails Rejection {
   if not @is_offset_fresh { fail :edges_lost }
   if passage.whole().size() > history.capacity { fail :stalled }
-  trusted = passage.trusted(@previous) else fail :slipped
-  darkness = history.row(trusted).darkness(layout)
-  @rows.push(darkness.chunks(layout.choices).map(bubbles => decide(bubbles, thresholds)))
-  @previous = passage
+  if not passage.can_follow(@latest?.passage) { fail :slipped }
+  @decide_latest(passage, layout, thresholds)
+  @latest = history.row(passage)
   @is_offset_fresh = false
+  if @rows.size + 1 == layout.rows { @decide_latest(none, layout, thresholds) }
+}
+
+fn Scan.decide_latest(edit self, next: Passage?, layout: Layout, thresholds: Thresholds)
+    fails Rejection {
+  row = @latest.take() else return
+  answers = row.answers(@previous, next, layout, thresholds) else fail :slipped
+  @rows.push(answers)
+  @previous = row.passage
 }
 
 // The verdict on a sheet that has gone by.

@@ -10,6 +10,11 @@ pub fn Passage.whole(self) -> Lines {
   Lines { start: min(@left.start, @right.start), end: max(@left.end, @right.end) }
 }
 
+// When each bar began and ended, in order, counted from the start of the passage.
+pub fn Passage.bar_ends(self) -> List<Int> {
+  [@left.start, @left.end, @right.start, @right.end].sorted().map(line => line - @whole().start)
+}
+
 // For how many lines both bars were under the sensors. It's negative if they didn't even meet.
 pub fn Passage.overlap_lines(self) -> Int {
   min(@left.end, @right.end) - max(@left.start, @right.start)
@@ -49,34 +54,24 @@ pub fn Passage.span_at(self, part: F64) -> Span {
   }
 }
 
-// Returns the part of a passage that can be trusted, or none if the row can't be read safely.
+// Whether two bars can be trusted to be one row's, after the row before.
 //
-// If the rollers slipped while the row was going by, span_at could point beside a bubble. But
-// while both bars are under the sensors, so is every bubble between them, at any speed. So a row
-// that isn't known to be steady is read from those lines alone, if the tilt leaves enough of them.
-pub fn Passage.trusted(self, previous: Passage?) -> Passage? {
+// When the speed has changed, a slip can't be told from a bar that's out of place. That's only safe
+// if the bars overlap, because while both are under the sensors, so is every bubble between them.
+pub fn Passage.can_follow(self, previous: Passage?) -> Bool {
   // The second row has to bear the first one out.
-  before = previous else return if @has_equal_bars() { self } else { @overlap() }
+  before = previous else return @has_equal_bars() or @has_overlap()
 
   // If the speed didn't change and the tilt seems to have, then a bar is out of place.
-  if @has_speed_of(before) {
-    return if @has_tilt_of(before) { self } else { none }
-  }
+  if @has_speed_of(before) { return @has_tilt_of(before) }
 
-  // So it is if the other edge now leads, which no slip can cause.
-  if @leans_against(before) { return none }
-
-  // It may be the row before that slipped, and it can't be read again.
-  if before.overlap() is none { return none }
-  @overlap()
+  // So it is if the other edge now leads, which no slip can cause. And it may be either row that
+  // slipped.
+  not @leans_against(before) and before.has_overlap() and @has_overlap()
 }
 
-// The lines in which both bars were under the sensors, if that's at least a third of a bar.
-fn Passage.overlap(self) -> Passage? {
-  (start, end) = (max(@left.start, @right.start), min(@left.end, @right.end))
-  if 3 * (end - start) < min(@left.size(), @right.size()) { return none }
-  Passage { left: Lines { start, end }, right: Lines { start, end } }
-}
+// Whether both bars were under the sensors for at least a third of a bar.
+fn Passage.has_overlap(self) -> Bool { 3 * @overlap_lines() >= min(@left.size(), @right.size()) }
 
 fn Passage.has_equal_bars(self) -> Bool { are_close(@left.size(), @right.size()) }
 

@@ -25,49 +25,49 @@ test "a bubble always has some lines, inside the passage" (row: Passage, a: u8, 
   expect 0 <= found.start < found.end <= row.whole().size()
 }
 
-test "a steady row is trusted whole, even if the paper has sped up" {
+test "a steady row is trusted, even if the paper has sped up" {
   first = passage((100, 112), (120, 132))
-  expect first.trusted(none) == first
+  expect first.can_follow(none)
   faster = passage((124, 134), (141, 151))
-  expect faster.trusted(first) == faster
+  expect faster.can_follow(first)
 }
 
-test "a slightly tilted first row is read whole, like a steady second one" {
+test "a slightly tilted first row is trusted, like a steady second one" {
   first = passage((76, 88), (80, 92))
-  expect first.trusted(none) == first
+  expect first.can_follow(none)
   second = passage((100, 112), (104, 116))
-  expect second.trusted(first) == second
+  expect second.can_follow(first)
 }
 
 test "two equal stalls don't pass for a steady row" {
-  expect passage((100, 135), (139, 174)).trusted(passage((76, 88), (92, 104))) is none
+  expect not passage((100, 135), (139, 174)).can_follow(passage((76, 88), (92, 104)))
 
   // As a first row, it's only found out by the second.
-  expect passage((160, 172), (169, 181)).trusted(passage((100, 130), (127, 157))) is none
+  expect not passage((160, 172), (169, 181)).can_follow(passage((100, 130), (127, 157)))
 }
 
 test "a bar that's out of place is refused" {
-  expect passage((100, 112), (99, 111)).trusted(passage((76, 88), (80, 92))) is none
+  expect not passage((100, 112), (99, 111)).can_follow(passage((76, 88), (80, 92)))
 
   // A change of speed doesn't excuse it.
-  expect passage((100, 118), (109, 127)).trusted(passage((76, 88), (70, 82))) is none
+  expect not passage((100, 118), (109, 127)).can_follow(passage((76, 88), (70, 82)))
 }
 
-test "a row that slipped is read while both bars were under the sensors" {
+test "a row that slipped is trusted if both bars were under the sensors together" {
   before = passage((76, 88), (80, 92))
-  expect passage((100, 142), (134, 146)).trusted(before) == passage((134, 142), (134, 142))
-  expect passage((100, 142), (134, 146)).trusted(none) == passage((134, 142), (134, 142))
+  expect passage((100, 142), (134, 146)).can_follow(before)
+  expect passage((100, 142), (134, 146)).can_follow(none)
 
   // The bars took equally long, since the paper stalled once for each.
-  expect passage((100, 182), (174, 256)).trusted(before) is none
-  expect passage((100, 182), (174, 186)).trusted(before) == passage((174, 182), (174, 182))
+  expect not passage((100, 182), (174, 256)).can_follow(before)
+  expect passage((100, 182), (174, 186)).can_follow(before)
 }
 
 test "a slip is refused if the tilt leaves too little of the row" {
-  expect passage((100, 142), (139, 151)).trusted(none) is none
-  expect passage((100, 112), (130, 142)).trusted(passage((76, 88), (90, 102))) is none
+  expect not passage((100, 142), (139, 151)).can_follow(none)
+  expect not passage((100, 112), (130, 142)).can_follow(passage((76, 88), (90, 102)))
 }
 
 test "a row that contradicts a steeply tilted one is refused" {
-  expect passage((100, 112), (104, 116)).trusted(passage((60, 72), (80, 92))) is none
+  expect not passage((100, 112), (104, 116)).can_follow(passage((60, 72), (80, 92)))
 }

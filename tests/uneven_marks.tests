@@ -82,10 +82,9 @@ test "a stall doesn't hide a double mark" {
 
 test "a swing in speed doesn't lose a mark on a tilted sheet" {
   page = page_with(List.filled_by(50, row => (180, 160 + 40 * row, 24, 12)))
-  match read(page, Feed { tilt: 0.5, wobble: 0.2 }) {
-    :read(reading) => expect reading.answers[..50].all(answer => answer == :marked(0))
-    :rejected(reason) => expect reason == :slipped
-  }
+  outcome = read(page, Feed { tilt: 0.5, wobble: 0.2 })
+  expect outcome == :rejected(:slipped)
+    or (outcome is :read(reading) and reading.answers[..50].all(answer => answer == :marked(0)))
 }
 
 test "even marks are read wherever in a row the rollers stall" {

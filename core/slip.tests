@@ -1,0 +1,48 @@
+import ./track { Lines }
+
+// Each run is a darkness and a number of lines.
+fn lines_of(runs: [(F64, Size)]) -> List<F64> {
+  runs.flat_map(((darkness, count)) => List.filled(count, darkness))
+}
+
+fn straight(runs: [(F64, Size)]) -> Bounds {
+  lines = lines_of(runs)
+  bar = Lines { start: 100, end: 100 + lines.size }
+  bounds(lines, Passage { left: bar, right: bar }, Pace { bar: 20.0, lag: 0.0, trend: 1.0 }, 0.5)
+}
+
+test "an even bubble has one darkness, however it slipped" {
+  expect straight([(101.0, each(5, 20, 23, 100))]) == Bounds { low: 101, high: 101 }
+}
+
+test "the bounds hold the paper's darkness, whichever line stalled or was skipped" {
+  (dark, extra) = (each(5..16), each(-3, 3, 10, 90))
+  on_paper = 20 + 9 * dark
+  for found in [
+    straight([(20.0, 20 - dark + extra), (200.0, dark)]),
+    straight([(20.0, 20 - dark), (200.0, dark + extra)]),
+  ] {
+    expect found.low <= on_paper <= found.high
+  }
+}
+
+test "a stall on a firm mark leaves it firm" {
+  expect straight([(20.0, 3), (200.0, 47)]) == Bounds { low: 161, high: 200 }
+}
+
+// The leading bar is 8 lines ahead, and the rollers stall for 30 before the other one begins.
+fn tilted(runs: [(F64, Size)], is_left_first: Bool, from_leading: F64) -> Bounds {
+  (leading, trailing) = (Lines { start: 100, end: 150 }, Lines { start: 138, end: 158 })
+  pace = Pace { bar: 20.0, lag: 8.0, trend: 1.0 }
+  if is_left_first {
+    bounds(lines_of(runs), Passage { left: leading, right: trailing }, pace, from_leading)
+  } else {
+    bounds(lines_of(runs), Passage { left: trailing, right: leading }, pace, 1.0 - from_leading)
+  }
+}
+
+test "a stall only casts doubt on the part of a bubble that it may have been in" {
+  is_left_first = each(true, false)
+  expect tilted([(200.0, 38), (20.0, 20)], is_left_first, 1.0) == Bounds { low: 20, high: 20 }
+  expect tilted([(200.0, 35), (20.0, 23)], is_left_first, 0.0).high == 92
+}
