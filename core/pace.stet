@@ -12,6 +12,9 @@ pub data Pace {
   // The first and last rows have a neighbor on one side only. If the paper was faster the nearer it
   // was to such a row, then the row may have needed only this part of those lines.
   trend: F64,
+  // If a bar was quicker than all those around it, the paper lurched, and the sensors may have
+  // missed this many lines' worth of it.
+  skipped: F64,
 }
 
 // Returns none if the row went by steadily, as far as the bars can show.
@@ -23,18 +26,23 @@ pub fn find_slip(before: Passage?, row: Passage, after: Passage?, layout: Layout
   (leading, trailing) = if row.tilt() >= 0.0 { (left, right) } else { (right, left) }
   quickest = min(least(left.times), least(right.times))
 
+  // A stall only adds lines, so the quickest times are the ones to believe.
+  bar = least(left.beside(at) + right.beside(at) + [left.times[at], right.times[at]])
+
   // On a steep row, there's a time after one bar and before the other, which only the gaps show.
   is_steady = left.is_smooth(at)
     and right.is_smooth(at)
-    and max(left.times[at], right.times[at]) <= 1.25 * quickest + 1.0
+    and max(left.times[at], right.times[at]) <= 1.25 * bar + 1.0
     and (row.overlap_lines() >= 0 or (leading.is_smooth(at + 1) and trailing.is_smooth(at - 1)))
   if is_steady { return none }
 
-  // A stall only adds lines, so the quickest times are the ones to believe.
-  around = left.beside(at) + right.beside(at)
-  bar = if around.is_empty() { quickest } else { least(around) }
   lag = least(rows.map(passage => F64(passage.shortest_lag()))) * bar / quickest
-  Pace { bar, lag, trend: min(left.trend(at), right.trend(at)) }
+  Pace {
+    bar,
+    lag: min(lag, F64(row.shortest_lag())),
+    trend: min(left.trend(at), right.trend(at)),
+    skipped: max(left.skipped(at), right.skipped(at)),
+  }
 }
 
 // The lines that an edge's bars and the gaps between them took, in turn. A gap's are scaled to the
@@ -67,14 +75,18 @@ fn Edge.beside(self, at: Int) -> List<F64> {
   })
 }
 
-// Whether a time is neither longer than the mean of those beside it, nor shorter than all the
-// others.
 fn Edge.is_smooth(self, at: Int) -> Bool {
   time = @times.get(at) else return true
   around = @beside(at)
   if around.is_empty() { return true }
-  not is_clearly_longer(time, around.sum() / F64(around.size))
-    and not is_clearly_longer(least(@times[..at] + @times[at + 1..]), time)
+  not is_clearly_longer(time, around.sum() / F64(around.size)) and @skipped(at) == 0.0
+}
+
+// How much shorter a time is than all the others, if it clearly is.
+fn Edge.skipped(self, at: Int) -> F64 {
+  others = @times[..at] + @times[at + 1..]
+  if others.is_empty() or not is_clearly_longer(least(others), @times[at]) { return 0.0 }
+  least(others) - @times[at]
 }
 
 // Two lines are allowed for rounding, and a twentieth for a smooth change of speed.

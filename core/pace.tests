@@ -36,7 +36,9 @@ test "a stall of 3 lines is found anywhere in any row, and one of 2 isn't" {
 
 test "a lurch that skips 3 lines is found" {
   row = each(0..3)
-  expect slip_in(row, rows(0, [(110 + 40 * row, -3)])) is some(pace) and pace.bar == 20.0
+  expect slip_in(row, rows(0, [(110 + 40 * row, -3)])) is some(pace)
+    and pace.bar == 17.0
+    and pace.skipped == 3.0
 }
 
 test "stalls between rows aren't slips in them" {
@@ -51,12 +53,13 @@ test "a stall isn't hidden by others around it" {
 
 test "a first row may be faster than the paper that's slowing down after it" {
   passages = rows(0, [(110, 30), (130, 4), (150, 10)])
-  expect slip_in(0, passages) == Pace { bar: 24.0, lag: 0.0, trend: 0.8 }
+  expect slip_in(0, passages) == Pace { bar: 24.0, lag: 0.0, trend: 0.8, skipped: 0.0 }
 }
 
 test "a lone row only shows a slip in the difference between its bars" {
   expect slip_in(0, rows(8, [(110, 30)])[..1]) is none
-  expect slip_in(0, rows(8, [(104, 30)])[..1]) == Pace { bar: 20.0, lag: 8.0, trend: 1.0 }
+  expect slip_in(0, rows(8, [(104, 30)])[..1])
+    == Pace { bar: 20.0, lag: 8.0, trend: 1.0, skipped: 0.0 }
 }
 
 test "narrow gaps don't look like slips, though they're rounded" {

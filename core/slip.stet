@@ -17,43 +17,113 @@ const negligible = 0.001
 pub fn bounds(lines: [F64], passage: Passage, pace: Pace, part: F64) -> Bounds {
   require lines.size == passage.whole().size()
 
-  // Places are distances down the paper, in the lines that they'd have taken without the slip.
-  top = pace.lag * (if passage.tilt() >= 0.0 { part } else { 1.0 - part })
-  places = [0.0, min(pace.lag, pace.bar), max(pace.lag, pace.bar), pace.bar + pace.lag]
-  times = passage.bar_ends()
-  var low = 0.0, high = 0.0, height = 0.0
-  for k in 0..3 {
-    length = places[k + 1] - places[k]
-    bubble = Span { start: max(top - places[k], 0.0), end: min(top + pace.bar - places[k], length) }
-    stretch = Stretch { lines: lines[times[k]..times[k + 1]], length, bubble }
-    if bubble.size() < negligible or stretch.lines.is_empty() { continue }
-    (lightest, darkest) = stretch.extremes(stretch.caution() * pace.trend)
-    low += lightest * bubble.size()
-    high += darkest * bubble.size()
-    height += bubble.size()
+  from_leading = if passage.tilt() >= 0.0 { part } else { 1.0 - part }
+  stretches = cut(lines, passage, pace, from_leading)
+  if stretches.is_empty() { return Bounds { low: 0, high: 255 } }
+
+  // Whatever slowed all three stretches wasn't a stall, so an even bubble is held to the row's own
+  // pace.
+  slowing = max(stretches.map(stretch => stretch.slowing()).min_by(it => it) else 1.0, 1.0)
+  own = stretches.map(stretch => stretch.scaled(slowing))
+  if pace.lag < pace.bar and even_level(own) is some(level) {
+    return mean(own.map(stretch => stretch.without_stall(level).part(1.0)))
   }
 
-  if height == 0.0 { return Bounds { low: 0, high: 255 } }
-  Bounds { low: rounded_down(low / height), high: rounded_down(high / height) }
+  // What a lurch skipped may be like any of the lines that were seen.
+  ranked = lines.sorted_by(darkness => darkness)
+  skipped = Part { low: ranked[0], high: ranked[ranked.size - 1], size: pace.skipped }
+  mean(stretches.map(stretch => stretch.part(stretch.caution() * pace.trend)) + [skipped])
+}
+
+// The least and the most that a part of a bubble can average.
+type Part { low: F64, high: F64, size: F64 }
+
+fn mean(parts: [Part]) -> Bounds {
+  size = parts.sum(part => part.size)
+  Bounds {
+    low: rounded_down(parts.sum(part => part.low * part.size) / size),
+    high: rounded_down(parts.sum(part => part.high * part.size) / size),
+  }
 }
 
 // The lines that were scanned along a length of paper, and the part of it that's in the bubble.
-type Stretch { lines: [F64], length: F64, bubble: Span }
+// Lengths are in the lines that they'd have taken without the slip.
+type Stretch { lines: List<F64>, length: F64, bubble: Span, is_middle: Bool }
+
+// The first stretch is turned around, so that like the last, its lines lead out of the bubble.
+fn cut(lines: [F64], passage: Passage, pace: Pace, from_leading: F64) -> List<Stretch> {
+  top = pace.lag * from_leading
+  places = [0.0, min(pace.lag, pace.bar), max(pace.lag, pace.bar), pace.bar + pace.lag]
+  times = passage.bar_ends()
+  var stretches = List<Stretch>()
+  for k in 0..3 {
+    length = places[k + 1] - places[k]
+    var seen = copy lines[times[k]..times[k + 1]]
+    var bubble = Span {
+      start: max(top - places[k], 0.0),
+      end: min(top + pace.bar - places[k], length),
+    }
+
+    if k == 0 {
+      seen.reverse()
+      bubble = Span { start: length - bubble.end, end: length - bubble.start }
+    }
+
+    if bubble.size() >= negligible and not seen.is_empty() {
+      stretches.push(Stretch { lines: seen, length, bubble, is_middle: k == 1 })
+    }
+  }
+
+  stretches
+}
+
+fn Stretch.slowing(self) -> F64 { F64(@lines.size) / @length }
+
+fn Stretch.scaled(self, by: F64) -> Stretch {
+  Stretch {
+    ..self,
+    length: @length * by,
+    bubble: Span { start: @bubble.start * by, end: @bubble.end * by },
+  }
+}
+
+// The darkness of the lines that were certainly in the bubble, if they're all alike.
+fn even_level(stretches: [Stretch]) -> F64? {
+  certain = stretches.flat_map(stretch => copy stretch.certain_lines())
+  if certain.is_empty() { return none }
+  level = certain.sum() / F64(certain.size)
+  if certain.all(darkness => are_alike(darkness, level)) { level } else { none }
+}
+
+// The line at the bubble's edge is left out, since rounding may have put it on the wrong side.
+fn Stretch.certain_lines(self) -> [F64] {
+  if @is_middle { @lines } else { @lines.first_items(max(@bubble.lines().end - 2, 0)) }
+}
+
+// Noise, and being a sensor to one side, make the lines of an even mark differ by this much.
+fn are_alike(a: F64, b: F64) -> Bool { (a - b).abs() <= 25.0 }
+
+// If an even bubble's level lasts for about as many lines as it should, and the spare lines all
+// come after that, then the stall was beside the bubble, and what it saw there doesn't count.
+fn Stretch.without_stall(self, level: F64) -> Stretch {
+  run = F64(@lines.find_where(darkness => not are_alike(darkness, level)) else @lines.size)
+  rest = F64(@lines.size) - run
+  if run > 1.5 * @length + 1.0 or rest < max(@length, run) { return self }
+  kept = @bubble.lines().end
+  Stretch { ..self, lines: @lines[..kept], length: F64(kept) }
+}
 
 // The pace comes from the rows around, and may be out by more, the worse this one slipped. So the
 // paper is allowed to have needed only this part of the lines.
-fn Stretch.caution(self) -> F64 { (@length / F64(@lines.size)).sqrt().clamp(0.7, 0.95) }
+fn Stretch.caution(self) -> F64 { (1.0 / @slowing()).sqrt().clamp(0.7, 0.95) }
 
-// The least and the most that the bubble's part can average.
-fn Stretch.extremes(self, caution: F64) -> (F64, F64) {
-  // If the stretch has too few lines, the paper lurched, and this much of it may have had none.
-  count = F64(@lines.size)
-  skipped = max(@length - count, 0.0)
-
-  // The paper above and below the bubble needed its lines too.
+fn Stretch.part(self, caution: F64) -> Part {
+  // The fewest lines that a unit of paper can have had. The paper above and below the bubble needed
+  // its lines too.
+  rate = caution * min(@slowing(), 1.0)
   possible = Span {
-    start: caution * max(@bubble.start - skipped, 0.0),
-    end: count - caution * max(@length - @bubble.end - skipped, 0.0),
+    start: rate * @bubble.start,
+    end: F64(@lines.size) - rate * (@length - @bubble.end),
   }
 
   var samples = List<Sample>()
@@ -61,12 +131,13 @@ fn Stretch.extremes(self, caution: F64) -> (F64, F64) {
     samples.push(Sample { darkness: @lines[at], share: possible.share_of(at) })
   }
 
-  // What was skipped may be like any of the lines that were seen.
   samples.sort_by(sample => sample.darkness)
-  samples[0].share += skipped
-  samples[samples.size - 1].share += skipped
-  needed = caution * @bubble.size()
-  (mean_of_first(samples, needed), mean_of_first(samples.reversed(), needed))
+  needed = rate * @bubble.size()
+  Part {
+    low: mean_of_first(samples, needed),
+    high: mean_of_first(samples.reversed(), needed),
+    size: @bubble.size(),
+  }
 }
 
 // A line, and how much of it may have been in the bubble.

@@ -133,3 +133,38 @@ test "a slip may reject a sheet, but never changes a clear answer" (seed: Int) {
   outcome = read(page, feed)
   expect outcome is :rejected(:slipped | :stalled) or is_right(outcome, page)
 }
+
+// Any darkness, so that many are close to a threshold or to each other.
+fn evenly_marked_page(edit rng: random.Rng) -> Page {
+  var page = Page.new(short_layout(), margin)
+  for question in 0..4 * rows {
+    for choice in rng.sample([0, 1, 2, 3, 4], 2) {
+      page.mark(question, choice, u8(rng.between(40, 230)))
+    }
+  }
+
+  page
+}
+
+test "even marks of any darkness are read through lurches and a stall" (seed: Int) {
+  var rng = random.new(seed)
+  page = evenly_marked_page(edit rng)
+  var feed = random_feed(edit rng, 0.4, 0.4)
+  feed.stalls.push(random_stall(edit rng))
+  expect is_right(read(page, feed), page)
+}
+
+test "even marks are read through a stall that's just beside them" {
+  set_time_limit(120s)
+  var page = Page.new(short_layout(), margin)
+  for question in 0..4 * rows {
+    for (choice, brightness) in [(0, u8(55)), (4, if question % 2 == 0 { 80 } else { 110 })] {
+      (x, y) = corner(question, choice)
+      page.paint(x, y, 24, 20, brightness)
+    }
+  }
+
+  stall = Stall { at: margin + 40 + each(-6..26), lines: 60 }
+  feed = Feed { tilt: each(-0.39, 0.39), stalls: [stall], noise: 20 }
+  expect is_right(read(page, feed), page)
+}
