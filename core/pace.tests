@@ -53,13 +53,17 @@ test "a stall isn't hidden by others around it" {
 
 test "a first row may be faster than the paper that's slowing down after it" {
   passages = rows(0, [(110, 30), (130, 4), (150, 10)])
-  expect slip_in(0, passages) == Pace { bar: 24.0, lag: 0.0, trend: 0.8, skipped: 0.0 }
+  expect slip_in(0, passages) == Pace { bar: 24.0, lag: 0.0, caution: 0.8, skipped: 0.0 }
+}
+
+test "a first row may be faster too if a stall after it hides how the speed was changing" {
+  expect slip_in(0, rows(0, [(110, 30), (130, 30)])) is some(pace) and pace.caution == 0.7
 }
 
 test "a lone row only shows a slip in the difference between its bars" {
   expect slip_in(0, rows(8, [(110, 30)])[..1]) is none
   expect slip_in(0, rows(8, [(104, 30)])[..1])
-    == Pace { bar: 20.0, lag: 8.0, trend: 1.0, skipped: 0.0 }
+    == Pace { bar: 20.0, lag: 8.0, caution: 1.0, skipped: 0.0 }
 }
 
 test "narrow gaps don't look like slips, though they're rounded" {

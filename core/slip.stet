@@ -32,7 +32,7 @@ pub fn bounds(lines: [F64], passage: Passage, pace: Pace, part: F64) -> Bounds {
   // What a lurch skipped may be like any of the lines that were seen.
   ranked = lines.sorted_by(darkness => darkness)
   skipped = Part { low: ranked[0], high: ranked[ranked.size - 1], size: pace.skipped }
-  mean(stretches.map(stretch => stretch.part(stretch.caution() * pace.trend)) + [skipped])
+  mean(stretches.map(stretch => stretch.part(stretch.caution() * pace.caution)) + [skipped])
 }
 
 // The least and the most that a part of a bubble can average.

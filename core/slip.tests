@@ -9,7 +9,7 @@ fn straight(runs: [(F64, Size)]) -> Bounds {
   lines = lines_of(runs)
   bar = Lines { start: 100, end: 100 + lines.size }
   seen = F64(min(lines.size, 20))
-  pace = Pace { bar: seen, lag: 0.0, trend: 1.0, skipped: 20.0 - seen }
+  pace = Pace { bar: seen, lag: 0.0, caution: 1.0, skipped: 20.0 - seen }
   bounds(lines, Passage { left: bar, right: bar }, pace, 0.5)
 }
 
@@ -35,7 +35,7 @@ test "a stall on a firm mark leaves it firm" {
 // The leading bar is 8 lines ahead, and the rollers stall for 30 before the other one begins.
 fn tilted(runs: [(F64, Size)], is_left_first: Bool, from_leading: F64) -> Bounds {
   (leading, trailing) = (Lines { start: 100, end: 150 }, Lines { start: 138, end: 158 })
-  pace = Pace { bar: 20.0, lag: 8.0, trend: 1.0, skipped: 0.0 }
+  pace = Pace { bar: 20.0, lag: 8.0, caution: 1.0, skipped: 0.0 }
   if is_left_first {
     bounds(lines_of(runs), Passage { left: leading, right: trailing }, pace, from_leading)
   } else {
