@@ -34,12 +34,14 @@ pub fn Row.darkness(self, layout: Layout) -> List<Darkness> {
   columns = layout.columns()
   List.filled_by(columns.size, column => {
     span = @passage.span_at(layout.part_across(columns[column]))
-    var total = 0.0
-    for line in span.lines().start..span.lines().end {
-      total += span.share_of(line) * F64(@sums[line * columns.size + column])
-    }
+    lines = span.lines()
+    var whole = 0
+    for line in lines.start..lines.end { whole += @sums[line * columns.size + column] }
 
-    rounded_down(total / (span.size() * F64(layout.bubble_width)))
+    // The first and last lines may be partly outside the bubble.
+    above = (span.start - F64(lines.start)) * F64(@sums[lines.start * columns.size + column])
+    below = (F64(lines.end) - span.end) * F64(@sums[(lines.end - 1) * columns.size + column])
+    rounded_down((F64(whole) - above - below) / (span.size() * F64(layout.bubble_width)))
   })
 }
 
