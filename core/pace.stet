@@ -9,8 +9,8 @@ pub data Pace {
   // For a bar to go by, and for the later bar to follow the earlier one.
   bar: F64,
   lag: F64,
-  // The first and last rows have a neighbor on one side only. The more the speed was changing
-  // there, the faster they may have been, down to this part of those lines.
+  // The first and last rows have a neighbor on one side only. The more the times there disagree,
+  // the faster such a row may have been, down to this part of those lines.
   caution: F64,
   // If a bar was quicker than all those around it, the paper lurched, and the sensors may have
   // missed this many lines' worth of it.
@@ -40,7 +40,7 @@ pub fn find_slip(before: Passage?, row: Passage, after: Passage?, layout: Layout
   Pace {
     bar,
     lag: min(lag, F64(row.shortest_lag())),
-    caution: min(left.caution(at), right.caution(at)),
+    caution: min(left.caution(), right.caution()),
     skipped: max(left.skipped(at), right.skipped(at)),
   }
 }
@@ -92,10 +92,9 @@ fn Edge.skipped(self, at: Int) -> F64 {
 // Two lines are allowed for rounding, and a twentieth for a smooth change of speed.
 fn is_clearly_longer(time: F64, than: F64) -> Bool { time - than >= 2.0 + than / 20.0 }
 
-fn Edge.caution(self, at: Int) -> F64 {
+fn Edge.caution(self) -> F64 {
   [first, gap, last] = @times else return 1.0
-  neighbor = if at == 0 { last } else { first }
-  max(min(gap, neighbor) / max(gap, neighbor), 0.7)
+  max(least(@times) / max(first, max(gap, last)), 0.7)
 }
 
 fn least(times: [F64]) -> F64 { times.min_by(time => time) else panic("there's a time") }

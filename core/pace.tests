@@ -53,7 +53,7 @@ test "a stall isn't hidden by others around it" {
 
 test "a first row may be faster than the paper that's slowing down after it" {
   passages = rows(0, [(110, 30), (130, 4), (150, 10)])
-  expect slip_in(0, passages) == Pace { bar: 24.0, lag: 0.0, caution: 0.8, skipped: 0.0 }
+  expect slip_in(0, passages) == Pace { bar: 24.0, lag: 0.0, caution: 0.7, skipped: 0.0 }
 }
 
 test "a first row may be faster too if a stall after it hides how the speed was changing" {

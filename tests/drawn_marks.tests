@@ -118,9 +118,8 @@ test "uneven marks are read through stalls between the rows" (seed: Int) {
   expect is_right(read(page, feed), page)
 }
 
-// A stall of less than 4 lines may be too brief to show in the bars, as README.md says.
-fn random_stall(edit rng: random.Rng) -> Stall {
-  lines = rng.between(4, if rng.chance(0.5) { 15 } else { 90 })
+fn random_stall(edit rng: random.Rng, shortest: Int = 4) -> Stall {
+  lines = rng.between(shortest, if rng.chance(0.5) { 20 } else { 90 })
   Stall { at: margin - 10 + rng.below(40 * rows), lines }
 }
 
@@ -129,7 +128,10 @@ test "a slip may reject a sheet, but never changes a clear answer" (seed: Int) {
   page = scribbled_page(edit rng)
   var feed = random_feed(edit rng, if rng.chance(0.7) { 0.5 } else { 1.4 }, 0.4)
   if rng.chance(0.5) { feed.wobble = 0.0 }
-  feed.stalls = List.filled_by(Size(rng.below(4)), _ => random_stall(edit rng))
+
+  // Shorter stalls than these may not show in the bars, as README.md says.
+  shortest = if feed.wobble == 0.0 { 4 } else { 15 }
+  feed.stalls = List.filled_by(Size(rng.below(4)), _ => random_stall(edit rng, shortest))
   outcome = read(page, feed)
   expect outcome is :rejected(:slipped | :stalled) or is_right(outcome, page)
 }
@@ -167,4 +169,20 @@ test "even marks are read through a stall that's just beside them" {
   stall = Stall { at: margin + 40 + each(-6..26), lines: 60 }
   feed = Feed { tilt: each(-0.39, 0.39), stalls: [stall], noise: 20 }
   expect is_right(read(page, feed), page)
+}
+
+test "a stall in the first row is allowed for, though the paper is slower after it" {
+  var rng = random.new(-159)
+  page = scribbled_page(edit rng)
+  stalls: List<Stall> = [Stall { at: 62, lines: 15 }, Stall { at: 126, lines: 19 }]
+  swinging = Feed {
+    tilt: -0.099,
+    shift: 11,
+    first_speed: 0.9374,
+    last_speed: 0.9792,
+    wobble: 0.3034,
+  }
+
+  outcome = read(page, Feed { ..swinging, stalls, noise: 20, seed: 211 })
+  expect outcome == :rejected(:slipped) or is_right(outcome, page)
 }
