@@ -79,18 +79,21 @@ fn Edge.is_smooth(self, at: Int) -> Bool {
   time = @times.get(at) else return true
   around = @beside(at)
   if around.is_empty() { return true }
-  not is_clearly_longer(time, around.sum() / F64(around.size)) and @skipped(at) == 0.0
+  not @is_clearly_longer(time, around.sum() / F64(around.size)) and @skipped(at) == 0.0
 }
 
 // How much shorter a time is than all the others, if it clearly is.
 fn Edge.skipped(self, at: Int) -> F64 {
   others = @times[..at] + @times[at + 1..]
-  if others.is_empty() or not is_clearly_longer(least(others), @times[at]) { return 0.0 }
+  if others.is_empty() or not @is_clearly_longer(least(others), @times[at]) { return 0.0 }
   least(others) - @times[at]
 }
 
-// Two lines are allowed for rounding, and a twentieth for a smooth change of speed.
-fn is_clearly_longer(time: F64, than: F64) -> Bool { time - than >= 2.0 + than / 20.0 }
+// Two lines are allowed for rounding, and a part for a smooth change of speed. That cancels out
+// between two neighbors, so a row with only one is allowed more.
+fn Edge.is_clearly_longer(self, time: F64, than: F64) -> Bool {
+  time - than >= 2.0 + than / (if @times.size == 5 { 20.0 } else { 12.0 })
+}
 
 fn Edge.caution(self) -> F64 {
   [first, gap, last] = @times else return 1.0

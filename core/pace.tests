@@ -24,21 +24,22 @@ test "a steady row has no slip, at any tilt" {
   expect slip_in(each(0..3), rows(each(-38, -8, 0, 20, 38), [])) is none
 }
 
-test "a stall of 3 lines is found anywhere in any row, and one of 2 isn't" {
+test "the shortest stall that's found is 3 lines, or 4 in an end row, wherever it is" {
   (row, lag) = (each(0..3), each(-30, -8, 0, 8, 30))
+  lines = if row == 1 { 3 } else { 4 }
   for at in 100 + 40 * row + min(lag, 0)..120 + 40 * row + max(lag, 0) {
-    expect slip_in(row, rows(lag, [(at, 3)])) is some(pace)
+    expect slip_in(row, rows(lag, [(at, lines)])) is some(pace)
       and pace.bar == 20.0
       and pace.lag == F64(lag.abs())
-    expect slip_in(row, rows(lag, [(at, 2)])) is none
+    expect slip_in(row, rows(lag, [(at, lines - 1)])) is none
   }
 }
 
-test "a lurch that skips 3 lines is found" {
+test "a lurch that skips 4 lines is found" {
   row = each(0..3)
-  expect slip_in(row, rows(0, [(110 + 40 * row, -3)])) is some(pace)
-    and pace.bar == 17.0
-    and pace.skipped == 3.0
+  expect slip_in(row, rows(0, [(110 + 40 * row, -4)])) is some(pace)
+    and pace.bar == 16.0
+    and pace.skipped == 4.0
 }
 
 test "stalls between rows aren't slips in them" {

@@ -130,8 +130,9 @@ test "a slip may reject a sheet, but never changes a clear answer" (seed: Int) {
   if rng.chance(0.5) { feed.wobble = 0.0 }
 
   // Shorter stalls than these may not show in the bars, as README.md says.
-  shortest = if feed.wobble == 0.0 { 4 } else { 15 }
-  feed.stalls = List.filled_by(Size(rng.below(4)), _ => random_stall(edit rng, shortest))
+  count = Size(rng.below(4))
+  shortest = if feed.wobble == 0.0 and count == 1 { 5 } else { 15 }
+  feed.stalls = List.filled_by(count, _ => random_stall(edit rng, shortest))
   outcome = read(page, feed)
   expect outcome is :rejected(:slipped | :stalled) or is_right(outcome, page)
 }

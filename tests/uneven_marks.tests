@@ -50,6 +50,17 @@ test "uneven marks are read at every tilt as the paper speeds up" {
   expect has_each_choice_in_turn(read(page_of_low_marks(), feed))
 }
 
+test "marks that fill little more than half are read while the speed swings gently" {
+  page = page_with(List.filled_by(50, row => (180, 160 + 40 * row, 24, 12)))
+  outcome = read(page, Feed {
+    tilt: each(-1.3, -0.5, 0.0, 0.8),
+    first_speed: each(0.8, 1.0, 1.2),
+    wobble: 0.1,
+  })
+
+  expect outcome is :read(reading) and reading.answers[..50].all(answer => answer == :marked(0))
+}
+
 test "uneven marks are read through a stall between rows" {
   feed = Feed { tilt: each(0.0, 0.7), stalls: [Stall { at: 590, lines: 60 }], noise: 20 }
   expect has_each_choice_in_turn(read(page_of_low_marks(), feed))
