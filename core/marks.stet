@@ -100,6 +100,8 @@ pub fn decide_within(bubbles: [Bounds], thresholds: Thresholds) -> Answer? {
 // Whether a choice could be ahead of every other by this much.
 fn may_lead(bubbles: [Bounds], choice: Size, lead: Int) -> Bool {
   require choice < bubbles.size
+  claim result
+    == every other, rival in bubbles { other == choice or bubbles[choice].high >= rival.low + lead }
 
   for other, rival in bubbles {
     if other != choice and Int(bubbles[choice].high) - rival.low < lead { return false }
