@@ -8,12 +8,14 @@ SPEC.md is a brief, so these were decided here.
 3. **What about two marks above the threshold that aren't close?** The darker is the answer, and the other is taken for an erasure.
 4. **May a row hold several questions?** Yes, in blocks side by side. The rules on blanks and review then apply to each question's part of the row.
 5. **Do the rollers pull straight?** Taken to be so, which makes a tilted sheet drift sideways. A sheet whose drift and bars disagree by more than half a row of tilt is rejected, so a sensor line that is mounted that far askew would reject every sheet.
+6. **May a bubble just under the threshold become an answer?** The rule says never, but a question within 20 of the threshold may go either way. In a row that's seen to slip, the rule wins: only darkness that's certain gives an answer. In a steady row, scanning in whole lines can still carry an uneven mark just over.
+7. **What if an even mark and an uneven one give the same scan?** A short slip on a tilted sheet can do that. Even marks are to be read, and answers are never to be changed. If one stall explains both and the answers differ, the sheet is rejected. If the uneven mark would need two stalls, the mark is taken to be even.
 
 ## Rules that must always hold
 1. A sheet with the wrong number of bars on either edge is rejected whole. My answers never slide onto other questions.
 2. If my two darkest marks are too close in darkness, a person looks at them. The reader never guesses.
-3. If nothing I marked is above the threshold, my answer is blank, always.
-4. If one mark is clearly my darkest, it's my answer, even though I erased another, or the paper slipped or tilted. If the feed was too rough to tell, my sheet is rejected and not misread.
+3. If nothing on my paper is above the threshold, my answer is blank, always. A slip or a tilt doesn't give me one.
+4. If one mark is clearly my darkest, it's my answer, even though I erased another, or the paper slipped or tilted. If my sheet is read, a slip or a tilt hasn't changed a clear answer of mine, or hidden a double mark from review, even if my marks are uneven. If the feed was too rough to tell, my sheet is rejected and not misread.
 5. My sheet is reported once, in its turn, and the sheets around it don't change my answers.
 6. How the bytes were cut into chunks makes no difference.
 7. The reader keeps only a few rows of sums, however long the sheet or the run.
@@ -24,5 +26,6 @@ SPEC.md is a brief, so these were decided here.
 - The paper may be wider or narrower than the layout says by a quarter of a bubble's width, or 2 sensors if that's more.
 - A nick in the paper's edge is passed over. A tear that lasts from the end of one row to the end of the next rejects the sheet.
 - A row that slipped is decided from the darkness that its bubbles are sure to have, so a mark that's just above the threshold may be blank there.
+- `bar_height` and `row_pitch` have to match the print, or every row seems to have slipped, and sheets with uneven marks are often rejected.
 - A sheet with several faults gets one reason. Being cut off comes first, then never showing both edges, then the count of bars.
 - An unfinished scan line at the end of the input is ignored.

@@ -51,7 +51,7 @@ A `Layout` (core/layout.stet) says where the bars and bubbles are printed. Put t
 
 | `Options` | Default | Meaning |
 |-|-|-|
-| `thresholds.mark` | 100 | An answer has to be darker than this. Darkness is 255 less a bubble's mean brightness. |
+| `thresholds.mark` | 100 | An answer has to be darker than this. Darkness is 255 less the mean brightness of the whole bubble. |
 | `thresholds.lead` | 40 | It also has to be at least this much darker than every other choice. |
 | `min_bar_lines` | 3 | Ink on a track for fewer lines is a speck. |
 | `max_row_lines` | 128 | The longest that a row may take. Raise it for slow paper or long stalls. |
@@ -64,22 +64,33 @@ Sheets, questions and choices count from 0. An answer is `:marked(choice)`, `:bl
 | `:wrong_bar_count` | Either edge has too few or too many bars. It holds both counts. |
 | `:out_of_step` | One edge got two bars ahead of the other. |
 | `:false_tilt` | The bars show another tilt than the paper's sideways drift does. |
-| `:slipped` | A row couldn't be timed: the paper lurched while tilted, or a bar is out of place. |
+| `:slipped` | A slip left an answer in doubt, the paper lurched while steeply tilted, or a bar is out of place. |
 | `:stalled` | A row took more than `max_row_lines`. |
 | `:edges_lost` | The paper is torn, the wrong width, or partly off the sensors. |
 | `:cut_off` | The input ended in the middle of the sheet. |
 
 ## What it copes with
-- **Tilt:** one edge may lead by just under a row (1.5° on the A4 layout), if the speed changes smoothly.
-- **Slips:** lurches and stalls are read through if one edge leads by less than about half a bar (0.4°). Two stalls in one row may still reject the sheet.
-- **What it can't see:** if both edges lose a bar at the same height, and both gain a false one, that looks just like a change of speed, and the rows between are misread.
+A sheet that's read has the answers that are on its paper, even if its marks are uneven. A question may go either way only if a change of 20 in its darkest bubble, or in that bubble's lead, would alter its answer. That needs about 15 scan lines to a bar, since with fewer, one line is too much of a bubble.
 
-It keeps at most one line of bytes, and `max_row_lines` lines of sums: about three rows of the A4 sheet, in 10 KB. test/exam_day.stet reads 5,000 A4 sheets (22 GB, from memory) in about 3 seconds on one core of a Xeon server.
+- **Tilt:** one edge may lead by just under a row (1.5° on the A4 layout), if the speed changes smoothly: by up to about 5% from a bar to the next gap.
+- **Stalls between rows** do no harm.
+- **Slips in a row:** with evenly filled bubbles, lurches and stalls are read through if one edge leads by less than about half a bar (0.4°). Two stalls in one row may still reject the sheet. So, rarely, may an even mark that's close to a threshold, if the tilt is near that limit.
+- **When a slip rejects a sheet:** the bars show that a row slipped, but not which of its lines did. So each bubble there gets the least and the most darkness that its lines allow. If those reach more than 12 past a threshold that decides an answer, the sheet is `:slipped`. That's common with uneven marks. A slip never sends a clear answer to review. Past about two thirds of a bar of tilt (0.5°), a change of speed of more than a quarter rejects the sheet whatever its marks.
+
+## What it can't see
+- **A brief or slight slip.** A slip shows if a bar takes 2 lines and a twentieth more than the gaps beside it, or that much less than all its neighbors. In the first and last rows it's 2 lines and a twelfth. At 20 lines to a bar, that's 3 or 4 lines, and rounding can hide one more. A smaller slip is read as steady, and can change an uneven mark by about 9 for each line.
+- **A slip that makes a row look like its neighbors.** If they were slowed too, by a swing or by other stalls, a stall of up to about 15 lines can hide. A first or last row has only one neighbor, so a longer one can hide there, and a layout of one row has none.
+- **A short second stall** in the top or bottom of a tilted row, if it makes an uneven mark look just like an even one.
+- **A lost bar and a false one on both edges.** If both lose one at the same height, that looks just like a change of speed, and the rows between are misread.
+
+## Memory and speed
+It keeps at most one line of bytes, `max_row_lines` lines of sums, and a copy of the latest row's: about four rows of the A4 sheet, in 12 to 20 KB. test/exam_day.stet reads 5,000 A4 sheets (22 GB, from memory) in about 3 seconds on one core of a Xeon server. A sheet that lurches in every row takes two or three times as long.
 
 ## What's proved
 - A question is blank exactly when none of its bubbles is above the threshold.
 - A choice is the answer exactly when it's above the threshold and far enough ahead of every other. Any other question is too close, so a tie never has a winner.
+- In a row that slipped, those rules are applied to the least darkness that each bubble can have. If the paper's darkness is within the bounds, a question with nothing above the threshold gets no answer, and whatever is decided is right, or would be if a threshold were moved by 12. Bounds that are no more than 12 apart never leave an answer in doubt.
 - The review list has all the questions that are too close, and no question with another answer.
 - A sheet's verdict is a rejection if the bars counted on either edge differ from the layout's rows. On a sheet that's read, every counted bar was paired, and there's one answer for each question.
 
-Those start from the darkness that was measured and the bars that were found. Measuring and finding them is only tested, as are handing each question its own bubbles, returning each verdict to the caller, coping with tilt and slips, telling sheets apart, chunking and the bound on memory. The tests use simulated sheets, random feeds and damage, junk bytes, and plain versions of the vector code. No real scanner has been tried. Indexes and arithmetic that the compiler couldn't prove safe are checked at run time.
+Those start from the darkness and the bounds that were measured, and the bars that were found. Measuring and finding them is only tested, as are noticing a slip, rejecting the sheet when an answer is in doubt, handing each question its own bubbles, returning each verdict to the caller, coping with tilt and slips, telling sheets apart, chunking and the bound on memory. The tests use simulated sheets, marks of random shapes, random feeds and damage, junk bytes, and plain versions of the vector code. No real scanner has been tried. Indexes and arithmetic that the compiler couldn't prove safe are checked at run time.

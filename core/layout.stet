@@ -22,7 +22,7 @@ pub data Layout {
   left_bar: Position,
   right_bar: Position,
   bar_width: Width,
-  // Only the bars say when a row is passing. These two are for checking the sheet's tilt.
+  // Only the bars say when a row is passing. These two are for checking the tilt and the speed.
   bar_height: Width,
   row_pitch: Width,
   // The number of bars down each edge.

@@ -15,7 +15,8 @@ pub data Options {
   // Ink on a track that lasts for fewer scan lines than this is a speck, and not a bar.
   min_bar_lines: Width = 3,
   // The most scan lines that a row may take, from the start of its first bar to the end of its
-  // second. The reader keeps this many lines of sums, at 4 bytes for each bubble in a row.
+  // second. The reader keeps this many lines of sums, and a copy of one row's, at 4 bytes for each
+  // bubble in a line.
   max_row_lines: Width = 128,
 }
 
