@@ -1,6 +1,6 @@
 // Random marks of every shape, on the first rows of the A4 form. The right answers come from the
 // mean darkness of each bubble on the paper, and never from the reader's own code.
-import omr { Answer, Layout, Outcome, Reader }
+import omr { Answer, Layout, Options, Outcome, Reader }
 import random
 import ../simulator { Feed, Page, Stall }
 
@@ -78,8 +78,8 @@ fn is_right(outcome: Outcome, page: Page) -> Bool {
   true
 }
 
-fn read(page: Page, feed: Feed) -> Outcome {
-  var reader = Reader.new(short_layout())
+fn read(page: Page, feed: Feed, options: Options = Options {}) -> Outcome {
+  var reader = Reader.new(short_layout(), options)
   [sheet] = reader.push(page.scan(feed)) else panic("one sheet was fed")
   sheet.outcome
 }
@@ -154,7 +154,18 @@ test "even marks of any darkness are read through lurches and a stall" (seed: In
   page = evenly_marked_page(edit rng)
   var feed = random_feed(edit rng, 0.4, 0.4)
   feed.stalls.push(random_stall(edit rng))
-  expect is_right(read(page, feed), page)
+
+  // The slowest of these rows takes about 75 lines, and its stall 90 more.
+  expect is_right(read(page, feed, Options { max_row_lines: 192 }), page)
+}
+
+test "a long stall in a slow swing needs a higher limit on a row's lines" {
+  var rng = random.new(18521145980)
+  page = evenly_marked_page(edit rng)
+  swinging = Feed { tilt: -0.24, first_speed: 0.81, last_speed: 0.75, wobble: 0.4 }
+  feed = Feed { ..swinging, stalls: [Stall { at: 91, lines: 82 }], noise: 20 }
+  expect read(page, feed) == :rejected(:stalled)
+  expect is_right(read(page, feed, Options { max_row_lines: 192 }), page)
 }
 
 test "even marks are read through a stall that's just beside them" {
