@@ -1,26 +1,7 @@
 // Marks that don't fill their bubbles, on the A4 page.
-import omr { Answer, Layout, Outcome, Reader }
+import omr { Answer, Layout }
 import ../simulator { Feed, Page, Stall }
-
-// Each patch is an x, a y, a width and a height.
-fn page_with(patches: [(Int, Int, Int, Int)]) -> Page {
-  var page = Page.new(Layout.a4())
-  for (x, y, width, height) in patches { page.paint(x, y, width, height, 55) }
-  page
-}
-
-fn read(page: Page, feed: Feed = Feed {}) -> Outcome {
-  var reader = Reader.new(Layout.a4())
-  [sheet] = reader.push(page.scan(feed)) else panic("one sheet was fed")
-  sheet.outcome
-}
-
-// Whether the sheet was read with this answer, and every other question blank.
-fn has_only(outcome: Outcome, question: Size, answer: Answer) -> Bool {
-  :read(reading) = outcome else return false
-  reading.answers == List.filled_by(200, at => if at == question { answer } else { Answer.blank })
-    and reading.reviews == (if answer is :too_close { [question] } else { List<Size>() })
-}
+import ./a4 { has_each_choice_in_turn, has_only, page_with, read }
 
 test "a slight tilt doesn't lose a mark in the first row" {
   outcome = read(page_with([(180, 160, 24, 14)]), Feed { tilt: each(0.4, 0.5, 0.6) })
@@ -30,11 +11,6 @@ test "a slight tilt doesn't lose a mark in the first row" {
 test "a slight tilt doesn't make an answer of a sliver in the first row" {
   outcome = read(page_with([(180, 174, 24, 6)]), Feed { tilt: each(0.4, 0.5) })
   expect has_only(outcome, 0, :blank)
-}
-
-fn has_each_choice_in_turn(outcome: Outcome) -> Bool {
-  outcome is :read(reading)
-    and reading.answers == List.filled_by(200, question => Answer.marked(question % 5))
 }
 
 // Each mark leaves the top 3 of its bubble's 20 lines white.

@@ -1,0 +1,28 @@
+// What the tests on the full A4 page share.
+import omr { Answer, Layout, Outcome, Reader }
+import ../simulator { Feed, Page }
+
+// Each patch is an x, a y, a width and a height.
+pub fn page_with(patches: [(Int, Int, Int, Int)]) -> Page {
+  var page = Page.new(Layout.a4())
+  for (x, y, width, height) in patches { page.paint(x, y, width, height, 55) }
+  page
+}
+
+pub fn read(page: Page, feed: Feed = Feed {}) -> Outcome {
+  var reader = Reader.new(Layout.a4())
+  [sheet] = reader.push(page.scan(feed)) else panic("one sheet was fed")
+  sheet.outcome
+}
+
+// Whether the sheet was read with this answer, and every other question blank.
+pub fn has_only(outcome: Outcome, question: Size, answer: Answer) -> Bool {
+  :read(reading) = outcome else return false
+  reading.answers == List.filled_by(200, at => if at == question { answer } else { Answer.blank })
+    and reading.reviews == (if answer is :too_close { [question] } else { List<Size>() })
+}
+
+pub fn has_each_choice_in_turn(outcome: Outcome) -> Bool {
+  outcome is :read(reading)
+    and reading.answers == List.filled_by(200, question => Answer.marked(question % 5))
+}

@@ -1,0 +1,66 @@
+// Smudged and rubbed edge bars, on the A4 page. Row 10 is from 560 to 580 down the page.
+import omr { Answer, Layout, Outcome }
+import ../simulator { Feed, Page }
+import ./a4 { has_each_choice_in_turn, has_only, page_with, read }
+
+fn is_rejected_or_has_only(outcome: Outcome, question: Size, answer: Answer) -> Bool {
+  outcome is :rejected(_) or has_only(outcome, question, answer)
+}
+
+const under_left_bar = (30, 580, 60, 14)
+
+test "a smudge under a bar doesn't lose a firm mark" {
+  var page = Page.new(Layout.a4())
+  page.mark(10, 2)
+  page.paint(30, 580, 60, 14, each(55, 140))
+  expect is_rejected_or_has_only(read(page, Feed { tilt: 0.2 }), 10, :marked(2))
+}
+
+test "a smudge above a bar doesn't lose a firm mark" {
+  var page = page_with([(1504, 546, 60, 14)])
+  page.mark(160, 1)
+  expect is_rejected_or_has_only(read(page, Feed { tilt: 0.2 }), 160, :marked(1))
+}
+
+test "a smudge doesn't hide a double mark" {
+  var page = page_with([under_left_bar])
+  page.mark(10, 0)
+  page.mark(10, 4, 180)
+  expect is_rejected_or_has_only(read(page, Feed { tilt: 0.3 }), 10, :too_close)
+}
+
+test "a smudge doesn't make an answer of pencil outside a bubble" {
+  page = page_with([under_left_bar, (276, 580, 24, 12)])
+  expect is_rejected_or_has_only(read(page, Feed { tilt: 0.2 }), 10, :blank)
+}
+
+test "a smudge in the top or bottom margin doesn't lose a mark" {
+  (question, choice, patch) = each((0, 4, (30, 130, 60, 30)), (199, 1, (1504, 2140, 60, 30)))
+  var page = page_with([patch])
+  page.mark(question, choice, 170)
+  expect is_rejected_or_has_only(read(page, Feed { tilt: -0.4 }), question, :marked(choice))
+}
+
+test "smudges on both of a row's bars don't lose a mark" {
+  var page = page_with([(30, 580, 60, 12), (1504, 580, 60, 12)])
+  page.mark(10, 2)
+  expect is_rejected_or_has_only(read(page, Feed { tilt: -0.3 }), 10, :marked(2))
+}
+
+fn answered_page_with(patches: [(Int, Int, Int, Int)]) -> Page {
+  var page = page_with(patches)
+  for question in 0..200 { page.mark(question, question % 5) }
+  page
+}
+
+test "a smudge changes no answer, wherever it is on a bar" {
+  set_time_limit(120s)
+  page = answered_page_with([(each(30, 1504), 544 + 4 * each(0..11), 60, 14)])
+  outcome = read(page, Feed { tilt: each(-0.2, 0.2), noise: 20 })
+  expect outcome is :rejected(_) or has_each_choice_in_turn(outcome)
+}
+
+test "pencil that doesn't change how a bar is seen does no harm" {
+  page = answered_page_with([(30, 586, 60, 2), (85, 960, 60, 60), (40, 1370, 10, 25)])
+  expect has_each_choice_in_turn(read(page, Feed { tilt: each(-0.2, 0.0, 0.2, 1.0), noise: 20 }))
+}
