@@ -2,7 +2,7 @@
 // mean darkness of each bubble on the paper, and never from the reader's own code.
 import omr { Answer, Layout, Options, Outcome, Reader }
 import random
-import ../simulator { Feed, Page, Stall }
+import ../simulator { Feed, Page, Stall, paper_brightness }
 
 const rows = 4
 const margin = 50
@@ -197,4 +197,85 @@ test "a stall in the first row is allowed for, though the paper is slower after 
 
   outcome = read(page, Feed { ..swinging, stalls, noise: 20, seed: 211 })
   expect outcome == :rejected(:slipped) or is_right(outcome, page)
+}
+
+// One question is marked, with some pencil above or below its bubbles. Any other marks would only
+// give the reader more chances to reject the sheet.
+fn page_marked_in(row: Int, edit rng: random.Rng) -> Page {
+  var page = Page.new(short_layout(), margin)
+  question = row + rows * rng.below(4)
+  for choice in rng.sample([0, 1, 2, 3, 4], Size(rng.between(1, 2))) {
+    (x, y) = corner(question, choice)
+    if rng.chance(0.8) { scribble(edit page, edit rng, question, choice) }
+    if rng.chance(0.3) {
+      page.paint(x, if rng.chance(0.5) { y - 12 } else { y + 20 }, 24, 12, 55)
+    }
+  }
+
+  page
+}
+
+type Wear = smudge | rub
+
+// Damages the top, the bottom or both ends of one or both of a row's bars. Less than `slightest`
+// may not show in the bars, as README.md says.
+fn damage_bars(edit page: Page, edit rng: random.Rng, row: Int, kinds: [Wear], slightest: Int) {
+  top = page.row_top(row)
+  var wear = kinds[0], above = 0, below = 0
+  for index, x in rng.sample([30, 1504], Size(rng.between(1, 2))) {
+    // The same damage on both edges is the hardest to see.
+    if index == 0 or rng.chance(0.4) {
+      wear = kinds[rng.below(kinds.size)]
+      lines = rng.between(slightest, 16)
+      above = [0, lines, rng.between(0, lines)][rng.below(3)]
+      below = lines - above
+    }
+
+    match wear {
+      :smudge => {
+        page.paint(x, top - above, 60, above, 55)
+        page.paint(x, top + 20, 60, below, 55)
+      }
+      :rub => {
+        page.paint(x, top, 60, above, paper_brightness)
+        page.paint(x, top + 20 - below, 60, below, paper_brightness)
+      }
+    }
+  }
+}
+
+test "a damaged bar may reject a sheet, but never changes a clear answer" (seed: Int) {
+  var rng = random.new(seed)
+  row = rng.below(rows)
+  var page = page_marked_in(row, edit rng)
+  damage_bars(edit page, edit rng, row, Wear.all, 5)
+  outcome = read(page, random_feed(edit rng, if rng.chance(0.8) { 0.5 } else { 1.4 }, 0.0))
+  expect outcome is :rejected(_) or is_right(outcome, page)
+}
+
+test "a damaged bar changes no clear answer, though the rollers stall between rows" (seed: Int) {
+  var rng = random.new(seed)
+  row = rng.below(rows)
+  var page = page_marked_in(row, edit rng)
+  damage_bars(edit page, edit rng, row, Wear.all, 7)
+  var feed = random_feed(edit rng, 0.5, 0.05)
+  for gap in 0..rows {
+    if rng.chance(0.7) {
+      feed.stalls.push(Stall { at: margin + 40 * gap + 30, lines: rng.below(40) })
+    }
+  }
+
+  outcome = read(page, feed)
+  expect outcome is :rejected(_) or is_right(outcome, page)
+}
+
+test "a smudged bar changes no clear answer, though the rollers stall in its row" (seed: Int) {
+  var rng = random.new(seed)
+  row = rng.below(rows)
+  var page = page_marked_in(row, edit rng)
+  damage_bars(edit page, edit rng, row, [:smudge], 7)
+  var feed = random_feed(edit rng, 0.5, 0.0)
+  feed.stalls.push(Stall { at: page.row_top(row) + rng.between(-5, 25), lines: rng.below(60) })
+  outcome = read(page, feed)
+  expect outcome is :rejected(_) or is_right(outcome, page)
 }
