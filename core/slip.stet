@@ -4,6 +4,8 @@
 // stretches. Within one, a line may have covered a whole step of paper, or none at all. So the
 // bubble is at least as dark as the lightest lines that could have covered it, and at most as dark
 // as the darkest.
+//
+// A smudge that lengthens a bar can look just like a stall, so the bounds allow for that too.
 
 import ./marks { Bounds, rounded_down }
 import ./pace { Pace }
@@ -18,6 +20,26 @@ pub fn bounds(lines: [F64], passage: Passage, pace: Pace, part: F64) -> Bounds {
   require lines.size == passage.whole().size()
 
   from_leading = if passage.tilt() >= 0.0 { part } else { 1.0 - part }
+  slipped = if_slipped(lines, passage, pace, from_leading)
+  smudged = if_smudged(lines, passage, pace, from_leading) else return slipped
+  Bounds { low: min(slipped.low, smudged.low), high: max(slipped.high, smudged.high) }
+}
+
+// A smudged bar still covers its row, so the bubble is among the lines that both bars allow. It
+// returns none if those are no more than the bubble needs, give or take rounding.
+fn if_smudged(lines: [F64], passage: Passage, pace: Pace, from_leading: F64) -> Bounds? {
+  start = F64(max(passage.left.start, passage.right.start) - passage.whole().start)
+  possible = Span {
+    start: start - pace.lag * (1.0 - from_leading),
+    end: start + F64(passage.overlap_lines()) + pace.lag * from_leading,
+  }
+
+  if possible.size() < pace.bar + 2.0 { return none }
+  (low, high) = extremes(lines, possible, pace.bar)
+  Bounds { low: rounded_down(low), high: rounded_down(high) }
+}
+
+fn if_slipped(lines: [F64], passage: Passage, pace: Pace, from_leading: F64) -> Bounds {
   stretches = cut(lines, passage, pace, from_leading)
   if stretches.is_empty() { return Bounds { low: 0, high: 255 } }
 
@@ -126,18 +148,19 @@ fn Stretch.part(self, caution: F64) -> Part {
     end: F64(@lines.size) - rate * (@length - @bubble.end),
   }
 
+  (low, high) = extremes(@lines, possible, rate * @bubble.size())
+  Part { low, high, size: @bubble.size() }
+}
+
+// The means of the lightest and of the darkest `needed` lines in a span.
+fn extremes(lines: [F64], possible: Span, needed: F64) -> (F64, F64) {
   var samples = List<Sample>()
   for at in possible.lines().start..possible.lines().end {
-    samples.push(Sample { darkness: @lines[at], share: possible.share_of(at) })
+    samples.push(Sample { darkness: lines[at], share: possible.share_of(at) })
   }
 
   samples.sort_by(sample => sample.darkness)
-  needed = rate * @bubble.size()
-  Part {
-    low: mean_of_first(samples, needed),
-    high: mean_of_first(samples.reversed(), needed),
-    size: @bubble.size(),
-  }
+  (mean_of_first(samples, needed), mean_of_first(samples.reversed(), needed))
 }
 
 // A line, and how much of it may have been in the bubble.

@@ -48,3 +48,12 @@ test "a stall only casts doubt on the part of a bubble that it may have been in"
   expect tilted([(200.0, 38), (20.0, 20)], is_left_first, 1.0) == Bounds { low: 20, high: 20 }
   expect tilted([(200.0, 35), (20.0, 23)], is_left_first, 0.0).high == 92
 }
+
+test "the bounds hold the paper's darkness if both bars were smudged, and didn't stall" {
+  passage = Passage { left: Lines { start: 100, end: 132 }, right: Lines { start: 108, end: 140 } }
+  pace = Pace { bar: 20.0, lag: 8.0, caution: 1.0, skipped: 0.0 }
+
+  // The smudges are under the bars. Next to the later one, the bubble is the 20 lines from line 8.
+  expect bounds(lines_of([(20.0, 8), (200.0, 20), (20.0, 12)]), passage, pace, 1.0).high == 200
+  expect bounds(lines_of([(20.0, 28), (200.0, 12)]), passage, pace, 1.0).low == 20
+}
