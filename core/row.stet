@@ -9,16 +9,19 @@ import ./timing { Passage }
 // `sums` has a sum for every bubble, for each line of the whole passage.
 pub data Row { passage: Passage, sums: List<u32> }
 
-// The answer for each block, or none if a slip leaves any of them in doubt. It takes the rows on
-// both sides to tell whether this one slipped.
+// How many rows on each side of a row it's compared with.
+pub const reach = 3
+
+// The answer for each block, or none if a slip leaves any of them in doubt. This row is
+// `around[at]`, among those that are within reach.
 pub fn Row.answers(
   self,
-  before: Passage?,
-  after: Passage?,
+  around: [Passage],
+  at: Size,
   layout: Layout,
   thresholds: Thresholds,
 ) -> List<Answer>? {
-  pace = find_slip(before, @passage, after, layout)
+  pace = find_slip(around.get(at - 1), @passage, around.get(at + 1), layout)
     else return @darkness(layout).chunks(layout.choices).map(bubbles => decide(bubbles, thresholds))
 
   var answers = List<Answer>()

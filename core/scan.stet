@@ -7,7 +7,7 @@ import ./layout { Layout, Width }
 import ./line { Extent, sum_darkness }
 import ./marks { Answer, Thresholds }
 import ./report { BarCounts, Outcome, Reading, Rejection }
-import ./row { Row }
+import ./row { Row, reach }
 import ./timing { Passage }
 
 pub data Options {
@@ -15,7 +15,7 @@ pub data Options {
   // Ink on a track that lasts for fewer scan lines than this is a speck, and not a bar.
   min_bar_lines: Width = 3,
   // The most scan lines that a row may take, from the start of its first bar to the end of its
-  // second. The reader keeps this many lines of sums, and a copy of one row's, at 4 bytes for each
+  // second. The reader keeps this many lines of sums, and a copy of four rows', at 4 bytes for each
   // bubble in a line.
   max_row_lines: Width = 128,
 }
@@ -28,9 +28,9 @@ pub type Scan {
   is_offset_fresh: Bool = false,
   lines: Size = 0,
   clock: RowClock,
-  // The latest row, which isn't decided until the next one has gone by, and the row before it.
-  latest: Row? = none,
-  previous: Passage? = none,
+  // When each row went by, and the latest rows, which wait until `reach` more have.
+  passages: List<Passage> = [],
+  waiting: List<Row> = [],
   drift: Drift,
   // Each row's answers, one for each block.
   rows: List<List<Answer>> = [],
@@ -45,10 +45,9 @@ pub fn Scan.new() -> Scan {
 }
 
 pub spec fn Scan.has_every_row(self, layout: Layout) -> Bool {
-  waiting = Int(@latest is not none)
-  @rows.size + waiting <= layout.rows
-    and (@fault is not none or @rows.size + waiting == min(@clock.rows, layout.rows))
-    and (@fault is not none or @clock.rows < layout.rows or @latest is none)
+  @rows.size + @waiting.size <= layout.rows
+    and (@fault is not none or @rows.size + @waiting.size == min(@clock.rows, layout.rows))
+    and (@fault is not none or @clock.rows < layout.rows or @waiting.is_empty())
 }
 
 // Takes the sheet's next scan line, in which the paper was found at `extent`.
@@ -104,19 +103,17 @@ fn Scan.read_row(
 ) fails Rejection {
   if not @is_offset_fresh { fail :edges_lost }
   if passage.whole().size() > history.capacity { fail :stalled }
-  if not passage.can_follow(@latest?.passage) { fail :slipped }
-  @decide_latest(passage, layout, thresholds)
-  @latest = history.row(passage)
+  if not passage.can_follow(@passages.last()) { fail :slipped }
+  @passages.push(passage)
+  @waiting.push(history.row(passage))
   @is_offset_fresh = false
-  if @rows.size + 1 == layout.rows { @decide_latest(none, layout, thresholds) }
-}
-
-fn Scan.decide_latest(edit self, next: Passage?, layout: Layout, thresholds: Thresholds)
-    fails Rejection {
-  row = @latest.take() else return
-  answers = row.answers(@previous, next, layout, thresholds) else fail :slipped
-  @rows.push(answers)
-  @previous = row.passage
+  left_waiting = if @rows.size + @waiting.size == layout.rows { 0 } else { reach }
+  while @waiting.size > left_waiting {
+    row = @waiting.remove(0)
+    first = max(@rows.size - reach, 0)
+    answers = row.answers(@passages[first..], @rows.size - first, layout, thresholds)
+    @rows.push(answers else fail :slipped)
+  }
 }
 
 // The verdict on a sheet that has gone by.

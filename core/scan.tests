@@ -121,6 +121,6 @@ test "an endless sheet needs no more memory, and its bars are all counted" {
     }
   }
 
-  expect scan.rows.size == 6
+  expect scan.rows.size == 6 and scan.passages.size == 6 and scan.waiting.is_empty()
   expect scan.outcome(layout) == miscounted(1000, 1000)
 }
