@@ -47,9 +47,9 @@ pub fn find_slip(before: Passage?, row: Passage, after: Passage?, layout: Layout
 
 // The lines that an edge's bars and the gaps between them took, in turn. A gap's are scaled to the
 // height of a bar.
-type Edge { times: List<F64> }
+pub type Edge { pub readonly times: List<F64> }
 
-fn Edge.new(bars: [Lines], layout: Layout) -> Edge {
+pub fn Edge.new(bars: [Lines], layout: Layout) -> Edge {
   scale = F64(layout.bar_height) / F64(layout.row_pitch - layout.bar_height)
 
   // A narrow gap that was rounded down by a line mustn't make the bars look slow.
@@ -100,4 +100,4 @@ fn Edge.caution(self) -> F64 {
   max(least(@times) / max(first, max(gap, last)), 0.7)
 }
 
-fn least(times: [F64]) -> F64 { times.min_by(time => time) else panic("there's a time") }
+pub fn least(times: [F64]) -> F64 { times.min_by(time => time) else panic("there's a time") }

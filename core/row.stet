@@ -1,5 +1,6 @@
 // One row of bubbles, as the sensors saw it.
 
+import ./damage { is_damaged }
 import ./layout { Layout }
 import ./marks { Answer, Bounds, Darkness, Thresholds, decide, decide_within, rounded_down }
 import ./pace { Pace, find_slip }
@@ -9,11 +10,8 @@ import ./timing { Passage }
 // `sums` has a sum for every bubble, for each line of the whole passage.
 pub data Row { passage: Passage, sums: List<u32> }
 
-// How many rows on each side of a row it's compared with.
-pub const reach = 3
-
-// The answer for each block, or none if a slip leaves any of them in doubt. This row is
-// `around[at]`, among those that are within reach.
+// The answer for each block, or none if a slip or a damaged bar leaves any of them in doubt. This
+// row is `around[at]`, among those that are within reach.
 pub fn Row.answers(
   self,
   around: [Passage],
@@ -21,6 +19,7 @@ pub fn Row.answers(
   layout: Layout,
   thresholds: Thresholds,
 ) -> List<Answer>? {
+  if is_damaged(around, at, layout) { return none }
   pace = find_slip(around.get(at - 1), @passage, around.get(at + 1), layout)
     else return @darkness(layout).chunks(layout.choices).map(bubbles => decide(bubbles, thresholds))
 

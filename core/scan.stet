@@ -1,13 +1,14 @@
 // One sheet on its way past the sensors.
 
 import ./clock { RowClock }
+import ./damage { reach }
 import ./drift { Drift }
 import ./history { History }
 import ./layout { Layout, Width }
 import ./line { Extent, sum_darkness }
 import ./marks { Answer, Thresholds }
 import ./report { BarCounts, Outcome, Reading, Rejection }
-import ./row { Row, reach }
+import ./row { Row }
 import ./timing { Passage }
 
 pub data Options {

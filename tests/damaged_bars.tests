@@ -1,6 +1,6 @@
 // Smudged and rubbed edge bars, on the A4 page. Row 10 is from 560 to 580 down the page.
 import omr { Answer, Layout, Outcome }
-import ../simulator { Feed, Page }
+import ../simulator { Feed, Page, paper_brightness }
 import ./a4 { has_each_choice_in_turn, has_only, page_with, read }
 
 fn is_rejected_or_has_only(outcome: Outcome, question: Size, answer: Answer) -> Bool {
@@ -45,6 +45,21 @@ test "smudges on both of a row's bars don't lose a mark" {
   var page = page_with([(30, 580, 60, 12), (1504, 580, 60, 12)])
   page.mark(10, 2)
   expect is_rejected_or_has_only(read(page, Feed { tilt: -0.3 }), 10, :marked(2))
+}
+
+// Rubs out the bottom 12 lines of a row's bars, which leaves the top 8.
+fn rub_bars(edit page: Page, row: Int, edges: [Int] = [30, 1504]) {
+  for x in edges {
+    page.paint(x, page.row_top(row) + 8, 60, 12, paper_brightness)
+  }
+}
+
+test "rubbed bars don't lose a mark, or make an answer of a stroke" {
+  (patch, answer) = each(((276, 568, 24, 12), Answer.marked(2)), ((276, 560, 24, 5), Answer.blank))
+  var page = page_with([patch])
+  edges: List<Int> = each([30], [1504], [30, 1504])
+  for row in each(10, 8)..=each(10, 12) { rub_bars(edit page, row, edges) }
+  expect is_rejected_or_has_only(read(page, Feed { tilt: 0.1 }), 10, answer)
 }
 
 fn answered_page_with(patches: [(Int, Int, Int, Int)]) -> Page {

@@ -1,0 +1,102 @@
+import ./track { Lines }
+
+// Nine rows of the A4 form, whose bars and gaps take 20 lines each. The right bar is `lag` lines
+// behind the left.
+fn steady(lag: Int = 0) -> List<Passage> {
+  List.filled_by(9, row => {
+    left = Lines { start: 100 + 40 * row, end: 120 + 40 * row }
+    Passage { left, right: left.moved(lag, lag) }
+  })
+}
+
+fn Lines.moved(self, top: Int, bottom: Int) -> Lines {
+  Lines { start: @start + top, end: @end + bottom }
+}
+
+// Moves the top and the bottom of both of a row's bars.
+fn Passage.moved(self, top: Int, bottom: Int) -> Passage {
+  Passage { left: @left.moved(top, bottom), right: @right.moved(top, bottom) }
+}
+
+// A stall of this many lines. If it's negative, a lurch skips the lines before `at`.
+fn slipped(rows: [Passage], at: Int, lines: Int) -> List<Passage> {
+  rows.map(row => Passage {
+    left: row.left.slipped(at, lines),
+    right: row.right.slipped(at, lines),
+  })
+}
+
+fn Lines.slipped(self, at: Int, lines: Int) -> Lines {
+  Lines { start: delayed(@start, at, lines), end: delayed(@end, at, lines) }
+}
+
+fn delayed(line: Int, at: Int, lines: Int) -> Int {
+  if line > at { line + lines } else { min(line, at + min(lines, 0)) }
+}
+
+fn shows_damage(rows: [Passage], layout: Layout = Layout.a4()) -> Bool {
+  for row in 0..rows.size {
+    first = max(row - reach, 0)
+    if is_damaged(rows[first..min(row + reach + 1, rows.size)], row - first, layout) { return true }
+  }
+
+  false
+}
+
+test "a stall or a lurch isn't damage, wherever it is" {
+  (lag, lines) = (each(-8, 0, 3, 30), each(-10, -4, 0, 4, 60))
+  for at in 80..480 { expect not shows_damage(slipped(steady(lag), at, lines)) }
+}
+
+test "stalls in every gap aren't damage" {
+  var rows = steady(8)
+  lines = each(4, 60)
+  for row in reverse 0..9 { rows = slipped(rows, 134 + 40 * row, lines) }
+  expect not shows_damage(rows)
+}
+
+test "the slightest damage that's found on both edges is 3 lines" {
+  (row, (top, bottom)) = (each(1..8), each((-1, 0), (1, 0), (0, -1), (0, 1), (1, 1), (-1, -1)))
+  for lines in 0..18 {
+    var rows = steady(8)
+    rows[row] = rows[row].moved(top * lines, bottom * lines)
+    expect shows_damage(rows) == (lines >= 3)
+  }
+}
+
+test "damage is found in several rows together" {
+  (first, count, (top, bottom)) = (each(0..6), each(2..5), each((6, 0), (0, -6), (3, -3), (0, 6)))
+  var rows = steady()
+  for row in first..first + count { rows[row] = rows[row].moved(top, bottom) }
+  expect shows_damage(rows)
+}
+
+test "damage is found all the way down one edge" {
+  rows = steady(8).map(row => Passage { ..row, left: row.left.moved(0, -5) })
+  expect shows_damage(rows)
+}
+
+test "a stall in the gap doesn't hide a rubbed bar" {
+  var rows = slipped(steady(), each(250, 290), 60)
+  rows[4] = rows[4].moved(0, -4)
+  expect shows_damage(rows)
+}
+
+test "a rubbed bar is found on a short sheet" {
+  var rows = copy steady()[..each(3..7)]
+  rows[1] = rows[1].moved(0, -4)
+  expect shows_damage(rows)
+}
+
+test "a rubbed bar is told from a lurch, however wide the gaps are" {
+  row_pitch = each(24, 100)
+  var rows = List.filled_by(9, row => {
+    bar = Lines { start: row_pitch * row, end: row_pitch * row + 20 }
+    Passage { left: bar, right: bar }
+  })
+
+  layout = Layout { ..Layout.a4(), row_pitch }
+  expect not shows_damage(slipped(rows, 4 * row_pitch + 15, -8), layout)
+  rows[4] = rows[4].moved(0, -8)
+  expect shows_damage(rows, layout)
+}
