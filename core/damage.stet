@@ -11,14 +11,26 @@ import ./timing { Passage }
 // again within this many, so it isn't taken for a bar that's too short.
 pub const reach = 3
 
-// Takes a row, `rows[at]`, among those that are within reach.
-pub fn is_damaged(rows: [Passage], at: Size, layout: Layout) -> Bool {
-  shortfalls(rows, at, layout).any(shortfall => shortfall.is_made_up())
+pub type Damage =
+  | certain
+  // A first or last row has a margin in place of a gap, so what it lost may have been rubbed out,
+  // or skipped by a lurch. This is the share of its bubbles that may be outside its bars.
+  | may_hide(F64)
+
+// Takes a row, `rows[at]`, among those that are within reach. Returns none if its bars are sound,
+// as far as their timing can show.
+pub fn find_damage(rows: [Passage], at: Size, layout: Layout) -> Damage? {
+  found = shortfalls(rows, at, layout)
+  if found.any(shortfall => shortfall.is_made_up()) { return :certain }
+  if 0 < at < rows.size - 1 { return none }
+  :may_hide(try found.map(shortfall => shortfall.share_lost()).max_by(share => share))
 }
 
 // A bar, or a gap beside it, was clearly too quick. These are the lines that the bar and its gaps
-// lost and gained.
-type Shortfall { lost: F64, gained: F64 }
+// lost and gained, and that a bar usually takes.
+type Shortfall { lost: F64, gained: F64, usual: F64 }
+
+fn Shortfall.share_lost(self) -> F64 { min(@lost / @usual, 1.0) }
 
 // A lurch gains nothing. Damage gains all that it lost, but rounding may hide some of that.
 fn Shortfall.is_made_up(self) -> Bool { @gained > 0.0 and @gained >= @lost / 2.0 - 1.0 }
@@ -43,7 +55,7 @@ fn shortfalls_on(times: [F64], opposite: [F64], bar: Size, layout: Layout) -> Li
       gained += size * max(times[at] - baseline.slowest(), 0.0)
     }
 
-    Shortfall { lost, gained }
+    Shortfall { lost, gained, usual: baseline.quickest }
   })
 }
 

@@ -34,13 +34,13 @@ fn delayed(line: Int, at: Int, lines: Int) -> Int {
   if line > at { line + lines } else { min(line, at + min(lines, 0)) }
 }
 
-fn shows_damage(rows: [Passage], layout: Layout = Layout.a4()) -> Bool {
-  for row in 0..rows.size {
-    first = max(row - reach, 0)
-    if is_damaged(rows[first..min(row + reach + 1, rows.size)], row - first, layout) { return true }
-  }
+fn damage_in(rows: [Passage], row: Int, layout: Layout = Layout.a4()) -> Damage? {
+  first = max(row - reach, 0)
+  find_damage(rows[first..min(row + reach + 1, rows.size)], row - first, layout)
+}
 
-  false
+fn shows_damage(rows: [Passage], layout: Layout = Layout.a4()) -> Bool {
+  List.filled_by(rows.size, row => damage_in(rows, row, layout)).has(Damage.certain)
 }
 
 test "a stall or a lurch isn't damage, wherever it is" {
@@ -99,4 +99,20 @@ test "a rubbed bar is told from a lurch, however wide the gaps are" {
   expect not shows_damage(slipped(rows, 4 * row_pitch + 15, -8), layout)
   rows[4] = rows[4].moved(0, -8)
   expect shows_damage(rows, layout)
+}
+
+test "a first or last row that's 3 lines short may hide that much of its bubbles" {
+  (row, top, bottom) = each((0, 1, 0), (8, 0, -1))
+  for lines in 0..18 {
+    var rows = steady(8)
+    rows[row] = rows[row].moved(top * lines, bottom * lines)
+    expect damage_in(rows, row)
+      == (if lines >= 3 { Damage.may_hide(F64(lines) / 20.0) } else { none })
+  }
+}
+
+test "a lone row's shorter bar may have been rubbed" {
+  row = steady()[0]
+  expect damage_in([row], 0) is none
+  expect damage_in([Passage { ..row, left: row.left.moved(0, -5) }], 0) == Damage.may_hide(0.25)
 }

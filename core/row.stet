@@ -1,6 +1,6 @@
 // One row of bubbles, as the sensors saw it.
 
-import ./damage { is_damaged }
+import ./damage { find_damage }
 import ./layout { Layout }
 import ./marks { Answer, Bounds, Darkness, Thresholds, decide, decide_within, rounded_down }
 import ./pace { Pace, find_slip }
@@ -19,16 +19,33 @@ pub fn Row.answers(
   layout: Layout,
   thresholds: Thresholds,
 ) -> List<Answer>? {
-  if is_damaged(around, at, layout) { return none }
-  pace = find_slip(around.get(at - 1), @passage, around.get(at + 1), layout)
-    else return @darkness(layout).chunks(layout.choices).map(bubbles => decide(bubbles, thresholds))
+  hidden = match find_damage(around, at, layout) {
+    none => 0.0
+    some(:may_hide(share)) => share
+    some(:certain) => return none
+  }
+
+  seen = match find_slip(around.get(at - 1), @passage, around.get(at + 1), layout) {
+    some(pace) => @bounds(pace, layout)
+    none if hidden > 0.0 => @darkness(layout).map(mean => Bounds { low: mean, high: mean })
+    none =>
+      return @darkness(layout).chunks(layout.choices).map(bubbles => decide(bubbles, thresholds))
+  }
 
   var answers = List<Answer>()
-  for bubbles in @bounds(pace, layout).chunks(layout.choices) {
+  for bubbles in seen.map(bubble => with_hidden(bubble, hidden)).chunks(layout.choices) {
     answers.push(try decide_within(bubbles, thresholds))
   }
 
   answers
+}
+
+// The share of a bubble that's outside its bars isn't measured, so it may be white or black.
+fn with_hidden(seen: Bounds, share: F64) -> Bounds {
+  Bounds {
+    low: rounded_down(F64(seen.low) * (1.0 - share)),
+    high: rounded_down(F64(seen.high) * (1.0 - share) + 255.0 * share),
+  }
 }
 
 // The mean darkness of each bubble, if the paper's speed was steady.

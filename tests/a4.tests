@@ -9,9 +9,11 @@ pub fn page_with(patches: [(Int, Int, Int, Int)]) -> Page {
   page
 }
 
-pub fn read(page: Page, feed: Feed = Feed {}) -> Outcome {
+pub fn read(page: Page, feed: Feed = Feed {}) -> Outcome { read_bytes(page.scan(feed)) }
+
+pub fn read_bytes(bytes: [u8]) -> Outcome {
   var reader = Reader.new(Layout.a4())
-  [sheet] = reader.push(page.scan(feed)) else panic("one sheet was fed")
+  [sheet] = reader.push(bytes) else panic("one sheet was fed")
   sheet.outcome
 }
 

@@ -1,7 +1,7 @@
 // Smudged and rubbed edge bars, on the A4 page. Row 10 is from 560 to 580 down the page.
 import omr { Answer, Layout, Outcome }
-import ../simulator { Feed, Page, paper_brightness }
-import ./a4 { has_each_choice_in_turn, has_only, page_with, read }
+import ../simulator { Feed, Page, Stall, paper_brightness }
+import ./a4 { has_each_choice_in_turn, has_only, page_with, read, read_bytes }
 
 fn is_rejected_or_has_only(outcome: Outcome, question: Size, answer: Answer) -> Bool {
   outcome is :rejected(_) or has_only(outcome, question, answer)
@@ -62,6 +62,14 @@ test "rubbed bars don't lose a mark, or make an answer of a stroke" {
   expect is_rejected_or_has_only(read(page, Feed { tilt: 0.1 }), 10, answer)
 }
 
+test "rubbed bars in the last row don't pass for a lurch" {
+  (patch, answer) =
+    each(((276, 2128, 24, 12), Answer.marked(2)), ((276, 2120, 24, 5), Answer.blank))
+  var page = page_with([patch])
+  rub_bars(edit page, 49)
+  expect is_rejected_or_has_only(read(page, Feed { tilt: each(0.0, -0.3) }), 49, answer)
+}
+
 fn answered_page_with(patches: [(Int, Int, Int, Int)]) -> Page {
   var page = page_with(patches)
   for question in 0..200 { page.mark(question, question % 5) }
@@ -78,4 +86,19 @@ test "a smudge changes no answer, wherever it is on a bar" {
 test "pencil that doesn't change how a bar is seen does no harm" {
   page = answered_page_with([(30, 586, 60, 2), (85, 960, 60, 60), (40, 1370, 10, 25)])
   expect has_each_choice_in_turn(read(page, Feed { tilt: each(-0.2, 0.0, 0.2, 1.0), noise: 20 }))
+}
+
+test "sound bars are read through a sudden lurch, in any row" {
+  page = answered_page_with([])
+  var bytes = page.scan(Feed { tilt: each(0.0, 0.2), noise: 20 })
+  line = page.row_top(each(0, 1, 10, 49)) + each(12, 30)
+  bytes.remove_range(line * 1920, (line + 6) * 1920)
+  expect has_each_choice_in_turn(read_bytes(bytes))
+}
+
+test "sound bars are read through swings and stalls, in the first and last rows too" {
+  set_time_limit(120s)
+  stalls = [165, 190, 230, 570, 590, 2070, 2110, 2135].map(at => Stall { at, lines: 25 })
+  feed = Feed { tilt: each(-0.3, 0.0, 0.2), wobble: each(0.0, 0.1, 0.2, 0.4), stalls, noise: 20 }
+  expect has_each_choice_in_turn(read(answered_page_with([]), feed))
 }
