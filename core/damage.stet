@@ -20,10 +20,35 @@ pub type Damage =
 // Takes a row, `rows[at]`, among those that are within reach. Returns none if its bars are sound,
 // as far as their timing can show.
 pub fn find_damage(rows: [Passage], at: Size, layout: Layout) -> Damage? {
+  if leans_both_ways(rows) or has_false_lag(rows[at], rows[..at] + rows[at + 1..]) {
+    return :certain
+  }
+
   found = shortfalls(rows, at, layout)
   if found.any(shortfall => shortfall.is_made_up()) { return :certain }
   if 0 < at < rows.size - 1 { return none }
   :may_hide(try found.map(shortfall => shortfall.share_lost()).max_by(share => share))
+}
+
+// No slip changes which edge leads. Rounding may, by a line each way.
+fn leans_both_ways(rows: [Passage]) -> Bool {
+  lags = rows.flat_map(row => row.lags())
+  lags.any(lag => lag < 0 and lags.any(other => other > 0 and other - lag >= 3))
+}
+
+// A slip that changes how far the later bar lags also changes the bar that was going by. That's the
+// earlier bar for the lag at their tops, and the later one for the lag at their bottoms. On a row
+// that's so steep that neither was going by, a slip can't be told from a bar that's out of place.
+fn has_false_lag(row: Passage, others: [Passage]) -> Bool {
+  if others.is_empty() { return false }
+  usual = others.flat_map(other => other.lags().map(lag => lag.abs())).sorted()
+  usual_bar = least(others.map(other => F64(min(other.left.size(), other.right.size()))))
+  is_left_first = row.tilt() + others.sum(other => other.tilt()) >= 0.0
+  (earlier, later) = if is_left_first { (row.left, row.right) } else { (row.right, row.left) }
+  [(later.start - earlier.start, earlier), (later.end - earlier.end, later)].any(((lag, bar)) => {
+    change = lag - lag.clamp(usual[0], usual[usual.size - 1])
+    change.abs() >= 3 + usual[0] / 20 and (F64(bar.size()) - usual_bar) / F64(change) < 0.5
+  })
 }
 
 // A bar, or a gap beside it, was clearly too quick. These are the lines that the bar and its gaps

@@ -44,8 +44,15 @@ fn shows_damage(rows: [Passage], layout: Layout = Layout.a4()) -> Bool {
 }
 
 test "a stall or a lurch isn't damage, wherever it is" {
-  (lag, lines) = (each(-8, 0, 3, 30), each(-10, -4, 0, 4, 60))
+  (lag, lines) = (each(-8, 0, 3, 16), each(-10, -4, 0, 4, 60))
   for at in 80..480 { expect not shows_damage(slipped(steady(lag), at, lines)) }
+}
+
+test "on a steep sheet, a stall is only taken for damage if it's between a row's two bars" {
+  for at in 80..480 {
+    is_between = 120 <= at < 450 and (at - 120) % 40 < 10
+    expect shows_damage(slipped(steady(30), at, 4)) == is_between
+  }
 }
 
 test "stalls in every gap aren't damage" {
@@ -115,4 +122,21 @@ test "a lone row's shorter bar may have been rubbed" {
   row = steady()[0]
   expect damage_in([row], 0) is none
   expect damage_in([Passage { ..row, left: row.left.moved(0, -5) }], 0) == Damage.may_hide(0.25)
+}
+
+test "a smudge that changes which edge leads is found, even in the margin" {
+  var rows = steady(each(1, 2))
+  rows[0].right = rows[0].right.moved(-3, 0)
+  expect damage_in(rows, 0) == Damage.certain
+}
+
+test "a lag that has changed while the bars haven't is damage" {
+  var rows = steady(8)
+  (left, right) = each(((0, 0), (-3, 0)), ((-3, -3), (0, 0)), ((0, 0), (-3, -3)))
+  rows[0] = Passage {
+    left: rows[0].left.moved(left.0, left.1),
+    right: rows[0].right.moved(right.0, right.1),
+  }
+
+  expect damage_in(rows, 0) == Damage.certain
 }
