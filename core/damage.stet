@@ -20,8 +20,12 @@ pub type Damage =
 // Takes a row, `rows[at]`, among those that are within reach. Returns none if its bars are sound,
 // as far as their timing can show.
 pub fn find_damage(rows: [Passage], at: Size, layout: Layout) -> Damage? {
-  if leans_both_ways(rows) or has_false_lag(rows[at], rows[..at] + rows[at + 1..]) {
-    return :certain
+  // Most lags differ only by rounding, and need no closer look.
+  (lowest, highest) = lag_range(rows)
+  if highest - lowest >= 3 {
+    // No slip changes which edge leads.
+    if lowest < 0 < highest { return :certain }
+    if has_false_lag(rows[at], rows[..at] + rows[at + 1..], highest > 0) { return :certain }
   }
 
   found = shortfalls(rows, at, layout)
@@ -30,24 +34,31 @@ pub fn find_damage(rows: [Passage], at: Size, layout: Layout) -> Damage? {
   :may_hide(try found.map(shortfall => shortfall.share_lost()).max_by(share => share))
 }
 
-// No slip changes which edge leads. Rounding may, by a line each way.
-fn leans_both_ways(rows: [Passage]) -> Bool {
-  lags = rows.flat_map(row => row.lags())
-  lags.any(lag => lag < 0 and lags.any(other => other > 0 and other - lag >= 3))
+// The fewest and the most lines that a right bar was behind its partner, at their tops or bottoms.
+fn lag_range(rows: [Passage]) -> (Int, Int) {
+  var lowest = Int.max_value(), highest = Int.min_value()
+  for row in rows {
+    for lag in [row.right.start - row.left.start, row.right.end - row.left.end] {
+      lowest = min(lowest, lag)
+      highest = max(highest, lag)
+    }
+  }
+
+  (lowest, highest)
 }
 
 // A slip that changes how far the later bar lags also changes the bar that was going by. That's the
 // earlier bar for the lag at their tops, and the later one for the lag at their bottoms. On a row
 // that's so steep that neither was going by, a slip can't be told from a bar that's out of place.
-fn has_false_lag(row: Passage, others: [Passage]) -> Bool {
+fn has_false_lag(row: Passage, others: [Passage], is_left_first: Bool) -> Bool {
   if others.is_empty() { return false }
-  usual = others.flat_map(other => other.lags().map(lag => lag.abs())).sorted()
+  (lowest, highest) = lag_range(others)
+  (shortest, longest) = if is_left_first { (lowest, highest) } else { (-highest, -lowest) }
   usual_bar = least(others.map(other => F64(min(other.left.size(), other.right.size()))))
-  is_left_first = row.tilt() + others.sum(other => other.tilt()) >= 0.0
   (earlier, later) = if is_left_first { (row.left, row.right) } else { (row.right, row.left) }
   [(later.start - earlier.start, earlier), (later.end - earlier.end, later)].any(((lag, bar)) => {
-    change = lag - lag.clamp(usual[0], usual[usual.size - 1])
-    change.abs() >= 3 + usual[0] / 20 and (F64(bar.size()) - usual_bar) / F64(change) < 0.5
+    change = lag - lag.clamp(shortest, longest)
+    change.abs() >= 3 + shortest / 20 and (F64(bar.size()) - usual_bar) / F64(change) < 0.5
   })
 }
 
@@ -70,9 +81,13 @@ fn shortfalls(rows: [Passage], at: Size, layout: Layout) -> List<Shortfall> {
 // `bar` is the row's place among an edge's times.
 fn shortfalls_on(times: [F64], opposite: [F64], bar: Size, layout: Layout) -> List<Shortfall> {
   (first, end) = (max(bar - 1, 0), min(bar + 2, times.size))
+  quickest = least(times[first..end])
+
+  // Most rows are within rounding of every bar around, which saves working out the baselines.
+  if max(slowest_bar(times), slowest_bar(opposite)) - quickest <= 2.0 { return [] }
   gap_size = F64(layout.row_pitch - layout.bar_height) / F64(layout.bar_height)
   baselines(times, opposite, bar).filter_map(baseline => {
-    if not baseline.is_undercut_by(least(times[first..end])) { return none }
+    if not baseline.is_undercut_by(quickest) { return none }
     var lost = 0.0, gained = 0.0
     for at in first..end {
       size = if at == bar { 1.0 } else { gap_size }

@@ -20,9 +20,6 @@ pub fn Passage.overlap_lines(self) -> Int {
   min(@left.end, @right.end) - max(@left.start, @right.start)
 }
 
-// How many lines the right bar was behind the left, at their tops and at their bottoms.
-pub fn Passage.lags(self) -> List<Int> { [@right.start - @left.start, @right.end - @left.end] }
-
 // How many lines one bar was behind the other, at their tops or their bottoms, whichever is less.
 pub fn Passage.shortest_lag(self) -> Int {
   min((@right.start - @left.start).abs(), (@right.end - @left.end).abs())
