@@ -1,5 +1,12 @@
 # Notes
 
+## Open questions
+Damage must never change an answer, and a sound sheet must be read through slips. Some scans fit both.
+
+1. **What if only damage and a slip together would explain a scan?** A rubbed bar with a stall in its own row, or in a strong swing, gives the same bars as slips alone. Rejecting those would reject the sound sheets that README.md promises to read, so the bars are taken to be sound.
+2. **What if both bars of an end row have moved toward the margin?** Smudging their outer ends and rubbing their inner ends looks just like a stall between two rows, and so does rubbing every bar on the sheet alike. Stalls between rows are to do no harm, so the sheet is read.
+3. **May a sudden lurch reject a sound sheet?** Yes, where it looks just like a rubbed bar. Beside a stall, it always does. In an end row or its gap, it does unless the answers hold whatever is in the missing lines. Measuring those lines would save some of these sheets, but would slow every sheet.
+
 ## Rules that must always hold
 1. A sheet with the wrong number of bars on either edge is rejected whole. My answers never slide onto other questions.
 2. If my two darkest marks are too close in darkness, a person looks at them. The reader never guesses.
@@ -8,6 +15,8 @@
 5. My sheet is reported once, in its turn, and the sheets around it don't change my answers.
 6. How the bytes were cut into chunks makes no difference.
 7. The reader keeps only a few rows of sums, however long the sheet or the run.
+8. If my sheet is read, a smudged or rubbed edge bar hasn't changed a clear answer of mine, or hidden a double mark from review.
+9. If none of my bubbles is above the threshold, a damaged bar doesn't give me an answer.
 
 ## Other rules
 - The sensors send one byte each, line after line, from 0 for black to 255 for white. The backing behind the paper is black, which shows where a sheet starts, ends and lies sideways.
@@ -21,6 +30,7 @@
 - Bars are followed from the first line that shows the paper's whole width, so the top margin has to be deeper than a tilted sheet's leading corner.
 - The paper may be wider or narrower than the layout says by a quarter of a bubble's width, or 2 sensors if that's more.
 - A nick in the paper's edge is passed over. A tear that lasts from the end of one row to the end of the next rejects the sheet.
-- `bar_height` and `row_pitch` have to match the print, or every row seems to have slipped, and sheets with uneven marks are often rejected.
+- `bar_height` and `row_pitch` have to match the print, or every row seems to have slipped, sheets with uneven marks are often rejected, and damage is harder to see.
+- A bar that's certainly damaged rejects the sheet, even if its row is blank.
 - A sheet with several faults gets one reason. Being cut off comes first, then never showing both edges, then the count of bars.
 - An unfinished scan line at the end of the input is ignored.

@@ -57,40 +57,44 @@ A `Layout` (core/layout.stet) says where the bars and bubbles are printed. Put t
 | `max_row_lines` | 128 | The longest that a row may take. Raise it for slow paper or long stalls. |
 
 ## Output
-Sheets, questions and choices count from 0. An answer is `:marked(choice)`, `:blank` or `:too_close`, and `reviews` lists the questions that are too close. A rejected sheet has no answers, and should be fed again or read by hand:
+Sheets, questions and choices count from 0. An answer is `:marked(choice)`, `:blank` or `:too_close`, and `reviews` lists the questions that are too close. A rejected sheet has no answers, and should be fed again or read by hand. Feeding it again won't mend a smudged or rubbed bar, so such a sheet may have to be read by hand.
 
 | Rejection | Cause |
 |-|-|
 | `:wrong_bar_count` | Either edge has too few or too many bars. It holds both counts. |
 | `:out_of_step` | One edge got two bars ahead of the other. |
 | `:false_tilt` | The bars show another tilt than the paper's sideways drift does. |
-| `:slipped` | A slip left an answer in doubt, the paper lurched while steeply tilted, or a bar is out of place. |
+| `:slipped` | A slip left an answer in doubt, the paper lurched while steeply tilted, or a bar is smudged, rubbed or out of place. |
 | `:stalled` | A row took more than `max_row_lines`. |
 | `:edges_lost` | The paper is torn, the wrong width, or partly off the sensors. |
 | `:cut_off` | The input ended in the middle of the sheet. |
 
 ## What it copes with
-A sheet that's read has the answers that are on its paper, even if its marks are uneven. A question may go either way only if a change of 20 in its darkest bubble, or in that bubble's lead, would alter its answer. That needs about 15 scan lines to a bar, since with fewer, one line is too much of a bubble.
+A sheet that's read has the answers that are on its paper, even if its marks are uneven or a bar is damaged. A question may go either way only if a change of 20 in its darkest bubble, or in that bubble's lead, would alter its answer. That needs about 15 scan lines to a bar, since with fewer, one line is too much of a bubble.
 
 - **Tilt:** one edge may lead by just under a row (1.5° on the A4 layout), if the speed changes smoothly: by up to about 5% from a bar to the next gap.
 - **Stalls between rows** do no harm.
-- **Slips in a row:** with evenly filled bubbles, lurches and stalls are read through if one edge leads by less than about half a bar (0.4°). Two stalls in one row may still reject the sheet. So, rarely, may an even mark that's close to a threshold, if the tilt is near that limit.
+- **Slips in a row:** with evenly filled bubbles, lurches and stalls are read through if one edge leads by less than about half a bar (0.4°). Two stalls in one row may still reject the sheet. So, rarely, may an even mark that's close to a threshold, if the tilt is near that limit. So may a slip that looks like a rubbed bar: a sudden lurch beside a stall or at the first or last row, or a swing on a layout of fewer than six rows.
 - **When a slip rejects a sheet:** the bars show that a row slipped, but not which of its lines did. So each bubble there gets the least and the most darkness that its lines allow. If those reach more than 12 past a threshold that decides an answer, the sheet is `:slipped`. That's common with uneven marks. A slip never sends a clear answer to review. Past about two thirds of a bar of tilt (0.5°), a change of speed of more than a quarter rejects the sheet whatever its marks.
+- **Damaged bars:** a smudge or a rub moves the end of a bar, so the bar gains what its gap loses, or the reverse, or its partner disagrees with it. That rejects the sheet as `:slipped`. Where a slip would give the same bars, as at the margins, each bubble's least and most darkness allow for both, and the sheet is read only if they leave no doubt. Pencil that's beside a track, or doesn't change where a bar begins and ends, does no harm.
 
 ## What it can't see
 - **A brief or slight slip.** A slip shows if a bar takes 2 lines and a twentieth more than the gaps beside it, or that much less than all its neighbors. In the first and last rows it's 2 lines and a twelfth. At 20 lines to a bar, that's 3 or 4 lines, and rounding can hide one more. A smaller slip is read as steady, and can change an uneven mark by about 9 for each line.
 - **A slip that makes a row look like its neighbors.** If they were slowed too, by a swing or by other stalls, a stall of up to about 15 lines can hide. A first or last row has only one neighbor, so a longer one can hide there, and a layout of one row has none.
 - **A short second stall** in the top or bottom of a tilted row, if it makes an uneven mark look just like an even one.
+- **Slight damage.** Damage shows if it moves the end of a bar by 2 lines and a twentieth of a bar. That's 3 lines in 20, and rounding can hide one more. A smudge in the margin or beside a stall has to be as long as a slip that shows. Less than that is read as sound, and can change a mark by about 9 for each line.
+- **Damage that's hidden by a slip.** A swing hides about as many more lines as it makes the nearby bars differ by. A stall in the same row can hide a rub of any size.
+- **Damage to both edges that looks like stalls between rows.** That's both bars of the first or last row moved toward the margin, by a smudge at one end and a rub at the other. It's also both bars rubbed in so many rows that there aren't three sound rows together, or in a layout's only row.
 - **A lost bar and a false one on both edges.** If both lose one at the same height, that looks just like a change of speed, and the rows between are misread.
 
 ## Memory and speed
-It keeps at most one line of bytes, `max_row_lines` lines of sums, and a copy of the latest row's: about four rows of the A4 sheet, in 12 to 20 KB. test/exam_day.stet reads 5,000 A4 sheets (22 GB, from memory) in about 3 seconds on one core of a Xeon server. A sheet that lurches in every row takes two or three times as long.
+It keeps at most one line of bytes, `max_row_lines` lines of sums, and copies of the latest four rows': about seven rows of the A4 sheet, in 17 to 35 KB. It also keeps when each of the sheet's bars went by. test/exam_day.stet reads 5,000 A4 sheets (22 GB, from memory) in about 3 seconds on one core of a Xeon server. A sheet that lurches in every row takes about three times as long.
 
 ## What's proved
 - A question is blank exactly when none of its bubbles is above the threshold.
 - A choice is the answer exactly when it's above the threshold and far enough ahead of every other. Any other question is too close, so a tie never has a winner.
-- In a row that slipped, those rules are applied to the least darkness that each bubble can have. If the paper's darkness is within the bounds, a question with nothing above the threshold gets no answer, and whatever is decided is right, or would be if a threshold were moved by 12. Bounds that are no more than 12 apart never leave an answer in doubt.
+- In a row that slipped or may be damaged, those rules are applied to the least darkness that each bubble can have. If the paper's darkness is within the bounds, a question with nothing above the threshold gets no answer, and whatever is decided is right, or would be if a threshold were moved by 12. Bounds that are no more than 12 apart never leave an answer in doubt.
 - The review list has all the questions that are too close, and no question with another answer.
 - A sheet's verdict is a rejection if the bars counted on either edge differ from the layout's rows. On a sheet that's read, every counted bar was paired, and there's one answer for each question.
 
-Those start from the darkness and the bounds that were measured, and the bars that were found. Measuring and finding them is only tested, as are noticing a slip, rejecting the sheet when an answer is in doubt, handing each question its own bubbles, returning each verdict to the caller, coping with tilt and slips, telling sheets apart, chunking and the bound on memory. The tests use simulated sheets, marks of random shapes, random feeds and damage, junk bytes, and plain versions of the vector code. No real scanner has been tried. Indexes and arithmetic that the compiler couldn't prove safe are checked at run time.
+Those start from the darkness and the bounds that were measured, and the bars that were found. Measuring and finding them is only tested, as are noticing a slip or a damaged bar, rejecting the sheet when an answer is in doubt, handing each question its own bubbles, returning each verdict to the caller, coping with tilt and slips, telling sheets apart, chunking and the bound on memory. The tests use simulated sheets, marks of random shapes, random feeds and damage, junk bytes, and plain versions of the vector code. No real scanner has been tried. Indexes and arithmetic that the compiler couldn't prove safe are checked at run time.

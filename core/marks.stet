@@ -53,7 +53,7 @@ pub spec fn is_clear(bubbles: [Darkness], choice: Int, thresholds: Thresholds) -
     }
 }
 
-// The least and the most that a bubble's darkness can be, if the paper slipped as it went by.
+// The least and the most that a bubble's darkness can be, if the paper slipped or a bar is damaged.
 pub data Bounds { low: Darkness, high: Darkness }
 
 // How far past a threshold the bounds may reach. An answer that a change of 20 would alter may go
