@@ -34,6 +34,10 @@ fn delayed(line: Int, at: Int, lines: Int) -> Int {
   if line > at { line + lines } else { min(line, at + min(lines, 0)) }
 }
 
+fn mirrored(rows: [Passage]) -> List<Passage> {
+  rows.map(row => Passage { left: row.right, right: row.left })
+}
+
 fn damage_in(rows: [Passage], row: Int, layout: Layout = Layout.a4()) -> Damage? {
   first = max(row - reach, 0)
   find_damage(rows[first..min(row + reach + 1, rows.size)], row - first, layout)
@@ -139,4 +143,40 @@ test "a lag that has changed while the bars haven't is damage" {
   }
 
   expect damage_in(rows, 0) == Damage.certain
+}
+
+// The two rows vouch for each other's lag, and no bar has moved enough to show by itself.
+test "a change in which edge leads is damage, though each lag would pass for a slip" {
+  var rows = steady(1)
+  for row in [4, 5] {
+    rows[row] = Passage { left: rows[row].left.moved(2, 2), right: rows[row].right.moved(-1, -1) }
+  }
+
+  expect damage_in(rows, 4) == Damage.certain
+  expect damage_in(mirrored(rows), 4) == Damage.certain
+}
+
+test "a rubbed bar is found on either edge, though its lag is like a slip's" {
+  rows = steady(8).map(row => Passage { ..row, right: row.right.moved(0, -5) })
+  expect damage_in(rows, 4) == Damage.certain
+  expect damage_in(mirrored(rows), 4) == Damage.certain
+}
+
+type Shift = Int where -9 <= it <= 9
+type Row = Int where 0 <= it < 9
+
+test "the two edges are judged alike" (lag: Shift, moves: List<(Row, Bool, Shift, Shift)>) {
+  var rows = steady(lag)
+  for (row, is_left, top, bottom) in moves {
+    sound = steady(lag)[row]
+    if is_left {
+      rows[row].left = sound.left.moved(top, bottom)
+    } else {
+      rows[row].right = sound.right.moved(top, bottom)
+    }
+  }
+
+  for row in 0..rows.size {
+    expect damage_in(mirrored(rows), row) == damage_in(rows, row)
+  }
 }

@@ -70,6 +70,14 @@ test "rubbed bars in the last row don't pass for a lurch" {
   expect is_rejected_or_has_only(read(page, Feed { tilt: each(0.0, -0.3) }), 49, answer)
 }
 
+// Every question in the row has a stroke, since a blank one would be in doubt and reject the sheet.
+test "strokes that fill what's left of a rubbed last row don't become answers" {
+  var page = page_with([180, 520, 860, 1200].map(x => (x, 2120, 24, 8)))
+  rub_bars(edit page, 49)
+  outcome = read(page)
+  expect outcome == :rejected(:slipped) or has_only(outcome, 49, :blank)
+}
+
 fn answered_page_with(patches: [(Int, Int, Int, Int)]) -> Page {
   var page = page_with(patches)
   for question in 0..200 { page.mark(question, question % 5) }
