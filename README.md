@@ -88,7 +88,7 @@ A sheet that's read has the answers that are on its paper, even if its marks are
 - **A lost bar and a false one on both edges.** If both lose one at the same height, that looks just like a change of speed, and the rows between are misread.
 
 ## Memory and speed
-It keeps at most one line of bytes, `max_row_lines` lines of sums, and copies of the latest four rows': about seven rows of the A4 sheet, in 17 to 35 KB. It also keeps when each of the sheet's bars went by. test/exam_day.stet reads 5,000 A4 sheets (22 GB, from memory) in about 3 seconds on one core of a Xeon server. A sheet that lurches in every row takes about three times as long.
+It keeps at most one line of bytes, `max_row_lines` lines of sums, and a copy of the latest row's: about four rows of the A4 sheet, in 14 to 23 KB. It also keeps two bytes for each bubble of the few rows that are waiting to be decided, and when each of the sheet's bars went by. test/exam_day.stet reads 5,000 A4 sheets (22 GB, from memory) in about 3 seconds on one core of a Xeon server. A sheet that lurches in every row takes about three times as long.
 
 ## What's proved
 - A question is blank exactly when none of its bubbles is above the threshold.

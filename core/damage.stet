@@ -17,9 +17,12 @@ pub type Damage =
   // or skipped by a lurch. This is the share of its bubbles that may be outside its bars.
   | may_hide(F64)
 
-// Takes a row, `rows[at]`, among those that are within reach. Returns none if its bars are sound,
-// as far as their timing can show.
-pub fn find_damage(rows: [Passage], at: Size, layout: Layout) -> Damage? {
+// Takes a sheet's rows, at least up to those that are within reach of `row`. Returns none if that
+// row's bars are sound, as far as their timing can show.
+pub fn find_damage(sheet: [Passage], row: Size, layout: Layout) -> Damage? {
+  at = min(row, reach)
+  rows = sheet[row - at..].first_items(at + reach + 1)
+
   // Most lags differ only by rounding, and need no closer look.
   (lowest, highest) = lag_range(rows)
   if highest - lowest >= 3 {

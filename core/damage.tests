@@ -39,8 +39,7 @@ fn mirrored(rows: [Passage]) -> List<Passage> {
 }
 
 fn damage_in(rows: [Passage], row: Int, layout: Layout = Layout.a4()) -> Damage? {
-  first = max(row - reach, 0)
-  find_damage(rows[first..min(row + reach + 1, rows.size)], row - first, layout)
+  find_damage(rows, row, layout)
 }
 
 fn shows_damage(rows: [Passage], layout: Layout = Layout.a4()) -> Bool {

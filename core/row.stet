@@ -1,8 +1,8 @@
 // One row of bubbles, as the sensors saw it.
 
-import ./damage { find_damage }
+import ./damage { Damage }
 import ./layout { Layout }
-import ./marks { Answer, Bounds, Darkness, Thresholds, decide, decide_within, rounded_down }
+import ./marks { Answer, Bounds, Darkness, Thresholds, decide_within, rounded_down }
 import ./pace { Pace, find_slip }
 import ./slip
 import ./timing { Passage }
@@ -10,31 +10,32 @@ import ./timing { Passage }
 // `sums` has a sum for every bubble, for each line of the whole passage.
 pub data Row { passage: Passage, sums: List<u32> }
 
-// The answer for each block, or none if a slip or a damaged bar leaves any of them in doubt. This
-// row is `around[at]`, among those that are within reach.
-pub fn Row.answers(
-  self,
-  around: [Passage],
-  at: Size,
+// How dark each bubble is. The rows on each side show whether this one slipped, and the bounds are
+// exact if it didn't.
+pub fn Row.measure(self, before: Passage?, after: Passage?, layout: Layout) -> List<Bounds> {
+  match find_slip(before, @passage, after, layout) {
+    some(pace) => @bounds(pace, layout)
+    none => @darkness(layout).map(mean => Bounds { low: mean, high: mean })
+  }
+}
+
+// The answer for each block, or none if a slip or a damaged bar leaves any of them in doubt.
+pub fn decide_row(
+  take measured: List<Bounds>,
+  damage: Damage?,
   layout: Layout,
   thresholds: Thresholds,
 ) -> List<Answer>? {
-  hidden = match find_damage(around, at, layout) {
-    none => 0.0
-    some(:may_hide(share)) => share
+  bubbles = match damage {
+    none => measured
+    some(:may_hide(share)) => measured.map(bubble => with_hidden(bubble, share))
     some(:certain) => return none
   }
 
-  seen = match find_slip(around.get(at - 1), @passage, around.get(at + 1), layout) {
-    some(pace) => @bounds(pace, layout)
-    none if hidden > 0.0 => @darkness(layout).map(mean => Bounds { low: mean, high: mean })
-    none =>
-      return @darkness(layout).chunks(layout.choices).map(bubbles => decide(bubbles, thresholds))
-  }
-
   var answers = List<Answer>()
-  for bubbles in seen.map(bubble => with_hidden(bubble, hidden)).chunks(layout.choices) {
-    answers.push(try decide_within(bubbles, thresholds))
+  for block in 0..layout.blocks.size {
+    first = block * layout.choices
+    answers.push(try decide_within(bubbles[first..first + layout.choices], thresholds))
   }
 
   answers

@@ -1,14 +1,14 @@
 // One sheet on its way past the sensors.
 
 import ./clock { RowClock }
-import ./damage { reach }
+import ./damage { find_damage, reach }
 import ./drift { Drift }
 import ./history { History }
 import ./layout { Layout, Width }
 import ./line { Extent, sum_darkness }
-import ./marks { Answer, Thresholds }
+import ./marks { Answer, Bounds, Thresholds }
 import ./report { BarCounts, Outcome, Reading, Rejection }
-import ./row { Row }
+import ./row { Row, decide_row }
 import ./timing { Passage }
 
 pub data Options {
@@ -16,7 +16,7 @@ pub data Options {
   // Ink on a track that lasts for fewer scan lines than this is a speck, and not a bar.
   min_bar_lines: Width = 3,
   // The most scan lines that a row may take, from the start of its first bar to the end of its
-  // second. The reader keeps this many lines of sums, and a copy of four rows', at 4 bytes for each
+  // second. The reader keeps this many lines of sums, and a copy of one row's, at 4 bytes for each
   // bubble in a line.
   max_row_lines: Width = 128,
 }
@@ -29,9 +29,11 @@ pub type Scan {
   is_offset_fresh: Bool = false,
   lines: Size = 0,
   clock: RowClock,
-  // When each row went by, and the latest rows, which wait until `reach` more have.
+  // When each row went by.
   passages: List<Passage> = [],
-  waiting: List<Row> = [],
+  // A row is measured once the next has gone by, and then waits to be decided until `reach` have.
+  latest: Row? = none,
+  waiting: List<List<Bounds>> = [],
   drift: Drift,
   // Each row's answers, one for each block.
   rows: List<List<Answer>> = [],
@@ -46,9 +48,10 @@ pub fn Scan.new() -> Scan {
 }
 
 pub spec fn Scan.has_every_row(self, layout: Layout) -> Bool {
-  @rows.size + @waiting.size <= layout.rows
-    and (@fault is not none or @rows.size + @waiting.size == min(@clock.rows, layout.rows))
-    and (@fault is not none or @clock.rows < layout.rows or @waiting.is_empty())
+  held = @rows.size + @waiting.size + Int(@latest is not none)
+  held <= layout.rows
+    and (@fault is not none or (held == min(@clock.rows, layout.rows) and held == @passages.size))
+    and (@fault is not none or @clock.rows < layout.rows or held == @rows.size)
 }
 
 // Takes the sheet's next scan line, in which the paper was found at `extent`.
@@ -105,16 +108,22 @@ fn Scan.read_row(
   if not @is_offset_fresh { fail :edges_lost }
   if passage.whole().size() > history.capacity { fail :stalled }
   if not passage.can_follow(@passages.last()) { fail :slipped }
-  @passages.push(passage)
-  @waiting.push(history.row(passage))
   @is_offset_fresh = false
-  left_waiting = if @rows.size + @waiting.size == layout.rows { 0 } else { reach }
-  while @waiting.size > left_waiting {
-    row = @waiting.remove(0)
-    first = max(@rows.size - reach, 0)
-    answers = row.answers(@passages[first..], @rows.size - first, layout, thresholds)
-    @rows.push(answers else fail :slipped)
+  @passages.push(passage)
+  @measure_latest(layout)
+  @latest = history.row(passage)
+  is_last = @passages.size == layout.rows
+  if is_last { @measure_latest(layout) }
+  while not @waiting.is_empty() and (is_last or @rows.size + reach < @passages.size) {
+    damage = find_damage(@passages, @rows.size, layout)
+    @rows.push(decide_row(@waiting.remove(0), damage, layout, thresholds) else fail :slipped)
   }
+}
+
+fn Scan.measure_latest(edit self, layout: Layout) {
+  row = @latest.take() else return
+  at = @rows.size + @waiting.size
+  @waiting.push(row.measure(@passages.get(at - 1), @passages.get(at + 1), layout))
 }
 
 // The verdict on a sheet that has gone by.

@@ -121,6 +121,7 @@ test "an endless sheet needs no more memory, and its bars are all counted" {
     }
   }
 
-  expect scan.rows.size == 6 and scan.passages.size == 6 and scan.waiting.is_empty()
+  expect scan.rows.size == 6 and scan.passages.size == 6
+  expect scan.waiting.is_empty() and scan.latest is none
   expect scan.outcome(layout) == miscounted(1000, 1000)
 }
