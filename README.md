@@ -75,15 +75,17 @@ A sheet that's read has the answers that are on its paper, even if its marks are
 - **Tilt:** one edge may lead by just under a row (1.5° on the A4 layout), if the speed changes smoothly: by up to about 5% from a bar to the next gap.
 - **Stalls between rows** do no harm.
 - **Slips in a row:** with evenly filled bubbles, lurches and stalls are read through if one edge leads by less than about half a bar (0.4°). Two stalls in one row may still reject the sheet. So, rarely, may an even mark that's close to a threshold, if the tilt is near that limit. So may a slip that looks like a rubbed bar: a sudden lurch beside a stall or at the first or last row, or a swing on a layout of fewer than six rows.
+- **Swings:** under those terms, the speed may swing by 40% either way, if the swing takes three rows or more to repeat. A swing that repeats about every row or every two can look like rubbed bars, and may reject the sheet. So may a slow swing together with stalls between rows: about 1 A4 sheet in 1,000 with one stall, and up to 1 in 20 with stalls in half of the gaps.
 - **When a slip rejects a sheet:** the bars show that a row slipped, but not which of its lines did. So each bubble there gets the least and the most darkness that its lines allow. If those reach more than 12 past a threshold that decides an answer, the sheet is `:slipped`. That's common with uneven marks. A slip never sends a clear answer to review. Past about two thirds of a bar of tilt (0.5°), a change of speed of more than a quarter rejects the sheet whatever its marks.
 - **Damaged bars:** a smudge or a rub moves the end of a bar, so the bar gains what its gap loses, or the reverse, or its partner disagrees with it. That rejects the sheet as `:slipped`. Where a slip would give the same bars, as at the margins, each bubble's least and most darkness allow for both, and the sheet is read only if they leave no doubt. Pencil that's beside a track, or doesn't change where a bar begins and ends, does no harm.
 
 ## What it can't see
 - **A brief or slight slip.** A slip shows if a bar takes 2 lines and a twentieth more than the gaps beside it, or that much less than all its neighbors. In the first and last rows it's 2 lines and a twelfth. At 20 lines to a bar, that's 3 or 4 lines, and rounding can hide one more. A smaller slip is read as steady, and can change an uneven mark by about 9 for each line.
 - **A slip that makes a row look like its neighbors.** If they were slowed too, by a swing or by other stalls, a stall of up to about 15 lines can hide. A first or last row has only one neighbor, so a longer one can hide there, and a layout of one row has none.
+- **A swing that repeats about once a row, or faster.** It slows every row alike, or evens out within a bar, so it can change an uneven mark as a slight slip does, by more than 20 if it's strong.
 - **A short second stall** in the top or bottom of a tilted row, if it makes an uneven mark look just like an even one.
 - **Slight damage.** Damage shows if it moves the end of a bar by 2 lines and a twentieth of a bar. That's 3 lines in 20, and rounding can hide one more. A smudge in the margin or beside a stall has to be as long as a slip that shows. Less than that is read as sound, and can change a mark by about 9 for each line.
-- **Damage that's hidden by a slip.** A swing hides about as many more lines as it makes the nearby bars differ by. A stall in the same row can hide a rub of any size.
+- **Damage that's hidden by a slip.** A swing hides about as many more lines as it makes the bars within six rows differ by, and so may a lurch that's that near. A stall in the same row can hide a rub of any size.
 - **Damage to both edges that looks like stalls between rows.** That's both bars of the first or last row moved toward the margin, by a smudge at one end and a rub at the other. It's also both bars rubbed in so many rows that there aren't three sound rows together, or in a layout's only row.
 - **A lost bar and a false one on both edges.** If both lose one at the same height, that looks just like a change of speed, and the rows between are misread.
 

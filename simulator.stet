@@ -4,6 +4,7 @@
 
 pub module
 
+import math { pi, tau }
 import random
 import ./omr { Layout, Width }
 
@@ -92,8 +93,9 @@ pub data Feed {
   // The distance that the paper moves for each line, which changes evenly down the page.
   first_speed: Speed = 1.0,
   last_speed: Speed = 1.0,
-  // The speed also swings by this part of itself, about every three rows.
+  // The speed also swings by this part of itself, and the swing repeats after this many rows.
   wobble: F64 where 0.0 <= it <= 0.9 = 0.0,
+  wobble_rows: F64 where 0.1 <= it <= 1000.0 = pi,
   stalls: List<Stall> = [],
   // Each byte is off by up to this much.
   noise: u8 = 0,
@@ -121,7 +123,8 @@ fn Page.travels(self, feed: Feed) -> List<F64> {
   while travel < height + overhang {
     progress = (travel / height).clamp(0.0, 1.0)
     speed = feed.first_speed + (feed.last_speed - feed.first_speed) * progress
-    step = speed * (1.0 + feed.wobble * (2.0 * travel / F64(@layout.row_pitch)).sin())
+    phase = tau / feed.wobble_rows * travel / F64(@layout.row_pitch)
+    step = speed * (1.0 + feed.wobble * phase.sin())
     stalled = feed.stalls.filter(stall => travel <= F64(stall.at) < travel + step)
     travels.grow_by(1 + stalled.sum(stall => stall.lines), travel)
     travel += step

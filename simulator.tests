@@ -38,6 +38,13 @@ test "speed and stalls change how long the bars take" {
   expect inked_lines(small_page().scan(Feed { stalls }), 32).size == 81
 }
 
+test "a swing repeats after wobble_rows" {
+  // The first three bars are in the quick half of the swing, and the others in the slow half.
+  inked = inked_lines(small_page().scan(Feed { wobble: 0.5, wobble_rows: 8.0 }), 32)
+  bars = List.filled_by(inked.size, at => inked[at] - at).chunks_by(gaps => gaps)
+  expect bars.map(bar => bar.size) == [9, 8, 10, 13, 21, 24]
+}
+
 test "noise stays within its size" {
   clean = small_page().scan()
   noisy = small_page().scan(Feed { noise: 30 })

@@ -7,9 +7,12 @@ import ./layout { Layout }
 import ./pace { Edge, least }
 import ./timing { Passage }
 
-// How many rows on each side of a row it's compared with. A swing in speed has its quickest part
-// again within this many, so it isn't taken for a bar that's too short.
-pub const reach = 3
+// How many rows on each side of a row it's compared with.
+const reach = 3
+
+// Those rows may all be in the slow part of a swing, where the speed hardly changes. Then the paper
+// is as quick again within this many rows, so the row isn't taken for one whose bar is too short.
+pub const horizon = 6
 
 pub type Damage =
   | certain
@@ -17,11 +20,10 @@ pub type Damage =
   // or skipped by a lurch. This is the share of its bubbles that may be outside its bars.
   | may_hide(F64)
 
-// Takes a sheet's rows, at least up to those that are within reach of `row`. Returns none if that
+// Takes a sheet's rows, at least up to `horizon` after `row` if it has them. Returns none if that
 // row's bars are sound, as far as their timing can show.
 pub fn find_damage(sheet: [Passage], row: Size, layout: Layout) -> Damage? {
-  at = min(row, reach)
-  rows = sheet[row - at..].first_items(at + reach + 1)
+  (rows, at) = (around(sheet, row, reach), min(row, reach))
 
   // Most lags differ only by rounding, and need no closer look.
   (lowest, highest) = lag_range(rows)
@@ -31,10 +33,14 @@ pub fn find_damage(sheet: [Passage], row: Size, layout: Layout) -> Damage? {
     if has_false_lag(rows[at], rows[..at] + rows[at + 1..], highest > 0) { return :certain }
   }
 
-  found = shortfalls(rows, at, layout)
+  found = shortfalls(around(sheet, row, horizon), min(row, horizon), layout)
   if found.any(shortfall => shortfall.is_made_up()) { return :certain }
   if 0 < at < rows.size - 1 { return none }
   :may_hide(try found.map(shortfall => shortfall.share_lost()).max_by(share => share))
+}
+
+fn around<T>(items: [T], at: Size, distance: Size) -> [T] {
+  items[max(at - distance, 0)..min(at + distance + 1, items.size)]
 }
 
 // The fewest and the most lines that a right bar was behind its partner, at their tops or bottoms.
@@ -77,17 +83,18 @@ fn Shortfall.is_made_up(self) -> Bool { @gained > 0.0 and @gained >= @lost / 2.0
 fn shortfalls(rows: [Passage], at: Size, layout: Layout) -> List<Shortfall> {
   left = Edge.new(rows.map(row => row.left), layout)
   right = Edge.new(rows.map(row => row.right), layout)
-  shortfalls_on(left.times, right.times, 2 * at, layout)
-    + shortfalls_on(right.times, left.times, 2 * at, layout)
+  shortfalls_on(left.times, around(right.times, 2 * at, 2 * reach), 2 * at, layout)
+    + shortfalls_on(right.times, around(left.times, 2 * at, 2 * reach), 2 * at, layout)
 }
 
-// `bar` is the row's place among an edge's times.
+// `bar` is the row's place among an edge's times. `opposite` has the other edge's, within reach.
 fn shortfalls_on(times: [F64], opposite: [F64], bar: Size, layout: Layout) -> List<Shortfall> {
   (first, end) = (max(bar - 1, 0), min(bar + 2, times.size))
   quickest = least(times[first..end])
 
   // Most rows are within rounding of every bar around, which saves working out the baselines.
-  if max(slowest_bar(times), slowest_bar(opposite)) - quickest <= 2.0 { return [] }
+  slowest = max(slowest_bar(around(times, bar, 2 * reach)), slowest_bar(opposite))
+  if slowest - quickest <= 2.0 { return [] }
   gap_size = F64(layout.row_pitch - layout.bar_height) / F64(layout.bar_height)
   baselines(times, opposite, bar).filter_map(baseline => {
     if not baseline.is_undercut_by(quickest) { return none }
@@ -103,13 +110,31 @@ fn shortfalls_on(times: [F64], opposite: [F64], bar: Size, layout: Layout) -> Li
 }
 
 // How the paper was going near a row. Its slowest gap says nothing, since any gap may hold a stall.
-type Baseline { quickest: F64, slowest_bar: F64 }
+type Baseline {
+  quickest: F64,
+  slowest_bar: F64,
+  // The quickest pace that the paper kept up within the horizon, if there's one to go by.
+  sustained: F64? = none,
+}
 
 // The rows before, the rows after and the other edge are kept apart, so that more damage or a stall
 // in one of them can't hide this row's.
 fn baselines(times: [F64], opposite: [F64], bar: Size) -> List<Baseline> {
-  sides = [times.slice(bar - 2 * reach, bar - 1), times.slice(bar + 2, bar + 2 * reach + 1)]
-  var found = sides.filter_map(side => Baseline.of(try side))
+  (before, after) = (times[..max(bar - 1, 0)], times[min(bar + 2, times.size)..])
+  sides = [
+    (times.slice(bar - 2 * reach, bar - 1), before, after),
+    (times.slice(bar + 2, bar + 2 * reach + 1), after, before),
+  ]
+
+  var found = sides.filter_map(((near, side, other_side)) => {
+    baseline = Baseline.of(try near)
+
+    // If the sheet ends before the horizon, the swing may only show on the row's other side.
+    var paces = baseline.paces_in(side)
+    if side.size < 2 * horizon - 1 { paces.append(baseline.paces_in(other_side)) }
+    Baseline { ..baseline, sustained: least(paces) }
+  })
+
   if found.is_empty() and times.size > 1 { found.push(Baseline.of_short_sheet(times, bar)) }
   found.push(Baseline.of(opposite))
   found
@@ -128,6 +153,21 @@ fn Baseline.of_short_sheet(times: [F64], bar: Size) -> Baseline {
   }
 }
 
+// The paces that the paper kept up, in times that begin with a bar's. A swing hurries a bar and the
+// gap beside it together, where a rub or a smudge shortens only one of them.
+fn Baseline.paces_in(self, times: [F64]) -> List<F64> {
+  var paces = List.filled_by(max(times.size - 1, 0), at => max(times[at], times[at + 1]))
+
+  // Two quick bars count too if their gap may hold a stall. On a steady feed they're taken to be
+  // rubbed, unless that gap is too long for it.
+  for at in 0..times.size - 2 by 2 {
+    is_too_long = times[at..at + 3].sum() >= 3.0 * @slowest() + 2.0
+    if is_too_long or @swing() >= 2.0 { paces.push(max(times[at], times[at + 2])) }
+  }
+
+  paces
+}
+
 fn slowest_bar(times: [F64]) -> F64 {
   var slowest = 0.0
   for at in 0..times.size by 2 { slowest = max(slowest, times[at]) }
@@ -137,9 +177,13 @@ fn slowest_bar(times: [F64]) -> F64 {
 // Even on a steady feed, rounding makes times differ by a line.
 fn Baseline.slowest(self) -> F64 { max(@slowest_bar, @quickest + 1.0) }
 
-// Like a slip, damage has to pass two lines and a twentieth. It also has to pass however much the
-// speed was changing.
+fn Baseline.swing(self) -> F64 { @slowest() - @quickest - 1.0 }
+
+// Damage has to pass however much the speed was changing, and any pace that the paper kept up.
 fn Baseline.is_undercut_by(self, time: F64) -> Bool {
-  swing = @slowest() - @quickest - 1.0
-  @quickest - time >= 2.0 + @quickest / 20.0 + swing
+  @quickest - time >= tolerance(@quickest) + @swing()
+    and not (@sustained is some(pace) and pace - time < tolerance(pace))
 }
+
+// Like a slip, damage has to pass two lines and a twentieth.
+fn tolerance(time: F64) -> F64 { 2.0 + time / 20.0 }

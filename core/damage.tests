@@ -1,3 +1,4 @@
+import math { tau }
 import ./track { Lines }
 
 // Nine rows of the A4 form, whose bars and gaps take 20 lines each. The right bar is `lag` lines
@@ -178,4 +179,81 @@ test "the two edges are judged alike" (lag: Shift, moves: List<(Row, Bool, Shift
   for row in 0..rows.size {
     expect damage_in(mirrored(rows), row) == damage_in(rows, row)
   }
+}
+
+// Sixteen rows, on paper whose speed swings by `depth` of itself and repeats after `period` rows.
+fn swinging(depth: F64, period: F64, phase: F64) -> List<Passage> {
+  var ends = List<Size>(), line = 0, travel = -20.0
+  while ends.size < 32 {
+    if travel >= 20.0 * F64(ends.size) { ends.push(line) }
+    travel += 1.0 + depth * (tau * (travel / 40.0 / period + phase)).sin()
+    line += 1
+  }
+
+  List.filled_by(16, row => {
+    bar = Lines { start: ends[2 * row], end: ends[2 * row + 1] }
+    Passage { left: bar, right: bar }
+  })
+}
+
+fn is_sound(rows: [Passage]) -> Bool {
+  List.filled_by(rows.size, row => damage_in(rows, row)).all(damage => damage is none)
+}
+
+test "a slow swing isn't damage, wherever the sheet begins in it" {
+  (depth, period) = (each(0.1, 0.2, 0.3, 0.4), each(3.0, 4.0, 5.5, 7.0, 8.5, 11.0, 16.0, 40.0))
+  for phase in 0..40 { expect is_sound(swinging(depth, period, F64(phase) / 40.0)) }
+}
+
+test "nor is a stall in any gap of a slow swing" {
+  (depth, period) = (each(0.2, 0.4), each(4.0, 5.5, 7.0, 8.5, 11.0))
+  for phase in 0..10 {
+    rows = swinging(depth, period, F64(phase) / 10.0)
+    for row in rows {
+      for lines in [6, 60] { expect is_sound(slipped(rows, row.left.end + 1, lines)) }
+    }
+  }
+}
+
+test "nor are long stalls in every gap of a gentle one" {
+  for phase in 0..40 {
+    var rows = swinging(0.2, 5.5, F64(phase) / 40.0)
+    for row in reverse 0..rows.size { rows = slipped(rows, rows[row].left.end + 1, 60) }
+    expect is_sound(rows)
+  }
+}
+
+// Makes a bar and the gap after it quicker, as a lurch across the bar's end would.
+fn hurried(rows: [Passage], row: Int) -> List<Passage> {
+  slipped(rows, rows[row].left.end + 5, -10)
+}
+
+test "quick paper on one side of a row doesn't excuse its rubbed bars" {
+  var rows = hurried(swinging(0.0, 1.0, 0.0), each(2, 3, 12, 13))
+  rows[8] = rows[8].moved(0, -5)
+  expect damage_in(rows, 8) == Damage.certain
+}
+
+test "more damage further on doesn't pass for a swing" {
+  (other, (top, bottom)) = (each(4..8), each((5, 0), (0, -5), (-5, 0), (0, 5), (5, 5), (-5, -5)))
+  var rows = steady()
+  rows[0] = rows[0].moved(5, 0)
+  rows[other] = rows[other].moved(top, bottom)
+  expect damage_in(rows, 0) == Damage.may_hide(0.25)
+}
+
+test "nor do two rubbed bars together" {
+  (first, second) = (each((5, 0), (0, -5)), each((5, 0), (0, -5)))
+  var rows = steady()
+  rows[0] = rows[0].moved(5, 0)
+  rows[4] = rows[4].moved(first.0, first.1)
+  rows[5] = rows[5].moved(second.0, second.1)
+  expect damage_in(rows, 0) == Damage.may_hide(0.25)
+}
+
+test "quick paper that's more than six rows away excuses nothing" {
+  var rows = swinging(0.0, 1.0, 0.0)
+  rows[0] = rows[0].moved(5, 0)
+  expect damage_in(hurried(rows, 5), 0) is none
+  expect damage_in(hurried(rows, 6), 0) == Damage.may_hide(0.25)
 }

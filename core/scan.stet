@@ -1,7 +1,7 @@
 // One sheet on its way past the sensors.
 
 import ./clock { RowClock }
-import ./damage { find_damage, reach }
+import ./damage { find_damage, horizon }
 import ./drift { Drift }
 import ./history { History }
 import ./layout { Layout, Width }
@@ -31,7 +31,7 @@ pub type Scan {
   clock: RowClock,
   // When each row went by.
   passages: List<Passage> = [],
-  // A row is measured once the next has gone by, and then waits to be decided until `reach` have.
+  // A row is measured once the next has gone by, and then waits to be decided until `horizon` have.
   latest: Row? = none,
   waiting: List<List<Bounds>> = [],
   drift: Drift,
@@ -114,7 +114,7 @@ fn Scan.read_row(
   @latest = history.row(passage)
   is_last = @passages.size == layout.rows
   if is_last { @measure_latest(layout) }
-  while not @waiting.is_empty() and (is_last or @rows.size + reach < @passages.size) {
+  while not @waiting.is_empty() and (is_last or @rows.size + horizon < @passages.size) {
     damage = find_damage(@passages, @rows.size, layout)
     @rows.push(decide_row(@waiting.remove(0), damage, layout, thresholds) else fail :slipped)
   }

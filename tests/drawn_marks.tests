@@ -137,6 +137,14 @@ test "a slip may reject a sheet, but never changes a clear answer" (seed: Int) {
   expect outcome is :rejected(:slipped | :stalled) or is_right(outcome, page)
 }
 
+test "a slow swing may reject uneven marks, but never changes a clear answer" (seed: Int) {
+  var rng = random.new(seed)
+  page = scribbled_page(edit rng)
+  feed = Feed { ..random_feed(edit rng, 1.4, 0.4), wobble_rows: between(edit rng, 3.0, 30.0) }
+  outcome = read(page, feed)
+  expect outcome is :rejected(:slipped | :stalled) or is_right(outcome, page)
+}
+
 // Any darkness, so that many are close to a threshold or to each other.
 fn evenly_marked_page(edit rng: random.Rng) -> Page {
   var page = Page.new(short_layout(), margin)
