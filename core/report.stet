@@ -20,6 +20,12 @@ pub type Reading {
     @reviews.has(question) == (@answers[question] is :too_close)
   }
 
+  // It lists only real questions, each once, in order.
+  claim every question in @reviews { question < @answers.size }
+  claim every later, question in @reviews {
+    every earlier in 0..later { @reviews[earlier] < question }
+  }
+
 Reading is Equal
 
 pub fn Reading.new(take answers: List<Answer>) -> Reading {
