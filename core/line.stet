@@ -11,13 +11,33 @@ pub data Extent { left: Int, right: Int }
 
 // Finds the paper's edges, which are the outer ends of the first and last runs of light sensors.
 pub simd fn find_paper(line: [u8]) -> Extent? {
+  claim never panics
+  claim if result is some(paper) {
+    has_run_at(line, paper.left) and has_run_at(line, paper.right - 3)
+  }
+
+  claim every at in 0..line.size {
+    if has_run_at(line, at) {
+      result is some(paper) and paper.left <= at <= paper.right - 3
+    }
+  }
+
   left = try first_run(line)
   Extent { left, right: (try last_run(line)) + paper_run }
 }
 
+spec fn has_run_at(line: [u8], at: Int) -> Bool {
+  0 <= at <= line.size - 3 and line[at] >= 128 and line[at + 1] >= 128 and line[at + 2] >= 128
+}
+
 inline fn first_run(line: [u8]) -> Int? {
+  claim if result is some(first) { has_run_at(line, first) }
+  claim every earlier in 0..(result else line.size) { not has_run_at(line, earlier) }
+
   var at: Size = 0
   while at + block_size <= line.size {
+    invariant every earlier in 0..at { not has_run_at(line, earlier) }
+
     runs = runs_in_block(line, at)
     if runs != 0 { return at + runs.trailing_zeros() }
     at += block_step
@@ -31,8 +51,13 @@ inline fn first_run(line: [u8]) -> Int? {
 }
 
 inline fn last_run(line: [u8]) -> Int? {
+  claim if result is some(last) { has_run_at(line, last) }
+  claim every later in (result else -1) + 1..line.size { not has_run_at(line, later) }
+
   var end = line.size
   while end >= block_size {
+    invariant every later in end - 2..line.size { not has_run_at(line, later) }
+
     runs = runs_in_block(line, end - block_size)
     if runs != 0 { return end - 1 - runs.leading_zeros() }
     end -= block_step
@@ -52,6 +77,9 @@ const block_step = block_size - (paper_run - 1)
 // Returns a bit for each sensor of a block at which a run starts.
 inline fn runs_in_block(line: [u8], at: Size) -> u64 {
   require at + block_size <= line.size
+  claim every k in 0..64 {
+    has_bit(result, k) == (k < block_step and has_run_at(line, at + k))
+  }
 
   lit = masks.bitmask_x64(k => line[at + k] >= light)
   var runs = lit
@@ -67,33 +95,70 @@ inline fn is_run(line: [u8], start: Int) -> Bool {
 pub simd fn sum_darkness(line: [u8], starts: [Int], width: Width, edit sums: [u32]) {
   require sums.size == starts.size
   require every start in starts { 0 <= start <= line.size - width }
+  claim every index, start in starts { sums[index] == total_darkness(line[start..start + width]) }
 
   // A bubble is about one vector wide, so what's left after the whole vectors is summed as one
   // more, with its spare lanes masked off.
   whole = width - width % lanes
   var mask = [u8(0); lanes]
   for k in 0..lanes {
+    invariant every lane in 0..k {
+      mask[lane] == if lane < width % lanes { 255 } else { 0 }
+    }
+
     mask[k] = if u8(k) < u8(width % lanes) { 255 } else { 0 }
   }
 
   for index, start in starts {
+    invariant every done in 0..index {
+      sums[done] == total_darkness(line[starts[done]..starts[done] + width])
+    }
+
     var sum: u32 = 0
-    for at in 0..whole by lanes { sum +%= masked_darkness(line, start + at, [255; lanes]) }
+    var at: Size = 0
+    while at < whole {
+      invariant at % lanes == 0 and at <= whole and sum == total_darkness(line[start..start + at])
+
+      sum +%= masked_darkness(line, start + at, [255; lanes])
+      at += lanes
+    }
+
     rest = start + whole
+    prove sum == total_darkness(line[start..rest])
     if rest <= line.size - lanes {
+      prove masked_darkness(line, rest, mask) == total_darkness(line[rest..rest + width % lanes])
       sum +%= masked_darkness(line, rest, mask)
     } else {
-      for byte in line[rest..start + width] { sum +%= 255 - byte }
+      for done, byte in line[rest..start + width] {
+        invariant sum == total_darkness(line[start..rest + done])
+
+        sum +%= 255 - byte
+      }
     }
+
+    prove sum == total_darkness(line[start..start + width])
 
     sums[index] = sum
   }
+}
+
+pub spec fn total_darkness(sensors: [u8]) -> Int {
+  claim 0 <= result <= 255 * sensors.size
+
+  sensors.sum(byte => 255 - byte)
 }
 
 const lanes = 32
 
 inline fn masked_darkness(line: [u8], at: Size, mask: [u8; lanes]) -> u32 {
   require at + lanes <= line.size
+  claim every count in 0..=lanes {
+    if every k in 0..lanes {
+      mask[k] == if k < count { 255 } else { 0 }
+    } {
+      result == total_darkness(line[at..at + count])
+    }
+  }
 
   var sum: u32 = 0
   for k in 0..lanes { sum +%= u32(~line[at + k] & mask[k]) }
