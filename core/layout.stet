@@ -68,12 +68,31 @@ pub fn Layout.check(self) fails LayoutError {
 
 // The position of each bubble in a row, from left to right.
 pub fn Layout.columns(self) -> List<Int> {
+  claim result.size == @bubbles()
+  claim every bubble, column in result { column == @column_of(bubble) }
+
   var columns = List<Int>()
-  for block in @blocks {
-    for choice in 0..@choices { columns.push(block + choice * @bubble_pitch) }
+  for index, block in @blocks {
+    invariant columns.size == index * @choices
+    invariant every bubble, column in columns { column == @column_of(bubble) }
+
+    for choice in 0..@choices {
+      invariant columns.size == index * @choices + choice
+      invariant every bubble, column in columns { column == @column_of(bubble) }
+
+      prove columns.size / @choices == index and columns.size % @choices == choice
+      columns.push(block + choice * @bubble_pitch)
+    }
   }
 
   columns
+}
+
+// A row's bubbles count from 0, through each block's choices in turn.
+pub spec fn Layout.bubbles(self) -> Int { @blocks.size * @choices }
+
+pub spec fn Layout.column_of(self, bubble: Int) -> Int {
+  (@blocks.get(bubble / @choices) else 0) + bubble % @choices * @bubble_pitch
 }
 
 // Where the middle of a bubble is, from 0 at the middle of the left bar to 1 at that of the right.

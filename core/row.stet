@@ -10,6 +10,10 @@ import ./timing { Passage }
 // `sums` has a sum for every bubble, for each line of the whole passage.
 pub data Row { passage: Passage, sums: List<u32> }
 
+pub spec fn Row.sum_at(self, line: Int, bubble: Int, bubbles: Int) -> Int {
+  @sums.get(line * bubbles + bubble) else 0
+}
+
 // How dark each bubble is. The rows on each side show whether this one slipped, and the bounds are
 // exact if it didn't.
 pub fn Row.measure(self, before: Passage?, after: Passage?, layout: Layout) -> List<Bounds> {
