@@ -1,14 +1,13 @@
 // One sheet on its way past the sensors.
 
 import ./clock { RowClock }
-import ./damage { find_damage, horizon }
 import ./drift { Drift }
 import ./history { History }
 import ./layout { Layout, Width }
 import ./line { Extent, sum_darkness }
-import ./marks { Answer, Bounds, Thresholds }
+import ./marks { Thresholds }
 import ./report { BarCounts, Outcome, Reading, Rejection }
-import ./row { Row, decide_row }
+import ./rows { Rows }
 import ./timing { Passage }
 
 pub data Options {
@@ -29,14 +28,8 @@ pub type Scan {
   is_offset_fresh: Bool = false,
   lines: Size = 0,
   clock: RowClock,
-  // When each row went by.
-  passages: List<Passage> = [],
-  // A row is measured once the next has gone by, and then waits to be decided until `horizon` have.
-  latest: Row? = none,
-  waiting: List<List<Bounds>> = [],
   drift: Drift,
-  // Each row's answers, one for each block.
-  rows: List<List<Answer>> = [],
+  rows: Rows,
   // The first reason why a row couldn't be read. No later row is read, but bars are still counted.
   fault: Rejection? = none,
 }
@@ -44,14 +37,15 @@ pub type Scan {
 pub fn Scan.new() -> Scan {
   claim every layout: Layout { result.has_every_row(layout) }
 
-  Scan { clock: RowClock.new(), drift: Drift.new() }
+  Scan { clock: RowClock.new(), drift: Drift.new(), rows: Rows.new() }
 }
 
 pub spec fn Scan.has_every_row(self, layout: Layout) -> Bool {
-  held = @rows.size + @waiting.size + Int(@latest is not none)
+  held = @rows.answers.size + @rows.waiting.size + Int(@rows.latest is not none)
   held <= layout.rows
-    and (@fault is not none or (held == min(@clock.rows, layout.rows) and held == @passages.size))
-    and (@fault is not none or @clock.rows < layout.rows or held == @rows.size)
+    and (@fault is not none
+      or (held == min(@clock.rows, layout.rows) and held == @rows.passages.size))
+    and (@fault is not none or @clock.rows < layout.rows or held == @rows.answers.size)
 }
 
 // Takes the sheet's next scan line, in which the paper was found at `extent`.
@@ -80,7 +74,7 @@ pub fn Scan.add_line(
   (left, right) = (u8(tracks[0] / layout.bar_width), u8(tracks[1] / layout.bar_width))
   if @clock.step(@lines, left, right, options.min_bar_lines) is some(passage) {
     @drift.add_row(offset, passage.tilt())
-    if @fault is none and @rows.size < layout.rows {
+    if @fault is none and @rows.answers.size < layout.rows {
       @read_row(passage, layout, options.thresholds, history) catch fault { @fault = fault }
     }
   }
@@ -107,23 +101,9 @@ fn Scan.read_row(
 ) fails Rejection {
   if not @is_offset_fresh { fail :edges_lost }
   if passage.whole().size() > history.capacity { fail :stalled }
-  if not passage.can_follow(@passages.last()) { fail :slipped }
+  if not passage.can_follow(@rows.passages.last()) { fail :slipped }
   @is_offset_fresh = false
-  @passages.push(passage)
-  @measure_latest(layout)
-  @latest = history.row(passage)
-  is_last = @passages.size == layout.rows
-  if is_last { @measure_latest(layout) }
-  while not @waiting.is_empty() and (is_last or @rows.size + horizon < @passages.size) {
-    damage = find_damage(@passages, @rows.size, layout)
-    @rows.push(decide_row(@waiting.remove(0), damage, layout, thresholds) else fail :slipped)
-  }
-}
-
-fn Scan.measure_latest(edit self, layout: Layout) {
-  row = @latest.take() else return
-  at = @rows.size + @waiting.size
-  @waiting.push(row.measure(@passages.get(at - 1), @passages.get(at + 1), layout))
+  @rows.add(history.row(passage), layout, thresholds)
 }
 
 // The verdict on a sheet that has gone by.
@@ -144,7 +124,7 @@ pub fn Scan.outcome(self, layout: Layout) -> Outcome {
     @clock.rows == layout.rows
       and reading.answers.size == layout.rows * layout.blocks.size
       and every question, answer in reading.answers {
-        answer == @rows[question % layout.rows][question / layout.rows]
+        answer == @rows.answers[question % layout.rows][question / layout.rows]
       }
   }
 
@@ -158,5 +138,5 @@ pub fn Scan.outcome(self, layout: Layout) -> Outcome {
   if @fault is some(fault) { return :rejected(fault) }
   if not @drift.agrees_with_bars(layout) { return :rejected(:false_tilt) }
   count = layout.rows * layout.blocks.size
-  :read(Reading.new(List.filled_by(count, at => @rows[at % layout.rows][at / layout.rows])))
+  :read(Reading.new(List.filled_by(count, at => @rows.answers[at % layout.rows][at / layout.rows])))
 }

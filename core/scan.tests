@@ -121,7 +121,7 @@ test "an endless sheet needs no more memory, and its bars are all counted" {
     }
   }
 
-  expect scan.rows.size == 6 and scan.passages.size == 6
-  expect scan.waiting.is_empty() and scan.latest is none
+  expect scan.rows.answers.size == 6 and scan.rows.passages.size == 6
+  expect scan.rows.waiting.is_empty() and scan.rows.latest is none
   expect scan.outcome(layout) == miscounted(1000, 1000)
 }
