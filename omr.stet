@@ -42,15 +42,38 @@ pub unique type Reader {
   // The sheet that's under the sensors.
   current: Scan? = none,
   sheets_done: Size = 0,
+  // For proofs, every sheet that has gone by.
+  finished: ProofOnly<List<Scan>> = proof_only([]),
+}
+  claim @finished.size == @sheets_done
+  claim if @current is some(scan) { scan.is_sound(@layout, @options) }
+
+// Whether these are the verdicts on all the sheets since number `first`, each once and in its turn.
+spec fn Reader.has_reported(self, sheets: [Sheet], first: Int) -> Bool {
+  first + sheets.size == @finished.size and every at, sheet in sheets {
+    sheet.number == first + at
+      and @finished.get(first + at) is some(scan)
+      and scan.bears_out(sheet.outcome, @layout, @options)
+  }
 }
 
 pub fn Reader.new(take layout: Layout, options: Options = Options {}) -> Reader fails LayoutError {
+  claim if succeeds {
+    result.layout == old layout
+      and result.options == options
+      and result.sheets_done == 0
+      and result.current is none
+  }
+
   layout.check()
   Reader { history: History.new(layout, options.max_row_lines), layout, options }
 }
 
 // Takes the next bytes from the sensors, and returns the sheets that ended within them.
 pub fn Reader.push(edit self, chunk: [u8]) -> List<Sheet> {
+  claim @has_reported(result, old @sheets_done)
+  claim @layout == old @layout and @options == old @options
+
   sensors = @layout.sensors
   var sheets = List<Sheet>(), at: Size = 0
   if not @partial_line.is_empty() {
@@ -66,6 +89,8 @@ pub fn Reader.push(edit self, chunk: [u8]) -> List<Sheet> {
   }
 
   while chunk.size - at >= sensors {
+    invariant @has_reported(sheets, old @sheets_done)
+
     // A line is read from both ends, which the processor doesn't foresee, so a later one is
     // fetched.
     for ahead in at + 2 * sensors..min(at + 3 * sensors, chunk.size) by cache_line {
@@ -83,6 +108,11 @@ pub fn Reader.push(edit self, chunk: [u8]) -> List<Sheet> {
 // Ends the input. A sheet that's still under the sensors is rejected, since more bars might have
 // followed.
 pub fn Reader.finish(take self) -> Sheet? {
+  claim (result is none) == (old @current is none)
+  claim if result is some(sheet) {
+    sheet.number == old @sheets_done and sheet.outcome is :rejected(:cut_off)
+  }
+
   if @current is none { return none }
   Sheet { number: @sheets_done, outcome: :rejected(:cut_off) }
 }
@@ -90,6 +120,10 @@ pub fn Reader.finish(take self) -> Sheet? {
 // A sheet begins when half of its width is in view, and ends when less than a quarter is. The two
 // differ so that a ragged corner can't be taken for a sheet of its own.
 fn Reader.add_line(edit self, line: [u8], edit sheets: List<Sheet>) {
+  claim every first: Int {
+    if (old self).has_reported(old sheets, first) { @has_reported(sheets, first) }
+  }
+
   extent = find_paper(line)
   in_view = extent.map(paper => paper.right - paper.left) else 0
   if @current is none and 2 * in_view >= @layout.paper_width { @current = Scan.new() }
@@ -98,6 +132,7 @@ fn Reader.add_line(edit self, line: [u8], edit sheets: List<Sheet>) {
     sheet.add_line(line, paper, @layout, @options, edit @history)
   } else {
     sheets.push(Sheet { number: @sheets_done, outcome: sheet.outcome(@layout) })
+    @finished = proof_only(@finished + [sheet])
     @sheets_done += 1
     @current = none
   }

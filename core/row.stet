@@ -17,6 +17,8 @@ pub spec fn Row.sum_at(self, line: Int, bubble: Int, bubbles: Int) -> Int {
 // How dark each bubble is. The rows on each side show whether this one slipped, and the bounds are
 // exact if it didn't.
 pub fn Row.measure(self, before: Passage?, after: Passage?, layout: Layout) -> List<Bounds> {
+  claim result.size == layout.bubbles()
+
   match find_slip(before, @passage, after, layout) {
     some(pace) => @bounds(pace, layout)
     none => @darkness(layout).map(mean => Bounds { low: mean, high: mean })
@@ -30,19 +32,72 @@ pub fn decide_row(
   layout: Layout,
   thresholds: Thresholds,
 ) -> List<Answer>? {
-  bubbles = match damage {
-    none => measured
-    some(:may_hide(share)) => measured.map(bubble => with_hidden(bubble, share))
-    some(:certain) => return none
+  proved require measured.size == layout.bubbles()
+  claim if result is some(answers) {
+    is_decided(answers, old measured, damage, layout, thresholds)
   }
 
+  // Nothing else makes it give up.
+  claim if result is none and allow_for(damage, old measured) is some(bubbles) {
+    any block in 0..layout.blocks.size {
+      decide_within(in_block(bubbles, block, layout), thresholds) is none
+    }
+  }
+
+  bubbles = try allow_for(damage, measured)
   var answers = List<Answer>()
   for block in 0..layout.blocks.size {
+    invariant answers.size == block
+    invariant every done, answer in answers {
+      is_sure(answer, in_block(bubbles, done, layout), thresholds)
+    }
+
     first = block * layout.choices
+    prove bubbles[first..first + layout.choices] == in_block(bubbles, block, layout)
     answers.push(try decide_within(bubbles[first..first + layout.choices], thresholds))
   }
 
   answers
+}
+
+// Whether each block's answer is beyond doubt, and comes from that block's own bubbles.
+pub spec fn is_decided(
+  answers: [Answer],
+  measured: List<Bounds>,
+  damage: Damage?,
+  layout: Layout,
+  thresholds: Thresholds,
+) -> Bool {
+  answers.size == layout.blocks.size
+    and allow_for(damage, measured) returns _
+    and allow_for(damage, measured) is some(bubbles)
+    and every block, answer in answers {
+      is_sure(answer, in_block(bubbles, block, layout), thresholds)
+    }
+}
+
+pub spec fn is_sure(answer: Answer, bubbles: [Bounds], thresholds: Thresholds) -> Bool {
+  decide_within(bubbles, thresholds) returns _ and decide_within(bubbles, thresholds) == answer
+}
+
+pub spec fn in_block(bubbles: [Bounds], block: Int, layout: Layout) -> [Bounds] {
+  bubbles.slice(block * layout.choices, (block + 1) * layout.choices) else []
+}
+
+// What the bubbles may hold, given the state of the row's bars. It's none if there's no telling.
+pub fn allow_for(damage: Damage?, take measured: List<Bounds>) -> List<Bounds>? {
+  claim (result is none) == (damage is some(:certain))
+  claim if damage is none { result == old measured }
+  claim if result is some(bubbles) and damage is some(:may_hide(share)) {
+    bubbles.size == (old measured).size
+      and every at, bubble in bubbles { bubble == with_hidden((old measured)[at], share) }
+  }
+
+  match damage {
+    none => measured
+    some(:may_hide(share)) => measured.map(bubble => with_hidden(bubble, share))
+    some(:certain) => none
+  }
 }
 
 // The share of a bubble that's outside its bars isn't measured, so it may be white or black.

@@ -7,7 +7,7 @@ import ./damage { find_damage, horizon }
 import ./layout { Layout }
 import ./marks { Answer, Bounds, Thresholds }
 import ./report { Rejection }
-import ./row { Row, decide_row }
+import ./row { Row, decide_row, is_decided }
 import ./timing { Passage }
 
 pub type Rows {
@@ -18,18 +18,82 @@ pub type Rows {
   pub readonly waiting: List<List<Bounds>> = [],
   // Each decided row's answers, one for each block.
   pub readonly answers: List<List<Answer>> = [],
+  // For proofs, every row that was added, and the bounds of each that was measured.
+  pub readonly added: ProofOnly<List<Row>> = proof_only([]),
+  measured: ProofOnly<List<List<Bounds>>> = proof_only([]),
 }
 
-pub fn Rows.new() -> Rows { Rows {} }
+// No row is skipped, used twice or confused with another.
+pub spec fn Rows.is_sound(self, layout: Layout, thresholds: Thresholds) -> Bool {
+  @is_lined_up()
+    and (every at in 0..@measured.size { @is_measured_right(at, layout) })
+    and every at in 0..@answers.size { @is_decided_right(at, layout, thresholds) }
+}
+
+spec fn Rows.is_lined_up(self) -> Bool {
+  @passages.size == @added.size
+    and (every at, row in @added { @passages[at] == row.passage })
+    and @answers.size <= @measured.size
+    and @waiting == @measured[@answers.size..]
+    and @measured.size + Int(@latest is not none) == @added.size
+    and (@latest is none or @latest == @added.last())
+}
+
+spec fn Rows.is_measured_right(self, at: Int, layout: Layout) -> Bool {
+  @added.get(at) is some(row)
+    and @measured.get(at) is some(bounds)
+    and bounds.size == layout.bubbles()
+    and row.measure(@passages.get(at - 1), @passages.get(at + 1), layout) returns _
+    and row.measure(@passages.get(at - 1), @passages.get(at + 1), layout) == bounds
+}
+
+spec fn Rows.is_decided_right(self, at: Int, layout: Layout, thresholds: Thresholds) -> Bool {
+  @answers.get(at) is some(answers)
+    and @measured.get(at) is some(bounds)
+    and @passages.slice(0, min(at + horizon + 1, layout.rows)) is some(known)
+    and find_damage(known, at, layout) returns _
+    and is_decided(answers, bounds, find_damage(known, at, layout), layout, thresholds)
+}
+
+// How many rows have got to each stage.
+pub spec fn Rows.is_up_to_date(self, layout: Layout) -> Bool {
+  if @passages.size == layout.rows {
+    @answers.size == layout.rows and @latest is none
+  } else {
+    @answers.size == max(@passages.size - horizon, 0) and (@latest is none) == @passages.is_empty()
+  }
+}
+
+pub spec fn Rows.can_take_more(self, layout: Layout, thresholds: Thresholds) -> Bool {
+  @is_sound(layout, thresholds) and @is_up_to_date(layout) and @passages.size < layout.rows
+}
+
+pub fn Rows.new() -> Rows {
+  claim result.passages.is_empty() and result.added.is_empty()
+  claim every layout: Layout, thresholds: Thresholds {
+    result.is_sound(layout, thresholds) and result.is_up_to_date(layout)
+  }
+
+  Rows {}
+}
 
 // Takes the sheet's next row, and fails if that leaves an answer in doubt.
 pub fn Rows.add(edit self, take row: Row, layout: Layout, thresholds: Thresholds) fails Rejection {
+  proved require @can_take_more(layout, thresholds)
+  claim @added == old @added + [old row] and @passages == old @passages + [old row.passage]
+  claim if succeeds { @is_sound(layout, thresholds) and @is_up_to_date(layout) }
+
   @passages.push(row.passage)
+  @added = proof_only(@added + [row])
   @measure_latest(layout)
   @latest = row
   is_last = @passages.size == layout.rows
   if is_last { @measure_latest(layout) }
   while not @waiting.is_empty() and (is_last or @answers.size + horizon < @passages.size) {
+    invariant @is_sound(layout, thresholds)
+    invariant @answers.size >= max(@passages.size - horizon - 1, 0)
+      and (is_last or @answers.size <= max(@passages.size - horizon, 0))
+
     @decide_next(layout, thresholds)
   }
 }
@@ -37,10 +101,14 @@ pub fn Rows.add(edit self, take row: Row, layout: Layout, thresholds: Thresholds
 fn Rows.measure_latest(edit self, layout: Layout) {
   row = @latest.take() else return
   at = @answers.size + @waiting.size
-  @waiting.push(row.measure(@passages.get(at - 1), @passages.get(at + 1), layout))
+  bounds = row.measure(@passages.get(at - 1), @passages.get(at + 1), layout)
+  @measured = proof_only(@measured + [bounds])
+  @waiting.push(bounds)
 }
 
 fn Rows.decide_next(edit self, layout: Layout, thresholds: Thresholds) fails Rejection {
+  proved require not @waiting.is_empty() and @waiting[0].size == layout.bubbles()
+
   damage = find_damage(@passages, @answers.size, layout)
   @answers.push(decide_row(@waiting.remove(0), damage, layout, thresholds) else fail :slipped)
 }

@@ -35,17 +35,20 @@ pub type Scan {
 }
 
 pub fn Scan.new() -> Scan {
-  claim every layout: Layout { result.has_every_row(layout) }
+  claim every layout: Layout, options: Options { result.is_sound(layout, options) }
 
   Scan { clock: RowClock.new(), drift: Drift.new(), rows: Rows.new() }
 }
 
+// No row is skipped or read twice, and no more are kept than the sheet should have.
 pub spec fn Scan.has_every_row(self, layout: Layout) -> Bool {
-  held = @rows.answers.size + @rows.waiting.size + Int(@rows.latest is not none)
-  held <= layout.rows
+  @rows.passages.size <= layout.rows
     and (@fault is not none
-      or (held == min(@clock.rows, layout.rows) and held == @rows.passages.size))
-    and (@fault is not none or @clock.rows < layout.rows or held == @rows.answers.size)
+      or (@rows.passages.size == min(@clock.rows, layout.rows) and @rows.is_up_to_date(layout)))
+}
+
+pub spec fn Scan.is_sound(self, layout: Layout, options: Options) -> Bool {
+  @has_every_row(layout) and (@fault is not none or @rows.is_sound(layout, options.thresholds))
 }
 
 // Takes the sheet's next scan line, in which the paper was found at `extent`.
@@ -58,9 +61,8 @@ pub fn Scan.add_line(
   edit history: History,
 ) {
   require line.size == layout.sensors
-
-  // No row is skipped or read twice, and no more are kept than the sheet should have.
-  claim if (old self).has_every_row(layout) { @has_every_row(layout) }
+  proved require @is_sound(layout, options)
+  claim @is_sound(layout, options)
 
   if paper_offset(extent, layout) is some(found) {
     @offset = found
@@ -74,7 +76,7 @@ pub fn Scan.add_line(
   (left, right) = (u8(tracks[0] / layout.bar_width), u8(tracks[1] / layout.bar_width))
   if @clock.step(@lines, left, right, options.min_bar_lines) is some(passage) {
     @drift.add_row(offset, passage.tilt())
-    if @fault is none and @rows.answers.size < layout.rows {
+    if @fault is none and @rows.passages.size < layout.rows {
       @read_row(passage, layout, options.thresholds, history) catch fault { @fault = fault }
     }
   }
@@ -99,6 +101,8 @@ fn Scan.read_row(
   thresholds: Thresholds,
   history: History,
 ) fails Rejection {
+  proved require @rows.can_take_more(layout, thresholds)
+
   if not @is_offset_fresh { fail :edges_lost }
   if passage.whole().size() > history.capacity { fail :stalled }
   if not passage.can_follow(@rows.passages.last()) { fail :slipped }
@@ -139,4 +143,23 @@ pub fn Scan.outcome(self, layout: Layout) -> Outcome {
   if not @drift.agrees_with_bars(layout) { return :rejected(:false_tilt) }
   count = layout.rows * layout.blocks.size
   :read(Reading.new(List.filled_by(count, at => @rows.answers[at % layout.rows][at / layout.rows])))
+}
+
+// Whether a verdict is this sheet's. If it's a reading, then each edge had a bar for every row, and
+// each answer was decided beyond doubt, from the question's own row and block.
+pub spec fn Scan.bears_out(self, outcome: Outcome, layout: Layout, options: Options) -> Bool {
+  @outcome(layout) returns _
+    and outcome == @outcome(layout)
+    and if outcome is :read(reading) {
+      @clock.left.bars == layout.rows
+        and @clock.right.bars == layout.rows
+        and @rows.answers.size == layout.rows
+        and @rows.is_sound(layout, options.thresholds)
+        and reading.answers.size == layout.rows * layout.blocks.size
+        and every question, answer in reading.answers {
+          (@rows.answers.get(question % layout.rows) else []).get(question / layout.rows) == answer
+        }
+    } else {
+      true
+    }
 }
