@@ -46,7 +46,10 @@ pub unique type Reader {
   finished: ProofOnly<List<Scan>> = proof_only([]),
 }
   claim @finished.size == @sheets_done
-  claim if @current is some(scan) { scan.is_sound(@layout, @options) }
+  claim @history.is_for(@layout)
+  claim if @current is some(scan) {
+    scan.is_sound(@layout, @options) and scan.is_remembered_by(@history, @layout)
+  }
 
 // Whether these are the verdicts on all the sheets since number `first`, each once and in its turn.
 spec fn Reader.has_reported(self, sheets: [Sheet], first: Int) -> Bool {

@@ -25,10 +25,36 @@ pub type RowClock {
       and (@left_waiting is none or @right_waiting is none)
   }
 
+  claim @left_waiting is none or @left_waiting == @left.found.last()
+  claim @right_waiting is none or @right_waiting == @right.found.last()
+
 pub fn RowClock.new() -> RowClock { RowClock { left: Track.new(), right: Track.new() } }
+
+// Whether a line may belong to a row that hasn't been returned yet.
+pub spec fn RowClock.needs(self, line: Int) -> Bool {
+  @left.needs(line)
+    or @right.needs(line)
+    or (@left_waiting is some(bar) and bar.start <= line)
+    or (@right_waiting is some(bar) and bar.start <= line)
+}
+
+// Whether the bars that are waiting had ended by this line.
+pub spec fn RowClock.is_before(self, line: Int) -> Bool {
+  not (@left_waiting is some(bar) and bar.end > line)
+    and not (@right_waiting is some(bar) and bar.end > line)
+}
+
+// Whether a row is made of the bars with this number on each edge.
+pub spec fn RowClock.has_pair(self, row: Int, passage: Passage) -> Bool {
+  @left.found.get(row) == passage.left and @right.found.get(row) == passage.right
+}
 
 // Whether the last line may belong to a row that hasn't been returned yet.
 pub fn RowClock.is_in_row(self) -> Bool {
+  claim every line: Int {
+    if @needs(line) { result }
+  }
+
   @left.is_on_bar() or @right.is_on_bar() or @left_waiting is not none or @right_waiting is not none
 }
 
@@ -42,6 +68,22 @@ pub fn RowClock.step(
 ) -> Passage? {
   require min_bar_lines >= 1
   claim @rows == old @rows + Int(result is not none)
+  claim if result is some(passage) { @has_pair(old @rows, passage) }
+  claim (old @left.found).is_prefix_of(@left.found)
+    and (old @right.found).is_prefix_of(@right.found)
+
+  // A row has only lines that were known to be needed as they went by.
+  claim every earlier in 0..line {
+    if @needs(earlier) { (old self).needs(earlier) }
+  }
+
+  claim if result is some(passage) {
+    every inside in passage.whole().start..passage.whole().end { (old self).needs(inside) }
+  }
+
+  claim if (old self).is_before(line) {
+    @is_before(line) and if result is some(passage) { passage.whole().end == line } else { true }
+  }
 
   if @left.step(line, left, min_bar_lines) is some(bar) {
     if @left_waiting is not none { @is_in_step = false }

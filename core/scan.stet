@@ -2,11 +2,12 @@
 
 import ./clock { RowClock }
 import ./drift { Drift }
-import ./history { History }
+import ./history { History, darkness_in }
 import ./layout { Layout, Width }
 import ./line { Extent, sum_darkness }
 import ./marks { Thresholds }
 import ./report { BarCounts, Outcome, Reading, Rejection }
+import ./row { Row }
 import ./rows { Rows }
 import ./timing { Passage }
 
@@ -32,10 +33,15 @@ pub type Scan {
   rows: Rows,
   // The first reason why a row couldn't be read. No later row is read, but bars are still counted.
   fault: Rejection? = none,
+  // For proofs, each line's view of the paper.
+  pub readonly papers: ProofOnly<List<List<u8>>> = proof_only([]),
 }
+  claim @papers.size == @lines
 
 pub fn Scan.new() -> Scan {
   claim every layout: Layout, options: Options { result.is_sound(layout, options) }
+  claim every layout: Layout, history: History { result.is_remembered_by(history, layout) }
+  claim result.papers.is_empty()
 
   Scan { clock: RowClock.new(), drift: Drift.new(), rows: Rows.new() }
 }
@@ -48,7 +54,42 @@ pub spec fn Scan.has_every_row(self, layout: Layout) -> Bool {
 }
 
 pub spec fn Scan.is_sound(self, layout: Layout, options: Options) -> Bool {
-  @has_every_row(layout) and (@fault is not none or @rows.is_sound(layout, options.thresholds))
+  @has_every_row(layout)
+    and @clock.is_before(@lines)
+    and (@fault is not none
+      or (@rows.is_sound(layout, options.thresholds) and @has_own_rows(layout)))
+}
+
+// The nth row is what this sheet's paper showed while the nth bar of each edge went by.
+spec fn Scan.has_own_rows(self, layout: Layout) -> Bool {
+  every at, row in @rows.added {
+    @clock.has_pair(at, row.passage) and is_view_of(row, @papers, layout)
+  }
+}
+
+spec fn is_view_of(row: Row, papers: [List<u8>], layout: Layout) -> Bool {
+  lines = row.passage.whole()
+  lines.end <= papers.size and every line in 0..lines.size() {
+    every bubble in 0..layout.bubbles() {
+      row.sum_at(line, bubble, layout.bubbles())
+        == darkness_in(papers[lines.start + line], layout, bubble)
+    }
+  }
+}
+
+// The ring is shared with earlier sheets, but every recent line that a row may need is this one's.
+pub spec fn Scan.is_remembered_by(self, history: History, layout: Layout) -> Bool {
+  every line in max(@papers.size - history.capacity, 0)..@papers.size {
+    not @clock.needs(line) or every bubble in 0..layout.bubbles() {
+      history.sum_at(line, bubble) == darkness_in(@papers[line], layout, bubble)
+    }
+  }
+}
+
+// What a line adds to `papers`. It's nothing until both of the paper's edges have been seen.
+pub spec fn Scan.views_in(self, line: [u8], layout: Layout) -> [List<u8>] {
+  offset = @offset else return []
+  [line.slice(offset, offset + layout.paper_width) else []]
 }
 
 // Takes the sheet's next scan line, in which the paper was found at `extent`.
@@ -61,8 +102,11 @@ pub fn Scan.add_line(
   edit history: History,
 ) {
   require line.size == layout.sensors
-  proved require @is_sound(layout, options)
-  claim @is_sound(layout, options)
+  proved require history.is_for(layout)
+  proved require @is_sound(layout, options) and @is_remembered_by(history, layout)
+  claim history.is_for(layout) and history.capacity == old history.capacity
+  claim @is_sound(layout, options) and @is_remembered_by(history, layout)
+  claim @papers == old @papers + @views_in(line, layout)
 
   if paper_offset(extent, layout) is some(found) {
     @offset = found
@@ -82,6 +126,7 @@ pub fn Scan.add_line(
   }
 
   if @clock.is_in_row() { history.record(@lines, paper) }
+  @papers = proof_only(@papers + [paper])
   @lines += 1
 }
 
@@ -146,7 +191,7 @@ pub fn Scan.outcome(self, layout: Layout) -> Outcome {
 }
 
 // Whether a verdict is this sheet's. If it's a reading, then each edge had a bar for every row, and
-// each answer was decided beyond doubt, from the question's own row and block.
+// each answer was decided beyond doubt, from the question's own row and block on this sheet.
 pub spec fn Scan.bears_out(self, outcome: Outcome, layout: Layout, options: Options) -> Bool {
   @outcome(layout) returns _
     and outcome == @outcome(layout)
@@ -155,6 +200,7 @@ pub spec fn Scan.bears_out(self, outcome: Outcome, layout: Layout, options: Opti
         and @clock.right.bars == layout.rows
         and @rows.answers.size == layout.rows
         and @rows.is_sound(layout, options.thresholds)
+        and @has_own_rows(layout)
         and reading.answers.size == layout.rows * layout.blocks.size
         and every question, answer in reading.answers {
           (@rows.answers.get(question % layout.rows) else []).get(question / layout.rows) == answer

@@ -17,9 +17,18 @@ pub fn Lines.size(self) -> Size { @end - @start }
 // the corners of a tilted sheet.
 type Surface = backing | paper | bar_since(Size)
 
-pub type Track { surface: Surface = :backing, pub readonly bars: Size = 0 }
+pub type Track {
+  surface: Surface = :backing,
+  pub readonly bars: Size = 0,
+  // For proofs, the bars that were counted.
+  pub readonly found: ProofOnly<List<Lines>> = proof_only([]),
+}
+  claim @found.size == @bars
 
 pub fn Track.new() -> Track { Track {} }
+
+// Whether it's on a bar that had begun by this line.
+pub spec fn Track.needs(self, line: Int) -> Bool { @surface is :bar_since(start) and start <= line }
 
 pub fn Track.is_on_bar(self) -> Bool { @surface is :bar_since(_) }
 
@@ -28,11 +37,21 @@ pub fn Track.is_on_bar(self) -> Bool { @surface is :bar_since(_) }
 pub fn Track.step(edit self, line: Size, darkness: Darkness, min_lines: Int) -> Lines? {
   require min_lines >= 1
   claim @bars == old @bars + Int(result is not none)
+  claim @found == if result is some(bar) { old @found + [bar] } else { old @found }
+  claim if result is some(bar) {
+    bar.end == line and bar.size() >= min_lines and (old self).needs(bar.start)
+  }
+
+  claim every earlier in 0..line {
+    if @needs(earlier) { (old self).needs(earlier) }
+  }
 
   if darkness >= ink and @surface is :paper { @surface = :bar_since(line) }
   if darkness > paper { return none }
   :bar_since(start) = replace(edit @surface, :paper) else return none
   if line - start < min_lines { return none }
   @bars += 1
-  Lines { start, end: line }
+  bar = Lines { start, end: line }
+  @found = proof_only(@found + [bar])
+  bar
 }
