@@ -42,10 +42,12 @@ pub unique type Reader {
   // The sheet that's under the sensors.
   current: Scan? = none,
   sheets_done: Size = 0,
-  // For proofs, every sheet that has gone by.
+  // For proofs, the bytes of every line that has been read, and every sheet that has gone by.
+  consumed: ProofOnly<List<u8>> = proof_only([]),
   finished: ProofOnly<List<Scan>> = proof_only([]),
 }
   claim @finished.size == @sheets_done
+  claim @partial_line.size < @layout.sensors
   claim @history.is_for(@layout)
   claim if @current is some(scan) {
     scan.is_sound(@layout, @options) and scan.is_remembered_by(@history, @layout)
@@ -77,6 +79,9 @@ pub fn Reader.push(edit self, chunk: [u8]) -> List<Sheet> {
   claim @has_reported(result, old @sheets_done)
   claim @layout == old @layout and @options == old @options
 
+  // However the input is cut, each byte is read once and in order, as soon as its line is whole.
+  claim @consumed + @partial_line == old @consumed + old @partial_line + chunk
+
   sensors = @layout.sensors
   var sheets = List<Sheet>(), at: Size = 0
   if not @partial_line.is_empty() {
@@ -93,6 +98,8 @@ pub fn Reader.push(edit self, chunk: [u8]) -> List<Sheet> {
 
   while chunk.size - at >= sensors {
     invariant @has_reported(sheets, old @sheets_done)
+    invariant @consumed == old @consumed + old @partial_line + chunk[..at]
+      and @partial_line.is_empty()
 
     // A line is read from both ends, which the processor doesn't foresee, so a later one is
     // fetched.
@@ -123,10 +130,30 @@ pub fn Reader.finish(take self) -> Sheet? {
 // A sheet begins when half of its width is in view, and ends when less than a quarter is. The two
 // differ so that a ragged corner can't be taken for a sheet of its own.
 fn Reader.add_line(edit self, line: [u8], edit sheets: List<Sheet>) {
+  proved require line.size == @layout.sensors
+  claim @consumed == old @consumed + line
   claim every first: Int {
     if (old self).has_reported(old sheets, first) { @has_reported(sheets, first) }
   }
 
+  spec width = if find_paper(line) is some(paper) { paper.right - paper.left } else { 0 }
+  claim (@current is not none)
+    == ((if old @current is none { 2 } else { 4 }) * width >= @layout.paper_width)
+
+  // A new sheet starts with none of the last one's lines, and one that has ended is reported.
+  claim if @current is some(scan) {
+    scan.papers
+      == (if old @current is some(before) { before.papers } else { [] })
+        + scan.views_in(line, @layout)
+  }
+
+  claim if old @current is some(scan) and @current is none {
+    identical(@finished, old @finished + [scan])
+  } else {
+    identical(@finished, old @finished)
+  }
+
+  @consumed = proof_only(@consumed + line)
   extent = find_paper(line)
   in_view = extent.map(paper => paper.right - paper.left) else 0
   if @current is none and 2 * in_view >= @layout.paper_width { @current = Scan.new() }
