@@ -47,11 +47,16 @@ pub unique type Reader {
   finished: ProofOnly<List<Scan>> = proof_only([]),
 }
   claim @finished.size == @sheets_done
-  claim @partial_line.size < @layout.sensors
   claim @history.is_for(@layout)
   claim if @current is some(scan) {
     scan.is_sound(@layout, @options) and scan.is_remembered_by(@history, @layout)
   }
+
+  // What it keeps depends on the layout and the options, and never on the input.
+  claim @partial_line.size < @layout.sensors
+  claim @history.capacity == @options.max_row_lines
+  claim @history.sums_kept() == @options.max_row_lines * @layout.bubbles()
+  claim if @current is some(scan) { scan.keeps_little(@layout, @options.max_row_lines) }
 
 // Whether these are the verdicts on all the sheets since number `first`, each once and in its turn.
 spec fn Reader.has_reported(self, sheets: [Sheet], first: Int) -> Bool {

@@ -24,6 +24,8 @@ pub spec fn History.is_for(self, layout: Layout) -> Bool {
     and every bubble, column in @columns { column == layout.column_of(bubble) }
 }
 
+pub spec fn History.sums_kept(self) -> Int { @sums.size }
+
 pub spec fn History.sum_at(self, line: Int, bubble: Int) -> Int {
   @sums.get(line % @capacity * @columns.size + bubble) else 0
 }

@@ -68,8 +68,17 @@ pub spec fn Rows.can_take_more(self, layout: Layout, thresholds: Thresholds) -> 
   @is_sound(layout, thresholds) and @is_up_to_date(layout) and @passages.size < layout.rows
 }
 
+// One row's sums, six rows' bounds, and a sheet's times and answers, even once a row has failed.
+pub spec fn Rows.keeps_little(self, layout: Layout, max_row_lines: Int) -> Bool {
+  not (@latest is some(row) and row.sums.size > max_row_lines * layout.bubbles())
+    and @waiting.size <= 6
+    and (every bounds in @waiting { bounds.size == layout.bubbles() })
+    and @answers.size <= @passages.size <= layout.rows
+}
+
 pub fn Rows.new() -> Rows {
   claim result.passages.is_empty() and result.added.is_empty()
+  claim every layout: Layout, lines: Size { result.keeps_little(layout, lines) }
   claim every layout: Layout, thresholds: Thresholds {
     result.is_sound(layout, thresholds) and result.is_up_to_date(layout)
   }
@@ -82,6 +91,9 @@ pub fn Rows.add(edit self, take row: Row, layout: Layout, thresholds: Thresholds
   proved require @can_take_more(layout, thresholds)
   claim @added == old @added + [old row] and @passages == old @passages + [old row.passage]
   claim if succeeds { @is_sound(layout, thresholds) and @is_up_to_date(layout) }
+  claim every lines: Size {
+    if old row.sums.size <= lines * layout.bubbles() { @keeps_little(layout, lines) }
+  }
 
   @passages.push(row.passage)
   @added = proof_only(@added + [row])

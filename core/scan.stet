@@ -41,6 +41,7 @@ pub type Scan {
 pub fn Scan.new() -> Scan {
   claim every layout: Layout, options: Options { result.is_sound(layout, options) }
   claim every layout: Layout, history: History { result.is_remembered_by(history, layout) }
+  claim every layout: Layout, lines: Width { result.keeps_little(layout, lines) }
   claim result.papers.is_empty()
 
   Scan { clock: RowClock.new(), drift: Drift.new(), rows: Rows.new() }
@@ -86,6 +87,10 @@ pub spec fn Scan.is_remembered_by(self, history: History, layout: Layout) -> Boo
   }
 }
 
+pub spec fn Scan.keeps_little(self, layout: Layout, max_row_lines: Int) -> Bool {
+  @rows.keeps_little(layout, max_row_lines)
+}
+
 // What a line adds to `papers`. It's nothing until both of the paper's edges have been seen.
 pub spec fn Scan.views_in(self, line: [u8], layout: Layout) -> [List<u8>] {
   offset = @offset else return []
@@ -106,6 +111,10 @@ pub fn Scan.add_line(
   proved require @is_sound(layout, options) and @is_remembered_by(history, layout)
   claim history.is_for(layout) and history.capacity == old history.capacity
   claim @is_sound(layout, options) and @is_remembered_by(history, layout)
+  claim if (old self).keeps_little(layout, history.capacity) {
+    @keeps_little(layout, history.capacity)
+  }
+
   claim @papers == old @papers + @views_in(line, layout)
 
   if paper_offset(extent, layout) is some(found) {
