@@ -1,11 +1,12 @@
 // One row of bubbles, as the sensors saw it.
 
 import ./damage { Damage }
-import ./layout { Layout }
+import ./layout { Layout, Width }
 import ./marks { Answer, Bounds, Darkness, Thresholds, decide_within, rounded_down }
 import ./pace { Pace, find_slip }
 import ./slip
-import ./timing { Passage }
+import ./timing { Passage, Span }
+import ./track { Lines }
 
 // `sums` has a sum for every bubble, for each line of the whole passage.
 pub data Row { passage: Passage, sums: List<u32> }
@@ -14,10 +15,22 @@ pub spec fn Row.sum_at(self, line: Int, bubble: Int, bubbles: Int) -> Int {
   @sums.get(line * bubbles + bubble) else 0
 }
 
+// One bubble's sum in each line.
+spec fn Row.column(self, bubble: Int, layout: Layout) -> [u32] {
+  range_list(0, @passage.whole().size())
+    .map(line => @sums.get(line * layout.bubbles() + bubble) else 0)
+}
+
 // How dark each bubble is. The rows on each side show whether this one slipped, and the bounds are
 // exact if it didn't.
 pub fn Row.measure(self, before: Passage?, after: Passage?, layout: Layout) -> List<Bounds> {
   claim result.size == layout.bubbles()
+  claim match find_slip(before, @passage, after, layout) {
+    some(pace) => result == @bounds(pace, layout)
+    none => every bubble, mean in @darkness(layout) {
+      result[bubble].low == mean and result[bubble].high == mean
+    }
+  }
 
   match find_slip(before, @passage, after, layout) {
     some(pace) => @bounds(pace, layout)
@@ -110,21 +123,60 @@ fn with_hidden(seen: Bounds, share: F64) -> Bounds {
 
 // The mean darkness of each bubble, if the paper's speed was steady.
 pub fn Row.darkness(self, layout: Layout) -> List<Darkness> {
-  columns = layout.columns()
-  List.filled_by(columns.size, column => {
-    span = @passage.span_at(layout.part_across(columns[column]))
-    lines = span.lines()
-    var whole = 0
-    for line in lines.start..lines.end { whole += @sums[line * columns.size + column] }
+  claim result.size == layout.bubbles()
+  claim every bubble, darkness in result {
+    darkness == @mean_over(
+      @passage.span_at(layout.part_across(layout.columns()[bubble])),
+      bubble,
+      result.size,
+      layout.bubble_width,
+    )
+  }
 
-    // The first and last lines may be partly outside the bubble.
-    above = (span.start - F64(lines.start)) * F64(@sums[lines.start * columns.size + column])
-    below = (F64(lines.end) - span.end) * F64(@sums[(lines.end - 1) * columns.size + column])
-    rounded_down((F64(whole) - above - below) / (span.size() * F64(layout.bubble_width)))
+  columns = layout.columns()
+  List.filled_by(columns.size, bubble => {
+    span = @passage.span_at(layout.part_across(columns[bubble]))
+    @mean_over(span, bubble, columns.size, layout.bubble_width)
   })
 }
 
+inline fn Row.mean_over(self, span: Span, bubble: Int, bubbles: Size, width: Width) -> Darkness {
+  claim result
+    == rounded_down(@total_over(span, span.lines(), bubble, bubbles) / (span.size() * F64(width)))
+
+  lines = span.lines()
+  var whole = 0
+  for line in lines.start..lines.end {
+    invariant whole == range_list(lines.start, line).sum(done => @sum_at(done, bubble, bubbles))
+
+    whole += @sums[line * bubbles + bubble]
+  }
+
+  // The first and last lines may be partly outside the bubble.
+  above = (span.start - F64(lines.start)) * F64(@sums[lines.start * bubbles + bubble])
+  below = (F64(lines.end) - span.end) * F64(@sums[(lines.end - 1) * bubbles + bubble])
+  rounded_down((F64(whole) - above - below) / (span.size() * F64(width)))
+}
+
+// The total of one bubble's sums over a span, which may begin and end partway through a line.
+spec fn Row.total_over(self, span: Span, lines: Lines, bubble: Int, bubbles: Int) -> F64 {
+  whole = range_list(lines.start, lines.end).sum(line => @sum_at(line, bubble, bubbles))
+  above = (span.start - F64(lines.start)) * F64(@sum_at(lines.start, bubble, bubbles))
+  below = (F64(lines.end) - span.end) * F64(@sum_at(lines.end - 1, bubble, bubbles))
+  F64(whole) - above - below
+}
+
 fn Row.bounds(self, pace: Pace, layout: Layout) -> List<Bounds> {
+  claim result.size == layout.bubbles()
+  claim every bubble, bounds in result {
+    bounds == slip.bounds(
+      @column(bubble, layout).map(sum => F64(sum) / F64(layout.bubble_width)),
+      @passage,
+      pace,
+      layout.part_across(layout.columns()[bubble]),
+    )
+  }
+
   columns = layout.columns()
   List.filled_by(columns.size, column => {
     lines = List.filled_by(@passage.whole().size(), line => {
