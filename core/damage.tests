@@ -251,6 +251,15 @@ test "nor do two rubbed bars together" {
   expect damage_in(rows, 0) == Damage.may_hide(0.25)
 }
 
+test "two short bars were hurried and not rubbed, if their gap is too long for a rub" {
+  var rows = steady()
+  rows[0] = rows[0].moved(5, 0)
+  rows[4] = rows[4].moved(0, -5)
+  rows[5] = rows[5].moved(5, 0)
+  expect damage_in(slipped(rows, 290, 4), 0) == Damage.may_hide(0.25)
+  expect damage_in(slipped(rows, 290, 5), 0) is none
+}
+
 test "quick paper that's more than six rows away excuses nothing" {
   var rows = swinging(0.0, 1.0, 0.0)
   rows[0] = rows[0].moved(5, 0)

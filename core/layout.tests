@@ -4,6 +4,11 @@ test "the columns run through each block in turn" {
   expect small_layout().columns() == [24, 38, 52, 66, 92, 106, 120, 134]
 }
 
+test "a bubble's place between the bars is measured from middle to middle" {
+  layout = Layout { ..Layout.a4(), right_bar: 440 }
+  expect [48, 148, 448].map(column => layout.part_across(column)) == [0.0, 0.25, 1.0]
+}
+
 test "a layout may be as tight as it can be read" {
   Layout.a4().check()
   small_layout().check()

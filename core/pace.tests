@@ -1,5 +1,3 @@
-import arrays
-
 // Times three rows of the A4 form, whose bars and gaps take 20 lines each. The right bar is `lag`
 // lines behind the left, and each slip is a line and how many are added there.
 fn rows(lag: Int, slips: [(Int, Int)]) -> List<Passage> {
@@ -42,6 +40,11 @@ test "a lurch that skips 4 lines is found" {
     and pace.skipped == 4.0
 }
 
+test "a lurch is allowed for if it only shortened one of the bars" {
+  (lag, at) = (each(-8, 8), each(2, 22))
+  expect slip_in(1, rows(lag, [(140 + min(lag, 0) + at, -4)])) is some(pace) and pace.skipped == 4.0
+}
+
 test "stalls between rows aren't slips in them" {
   expect slip_in(each(0..3), rows(each(0, 8), [(132, each(0, 5, 500)), (172, 60)])) is none
 }
@@ -69,6 +72,16 @@ test "a lone row only shows a slip in the difference between its bars" {
 
 test "narrow gaps don't look like slips, though they're rounded" {
   bars = [Lines { start: 0, end: 16 }, Lines { start: 17, end: 33 }, Lines { start: 34, end: 50 }]
-  [before, row, after] = arrays.map(bars, bar => Passage { left: bar, right: bar })
-  expect find_slip(before, row, after, Layout { ..Layout.a4(), row_pitch: 22 }) is none
+  passages = bars.map(bar => Passage { left: bar, right: bar })
+  expect find_slip(passages[0], passages[1], passages[2], Layout { ..Layout.a4(), row_pitch: 22 })
+    is none
+}
+
+type Lag = Int where -38 <= it <= 38
+type Stalls = List<(u8, u8)> where it.size <= 4
+
+test "the two edges count alike" (lag: Lag, stalls: Stalls) {
+  passages = rows(lag, stalls.map(((at, lines)) => (80 + Int(at) % 140, Int(lines))))
+  mirrored = passages.map(row => Passage { left: row.right, right: row.left })
+  for row in 0..3 { expect slip_in(row, mirrored) == slip_in(row, passages) }
 }

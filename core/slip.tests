@@ -49,11 +49,22 @@ test "a stall only casts doubt on the part of a bubble that it may have been in"
   expect tilted([(200.0, 35), (20.0, 23)], is_left_first, 0.0).high == 92
 }
 
+// Of the 4 lines of bubble before the trailing bar, 3 may be white and the last may have stalled.
+test "a mark that looks even isn't trusted if the stall may have been on it" {
+  runs: List<(F64, Size)> = [(20.0, 7), (200.0, 31 + 12 + 4), (20.0, 4)]
+  expect tilted(runs, each(true, false), 0.5).low <= (3 * 20 + 17 * 200) / 20
+}
+
 test "the bounds hold the paper's darkness if both bars were smudged, and didn't stall" {
-  passage = Passage { left: Lines { start: 100, end: 132 }, right: Lines { start: 108, end: 140 } }
+  smudge = each(2, 3, 12)
+  passage = Passage {
+    left: Lines { start: 100, end: 120 + smudge },
+    right: Lines { start: 108, end: 128 + smudge },
+  }
+
   pace = Pace { bar: 20.0, lag: 8.0, caution: 1.0, skipped: 0.0 }
 
   // The smudges are under the bars. Next to the later one, the bubble is the 20 lines from line 8.
-  expect bounds(lines_of([(20.0, 8), (200.0, 20), (20.0, 12)]), passage, pace, 1.0).high == 200
-  expect bounds(lines_of([(20.0, 28), (200.0, 12)]), passage, pace, 1.0).low == 20
+  expect bounds(lines_of([(20.0, 8), (200.0, 20), (20.0, smudge)]), passage, pace, 1.0).high == 200
+  expect bounds(lines_of([(20.0, 28), (200.0, smudge)]), passage, pace, 1.0).low == 20
 }

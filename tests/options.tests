@@ -14,7 +14,7 @@ type Mishap = nothing | stall | rub
 
 // The answers to the first row's two questions: a lone mark of 140, and marks of 250 and 160.
 fn first_row(mishap: Mishap, thresholds: Thresholds) -> List<Answer> {
-  var page = small_page(), feed = Feed { first_speed: 0.25, last_speed: 0.25 }
+  var page = small_page(), feed = Feed { first_speed: 0.25, last_speed: 0.25, noise: 15 }
   page.mark(0, 1, 140)
   page.mark(6, 0, 250)
   page.mark(6, 3, 160)
