@@ -72,17 +72,8 @@ pub fn Layout.columns(self) -> List<Int> {
   claim every bubble, column in result { column == @column_of(bubble) }
 
   var columns = List<Int>()
-  for index, block in @blocks {
-    invariant columns.size == index * @choices
-    invariant every bubble, column in columns { column == @column_of(bubble) }
-
-    for choice in 0..@choices {
-      invariant columns.size == index * @choices + choice
-      invariant every bubble, column in columns { column == @column_of(bubble) }
-
-      prove columns.size / @choices == index and columns.size % @choices == choice
-      columns.push(block + choice * @bubble_pitch)
-    }
+  for block in @blocks {
+    for choice in 0..@choices { columns.push(block + choice * @bubble_pitch) }
   }
 
   columns

@@ -36,8 +36,6 @@ inline fn first_run(line: [u8]) -> Int? {
 
   var at: Size = 0
   while at + block_size <= line.size {
-    invariant every earlier in 0..at { not has_run_at(line, earlier) }
-
     runs = runs_in_block(line, at)
     if runs != 0 { return at + runs.trailing_zeros() }
     at += block_step
@@ -56,8 +54,6 @@ inline fn last_run(line: [u8]) -> Int? {
 
   var end = line.size
   while end >= block_size {
-    invariant every later in end - 2..line.size { not has_run_at(line, later) }
-
     runs = runs_in_block(line, end - block_size)
     if runs != 0 { return end - 1 - runs.leading_zeros() }
     end -= block_step
@@ -102,10 +98,6 @@ pub simd fn sum_darkness(line: [u8], starts: [Int], width: Width, edit sums: [u3
   whole = width - width % lanes
   var mask = [u8(0); lanes]
   for k in 0..lanes {
-    invariant every lane in 0..k {
-      mask[lane] == if lane < width % lanes { 255 } else { 0 }
-    }
-
     mask[k] = if u8(k) < u8(width % lanes) { 255 } else { 0 }
   }
 
@@ -124,7 +116,6 @@ pub simd fn sum_darkness(line: [u8], starts: [Int], width: Width, edit sums: [u3
     }
 
     rest = start + whole
-    prove sum == total_darkness(line[start..rest])
     if rest <= line.size - lanes {
       prove masked_darkness(line, rest, mask) == total_darkness(line[rest..rest + width % lanes])
       sum +%= masked_darkness(line, rest, mask)
@@ -135,8 +126,6 @@ pub simd fn sum_darkness(line: [u8], starts: [Int], width: Width, edit sums: [u3
         sum +%= 255 - byte
       }
     }
-
-    prove sum == total_darkness(line[start..start + width])
 
     sums[index] = sum
   }

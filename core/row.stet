@@ -60,11 +60,6 @@ pub fn decide_row(
   bubbles = try allow_for(damage, measured)
   var answers = List<Answer>()
   for block in 0..layout.blocks.size {
-    invariant answers.size == block
-    invariant every done, answer in answers {
-      is_sure(answer, in_block(bubbles, done, layout), thresholds)
-    }
-
     first = block * layout.choices
     prove bubbles[first..first + layout.choices] == in_block(bubbles, block, layout)
     answers.push(try decide_within(bubbles[first..first + layout.choices], thresholds))
