@@ -72,6 +72,7 @@ pub fn Layout.columns(self) -> List<Int> {
   claim every bubble, column in result { column == @column_of(bubble) }
 
   var columns = List<Int>()
+  columns.reserve(@blocks.size * @choices)
   for block in @blocks {
     for choice in 0..@choices { columns.push(block + choice * @bubble_pitch) }
   }

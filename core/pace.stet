@@ -55,6 +55,7 @@ pub fn Edge.new(bars: [Lines], layout: Layout) -> Edge {
   // A narrow gap that was rounded down by a line mustn't make the bars look slow.
   rounding = max(scale - 1.0, 0.0)
   var times = List<F64>()
+  times.reserve(2 * bars.size)
   for index, bar in bars {
     if index > 0 {
       times.push(F64(bar.start - bars[index - 1].end) * scale + rounding)
