@@ -73,7 +73,7 @@ Sheets, questions and choices count from 0. An answer is `:marked(choice)`, `:bl
 A sheet that's read has the answers that are on its paper, even if its marks are uneven or a bar is damaged. A question may go either way only if a change of 20 in its darkest bubble, or in that bubble's lead, would alter its answer. That needs about 15 scan lines to a bar, since with fewer, one line is too much of a bubble.
 
 - **Tilt:** one edge may lead by just under a row (1.5° on the A4 layout), if the speed changes smoothly: by up to about 5% from a bar to the next gap.
-- **Stalls between rows** do no harm.
+- **Stalls between rows** do no harm, except in some swings, as below.
 - **Slips in a row:** with evenly filled bubbles, lurches and stalls are read through if one edge leads by less than about half a bar (0.4°). Two stalls in one row may still reject the sheet. So, rarely, may an even mark that's close to a threshold, if the tilt is near that limit. So may a slip that looks like a rubbed bar: a sudden lurch beside a stall or at the first or last row, or a swing on a layout of fewer than six rows.
 - **Swings:** under those terms, the speed may swing by 40% either way, if the swing takes three rows or more to repeat. A swing that repeats about every row or every two can look like rubbed bars, and may reject the sheet. So may a slow swing together with stalls between rows: about 1 A4 sheet in 1,000 with one stall, and up to 1 in 20 with stalls in half of the gaps.
 - **When a slip rejects a sheet:** the bars show that a row slipped, but not which of its lines did. So each bubble there gets the least and the most darkness that its lines allow. If those reach more than 12 past a threshold that decides an answer, the sheet is `:slipped`. That's common with uneven marks. A slip never sends a clear answer to review. Past about two thirds of a bar of tilt (0.5°), a change of speed of more than a quarter rejects the sheet whatever its marks.
@@ -90,13 +90,37 @@ A sheet that's read has the answers that are on its paper, even if its marks are
 - **A lost bar and a false one on both edges.** If both lose one at the same height, that looks just like a change of speed, and the rows between are misread.
 
 ## Memory and speed
-It keeps at most one line of bytes, `max_row_lines` lines of sums, and a copy of the latest row's: about four rows of the A4 sheet, in 14 to 23 KB. It also keeps two bytes for each bubble of the few rows that are waiting to be decided, and when each of the sheet's bars went by. test/exam_day.stet reads 5,000 A4 sheets (22 GB, from memory) in about 3 seconds on one core of a Xeon server. A sheet that lurches in every row takes about three times as long.
+Between calls it keeps at most one line of bytes, `max_row_lines` lines of sums, and a copy of the latest row's: about four rows of the A4 sheet, in 14 to 23 KB. It also keeps two bytes for each bubble of up to six rows that are waiting to be decided, and when each of the sheet's bars went by. test/exam_day.stet reads 5,000 A4 sheets (22 GB, from memory) in about 3 seconds on one core of a Xeon server. A sheet that lurches in every row takes about three times as long.
 
 ## What's proved
+These hold for any bytes, in any chunks, with any layout and options that `Reader.new` accepts.
+
+**Deciding a question**
 - A question is blank exactly when none of its bubbles is above the threshold.
 - A choice is the answer exactly when it's above the threshold and far enough ahead of every other. Any other question is too close, so a tie never has a winner.
 - In a row that slipped or may be damaged, those rules are applied to the least darkness that each bubble can have. If the paper's darkness is within the bounds, a question with nothing above the threshold gets no answer, and whatever is decided is right, or would be if a threshold were moved by 12. Bounds that are no more than 12 apart never leave an answer in doubt.
-- The review list has all the questions that are too close, and no question with another answer.
-- A sheet's verdict is a rejection if the bars counted on either edge differ from the layout's rows. On a sheet that's read, every counted bar was paired, and there's one answer for each question.
+- The review list has exactly the questions that are too close, each once and in order.
 
-Those start from the darkness and the bounds that were measured, and the bars that were found. Measuring and finding them is only tested, as are noticing a slip or a damaged bar, rejecting the sheet when an answer is in doubt, handing each question its own bubbles, returning each verdict to the caller, coping with tilt and slips, telling sheets apart, chunking and the bound on memory. The tests use simulated sheets, marks of random shapes, random feeds and damage, junk bytes, and plain versions of the vector code. No real scanner has been tried. Indexes and arithmetic that the compiler couldn't prove safe are checked at run time.
+**What `push` returns**
+- Each sheet that ends is returned once, by the call that it ends in, and is numbered in its turn. `finish` rejects one that hasn't ended.
+- A sheet is rejected if the bars counted on either edge differ from the layout's rows, if any answer is in doubt, or if a bar was found to be certainly damaged.
+- A sheet that's read has one answer for each question. Each is decided by the rules above, with your thresholds, from the question's own bubbles in its own row.
+- The nth row is made of the lines in which the nth bars of the two edges went by. Each bubble is measured from the sums of its own sensors in those lines, and never from a line that was forgotten or left by an earlier sheet.
+
+**Bytes and memory**
+- However the input is cut, each byte is read once and in order, as soon as its line is whole.
+- A sheet begins at a line that shows half of its width, and ends at one that shows less than a quarter.
+- The vector code finds the first and last runs of three light sensors, and adds up darkness exactly.
+- Between calls, the reader holds less than a line of bytes, at most twice `max_row_lines` lines of sums, the bounds of six rows, and the times and answers of one sheet's rows. That counts the items in its lists, and not their spare room.
+
+## What's only tested
+The proofs show that the right sums reach the right question. They don't show that the darkness worked out from them is what's on the paper, and a reader that rejected every sheet would satisfy them. So these are only tested:
+- that a sound sheet is read, through tilts, swings and stalls
+- finding the bars, with `min_bar_lines`, and placing the paper between its edges
+- which of a row's lines a bubble is in, and the bounds on its darkness after a slip or a rub
+- noticing a slip, a damaged bar or a false tilt
+- that other chunks, or other sheets around it, give a sheet the very same verdict
+
+The tests use simulated sheets, marks of random shapes, random feeds and damage, junk bytes, and plain versions of the vector code. No real scanner has been tried.
+
+Indexes and arithmetic that the compiler couldn't prove safe are checked at run time, and so is that a row fits in the ring of sums. The proofs say nothing about a call that panics.
