@@ -72,7 +72,7 @@ pub fn Layout.columns(self) -> List<Int> {
   claim every bubble, column in result { column == @column_of(bubble) }
 
   var columns = List<Int>()
-  columns.reserve(@blocks.size * @choices)
+  columns.reserve(@blocks.size.checked_mul(@choices) else panic("a row's bubbles fit in memory"))
   for block in @blocks {
     for choice in 0..@choices { columns.push(block + choice * @bubble_pitch) }
   }
