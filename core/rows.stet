@@ -99,6 +99,11 @@ pub fn Rows.add(edit self, take row: Row, layout: Layout, thresholds: Thresholds
   @added = proof_only(@added + [row])
   @measure_latest(layout)
   @latest = row
+
+  // The new passage is beyond those that the earlier rows were measured and decided by.
+  prove every at in 0..@measured.size { @is_measured_right(at, layout) }
+  prove every at in 0..@answers.size { @is_decided_right(at, layout, thresholds) }
+
   is_last = @passages.size == layout.rows
   if is_last { @measure_latest(layout) }
   while not @waiting.is_empty() and (is_last or @answers.size + horizon < @passages.size) {
