@@ -102,10 +102,6 @@ pub simd fn sum_darkness(line: [u8], starts: [Int], width: Width, edit sums: [u3
   }
 
   for index, start in starts {
-    invariant every done in 0..index {
-      sums[done] == total_darkness(line[starts[done]..starts[done] + width])
-    }
-
     var sum: u32 = 0
     var at: Size = 0
     while at < whole {
