@@ -24,7 +24,7 @@ Damage must never change an answer, and a sound sheet must be read through slips
 - If the darkest bubble is above the threshold, one that's just under it can still be too close. A person then decides, which is safer than choosing between 101 and 99.
 - Of two marks above the threshold that aren't close, the darker is the answer, and the other is taken for an erasure.
 - A row may hold several questions, in blocks side by side. The rules on blanks and review apply to each question's part of the row.
-- The rollers pull straight, so a tilted sheet drifts sideways. A sheet whose drift and bars disagree by more than half a row of tilt is rejected, and a sensor line that is mounted that far askew rejects every sheet.
+- The rollers pull straight, so a tilted sheet drifts sideways. A sheet whose drift and bars disagree by half a row of tilt or more is rejected, and a sensor line that is mounted that far askew rejects every sheet. The drift of either of the paper's edges will do, since the other may be nicked.
 - In a row that's seen to slip, only darkness that's certain gives an answer, so a mark that's just above the threshold may be blank there. In a steady row, scanning in whole lines can carry an uneven mark that's just under the threshold just over it.
 - If one stall explains a scan as either an even mark or an uneven one, and the answers differ, the sheet is rejected. If the uneven mark would need two stalls, the mark is taken to be even.
 - A sheet begins when half of its width is in view, and ends when less than a quarter is. Anything narrower is ignored, and gets no number.

@@ -5,29 +5,40 @@
 // the real one. The real one shows in how far the paper drifts sideways as it goes by.
 
 import ./layout { Layout }
+import ./line { Extent }
 
-// How many sensors the drift may be out by, from rounding the paper's position.
-const rounding = 2.0
+pub type Drift { rows: Size = 0, first: Extent, last: Extent, tilts: F64 = 0.0 }
 
-pub type Drift { rows: Size = 0, first_offset: Size = 0, last_offset: Size = 0, tilts: F64 = 0.0 }
+pub fn Drift.new() -> Drift {
+  unseen = Extent { left: 0, right: 0 }
+  Drift { first: unseen, last: unseen }
+}
 
-pub fn Drift.new() -> Drift { Drift {} }
-
-// Takes the position of the paper's left edge at a row, and that row's tilt in bar heights.
-pub fn Drift.add_row(edit self, offset: Size, tilt: F64) {
-  if @rows == 0 { @first_offset = offset }
-  @last_offset = offset
+// Takes where the paper's edges were at a row, and that row's tilt in bar heights.
+pub fn Drift.add_row(edit self, edges: Extent, tilt: F64) {
+  if @rows == 0 { @first = edges }
+  @last = edges
   @tilts += tilt
   @rows += 1
 }
 
-// Whether the two tilts are within half a row of each other.
+// Whether the two tilts are within half a row of each other, so that no other pairing would do.
 pub fn Drift.agrees_with_bars(self, layout: Layout) -> Bool {
   require @rows > 0
 
   // If the left bar leads by one sensor, the paper drifts this far to the left.
   per_lead = F64(@rows - 1) * F64(layout.row_pitch) / F64(layout.right_bar - layout.left_bar)
   lead = @tilts / F64(@rows) * F64(layout.bar_height)
-  error = F64(@first_offset - @last_offset) - lead * per_lead
-  error.abs() <= F64(layout.row_pitch) / 2.0 * per_lead + rounding
+
+  // A nick moves one of the paper's edges, so either may bear the bars out.
+  (left, right) = (F64(@first.left - @last.left), F64(@first.right - @last.right))
+  error = min((left - lead * per_lead).abs(), (right - lead * per_lead).abs())
+
+  // The drift and the lead may each be out by a sensor.
+  rounding = 1.0 + per_lead
+  half_row = F64(layout.row_pitch) / 2.0
+  if rounding <= half_row * per_lead { return error < half_row * per_lead }
+
+  // The sheet is too short to tell the pairings apart, so only the straightest is believed.
+  lead.abs() < half_row and error <= half_row * per_lead + rounding
 }

@@ -25,6 +25,8 @@ pub type Scan {
   // The sensor at the paper's left edge, once both edges have been seen. It drifts if the sheet is
   // tilted.
   offset: Size? = none,
+  // The edges that it was worked out from.
+  edges: Extent = Extent { left: 0, right: 0 },
   // Whether both edges have been seen since the last row, so that the offset is still good.
   is_offset_fresh: Bool = false,
   lines: Size = 0,
@@ -119,6 +121,7 @@ pub fn Scan.add_line(
 
   if paper_offset(extent, layout) is some(found) {
     @offset = found
+    @edges = extent
     @is_offset_fresh = true
   }
 
@@ -128,7 +131,7 @@ pub fn Scan.add_line(
   sum_darkness(paper, [layout.left_bar, layout.right_bar], layout.bar_width, edit tracks)
   (left, right) = (u8(tracks[0] / layout.bar_width), u8(tracks[1] / layout.bar_width))
   if @clock.step(@lines, left, right, options.min_bar_lines) is some(passage) {
-    @drift.add_row(offset, passage.tilt())
+    @drift.add_row(@edges, passage.tilt())
     if @fault is none and @rows.passages.size < layout.rows {
       @read_row(passage, layout, options.thresholds, history) catch fault { @fault = fault }
     }
