@@ -78,6 +78,14 @@ test "strokes that fill what's left of a rubbed last row don't become answers" {
   expect outcome == :rejected(:slipped) or has_only(outcome, 49, :blank)
 }
 
+test "a stall in another row doesn't let rubbed bars lose a mark, or make an answer of a stroke" {
+  (patch, answer) = each(((276, 208, 24, 12), Answer.marked(2)), ((276, 200, 24, 8), Answer.blank))
+  var page = page_with([patch])
+  rub_bars(edit page, 1)
+  feed = Feed { stalls: [Stall { at: page.row_top(3) + 10, lines: 30 }] }
+  expect is_rejected_or_has_only(read(page, feed), 1, answer)
+}
+
 fn answered_page_with(patches: [(Int, Int, Int, Int)]) -> Page {
   var page = page_with(patches)
   for question in 0..200 { page.mark(question, question % 5) }
