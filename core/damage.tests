@@ -93,6 +93,20 @@ test "a stall in the gap doesn't hide a rubbed bar" {
   expect shows_damage(rows)
 }
 
+test "a stall in any other row doesn't hide the damage that a steady feed shows" {
+  (count, lag, lines) = (each(3..=9), each(0, 8), each(4, 10, 60))
+  for row in 0..count {
+    for (top, bottom) in [(4, 0), (0, -4), (12, 0), (0, -12), (4, 4), (-4, -4), (-4, 4)] {
+      var rows = copy steady(lag)[..count]
+      rows[row] = rows[row].moved(top, bottom)
+      if damage_in(rows, row) is none { continue }
+      for other in 0..count {
+        expect other == row or damage_in(slipped(rows, 114 + 40 * other, lines), row) is not none
+      }
+    }
+  }
+}
+
 test "a rubbed bar is found on a short sheet" {
   var rows = copy steady()[..each(3..7)]
   rows[1] = rows[1].moved(0, -4)
