@@ -85,7 +85,7 @@ A sheet that's read has the answers that are on its paper, even if its marks are
 - **A swing that repeats about once a row, or faster.** It slows every row alike, or evens out within a bar, so it can change an uneven mark as a slight slip does, by more than 20 if it's strong.
 - **A short second stall** in the top or bottom of a tilted row, if it makes an uneven mark look just like an even one.
 - **Slight damage.** Damage shows if it moves the end of a bar by 2 lines and a twentieth of a bar. That's 3 lines in 20, and rounding can hide one more. A smudge in the margin or beside a stall has to be as long as a slip that shows. Less than that is read as sound, and can change a mark by about 9 for each line.
-- **Damage that's hidden by a slip.** A swing hides about as many more lines as it makes the bars within six rows differ by, and so may a lurch that's that near. A stall in the same row can hide a rub of any size.
+- **Damage that's hidden by a slip.** A swing hides about as many more lines as it makes the bars within six rows differ by, and so may a lurch that's that near. A stall in the same row can hide a rub of any size, and so can two or more stalls within three rows of it.
 - **Damage to both edges that looks like stalls between rows.** That's both bars of the first or last row moved toward the margin, by a smudge at one end and a rub at the other. It's also both bars rubbed in so many rows that there aren't three sound rows together, or in a layout's only row.
 - **A lost bar and a false one on one edge of a very short layout,** if the sheet is tilted by more than half a row.
 - **A lost bar and a false one on both edges.** If both lose one at the same height, that looks just like a change of speed, and the rows between are misread.

@@ -142,15 +142,23 @@ fn baselines(times: [F64], opposite: [F64], bar: Size) -> List<Baseline> {
 
 // Takes times that begin with a bar's.
 fn Baseline.of(times: [F64]) -> Baseline {
-  Baseline { quickest: least(times), slowest_bar: slowest_bar(times) }
+  Baseline { quickest: least(times), slowest_bar: min(slowest_bar(times), swing_limit(times)) }
 }
 
 // With too few rows on either side, it takes every other bar, and every time but the quickest.
 fn Baseline.of_short_sheet(times: [F64], bar: Size) -> Baseline {
+  (before, after) = (times[..max(bar - 1, 0)], times[min(bar + 2, times.size)..])
   Baseline {
     quickest: times.sorted_by(time => time)[1],
-    slowest_bar: max(slowest_bar(times[..bar]), slowest_bar(times[min(bar + 2, times.size)..])),
+    slowest_bar: min(max(slowest_bar(before), slowest_bar(after)), swing_limit(before + after)),
   }
+}
+
+// The longest that a swing could have made any of these times. It slows them by degrees, so the
+// second slowest is at least halfway there. A stall slows only one, and mustn't pass for a swing.
+fn swing_limit(times: [F64]) -> F64 {
+  ranked = times.sorted_by(time => time)
+  2.0 * ranked[max(ranked.size - 2, 0)] - ranked[0]
 }
 
 // The paces that the paper kept up, in times that begin with a bar's. A swing hurries a bar and the
