@@ -136,6 +136,38 @@ test "a first or last row that's 3 lines short may hide that much of its bubbles
   }
 }
 
+test "any row may hide as much of its bubbles as a lurch took from a bar" {
+  (count, lag, lines) = (each(3, 4, 5, 9), each(-8, 0, 3), each(3..18))
+  for at in 80..120 + 40 * count {
+    rows = slipped(steady(lag)[..count], at, -lines)
+    for row, passage in rows {
+      lost = 20 - min(passage.left.size(), passage.right.size())
+      expect lost < 3
+        or (damage_in(rows, row) is some(:may_hide(share)) and share >= F64(lost) / 20.0)
+    }
+  }
+}
+
+test "a sudden change of speed, or a lurch in a gap, hides nothing of the rows around it" {
+  (lag, speed) = (each(0, 8), each(5, 8, 13, 20))
+  for at in 230..310 {
+    rows = steady(lag).map(row => Passage {
+      left: row.left.sped_up(at, speed),
+      right: row.right.sped_up(at, speed),
+    })
+
+    for row in 1..8 { expect damage_in(rows, row) is none }
+  }
+
+  expect is_sound(slipped(steady(lag), 299, -10))
+}
+
+// From line `at` on, the paper goes at this many tenths of its speed.
+fn Lines.sped_up(self, at: Int, tenths: Int) -> Lines {
+  ends = [@start, @end].map(line => min(line, at) + max(line - at, 0) * 10 / tenths)
+  Lines { start: ends[0], end: ends[1] }
+}
+
 test "a lone row's shorter bar may have been rubbed" {
   row = steady()[0]
   expect damage_in([row], 0) is none

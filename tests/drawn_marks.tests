@@ -223,6 +223,21 @@ fn page_marked_in(row: Int, edit rng: random.Rng) -> Page {
   page
 }
 
+test "a sudden lurch may reject a sheet, but never changes a clear answer" (seed: Int) {
+  var rng = random.new(seed)
+  row = rng.below(rows)
+  page = page_marked_in(row, edit rng)
+  steady = page.scan(Feed { tilt: between(edit rng, -0.5, 0.5), noise: 20, seed })
+
+  // Shorter lurches than these may not show in the bars, as README.md says.
+  for lines in 5..20 {
+    at = page.row_top(row) + rng.below(25)
+    var reader = Reader.new(short_layout())
+    sheets = reader.push(steady[..at * 1920]) + reader.push(steady[(at + lines) * 1920..])
+    expect sheets is [sheet] and (sheet.outcome is :rejected(_) or is_right(sheet.outcome, page))
+  }
+}
+
 type Wear = smudge | rub
 
 // Damages the top, the bottom or both ends of one or both of a row's bars. Less than `slightest`
