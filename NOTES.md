@@ -5,7 +5,7 @@ Damage must never change an answer, and a sound sheet must be read through slips
 
 1. **What if only damage and a slip together would explain a scan?** A rubbed bar with a stall in its own row, or in a strong swing, gives the same bars as slips alone. Rejecting those would reject the sound sheets that README.md promises to read, so the bars are taken to be sound.
 2. **What if both bars of an end row have moved toward the margin?** Smudging their outer ends and rubbing their inner ends looks just like a stall between two rows, and so does rubbing every bar on the sheet alike. Stalls between rows are to do no harm, so the sheet is read.
-3. **May a sudden lurch reject a sound sheet?** Yes, where it looks just like a rubbed bar. Beside a stall, it always does. In an end row or its gap, it does unless the answers hold whatever is in the missing lines. Measuring those lines would save some of these sheets, but would slow every sheet.
+3. **May a sudden lurch reject a sound sheet, even one with even marks?** Yes. Beside a stall, it looks just like a rubbed bar, and always does. In any row, or in an end row's gap, it does unless the answers hold whatever is in the missing lines. Taking those lines to be like the rest would read even marks, but would lose a mark that was skipped.
 4. **May a swing reject a sound sheet?** Only where it gives the bars that rubbing would: if it repeats about every row or every two, or if stalls lengthen the gaps that would show a slow one. Reading those sheets would mean reading ones with several rubbed rows too, and a misread is worse than a rejection.
 
 ## Rules that must always hold

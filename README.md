@@ -74,7 +74,8 @@ A sheet that's read has the answers that are on its paper, even if its marks are
 
 - **Tilt:** one edge may lead by just under a row (1.5° on the A4 layout), if the speed changes smoothly: by up to about 5% from a bar to the next gap. A very short layout may only be tilted by less than half a row. That's one in which a row of tilt would move the paper sideways by about 2 sensors or less from its first row to its last, such as one or two rows of the A4 form.
 - **Stalls between rows** do no harm, except in some swings, as below.
-- **Slips in a row:** with evenly filled bubbles, lurches and stalls are read through if one edge leads by less than about half a bar (0.4°). Two stalls in one row may still reject the sheet. So, rarely, may an even mark that's close to a threshold, if the tilt is near that limit. So may a slip that looks like a rubbed bar: a sudden lurch beside a stall or at the first or last row, or a swing on a layout of fewer than six rows.
+- **Slips in a row:** with evenly filled bubbles, stalls and changes of speed are read through if one edge leads by less than about half a bar (0.4°). Two stalls in one row may still reject the sheet. So, rarely, may an even mark that's close to a threshold, if the tilt is near that limit. So may a slip that looks like a rubbed bar: a sudden lurch beside a stall, a sudden change of speed at the first or last row, or a swing on a layout of fewer than six rows.
+- **Sudden lurches:** if the paper jumps over part of a row, what the sensors missed may be white or black. The sheet is read only if its answers hold either way. At 20 lines to a bar, firm marks and clean bubbles outlast a jump of about 6 lines, and faint marks, erasures and double marks often don't outlast one of 3.
 - **Swings:** under those terms, the speed may swing by 40% either way, if the swing takes three rows or more to repeat. A swing that repeats about every row or every two can look like rubbed bars, and may reject the sheet. So may a slow swing together with stalls between rows: about 1 A4 sheet in 1,000 with one stall, and up to 1 in 20 with stalls in half of the gaps.
 - **When a slip rejects a sheet:** the bars show that a row slipped, but not which of its lines did. So each bubble there gets the least and the most darkness that its lines allow. If those reach more than 12 past a threshold that decides an answer, the sheet is `:slipped`. That's common with uneven marks. A slip never sends a clear answer to review. Past about two thirds of a bar of tilt (0.5°), a change of speed of more than a quarter rejects the sheet whatever its marks.
 - **Damaged bars:** a smudge or a rub moves the end of a bar, so the bar gains what its gap loses, or the reverse, or its partner disagrees with it. That rejects the sheet as `:slipped`. Where a slip would give the same bars, as at the margins, each bubble's least and most darkness allow for both, and the sheet is read only if they leave no doubt. Pencil that's beside a track, or doesn't change where a bar begins and ends, does no harm.
@@ -85,7 +86,7 @@ A sheet that's read has the answers that are on its paper, even if its marks are
 - **A swing that repeats about once a row, or faster.** It slows every row alike, or evens out within a bar, so it can change an uneven mark as a slight slip does, by more than 20 if it's strong.
 - **A short second stall** in the top or bottom of a tilted row, if it makes an uneven mark look just like an even one.
 - **Slight damage.** Damage shows if it moves the end of a bar by 2 lines and a twentieth of a bar. That's 3 lines in 20, and rounding can hide one more. A smudge in the margin or beside a stall has to be as long as a slip that shows. Less than that is read as sound, and can change a mark by about 9 for each line.
-- **Damage that's hidden by a slip.** A swing hides about as many more lines as it makes the bars within six rows differ by, and so may a lurch that's that near. A stall in the same row can hide a rub of any size, and so can two or more stalls within three rows of it.
+- **Damage or a sudden lurch that's hidden by a slip.** A swing hides about as many more lines as it makes the bars within six rows differ by, and so may a lurch that's that near. A stall in the same row can hide a rub or a lurch of any size, and so can two or more stalls within three rows of it.
 - **Damage to both edges that looks like stalls between rows.** That's both bars of the first or last row moved toward the margin, by a smudge at one end and a rub at the other. It's also both bars rubbed in so many rows that there aren't three sound rows together, or in a layout's only row.
 - **A lost bar and a false one on one edge of a very short layout,** if the sheet is tilted by more than half a row.
 - **A lost bar and a false one on both edges.** If both lose one at the same height, that looks just like a change of speed, and the rows between are misread.

@@ -1,4 +1,4 @@
-// Notices a smudged or rubbed bar.
+// Notices a bar that's smudged or rubbed, or that a lurch has cut short.
 //
 // A stall or a lurch changes how long one stretch of paper takes. Damage moves the end of a bar, so
 // the bar loses what its gap gains, or gains what its gap loses.
@@ -16,8 +16,8 @@ pub const horizon = 6
 
 pub type Damage =
   | certain
-  // A first or last row has a margin in place of a gap, so what it lost may have been rubbed out,
-  // or skipped by a lurch. This is the share of its bubbles that may be outside its bars.
+  // This share of the row's bubbles may not have been measured. A lurch skipped it, or else the row
+  // is beside a margin, where a rubbed bar looks the same.
   | may_hide(F64)
 
 // Takes a sheet's rows, at least up to `horizon` after `row` if it has them. Returns none if that
@@ -35,8 +35,7 @@ pub fn find_damage(sheet: [Passage], row: Size, layout: Layout) -> Damage? {
 
   found = shortfalls(around(sheet, row, horizon), min(row, horizon), layout)
   if found.any(shortfall => shortfall.is_made_up()) { return :certain }
-  if 0 < at < rows.size - 1 { return none }
-  :may_hide(try found.map(shortfall => shortfall.share_lost()).max_by(share => share))
+  :may_hide(try found.filter_map(shortfall => shortfall.hidden).max_by(share => share))
 }
 
 fn around<T>(items: [T], at: Size, distance: Size) -> [T] {
@@ -72,10 +71,8 @@ fn has_false_lag(row: Passage, others: [Passage], is_left_first: Bool) -> Bool {
 }
 
 // A bar, or a gap beside it, was clearly too quick. These are the lines that the bar and its gaps
-// lost and gained, and that a bar usually takes.
-type Shortfall { lost: F64, gained: F64, usual: F64 }
-
-fn Shortfall.share_lost(self) -> F64 { min(@lost / @usual, 1.0) }
+// lost and gained, and the share of the row that may have gone unmeasured.
+type Shortfall { lost: F64, gained: F64, hidden: F64? }
 
 // A lurch gains nothing. Damage gains all that it lost, but rounding may hide some of that.
 fn Shortfall.is_made_up(self) -> Bool { @gained > 0.0 and @gained >= @lost / 2.0 - 1.0 }
@@ -105,8 +102,24 @@ fn shortfalls_on(times: [F64], opposite: [F64], bar: Size, layout: Layout) -> Li
       gained += size * max(times[at] - baseline.slowest(), 0.0)
     }
 
-    Shortfall { lost, gained, usual: baseline.quickest }
+    (usual, is_end_row) = (baseline.quickest, bar == 0 or bar == times.size - 1)
+    hidden = if is_end_row { min(lost / usual, 1.0) } else { share_skipped(times, bar, usual) }
+    Shortfall { lost, gained, hidden }
   })
+}
+
+// How much of a bar a lurch skipped, if it has a row on each side.
+fn share_skipped(times: [F64], bar: Size, usual: F64) -> F64? {
+  // A lurch can't shorten both gaps. A swing does, though not by half.
+  if times[bar - 1..bar + 2].all(time => usual / 2.0 < time <= usual - tolerance(usual)) {
+    return none
+  }
+
+  // If the paper was as quick on either side of the bar, then it has only changed its speed.
+  (before, after) = (max(times[bar - 2], times[bar - 1]), max(times[bar + 1], times[bar + 2]))
+  expected = min(usual, min(before, after))
+  skipped = expected - times[bar]
+  if skipped >= tolerance(expected) { skipped / expected } else { none }
 }
 
 // How the paper was going near a row. Its slowest gap says nothing, since any gap may hold a stall.
@@ -145,12 +158,16 @@ fn Baseline.of(times: [F64]) -> Baseline {
   Baseline { quickest: least(times), slowest_bar: min(slowest_bar(times), swing_limit(times)) }
 }
 
-// With too few rows on either side, it takes every other bar, and every time but the quickest.
+// With too few rows on either side, it takes every other bar, and every time but the quickest. A
+// lurch may shorten a gap as well as the bar, so if the rest were steady, it goes by them.
 fn Baseline.of_short_sheet(times: [F64], bar: Size) -> Baseline {
   (before, after) = (times[..max(bar - 1, 0)], times[min(bar + 2, times.size)..])
+  rest = before + after
+  usual = least(rest)
+  has_lurched = times[bar] < usual and rest.size > 1 and rest.all(time => time < usual + 2.0)
   Baseline {
-    quickest: times.sorted_by(time => time)[1],
-    slowest_bar: min(max(slowest_bar(before), slowest_bar(after)), swing_limit(before + after)),
+    quickest: if has_lurched { usual } else { times.sorted_by(time => time)[1] },
+    slowest_bar: min(max(slowest_bar(before), slowest_bar(after)), swing_limit(rest)),
   }
 }
 

@@ -108,7 +108,7 @@ pub fn allow_for(damage: Damage?, take measured: List<Bounds>) -> List<Bounds>? 
   }
 }
 
-// The share of a bubble that's outside its bars isn't measured, so it may be white or black.
+// The share of a bubble that wasn't measured may be white or black.
 fn with_hidden(seen: Bounds, share: F64) -> Bounds {
   Bounds {
     low: rounded_down(F64(seen.low) * (1.0 - share)),

@@ -51,7 +51,8 @@ fn if_slipped(lines: [F64], passage: Passage, pace: Pace, from_leading: F64) -> 
     return mean(own.map(stretch => stretch.without_stall(level).part(1.0)))
   }
 
-  // What a lurch skipped may be like any of the lines that were seen.
+  // What quick paper skipped between two lines may be like any of those that were seen. A sudden
+  // lurch may have skipped anything, which `find_damage` allows for.
   ranked = lines.sorted_by(darkness => darkness)
   skipped = Part { low: ranked[0], high: ranked[ranked.size - 1], size: pace.skipped }
   mean(stretches.map(stretch => stretch.part(stretch.caution() * pace.caution)) + [skipped])

@@ -58,7 +58,7 @@ fn is_right(outcome: Outcome, script: Script) -> Bool {
 }
 
 // The stalls are in different rows. Two in one row may be rejected, and the rough feeds try those.
-test "a slightly tilted sheet is read through lurches and stalls" (seed: Int) {
+fn check_lurches_and_stalls(seed: Int) {
   var rng = random.new(seed)
   script = random_script(edit rng)
   var feed = random_feed(edit rng, 1.5, 0.4, 0)
@@ -67,6 +67,14 @@ test "a slightly tilted sheet is read through lurches and stalls" (seed: Int) {
   }
 
   expect is_right(read(script.page, feed), script)
+}
+
+test "a slightly tilted sheet is read through lurches and stalls" (seed: Int) {
+  check_lurches_and_stalls(seed)
+}
+
+test "the quick part of a swing isn't a sudden lurch, though stalls make the rest look steady" {
+  check_lurches_and_stalls(each(173, 2828, 20320))
 }
 
 test "a steeply tilted sheet is read while its speed changes smoothly" (seed: Int) {
