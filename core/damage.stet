@@ -172,10 +172,10 @@ fn Baseline.of_short_sheet(times: [F64], bar: Size) -> Baseline {
 }
 
 // The longest that a swing could have made any of these times. It slows them by degrees, so the
-// second slowest is at least halfway there. A stall slows only one, and mustn't pass for a swing.
+// second slowest is about halfway there, or a third after rounding. A stall slows only one.
 fn swing_limit(times: [F64]) -> F64 {
   ranked = times.sorted_by(time => time)
-  2.0 * ranked[max(ranked.size - 2, 0)] - ranked[0]
+  ranked[0] + 3.0 * (ranked[max(ranked.size - 2, 0)] - ranked[0])
 }
 
 // The paces that the paper kept up, in times that begin with a bar's. A swing hurries a bar and the

@@ -77,6 +77,10 @@ test "the quick part of a swing isn't a sudden lurch, though stalls make the res
   check_lurches_and_stalls(each(173, 2828, 20320))
 }
 
+test "a swing's slowest bar isn't taken for a stall, though the times are rounded" {
+  check_lurches_and_stalls(each(2719, 24553))
+}
+
 test "a steeply tilted sheet is read while its speed changes smoothly" (seed: Int) {
   var rng = random.new(seed)
   script = random_script(edit rng)
