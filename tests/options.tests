@@ -52,3 +52,15 @@ test "a row may take exactly the caller's max_row_lines, below or above the defa
     expect read(answered_page(), Options { max_row_lines }, feed) == outcome
   }
 }
+
+// Both bubbles have a darkness of 150, and the rollers stall on the lighter half of the second.
+test "a stall doesn't pick a winner from a tie, though the caller asks for only a slight lead" {
+  var page = small_page()
+  page.paint(24, 72, 8, 12, 105)
+  page.paint(38, 72, 8, 6, 115)
+  page.paint(38, 78, 8, 6, 95)
+  options = Options { thresholds: Thresholds { lead: 5 } }
+  expect read(page, options) is :read(steady) and steady.reviews == [2]
+  stalled = read(page, options, Feed { stalls: [Stall { at: 74, lines: 30 }] })
+  expect stalled == :rejected(:slipped) or stalled == read(page, options)
+}
