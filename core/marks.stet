@@ -75,6 +75,11 @@ pub fn decide_within(bubbles: [Bounds], thresholds: Thresholds) -> Answer? {
     if is_within(paper, bubbles) and result is some(answer) { is_near(answer, paper, thresholds) }
   }
 
+  // Nobody is given a choice when another bubble may be as dark, whatever the thresholds are.
+  claim every paper: [Darkness] {
+    if is_within(paper, bubbles) and result is some(:marked(choice)) { leads_by(paper, choice, 1) }
+  }
+
   // Narrow bounds never leave any doubt, and exact ones give the usual answer.
   claim if result is some(answer) {
     answer == decide(bubbles.map(bubble => bubble.low), thresholds)
