@@ -100,7 +100,7 @@ These hold for any bytes, in any chunks, with any layout and options that `Reade
 **Deciding a question**
 - A question is blank exactly when none of its bubbles is above the threshold.
 - A choice is the answer exactly when it's above the threshold and far enough ahead of every other. Any other question is too close, so a tie never has a winner.
-- In a row that slipped or may be damaged, those rules are applied to the least darkness that each bubble can have. If the paper's darkness is within the bounds, a question with nothing above the threshold gets no answer, and whatever is decided is right, or would be if a threshold were moved by 12. Bounds that are no more than 12 apart never leave an answer in doubt.
+- In a row that slipped or may be damaged, those rules are applied to the least darkness that each bubble can have. If the paper's darkness is within the bounds, a question with nothing above the threshold gets no answer, and whatever is decided is right, or would be if a threshold were moved by 12. A chosen bubble is darker than every other, however small `lead` is. Bounds that are no more than 12 apart, and less than `lead`, never leave an answer in doubt.
 - The review list has exactly the questions that are too close, each once and in order.
 
 **What `push` returns**

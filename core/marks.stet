@@ -85,14 +85,16 @@ pub fn decide_within(bubbles: [Bounds], thresholds: Thresholds) -> Answer? {
     answer == decide(bubbles.map(bubble => bubble.low), thresholds)
   }
 
-  claim if every bubble in bubbles { bubble.high <= bubble.low + 12 } { result is not none }
+  claim if every bubble in bubbles { bubble.high <= bubble.low + min(12, thresholds.lead - 1) } {
+    result is not none
+  }
 
   answer = decide(bubbles.map(bubble => bubble.low), thresholds)
+  least_lead = max(thresholds.lead - leeway, 1)
   for choice, bubble in bubbles {
     is_sure = match answer {
       :blank => bubble.high <= Int(thresholds.mark) + leeway
-      :marked(chosen) =>
-        choice == chosen or Int(bubbles[chosen].low) - bubble.high >= thresholds.lead - leeway
+      :marked(chosen) => choice == chosen or Int(bubbles[chosen].low) - bubble.high >= least_lead
       :too_close => not may_lead(bubbles, choice, thresholds.lead + leeway)
     }
 
