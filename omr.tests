@@ -72,6 +72,13 @@ test "backing, with or without dust, is no sheet" {
   expect read_all(bytes) == []
 }
 
+test "two specks of dust that are far apart don't take a sheet's number" {
+  var dusty = List.filled(sensors, u8(0))
+  dusty[10..13].fill(255)
+  dusty[150..153].fill(255)
+  expect read_all(dusty + stack) == expected_sheets()
+}
+
 test "a stuck sensor beside the paper does no harm" {
   var bytes = answered_page().scan()
   for at in 0..bytes.size by sensors { bytes[at + 2] = 255 }
