@@ -145,6 +145,11 @@ fn Reader.add_line(edit self, line: [u8], edit sheets: List<Sheet>) {
   claim (@current is not none)
     == ((if old @current is none { 2 } else { 4 }) * width >= @layout.paper_width)
 
+  // No scraps or specks make a sheet, unless together they're as wide as half of one.
+  claim if old @current is none and @current is not none {
+    2 * line.count(byte => byte >= 128) >= @layout.paper_width
+  }
+
   // A new sheet starts with none of the last one's lines, and one that has ended is reported.
   claim if @current is some(scan) {
     scan.papers
