@@ -27,7 +27,7 @@ Damage must never change an answer, and a sound sheet must be read through slips
 - The rollers pull straight, so a tilted sheet drifts sideways. A sheet whose drift and bars disagree by half a row of tilt or more is rejected, and a sensor line that is mounted that far askew rejects every sheet. The drift of either of the paper's edges will do, since the other may be nicked.
 - In a row that's seen to slip, only darkness that's certain gives an answer, so a mark that's just above the threshold may be blank there. In a steady row, scanning in whole lines can carry an uneven mark that's just under the threshold just over it.
 - If one stall explains a scan as either an even mark or an uneven one, and the answers differ, the sheet is rejected. If the uneven mark would need two stalls, the mark is taken to be even.
-- A sheet begins when half of its width is in view, and ends when less than a quarter is. Anything narrower is ignored, and gets no number.
+- A sheet begins when half of its width is in view, and ends when less than a quarter is. Anything narrower is ignored, and gets no number, and so are scattered specks.
 - Bars are followed from the first line that shows the paper's whole width, so the top margin has to be deeper than a tilted sheet's leading corner.
 - The paper may be wider or narrower than the layout says by a quarter of a bubble's width, or 2 sensors if that's more.
 - A nick in the paper's edge is passed over. A tear that lasts from the end of one row to the end of the next rejects the sheet.

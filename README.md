@@ -111,7 +111,7 @@ These hold for any bytes, in any chunks, with any layout and options that `Reade
 
 **Bytes and memory**
 - However the input is cut, each byte is read once and in order, as soon as its line is whole.
-- A sheet begins at a line that shows half of its width, and ends at one that shows less than a quarter.
+- A sheet begins at a line whose light sensors add up to half of its width, and whose outermost light runs span that much. It ends at one where those runs span less than a quarter.
 - The vector code finds the first and last runs of three light sensors, and adds up darkness exactly.
 - Between calls, the reader holds less than a line of bytes, at most twice `max_row_lines` lines of sums, the bounds of six rows, and the times and answers of one sheet's rows. That counts the items in its lists, and not their spare room.
 

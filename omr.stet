@@ -8,7 +8,7 @@ pub module
 
 import ./core/history { History }
 import ./core/layout
-import ./core/line { find_paper }
+import ./core/line { count_light, find_paper }
 import ./core/marks
 import ./core/report
 import ./core/scan { Scan }
@@ -142,8 +142,8 @@ fn Reader.add_line(edit self, line: [u8], edit sheets: List<Sheet>) {
   }
 
   spec width = if find_paper(line) is some(paper) { paper.right - paper.left } else { 0 }
-  claim (@current is not none)
-    == ((if old @current is none { 2 } else { 4 }) * width >= @layout.paper_width)
+  spec shown = if old @current is none { 2 * min(width, count_light(line)) } else { 4 * width }
+  claim (@current is not none) == (shown >= @layout.paper_width)
 
   // No scraps or specks make a sheet, unless together they're as wide as half of one.
   claim if old @current is none and @current is not none {
@@ -166,7 +166,10 @@ fn Reader.add_line(edit self, line: [u8], edit sheets: List<Sheet>) {
   @consumed = proof_only(@consumed + line)
   extent = find_paper(line)
   in_view = extent.map(paper => paper.right - paper.left) else 0
-  if @current is none and 2 * in_view >= @layout.paper_width { @current = Scan.new() }
+  if @current is none and 2 * min(in_view, count_light(line)) >= @layout.paper_width {
+    @current = Scan.new()
+  }
+
   edit sheet = @current else return
   if extent is some(paper) and 4 * in_view >= @layout.paper_width {
     sheet.add_line(line, paper, @layout, @options, edit @history)

@@ -26,6 +26,9 @@ pub simd fn find_paper(line: [u8]) -> Extent? {
   Extent { left, right: (try last_run(line)) + paper_run }
 }
 
+// How many sensors see paper. There may be few between the edges, if those are two specks of dust.
+pub fn count_light(line: [u8]) -> Size { line.count(byte => byte >= light) }
+
 spec fn has_run_at(line: [u8], at: Int) -> Bool {
   0 <= at <= line.size - 3 and line[at] >= 128 and line[at + 1] >= 128 and line[at + 2] >= 128
 }
