@@ -3,10 +3,14 @@
 ## Open questions
 Damage must never change an answer, and a sound sheet must be read through slips. Some scans fit both.
 
-1. **What if only damage and a slip together would explain a scan?** A rubbed bar with a stall in its own row, or in a strong swing, gives the same bars as slips alone. Rejecting those would reject the sound sheets that README.md promises to read, so the bars are taken to be sound.
+1. **What if only damage and a slip together would explain a scan?** A rubbed bar with a stall in its own row, or in a strong swing, gives the same bars as slips alone, and so does a sudden lurch in either place. Rejecting those would reject the sound sheets that README.md promises to read, so the bars are taken to be sound.
 2. **What if both bars of an end row have moved toward the margin?** Smudging their outer ends and rubbing their inner ends looks just like a stall between two rows, and so does rubbing every bar on the sheet alike. Stalls between rows are to do no harm, so the sheet is read.
 3. **May a sudden lurch reject a sound sheet, even one with even marks?** Yes. Beside a stall, it looks just like a rubbed bar, and always does. In any row, or in an end row's gap, it does unless the answers hold whatever is in the missing lines. Taking those lines to be like the rest would read even marks, but would lose a mark that was skipped.
 4. **May a swing reject a sound sheet?** Only where it gives the bars that rubbing would: if it repeats about every row or every two, or if stalls lengthen the gaps that would show a slow one. Reading those sheets would mean reading ones with several rubbed rows too, and a misread is worse than a rejection.
+5. **Should a layout give its top and bottom margins?** If both edges lose a row's bars, and have a false pair in a margin, the count is right and the answers slide. The bars are those of a sound sheet with a stall between rows, which has to be read. With the margins, a row that's too near the paper's end could be rejected, and a very short layout's tilt could be checked too.
+6. **Should a layout be refused if it can't be read safely?** One with its tracks equally far from the edges is misread upside down. A very short one can slide if it's steeply tilted and has a false bar. Both are accepted, since a feeder may rule those out.
+7. **Should paper that's too fast be rejected?** With fewer than about 15 lines to a bar, uneven marks can be misread. The spec gives no limit, so such a sheet is read, down to `min_bar_lines`.
+8. **May a sheet's number be trusted to say whose it is?** A dark line from edge to edge splits a sheet, and dust on both sides joins two. Each gives a rejected sheet, and changes the later numbers. A least gap between sheets would stop the first, but today one line of backing is enough.
 
 ## Rules that must always hold
 1. A sheet with the wrong number of bars on either edge is rejected whole. My answers never slide onto other questions.

@@ -70,7 +70,7 @@ Sheets, questions and choices count from 0. An answer is `:marked(choice)`, `:bl
 | `:cut_off` | The input ended in the middle of the sheet. |
 
 ## What it copes with
-A sheet that's read has the answers that are on its paper, even if its marks are uneven or a bar is damaged. A question may go either way only if a change of 20 in its darkest bubble, or in that bubble's lead, would alter its answer. That needs about 15 scan lines to a bar, since with fewer, one line is too much of a bubble.
+A sheet that's read has the answers that are on its paper, even if its marks are uneven or a bar is damaged. A question may go either way only if a change of 20 in its darkest bubble, or in that bubble's lead, would alter its answer. That needs about 15 scan lines to a bar, since with fewer, one line is too much of a bubble. Faster paper is still read, and may be misread, unless you raise `min_bar_lines` to reject it.
 
 - **Tilt:** one edge may lead by just under a row (1.5° on the A4 layout), if the speed changes smoothly: by up to about 5% from a bar to the next gap. A very short layout may only be tilted by less than half a row. That's one in which a row of tilt would move the paper sideways by about 2 sensors or less from its first row to its last, such as one or two rows of the A4 form.
 - **Stalls between rows** do no harm, except in some swings, as below.
@@ -81,7 +81,7 @@ A sheet that's read has the answers that are on its paper, even if its marks are
 - **Damaged bars:** a smudge or a rub moves the end of a bar, so the bar gains what its gap loses, or the reverse, or its partner disagrees with it. That rejects the sheet as `:slipped`. Where a slip would give the same bars, as at the margins, each bubble's least and most darkness allow for both, and the sheet is read only if they leave no doubt. Pencil that's beside a track, or doesn't change where a bar begins and ends, does no harm.
 
 ## What it can't see
-- **A brief or slight slip.** A slip shows if a bar takes 2 lines and a twentieth more than the gaps beside it, or that much less than all its neighbors. In the first and last rows it's 2 lines and a twelfth. At 20 lines to a bar, that's 3 or 4 lines, and rounding can hide one more. A smaller slip is read as steady, and can change an uneven mark by about 9 for each line.
+- **A brief or slight slip.** A slip shows if a bar takes 2 lines and a twentieth more than the gaps beside it, or that much less than all its neighbors. In the first and last rows it's 2 lines and a twelfth. At 20 lines to a bar, that's 3 or 4 lines, and rounding can hide one more. Gaps that are narrower than the bars hide more: up to about 6 lines if they're a fifth as tall. A smaller slip is read as steady, and can change an uneven mark by about 9 for each line.
 - **A slip that makes a row look like its neighbors.** If they were slowed too, by a swing or by other stalls, a stall of up to about 15 lines can hide. A first or last row has only one neighbor, so a longer one can hide there, and a layout of one row has none.
 - **A swing that repeats about once a row, or faster.** It slows every row alike, or evens out within a bar, so it can change an uneven mark as a slight slip does, by more than 20 if it's strong.
 - **A short second stall** in the top or bottom of a tilted row, if it makes an uneven mark look just like an even one.
@@ -89,7 +89,8 @@ A sheet that's read has the answers that are on its paper, even if its marks are
 - **Damage or a sudden lurch that's hidden by a slip.** A swing hides about as many more lines as it makes the bars within six rows differ by, and so may a lurch that's that near. A stall in the same row can hide a rub or a lurch of any size, and so can two or more stalls within three rows of it.
 - **Damage to both edges that looks like stalls between rows.** That's both bars of the first or last row moved toward the margin, by a smudge at one end and a rub at the other. It's also both bars rubbed in so many rows that there aren't three sound rows together, or in a layout's only row.
 - **A lost bar and a false one on one edge of a very short layout,** if the sheet is tilted by more than half a row.
-- **A lost bar and a false one on both edges.** If both lose one at the same height, that looks just like a change of speed, and the rows between are misread.
+- **A lost bar and a false one on both edges.** If both lose one at the same height, that looks just like a stall between rows. A false pair in a margin can then pass for a first or last row, and the answers between slide by one question.
+- **The difference between dust and paper, or between a crease and the backing.** Dust that stays on three sensors side by side rejects every sheet. Two such specks that are far apart hide the gaps between sheets, which then come back as one rejected sheet. A dark line from edge to edge makes two sheets of one. Both of those change the numbers of later sheets, so compare the count with what was fed.
 
 ## Memory and speed
 Between calls it keeps at most one line of bytes, `max_row_lines` lines of sums, and a copy of the latest row's: about four rows of the A4 sheet, in 14 to 23 KB. It also keeps two bytes for each bubble of up to six rows that are waiting to be decided, and when each of the sheet's bars went by. test/exam_day.stet reads 5,000 A4 sheets (22 GB, from memory) in about 3 seconds on one core of a Xeon server. A sheet that lurches in every row takes about three times as long.
