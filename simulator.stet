@@ -17,14 +17,15 @@ const outline_brightness: u8 = 205
 
 pub type Side = left | right
 
-pub type Page { layout: Layout, margin: Width, pub readonly height: Int, pixels: List<u8> }
+pub type Page { pub readonly layout: Layout, pub readonly height: Int, pixels: List<u8> }
 
-// Prints an empty form, with a margin above its first bar and below its last.
-pub fn Page.new(take layout: Layout, margin: Width = 160) -> Page {
-  height = 2 * margin + (layout.rows - 1) * layout.row_pitch + layout.bar_height
+// Prints an empty form.
+pub fn Page.new(take layout: Layout) -> Page {
+  track = (layout.rows - 1) * layout.row_pitch + layout.bar_height
+  height = layout.top_margin + track + layout.bottom_margin
   pixels = List.filled(height * layout.paper_width, paper_brightness)
   columns = layout.columns()
-  var page = Page { layout, margin, height, pixels }
+  var page = Page { layout, height, pixels }
   for row in 0..page.layout.rows {
     for side in Side.all { page.paint_bar(side, page.row_top(row), ink_brightness) }
     for column in columns {
@@ -36,7 +37,7 @@ pub fn Page.new(take layout: Layout, margin: Width = 160) -> Page {
   page
 }
 
-pub fn Page.row_top(self, row: Int) -> Int { @margin + row * @layout.row_pitch }
+pub fn Page.row_top(self, row: Int) -> Int { @layout.top_margin + row * @layout.row_pitch }
 
 // Fills a bubble. A firm pencil has a darkness of about 200, and an erasure leaves about 70.
 pub fn Page.mark(edit self, question: Int, choice: Int, darkness: u8 = 200) {

@@ -1,4 +1,4 @@
-import ./core/samples { small_page }
+import ./core/samples { small_layout, small_page }
 
 const sensors = 224
 
@@ -24,6 +24,12 @@ test "a straight feed shows the page as it was printed, on the backing" {
 
   // Question 7 is in the second row of the second block.
   expect page.pixels[54 * 180 + 124] == 75
+}
+
+test "each margin is printed as the layout gives it" {
+  page = Page.new(Layout { ..small_layout(), top_margin: 30, bottom_margin: 70 })
+  inked = inked_lines(page.scan(), 32).map(line => line - 4)
+  expect inked.first() == 30 and inked.last() == page.height - 70 - 1
 }
 
 test "a positive tilt brings the left bar first" {

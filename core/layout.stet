@@ -27,6 +27,9 @@ pub data Layout {
   row_pitch: Width,
   // The number of bars down each edge.
   rows: Count,
+  // From the paper's top to its first bar, and from its last bar to its foot.
+  top_margin: Width,
+  bottom_margin: Width,
   // The first bubble of each block of questions, from left to right. Questions are numbered from
   // 0, down one block and then down the next.
   blocks: List<Position>,
@@ -103,6 +106,8 @@ pub fn Layout.a4() -> Layout {
     bar_height: 20,
     row_pitch: 40,
     rows: 50,
+    top_margin: 160,
+    bottom_margin: 160,
     blocks: [180, 520, 860, 1200],
     choices: 5,
     bubble_pitch: 48,

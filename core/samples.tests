@@ -14,6 +14,8 @@ pub fn small_layout() -> Layout {
     bar_height: 12,
     row_pitch: 24,
     rows: 6,
+    top_margin: 24,
+    bottom_margin: 24,
     blocks: [24, 92],
     choices: 4,
     bubble_pitch: 14,
@@ -22,7 +24,7 @@ pub fn small_layout() -> Layout {
 }
 
 // Its rows start at 24, 48, 72, 96, 120 and 144.
-pub fn small_page() -> Page { Page.new(small_layout(), margin: 24) }
+pub fn small_page() -> Page { Page.new(small_layout()) }
 
 // A small page on which no two neighboring questions have the same answer.
 pub fn answered_page() -> Page {

@@ -3,7 +3,7 @@ import ./line { find_paper }
 import ./samples { answered_page, small_layout, small_page, usual_reading }
 
 fn read(page: Page, feed: Feed = Feed {}, options: Options = Options {}) -> Outcome {
-  layout = small_layout()
+  layout = page.layout
   var scan = Scan.new(), history = History.new(layout, options.max_row_lines)
   for line in page.scan(feed).chunks(layout.sensors) {
     if find_paper(line) is some(extent) {
@@ -12,6 +12,10 @@ fn read(page: Page, feed: Feed = Feed {}, options: Options = Options {}) -> Outc
   }
 
   scan.outcome(layout)
+}
+
+fn page_with_margins(margin: Width) -> Page {
+  Page.new(Layout { ..small_layout(), top_margin: margin, bottom_margin: margin })
 }
 
 fn miscounted(left: Size, right: Size) -> Outcome {
@@ -74,7 +78,7 @@ test "a false bar doesn't make up for a missing one" {
 
 test "a false first bar and a missing last one don't pass for a tilt" {
   (side, tilt) = each((Side.left, -3.0), (Side.left, -7.0), (Side.right, 3.0), (Side.right, 7.0))
-  var page = Page.new(small_layout(), margin: 50)
+  var page = page_with_margins(50)
   page.paint_bar(side, page.row_top(-1), ink_brightness)
   page.paint_bar(side, page.row_top(5), paper_brightness)
   expect read(page, Feed { tilt }) == :rejected(:false_tilt)
@@ -110,7 +114,7 @@ test "a sheet is rejected if the feed is too rough to read it" {
 }
 
 test "a sheet is rejected if it's tilted by more than a row, or more than its top margin" {
-  page = Page.new(small_layout(), margin: 40)
+  page = page_with_margins(40)
   expect read(page, Feed { tilt: 10.0 }) == :rejected(:out_of_step)
   expect read(small_page(), Feed { tilt: 10.0 }) == miscounted(5, 6)
 }

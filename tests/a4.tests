@@ -9,10 +9,12 @@ pub fn page_with(patches: [(Int, Int, Int, Int)]) -> Page {
   page
 }
 
-pub fn read(page: Page, feed: Feed = Feed {}) -> Outcome { read_bytes(page.scan(feed)) }
+pub fn read(page: Page, feed: Feed = Feed {}) -> Outcome {
+  read_bytes(page.scan(feed), page.layout)
+}
 
-pub fn read_bytes(bytes: [u8]) -> Outcome {
-  var reader = Reader.new(Layout.a4())
+pub fn read_bytes(bytes: [u8], layout: Layout = Layout.a4()) -> Outcome {
+  var reader = Reader.new(layout)
   [sheet] = reader.push(bytes) else panic("one sheet was fed")
   sheet.outcome
 }

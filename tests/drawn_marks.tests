@@ -7,7 +7,9 @@ import ../simulator { Feed, Page, Stall, paper_brightness }
 const rows = 4
 const margin = 50
 
-fn short_layout() -> Layout { Layout { ..Layout.a4(), rows } }
+fn short_layout() -> Layout {
+  Layout { ..Layout.a4(), rows, top_margin: margin, bottom_margin: margin }
+}
 
 // The top left corner of the part of a bubble that's read, which is 24 by 20.
 fn corner(question: Int, choice: Int) -> (Int, Int) {
@@ -34,7 +36,7 @@ fn scribble(edit page: Page, edit rng: random.Rng, question: Int, choice: Int) {
 }
 
 fn scribbled_page(edit rng: random.Rng) -> Page {
-  var page = Page.new(short_layout(), margin)
+  var page = Page.new(short_layout())
   for question in 0..4 * rows {
     for choice in rng.sample([0, 1, 2, 3, 4], Size(rng.below(3))) {
       scribble(edit page, edit rng, question, choice)
@@ -147,7 +149,7 @@ test "a slow swing may reject uneven marks, but never changes a clear answer" (s
 
 // Any darkness, so that many are close to a threshold or to each other.
 fn evenly_marked_page(edit rng: random.Rng) -> Page {
-  var page = Page.new(short_layout(), margin)
+  var page = Page.new(short_layout())
   for question in 0..4 * rows {
     for choice in rng.sample([0, 1, 2, 3, 4], 2) {
       page.mark(question, choice, u8(rng.between(40, 230)))
@@ -178,7 +180,7 @@ test "a long stall in a slow swing needs a higher limit on a row's lines" {
 
 test "even marks are read through a stall that's just beside them" {
   set_time_limit(120s)
-  var page = Page.new(short_layout(), margin)
+  var page = Page.new(short_layout())
   for question in 0..4 * rows {
     for (choice, brightness) in [(0, u8(55)), (4, if question % 2 == 0 { 80 } else { 110 })] {
       (x, y) = corner(question, choice)
@@ -210,7 +212,7 @@ test "a stall in the first row is allowed for, though the paper is slower after 
 // One question is marked, with some pencil above or below its bubbles. Any other marks would only
 // give the reader more chances to reject the sheet.
 fn page_marked_in(row: Int, edit rng: random.Rng) -> Page {
-  var page = Page.new(short_layout(), margin)
+  var page = Page.new(short_layout())
   question = row + rows * rng.below(4)
   for choice in rng.sample([0, 1, 2, 3, 4], Size(rng.between(1, 2))) {
     (x, y) = corner(question, choice)

@@ -6,7 +6,7 @@ import ../simulator { Feed, Page, Side, ink_brightness, paper_brightness }
 
 // No two neighboring questions have the same answer.
 fn answered(layout: Layout) -> Page {
-  var page = Page.new(layout, margin: 3 * layout.row_pitch)
+  var page = Page.new(layout)
   for question in 0..4 * layout.rows { page.mark(question, question % 5) }
   page
 }
@@ -23,14 +23,15 @@ fn read(page: Page, layout: Layout, feed: Feed) -> Outcome {
 }
 
 test "a false bar and a lost one don't slide the answers of a short quiz" {
-  layout = Layout { ..Layout.a4(), rows: 4 }
+  layout = Layout { ..Layout.a4(), rows: 4, top_margin: 120, bottom_margin: 120 }
   var page = answered(layout)
   move_bar(edit page, :left, from: 3, to: -1)
   expect read(page, layout, Feed { tilt: -0.2 }) == :rejected(:false_tilt)
 }
 
 fn random_layout(edit rng: random.Rng) -> Layout {
-  Layout { ..Layout.a4(), rows: rng.between(1, 10), row_pitch: rng.between(30, 60) }
+  (rows, row_pitch) = (rng.between(1, 10), rng.between(30, 60))
+  Layout { ..Layout.a4(), rows, row_pitch, top_margin: 3 * row_pitch, bottom_margin: 3 * row_pitch }
 }
 
 // Whether the paper would drift by clearly more than 2 sensors, if it were tilted by a row.

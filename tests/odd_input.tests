@@ -20,6 +20,8 @@ fn random_layout(edit rng: random.Rng) -> Layout {
     bar_height: 1,
     row_pitch: rng.between(2, 5),
     rows: rng.between(1, 3),
+    top_margin: 1,
+    bottom_margin: 1,
     blocks,
     choices,
     bubble_pitch: bubble_width,

@@ -15,7 +15,8 @@ test "a blank sheet is read through a slow swing" {
 // The margin sets where in the swing the first and last rows fall.
 test "marks just above the threshold are read, wherever the sheet begins in a slow swing" {
   set_time_limit(120s)
-  var page = Page.new(Layout.a4(), margin: 100 + 20 * each(0..17))
+  margin = 100 + 20 * each(0..17)
+  var page = Page.new(Layout { ..Layout.a4(), top_margin: margin, bottom_margin: margin })
   for question in 0..200 { page.mark(question, question % 5, darkness: 125) }
   expect has_each_choice_in_turn(read(page, Feed { ..slow_swing, tilt: 0.2 }))
 }
@@ -29,8 +30,9 @@ test "a slow swing is read through stalls in every gap" {
 
 test "even marks are read through a swing of any slow rate" (seed: Int) {
   var rng = random.new(seed)
-  layout = Layout { ..Layout.a4(), rows: 8 }
-  var page = Page.new(layout, margin: rng.between(40, 200))
+  margin = rng.between(40, 200)
+  layout = Layout { ..Layout.a4(), rows: 8, top_margin: margin, bottom_margin: margin }
+  var page = Page.new(layout)
   for question in 0..32 { page.mark(question, question % 5, u8(rng.between(125, 230))) }
   feed = Feed {
     tilt: 0.7 * rng.float() - 0.35,
