@@ -9,6 +9,12 @@ pub fn page_with(patches: [(Int, Int, Int, Int)]) -> Page {
   page
 }
 
+pub fn answered_page_with(patches: [(Int, Int, Int, Int)]) -> Page {
+  var page = page_with(patches)
+  for question in 0..200 { page.mark(question, question % 5) }
+  page
+}
+
 pub fn read(page: Page, feed: Feed = Feed {}) -> Outcome {
   read_bytes(page.scan(feed), page.layout)
 }

@@ -1,7 +1,7 @@
 // Smudged and rubbed edge bars, on the A4 page. Row 10 is from 560 to 580 down the page.
 import omr { Answer, Layout, Outcome }
 import ../simulator { Feed, Page, Stall, paper_brightness }
-import ./a4 { has_each_choice_in_turn, has_only, page_with, read, read_bytes }
+import ./a4 { answered_page_with, has_each_choice_in_turn, has_only, page_with, read, read_bytes }
 
 fn is_rejected_or_has_only(outcome: Outcome, question: Size, answer: Answer) -> Bool {
   outcome is :rejected(_) or has_only(outcome, question, answer)
@@ -84,12 +84,6 @@ test "a stall in another row doesn't let rubbed bars lose a mark, or make an ans
   rub_bars(edit page, 1)
   feed = Feed { stalls: [Stall { at: page.row_top(3) + 10, lines: 30 }] }
   expect is_rejected_or_has_only(read(page, feed), 1, answer)
-}
-
-fn answered_page_with(patches: [(Int, Int, Int, Int)]) -> Page {
-  var page = page_with(patches)
-  for question in 0..200 { page.mark(question, question % 5) }
-  page
 }
 
 test "a smudge changes no answer, wherever it is on a bar" {
