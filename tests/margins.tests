@@ -1,5 +1,7 @@
 // Both edges lose a row's bars, and have a false pair in a margin. The count is right, and the bars
 // are those of a stall between rows, so only the paper's ends can give it away.
+import omr { Answer, Layout, Outcome }
+import random
 import ../simulator { Feed, Page, Side, Stall, ink_brightness, paper_brightness }
 import ./a4 { answered_page_with, has_each_choice_in_turn, read }
 
@@ -28,4 +30,82 @@ test "paper that's cut a little short, or has its corners folded under, is read"
   page.paint(0, 0, width, height, 10)
   page.paint(1654 - width, 2300 - height, width, height, 10)
   expect has_each_choice_in_turn(read(page, Feed { tilt: each(-1.0, 0.0, 1.0) }))
+}
+
+// A narrow form with the A4 form's bars, which is quick to scan at any length.
+fn random_page(edit rng: random.Rng, fewest_rows: Int) -> Page {
+  row_pitch = 4 * rng.between(8, 15)
+  var page = Page.new(Layout {
+    ..Layout.a4(),
+    sensors: 900,
+    paper_width: 600,
+    right_bar: 460,
+    blocks: [180],
+    row_pitch,
+    rows: fewest_rows + rng.below(if rng.chance(0.5) { 5 } else { 25 }),
+    top_margin: rng.between(3 * row_pitch, 5 * row_pitch),
+    bottom_margin: rng.between(3 * row_pitch, 5 * row_pitch),
+  })
+
+  for question in 0..page.layout.rows { page.mark(question, question % 5) }
+  page
+}
+
+fn is_right(outcome: Outcome, page: Page) -> Bool {
+  outcome is :read(reading)
+    and reading.answers == List.filled_by(page.layout.rows, at => Answer.marked(at % 5))
+}
+
+// Either edge leads, by up to this distance.
+fn steady_feed(edit rng: random.Rng, max_lead: Int) -> Feed {
+  lead = (2.0 * rng.float() - 1.0) * F64(max_lead)
+  speed = 0.7 + 0.7 * rng.float()
+  Feed {
+    tilt: (lead / 420.0).atan().to_degrees(),
+    first_speed: speed,
+    last_speed: speed,
+    noise: 20,
+    seed: rng.below(1000),
+  }
+}
+
+fn cut_short(edit page: Page, is_top: Bool, length: Int) {
+  page.paint(0, if is_top { 0 } else { page.height - length }, 600, length, 10)
+}
+
+test "on a steady feed, no false pair in a margin stands in for a lost one" (seed: Int) {
+  var rng = random.new(seed)
+  var page = random_page(edit rng, 2)
+  layout = page.layout
+  (lost, height) = (rng.below(layout.rows), if rng.chance(0.5) { 20 } else { rng.between(4, 40) })
+  paint_pair(edit page, page.row_top(lost), paper_brightness)
+  beyond = rng.between(max(height + 1, layout.row_pitch / 2), 3 * layout.row_pitch)
+  foot = page.height - layout.bottom_margin
+  top = if rng.chance(0.5) { layout.top_margin - beyond } else { foot + beyond - height }
+  for x in [layout.left_bar, layout.right_bar] { page.paint(x, top, 40, height, ink_brightness) }
+  expect read(page, steady_feed(edit rng, layout.row_pitch)) is :rejected(_)
+}
+
+test "paper may be short by a quarter of a row, but not by half" (seed: Int) {
+  var rng = random.new(seed)
+  var page = random_page(edit rng, 6)
+  (row, is_top) = (page.layout.row_pitch, rng.chance(0.5))
+  feed = steady_feed(edit rng, row * 9 / 10)
+  cut_short(edit page, is_top, row / 4)
+  expect is_right(read(page, feed), page)
+  cut_short(edit page, is_top, row / 2)
+  expect read(page, feed) is :rejected(_)
+}
+
+test "sound margins are read through swings and stalls" (seed: Int) {
+  var rng = random.new(seed)
+  page = random_page(edit rng, 20)
+  feed = Feed {
+    ..steady_feed(edit rng, 8),
+    wobble: 0.4 * rng.float(),
+    wobble_rows: 3.0 + 60.0 * rng.float() * rng.float(),
+    stalls: [Stall { at: page.row_top(rng.below(page.layout.rows)) + 10, lines: rng.below(40) }],
+  }
+
+  expect is_right(read(page, feed), page)
 }
