@@ -7,13 +7,12 @@ Damage must never change an answer, and a sound sheet must be read through slips
 2. **What if both bars of an end row have moved toward the margin?** Smudging their outer ends and rubbing their inner ends looks just like a stall between two rows, and so does rubbing every bar on the sheet alike. Stalls between rows are to do no harm, so the sheet is read.
 3. **May a sudden lurch reject a sound sheet, even one with even marks?** Yes. Beside a stall, it looks just like a rubbed bar, and always does. In any row, or in an end row's gap, it does unless the answers hold whatever is in the missing lines. Taking those lines to be like the rest would read even marks, but would lose a mark that was skipped.
 4. **May a swing reject a sound sheet?** Only where it gives the bars that rubbing would: if it repeats about every row or every two, or if stalls lengthen the gaps that would show a slow one. Reading those sheets would mean reading ones with several rubbed rows too, and a misread is worse than a rejection.
-5. **Should a layout give its top and bottom margins?** If both edges lose a row's bars, and have a false pair in a margin, the count is right and the answers slide. The bars are those of a sound sheet with a stall between rows, which has to be read. With the margins, a row that's too near the paper's end could be rejected, and a very short layout's tilt could be checked too.
 6. **Should a layout be refused if it can't be read safely?** One with its tracks equally far from the edges is misread upside down. A very short one can slide if it's steeply tilted and has a false bar. Both are accepted, since a feeder may rule those out.
 7. **Should paper that's too fast be rejected?** With fewer than about 15 lines to a bar, uneven marks can be misread. The spec gives no limit, so such a sheet is read, down to `min_bar_lines`.
 8. **May a sheet's number be trusted to say whose it is?** A dark line from edge to edge splits a sheet, and dust on both sides joins two. Each gives a rejected sheet, and changes the later numbers. A least gap between sheets would stop the first, but today one line of backing is enough.
 
 ## Rules that must always hold
-1. A sheet with the wrong number of bars on either edge is rejected whole. My answers never slide onto other questions.
+1. A sheet with the wrong number of bars on either edge is rejected whole. My answers never slide onto other questions on a steady feed, even if both edges lose a row's bars and have a false pair in a margin.
 2. If my two darkest marks are too close in darkness, a person looks at them. The reader never guesses.
 3. If nothing on my paper is above the threshold, my answer is blank, always. A slip or a tilt doesn't give me one.
 4. If one mark is clearly my darkest, it's my answer, even though I erased another, or the paper slipped or tilted. If my sheet is read, a slip or a tilt hasn't changed a clear answer of mine, or hidden a double mark from review, even if my marks are uneven. If the feed was too rough to tell, my sheet is rejected and not misread.
@@ -33,6 +32,7 @@ Damage must never change an answer, and a sound sheet must be read through slips
 - If one stall explains a scan as either an even mark or an uneven one, and the answers differ, the sheet is rejected. If the uneven mark would need two stalls, the mark is taken to be even.
 - A sheet begins when half of its width is in view, and ends when less than a quarter is. Anything narrower is ignored, and gets no number, and so are scattered specks.
 - Bars are followed from the first line that shows the paper's whole width, so the top margin has to be deeper than a tilted sheet's leading corner.
+- A margin that's too long is taken for a stall. If the scan is too coarse to tell a quarter of a row from half, a margin that's certainly short, and may be short by half a row, rejects the sheet.
 - The paper may be wider or narrower than the layout says by a quarter of a bubble's width, or 2 sensors if that's more.
 - A nick in the paper's edge is passed over. A tear that lasts from the end of one row to the end of the next rejects the sheet.
 - `bar_height` and `row_pitch` have to match the print, or every row seems to have slipped, sheets with uneven marks are often rejected, and damage is harder to see.

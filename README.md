@@ -47,7 +47,7 @@ The demo has an erasure, a double mark, a stall and a missing bar. Build it with
 ## Input
 Each scan line is a byte for every sensor, from 0 for black to 255 for white. The backing is black, and at least one line of it has to show between sheets. Paper has to read 159 or more, and bars 95 or less.
 
-A `Layout` (core/layout.stet) says where the bars and bubbles are printed. Put the two tracks at different distances from their edges, as `Layout.a4()` does, or a sheet that's fed upside down will be read backward.
+A `Layout` (core/layout.stet) says where the bars and bubbles are printed, and gives the margins above the first bar and below the last. Put the two tracks at different distances from their edges, as `Layout.a4()` does, or a sheet that's fed upside down will be read backward.
 
 | `Options` | Default | Meaning |
 |-|-|-|
@@ -64,6 +64,7 @@ Sheets, questions and choices count from 0. An answer is `:marked(choice)`, `:bl
 | `:wrong_bar_count` | Either edge has too few or too many bars. It holds both counts. |
 | `:out_of_step` | One edge got two bars ahead of the other. |
 | `:false_tilt` | The bars show another tilt than the paper's sideways drift does. |
+| `:short_margin` | The first or last bars are half a row or more too near the paper's end. They're false, or the paper is cut short. |
 | `:slipped` | A slip left an answer in doubt, the paper lurched while steeply tilted, or a bar is smudged, rubbed or out of place. |
 | `:stalled` | A row took more than `max_row_lines`. |
 | `:edges_lost` | The paper is torn, the wrong width, or partly off the sensors. |
@@ -73,10 +74,11 @@ Sheets, questions and choices count from 0. An answer is `:marked(choice)`, `:bl
 A sheet that's read has the answers that are on its paper, even if its marks are uneven or a bar is damaged. A question may go either way only if a change of 20 in its darkest bubble, or in that bubble's lead, would alter its answer. That needs about 15 scan lines to a bar, since with fewer, one line is too much of a bubble. Faster paper is still read, and may be misread, unless you raise `min_bar_lines` to reject it.
 
 - **Tilt:** one edge may lead by just under a row (1.5° on the A4 layout), if the speed changes smoothly: by up to about 5% from a bar to the next gap. A very short layout may only be tilted by less than half a row. That's one in which a row of tilt would move the paper sideways by about 2 sensors or less from its first row to its last, such as one or two rows of the A4 form.
+- **Margins:** paper that's cut short by up to a quarter of a row is read, and so is a corner that's folded under. A sound sheet is only `:short_margin` if it hurried through a margin by more than its bars give reason to expect. That takes a jump of about half a row on the A4 layout. A smooth change of speed can do it on a layout of about six rows or fewer, or one whose margin is longer than its track, and rarely with margins of ten rows.
 - **Stalls between rows** do no harm, except in some swings, as below.
 - **Slips in a row:** with evenly filled bubbles, stalls and changes of speed are read through if one edge leads by less than about half a bar (0.4°). Two stalls in one row may still reject the sheet. So, rarely, may an even mark that's close to a threshold, if the tilt is near that limit. So may a slip that looks like a rubbed bar: a sudden lurch beside a stall, a sudden change of speed at the first or last row, or a swing on a layout of fewer than six rows.
 - **Sudden lurches:** if the paper jumps over part of a row, what the sensors missed may be white or black. The sheet is read only if its answers hold either way. At 20 lines to a bar, firm marks and clean bubbles outlast a jump of about 6 lines, and faint marks, erasures and double marks often don't outlast one of 3.
-- **Swings:** under those terms, the speed may swing by 40% either way, if the swing takes three rows or more to repeat. A swing that repeats about every row or every two can look like rubbed bars, and may reject the sheet. So may a slow swing together with stalls between rows: about 1 A4 sheet in 1,000 with one stall, and up to 1 in 20 with stalls in half of the gaps.
+- **Swings:** under those terms, the speed may swing by 40% either way, if the swing takes three rows or more to repeat. A swing that repeats about every row or every two can look like rubbed bars, and may reject the sheet. So may a slow swing together with stalls between rows: about 1 A4 sheet in 1,000 with one stall, and up to 1 in 20 with stalls in half of the gaps. So, more rarely, may a strong swing with a stall in the first or last row.
 - **When a slip rejects a sheet:** the bars show that a row slipped, but not which of its lines did. So each bubble there gets the least and the most darkness that its lines allow. If those reach more than 12 past a threshold that decides an answer, the sheet is `:slipped`. That's common with uneven marks. A slip never sends a clear answer to review. Past about two thirds of a bar of tilt (0.5°), a change of speed of more than a quarter rejects the sheet whatever its marks.
 - **Damaged bars:** a smudge or a rub moves the end of a bar, so the bar gains what its gap loses, or the reverse, or its partner disagrees with it. That rejects the sheet as `:slipped`. Where a slip would give the same bars, as at the margins, each bubble's least and most darkness allow for both, and the sheet is read only if they leave no doubt. Pencil that's beside a track, or doesn't change where a bar begins and ends, does no harm.
 
@@ -89,7 +91,7 @@ A sheet that's read has the answers that are on its paper, even if its marks are
 - **Damage or a sudden lurch that's hidden by a slip.** A swing hides about as many more lines as it makes the bars within six rows differ by, and so may a lurch that's that near. A stall in the same row can hide a rub or a lurch of any size, and so can two or more stalls within three rows of it.
 - **Damage to both edges that looks like stalls between rows.** That's both bars of the first or last row moved toward the margin, by a smudge at one end and a rub at the other. It's also both bars rubbed in so many rows that there aren't three sound rows together, or in a layout's only row.
 - **A lost bar and a false one on one edge of a very short layout,** if the sheet is tilted by more than half a row.
-- **A lost bar and a false one on both edges.** If both lose one at the same height, that looks just like a stall between rows. A false pair in a margin can then pass for a first or last row, and the answers between slide by one question.
+- **A lost pair of bars and a false pair in a margin, if a slip hides them.** The answers between then slide by one question. A stall in that margin can make up its length, and if the speed changes, the paper is taken to have crossed the margin as quickly as it can have. For a false pair that's one row out on an A4 sheet, that takes paper that's about an eighth faster somewhere than in the margin, or a swing of more than 10%. Less will do on a layout with fewer rows or longer margins, and there other damaged bars can pass for the slip. One or two rows can't always show their speed well enough, even on a steady feed.
 - **The difference between dust and paper, or between a crease and the backing.** Dust that stays on three sensors side by side rejects every sheet. Two such specks that are far apart hide the gaps between sheets, which then come back as one rejected sheet. A dark line from edge to edge makes two sheets of one. Both of those change the numbers of later sheets, so compare the count with what was fed.
 
 ## Memory and speed

@@ -166,8 +166,10 @@ fn Reader.add_line(edit self, line: [u8], edit sheets: List<Sheet>) {
   @consumed = proof_only(@consumed + line)
   extent = find_paper(line)
   in_view = extent.map(paper => paper.right - paper.left) else 0
-  if @current is none and 2 * min(in_view, count_light(line)) >= @layout.paper_width {
-    @current = Scan.new()
+  if @current is none
+      and extent is some(top)
+      and 2 * min(in_view, count_light(line)) >= @layout.paper_width {
+    @current = Scan.new(top)
   }
 
   edit sheet = @current else return

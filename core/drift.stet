@@ -7,7 +7,12 @@
 import ./layout { Layout }
 import ./line { Extent }
 
-pub type Drift { rows: Size = 0, first: Extent, last: Extent, tilts: F64 = 0.0 }
+pub type Drift {
+  rows: Size = 0,
+  pub readonly first: Extent,
+  pub readonly last: Extent,
+  tilts: F64 = 0.0,
+}
 
 pub fn Drift.new() -> Drift {
   unseen = Extent { left: 0, right: 0 }

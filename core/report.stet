@@ -45,6 +45,7 @@ pub type Rejection =
   | wrong_bar_count(BarCounts)
   | out_of_step
   | false_tilt
+  | short_margin
   | slipped
   | stalled
   | edges_lost
@@ -56,6 +57,7 @@ Rejection is Shown {
       :wrong_bar_count(bars) => "wrong number of bars: {bars.left} left and {bars.right} right"
       :out_of_step => "one edge got two bars ahead, from too much tilt or a false bar"
       :false_tilt => "the bars show another tilt than the paper's, so one may be false"
+      :short_margin => "the first or last bars are too near the paper's end, so they may be false"
       :slipped => "a slip or a damaged bar left a row in doubt"
       :stalled => "a row took more than max_row_lines to go by"
       :edges_lost => "the paper is torn, the wrong width, or partly off the sensors"

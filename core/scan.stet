@@ -5,6 +5,7 @@ import ./drift { Drift }
 import ./history { History, darkness_in }
 import ./layout { Layout, Width }
 import ./line { Extent, sum_darkness }
+import ./margins { End, Missing, Sighting }
 import ./marks { Thresholds }
 import ./report { BarCounts, Outcome, Reading, Rejection }
 import ./row { Row }
@@ -29,7 +30,10 @@ pub type Scan {
   edges: Extent = Extent { left: 0, right: 0 },
   // Whether both edges have been seen since the last row, so that the offset is still good.
   is_offset_fresh: Bool = false,
+  // Lines count from the first that showed both edges, so the paper's top may be before line 0.
   lines: Size = 0,
+  top: Sighting,
+  foot: Sighting,
   clock: RowClock,
   drift: Drift,
   rows: Rows,
@@ -40,13 +44,15 @@ pub type Scan {
 }
   claim @papers.size == @lines
 
-pub fn Scan.new() -> Scan {
+// Takes where the paper is in the sheet's first line, which has yet to be added.
+pub fn Scan.new(extent: Extent) -> Scan {
   claim every layout: Layout, options: Options { result.is_sound(layout, options) }
   claim every layout: Layout, history: History { result.is_remembered_by(history, layout) }
   claim every layout: Layout, lines: Width { result.keeps_little(layout, lines) }
   claim result.papers.is_empty()
 
-  Scan { clock: RowClock.new(), drift: Drift.new(), rows: Rows.new() }
+  top = Sighting { line: 0, extent }
+  Scan { top, foot: top, clock: RowClock.new(), drift: Drift.new(), rows: Rows.new() }
 }
 
 // No row is skipped or read twice, and no more are kept than the sheet should have.
@@ -125,7 +131,9 @@ pub fn Scan.add_line(
     @is_offset_fresh = true
   }
 
+  if @offset is none { @top.line -= 1 }
   offset = @offset else return
+  @foot = Sighting { line: @lines + 1, extent }
   paper = line[offset..offset + layout.paper_width]
   var tracks = [u32(0); 2]
   sum_darkness(paper, [layout.left_bar, layout.right_bar], layout.bar_width, edit tracks)
@@ -177,7 +185,8 @@ pub fn Scan.outcome(self, layout: Layout) -> Outcome {
       and @offset is not none
       and @clock.is_in_step
       and @fault is none
-      and @drift.agrees_with_bars(layout))
+      and @drift.agrees_with_bars(layout)
+      and not @has_short_margin(layout))
 
   // No bar of a sheet that's read was left without a partner, and each question gets the answer
   // from its own row and block.
@@ -198,8 +207,20 @@ pub fn Scan.outcome(self, layout: Layout) -> Outcome {
   if not @clock.is_in_step { return :rejected(:out_of_step) }
   if @fault is some(fault) { return :rejected(fault) }
   if not @drift.agrees_with_bars(layout) { return :rejected(:false_tilt) }
+  if @has_short_margin(layout) { return :rejected(:short_margin) }
   count = layout.rows * layout.blocks.size
   :read(Reading.new(List.filled_by(count, at => @rows.answers[at % layout.rows][at / layout.rows])))
+}
+
+fn Scan.has_short_margin(self, layout: Layout) -> Bool {
+  (above, below) = @missing_margins(layout)
+  above.is_too_much(layout) or below.is_too_much(layout)
+}
+
+fn Scan.missing_margins(self, layout: Layout) -> (Missing, Missing) {
+  top = End { seen: @top, edges: @drift.first, margin: layout.top_margin }
+  foot = End { seen: @foot, edges: @drift.last, margin: layout.bottom_margin }
+  margins.measure(top, foot, @rows.passages, layout)
 }
 
 // Whether a verdict is this sheet's. If it's a reading, then each edge had a bar for every row, and

@@ -1,17 +1,11 @@
+import ../omr { Reader }
 import ../simulator { Feed, Page, Side, Stall, ink_brightness, paper_brightness }
-import ./line { find_paper }
 import ./samples { answered_page, small_layout, small_page, usual_reading }
 
 fn read(page: Page, feed: Feed = Feed {}, options: Options = Options {}) -> Outcome {
-  layout = page.layout
-  var scan = Scan.new(), history = History.new(layout, options.max_row_lines)
-  for line in page.scan(feed).chunks(layout.sensors) {
-    if find_paper(line) is some(extent) {
-      scan.add_line(line, extent, layout, options, edit history)
-    }
-  }
-
-  scan.outcome(layout)
+  var reader = Reader.new(page.layout, options)
+  [sheet] = reader.push(page.scan(feed)) else panic("one sheet was fed")
+  sheet.outcome
 }
 
 fn page_with_margins(margin: Width) -> Page {
@@ -128,10 +122,11 @@ test "a row may take exactly max_row_lines" {
 test "an endless sheet needs no more memory, and its bars are all counted" {
   layout = small_layout()
   one_row = copy answered_page().scan()[22 * layout.sensors..46 * layout.sensors]
-  var scan = Scan.new(), history = History.new(layout, 128)
+  extent = Extent { left: 22, right: 202 }
+  var scan = Scan.new(extent), history = History.new(layout, 128)
   for _ in 0..1000 {
     for line in one_row.chunks(layout.sensors) {
-      scan.add_line(line, Extent { left: 22, right: 202 }, layout, Options {}, edit history)
+      scan.add_line(line, extent, layout, Options {}, edit history)
     }
   }
 

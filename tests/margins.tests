@@ -73,9 +73,10 @@ fn cut_short(edit page: Page, is_top: Bool, length: Int) {
   page.paint(0, if is_top { 0 } else { page.height - length }, 600, length, 10)
 }
 
+// One or two rows may not show the speed well enough, as README.md says.
 test "on a steady feed, no false pair in a margin stands in for a lost one" (seed: Int) {
   var rng = random.new(seed)
-  var page = random_page(edit rng, 2)
+  var page = random_page(edit rng, 3)
   layout = page.layout
   (lost, height) = (rng.below(layout.rows), if rng.chance(0.5) { 20 } else { rng.between(4, 40) })
   paint_pair(edit page, page.row_top(lost), paper_brightness)
@@ -107,5 +108,9 @@ test "sound margins are read through swings and stalls" (seed: Int) {
     stalls: [Stall { at: page.row_top(rng.below(page.layout.rows)) + 10, lines: rng.below(40) }],
   }
 
-  expect is_right(read(page, feed), page)
+  // A stall in a swing may look like a damaged bar, as README.md says, but never like a short
+  // margin.
+  outcome = read(page, feed)
+  expect is_right(outcome, page) or outcome == :rejected(:slipped)
+  expect is_right(read(page, Feed { ..feed, stalls: [] }), page)
 }
