@@ -17,6 +17,13 @@ test "a lost pair of bars and a false pair in a margin reject the sheet" {
   expect read(page, Feed { tilt: each(-0.2, 0.0, 0.2, 1.0) }) is :rejected(_)
 }
 
+test "a false pair between two rows doesn't make up for a lost one" {
+  var page = answered_page_with([(40, 583, 40, 14), (1514, 583, 40, 14)])
+  paint_pair(edit page, page.row_top(25), paper_brightness)
+  page.paint(100, 580, 1400, 20, paper_brightness)
+  expect read(page) is :rejected(_)
+}
+
 test "a stall, a tilt or a change of speed isn't taken for a false pair" {
   stalled = [80, 1150, 1190, 2220].map(at => Feed { stalls: [Stall { at, lines: 40 }] })
   slowing = Feed { tilt: 1.0, noise: 20, first_speed: 1.3, last_speed: 0.8 }
