@@ -1,5 +1,5 @@
-// Both edges lose a row's bars, and have a false pair in a margin. The count is right, and the bars
-// are those of a stall between rows, so only the paper's ends can give it away.
+// Both edges lose a row's bars, and have a false pair elsewhere, so the count is right. If that's
+// in a margin, the bars are those of a stall between rows, and only the paper's end gives it away.
 import omr { Answer, Layout, Outcome }
 import random
 import ../simulator { Feed, Page, Side, Stall, ink_brightness, paper_brightness }
@@ -76,6 +76,10 @@ fn steady_feed(edit rng: random.Rng, max_lead: Int) -> Feed {
   }
 }
 
+fn add_false_pair(edit page: Page, top: Int, height: Int) {
+  for x in [40, 460] { page.paint(x, top, 40, height, ink_brightness) }
+}
+
 fn cut_short(edit page: Page, is_top: Bool, length: Int) {
   page.paint(0, if is_top { 0 } else { page.height - length }, 600, length, 10)
 }
@@ -90,8 +94,20 @@ test "on a steady feed, no false pair in a margin stands in for a lost one" (see
   beyond = rng.between(max(height + 1, layout.row_pitch / 2), 3 * layout.row_pitch)
   foot = page.height - layout.bottom_margin
   top = if rng.chance(0.5) { layout.top_margin - beyond } else { foot + beyond - height }
-  for x in [layout.left_bar, layout.right_bar] { page.paint(x, top, 40, height, ink_brightness) }
+  add_false_pair(edit page, top, height)
   expect read(page, steady_feed(edit rng, layout.row_pitch)) is :rejected(_)
+}
+
+// A false pair that's next to the lost one is only a row that has moved.
+test "nor does one that's squeezed in beside any other row" (seed: Int) {
+  var rng = random.new(seed)
+  var page = random_page(edit rng, 3)
+  (rows, gap) = (page.layout.rows, page.layout.row_pitch - 20)
+  (lost, height) = (rng.below(rows), rng.between(4, gap - 4))
+  paint_pair(edit page, page.row_top(lost), paper_brightness)
+  next = (lost + rng.between(2, rows)) % (rows + 1)
+  add_false_pair(edit page, page.row_top(next) - rng.between(height + 2, gap - 2), height)
+  expect read(page, steady_feed(edit rng, 8)) is :rejected(_)
 }
 
 test "paper may be short by a quarter of a row, but not by half" (seed: Int) {
