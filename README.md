@@ -80,7 +80,7 @@ A sheet that's read has the answers that are on its paper, even if its marks are
 - **Sudden lurches:** if the paper jumps over part of a row, what the sensors missed may be white or black. The sheet is read only if its answers hold either way. At 20 lines to a bar, firm marks and clean bubbles outlast a jump of about 6 lines, and faint marks, erasures and double marks often don't outlast one of 3.
 - **Swings:** under those terms, the speed may swing by 40% either way, if the swing takes three rows or more to repeat. A swing that repeats about every row or every two can look like rubbed bars, and may reject the sheet. So may a slow swing together with stalls between rows: about 1 A4 sheet in 1,000 with one stall, and up to 1 in 20 with stalls in half of the gaps. So, more rarely, may a strong swing with a stall in the first or last row.
 - **When a slip rejects a sheet:** the bars show that a row slipped, but not which of its lines did. So each bubble there gets the least and the most darkness that its lines allow. If those reach more than 12 past a threshold that decides an answer, the sheet is `:slipped`. That's common with uneven marks. A slip never sends a clear answer to review. Past about two thirds of a bar of tilt (0.5°), a change of speed of more than a quarter rejects the sheet whatever its marks.
-- **Damaged bars:** a smudge or a rub moves the end of a bar, so the bar gains what its gap loses, or the reverse, or its partner disagrees with it. That rejects the sheet as `:slipped`. Where a slip would give the same bars, as at the margins, each bubble's least and most darkness allow for both, and the sheet is read only if they leave no doubt. Pencil that's beside a track, or doesn't change where a bar begins and ends, does no harm.
+- **Damaged bars:** a smudge or a rub moves the end of a bar, so the bar gains what its gap loses, or the reverse, or its partner disagrees with it. That rejects the sheet as `:slipped`, and so does a false pair that's squeezed in between two rows. Where a slip would give the same bars, as at the margins, each bubble's least and most darkness allow for both, and the sheet is read only if they leave no doubt. Pencil that's beside a track, or doesn't change where a bar begins and ends, does no harm.
 
 ## What it can't see
 - **A brief or slight slip.** A slip shows if a bar takes 2 lines and a twentieth more than the gaps beside it, or that much less than all its neighbors. In the first and last rows it's 2 lines and a twelfth. At 20 lines to a bar, that's 3 or 4 lines, and rounding can hide one more. Gaps that are narrower than the bars hide more: up to about 6 lines if they're a fifth as tall. A smaller slip is read as steady, and can change an uneven mark by about 9 for each line.

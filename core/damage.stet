@@ -24,6 +24,7 @@ pub type Damage =
 // row's bars are sound, as far as their timing can show.
 pub fn find_damage(sheet: [Passage], row: Size, layout: Layout) -> Damage? {
   (rows, at) = (around(sheet, row, reach), min(row, reach))
+  if rows.slice(at - 1, at + 2) is some(three) and is_squeezed_in(three, layout) { return :certain }
 
   // Most lags differ only by rounding, and need no closer look.
   (lowest, highest) = lag_range(rows)
@@ -40,6 +41,16 @@ pub fn find_damage(sheet: [Passage], row: Size, layout: Layout) -> Damage? {
 
 fn around<T>(items: [T], at: Size, distance: Size) -> [T] {
   items[max(at - distance, 0)..min(at + distance + 1, items.size)]
+}
+
+// Whether the middle one of three rows is false, because the outer two are just one row apart.
+// Equal stalls in those could look the same, but would leave the middle bar as quick as its gaps.
+fn is_squeezed_in(rows: [Passage], layout: Layout) -> Bool {
+  (before, bar, after) = (rows[0].left, rows[1].left, rows[2].left)
+  gap_size = F64(layout.row_pitch - layout.bar_height) / F64(layout.bar_height)
+  (before.size() - after.size()).abs() <= 2
+    and (F64(after.start - before.end) - gap_size * F64(before.size())).abs() <= 2.0 + gap_size
+    and F64(min(bar.start - before.end, after.start - bar.end)) < 0.75 * gap_size * F64(bar.size())
 }
 
 // The fewest and the most lines that a right bar was behind its partner, at their tops or bottoms.
@@ -164,10 +175,14 @@ fn Baseline.of_short_sheet(times: [F64], bar: Size) -> Baseline {
   (before, after) = (times[..max(bar - 1, 0)], times[min(bar + 2, times.size)..])
   rest = before + after
   usual = least(rest)
+  slowest = max(slowest_bar(before), slowest_bar(after))
   has_lurched = times[bar] < usual and rest.size > 1 and rest.all(time => time < usual + 2.0)
+
+  // A swing doesn't halve one bar alone. That may be a false one, and a long gap a lost row.
+  may_be_false = times[bar] < 0.6 * usual and rest.size > 1 and slowest < usual + 2.0
   Baseline {
-    quickest: if has_lurched { usual } else { times.sorted_by(time => time)[1] },
-    slowest_bar: min(max(slowest_bar(before), slowest_bar(after)), swing_limit(rest)),
+    quickest: if has_lurched or may_be_false { usual } else { times.sorted_by(time => time)[1] },
+    slowest_bar: min(slowest, swing_limit(rest)),
   }
 }
 

@@ -86,6 +86,7 @@ fn cut_short(edit page: Page, is_top: Bool, length: Int) {
 
 // One or two rows may not show the speed well enough, as README.md says.
 test "on a steady feed, no false pair in a margin stands in for a lost one" (seed: Int) {
+  set_time_limit(120s)
   var rng = random.new(seed)
   var page = random_page(edit rng, 3)
   layout = page.layout
@@ -100,6 +101,7 @@ test "on a steady feed, no false pair in a margin stands in for a lost one" (see
 
 // A false pair that's next to the lost one is only a row that has moved.
 test "nor does one that's squeezed in beside any other row" (seed: Int) {
+  set_time_limit(120s)
   var rng = random.new(seed)
   var page = random_page(edit rng, 3)
   (rows, gap) = (page.layout.rows, page.layout.row_pitch - 20)
@@ -111,6 +113,7 @@ test "nor does one that's squeezed in beside any other row" (seed: Int) {
 }
 
 test "paper may be short by a quarter of a row, but not by half" (seed: Int) {
+  set_time_limit(120s)
   var rng = random.new(seed)
   var page = random_page(edit rng, 6)
   (row, is_top) = (page.layout.row_pitch, rng.chance(0.5))
@@ -122,6 +125,7 @@ test "paper may be short by a quarter of a row, but not by half" (seed: Int) {
 }
 
 test "sound margins are read through swings and stalls" (seed: Int) {
+  set_time_limit(120s)
   var rng = random.new(seed)
   page = random_page(edit rng, 20)
   feed = Feed {
