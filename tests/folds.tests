@@ -1,5 +1,8 @@
 // A dark line from edge to edge, which the sensors can't tell from the backing.
 import omr { Layout, Options, Reader, Sheet }
+import random
+import ../core/samples { answered_page, small_layout, usual_reading }
+import ../simulator { Feed }
 import ./a4 { answered_page_with, has_each_choice_in_turn }
 
 fn read_all(bytes: [u8], layout: Layout, options: Options = Options {}) -> List<Sheet> {
@@ -26,4 +29,22 @@ test "a fold across a row rejects only its own sheet" {
   sheets = read_all(three_sheets(1162, 15, 10), Layout.a4())
   expect sheets.map(sheet => has_each_choice_in_turn(sheet.outcome)) == [true, false, true]
   expect sheets[1].outcome is :rejected(_)
+}
+
+test "a sheet with any short fold comes back once, and is right or rejected" (seed: Int) {
+  var rng = random.new(seed), page = answered_page()
+  speed = 0.5 + 0.5 * rng.float()
+  tilt = if rng.chance(0.5) { 0.0 } else { 8.0 * rng.float() - 4.0 }
+  feed = Feed { tilt, first_speed: speed, last_speed: speed, noise: 15, seed }
+  sound = page.scan(feed)
+  height = rng.between(1, (14.0 * speed).to_int_clamped(1, 14))
+  brightness = u8(rng.below(128))
+  page.paint(0, rng.below(page.height), 180, height, brightness)
+  sheets = read_all(sound + page.scan(feed) + sound, small_layout())
+  expect sheets.map(sheet => sheet.number) == [0, 1, 2]
+  expect sheets[0].outcome == usual_reading() and sheets[2].outcome == usual_reading()
+
+  // A tilted or faint fold may leave the paper in view, and then counts as darkness on it.
+  is_break = tilt == 0.0 and brightness < 113
+  expect not is_break or sheets[1].outcome is :rejected(_) or sheets[1].outcome == usual_reading()
 }
