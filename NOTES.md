@@ -9,14 +9,13 @@ Damage must never change an answer, and a sound sheet must be read through slips
 4. **May a swing reject a sound sheet?** Only where it gives the bars that rubbing would: if it repeats about every row or every two, or if stalls lengthen the gaps that would show a slow one. Reading those sheets would mean reading ones with several rubbed rows too, and a misread is worse than a rejection.
 6. **Should a layout be refused if it can't be read safely?** One with its tracks equally far from the edges is misread upside down. A very short one can slide if it's steeply tilted and has a false bar. Both are accepted, since a feeder may rule those out.
 7. **Should paper that's too fast be rejected?** With fewer than about 15 lines to a bar, uneven marks can be misread. The spec gives no limit, so such a sheet is read, down to `min_bar_lines`.
-8. **May a sheet's number be trusted to say whose it is?** A dark line from edge to edge splits a sheet, and dust on both sides joins two. Each gives a rejected sheet, and changes the later numbers. A least gap between sheets would stop the first, but today one line of backing is enough.
 
 ## Rules that must always hold
 1. A sheet with the wrong number of bars on either edge is rejected whole. My answers never slide onto other questions on a steady feed, even if both edges lose a row's bars and have a false pair in a margin.
 2. If my two darkest marks are too close in darkness, a person looks at them. The reader never guesses.
 3. If nothing on my paper is above the threshold, my answer is blank, always. A slip or a tilt doesn't give me one.
 4. If one mark is clearly my darkest, it's my answer, even though I erased another, or the paper slipped or tilted. If my sheet is read, a slip or a tilt hasn't changed a clear answer of mine, or hidden a double mark from review, even if my marks are uneven. If the feed was too rough to tell, my sheet is rejected and not misread.
-5. My sheet is reported once, in its turn, and the sheets around it don't change my answers.
+5. My sheet is reported once, in its turn, even if it has a fold that's shorter than the least gap. The sheets around it don't change my answers.
 6. How the bytes were cut into chunks makes no difference.
 7. The reader keeps only a few rows of sums, however long the sheet or the run.
 8. If my sheet is read, a smudged or rubbed edge bar hasn't changed a clear answer of mine, or hidden a double mark from review.
@@ -30,7 +29,8 @@ Damage must never change an answer, and a sound sheet must be read through slips
 - The rollers pull straight, so a tilted sheet drifts sideways. A sheet whose drift and bars disagree by half a row of tilt or more is rejected, and a sensor line that is mounted that far askew rejects every sheet. The drift of either of the paper's edges will do, since the other may be nicked.
 - In a row that's seen to slip, only darkness that's certain gives an answer, so a mark that's just above the threshold may be blank there. In a steady row, scanning in whole lines can carry an uneven mark that's just under the threshold just over it.
 - If one stall explains a scan as either an even mark or an uneven one, and the answers differ, the sheet is rejected. If the uneven mark would need two stalls, the mark is taken to be even.
-- A sheet begins when half of its width is in view, and ends when less than a quarter is. Anything narrower is ignored, and gets no number, and so are scattered specks.
+- A sheet begins when half of its width is in view, and ends when less than a quarter has been for `min_gap_lines` running. Anything narrower is ignored, and gets no number, and so are scattered specks, even in a gap.
+- A fold that takes the paper out of view rejects the sheet if it touches a row, however thin it is.
 - Bars are followed from the first line that shows the paper's whole width, so the top margin has to be deeper than a tilted sheet's leading corner.
 - A margin that's too long is taken for a stall. If the scan is too coarse to tell a quarter of a row from half, a margin that's certainly short, and may be short by half a row, rejects the sheet.
 - The paper may be wider or narrower than the layout says by a quarter of a bubble's width, or 2 sensors if that's more.

@@ -45,7 +45,7 @@ fn main() {
 The demo has an erasure, a double mark, a stall and a missing bar. Build it with `stet build demo/main.stet -o tmp/demo`, and run tmp/demo.
 
 ## Input
-Each scan line is a byte for every sensor, from 0 for black to 255 for white. The backing is black, and at least one line of it has to show between sheets. Paper has to read 159 or more, and bars 95 or less.
+Each scan line is a byte for every sensor, from 0 for black to 255 for white. The backing is black, and at least `min_gap_lines` of it have to show after each sheet, even the last. Sheets that are fed closer than that come back as one, which changes the numbers of later sheets. Paper has to read 159 or more, and bars 95 or less.
 
 A `Layout` (core/layout.stet) says where the bars and bubbles are printed, and gives the margins above the first bar and below the last. Put the two tracks at different distances from their edges, as `Layout.a4()` does, or a sheet that's fed upside down will be read backward.
 
@@ -55,6 +55,7 @@ A `Layout` (core/layout.stet) says where the bars and bubbles are printed, and g
 | `thresholds.lead` | 40 | It also has to be at least this much darker than every other choice. |
 | `min_bar_lines` | 3 | Ink on a track for fewer lines is a speck. |
 | `max_row_lines` | 128 | The longest that a row may take. Raise it for slow paper or long stalls. |
+| `min_gap_lines` | 16 | A sheet ends when less than a quarter of its width has been in view for this many lines running. A shorter break is a fold. |
 
 ## Output
 Sheets, questions and choices count from 0. An answer is `:marked(choice)`, `:blank` or `:too_close`, and `reviews` lists the questions that are too close. A rejected sheet has no answers, and should be fed again or read by hand. Feeding it again won't mend a smudged or rubbed bar, so such a sheet may have to be read by hand.
@@ -67,14 +68,16 @@ Sheets, questions and choices count from 0. An answer is `:marked(choice)`, `:bl
 | `:short_margin` | The first or last bars are half a row or more too near the paper's end. They're false, or the paper is cut short. |
 | `:slipped` | A slip left an answer in doubt, the paper lurched while steeply tilted, or a bar is smudged, rubbed or out of place. |
 | `:stalled` | A row took more than `max_row_lines`. |
+| `:folded` | A fold hid part of a row, or a sheet that shows no bars was fed too close to this one. |
 | `:edges_lost` | The paper is torn, the wrong width, or partly off the sensors. |
-| `:cut_off` | The input ended in the middle of the sheet. |
+| `:cut_off` | The input ended in the middle of the sheet, or before the gap after it was complete. |
 
 ## What it copes with
 A sheet that's read has the answers that are on its paper, even if its marks are uneven or a bar is damaged. A question may go either way only if a change of 20 in its darkest bubble, or in that bubble's lead, would alter its answer. That needs about 15 scan lines to a bar, since with fewer, one line is too much of a bubble. Faster paper is still read, and may be misread, unless you raise `min_bar_lines` to reject it.
 
 - **Tilt:** one edge may lead by just under a row (1.5° on the A4 layout), if the speed changes smoothly: by up to about 5% from a bar to the next gap. A very short layout may only be tilted by less than half a row. That's one in which a row of tilt would move the paper sideways by about 2 sensors or less from its first row to its last, such as one or two rows of the A4 form.
 - **Margins:** paper that's cut short by up to a quarter of a row is read, and so is a corner that's folded under. A sound sheet is only `:short_margin` if it hurried through a margin by more than its bars give reason to expect. That takes a jump of about half a row on the A4 layout. A smooth change of speed can do it on a layout of about six rows or fewer, or one whose margin is longer than its track, and rarely with margins of ten rows.
+- **Folds:** a dark line from edge to edge that lasts for less than `min_gap_lines` is part of the sheet. If it takes the paper out of view, it does no harm in a margin or between rows, and rejects the sheet in a row. A tilted one may leave the paper in view, and then counts like any other darkness on the tracks and bubbles that it crosses.
 - **Stalls between rows** do no harm, except in some swings, as below.
 - **Slips in a row:** with evenly filled bubbles, stalls and changes of speed are read through if one edge leads by less than about half a bar (0.4°). Two stalls in one row may still reject the sheet. So, rarely, may an even mark that's close to a threshold, if the tilt is near that limit. So may a slip that looks like a rubbed bar: a sudden lurch beside a stall, a sudden change of speed at the first or last row, or a swing on a layout of fewer than six rows.
 - **Sudden lurches:** if the paper jumps over part of a row, what the sensors missed may be white or black. The sheet is read only if its answers hold either way. At 20 lines to a bar, firm marks and clean bubbles outlast a jump of about 6 lines, and faint marks, erasures and double marks often don't outlast one of 3.
@@ -92,7 +95,7 @@ A sheet that's read has the answers that are on its paper, even if its marks are
 - **Damage to both edges that looks like stalls between rows.** That's both bars of the first or last row moved toward the margin, by a smudge at one end and a rub at the other. It's also both bars rubbed in so many rows that there aren't three sound rows together, or in a layout's only row.
 - **A lost bar and a false one on one edge of a very short layout,** if the sheet is tilted by more than half a row.
 - **A lost pair of bars and a false pair in a margin, if a slip hides them.** The answers between then slide by one question. A stall in that margin can make up its length, and if the speed changes, the paper is taken to have crossed the margin as quickly as it can have. For a false pair that's one row out on an A4 sheet, that takes paper that's about an eighth faster somewhere than in the margin, or a swing of more than 10%. Less will do on a layout with fewer rows or longer margins, and there other damaged bars can pass for the slip. One or two rows can't always show their speed well enough, even on a steady feed.
-- **The difference between dust and paper, or between a crease and the backing.** Dust that stays on three sensors side by side rejects every sheet. Two such specks that are far apart hide the gaps between sheets, which then come back as one rejected sheet. A dark line from edge to edge makes two sheets of one. Both of those change the numbers of later sheets, so compare the count with what was fed.
+- **The difference between dust and paper, or between a long fold and the backing.** Dust that stays on three sensors side by side rejects every sheet. Two such specks that are far apart hide the gaps between sheets, which then come back as one rejected sheet. A fold that lasts for `min_gap_lines`, as it may if the rollers stall on it, makes two sheets of one. Both of those change the numbers of later sheets, so compare the count with what was fed.
 
 ## Memory and speed
 Between calls it keeps at most one line of bytes, `max_row_lines` lines of sums, and a copy of the latest row's: about four rows of the A4 sheet, in 14 to 23 KB. It also keeps two bytes for each bubble of up to six rows that are waiting to be decided, and when each of the sheet's bars went by. test/exam_day.stet reads 5,000 A4 sheets (22 GB, from memory) in about 3 seconds on one core of a Xeon server. A sheet that lurches in every row takes about three times as long.
@@ -114,7 +117,7 @@ These hold for any bytes, in any chunks, with any layout and options that `Reade
 
 **Bytes and memory**
 - However the input is cut, each byte is read once and in order, as soon as its line is whole.
-- A sheet begins at a line whose light sensors add up to half of its width, and whose outermost light runs span that much. It ends at one where those runs span less than a quarter.
+- A sheet begins at a line whose light sensors add up to half of its width, and whose outermost light runs span that much. A gap begins where those runs span less than a quarter, and lasts until they span a quarter and the light sensors add up to one. The sheet ends exactly when a gap has lasted for `min_gap_lines`.
 - The vector code finds the first and last runs of three light sensors, and adds up darkness exactly.
 - Between calls, the reader holds less than a line of bytes, at most twice `max_row_lines` lines of sums, the bounds of six rows, and the times and answers of one sheet's rows. That counts the items in its lists, and not their spare room.
 

@@ -52,6 +52,8 @@ pub unique type Reader {
     scan.is_sound(@layout, @options) and scan.is_remembered_by(@history, @layout)
   }
 
+  claim if @current is some(scan) { scan.gap < @options.min_gap_lines }
+
   // What it keeps depends on the layout and the options, and never on the input.
   claim @partial_line.size < @layout.sensors
   claim @history.capacity == @options.max_row_lines
@@ -120,8 +122,8 @@ pub fn Reader.push(edit self, chunk: [u8]) -> List<Sheet> {
   sheets
 }
 
-// Ends the input. A sheet that's still under the sensors is rejected, since more bars might have
-// followed.
+// Ends the input. A sheet is rejected unless the gap after it is complete, since more bars might
+// have followed.
 pub fn Reader.finish(take self) -> Sheet? {
   claim (result is none) == (old @current is none)
   claim if result is some(sheet) {
@@ -132,8 +134,8 @@ pub fn Reader.finish(take self) -> Sheet? {
   Sheet { number: @sheets_done, outcome: :rejected(:cut_off) }
 }
 
-// A sheet begins when half of its width is in view, and ends when less than a quarter is. The two
-// differ so that a ragged corner can't be taken for a sheet of its own.
+// A sheet begins when half of its width is in view, and ends when less than a quarter has been for
+// the least gap. The two differ so that a ragged corner can't be taken for a sheet of its own.
 fn Reader.add_line(edit self, line: [u8], edit sheets: List<Sheet>) {
   proved require line.size == @layout.sensors
   claim @consumed == old @consumed + line
@@ -142,8 +144,14 @@ fn Reader.add_line(edit self, line: [u8], edit sheets: List<Sheet>) {
   }
 
   spec width = if find_paper(line) is some(paper) { paper.right - paper.left } else { 0 }
-  spec shown = if old @current is none { 2 * min(width, count_light(line)) } else { 4 * width }
-  claim (@current is not none) == (shown >= @layout.paper_width)
+  spec lit = min(width, count_light(line))
+  claim if old @current is some(before) {
+    shown = if before.gap == 0 { width } else { lit }
+    gap = if 4 * shown >= @layout.paper_width { 0 } else { before.gap + 1 }
+    if @current is some(scan) { scan.gap == gap } else { gap == @options.min_gap_lines }
+  } else {
+    (@current is not none) == (2 * lit >= @layout.paper_width) and (@current?.gap else 0) == 0
+  }
 
   // No scraps or specks make a sheet, unless together they're as wide as half of one.
   claim if old @current is none and @current is not none {
@@ -173,8 +181,12 @@ fn Reader.add_line(edit self, line: [u8], edit sheets: List<Sheet>) {
   }
 
   edit sheet = @current else return
-  if extent is some(paper) and 4 * in_view >= @layout.paper_width {
-    sheet.add_line(line, paper, @layout, @options, edit @history)
+
+  // A line that's ruled on the paper doesn't begin a gap, and specks on the backing don't end one.
+  is_in_view = 4 * in_view >= @layout.paper_width
+    and (sheet.gap == 0 or 4 * count_light(line) >= @layout.paper_width)
+  if is_in_view or sheet.gap + 1 < @options.min_gap_lines {
+    sheet.add_line(line, if is_in_view { extent } else { none }, @layout, @options, edit @history)
   } else {
     sheets.push(Sheet { number: @sheets_done, outcome: sheet.outcome(@layout) })
     @finished = proof_only(@finished + [sheet])

@@ -49,11 +49,12 @@ test "chunks of any sizes give the same sheets" (skip: u16, sizes: List<u8>) {
   expect read_all(stack, [Int(skip)] + sizes.map(size => 3 * Int(size))) == expected_sheets()
 }
 
-test "a sheet is returned with the first line of backing after it" {
+test "a sheet is returned with the line that completes the gap after it" {
+  min_gap_lines = each(1, 2, 16, 20)
   page = answered_page()
   bytes = page.scan()
-  end = (4 + page.height + 1) * sensors
-  var reader = Reader.new(small_layout())
+  end = (4 + page.height + min_gap_lines) * sensors
+  var reader = Reader.new(small_layout(), Options { min_gap_lines })
   expect reader.push(bytes[..end - 1]) == []
   expect reader.push(bytes[end - 1..end]) == [Sheet { number: 0, outcome: usual_reading() }]
   expect reader.finish() is none
@@ -87,17 +88,39 @@ test "a stuck sensor beside the paper does no harm" {
 
 test "a sheet that's upside down or face down is rejected" {
   no_bars: Outcome = :rejected(:wrong_bar_count(BarCounts { left: 0, right: 0 }))
-  expect outcomes(answered_page().scan()[..].reversed() + List.filled(sensors, u8(0))) == [no_bars]
+  expect outcomes(answered_page().scan()[..].reversed() + List.filled(16 * sensors, u8(0)))
+    == [no_bars]
   var back = small_page()
   back.paint(0, 0, 180, back.height, paper_brightness)
   expect outcomes(back.scan()) == [no_bars]
 }
 
-test "two sheets with no gap between them are rejected together" {
+test "two sheets with too short a gap between them are rejected together" {
   page = answered_page()
   bytes = page.scan()
-  joined = bytes[..(4 + page.height) * sensors] + bytes[4 * sensors..]
+  joined = bytes[..(4 + page.height + each(0, 1, 15)) * sensors] + bytes[4 * sensors..]
   expect outcomes(joined) == [:rejected(:wrong_bar_count(BarCounts { left: 12, right: 12 }))]
+}
+
+test "so they are if one of them shows no bars" {
+  var back = small_page()
+  back.paint(0, 0, 180, back.height, paper_brightness)
+  (first, second) = each((back, answered_page()), (answered_page(), back))
+  joined = first.scan()[..(4 + first.height + 11) * sensors] + second.scan()
+  expect outcomes(joined) == [:rejected(:folded)]
+}
+
+test "specks of dust in a gap don't join two sheets" {
+  var bytes = answered_page().scan()
+  for x in [10, 150] { bytes[bytes.size - 8 * sensors + x..][..3].fill(255) }
+  expect outcomes(bytes + bytes) == [usual_reading(), usual_reading()]
+}
+
+test "the next sheet's corner, in the gap, doesn't add a bar" {
+  page = answered_page()
+  first = copy page.scan()[..(4 + page.height + 8) * sensors]
+  expect outcomes(first + page.scan(Feed { tilt: 6.0, shift: -8 }))
+    == [usual_reading(), usual_reading()]
 }
 
 test "a line that's ruled across the page doesn't end the sheet" {

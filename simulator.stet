@@ -6,7 +6,7 @@ pub module
 
 import math { pi, tau }
 import random
-import ./omr { Layout, Width }
+import ./omr { Layout, Options }
 
 pub const paper_brightness: u8 = 235
 pub const ink_brightness: u8 = 25
@@ -103,7 +103,8 @@ pub data Feed {
   seed: Int = 0,
 }
 
-// Returns the sensors' bytes as the page goes by, with a little bare backing before and after it.
+// Returns the sensors' bytes as the page goes by, with a little bare backing before it, and enough
+// after it for the default `min_gap_lines`.
 pub fn Page.scan(self, feed: Feed = Feed {}) -> List<u8> {
   var bytes = List<u8>(), rng = random.new(feed.seed)
   for travel in @travels(feed) { @scan_line(edit bytes, travel, feed) }
@@ -131,7 +132,7 @@ fn Page.travels(self, feed: Feed) -> List<F64> {
     travel += step
   }
 
-  travels.push(travel)
+  travels.grow_by(Options {}.min_gap_lines, travel)
   travels
 }
 

@@ -16,7 +16,7 @@ test "a straight feed shows the page as it was printed, on the backing" {
   var page = small_page()
   page.mark(7, 2, 180)
   bytes = page.scan()
-  expect bytes.size == (4 + page.height + 5) * sensors
+  expect bytes.size == (4 + page.height + 20) * sensors
   expect bytes[..4 * sensors].all(byte => byte == backing_brightness)
   for y in 0..page.height {
     expect bytes[(4 + y) * sensors + 22..][..180] == page.pixels[y * 180..][..180]
@@ -30,6 +30,12 @@ test "each margin is printed as the layout gives it" {
   page = Page.new(Layout { ..small_layout(), top_margin: 30, bottom_margin: 70 })
   inked = inked_lines(page.scan(), 32).map(line => line - 4)
   expect inked.first() == 30 and inked.last() == page.height - 70 - 1
+}
+
+test "a page is followed by 16 lines of bare backing, at any speed" {
+  speed = each(0.1, 1.0, 7.0, 100.0)
+  bytes = small_page().scan(Feed { tilt: each(-8.0, 0.0), first_speed: speed, last_speed: speed })
+  expect bytes.last_items(16 * sensors) == List.filled(16 * sensors, backing_brightness)
 }
 
 test "a positive tilt brings the left bar first" {

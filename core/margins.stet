@@ -25,14 +25,14 @@ pub data Sighting { line: Int, extent: Extent }
 pub data End { seen: Sighting, edges: Extent, margin: Int }
 
 // Takes all of a sheet's rows, and returns what's missing from its top and its bottom margin.
-pub fn measure(top: End, foot: End, rows: [Passage], layout: Layout) -> (Missing, Missing) {
+pub fn measure(top: End, foot: End, rows: [Passage], layout: Layout) -> [Missing; 2] {
   // The row beside a margin may be false, so it isn't asked for the speed, unless it's the only
   // one. Nor is the row at the far end, if there are enough without it to show a slow swing.
   (near, far) = (Int(rows.size > 1), Int(rows.size > 12))
-  (
+  [
     top.missing(rows[0], Speeds.of(rows[near..rows.size - far], layout), layout),
     foot.missing(rows[rows.size - 1], Speeds.of(rows[far..rows.size - near], layout), layout),
-  )
+  ]
 }
 
 fn End.missing(self, row: Passage, speeds: Speeds, layout: Layout) -> Missing {

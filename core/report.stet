@@ -48,6 +48,7 @@ pub type Rejection =
   | short_margin
   | slipped
   | stalled
+  | folded
   | edges_lost
   | cut_off
 
@@ -60,6 +61,7 @@ Rejection is Shown {
       :short_margin => "the first or last bars are too near the paper's end, so they may be false"
       :slipped => "a slip or a damaged bar left a row in doubt"
       :stalled => "a row took more than max_row_lines to go by"
+      :folded => "a fold hid part of a row, or two sheets were fed too close together"
       :edges_lost => "the paper is torn, the wrong width, or partly off the sensors"
       :cut_off => "the input ended in the middle of the sheet"
     }

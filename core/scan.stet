@@ -3,9 +3,9 @@
 import ./clock { RowClock }
 import ./drift { Drift }
 import ./history { History, darkness_in }
-import ./layout { Layout, Width }
+import ./layout { Count, Layout, Width }
 import ./line { Extent, sum_darkness }
-import ./margins { End, Missing, Sighting }
+import ./margins { End, Sighting }
 import ./marks { Thresholds }
 import ./report { BarCounts, Outcome, Reading, Rejection }
 import ./row { Row }
@@ -20,6 +20,9 @@ pub data Options {
   // second. The reader keeps this many lines of sums, and a copy of one row's, at 4 bytes for each
   // bubble in a line.
   max_row_lines: Width = 128,
+  // The least gap between sheets. If the paper is out of view for fewer scan lines than this,
+  // that's a fold, and the same sheet goes on.
+  min_gap_lines: Count = 16,
 }
 
 pub type Scan {
@@ -34,6 +37,10 @@ pub type Scan {
   lines: Size = 0,
   top: Sighting,
   foot: Sighting,
+  // For how many lines running the paper has been out of view, and the line where it last came
+  // back.
+  pub readonly gap: Size = 0,
+  resumed_at: Size? = none,
   clock: RowClock,
   drift: Drift,
   rows: Rows,
@@ -49,7 +56,7 @@ pub fn Scan.new(extent: Extent) -> Scan {
   claim every layout: Layout, options: Options { result.is_sound(layout, options) }
   claim every layout: Layout, history: History { result.is_remembered_by(history, layout) }
   claim every layout: Layout, lines: Width { result.keeps_little(layout, lines) }
-  claim result.papers.is_empty()
+  claim result.papers.is_empty() and result.gap == 0
 
   top = Sighting { line: 0, extent }
   Scan { top, foot: top, clock: RowClock.new(), drift: Drift.new(), rows: Rows.new() }
@@ -105,11 +112,11 @@ pub spec fn Scan.views_in(self, line: [u8], layout: Layout) -> [List<u8>] {
   [line.slice(offset, offset + layout.paper_width) else []]
 }
 
-// Takes the sheet's next scan line, in which the paper was found at `extent`.
+// Takes the sheet's next scan line, in which the paper was found at `extent`, or was out of view.
 pub fn Scan.add_line(
   edit self,
   line: [u8],
-  extent: Extent,
+  extent: Extent?,
   layout: Layout,
   options: Options,
   edit history: History,
@@ -124,21 +131,19 @@ pub fn Scan.add_line(
   }
 
   claim @papers == old @papers + @views_in(line, layout)
+  claim @gap == if extent is none { old @gap + 1 } else { 0 }
 
-  if paper_offset(extent, layout) is some(found) {
-    @offset = found
-    @edges = extent
-    @is_offset_fresh = true
-  }
-
+  if extent is some(in_view) { @follow_paper(in_view, layout) } else { @gap += 1 }
   if @offset is none { @top.line -= 1 }
   offset = @offset else return
-  @foot = Sighting { line: @lines + 1, extent }
   paper = line[offset..offset + layout.paper_width]
   var tracks = [u32(0); 2]
   sum_darkness(paper, [layout.left_bar, layout.right_bar], layout.bar_width, edit tracks)
   (left, right) = (u8(tracks[0] / layout.bar_width), u8(tracks[1] / layout.bar_width))
-  if @clock.step(@lines, left, right, options.min_bar_lines) is some(passage) {
+
+  // In a gap, the tracks see a fold, or perhaps the next sheet's corner, and neither makes a bar.
+  if extent is not none
+      and @clock.step(@lines, left, right, options.min_bar_lines) is some(passage) {
     @drift.add_row(@edges, passage.tilt())
     if @fault is none and @rows.passages.size < layout.rows {
       @read_row(passage, layout, options.thresholds, history) catch fault { @fault = fault }
@@ -148,6 +153,17 @@ pub fn Scan.add_line(
   if @clock.is_in_row() { history.record(@lines, paper) }
   @papers = proof_only(@papers + [paper])
   @lines += 1
+}
+
+fn Scan.follow_paper(edit self, extent: Extent, layout: Layout) {
+  if @gap > 0 { @resumed_at = @lines }
+  @gap = 0
+  @foot = Sighting { line: @lines + 1, extent }
+  if paper_offset(extent, layout) is some(found) {
+    @offset = found
+    @edges = extent
+    @is_offset_fresh = true
+  }
 }
 
 // Where the paper's left edge is, if the line shows the paper's whole width. The tolerance allows
@@ -169,6 +185,7 @@ fn Scan.read_row(
   proved require @rows.can_take_more(layout, thresholds)
 
   if not @is_offset_fresh { fail :edges_lost }
+  if @resumed_at is some(line) and line >= passage.whole().start { fail :folded }
   if passage.whole().size() > history.capacity { fail :stalled }
   if not passage.can_follow(@rows.passages.last()) { fail :slipped }
   @is_offset_fresh = false
@@ -186,7 +203,7 @@ pub fn Scan.outcome(self, layout: Layout) -> Outcome {
       and @clock.is_in_step
       and @fault is none
       and @drift.agrees_with_bars(layout)
-      and not @has_short_margin(layout))
+      and @margin_fault(layout) is none)
 
   // No bar of a sheet that's read was left without a partner, and each question gets the answer
   // from its own row and block.
@@ -207,20 +224,23 @@ pub fn Scan.outcome(self, layout: Layout) -> Outcome {
   if not @clock.is_in_step { return :rejected(:out_of_step) }
   if @fault is some(fault) { return :rejected(fault) }
   if not @drift.agrees_with_bars(layout) { return :rejected(:false_tilt) }
-  if @has_short_margin(layout) { return :rejected(:short_margin) }
+  if @margin_fault(layout) is some(fault) { return :rejected(fault) }
   count = layout.rows * layout.blocks.size
   :read(Reading.new(List.filled_by(count, at => @rows.answers[at % layout.rows][at / layout.rows])))
 }
 
-fn Scan.has_short_margin(self, layout: Layout) -> Bool {
-  (above, below) = @missing_margins(layout)
-  above.is_too_much(layout) or below.is_too_much(layout)
-}
-
-fn Scan.missing_margins(self, layout: Layout) -> (Missing, Missing) {
+fn Scan.margin_fault(self, layout: Layout) -> Rejection? {
   top = End { seen: @top, edges: @drift.first, margin: layout.top_margin }
   foot = End { seen: @foot, edges: @drift.last, margin: layout.bottom_margin }
-  margins.measure(top, foot, @rows.passages, layout)
+  for missing in margins.measure(top, foot, @rows.passages, layout) {
+    if missing.is_too_much(layout) { return :short_margin }
+
+    // What seemed a fold may have been the gap beside another sheet, which showed no bars.
+    is_far_too_long = -missing.most > F64(layout.top_margin + layout.bottom_margin)
+    if @resumed_at is not none and is_far_too_long { return :folded }
+  }
+
+  none
 }
 
 // Whether a verdict is this sheet's. If it's a reading, then each edge had a bar for every row, and

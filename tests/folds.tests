@@ -28,7 +28,25 @@ test "a fold in a margin or between rows does no harm" {
 test "a fold across a row rejects only its own sheet" {
   sheets = read_all(three_sheets(1162, 15, 10), Layout.a4())
   expect sheets.map(sheet => has_each_choice_in_turn(sheet.outcome)) == [true, false, true]
-  expect sheets[1].outcome is :rejected(_)
+  expect sheets[1].outcome == :rejected(:folded)
+}
+
+test "with a least gap of 1, a fold ends the sheet" {
+  (y, height, brightness) = each((80, 2, u8(120)), (1150, 2, 120), (2220, 2, 120), (1162, 15, 10))
+  bytes = three_sheets(y, height, brightness)
+  expect read_all(bytes, Layout.a4(), Options { min_gap_lines: 1 }).size == 4
+}
+
+test "a sheet is cut off until 16 lines of backing have followed it" {
+  bytes = answered_page_with([]).scan()
+  end = (4 + 2300 + 15) * 1920
+  var reader = Reader.new(Layout.a4())
+  expect reader.push(bytes[..end]) == []
+  if each(true, false) {
+    expect reader.finish() == Sheet { number: 0, outcome: :rejected(:cut_off) }
+  } else {
+    expect reader.push(bytes[end..][..1920]) is [sheet] and has_each_choice_in_turn(sheet.outcome)
+  }
 }
 
 test "a sheet with any short fold comes back once, and is right or rejected" (seed: Int) {

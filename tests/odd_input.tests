@@ -68,6 +68,7 @@ fn check_stream(seed: Int, thresholds: Thresholds) -> Int {
     thresholds,
     min_bar_lines: rng.between(1, 2),
     max_row_lines: rng.between(1, 9),
+    min_gap_lines: if rng.chance(0.7) { 1 } else { rng.between(2, 3) },
   }
 
   bytes = random_bytes(edit rng, layout)
