@@ -1,5 +1,7 @@
 // Sheets that are turned through 180 degrees.
 import omr { Layout, Options, Outcome, Reader }
+import random
+import ../core/samples { small_layout }
 import ../simulator { Feed, Page }
 
 fn answered(layout: Layout) -> Page {
@@ -21,4 +23,19 @@ test "a turned sheet isn't read, though the tracks are about equally far from th
   layout = Layout { ..Layout.a4(), right_bar: each(1574, 1565, 1534, 1533, 1514) }
   var reader = Reader.new(layout) catch _ { return }
   expect read_turned(edit reader, answered(layout)) is :rejected(_)
+}
+
+test "no layout that's accepted lets a turned sheet be read" (seed: Int) {
+  var rng = random.new(seed)
+  bar_width = rng.between(1, 10)
+  layout = Layout {
+    ..small_layout(),
+    bar_width,
+    left_bar: rng.between(3, 24 - bar_width),
+    right_bar: rng.between(142, 177 - bar_width),
+  }
+
+  var reader = Reader.new(layout) catch _ { return }
+  feed = Feed { tilt: 8.0 * rng.float() - 4.0, shift: rng.between(-6, 6), noise: 15, seed }
+  expect read_turned(edit reader, answered(layout), feed) is :rejected(_)
 }
