@@ -7,7 +7,6 @@ Damage must never change an answer, and a sound sheet must be read through slips
 2. **What if both bars of an end row have moved toward the margin?** Smudging their outer ends and rubbing their inner ends looks just like a stall between two rows, and so does rubbing every bar on the sheet alike. Stalls between rows are to do no harm, so the sheet is read.
 3. **May a sudden lurch reject a sound sheet, even one with even marks?** Yes. Beside a stall, it looks just like a rubbed bar, and always does. In any row, or in an end row's gap, it does unless the answers hold whatever is in the missing lines. Taking those lines to be like the rest would read even marks, but would lose a mark that was skipped.
 4. **May a swing reject a sound sheet?** Only where it gives the bars that rubbing would: if it repeats about every row or every two, or if stalls lengthen the gaps that would show a slow one. Reading those sheets would mean reading ones with several rubbed rows too, and a misread is worse than a rejection.
-6. **Should a layout be refused if it can't be read safely?** One with its tracks equally far from the edges is misread upside down. A very short one can slide if it's steeply tilted and has a false bar. Both are accepted, since a feeder may rule those out.
 7. **Should paper that's too fast be rejected?** With fewer than about 15 lines to a bar, uneven marks can be misread. The spec gives no limit, so such a sheet is read, down to `min_bar_lines`.
 
 ## Rules that must always hold
@@ -20,6 +19,7 @@ Damage must never change an answer, and a sound sheet must be read through slips
 7. The reader keeps only a few rows of sums, however long the sheet or the run.
 8. If my sheet is read, a smudged or rubbed edge bar hasn't changed a clear answer of mine, or hidden a double mark from review.
 9. If none of my bubbles is above the threshold, a damaged bar doesn't give me an answer.
+10. If my sheet is fed upside down, it's never read, unless the caller has ruled that out.
 
 ## Other rules
 - The sensors send one byte each, line after line, from 0 for black to 255 for white. The backing behind the paper is black, which shows where a sheet starts, ends and lies sideways.

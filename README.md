@@ -47,7 +47,7 @@ The demo has an erasure, a double mark, a stall and a missing bar. Build it with
 ## Input
 Each scan line is a byte for every sensor, from 0 for black to 255 for white. The backing is black, and at least `min_gap_lines` of it have to show after each sheet, even the last. Sheets that are fed closer than that come back as one, which changes the numbers of later sheets. Paper has to read 159 or more, and bars 95 or less.
 
-A `Layout` (core/layout.stet) says where the bars and bubbles are printed, and gives the margins above the first bar and below the last. Put the two tracks at different distances from their edges, as `Layout.a4()` does, or a sheet that's fed upside down will be read backward.
+A `Layout` (core/layout.stet) says where the bars and bubbles are printed, and gives the margins above the first bar and below the last. The two tracks' distances from their edges have to differ by more than a bar's width, as in `Layout.a4()`, so that a sheet that's fed upside down is rejected. Otherwise `Reader.new` fails with `:symmetric_tracks`.
 
 | `Options` | Default | Meaning |
 |-|-|-|
@@ -56,6 +56,7 @@ A `Layout` (core/layout.stet) says where the bars and bubbles are printed, and g
 | `min_bar_lines` | 3 | Ink on a track for fewer lines is a speck. |
 | `max_row_lines` | 128 | The longest that a row may take. Raise it for slow paper or long stalls. |
 | `min_gap_lines` | 16 | A sheet ends when less than a quarter of its width has been in view for this many lines running. A shorter break is a fold. |
+| `is_always_upright` | false | Accepts a layout with symmetric tracks. Set it only if no sheet can be fed upside down, since one would be read backward. |
 
 ## Output
 Sheets, questions and choices count from 0. An answer is `:marked(choice)`, `:blank` or `:too_close`, and `reviews` lists the questions that are too close. A rejected sheet has no answers, and should be fed again or read by hand. Feeding it again won't mend a smudged or rubbed bar, so such a sheet may have to be read by hand.
@@ -102,6 +103,9 @@ Between calls it keeps at most one line of bytes, `max_row_lines` lines of sums,
 
 ## What's proved
 These hold for any bytes, in any chunks, with any layout and options that `Reader.new` accepts.
+
+**Layouts**
+- `Reader.new` accepts no layout in which a turned sheet's bars would fall on a track, unless it's told that sheets are always upright. That such a sheet is then rejected is only tested.
 
 **Deciding a question**
 - A question is blank exactly when none of its bubbles is above the threshold.

@@ -75,9 +75,10 @@ pub fn Reader.new(take layout: Layout, options: Options = Options {}) -> Reader 
       and result.options == options
       and result.sheets_done == 0
       and result.current is none
+      and (options.is_always_upright or result.layout.shows_no_bars_if_turned())
   }
 
-  layout.check()
+  layout.check(options.is_always_upright)
   Reader { history: History.new(layout, options.max_row_lines), layout, options }
 }
 

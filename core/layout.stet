@@ -17,8 +17,8 @@ pub data Layout {
   // The number of bytes in a scan line.
   sensors: Width,
   paper_width: Width,
-  // If the two tracks are at different distances from their edges, by more than a bar's width,
-  // then a sheet that's fed upside down shows no bars and is rejected.
+  // The two tracks have to be at different distances from their edges, by more than a bar's width,
+  // so that a sheet that's fed upside down shows no bars and is rejected.
   left_bar: Position,
   right_bar: Position,
   bar_width: Width,
@@ -47,13 +47,17 @@ pub table LayoutError | reason: Str {
   no_blocks           | "there are no blocks of questions"
   bubbles_overlap     | "bubbles overlap, or the blocks aren't in order from left to right"
   bubbles_beyond_bars | "the bubbles aren't all between the bars"
+  symmetric_tracks    | "an upside-down sheet would have its bars on the tracks"
 }
 
 LayoutError is Shown {
   fn text(self) -> Text { @reason }
 }
 
-pub fn Layout.check(self) fails LayoutError {
+// If sheets are always fed the right way up, the tracks may be equally far from their edges.
+pub fn Layout.check(self, is_always_upright: Bool = false) fails LayoutError {
+  claim if succeeds { is_always_upright or @shows_no_bars_if_turned() }
+
   if @paper_width > @sensors { fail :paper_too_wide }
   if @left_bar < paper_run or @right_bar + @bar_width + paper_run > @paper_width { fail :no_margin }
   if @bar_height >= @row_pitch { fail :bars_touch }
@@ -66,6 +70,18 @@ pub fn Layout.check(self) fails LayoutError {
     if block < @left_bar + @bar_width or block + block_width > @right_bar {
       fail :bubbles_beyond_bars
     }
+  }
+
+  from_right_edge = @paper_width - @right_bar - @bar_width
+  if not is_always_upright and (@left_bar - from_right_edge).abs() <= @bar_width {
+    fail :symmetric_tracks
+  }
+}
+
+// When a sheet is turned round, no sensor of one track sees the other track's bars.
+pub spec fn Layout.shows_no_bars_if_turned(self) -> Bool {
+  every sensor in @left_bar..@left_bar + @bar_width {
+    not (@right_bar <= @paper_width - 1 - sensor < @right_bar + @bar_width)
   }
 }
 

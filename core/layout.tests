@@ -12,7 +12,9 @@ test "a bubble's place between the bars is measured from middle to middle" {
 test "a layout may be as tight as it can be read" {
   Layout.a4().check()
   small_layout().check()
-  Layout { ..small_layout(), sensors: 180, left_bar: 3, right_bar: 169 }.check()
+  Layout { ..small_layout(), sensors: 180, left_bar: 3, right_bar: 169 }.check(
+    is_always_upright: true
+  )
   Layout { ..small_layout(), blocks: [14, 64] }.check()
   Layout { ..small_layout(), blocks: [104], bubble_pitch: 14 }.check()
   Layout { ..small_layout(), bubble_pitch: 8 }.check()

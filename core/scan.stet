@@ -23,6 +23,8 @@ pub data Options {
   // The least gap between sheets. If the paper is out of view for fewer scan lines than this,
   // that's a fold, and the same sheet goes on.
   min_gap_lines: Count = 16,
+  // Says that no sheet is ever fed upside down, so a layout needn't be able to show that.
+  is_always_upright: Bool = false,
 }
 
 pub type Scan {

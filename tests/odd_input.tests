@@ -69,6 +69,7 @@ fn check_stream(seed: Int, thresholds: Thresholds) -> Int {
     min_bar_lines: rng.between(1, 2),
     max_row_lines: rng.between(1, 9),
     min_gap_lines: if rng.chance(0.7) { 1 } else { rng.between(2, 3) },
+    is_always_upright: true,
   }
 
   bytes = random_bytes(edit rng, layout)
@@ -105,7 +106,12 @@ test "a layout that's slightly off is refused, or else can be read" (seed: Int) 
     bubble_pitch: tight.bubble_pitch + rng.below(2),
   }
 
-  layout.check() catch _ { return }
+  layout.check(is_always_upright: true) catch _ { return }
   bytes = random_bytes(edit rng, layout)
-  expect not read(bytes, layout, Options { min_bar_lines: 1 }, 100).is_empty()
+  expect not read(
+    bytes,
+    layout,
+    Options { min_bar_lines: 1, min_gap_lines: 1, is_always_upright: true },
+    100,
+  ).is_empty()
 }

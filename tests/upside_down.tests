@@ -3,6 +3,7 @@ import omr { Layout, Options, Outcome, Reader }
 import random
 import ../core/samples { small_layout }
 import ../simulator { Feed, Page }
+import ./a4 { has_each_choice_in_turn }
 
 fn answered(layout: Layout) -> Page {
   var page = Page.new(layout)
@@ -19,9 +20,16 @@ fn read_turned(edit reader: Reader, page: Page, feed: Feed = Feed {}) -> Outcome
   sheet.outcome
 }
 
-test "a turned sheet isn't read, though the tracks are about equally far from their edges" {
-  layout = Layout { ..Layout.a4(), right_bar: each(1574, 1565, 1534, 1533, 1514) }
-  var reader = Reader.new(layout) catch _ { return }
+test "tracks that are about equally far from their edges need sheets that are always upright" {
+  layout = Layout { ..Layout.a4(), right_bar: each(1574, 1565, 1534) }
+  expect Reader.new(layout) fails :symmetric_tracks
+  var reader = Reader.new(layout, Options { is_always_upright: true })
+  expect reader.push(answered(layout).scan()) is [sheet] and has_each_choice_in_turn(sheet.outcome)
+}
+
+test "tracks that differ by more than a bar's width reject a turned sheet" {
+  layout = Layout { ..Layout.a4(), right_bar: each(1533, 1514) }
+  var reader = Reader.new(layout)
   expect read_turned(edit reader, answered(layout)) is :rejected(_)
 }
 
