@@ -22,7 +22,16 @@ pub type Damage =
 
 // Takes a sheet's rows, at least up to `horizon` after `row` if it has them. Returns none if that
 // row's bars are sound, as far as their timing can show.
-pub fn find_damage(sheet: [Passage], row: Size, layout: Layout) -> Damage? {
+//
+// If an end row's bar and its gap are both a little short, the paper sped up, or else the bar is
+// rubbed at its outer end and smudged at its inner one. That would make the margin too long, so
+// `trusts_margin` rules it out.
+pub fn find_damage(
+  sheet: [Passage],
+  row: Size,
+  layout: Layout,
+  trusts_margin: Bool = false,
+) -> Damage? {
   (rows, at) = (around(sheet, row, reach), min(row, reach))
   if rows.slice(at - 1, at + 2) is some(three) and is_squeezed_in(three, layout) { return :certain }
 
@@ -36,7 +45,11 @@ pub fn find_damage(sheet: [Passage], row: Size, layout: Layout) -> Damage? {
 
   found = shortfalls(around(sheet, row, horizon), min(row, horizon), layout)
   if found.any(shortfall => shortfall.is_made_up()) { return :certain }
-  :may_hide(try found.filter_map(shortfall => shortfall.hidden).max_by(share => share))
+  shares = found.filter_map(shortfall => {
+    if trusts_margin { shortfall.if_sped_up else shortfall.hidden } else { shortfall.hidden }
+  })
+
+  :may_hide(try shares.max_by(share => share))
 }
 
 fn around<T>(items: [T], at: Size, distance: Size) -> [T] {
@@ -83,10 +96,17 @@ fn has_false_lag(row: Passage, others: [Passage], is_left_first: Bool) -> Bool {
 
 // A bar, or a gap beside it, was clearly too quick. These are the lines that the bar and its gaps
 // lost and gained, and the share of the row that may have gone unmeasured.
-type Shortfall { lost: F64, gained: F64, hidden: F64? }
+type Shortfall {
+  lost: F64,
+  gained: F64,
+  hidden: F64?,
+  // That share, in an end row, if a speed-up of no more than a quarter would explain it.
+  if_sped_up: F64? = none,
+}
 
-// A lurch gains nothing. Damage gains all that it lost, but rounding may hide some of that.
-fn Shortfall.is_made_up(self) -> Bool { @gained > 0.0 and @gained >= @lost / 2.0 - 1.0 }
+// A lurch gains nothing, or a line by rounding. Damage gains all that it lost, but rounding may
+// hide some of that.
+fn Shortfall.is_made_up(self) -> Bool { @gained > 1.0 and @gained >= @lost / 2.0 - 1.0 }
 
 fn shortfalls(rows: [Passage], at: Size, layout: Layout) -> List<Shortfall> {
   left = Edge.new(rows.map(row => row.left), layout)
@@ -114,8 +134,12 @@ fn shortfalls_on(times: [F64], opposite: [F64], bar: Size, layout: Layout) -> Li
     }
 
     (usual, is_end_row) = (baseline.quickest, bar == 0 or bar == times.size - 1)
-    hidden = if is_end_row { min(lost / usual, 1.0) } else { share_skipped(times, bar, usual) }
-    Shortfall { lost, gained, hidden }
+    if not is_end_row {
+      return Shortfall { lost, gained, hidden: share_skipped(times, bar, usual) }
+    }
+
+    if_sped_up = if quickest + 1.0 >= usual / 1.25 { 1.0 - quickest / usual } else { none }
+    Shortfall { lost, gained, hidden: min(lost / usual, 1.0), if_sped_up }
   })
 }
 

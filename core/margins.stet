@@ -9,14 +9,18 @@ import ./speed { Speeds }
 import ./timing { Passage }
 import ./track { Lines }
 
-// The least and the most that a margin falls short of the layout's. If the speed was
-// changing, the paper is taken to have gone as quickly there as it can have.
-pub data Missing { least: F64, most: F64 }
+// The least and the most that a margin can fall short of the layout's.
+pub type Margin { least_missing: F64, most_missing: F64, is_feed_steady: Bool }
 
-// Whether a margin is certainly short, and may be short by half a row.
-pub fn Missing.is_too_much(self, layout: Layout) -> Bool {
-  @least > 0.0 and @most >= F64(layout.row_pitch) / 2.0
+// On a steady feed the bounds differ only by rounding, which mustn't hide half a row. On any other,
+// a sound sheet mustn't be rejected for a slip.
+pub fn Margin.is_too_short(self, layout: Layout) -> Bool {
+  missing = if @is_feed_steady { @most_missing } else { @least_missing }
+  @least_missing > 0.0 and missing >= F64(layout.row_pitch) / 2.0
 }
+
+// How much too long it certainly is. A stall lengthens it too.
+pub fn Margin.surplus(self) -> F64 { -@most_missing }
 
 // When the paper came into view or left it, and its extent in that first or last line.
 pub data Sighting { line: Int, extent: Extent }
@@ -24,18 +28,18 @@ pub data Sighting { line: Int, extent: Extent }
 // The paper's top or its foot. `edges` are the paper's, at the nearest row.
 pub data End { seen: Sighting, edges: Extent, margin: Int }
 
-// Takes all of a sheet's rows, and returns what's missing from its top and its bottom margin.
-pub fn measure(top: End, foot: End, rows: [Passage], layout: Layout) -> [Missing; 2] {
+// Takes all of a sheet's rows, and returns its top and its bottom margin.
+pub fn measure(top: End, foot: End, rows: [Passage], layout: Layout) -> (Margin, Margin) {
   // The row beside a margin may be false, so it isn't asked for the speed, unless it's the only
   // one. Nor is the row at the far end, if there are enough without it to show a slow swing.
   (near, far) = (Int(rows.size > 1), Int(rows.size > 12))
-  [
+  (
     top.missing(rows[0], Speeds.of(rows[near..rows.size - far], layout), layout),
     foot.missing(rows[rows.size - 1], Speeds.of(rows[far..rows.size - near], layout), layout),
-  ]
+  )
 }
 
-fn End.missing(self, row: Passage, speeds: Speeds, layout: Layout) -> Missing {
+fn End.missing(self, row: Passage, speeds: Speeds, layout: Layout) -> Margin {
   (to_left, to_right) = (@lines_to(row.left), @lines_to(row.right))
   slope = (to_right - to_left) / F64(layout.right_bar - layout.left_bar)
 
@@ -47,9 +51,10 @@ fn End.missing(self, row: Passage, speeds: Speeds, layout: Layout) -> Missing {
   // One sensor crosses a tilted sheet at a slant, and so takes longer than the tracks do.
   slant = 1.0 + (slope * speeds.reached).powi(2)
   (low, high) = speeds.beyond(F64(@margin))
-  Missing {
-    least: F64(@margin) - (lines + speeds.error) * high / slant,
-    most: F64(@margin) - (lines - speeds.error) * low / slant,
+  Margin {
+    least_missing: F64(@margin) - (lines + speeds.error) * high / slant,
+    most_missing: F64(@margin) - (lines - speeds.error) * low / slant,
+    is_feed_steady: speeds.is_steady(),
   }
 }
 

@@ -18,6 +18,9 @@ pub type Rows {
   pub readonly waiting: List<List<Bounds>> = [],
   // Each decided row's answers, one for each block.
   pub readonly answers: List<List<Answer>> = [],
+  // The end rows whose answers only hold if their margins aren't too long. That isn't known until
+  // the sheet has gone by.
+  pub readonly sped_up: List<Size> = [],
   // For proofs, every row that was added, and the bounds of each that was measured.
   pub readonly added: ProofOnly<List<Row>> = proof_only([]),
   measured: ProofOnly<List<List<Bounds>>> = proof_only([]),
@@ -33,7 +36,8 @@ pub spec fn Rows.is_sound(self, layout: Layout, thresholds: Thresholds) -> Bool 
 spec fn Rows.is_lined_up(self) -> Bool {
   @passages.size == @added.size
     and (every at, row in @added { @passages[at] == row.passage })
-    and @answers.size <= @measured.size
+    and @sped_up.size <= @answers.size <= @measured.size
+    and (every at in @sped_up { at < @answers.size })
     and @waiting == @measured[@answers.size..]
     and @measured.size + Int(@latest is not none) == @added.size
     and (@latest is none or @latest == @added.last())
@@ -51,8 +55,14 @@ spec fn Rows.is_decided_right(self, at: Int, layout: Layout, thresholds: Thresho
   @answers.get(at) is some(answers)
     and @measured.get(at) is some(bounds)
     and @passages.slice(0, min(at + horizon + 1, layout.rows)) is some(known)
-    and find_damage(known, at, layout) returns _
-    and is_decided(answers, bounds, find_damage(known, at, layout), layout, thresholds)
+    and find_damage(known, at, layout, @sped_up.has(at)) returns _
+    and is_decided(
+      answers,
+      bounds,
+      find_damage(known, at, layout, @sped_up.has(at)),
+      layout,
+      thresholds,
+    )
 }
 
 // How many rows have got to each stage.
@@ -73,7 +83,7 @@ pub spec fn Rows.keeps_little(self, layout: Layout, max_row_lines: Int) -> Bool 
   not (@latest is some(row) and row.sums.size > max_row_lines * layout.bubbles())
     and @waiting.size <= 6
     and (every bounds in @waiting { bounds.size == layout.bubbles() })
-    and @answers.size <= @passages.size <= layout.rows
+    and @sped_up.size <= @answers.size <= @passages.size <= layout.rows
 }
 
 pub fn Rows.new() -> Rows {
@@ -126,6 +136,13 @@ fn Rows.measure_latest(edit self, layout: Layout) {
 fn Rows.decide_next(edit self, layout: Layout, thresholds: Thresholds) fails Rejection {
   proved require not @waiting.is_empty() and @waiting[0].size == layout.bubbles()
 
-  damage = find_damage(@passages, @answers.size, layout)
-  @answers.push(decide_row(@waiting.remove(0), damage, layout, thresholds) else fail :slipped)
+  (at, bounds) = (@answers.size, @waiting.remove(0))
+  if decide_row(bounds, find_damage(@passages, at, layout), layout, thresholds) is some(answers) {
+    @answers.push(answers)
+    return
+  }
+
+  damage = find_damage(@passages, at, layout, trusts_margin: true)
+  @answers.push(decide_row(bounds, damage, layout, thresholds) else fail :slipped)
+  @sped_up.push(at)
 }

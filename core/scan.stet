@@ -234,11 +234,13 @@ pub fn Scan.outcome(self, layout: Layout) -> Outcome {
 fn Scan.margin_fault(self, layout: Layout) -> Rejection? {
   top = End { seen: @top, edges: @drift.first, margin: layout.top_margin }
   foot = End { seen: @foot, edges: @drift.last, margin: layout.bottom_margin }
-  for missing in margins.measure(top, foot, @rows.passages, layout) {
-    if missing.is_too_much(layout) { return :short_margin }
+  (above, below) = margins.measure(top, foot, @rows.passages, layout)
+  for (row, margin) in [(0, above), (layout.rows - 1, below)] {
+    if margin.is_too_short(layout) { return :short_margin }
+    if margin.surplus() > 0.0 and @rows.sped_up.has(Size(row)) { return :slipped }
 
     // What seemed a fold may have been the gap beside another sheet, which showed no bars.
-    is_far_too_long = -missing.most > F64(layout.top_margin + layout.bottom_margin)
+    is_far_too_long = margin.surplus() > F64(layout.top_margin + layout.bottom_margin)
     if @resumed_at is not none and is_far_too_long { return :folded }
   }
 

@@ -69,15 +69,14 @@ fn Speeds.add(edit self, run: [Tick]) {
 
 pub fn Speeds.is_steady(self) -> Bool { @reached <= @fell_to }
 
-// The least and the most speed to suppose over this distance beyond the bars. If the speed was
-// changing, both are the most that it may have been.
+// The least and the most that the speed can have been over this distance beyond the bars.
 pub fn Speeds.beyond(self, distance: F64) -> (F64, F64) {
   if @is_steady() { return (@reached, @fell_to) }
 
-  // At worst the bars were in the trough of a slow swing, and the speed rises like a parabola on
+  // At worst the bars were at the turn of a slow swing, and the speed changes like a parabola on
   // each side. Rounding hides some of that swing.
   part = distance / @length
   swing = @reached - @fell_to + @reached / 20.0
-  quickest = @reached + swing * (2.0 * part + 4.0 / 3.0 * part * part)
-  (quickest, quickest)
+  change = swing * (2.0 * part + 4.0 / 3.0 * part * part)
+  (@fell_to - change, @reached + change)
 }
