@@ -237,7 +237,11 @@ fn Scan.margin_fault(self, layout: Layout) -> Rejection? {
   (above, below) = margins.measure(top, foot, @rows.passages, layout)
   for (row, margin) in [(0, above), (layout.rows - 1, below)] {
     if margin.is_too_short(layout) { return :short_margin }
-    if margin.surplus() > 0.0 and @rows.sped_up.has(Size(row)) { return :slipped }
+
+    // A rubbed bar adds to its margin. If that has gained more than a bar, the rollers stalled in
+    // it.
+    may_be_rubbed = 0.0 < margin.surplus() <= F64(layout.bar_height)
+    if may_be_rubbed and @rows.sped_up.has(Size(row)) { return :slipped }
 
     // What seemed a fold may have been the gap beside another sheet, which showed no bars.
     is_far_too_long = margin.surplus() > F64(layout.top_margin + layout.bottom_margin)

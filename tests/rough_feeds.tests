@@ -58,7 +58,7 @@ fn is_right(outcome: Outcome, script: Script) -> Bool {
 }
 
 // The stalls are in different rows. Two in one row may be rejected, and the rough feeds try those.
-fn check_lurches_and_stalls(seed: Int) {
+fn with_lurches_and_stalls(seed: Int) -> (Script, Feed) {
   var rng = random.new(seed)
   script = random_script(edit rng)
   var feed = random_feed(edit rng, 1.5, 0.4, 0)
@@ -66,19 +66,49 @@ fn check_lurches_and_stalls(seed: Int) {
     feed.stalls.push(Stall { at: top + rng.below(40), lines: rng.below(70) })
   }
 
-  expect is_right(read(script.page, feed), script)
+  (script, feed)
+}
+
+fn is_read_through_lurches_and_stalls(seed: Int) -> Bool {
+  (script, feed) = with_lurches_and_stalls(seed)
+  is_right(read(script.page, feed), script)
+}
+
+// A sound sheet may be rejected if a stall lengthens the gap that would show its swing, as NOTES.md
+// says. That takes both, so the sheet has to be read without the swing, and without that stall.
+fn is_rejected_for_a_hidden_swing(seed: Int) -> Bool {
+  (script, feed) = with_lurches_and_stalls(seed)
+  read(script.page, feed) == :rejected(:slipped)
+    and is_right(read(script.page, Feed { ..feed, wobble: 0.0 }), script)
+    and feed.stalls.filter(is_between_rows).any(stall => {
+      stalls = feed.stalls.filter(other => other != stall)
+      is_right(read(script.page, Feed { ..feed, stalls }), script)
+    })
+}
+
+// On either edge, which the tilt moves by up to 2.
+fn is_between_rows(stall: Stall) -> Bool {
+  [36, 60, 84, 108, 132].any(top => top - 2 <= stall.at <= top + 12 + 2)
 }
 
 test "a slightly tilted sheet is read through lurches and stalls" (seed: Int) {
-  check_lurches_and_stalls(seed)
+  expect is_read_through_lurches_and_stalls(seed) or is_rejected_for_a_hidden_swing(seed)
+}
+
+test "a stall between rows can hide a swing, and leave the bars that a rub would" {
+  expect is_rejected_for_a_hidden_swing(each(1918, 4253, 29474))
+}
+
+test "a quick first row isn't taken for a rubbed one, though a stall lengthens its margin" {
+  expect is_read_through_lurches_and_stalls(22993)
 }
 
 test "the quick part of a swing isn't a sudden lurch, though stalls make the rest look steady" {
-  check_lurches_and_stalls(each(173, 2828, 20320))
+  expect is_read_through_lurches_and_stalls(each(173, 2828, 20320))
 }
 
 test "a swing's slowest bar isn't taken for a stall, though the times are rounded" {
-  check_lurches_and_stalls(each(2719, 24553))
+  expect is_read_through_lurches_and_stalls(each(2719, 24553))
 }
 
 test "a steeply tilted sheet is read while its speed changes smoothly" (seed: Int) {
