@@ -33,7 +33,7 @@ pub fn find_damage(
   trusts_margin: Bool = false,
 ) -> Damage? {
   (rows, at) = (around(sheet, row, reach), min(row, reach))
-  if rows.slice(at - 1, at + 2) is some(three) and is_squeezed_in(three, layout) { return :certain }
+  if is_squeezed_in(rows, at, layout) { return :certain }
 
   // Most lags differ only by rounding, and need no closer look.
   (lowest, highest) = lag_range(rows)
@@ -56,14 +56,16 @@ fn around<T>(items: [T], at: Size, distance: Size) -> [T] {
   items[max(at - distance, 0)..min(at + distance + 1, items.size)]
 }
 
-// Whether the middle one of three rows is false, because the outer two are just one row apart.
-// Equal stalls in those could look the same, but would leave the middle bar as quick as its gaps.
-fn is_squeezed_in(rows: [Passage], layout: Layout) -> Bool {
-  (before, bar, after) = (rows[0].left, rows[1].left, rows[2].left)
+// Whether a row is false, because those on each side of it are just one row apart. Equal stalls in
+// those could look the same, but would leave this bar as quick as its gaps, and the rest quick too.
+fn is_squeezed_in(rows: [Passage], at: Size, layout: Layout) -> Bool {
+  if at == 0 or at == rows.size - 1 { return false }
+  (before, bar, after) = (rows[at - 1].left, rows[at].left, rows[at + 1].left)
   gap_size = F64(layout.row_pitch - layout.bar_height) / F64(layout.bar_height)
   (before.size() - after.size()).abs() <= 2
     and (F64(after.start - before.end) - gap_size * F64(before.size())).abs() <= 2.0 + gap_size
     and F64(min(bar.start - before.end, after.start - bar.end)) < 0.75 * gap_size * F64(bar.size())
+    and rows.all(row => row.left == bar or 2 * row.left.size() > before.size())
 }
 
 // The fewest and the most lines that a right bar was behind its partner, at their tops or bottoms.

@@ -111,6 +111,10 @@ test "a swing's slowest bar isn't taken for a stall, though the times are rounde
   expect is_read_through_lurches_and_stalls(each(2719, 24553))
 }
 
+test "a row between two equal stalls isn't taken for a false one" {
+  expect is_read_through_lurches_and_stalls(each(4933, 20548))
+}
+
 test "a steeply tilted sheet is read while its speed changes smoothly" (seed: Int) {
   var rng = random.new(seed)
   script = random_script(edit rng)
