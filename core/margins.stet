@@ -30,16 +30,29 @@ pub data End { seen: Sighting, edges: Extent, margin: Int }
 
 // Takes all of a sheet's rows, and returns its top and its bottom margin.
 pub fn measure(top: End, foot: End, rows: [Passage], layout: Layout) -> (Margin, Margin) {
-  // The row beside a margin may be false, so it isn't asked for the speed, unless it's the only
-  // one. Nor is the row at the far end, if there are enough without it to show a slow swing.
-  (near, far) = (Int(rows.size > 1), Int(rows.size > 12))
-  (
-    top.missing(rows[0], Speeds.of(rows[near..rows.size - far], layout), layout),
-    foot.missing(rows[rows.size - 1], Speeds.of(rows[far..rows.size - near], layout), layout),
-  )
+  // False rows would pass for a change of speed, so those that may be aren't asked for it. But a
+  // short sheet needs the ones at its far end, to show a slow swing.
+  (first, end) = (top.suspects(rows, layout), rows.size - foot.suspects(rows, layout))
+  (above, below) = if rows.size > 12 {
+    speeds = Speeds.of(rows[first..end], layout)
+    (speeds, speeds)
+  } else {
+    (Speeds.of(rows[first..], layout), Speeds.of(rows[..end], layout))
+  }
+
+  (top.measure(rows[0], above, layout), foot.measure(rows[rows.size - 1], below, layout))
 }
 
-fn End.missing(self, row: Passage, speeds: Speeds, layout: Layout) -> Margin {
+// How many rows at this end may be false. That's the nearest, unless it's the only one, and any
+// more that would be in the margin at the sheet's usual speed, up to a quarter of them all.
+fn End.suspects(self, rows: [Passage], layout: Layout) -> Size {
+  usual_bar = rows.map(row => row.left.size()).sorted()[rows.size / 2]
+  lines = F64(@margin) * F64(usual_bar) / F64(layout.bar_height)
+  in_margin = rows.count(row => @lines_to(row.left) < lines)
+  max(min(in_margin, rows.size / 4), Int(rows.size > 1))
+}
+
+fn End.measure(self, row: Passage, speeds: Speeds, layout: Layout) -> Margin {
   (to_left, to_right) = (@lines_to(row.left), @lines_to(row.right))
   slope = (to_right - to_left) / F64(layout.right_bar - layout.left_bar)
 

@@ -17,6 +17,16 @@ test "a lost pair of bars and a false pair in a margin reject the sheet" {
   expect read(page, Feed { tilt: each(-0.2, 0.0, 0.2, 1.0) }) is :rejected(_)
 }
 
+test "two small false pairs in a margin don't pass for faster paper" {
+  var page = answered_page_with([])
+  for top in each([104, 132], [2154, 2182]) {
+    for x in [40, 1514] { page.paint(x, top, 40, 14, ink_brightness) }
+  }
+
+  for lost in [20, 30] { paint_pair(edit page, page.row_top(lost), paper_brightness) }
+  expect read(page) is :rejected(_)
+}
+
 test "a false pair between two rows doesn't make up for a lost one" {
   var page = answered_page_with([(40, 583, 40, 14), (1514, 583, 40, 14)])
   paint_pair(edit page, page.row_top(25), paper_brightness)
