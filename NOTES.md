@@ -1,16 +1,10 @@
 # Notes
 
 ## Open questions
-Damage must never change an answer, and a sound sheet must be read through slips. Some scans fit both.
-
-1. **What if only damage and a slip together would explain a scan?** A rubbed bar with a stall in its own row, or in a strong swing, gives the same bars as slips alone, and so does a sudden lurch in either place. Rejecting those would reject the sound sheets that README.md promises to read, so the bars are taken to be sound.
-2. **What if both bars of an end row have moved toward the margin?** Smudging their outer ends and rubbing their inner ends looks just like a stall between two rows, and so does rubbing every bar on the sheet alike. Stalls between rows are to do no harm, so the sheet is read.
-3. **May a sudden lurch reject a sound sheet, even one with even marks?** Yes. Beside a stall, it looks just like a rubbed bar, and always does. In any row, or in an end row's gap, it does unless the answers hold whatever is in the missing lines. Taking those lines to be like the rest would read even marks, but would lose a mark that was skipped.
-4. **May a swing reject a sound sheet?** Only where it gives the bars that rubbing would: if it repeats about every row or every two, or if stalls lengthen the gaps that would show a slow one. Reading those sheets would mean reading ones with several rubbed rows too, and a misread is worse than a rejection.
-7. **Should paper that's too fast be rejected?** With fewer than about 15 lines to a bar, uneven marks can be misread. The spec gives no limit, so such a sheet is read, down to `min_bar_lines`.
+1. **May a smooth change of speed reject a sound sheet that has few rows, or very long margins?** Its bars can't show the change, so the scan is that of a short margin on a steady feed, and it's rejected. With margins of 160, and a speed that goes from one value to another between 0.7 and 1.4, that's about a quarter of 3-row sheets, 7% of 4-row ones and none of 6 rows. It's most sheets with 6 rows and margins of 1,900. Reading them would let answers slide.
 
 ## Rules that must always hold
-1. A sheet with the wrong number of bars on either edge is rejected whole. My answers never slide onto other questions on a steady feed, even if both edges lose a row's bars and have a false pair in a margin.
+1. A sheet with the wrong number of bars on either edge is rejected whole. My answers never slide onto other questions. On a steady feed, that holds even if both edges lose a row's bars and have a false pair in a margin.
 2. If my two darkest marks are too close in darkness, a person looks at them. The reader never guesses.
 3. If nothing on my paper is above the threshold, my answer is blank, always. A slip or a tilt doesn't give me one.
 4. If one mark is clearly my darkest, it's my answer, even though I erased another, or the paper slipped or tilted. If my sheet is read, a slip or a tilt hasn't changed a clear answer of mine, or hidden a double mark from review, even if my marks are uneven. If the feed was too rough to tell, my sheet is rejected and not misread.
@@ -21,7 +15,15 @@ Damage must never change an answer, and a sound sheet must be read through slips
 9. If none of my bubbles is above the threshold, a damaged bar doesn't give me an answer.
 10. If my sheet is fed upside down, it's never read, unless the caller has ruled that out.
 
+## When a scan fits both damage and a slip
+- If only damage and a slip together would explain it, the bars are taken to be sound. That covers a rub or a sudden lurch with a stall in its own row, or in a strong swing.
+- An end row whose bars have both moved toward the margin, by less than half a row, is read as a stall between rows. So is a sheet with every bar rubbed alike.
+- A sudden lurch may reject a sound sheet, even one with even marks, since it can be fed again. Beside a stall it always does. In a row, or in an end row's gap, it does unless the answers hold whatever is in the missing lines.
+- But an A4 sheet with firm, even marks and clean bubbles is read through one brief speed-up of up to a quarter, in its first and last rows as in any other.
+- A swing may reject a sound sheet only where it gives the bars that rubbing would: if it repeats about every row or every two, or if stalls lengthen the gaps that would show a slow one.
+
 ## Other rules
+- Paper that's too fast to measure well is still read, down to `min_bar_lines`.
 - The sensors send one byte each, line after line, from 0 for black to 255 for white. The backing behind the paper is black, which shows where a sheet starts, ends and lies sideways.
 - If the darkest bubble is above the threshold, one that's just under it can still be too close. A person then decides, which is safer than choosing between 101 and 99.
 - Of two marks above the threshold that aren't close, the darker is the answer, and the other is taken for an erasure.
@@ -32,7 +34,8 @@ Damage must never change an answer, and a sound sheet must be read through slips
 - A sheet begins when half of its width is in view, and ends when less than a quarter has been for `min_gap_lines` running. Anything narrower is ignored, and gets no number, and so are scattered specks, even in a gap.
 - A fold that takes the paper out of view rejects the sheet if it touches a row, however thin it is.
 - Bars are followed from the first line that shows the paper's whole width, so the top margin has to be deeper than a tilted sheet's leading corner.
-- A margin that's too long is taken for a stall. If the scan is too coarse to tell a quarter of a row from half, a margin that's certainly short, and may be short by half a row, rejects the sheet.
+- A margin that's too long is taken for a stall. But if the sheet has a fold too, and the surplus is more than both margins together, it may be two sheets, and is rejected.
+- If the scan is too coarse to tell a quarter of a row from half, a margin that's certainly short, and may be short by half a row, rejects the sheet.
 - The paper may be wider or narrower than the layout says by a quarter of a bubble's width, or 2 sensors if that's more.
 - A nick in the paper's edge is passed over. A tear that lasts from the end of one row to the end of the next rejects the sheet.
 - `bar_height` and `row_pitch` have to match the print, or every row seems to have slipped, sheets with uneven marks are often rejected, and damage is harder to see.

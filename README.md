@@ -77,7 +77,7 @@ Sheets, questions and choices count from 0. An answer is `:marked(choice)`, `:bl
 A sheet that's read has the answers that are on its paper, even if its marks are uneven or a bar is damaged. A question may go either way only if a change of 20 in its darkest bubble, or in that bubble's lead, would alter its answer. That needs about 15 scan lines to a bar, since with fewer, one line is too much of a bubble. Faster paper is still read, and may be misread, unless you raise `min_bar_lines` to reject it.
 
 - **Tilt:** one edge may lead by just under a row (1.5° on the A4 layout), if the speed changes smoothly: by up to about 5% from a bar to the next gap. A very short layout may only be tilted by less than half a row. That's one in which a row of tilt would move the paper sideways by about 2 sensors or less from its first row to its last, such as one or two rows of the A4 form.
-- **Margins:** paper that's cut short by up to a quarter of a row is read, and so is a corner that's folded under. A sound sheet is only `:short_margin` if it hurried through a margin by more than its bars give reason to expect. That takes a jump of about half a row on the A4 layout. A smooth change of speed can do it on a layout of about six rows or fewer, or one whose margin is longer than its track, and rarely with margins of ten rows.
+- **Margins:** paper that's cut short by up to a quarter of a row is read, and so is a corner that's folded under. A sound sheet is only `:short_margin` if it hurried through a margin by more than its bars give reason to expect. That takes a jump of about half a row on the A4 layout. A smooth change of speed or a swing can do it if a margin is about as long as the track, or longer, and rarely if it's a fifth as long. On a layout of one or two rows, so can a stall in a row, or a cut of a quarter of a row.
 - **Folds:** a dark line from edge to edge that lasts for less than `min_gap_lines` is part of the sheet. If it takes the paper out of view, it does no harm in a margin or between rows, and rejects the sheet in a row. A tilted one may leave the paper in view, and then counts like any other darkness on the tracks and bubbles that it crosses.
 - **Stalls between rows** do no harm, except in some swings, as below.
 - **Slips in a row:** with evenly filled bubbles, stalls and changes of speed are read through if one edge leads by less than about half a bar (0.4°). Two stalls in one row may still reject the sheet. So, rarely, may an even mark that's close to a threshold, if the tilt is near that limit. So may a slip that looks like a rubbed bar: a sudden lurch beside a stall, a sudden change of speed of more than a quarter at the first or last row, or a swing on a layout of fewer than six rows.
@@ -117,7 +117,7 @@ These hold for any bytes, in any chunks, with any layout and options that `Reade
 
 **What `push` returns**
 - Each sheet that ends is returned once, by the call that it ends in, and is numbered in its turn. `finish` rejects one that hasn't ended.
-- A sheet is rejected if the bars counted on either edge differ from the layout's rows, if any answer is in doubt, or if a bar was found to be certainly damaged.
+- A sheet is rejected if the bars counted on either edge differ from the layout's rows, if any answer is in doubt, or if a bar was found to be certainly damaged. An end row may be judged as if it had only sped up. That its margin has to bear that out is only tested.
 - A sheet that's read has one answer for each question. Each is decided by the rules above, with your thresholds, from the question's own bubbles in its own row.
 - The nth row is made of the lines in which the nth bars of the two edges went by. Each bubble is measured from the sums of its own sensors in those lines, and never from a line that was forgotten or left by an earlier sheet.
 
@@ -132,7 +132,7 @@ The proofs show that the right sums reach the right question. They don't show th
 - that a sound sheet is read, through tilts, swings and stalls
 - finding the bars, with `min_bar_lines`, and placing the paper between its edges
 - which of a row's lines a bubble is in, and the bounds on its darkness after a slip or a rub
-- noticing a slip, a damaged bar or a false tilt
+- noticing a slip, a damaged or false bar, a false tilt, a short margin or a fold in a row
 - that other chunks, or other sheets around it, give a sheet the very same verdict
 
 The tests use simulated sheets, marks of random shapes, random feeds and damage, junk bytes, and plain versions of the vector code. No real scanner has been tried.
