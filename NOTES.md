@@ -1,7 +1,7 @@
 # Notes
 
 ## Open questions
-1. **May a smooth change of speed reject a sound sheet that has few rows, or very long margins?** Its bars can't show the change, so the scan is that of a short margin on a steady feed, and it's rejected. With margins of 160, and a speed that goes from one value to another between 0.7 and 1.4, that's about a quarter of 3-row sheets, 7% of 4-row ones and none of 6 rows. It's most sheets with 6 rows and margins of 1,900. Reading them would let answers slide.
+None.
 
 ## Rules that must always hold
 1. A sheet with the wrong number of bars on either edge is rejected whole. My answers never slide onto other questions. On a steady feed, that holds even if both edges lose a row's bars and have a false pair in a margin.
@@ -14,6 +14,10 @@
 8. If my sheet is read, a smudged or rubbed edge bar hasn't changed a clear answer of mine, or hidden a double mark from review.
 9. If none of my bubbles is above the threshold, a damaged bar doesn't give me an answer.
 10. If my sheet is fed upside down, it's never read, unless the caller has ruled that out.
+11. If my sheet is given a number, each digit is the clear mark in its own column, and any check has passed. The reader never guesses, fills in or corrects a digit.
+12. Marks in the grid's bubbles never become answers, and marks in the questions' bubbles never become digits.
+
+What these notes say of a question and its answer holds for a column of the number grid and its digit too.
 
 ## When a scan fits both damage and a slip
 - If only damage and a slip together would explain it, the bars are taken to be sound. That covers a rub or a sudden lurch with a stall in its own row, or in a strong swing.
@@ -35,10 +39,14 @@
 - A fold that takes the paper out of view rejects the sheet if it touches a row, however thin it is.
 - Bars are followed from the first line that shows the paper's whole width, so the top margin has to be deeper than a tilted sheet's leading corner.
 - A margin that's too long is taken for a stall. But if the sheet has a fold too, and the surplus is more than both margins together, it may be two sheets, and is rejected.
+- A smooth change of speed may reject a sound sheet that has few rows, or very long margins. Its bars can't show the change, so the scan is that of a short margin on a steady feed, and reading it would let answers slide.
 - If the scan is too coarse to tell a quarter of a row from half, a margin that's certainly short, and may be short by half a row, rejects the sheet.
 - The paper may be wider or narrower than the layout says by a quarter of a bubble's width, or 2 sensors if that's more.
 - A nick in the paper's edge is passed over. A tear that lasts from the end of one row to the end of the next rejects the sheet.
 - `bar_height` and `row_pitch` have to match the print, or every row seems to have slipped, sheets with uneven marks are often rejected, and damage is harder to see.
 - A bar that's certainly damaged rejects the sheet, even if its row is blank.
 - A sheet with several faults gets one reason. Being cut off comes first, then never showing both edges, then the count of bars.
+- A column that's in doubt rejects the sheet, even if another column already means that it would get no number.
+- Pencil beside the grid, or under it and outside the questions' bubbles, is ignored, even in a row that slipped.
+- A grid of one column may have any pitch.
 - An unfinished scan line at the end of the input is ignored.
