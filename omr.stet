@@ -15,6 +15,8 @@ import ./core/scan { Scan }
 
 pub type Layout = layout.Layout
 pub type LayoutError = layout.LayoutError
+pub type Grid = layout.Grid
+pub type ColumnCount = layout.ColumnCount
 pub type Position = layout.Position
 pub type Width = layout.Width
 pub type Count = layout.Count

@@ -6,6 +6,7 @@ pub module
 
 import math { pi, tau }
 import random
+import ./core/layout { digit_rows }
 import ./omr { Layout, Options }
 
 pub const paper_brightness: u8 = 235
@@ -25,10 +26,13 @@ pub fn Page.new(take layout: Layout) -> Page {
   height = layout.top_margin + track + layout.bottom_margin
   pixels = List.filled(height * layout.paper_width, paper_brightness)
   columns = layout.columns()
+  first_digit = columns.size - layout.grid_columns()
   var page = Page { layout, height, pixels }
   for row in 0..page.layout.rows {
     for side in Side.all { page.paint_bar(side, page.row_top(row), ink_brightness) }
-    for column in columns {
+    is_in_grid = row < page.layout.grid_rows()
+    printed = if is_in_grid { columns[first_digit..] } else { columns[..first_digit] }
+    for column in printed {
       page.paint_bubble(column, row, 1, outline_brightness)
       page.paint_bubble(column, row, 0, paper_brightness)
     }
@@ -41,10 +45,30 @@ pub fn Page.row_top(self, row: Int) -> Int { @layout.top_margin + row * @layout.
 
 // Fills a bubble. A firm pencil has a darkness of about 200, and an erasure leaves about 70.
 pub fn Page.mark(edit self, question: Int, choice: Int, darkness: u8 = 200) {
-  require 0 <= question < @layout.rows * @layout.blocks.size, 0 <= choice < @layout.choices
+  require 0 <= question < @layout.question_rows() * @layout.blocks.size,
+    0 <= choice < @layout.choices
 
-  column = @layout.blocks[question / @layout.rows] + choice * @layout.bubble_pitch
-  @paint_bubble(column, question % @layout.rows, 0, 255 - darkness)
+  rows = @layout.question_rows()
+  column = @layout.blocks[question / rows] + choice * @layout.bubble_pitch
+  @paint_bubble(column, @layout.grid_rows() + question % rows, 0, 255 - darkness)
+}
+
+// Fills a bubble of the number grid.
+pub fn Page.mark_digit(edit self, column: Int, digit: Int, darkness: u8 = 200) {
+  require 0 <= column < @layout.grid_columns(), 0 <= digit < digit_rows
+
+  grid = @layout.grid else panic("only a grid has columns")
+  @paint_bubble(grid.first_column + column * grid.pitch, digit, 0, 255 - darkness)
+}
+
+// Fills in the grid from a digit for each column, or a dash to leave one empty.
+pub fn Page.mark_number(edit self, number: Str, darkness: u8 = 200) {
+  require number.size == @layout.grid_columns()
+  require number.bytes.all(symbol => symbol.is_digit() or symbol == '-')
+
+  for column, symbol in number.bytes {
+    if symbol.to_digit(10) is some(digit) { @mark_digit(column, digit, darkness) }
+  }
 }
 
 // Paints a bar's shape on a track: in ink to add a false bar, or in white to hide a true one.

@@ -63,3 +63,30 @@ test "noise stays within its size" {
   expect noisy != clean
   for at, byte in noisy { expect (Int(byte) - clean[at]).abs() <= 30 }
 }
+
+fn Page.brightness_at(self, x: Int, y: Int) -> u8 { @pixels[y * @layout.paper_width + x] }
+
+test "the first ten rows have the grid's outlines, and the rest have the questions'" {
+  page = Page.new(Layout.numbered_a4())
+  for row in 0..50 {
+    outlined =
+      [180, 468, 1392].filter(x => page.brightness_at(x + 12, 155 + 40 * row) == outline_brightness)
+    expect outlined == if row < 10 { [468] } else { [180, 1392] }
+  }
+}
+
+test "digits are filled in the grid, and answers below it" {
+  var page = Page.new(Layout.numbered_a4())
+  page.mark_number("04-29158")
+  page.mark_digit(2, 7, darkness: 101)
+  for column, filled in [0, 4, 7, 2, 9, 1, 5, 8] {
+    for digit in 0..10 {
+      expect page.brightness_at(300 + 56 * column + 12, 170 + 40 * digit)
+        == if digit != filled { paper_brightness } else if column == 2 { 154 } else { 55 }
+    }
+  }
+
+  page.mark(40, 0)
+  page.mark(159, 4)
+  expect page.brightness_at(532, 570) == 55 and page.brightness_at(1404, 2130) == 55
+}

@@ -12,6 +12,14 @@ pub type Count = Int where it >= 1
 // Paper is recognized by this many light sensors side by side, so that dust isn't taken for it.
 pub const paper_run = 3
 
+// A number grid has a row for each digit, from 0 at the top down to 9.
+pub const digit_rows = 10
+
+pub type ColumnCount = Int where 1 <= it <= 20
+
+// Where the candidate's number is filled in, with a column for each of its digits.
+pub data Grid { first_column: Position, pitch: Width, columns: ColumnCount, has_check_digit: Bool }
+
 // Positions are of left sides, and are measured from the paper's left edge.
 pub data Layout {
   // The number of bytes in a scan line.
@@ -38,6 +46,8 @@ pub data Layout {
   // The part of a bubble that's read is this wide and as tall as a bar. It should fit inside the
   // printed outline.
   bubble_width: Width,
+  // It takes the first ten of the rows, which then hold no questions.
+  grid: Grid? = none,
 }
 
 pub table LayoutError | reason: Str {
@@ -48,6 +58,10 @@ pub table LayoutError | reason: Str {
   bubbles_overlap     | "bubbles overlap, or the blocks aren't in order from left to right"
   bubbles_beyond_bars | "the bubbles aren't all between the bars"
   symmetric_tracks    | "an upside-down sheet would have its bars on the tracks"
+  no_question_rows    | "the number grid takes ten rows, which leaves none for questions"
+  grid_overlaps       | "the number grid's bubbles overlap"
+  grid_beyond_bars    | "the number grid's bubbles aren't all between the bars"
+  only_check_digit    | "the number grid's only column is a check digit"
 }
 
 LayoutError is Shown {
@@ -57,6 +71,7 @@ LayoutError is Shown {
 // If sheets are always fed the right way up, the tracks may be equally far from their edges.
 pub fn Layout.check(self, is_always_upright: Bool = false) fails LayoutError {
   claim if succeeds { is_always_upright or @shows_no_bars_if_turned() }
+  claim if succeeds { @question_rows() > 0 }
 
   if @paper_width > @sensors { fail :paper_too_wide }
   if @left_bar < paper_run or @right_bar + @bar_width + paper_run > @paper_width { fail :no_margin }
@@ -72,6 +87,14 @@ pub fn Layout.check(self, is_always_upright: Bool = false) fails LayoutError {
     }
   }
 
+  if @grid is some(grid) {
+    if @rows <= digit_rows { fail :no_question_rows }
+    if grid.columns > 1 and @bubble_width > grid.pitch { fail :grid_overlaps }
+    end = grid.first_column + (grid.columns - 1) * grid.pitch + @bubble_width
+    if grid.first_column < @left_bar + @bar_width or end > @right_bar { fail :grid_beyond_bars }
+    if grid.columns == 1 and grid.has_check_digit { fail :only_check_digit }
+  }
+
   from_right_edge = @paper_width - @right_bar - @bar_width
   if not is_always_upright and (@left_bar - from_right_edge).abs() <= @bar_width {
     fail :symmetric_tracks
@@ -85,7 +108,16 @@ pub spec fn Layout.shows_no_bars_if_turned(self) -> Bool {
   }
 }
 
-// The position of each bubble in a row, from left to right.
+// The rows that come before the first question's.
+pub fn Layout.grid_rows(self) -> Size {
+  if @grid is none { 0 } else { digit_rows }
+}
+
+pub fn Layout.question_rows(self) -> Int { @rows - @grid_rows() }
+
+// The position of each bubble that a line is summed for: those of a row of questions, from left to
+// right, and then those of a row of the grid. Both are always summed, since on a tilted sheet one
+// line can cross the grid's last row and the first row of questions.
 pub fn Layout.columns(self) -> List<Int> {
   claim result.size == @bubbles()
   claim every bubble, column in result { column == @column_of(bubble) }
@@ -96,13 +128,27 @@ pub fn Layout.columns(self) -> List<Int> {
     for choice in 0..@choices { columns.push(block + choice * @bubble_pitch) }
   }
 
+  if @grid is some(grid) {
+    for column in 0..grid.columns { columns.push(grid.first_column + column * grid.pitch) }
+  }
+
   columns
 }
 
-// A row's bubbles count from 0, through each block's choices in turn.
-pub spec fn Layout.bubbles(self) -> Int { @blocks.size * @choices }
+// A line's bubbles count from 0, through each block's choices in turn, and then the grid's columns.
+pub spec fn Layout.bubbles(self) -> Int { @question_bubbles() + @grid_columns() }
+
+pub spec fn Layout.question_bubbles(self) -> Int { @blocks.size * @choices }
+
+pub fn Layout.grid_columns(self) -> Size {
+  if @grid is some(grid) { grid.columns } else { 0 }
+}
 
 pub spec fn Layout.column_of(self, bubble: Int) -> Int {
+  if @grid is some(grid) and bubble >= @question_bubbles() {
+    return grid.first_column + (bubble - @question_bubbles()) * grid.pitch
+  }
+
   (@blocks.get(bubble / @choices) else 0) + bubble % @choices * @bubble_pitch
 }
 
@@ -129,4 +175,10 @@ pub fn Layout.a4() -> Layout {
     bubble_pitch: 48,
     bubble_width: 24,
   }
+}
+
+// The A4 sheet with a number of 8 digits, of which the last is a check digit, and 160 questions.
+pub fn Layout.numbered_a4() -> Layout {
+  grid = Grid { first_column: 300, pitch: 56, columns: 8, has_check_digit: true }
+  Layout { ..Layout.a4(), grid }
 }

@@ -16,7 +16,7 @@ pub type Rows {
   // The rows that are yet to be measured, and to be decided.
   pub readonly latest: Row? = none,
   pub readonly waiting: List<List<Bounds>> = [],
-  // Each decided row's answers, one for each block.
+  // Each decided row's answers, one for each block. The grid's rows have none.
   pub readonly answers: List<List<Answer>> = [],
   // The end rows whose answers only hold if their margins aren't too long. That isn't known until
   // the sheet has gone by.
@@ -137,6 +137,11 @@ fn Rows.decide_next(edit self, layout: Layout, thresholds: Thresholds) fails Rej
   proved require not @waiting.is_empty() and @waiting[0].size == layout.bubbles()
 
   (at, bounds) = (@answers.size, @waiting.remove(0))
+  if at < layout.grid_rows() {
+    @answers.push([])
+    return
+  }
+
   if decide_row(bounds, find_damage(@passages, at, layout), layout, thresholds) is some(answers) {
     @answers.push(answers)
     return

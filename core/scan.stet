@@ -6,7 +6,7 @@ import ./history { History, darkness_in }
 import ./layout { Count, Layout, Width }
 import ./line { Extent, sum_darkness }
 import ./margins { End, Sighting }
-import ./marks { Thresholds }
+import ./marks { Answer, Thresholds }
 import ./report { BarCounts, Outcome, Reading, Rejection }
 import ./row { Row }
 import ./rows { Rows }
@@ -210,11 +210,7 @@ pub fn Scan.outcome(self, layout: Layout) -> Outcome {
   // No bar of a sheet that's read was left without a partner, and each question gets the answer
   // from its own row and block.
   claim if result is :read(reading) {
-    @clock.rows == layout.rows
-      and reading.answers.size == layout.rows * layout.blocks.size
-      and every question, answer in reading.answers {
-        answer == @rows.answers[question % layout.rows][question / layout.rows]
-      }
+    @clock.rows == layout.rows and @has_answers(reading.answers, layout)
   }
 
   if @offset is none { return :rejected(:edges_lost) }
@@ -227,8 +223,19 @@ pub fn Scan.outcome(self, layout: Layout) -> Outcome {
   if @fault is some(fault) { return :rejected(fault) }
   if not @drift.agrees_with_bars(layout) { return :rejected(:false_tilt) }
   if @margin_fault(layout) is some(fault) { return :rejected(fault) }
-  count = layout.rows * layout.blocks.size
-  :read(Reading.new(List.filled_by(count, at => @rows.answers[at % layout.rows][at / layout.rows])))
+  (first, rows) = (layout.grid_rows(), layout.question_rows())
+  answers =
+    List.filled_by(rows * layout.blocks.size, at => @rows.answers[first + at % rows][at / rows])
+  :read(Reading.new(answers))
+}
+
+// Questions count down one block and then the next, and a grid's ten rows hold none.
+spec fn Scan.has_answers(self, answers: [Answer], layout: Layout) -> Bool {
+  first = if layout.grid is none { 0 } else { 10 }
+  rows = layout.rows - first
+  answers.size == rows * layout.blocks.size and every question, answer in answers {
+    (@rows.answers.get(first + question % rows) else []).get(question / rows) == answer
+  }
 }
 
 fn Scan.margin_fault(self, layout: Layout) -> Rejection? {
@@ -262,10 +269,7 @@ pub spec fn Scan.bears_out(self, outcome: Outcome, layout: Layout, options: Opti
         and @rows.answers.size == layout.rows
         and @rows.is_sound(layout, options.thresholds)
         and @has_own_rows(layout)
-        and reading.answers.size == layout.rows * layout.blocks.size
-        and every question, answer in reading.answers {
-          (@rows.answers.get(question % layout.rows) else []).get(question / layout.rows) == answer
-        }
+        and @has_answers(reading.answers, layout)
     } else {
       true
     }
