@@ -1,6 +1,7 @@
 // What the tests of several modules share.
 import ../simulator { Page }
 import ./layout { Layout }
+import ./marks { Answer }
 import ./report { Outcome, Reading }
 
 // A form that's small enough to scan many times: 12 questions of 4 choices, in two blocks.
@@ -36,4 +37,13 @@ pub fn answered_page() -> Page {
 // What answered_page says.
 pub fn usual_reading() -> Outcome {
   :read(Reading.new(List.filled_by(12, question => :marked(question % 4))))
+}
+
+// What a grid's columns hold, from a digit for each, or - for a blank, or ? if it's too close.
+pub fn held(symbols: Str) -> List<Answer> {
+  symbols.bytes.map(symbol => match symbol {
+    '-' => Answer.blank
+    '?' => Answer.too_close
+    else => Answer.marked(symbol - '0')
+  })
 }
