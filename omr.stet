@@ -6,6 +6,7 @@
 
 pub module
 
+import ./core/candidate
 import ./core/history { History }
 import ./core/layout
 import ./core/line { count_light, find_paper }
@@ -30,6 +31,7 @@ pub type Sheet = report.Sheet
 pub type Outcome = report.Outcome
 pub type Reading = report.Reading
 pub type Answer = marks.Answer
+pub type Candidate = candidate.Candidate
 pub type Rejection = report.Rejection
 pub type BarCounts = report.BarCounts
 

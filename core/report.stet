@@ -2,12 +2,13 @@
 
 must only panic explicitly
 
+import ./candidate { Candidate }
 import ./marks { Answer }
 
 // Sheets are numbered from 0 in the order that they went by, rejected ones included.
 pub data Sheet { number: Size, outcome: Outcome }
 
-// A rejected sheet has no answers at all.
+// A rejected sheet has no answers or digits at all.
 pub type Outcome = read(Reading) | rejected(Rejection)
 
 pub type Reading {
@@ -15,6 +16,8 @@ pub type Reading {
   pub readonly answers: List<Answer>,
   // The questions that a person has to look at, in order.
   pub readonly reviews: List<Size>,
+  // The candidate's number, or why there isn't one. It's none if the layout has no grid.
+  pub readonly candidate: Candidate?,
 }
   claim every question in 0..@answers.size {
     @reviews.has(question) == (@answers[question] is :too_close)
@@ -28,15 +31,24 @@ pub type Reading {
 
 Reading is Equal
 
-pub fn Reading.new(take answers: List<Answer>) -> Reading {
-  claim result.answers == old answers
+pub fn Reading.new(take answers: List<Answer>, take candidate: Candidate? = none) -> Reading {
+  claim result.answers == old answers and result.candidate == old candidate
 
   var reviews = List<Size>()
   for question, answer in answers {
     if answer is :too_close { reviews.push(question) }
   }
 
-  Reading { answers, reviews }
+  Reading { answers, reviews, candidate }
+}
+
+// Whether a person has to look at the sheet, for a question or for its number.
+pub fn Reading.needs_person(self) -> Bool {
+  claim result
+    == (@answers.has(:too_close)
+      or @candidate is some(:missing(_) | :too_close(_) | :incomplete(_) | :failed_check(_)))
+
+  not @reviews.is_empty() or (@candidate is some(verdict) and verdict is not :number(_))
 }
 
 pub data BarCounts { left: Size, right: Size }

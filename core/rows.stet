@@ -1,10 +1,12 @@
 // A sheet's rows, on their way from sums to answers.
 //
 // A row is measured once the next has gone by, which shows whether it slipped. It's decided once
-// `horizon` more have, which show whether its bars are damaged.
+// `horizon` more have, which show whether its bars are damaged. A number grid's rows are decided
+// together, when its last row's turn comes.
 
 import ./damage { find_damage, horizon }
-import ./layout { Layout }
+import ./grid { decide_grid }
+import ./layout { Layout, digit_rows }
 import ./marks { Answer, Bounds, Thresholds }
 import ./report { Rejection }
 import ./row { Row, decide_row, is_decided }
@@ -18,6 +20,9 @@ pub type Rows {
   pub readonly waiting: List<List<Bounds>> = [],
   // Each decided row's answers, one for each block. The grid's rows have none.
   pub readonly answers: List<List<Answer>> = [],
+  // The bounds of the grid's bubbles, row by row, and what its columns hold once it's decided.
+  pub readonly grid: List<List<Bounds>> = [],
+  pub readonly digits: List<Answer> = [],
   // The end rows whose answers only hold if their margins aren't too long. That isn't known until
   // the sheet has gone by.
   pub readonly sped_up: List<Size> = [],
@@ -139,6 +144,8 @@ fn Rows.decide_next(edit self, layout: Layout, thresholds: Thresholds) fails Rej
   (at, bounds) = (@answers.size, @waiting.remove(0))
   if at < layout.grid_rows() {
     @answers.push([])
+    @grid.push(bounds.last_items(layout.grid_columns()))
+    if @grid.size == digit_rows { @decide_digits(layout, thresholds) }
     return
   }
 
@@ -150,4 +157,16 @@ fn Rows.decide_next(edit self, layout: Layout, thresholds: Thresholds) fails Rej
   damage = find_damage(@passages, at, layout, trusts_margin: true)
   @answers.push(decide_row(bounds, damage, layout, thresholds) else fail :slipped)
   @sped_up.push(at)
+}
+
+fn Rows.decide_digits(edit self, layout: Layout, thresholds: Thresholds) fails Rejection {
+  if decide_grid(@grid, @passages, layout, thresholds) is some(digits) {
+    @digits = digits
+    return
+  }
+
+  // Of the grid's rows, only the first is beside a margin.
+  @digits =
+    decide_grid(@grid, @passages, layout, thresholds, trusts_margin: true) else fail :slipped
+  @sped_up.push(0)
 }

@@ -1,5 +1,6 @@
 // One sheet on its way past the sensors.
 
+import ./candidate { identify }
 import ./clock { RowClock }
 import ./drift { Drift }
 import ./history { History, darkness_in }
@@ -226,7 +227,8 @@ pub fn Scan.outcome(self, layout: Layout) -> Outcome {
   (first, rows) = (layout.grid_rows(), layout.question_rows())
   answers =
     List.filled_by(rows * layout.blocks.size, at => @rows.answers[first + at % rows][at / rows])
-  :read(Reading.new(answers))
+  candidate = layout.grid.map(grid => identify(@rows.digits, grid.has_check_digit))
+  :read(Reading.new(answers, candidate))
 }
 
 // Questions count down one block and then the next, and a grid's ten rows hold none.
