@@ -47,6 +47,7 @@ What these notes say of a question and its answer holds for a column of the numb
 - A bar that's certainly damaged rejects the sheet, even if its row is blank.
 - A sheet with several faults gets one reason. Being cut off comes first, then never showing both edges, then the count of bars.
 - A column that's in doubt rejects the sheet, even if another column already means that it would get no number.
+- A row of the grid that may be a false pair between two rows rejects the sheet, however clear the columns look, since the digits below it would be one too high. A lurch of more than about a bar can look like that.
 - Pencil beside the grid, or under it and outside the questions' bubbles, is ignored, even in a row that slipped.
 - A grid of one column may have any pitch.
 - An unfinished scan line at the end of the input is ignored.

@@ -1,6 +1,6 @@
 // The number grid, whose columns are questions with a bubble in each of ten rows.
 
-import ./damage { Damage, find_damage }
+import ./damage { Damage, find_damage, may_split_a_gap }
 import ./layout { Layout, digit_rows }
 import ./marks { Answer, Bounds, Thresholds, decide_within }
 import ./row { allow_for }
@@ -17,6 +17,9 @@ pub fn decide_grid(
 ) -> List<Answer>? {
   var rows = List<List<Bounds>>()
   for digit in 0..digit_rows {
+    // A false row would leave its own questions in doubt, but not a column that's marked in another
+    // row, though it moves that digit.
+    if may_split_a_gap(sheet, digit, layout) { return none }
     rows.push(try allow_for(find_damage(sheet, digit, layout, trusts_margin), measured[digit]))
   }
 

@@ -194,3 +194,15 @@ test "a sheet with no grid has no verdict, and needs a person only for a questio
   expect reading.answers.size == 200 and reading.candidate is none
   expect reading.needs_person() == has_double_mark
 }
+
+// The false row leaves no column in doubt, since each has a firm mark elsewhere.
+test "a false pair in the middle of a gap doesn't move the digits below it" {
+  var page = numbered_page("04728158", with_grid(8, false))
+  for x in [40, 1514] {
+    page.paint(x, 306, 40, 7, ink_brightness)
+    page.paint(x, page.row_top(22), 40, 20, paper_brightness)
+  }
+
+  speed = each(0.89, 0.95, 0.98, 1.0, 1.17)
+  expect read(page, Feed { first_speed: speed, last_speed: speed }) == :rejected(:slipped)
+}
