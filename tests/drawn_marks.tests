@@ -2,7 +2,8 @@
 // mean darkness of each bubble on the paper, and never from the reader's own code.
 import omr { Answer, Layout, Options, Outcome, Reader }
 import random
-import ../simulator { Feed, Page, Stall, paper_brightness }
+import ../simulator { Feed, Page, Stall }
+import ./drawing { Wear, between, damage_bars, is_allowed, random_feed, scribble }
 
 const rows = 4
 const margin = 50
@@ -16,30 +17,11 @@ fn corner(question: Int, choice: Int) -> (Int, Int) {
   (180 + 340 * (question / rows) + 48 * choice, margin + 40 * (question % rows))
 }
 
-// Draws a band across the top, the bottom or the middle of a bubble, or an oval that's off center.
-fn scribble(edit page: Page, edit rng: random.Rng, question: Int, choice: Int) {
-  (x, y) = corner(question, choice)
-  (height, brightness) = (rng.between(1, 20), u8(rng.between(40, 130)))
-  match rng.below(4) {
-    0 => page.paint(x, y, 24, height, brightness)
-    1 => page.paint(x, y + 20 - height, 24, height, brightness)
-    2 => page.paint(x, y + rng.between(0, 20 - height), 24, height, brightness)
-    else => {
-      (middle_x, middle_y) = (x + 12 + rng.between(-4, 4), y + 10 + rng.between(-4, 4))
-      radius = rng.between(6, 13)
-      for rise in -radius..=radius {
-        reach = (196 - 196 * rise * rise / (radius * radius)).isqrt()
-        page.paint(middle_x - reach, middle_y + rise, 2 * reach, 1, brightness)
-      }
-    }
-  }
-}
-
 fn scribbled_page(edit rng: random.Rng) -> Page {
   var page = Page.new(short_layout())
   for question in 0..4 * rows {
     for choice in rng.sample([0, 1, 2, 3, 4], Size(rng.below(3))) {
-      scribble(edit page, edit rng, question, choice)
+      scribble(edit page, edit rng, corner(question, choice))
     }
   }
 
@@ -60,17 +42,6 @@ fn darkness_on_paper(page: Page) -> List<List<F64>> {
   }))
 }
 
-// Whether an answer is right, or would be after a change of 20 in the darkest bubble or its lead.
-fn is_allowed(answer: Answer, bubbles: [F64]) -> Bool {
-  ranked = bubbles.sorted_by(darkness => -darkness)
-  (darkest, lead) = (ranked[0], ranked[0] - ranked[1])
-  match answer {
-    :blank => darkest <= 120.0
-    :marked(choice) => bubbles[choice] == darkest and darkest > 80.0 and lead >= 20.0
-    :too_close => darkest > 80.0 and lead < 60.0
-  }
-}
-
 fn is_right(outcome: Outcome, page: Page) -> Bool {
   :read(reading) = outcome else return false
   for question, bubbles in darkness_on_paper(page) {
@@ -84,21 +55,6 @@ fn read(page: Page, feed: Feed, options: Options = Options {}) -> Outcome {
   var reader = Reader.new(short_layout(), options)
   [sheet] = reader.push(page.scan(feed)) else panic("one sheet was fed")
   sheet.outcome
-}
-
-fn between(edit rng: random.Rng, low: F64, high: F64) -> F64 { low + (high - low) * rng.float() }
-
-fn random_feed(edit rng: random.Rng, max_tilt: F64, max_wobble: F64) -> Feed {
-  speed = between(edit rng, 0.8, 1.2)
-  Feed {
-    tilt: between(edit rng, -max_tilt, max_tilt),
-    shift: rng.between(-60, 60),
-    first_speed: speed,
-    last_speed: speed + between(edit rng, -0.1, 0.1),
-    wobble: between(edit rng, 0.0, max_wobble),
-    noise: 20,
-    seed: rng.below(1000),
-  }
 }
 
 test "uneven marks are read at any tilt while the speed changes smoothly" (seed: Int) {
@@ -216,7 +172,7 @@ fn page_marked_in(row: Int, edit rng: random.Rng) -> Page {
   question = row + rows * rng.below(4)
   for choice in rng.sample([0, 1, 2, 3, 4], Size(rng.between(1, 2))) {
     (x, y) = corner(question, choice)
-    if rng.chance(0.8) { scribble(edit page, edit rng, question, choice) }
+    if rng.chance(0.8) { scribble(edit page, edit rng, corner(question, choice)) }
     if rng.chance(0.3) {
       page.paint(x, if rng.chance(0.5) { y - 12 } else { y + 20 }, 24, 12, 55)
     }
@@ -237,35 +193,6 @@ test "a sudden lurch may reject a sheet, but never changes a clear answer" (seed
     var reader = Reader.new(short_layout())
     sheets = reader.push(steady[..at * 1920]) + reader.push(steady[(at + lines) * 1920..])
     expect sheets is [sheet] and (sheet.outcome is :rejected(_) or is_right(sheet.outcome, page))
-  }
-}
-
-type Wear = smudge | rub
-
-// Damages the top, the bottom or both ends of one or both of a row's bars. Less than `slightest`
-// may not show in the bars, as README.md says.
-fn damage_bars(edit page: Page, edit rng: random.Rng, row: Int, kinds: [Wear], slightest: Int) {
-  top = page.row_top(row)
-  var wear = kinds[0], above = 0, below = 0
-  for index, x in rng.sample([30, 1504], Size(rng.between(1, 2))) {
-    // The same damage on both edges is the hardest to see.
-    if index == 0 or rng.chance(0.4) {
-      wear = kinds[rng.below(kinds.size)]
-      lines = rng.between(slightest, 16)
-      above = [0, lines, rng.between(0, lines)][rng.below(3)]
-      below = lines - above
-    }
-
-    match wear {
-      :smudge => {
-        page.paint(x, top - above, 60, above, 55)
-        page.paint(x, top + 20, 60, below, 55)
-      }
-      :rub => {
-        page.paint(x, top, 60, above, paper_brightness)
-        page.paint(x, top + 20 - below, 60, below, paper_brightness)
-      }
-    }
   }
 }
 
