@@ -206,3 +206,15 @@ test "a false pair in the middle of a gap doesn't move the digits below it" {
   speed = each(0.89, 0.95, 0.98, 1.0, 1.17)
   expect read(page, Feed { first_speed: speed, last_speed: speed }) == :rejected(:slipped)
 }
+
+// Both bars lose 8 lines at their tops and gain 4 at their bottoms. The pencil fills what the bars
+// now show, but only has a darkness of 98 over the bubble itself.
+test "damage that gives the first row the bars of a speed-up doesn't give me a digit" {
+  var page = patched([(300, 168, 24, 16, 105)], "-4729158")
+  for x in [40, 1514] {
+    page.paint(x, 160, 40, 8, paper_brightness)
+    page.paint(x, 168, 40, 16, ink_brightness)
+  }
+
+  expect read(page) == :rejected(:slipped)
+}
