@@ -51,6 +51,7 @@ pub unique type Reader {
   finished: ProofOnly<List<Scan>> = proof_only([]),
 }
   claim @finished.size == @sheets_done
+  claim @layout.question_rows() > 0
   claim @history.is_for(@layout)
   claim if @current is some(scan) {
     scan.is_sound(@layout, @options) and scan.is_remembered_by(@history, @layout)
@@ -193,7 +194,9 @@ fn Reader.add_line(edit self, line: [u8], edit sheets: List<Sheet>) {
   if is_in_view or sheet.gap + 1 < @options.min_gap_lines {
     sheet.add_line(line, if is_in_view { extent } else { none }, @layout, @options, edit @history)
   } else {
-    sheets.push(Sheet { number: @sheets_done, outcome: sheet.outcome(@layout) })
+    outcome = sheet.outcome(@layout)
+    prove sheet.bears_out(outcome, @layout, @options)
+    sheets.push(Sheet { number: @sheets_done, outcome })
     @finished = proof_only(@finished + [sheet])
     @sheets_done += 1
     @current = none

@@ -51,9 +51,8 @@ pub fn identify(columns: [Answer], has_check_digit: Bool) -> Candidate {
   if columns.all(column => column is :blank) { return :missing(columns) }
   if columns.has(:too_close) { return :too_close(columns) }
   if columns.has(:blank) { return :incomplete(columns) }
-  digits = columns.map(digit_in)
-  if has_check_digit and not passes_check(digits) { return :failed_check(columns) }
-  :number(Text.of(digits.map(digit => Ascii('0' + digit))))
+  if has_check_digit and not passes_check(columns) { return :failed_check(columns) }
+  :number(Text.of(columns.map(column => Ascii('0' + digit_in(column)))))
 }
 
 fn digit_in(column: Answer) -> Digit {
@@ -62,10 +61,15 @@ fn digit_in(column: Answer) -> Digit {
 }
 
 // Luhn's check, for which the last digit is the check digit.
-fn passes_check(digits: [Digit]) -> Bool {
+fn passes_check(columns: [Answer]) -> Bool {
+  claim result == (luhn_total(columns) % 10 == 0)
+
   var total = 0
-  for at, digit in digits {
-    weighted = if (digits.size - at) % 2 == 0 { 2 * digit } else { digit }
+  for at, column in columns {
+    invariant total == range_list(0, at).sum(done => luhn_term(columns, done))
+
+    digit = digit_in(column)
+    weighted = if (columns.size - at) % 2 == 0 { 2 * digit } else { digit }
     total += if weighted > 9 { weighted - 9 } else { weighted }
   }
 

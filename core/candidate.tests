@@ -20,13 +20,13 @@ test verdict {
 }
 
 test "just one check digit passes, and then any one wrong digit fails" (body: List<Digit>) {
-  endings = List.filled_by(10, last => body + [Digit(last)])
+  endings = List.filled_by(10, last => (body + [Digit(last)]).map(digit => Answer.marked(digit)))
   [digits] = endings.filter(ending => passes_check(ending)) else panic("just one should pass")
   for at, digit in digits {
     var changed = copy digits
     for other in 0..10 {
-      changed[at] = other
-      expect passes_check(changed) == (other == digit)
+      changed[at] = :marked(other)
+      expect passes_check(changed) == (changed[at] == digit)
     }
   }
 }

@@ -48,6 +48,7 @@ pub fn Reading.needs_person(self) -> Bool {
     == (@answers.has(:too_close)
       or @candidate is some(:missing(_) | :too_close(_) | :incomplete(_) | :failed_check(_)))
 
+  prove if @reviews.first() is some(question) { @answers[question] is :too_close }
   not @reviews.is_empty() or (@candidate is some(verdict) and verdict is not :number(_))
 }
 

@@ -5,7 +5,7 @@
 // together, when its last row's turn comes.
 
 import ./damage { find_damage, horizon }
-import ./grid { decide_grid }
+import ./grid { are_decided, decide_grid }
 import ./layout { Layout, digit_rows }
 import ./marks { Answer, Bounds, Thresholds }
 import ./report { Rejection }
@@ -33,9 +33,15 @@ pub type Rows {
 
 // No row is skipped, used twice or confused with another.
 pub spec fn Rows.is_sound(self, layout: Layout, thresholds: Thresholds) -> Bool {
+  opaque
+
   @is_lined_up()
     and (every at in 0..@measured.size { @is_measured_right(at, layout) })
-    and every at in 0..@answers.size { @is_decided_right(at, layout, thresholds) }
+    and (every at in layout.grid_rows()..@answers.size {
+      @is_decided_right(at, layout, thresholds)
+    })
+    and @has_own_grid(layout)
+    and @has_right_digits(layout, thresholds)
 }
 
 spec fn Rows.is_lined_up(self) -> Bool {
@@ -70,6 +76,23 @@ spec fn Rows.is_decided_right(self, at: Int, layout: Layout, thresholds: Thresho
     )
 }
 
+// The grid is made of the first ten rows, without the bubbles that a row of questions would have.
+spec fn Rows.has_own_grid(self, layout: Layout) -> Bool {
+  @grid.size == min(@answers.size, layout.grid_rows()) and every digit, bubbles in @grid {
+    @measured.get(digit) is some(bounds)
+      and bounds.slice(layout.question_bubbles(), layout.bubbles()) == bubbles
+  }
+}
+
+spec fn Rows.has_right_digits(self, layout: Layout, thresholds: Thresholds) -> Bool {
+  if @grid.size < 10 {
+    return @digits.is_empty() and (layout.grid is none or @sped_up.is_empty())
+  }
+
+  @passages.slice(0, min(10 + horizon, layout.rows)) is some(known)
+    and are_decided(@digits, @grid, known, layout, thresholds, @sped_up.has(0))
+}
+
 // How many rows have got to each stage.
 pub spec fn Rows.is_up_to_date(self, layout: Layout) -> Bool {
   if @passages.size == layout.rows {
@@ -83,12 +106,20 @@ pub spec fn Rows.can_take_more(self, layout: Layout, thresholds: Thresholds) -> 
   @is_sound(layout, thresholds) and @is_up_to_date(layout) and @passages.size < layout.rows
 }
 
-// One row's sums, six rows' bounds, and a sheet's times and answers, even once a row has failed.
+// One row's sums, the bounds of six rows and the grid, and a sheet's times and answers, even once a
+// row has failed.
 pub spec fn Rows.keeps_little(self, layout: Layout, max_row_lines: Int) -> Bool {
   not (@latest is some(row) and row.sums.size > max_row_lines * layout.bubbles())
     and @waiting.size <= 6
     and (every bounds in @waiting { bounds.size == layout.bubbles() })
+    and @keeps_one_grid(layout)
     and @sped_up.size <= @answers.size <= @passages.size <= layout.rows
+}
+
+spec fn Rows.keeps_one_grid(self, layout: Layout) -> Bool {
+  @grid.size <= 10
+    and (every bounds in @grid { bounds.size == layout.grid_columns() })
+    and @digits.size <= layout.grid_columns()
 }
 
 pub fn Rows.new() -> Rows {
@@ -117,7 +148,8 @@ pub fn Rows.add(edit self, take row: Row, layout: Layout, thresholds: Thresholds
 
   // The new passage is beyond those that the earlier rows were measured and decided by.
   prove every at in 0..@measured.size { @is_measured_right(at, layout) }
-  prove every at in 0..@answers.size { @is_decided_right(at, layout, thresholds) }
+  prove every at in layout.grid_rows()..@answers.size { @is_decided_right(at, layout, thresholds) }
+  prove @has_own_grid(layout) and @has_right_digits(layout, thresholds)
 
   is_last = @passages.size == layout.rows
   if is_last { @measure_latest(layout) }
@@ -140,6 +172,14 @@ fn Rows.measure_latest(edit self, layout: Layout) {
 
 fn Rows.decide_next(edit self, layout: Layout, thresholds: Thresholds) fails Rejection {
   proved require not @waiting.is_empty() and @waiting[0].size == layout.bubbles()
+  proved require @is_sound(layout, thresholds)
+  proved require @passages.size == min(@answers.size + horizon + 1, layout.rows)
+  claim if succeeds {
+    @is_sound(layout, thresholds) and @answers.size == old @answers.size + 1
+  }
+
+  claim @waiting == (old @waiting)[1..] and @keeps_one_grid(layout)
+  claim @sped_up.size <= @answers.size <= @passages.size
 
   (at, bounds) = (@answers.size, @waiting.remove(0))
   if at < layout.grid_rows() {
@@ -157,9 +197,14 @@ fn Rows.decide_next(edit self, layout: Layout, thresholds: Thresholds) fails Rej
   damage = find_damage(@passages, at, layout, trusts_margin: true)
   @answers.push(decide_row(bounds, damage, layout, thresholds) else fail :slipped)
   @sped_up.push(at)
+  prove every done in layout.grid_rows()..at { @is_decided_right(done, layout, thresholds) }
+  prove @is_decided_right(at, layout, thresholds)
+  prove @has_right_digits(layout, thresholds)
 }
 
 fn Rows.decide_digits(edit self, layout: Layout, thresholds: Thresholds) fails Rejection {
+  proved require every bubbles in @grid { bubbles.size == layout.grid_columns() }
+
   if decide_grid(@grid, @passages, layout, thresholds) is some(digits) {
     @digits = digits
     return

@@ -211,7 +211,9 @@ pub fn Scan.outcome(self, layout: Layout) -> Outcome {
   // No bar of a sheet that's read was left without a partner, and each question gets the answer
   // from its own row and block.
   claim if result is :read(reading) {
-    @clock.rows == layout.rows and @has_answers(reading.answers, layout)
+    @clock.rows == layout.rows
+      and @has_answers(reading.answers, layout)
+      and @has_candidate(reading, layout)
   }
 
   if @offset is none { return :rejected(:edges_lost) }
@@ -240,6 +242,12 @@ spec fn Scan.has_answers(self, answers: [Answer], layout: Layout) -> Bool {
   }
 }
 
+// Only a sheet with a grid has a verdict, and that's on its own columns.
+spec fn Scan.has_candidate(self, reading: Reading, layout: Layout) -> Bool {
+  grid = layout.grid else return reading.candidate is none
+  reading.candidate is some(verdict) and verdict.is_verdict_on(@rows.digits, grid.has_check_digit)
+}
+
 fn Scan.margin_fault(self, layout: Layout) -> Rejection? {
   top = End { seen: @top, edges: @drift.first, margin: layout.top_margin }
   foot = End { seen: @foot, edges: @drift.last, margin: layout.bottom_margin }
@@ -261,7 +269,8 @@ fn Scan.margin_fault(self, layout: Layout) -> Rejection? {
 }
 
 // Whether a verdict is this sheet's. If it's a reading, then each edge had a bar for every row, and
-// each answer was decided beyond doubt, from the question's own row and block on this sheet.
+// each answer was decided beyond doubt, from the question's own row and block on this sheet. So
+// was each digit, from its own column.
 pub spec fn Scan.bears_out(self, outcome: Outcome, layout: Layout, options: Options) -> Bool {
   @outcome(layout) returns _
     and outcome == @outcome(layout)
@@ -270,8 +279,10 @@ pub spec fn Scan.bears_out(self, outcome: Outcome, layout: Layout, options: Opti
         and @clock.right.bars == layout.rows
         and @rows.answers.size == layout.rows
         and @rows.is_sound(layout, options.thresholds)
+        and @rows.digits.size == layout.grid_columns()
         and @has_own_rows(layout)
         and @has_answers(reading.answers, layout)
+        and @has_candidate(reading, layout)
     } else {
       true
     }
