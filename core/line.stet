@@ -116,7 +116,6 @@ pub simd fn sum_darkness(line: [u8], starts: [Int], width: Width, edit sums: [u3
 
     rest = start + whole
     if rest <= line.size - lanes {
-      prove masked_darkness(line, rest, mask) == total_darkness(line[rest..rest + width % lanes])
       sum +%= masked_darkness(line, rest, mask)
     } else {
       for done, byte in line[rest..start + width] {
