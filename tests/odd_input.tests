@@ -1,5 +1,5 @@
 // Tiny layouts, and bytes that no real sheet would give.
-import omr { Layout, Options, Position, Reader, Sheet, Thresholds }
+import omr { Grid, Layout, Options, Position, Reader, Sheet, Thresholds }
 import random
 
 // As tight as a layout can be, or nearly, with bubbles that may be wider than a vector.
@@ -114,4 +114,53 @@ test "a layout that's slightly off is refused, or else can be read" (seed: Int) 
     Options { min_bar_lines: 1, min_gap_lines: 1, is_always_upright: true },
     100,
   ).is_empty()
+}
+
+// One sheet of random grays, whose bars and gaps mostly take about 4 lines each.
+fn jittery_sheet(edit rng: random.Rng, layout: Layout) -> List<u8> {
+  var bytes = List<u8>()
+  for stretch in 0..=2 * layout.rows {
+    for _ in 0..(if rng.chance(0.9) { 4 } else { rng.between(1, 12) }) {
+      var line = List.filled(layout.paper_width, u8(255))
+      if stretch % 2 == 1 {
+        line[layout.left_bar..layout.right_bar + layout.bar_width].fill(0)
+      }
+
+      line[layout.blocks[0]..layout.right_bar].copy_from(
+        rng.bytes(layout.right_bar - layout.blocks[0])
+      )
+      line.grow_to(layout.sensors, 0)
+      bytes.extend(line)
+    }
+  }
+
+  bytes + List.filled(layout.sensors, u8(0))
+}
+
+test "a tight grid full of junk gets the same verdict however the bytes are cut" {
+  var count = 0
+  for seed in 0..300 {
+    var rng = random.new(seed)
+    tight = random_layout(edit rng)
+    columns = rng.between(1, tight.blocks.size * tight.choices)
+    grid = Grid {
+      first_column: tight.blocks[0],
+      pitch: tight.bubble_width,
+      columns,
+      has_check_digit: columns > 1,
+    }
+
+    layout = Layout { ..tight, row_pitch: 2, rows: rng.between(11, 18), grid }
+    options = Options { min_bar_lines: 1, min_gap_lines: 1, is_always_upright: true }
+    bytes = jittery_sheet(edit rng, layout) + random_bytes(edit rng, layout)
+    sheets = read(bytes, layout, options, bytes.size)
+    expect read(bytes, layout, options, rng.between(1, 3 * layout.sensors)) == sheets
+    if sheets[0].outcome is :read(reading) {
+      expect reading.candidate is not none
+      expect reading.answers.size == (layout.rows - 10) * layout.blocks.size
+      count += 1
+    }
+  }
+
+  expect count > 50
 }
