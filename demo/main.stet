@@ -4,11 +4,14 @@ import ../simulator { Feed, Page, Stall, paper_brightness }
 
 const letters = "ABCDE"
 
-fn quiz_layout() -> Layout { Layout { ..Layout.a4(), rows: 6, blocks: [180, 860] } }
+fn quiz_layout() -> Layout {
+  Layout { ..Layout.numbered_a4(), rows: 16, blocks: [180, 860] }
+}
 
-// Fills in a form from a letter for each question, or a dash to leave one out.
-fn filled_in(answers: Str) -> Page {
+// Fills in a form from a number and a letter for each question. A dash leaves one out.
+fn filled_in(number: Str, answers: Str) -> Page {
   var page = Page.new(quiz_layout())
+  page.mark_number(number)
   for question, letter in answers.bytes {
     if letters.find(letter) is some(choice) { page.mark(question, choice) }
   }
@@ -17,18 +20,18 @@ fn filled_in(answers: Str) -> Page {
 }
 
 fn sensor_bytes() -> List<u8> {
-  neat = filled_in("ABCDEABCDEAB")
+  neat = filled_in("04729158", "ABCDEABCDEAB")
 
   // This candidate rubbed out an answer to question 3, and another to question 5.
-  var erased = filled_in("EEDC-BAABCDE")
+  var erased = filled_in("12345674", "EEDC-BAABCDE")
   erased.mark(2, 0, darkness: 120)
   erased.mark(4, 1, darkness: 70)
 
-  // This one gave two answers to question 8.
-  var undecided = filled_in("CCABDEEABBDC")
+  // This one gave two answers to question 8, and left out a digit.
+  var undecided = filled_in("314-5926", "CCABDEEABBDC")
   undecided.mark(7, 3, darkness: 185)
 
-  var damaged = filled_in("AAAAAABBBBBB")
+  var damaged = filled_in("00000018", "AAAAAABBBBBB")
   damaged.paint_bar(:left, damaged.row_top(2), paper_brightness)
 
   neat.scan(Feed { tilt: 1.2, first_speed: 0.8, last_speed: 1.3, noise: 20 })
@@ -50,6 +53,8 @@ fn print_sheet(sheet: Sheet) {
     :rejected(reason) => Console.print("sheet {sheet.number + 1}: rejected, {reason}")
     :read(reading) => {
       Console.print("sheet {sheet.number + 1}: {reading.answers.map(symbol).join("")}")
+      if reading.candidate is some(candidate) { Console.print("  number: {candidate}") }
+      if reading.needs_person() { Console.print("  needs a person") }
       for question in reading.reviews { Console.print("  review question {question + 1}") }
     }
   }
