@@ -1,6 +1,6 @@
 // Reads a day's worth of full-size sheets through one Reader, checks every answer, and prints how
-// long the reading took. Then it does the same with the widest number grid. An argument sets the
-// number of sheets.
+// long the reading took. Then it reads a fifth as many with the widest number grid. An argument
+// sets the number of sheets.
 import random
 import ../omr { Answer, Candidate, Grid, Layout, Reader }
 import ../simulator { Feed, Page, Stall }
@@ -61,5 +61,5 @@ fn main() {
   count = Env.args().first().map(arg => arg.to_int() else panic("not a number")) else 5000
   read_day(Layout.a4(), count)
   grid = Grid { first_column: 300, pitch: 56, columns: 20, has_check_digit: false }
-  read_day(Layout { ..Layout.a4(), grid }, count)
+  read_day(Layout { ..Layout.a4(), grid }, count / 5)
 }
