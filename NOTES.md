@@ -1,7 +1,7 @@
 # Notes
 
 ## Open questions
-None.
+1. **Should a number whose digits are all the same go to a person?** A thick stroke or a tilted fold along one row of the grid darkens a bubble in every column. On an empty A4 grid, a black band 8 high in row 0 reads as 00000000, which passes the check. It can also supply the digit of a column that was left blank. Today that's a number, since 00000000 has to be one, and a column goes only by its own ten bubbles. Never issuing such numbers would make the first case harmless.
 
 ## Rules that must always hold
 1. A sheet with the wrong number of bars on either edge is rejected whole. My answers never slide onto other questions. On a steady feed, that holds even if both edges lose a row's bars and have a false pair in a margin.

@@ -1,5 +1,5 @@
 # omr: an answer sheet track reader
-Reads pencil-marked exam sheets from the raw bytes of a line of light sensors. Printed bars down both edges say when each row is passing, so the paper may speed up, stall or tilt. You push bytes in chunks of any size, and get back each sheet's answers and the questions that a person has to review.
+Reads pencil-marked exam sheets from the raw bytes of a line of light sensors. Printed bars down both edges say when each row is passing, so the paper may speed up, stall or tilt. You push bytes in chunks of any size, and get back each sheet's answers, its candidate's number if the form has a grid for one, and the questions that a person has to review.
 
 ## Use it
 Add the package with `stet add DIR board/omr`, where DIR is this folder. This program reads a scanner's bytes from standard input:
@@ -13,13 +13,19 @@ fn report(sheet: Sheet) {
     :rejected(reason) => Console.print("sheet {sheet.number} is rejected: {reason}")
     :read(reading) => {
       Console.print("sheet {sheet.number}: {reading.answers}")
-      Console.print("questions to review: {reading.reviews}")
+      match reading.candidate {
+        some(:number(number)) => Console.print("candidate {number}")
+        some(verdict) => Console.print("no number: {verdict}")
+        none => {}  // The layout has no grid.
+      }
+
+      if reading.needs_person() { Console.print("needs a person, with questions {reading.reviews}") }
     }
   }
 }
 
 fn main() {
-  var reader = Reader.new(Layout.a4())
+  var reader = Reader.new(Layout.numbered_a4())
   while io.read_stdin_chunk() is some(chunk) {
     for sheet in reader.push(chunk) { report(sheet) }
   }
@@ -36,18 +42,22 @@ import board/omr { Layout }
 import board/omr/simulator { Feed, Page }
 
 fn main() {
-  var page = Page.new(Layout.a4())
+  var page = Page.new(Layout.numbered_a4())
+  page.mark_number("04729158")
+  page.mark_digit(column: 0, digit: 9, darkness: 70)  // An erasure.
   page.mark(question: 0, choice: 2)
   Stdout.write(page.scan(Feed { tilt: 1.0, last_speed: 1.3, noise: 20 }))
 }
 ```
 
-The demo has an erasure, a double mark, a stall and a missing bar. Build it with `stet build demo/main.stet -o tmp/demo`, and run tmp/demo.
+The demo has whole and incomplete numbers, an erasure, a double mark, a stall and a missing bar. Build it with `stet build demo/main.stet -o tmp/demo`, and run tmp/demo.
 
 ## Input
 Each scan line is a byte for every sensor, from 0 for black to 255 for white. The backing is black, and at least `min_gap_lines` of it have to show after each sheet, even the last. Sheets that are fed closer than that come back as one, which changes the numbers of later sheets. Paper has to read 159 or more, and bars 95 or less.
 
 A `Layout` (core/layout.stet) says where the bars and bubbles are printed, and gives the margins above the first bar and below the last. The two tracks' distances from their edges have to differ by more than a bar's width, as in `Layout.a4()`, so that a sheet that's fed upside down is rejected. Otherwise `Reader.new` fails with `:symmetric_tracks`.
+
+A layout may have a number grid, such as `grid: Grid { first_column: 300, pitch: 56, columns: 8, has_check_digit: true }`. That one makes `Layout.numbered_a4()`, with 160 questions, out of `Layout.a4()`, with 200. A grid takes the first ten of the layout's rows, which stand for 0 to 9 from the top down, and questions count down the remaining rows of one block and then the next. It has 1 to 20 columns, whose bubbles are the size of the questions' but needn't line up with them. `Reader.new` refuses a bad one with `:no_question_rows`, `:grid_overlaps`, `:grid_beyond_bars` or `:only_check_digit`.
 
 | `Options` | Default | Meaning |
 |-|-|-|
@@ -59,7 +69,7 @@ A `Layout` (core/layout.stet) says where the bars and bubbles are printed, and g
 | `is_always_upright` | false | Accepts a layout with symmetric tracks. Set it only if no sheet can be fed upside down, since one would be read backward. |
 
 ## Output
-Sheets, questions and choices count from 0. An answer is `:marked(choice)`, `:blank` or `:too_close`, and `reviews` lists the questions that are too close. A rejected sheet has no answers, and should be fed again or read by hand. Feeding it again won't mend a smudged or rubbed bar, so such a sheet may have to be read by hand.
+Sheets, questions and choices count from 0. An answer is `:marked(choice)`, `:blank` or `:too_close`, and `reviews` lists the questions that are too close. `needs_person()` says whether a sheet that's read has one of those, or a grid that gave no number. A rejected sheet has no answers or digits, and should be fed again or read by hand. Feeding it again won't mend a smudged or rubbed bar, so such a sheet may have to be read by hand.
 
 | Rejection | Cause |
 |-|-|
@@ -67,13 +77,25 @@ Sheets, questions and choices count from 0. An answer is `:marked(choice)`, `:bl
 | `:out_of_step` | One edge got two bars ahead of the other. |
 | `:false_tilt` | The bars show another tilt than the paper's sideways drift does. |
 | `:short_margin` | The first or last bars are half a row or more too near the paper's end. They're false, or the paper is cut short. |
-| `:slipped` | A slip left an answer in doubt, the paper lurched while steeply tilted, or a bar is smudged, rubbed or out of place. |
+| `:slipped` | A slip left an answer or a column in doubt, the paper lurched while steeply tilted, or a bar is smudged, rubbed or out of place. |
 | `:stalled` | A row took more than `max_row_lines`. |
 | `:folded` | A fold hid part of a row, or a sheet that shows no bars was fed too close to this one. |
 | `:edges_lost` | The paper is torn, the wrong width, or partly off the sensors. |
 | `:cut_off` | The input ended in the middle of the sheet, or before the gap after it was complete. |
 
+Each column of a grid is decided as a question is, from its ten bubbles. `candidate` is none if the layout has no grid, and otherwise the first of these that fits. The first four hold an `Answer` for each column, in which `:marked` has the digit, and print like `incomplete (04-29158)`.
+
+| `Candidate` | When |
+|-|-|
+| `:missing(columns)` | Every column is blank. |
+| `:too_close(columns)` | Any column is too close. |
+| `:incomplete(columns)` | Any column is blank. |
+| `:failed_check(columns)` | The last column is a check digit, and Luhn's check fails. |
+| `:number(text)` | Otherwise. It has every column's digit, including leading zeros and any check digit. |
+
 ## What it copes with
+What this section and the next say of questions and answers goes for a grid's columns and digits too.
+
 A sheet that's read has the answers that are on its paper, even if its marks are uneven or a bar is damaged. A question may go either way only if a change of 20 in its darkest bubble, or in that bubble's lead, would alter its answer. That needs about 15 scan lines to a bar, since with fewer, one line is too much of a bubble. Faster paper is still read, and may be misread, unless you raise `min_bar_lines` to reject it.
 
 - **Tilt:** one edge may lead by just under a row (1.5° on the A4 layout), if the speed changes smoothly: by up to about 5% from a bar to the next gap. A very short layout may only be tilted by less than half a row. That's one in which a row of tilt would move the paper sideways by about 2 sensors or less from its first row to its last, such as one or two rows of the A4 form.
@@ -82,7 +104,7 @@ A sheet that's read has the answers that are on its paper, even if its marks are
 - **Stalls between rows** do no harm, except in some swings, as below.
 - **Slips in a row:** with evenly filled bubbles, stalls and changes of speed are read through if one edge leads by less than about half a bar (0.4°). Two stalls in one row may still reject the sheet. So, rarely, may an even mark that's close to a threshold, if the tilt is near that limit. So may a slip that looks like a rubbed bar: a sudden lurch beside a stall, a sudden change of speed of more than a quarter at the first or last row, or a swing on a layout of fewer than six rows.
 - **A brief speed-up** of up to a quarter is read through in any row of an A4 sheet, at those tilts, if the marks are firm and even and the other bubbles are clean. In a margin it may last for nearly two rows.
-- **Sudden lurches:** if the paper jumps over part of a row, what the sensors missed may be white or black. The sheet is read only if its answers hold either way. At 20 lines to a bar, firm marks and clean bubbles outlast a jump of about 6 lines, and faint marks, erasures and double marks often don't outlast one of 3.
+- **Sudden lurches:** if the paper jumps over part of a row, what the sensors missed may be white or black. The sheet is read only if its answers hold either way. At 20 lines to a bar, firm marks and clean bubbles outlast a jump of about 6 lines, and faint marks, erasures and double marks often don't outlast one of 3. In a grid, a jump of more than about a bar can look like a false pair of bars, and then rejects the sheet whatever its marks.
 - **Swings:** under those terms, the speed may swing by 40% either way, if the swing takes three rows or more to repeat. A swing that repeats about every row or every two can look like rubbed bars, and may reject the sheet. So may a slow swing together with stalls between rows: about 1 A4 sheet in 1,000 with one stall, and up to 1 in 20 with stalls in half of the gaps. So, more rarely, may a strong swing with a stall in the first or last row.
 - **When a slip rejects a sheet:** the bars show that a row slipped, but not which of its lines did. So each bubble there gets the least and the most darkness that its lines allow. If those reach more than 12 past a threshold that decides an answer, the sheet is `:slipped`. That's common with uneven marks. A slip never sends a clear answer to review. Past about two thirds of a bar of tilt (0.5°), a change of speed of more than a quarter rejects the sheet whatever its marks.
 - **Damaged bars:** a smudge or a rub moves the end of a bar, so the bar gains what its gap loses, or the reverse, or its partner disagrees with it. That rejects the sheet as `:slipped`, and so does a false pair that's squeezed in between two rows. Where a slip would give the same bars, as at the margins, each bubble's least and most darkness allow for both, and the sheet is read only if they leave no doubt. Pencil that's beside a track, or doesn't change where a bar begins and ends, does no harm.
@@ -98,26 +120,37 @@ A sheet that's read has the answers that are on its paper, even if its marks are
 - **Damage to both edges that looks like stalls between rows.** That's both bars of the first or last row moved less than half a row toward the margin, by a smudge at one end and a rub at the other. It's also both bars rubbed in so many rows that there aren't three sound rows together, or in a layout's only row.
 - **A lost bar and a false one on one edge of a very short layout,** if the sheet is tilted by more than half a row.
 - **A lost pair of bars and a false pair in a margin, if a slip hides them.** The answers between then slide by one question. A stall in that margin can make up its length, and if the speed changes, the paper is taken to have crossed the margin as quickly as it can have. For a false pair that's one row out on an A4 sheet, that takes paper that's about an eighth faster somewhere than in the margin, or a swing of more than 10%. Less will do on a layout with fewer rows or longer margins, and there other damaged bars can pass for the slip. One or two rows can't always show their speed well enough, even on a steady feed.
+- **A lost pair of bars and a false pair between two rows, if a swing or a stall hides them.** That's rare, but it slides the answers too. Wherever rows slide in a grid, their digits change by one, which only a check digit can catch, and not always.
+- **The difference between marks and a dark line along a row of the grid.** A thick stroke or a tilted fold there marks that digit in every column that's otherwise blank. So an empty grid with its first row struck through reads as 00000000, which passes the check.
 - **The difference between dust and paper, or between a long fold and the backing.** Dust that stays on three sensors side by side rejects every sheet. Two such specks that are far apart hide the gaps between sheets, which then come back as one rejected sheet. A fold that lasts for `min_gap_lines`, as it may if the rollers stall on it, makes two sheets of one. Both of those change the numbers of later sheets, so compare the count with what was fed.
 
 ## Memory and speed
 Between calls it keeps at most one line of bytes, `max_row_lines` lines of sums, and a copy of the latest row's: about four rows of the A4 sheet, in 14 to 23 KB. It also keeps two bytes for each bubble of up to six rows that are waiting to be decided, and when each of the sheet's bars went by. test/exam_day.stet reads 5,000 A4 sheets (22 GB, from memory) in about 3 seconds on one core of a Xeon server. A sheet that lurches in every row takes about three times as long.
+
+A grid adds no lines. It adds a sum to each for each of its columns (28 in place of 20 on the numbered A4 sheet), since a tilted line can cross the grid and a row of questions at once. The reader also keeps two bytes for each of the grid's bubbles, and what each column holds, until the sheet ends. With 20 columns, an A4 sheet takes about two thirds longer to read.
 
 ## What's proved
 These hold for any bytes, in any chunks, with any layout and options that `Reader.new` accepts.
 
 **Layouts**
 - `Reader.new` accepts no layout in which a turned sheet's bars would fall on a track, unless it's told that sheets are always upright. That such a sheet is then rejected is only tested.
+- It accepts no layout that leaves no row for questions. The other refusals are only tested.
 
-**Deciding a question**
+**Deciding a question, or a column of the grid**
 - A question is blank exactly when none of its bubbles is above the threshold.
 - A choice is the answer exactly when it's above the threshold and far enough ahead of every other. Any other question is too close, so a tie never has a winner.
 - In a row that slipped or may be damaged, those rules are applied to the least darkness that each bubble can have. If the paper's darkness is within the bounds, a question with nothing above the threshold gets no answer, and whatever is decided is right, or would be if a threshold were moved by 12. A chosen bubble is darker than every other, however small `lead` is. Bounds that are no more than 12 apart, and less than `lead`, never leave an answer in doubt.
 - The review list has exactly the questions that are too close, each once and in order.
 
+**The candidate's number**
+- A sheet that's read has a verdict exactly when its layout has a grid. It's the first in the table that fits, and one without a number gives just what the columns held.
+- A number has one digit for each column, which is the one decided for that column. If there's a check digit, Luhn's check has passed.
+- Each column is decided by the rules above, with your thresholds, from its own bubbles in this sheet's first ten rows. No answer comes from those rows, and no digit from any other.
+- `needs_person()` is true exactly when a question is too close, or there's a verdict that isn't a number.
+
 **What `push` returns**
 - Each sheet that ends is returned once, by the call that it ends in, and is numbered in its turn. `finish` rejects one that hasn't ended.
-- A sheet is rejected if the bars counted on either edge differ from the layout's rows, if any answer is in doubt, or if a bar was found to be certainly damaged. An end row may be judged as if it had only sped up. That its margin has to bear that out is only tested.
+- A sheet is rejected if the bars counted on either edge differ from the layout's rows, if any answer or column is in doubt, or if a bar was found to be certainly damaged. An end row may be judged as if it had only sped up. That its margin has to bear that out is only tested.
 - A sheet that's read has one answer for each question. Each is decided by the rules above, with your thresholds, from the question's own bubbles in its own row.
 - The nth row is made of the lines in which the nth bars of the two edges went by. Each bubble is measured from the sums of its own sensors in those lines, and never from a line that was forgotten or left by an earlier sheet.
 
@@ -125,7 +158,7 @@ These hold for any bytes, in any chunks, with any layout and options that `Reade
 - However the input is cut, each byte is read once and in order, as soon as its line is whole.
 - A sheet begins at a line whose light sensors add up to half of its width, and whose outermost light runs span that much. A gap begins where those runs span less than a quarter, and lasts until they span a quarter and the light sensors add up to one. The sheet ends exactly when a gap has lasted for `min_gap_lines`.
 - The vector code finds the first and last runs of three light sensors, and adds up darkness exactly.
-- Between calls, the reader holds less than a line of bytes, at most twice `max_row_lines` lines of sums, the bounds of six rows, and the times and answers of one sheet's rows. That counts the items in its lists, and not their spare room.
+- Between calls, the reader holds less than a line of bytes, at most twice `max_row_lines` lines of sums, the bounds of six rows and one grid, and one sheet's times, answers and digits. That counts the items in its lists, and not their spare room.
 
 ## What's only tested
 The proofs show that the right sums reach the right question. They don't show that the darkness worked out from them is what's on the paper, and a reader that rejected every sheet would satisfy them. So these are only tested:
