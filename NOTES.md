@@ -1,7 +1,7 @@
 # Notes
 
 ## Open questions
-1. **Should a number whose digits are all the same go to a person?** A thick stroke or a tilted fold along one row of the grid darkens a bubble in every column. On an empty A4 grid, a black band 8 high in row 0 reads as 00000000, which passes the check. It can also supply the digit of a column that was left blank. Today that's a number, since 00000000 has to be one, and a column goes only by its own ten bubbles. Never issuing such numbers would make the first case harmless.
+None.
 
 ## Rules that must always hold
 1. A sheet with the wrong number of bars on either edge is rejected whole. My answers never slide onto other questions. On a steady feed, that holds even if both edges lose a row's bars and have a false pair in a margin.
@@ -14,8 +14,9 @@
 8. If my sheet is read, a smudged or rubbed edge bar hasn't changed a clear answer of mine, or hidden a double mark from review.
 9. If none of my bubbles is above the threshold, a damaged bar doesn't give me an answer.
 10. If my sheet is fed upside down, it's never read, unless the caller has ruled that out.
-11. If my sheet is given a number, each digit is the clear mark in its own column, and any check has passed. The reader never guesses, fills in or corrects a digit.
+11. If my sheet is given a number, whether it's read or rejected, each digit is the clear mark in its own column, and any check has passed. The reader never guesses, fills in or corrects a digit.
 12. Marks in the grid's bubbles never become answers, and marks in the questions' bubbles never become digits.
+13. If my sheet's only trouble is one fold or stall among the questions, more than six rows below the grid, it has the number that it would have had without it. Where that could break rule 11 or 12, it has none.
 
 What these notes say of a question and its answer holds for a column of the number grid and its digit too.
 
@@ -49,5 +50,7 @@ What these notes say of a question and its answer holds for a column of the numb
 - A column that's in doubt rejects the sheet, even if another column already means that it would get no number.
 - A row of the grid that may be a false pair between two rows rejects the sheet, however clear the columns look, since the digits below it would be one too high. A lurch of more than about a bar can look like that.
 - Pencil beside the grid, or under it and outside the questions' bubbles, is ignored, even in a row that slipped.
+- A number whose digits are all the same is still a number.
+- A rejected sheet has a whole number or none, and doesn't say why it has none. Whatever the reason for rejecting it, it has none if a lost or false bar may have moved the grid's rows.
 - A grid of one column may have any pitch.
 - An unfinished scan line at the end of the input is ignored.
