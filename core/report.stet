@@ -8,6 +8,14 @@ import ./marks { Answer }
 // Sheets are numbered from 0 in the order that they went by, rejected ones included.
 pub data Sheet { number: Size, outcome: Outcome }
 
+// Whose sheet it is, if the reader could tell.
+pub fn Sheet.candidate_number(self) -> Text? {
+  match @outcome {
+    :read(reading) => if reading.candidate is some(:number(number)) { number } else { none }
+    :rejected(_) => none
+  }
+}
+
 // A rejected sheet has no answers or digits at all.
 pub type Outcome = read(Reading) | rejected(Rejection)
 

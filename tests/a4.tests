@@ -1,5 +1,5 @@
 // What the tests on the full A4 page share.
-import omr { Answer, Layout, Outcome, Reader }
+import omr { Answer, ColumnCount, Grid, Layout, Outcome, Position, Reader, Width }
 import ../simulator { Feed, Page }
 
 // Each patch is an x, a y, a width and a height.
@@ -13,6 +13,29 @@ pub fn answered_page_with(patches: [(Int, Int, Int, Int)]) -> Page {
   var page = page_with(patches)
   for question in 0..200 { page.mark(question, question % 5) }
   page
+}
+
+pub fn numbered_page(number: Str = "04729158", layout: Layout = Layout.numbered_a4()) -> Page {
+  var page = Page.new(layout)
+  page.mark_number(number)
+  for question in 0..4 * (layout.rows - 10) { page.mark(question, question % 5) }
+  page
+}
+
+// A patch is an x, a y, a width, a height and a brightness.
+pub fn patched(patches: [(Int, Int, Int, Int, u8)], number: Str = "04729158") -> Page {
+  var page = numbered_page(number)
+  for (x, y, width, height, brightness) in patches { page.paint(x, y, width, height, brightness) }
+  page
+}
+
+pub fn with_grid(
+  columns: ColumnCount,
+  has_check_digit: Bool,
+  first_column: Position = 300,
+  pitch: Width = 56,
+) -> Layout {
+  Layout { ..Layout.a4(), grid: Grid { first_column, pitch, columns, has_check_digit } }
 }
 
 pub fn read(page: Page, feed: Feed = Feed {}) -> Outcome {

@@ -1,30 +1,16 @@
 // The candidate's number, on the numbered A4 page. Row r begins at y = 160 + 40r, and column c at
 // x = 300 + 56c.
-import omr {
-  Answer, BarCounts, Candidate, ColumnCount, Grid, Layout, Outcome, Position, Reader, Width,
-}
+import omr { Answer, BarCounts, Candidate, Layout, Outcome, Reader }
 import ../core/samples { held }
 import ../simulator { Feed, Page, Side, Stall, ink_brightness, paper_brightness }
-import ./a4 { answered_page_with, read, read_bytes, read_sped_up }
-
-fn numbered_page(number: Str = "04729158", layout: Layout = Layout.numbered_a4()) -> Page {
-  var page = Page.new(layout)
-  page.mark_number(number)
-  for question in 0..4 * (layout.rows - 10) { page.mark(question, question % 5) }
-  page
+import ./a4 {
+  answered_page_with, numbered_page, patched, read, read_bytes, read_sped_up, with_grid,
 }
 
 fn usual_answers() -> List<Answer> { List.filled_by(160, question => :marked(question % 5)) }
 
 test "the questions begin below the grid" {
   expect read(numbered_page()) is :read(reading) and reading.answers == usual_answers()
-}
-
-// A patch is an x, a y, a width, a height and a brightness.
-fn patched(patches: [(Int, Int, Int, Int, u8)], number: Str = "04729158") -> Page {
-  var page = numbered_page(number)
-  for (x, y, width, height, brightness) in patches { page.paint(x, y, width, height, brightness) }
-  page
 }
 
 // Whether it was read with this verdict and the usual answers, and needs a person unless it has a
@@ -38,15 +24,6 @@ fn has_verdict(outcome: Outcome, verdict: Candidate) -> Bool {
 }
 
 fn is_right(outcome: Outcome) -> Bool { has_verdict(outcome, :number("04729158")) }
-
-fn with_grid(
-  columns: ColumnCount,
-  has_check_digit: Bool,
-  first_column: Position = 300,
-  pitch: Width = 56,
-) -> Layout {
-  Layout { ..Layout.a4(), grid: Grid { first_column, pitch, columns, has_check_digit } }
-}
 
 test "a number is read, whole or a byte at a time" {
   bytes = numbered_page().scan()
@@ -176,6 +153,15 @@ test "no sheet gets the digits of one before it" {
   for at in [1, 3] {
     expect has_verdict(sheets[at].outcome, :missing(held("--------")))
   }
+}
+
+test "a sheet gives its candidate's number in one step, if it has a whole one" {
+  var reader = Reader.new(Layout.numbered_a4())
+  sheets = ["04729158", "04-29158", "04729159", "--------"].flat_map(number => {
+    reader.push(numbered_page(number).scan())
+  })
+
+  expect sheets.map(sheet => sheet.candidate_number()) == ["04729158", none, none, none]
 }
 
 test "a grid needs just one row of questions below it" {
