@@ -137,8 +137,8 @@ pub fn Reader.finish(take self) -> Sheet? {
     sheet.number == old @sheets_done and sheet.outcome is :rejected(:cut_off)
   }
 
-  if @current is none { return none }
-  Sheet { number: @sheets_done, outcome: :rejected(:cut_off) }
+  rejected_candidate = (try @current).rejected_candidate(@layout)
+  Sheet { number: @sheets_done, outcome: :rejected(:cut_off), rejected_candidate }
 }
 
 // A sheet begins when half of its width is in view, and ends when less than a quarter has been for
@@ -184,7 +184,7 @@ fn Reader.add_line(edit self, line: [u8], edit sheets: List<Sheet>) {
   if @current is none
       and extent is some(top)
       and 2 * min(in_view, count_light(line)) >= @layout.paper_width {
-    @current = Scan.new(top)
+    @current = Scan.new(top, if @layout.grid is none { 0 } else { @layout.rows })
   }
 
   edit sheet = @current else return
@@ -197,7 +197,13 @@ fn Reader.add_line(edit self, line: [u8], edit sheets: List<Sheet>) {
   } else {
     outcome = sheet.outcome(@layout)
     prove sheet.bears_out(outcome, @layout, @options)
-    sheets.push(Sheet { number: @sheets_done, outcome })
+    rejected_candidate = if outcome is :rejected(_) {
+      sheet.rejected_candidate(@layout)
+    } else {
+      none
+    }
+
+    sheets.push(Sheet { number: @sheets_done, outcome, rejected_candidate })
     @finished = proof_only(@finished + [sheet])
     @sheets_done += 1
     @current = none

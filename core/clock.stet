@@ -28,7 +28,9 @@ pub type RowClock {
   claim @left_waiting is none or @left_waiting == @left.found.last()
   claim @right_waiting is none or @right_waiting == @right.found.last()
 
-pub fn RowClock.new() -> RowClock { RowClock { left: Track.new(), right: Track.new() } }
+pub fn RowClock.new(rows_to_keep: Int = 0) -> RowClock {
+  RowClock { left: Track.new(rows_to_keep), right: Track.new(rows_to_keep) }
+}
 
 // Whether a line may belong to a row that hasn't been returned yet.
 pub spec fn RowClock.needs(self, line: Int) -> Bool {

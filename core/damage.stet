@@ -6,6 +6,7 @@
 import ./layout { Layout }
 import ./pace { Edge, least }
 import ./timing { Passage }
+import ./track
 
 // How many rows on each side of a row it's compared with.
 const reach = 3
@@ -68,13 +69,13 @@ fn is_squeezed_in(rows: [Passage], at: Size, layout: Layout) -> Bool {
     and rows.all(row => row.left == bar or 2 * row.left.size() > before.size())
 }
 
-// Whether a row may be a false pair, which cut a gap into a bar and two slivers. One of the three
-// may hold a stall, so it's enough that the other two would fit in a gap. Only a long lurch looks
-// the same.
-pub fn may_split_a_gap(sheet: [Passage], row: Size, layout: Layout) -> Bool {
-  some([before, own, after]) = sheet.slice(row - 1, row + 2) else return false
-  (above, below) = (own.left.start - before.left.end, after.left.start - own.left.end)
-  times = Edge.new(around(sheet, row, reach).map(near => near.left), layout).times
+// Whether an edge's bar may be a false one, which cut a gap into a bar and two slivers. One of the
+// three may hold a stall, so it's enough that the other two would fit in a gap. Only a long lurch
+// looks the same.
+pub fn may_split_a_gap(bars: [track.Lines], row: Size, layout: Layout) -> Bool {
+  some([before, own, after]) = bars.slice(row - 1, row + 2) else return false
+  (above, below) = (own.start - before.end, after.start - own.end)
+  times = Edge.new(around(bars, row, reach), layout).times
   bar = 2 * min(row, reach)
   (earlier, later) = (times[..bar - 1], times[bar + 2..])
 
@@ -82,7 +83,7 @@ pub fn may_split_a_gap(sheet: [Passage], row: Size, layout: Layout) -> Bool {
   pace = min(least(earlier.last_items(2) + later.first_items(2)), 1.5 * least(earlier + later))
   gap = pace * F64(layout.row_pitch - layout.bar_height) / F64(layout.bar_height)
   (shorter, longer) = (min(above, below), max(above, below))
-  F64(2 * shorter) < gap and F64(shorter + min(longer, own.left.size())) < gap
+  F64(2 * shorter) < gap and F64(shorter + min(longer, own.size())) < gap
 }
 
 // The fewest and the most lines that a right bar was behind its partner, at their tops or bottoms.

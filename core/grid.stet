@@ -20,6 +20,7 @@ pub fn decide_grid(
     are_decided(columns, measured, sheet, layout, thresholds, trusts_margin)
   }
 
+  bars = sheet.map(row => row.left)
   var rows = List<List<Bounds>>()
   for digit in 0..digit_rows {
     invariant rows.size == digit and every done, bubbles in rows {
@@ -29,7 +30,7 @@ pub fn decide_grid(
 
     // A false row would leave its own questions in doubt, but not a column that's marked in another
     // row, though it moves that digit.
-    if may_split_a_gap(sheet, digit, layout) { return none }
+    if may_split_a_gap(bars, digit, layout) { return none }
     rows.push(try allow_for(find_damage(sheet, digit, layout, trusts_margin), measured[digit]))
   }
 

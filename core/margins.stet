@@ -22,6 +22,11 @@ pub fn Margin.is_too_short(self, layout: Layout) -> Bool {
 // How much too long it certainly is. A stall lengthens it too.
 pub fn Margin.surplus(self) -> F64 { -@most_missing }
 
+// A rubbed bar adds to its margin. If that has gained more than a bar, the rollers stalled in it.
+pub fn Margin.may_be_rubbed(self, layout: Layout) -> Bool {
+  0.0 < @surplus() <= F64(layout.bar_height)
+}
+
 // When the paper came into view or left it, and its extent in that first or last line.
 pub data Sighting { line: Int, extent: Extent }
 

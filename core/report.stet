@@ -6,17 +6,22 @@ import ./candidate { Candidate }
 import ./marks { Answer }
 
 // Sheets are numbered from 0 in the order that they went by, rejected ones included.
-pub data Sheet { number: Size, outcome: Outcome }
+pub data Sheet {
+  number: Size,
+  outcome: Outcome,
+  // The candidate's whole number, if the sheet is rejected and the reader could still tell it.
+  rejected_candidate: Text? = none,
+}
 
 // Whose sheet it is, if the reader could tell.
 pub fn Sheet.candidate_number(self) -> Text? {
   match @outcome {
     :read(reading) => if reading.candidate is some(:number(number)) { number } else { none }
-    :rejected(_) => none
+    :rejected(_) => @rejected_candidate
   }
 }
 
-// A rejected sheet has no answers or digits at all.
+// A rejected sheet has no answers at all.
 pub type Outcome = read(Reading) | rejected(Rejection)
 
 pub type Reading {

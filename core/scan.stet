@@ -8,6 +8,7 @@ import ./layout { Count, Layout, Width }
 import ./line { Extent, sum_darkness }
 import ./margins { End, Sighting }
 import ./marks { Answer, Thresholds }
+import ./placing { is_grid_in_place }
 import ./report { BarCounts, Outcome, Reading, Rejection }
 import ./row { Row }
 import ./rows { Rows }
@@ -46,6 +47,8 @@ pub type Scan {
   resumed_at: Size? = none,
   clock: RowClock,
   drift: Drift,
+  // The drift up to the last row that could be read. Later bars may have the wrong partners.
+  drift_before_fault: Drift,
   rows: Rows,
   // The first reason why a row couldn't be read. No later row is read, but bars are still counted.
   fault: Rejection? = none,
@@ -54,15 +57,20 @@ pub type Scan {
 }
   claim @papers.size == @lines
 
-// Takes where the paper is in the sheet's first line, which has yet to be added.
-pub fn Scan.new(extent: Extent) -> Scan {
+// Takes where the paper is in the sheet's first line, which has yet to be added. The bars of
+// `rows_to_keep` rows are kept, to place the grid if the sheet is rejected.
+pub fn Scan.new(extent: Extent, rows_to_keep: Int = 0) -> Scan {
   claim every layout: Layout, options: Options { result.is_sound(layout, options) }
   claim every layout: Layout, history: History { result.is_remembered_by(history, layout) }
-  claim every layout: Layout, lines: Width { result.keeps_little(layout, lines) }
+  claim every layout: Layout, lines: Width {
+    if rows_to_keep <= layout.rows { result.keeps_little(layout, lines) }
+  }
+
   claim result.papers.is_empty() and result.gap == 0
 
   top = Sighting { line: 0, extent }
-  Scan { top, foot: top, clock: RowClock.new(), drift: Drift.new(), rows: Rows.new() }
+  (clock, drift) = (RowClock.new(rows_to_keep), Drift.new())
+  Scan { top, foot: top, clock, drift, drift_before_fault: drift, rows: Rows.new() }
 }
 
 // No row is skipped or read twice, and no more are kept than the sheet should have.
@@ -107,6 +115,8 @@ pub spec fn Scan.is_remembered_by(self, history: History, layout: Layout) -> Boo
 
 pub spec fn Scan.keeps_little(self, layout: Layout, max_row_lines: Int) -> Bool {
   @rows.keeps_little(layout, max_row_lines)
+    and max(@clock.left.rows_to_keep, @clock.right.rows_to_keep) <= layout.rows
+    and max(@clock.left.kept.size, @clock.right.kept.size) <= 2 * layout.rows
 }
 
 // What a line adds to `papers`. It's nothing until both of the paper's edges have been seen.
@@ -150,6 +160,7 @@ pub fn Scan.add_line(
     @drift.add_row(@edges, passage.tilt())
     if @fault is none and @rows.passages.size < layout.rows {
       @read_row(passage, layout, options.thresholds, history) catch fault { @fault = fault }
+      if @fault is none { @drift_before_fault = @drift }
     }
   }
 
@@ -248,17 +259,35 @@ spec fn Scan.has_candidate(self, reading: Reading, layout: Layout) -> Bool {
   reading.candidate is some(verdict) and verdict.is_verdict_on(@rows.digits, grid.has_check_digit)
 }
 
-fn Scan.margin_fault(self, layout: Layout) -> Rejection? {
+// Whose sheet it is, if it's rejected and its grid can still be trusted.
+pub fn Scan.rejected_candidate(self, layout: Layout) -> Text? {
+  grid = try layout.grid
+  if @rows.digits.is_empty() { return none }
+  :number(number) = identify(@rows.digits, grid.has_check_digit) else return none
+  if @has_grid_in_place(layout) { number } else { none }
+}
+
+fn Scan.has_grid_in_place(self, layout: Layout) -> Bool {
+  (left, right) = (@clock.left, @clock.right)
+  (top, foot) = @ends(layout)
+  left.kept.size == left.bars
+    and right.kept.size == right.bars
+    and @drift_before_fault.agrees_with_bars(layout)
+    and is_grid_in_place(left.kept, right.kept, top, foot, layout, @rows.sped_up.has(0))
+}
+
+fn Scan.ends(self, layout: Layout) -> (End, End) {
   top = End { seen: @top, edges: @drift.first, margin: layout.top_margin }
   foot = End { seen: @foot, edges: @drift.last, margin: layout.bottom_margin }
+  (top, foot)
+}
+
+fn Scan.margin_fault(self, layout: Layout) -> Rejection? {
+  (top, foot) = @ends(layout)
   (above, below) = margins.measure(top, foot, @rows.passages, layout)
   for (row, margin) in [(0, above), (layout.rows - 1, below)] {
     if margin.is_too_short(layout) { return :short_margin }
-
-    // A rubbed bar adds to its margin. If that has gained more than a bar, the rollers stalled in
-    // it.
-    may_be_rubbed = 0.0 < margin.surplus() <= F64(layout.bar_height)
-    if may_be_rubbed and @rows.sped_up.has(Size(row)) { return :slipped }
+    if margin.may_be_rubbed(layout) and @rows.sped_up.has(Size(row)) { return :slipped }
 
     // What seemed a fold may have been the gap beside another sheet, which showed no bars.
     is_far_too_long = margin.surplus() > F64(layout.top_margin + layout.bottom_margin)

@@ -20,12 +20,16 @@ type Surface = backing | paper | bar_since(Size)
 pub type Track {
   surface: Surface = :backing,
   pub readonly bars: Size = 0,
+  // When the first bars went by, with room for a false one in each row.
+  pub readonly kept: List<Lines> = [],
+  pub readonly rows_to_keep: Int,
   // For proofs, the bars that were counted.
   pub readonly found: ProofOnly<List<Lines>> = proof_only([]),
 }
   claim @found.size == @bars
+  claim @kept == @found[..min(@bars, max(2 * @rows_to_keep, 0))]
 
-pub fn Track.new() -> Track { Track {} }
+pub fn Track.new(rows_to_keep: Int = 0) -> Track { Track { rows_to_keep } }
 
 // Whether it's on a bar that had begun by this line.
 pub spec fn Track.needs(self, line: Int) -> Bool { @surface is :bar_since(start) and start <= line }
@@ -52,6 +56,7 @@ pub fn Track.step(edit self, line: Size, darkness: Darkness, min_lines: Int) -> 
   if line - start < min_lines { return none }
   @bars += 1
   bar = Lines { start, end: line }
+  if @kept.size / 2 < @rows_to_keep { @kept.push(bar) }
   @found = proof_only(@found + [bar])
   bar
 }

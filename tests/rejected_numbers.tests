@@ -1,0 +1,148 @@
+// Whose sheet was rejected, on the numbered A4 page. Row r begins at y = 160 + 40r.
+import omr { Layout, Outcome, Reader, Rejection, Sheet }
+import ../simulator { Feed, Page, Side, Stall, ink_brightness, paper_brightness }
+import ./a4 { answered_page_with, numbered_page, patched, with_grid }
+
+const usual = "04729158"
+
+fn sheet_from(page: Page, feed: Feed = Feed {}) -> Sheet {
+  var reader = Reader.new(page.layout)
+  [sheet] = reader.push(page.scan(feed)) else panic("one sheet was fed")
+  sheet
+}
+
+fn folded(y: Int, take page: Page = numbered_page()) -> Page {
+  page.paint(0, y, 1654, 2, 120)
+  page
+}
+
+fn stall(at: Int, lines: Size = 200) -> Feed { Feed { stalls: [Stall { at, lines }] } }
+
+fn rejected(reason: Rejection, take number: Text?) -> Sheet {
+  Sheet { number: 0, outcome: :rejected(reason), rejected_candidate: number }
+}
+
+test "a sheet that's folded among the questions has its number, whole or a byte at a time" {
+  page = folded(each(810, 1370, 2130))
+  expect sheet_from(page) == rejected(:folded, usual)
+  var reader = Reader.new(page.layout), sheets = List<Sheet>()
+  for byte in page.scan().chunks(1) { sheets.append(reader.push(byte)) }
+  expect sheets == [rejected(:folded, usual)]
+}
+
+test "so has one that stalled there" {
+  (tilt, noise) = each((0.0, u8(0)), (0.3, 20))
+  feed = Feed { ..stall(each(810, 1370, 2130)), tilt, noise }
+  expect sheet_from(numbered_page(), feed) == rejected(:stalled, usual)
+}
+
+test "so has one that slipped there" {
+  page = patched([(170, 1350, 44, 40, paper_brightness), (180, 1360, 24, 14, 55)])
+  expect sheet_from(page, stall(1377, 40)) == rejected(:slipped, usual)
+}
+
+fn folded_with_mark(number: Str, column: Int, digit: Int, darkness: u8) -> Sheet {
+  var page = numbered_page(number)
+  page.mark_digit(column, digit, darkness)
+  sheet_from(folded(1370, page))
+}
+
+test "a rejected sheet has no number if a column is blank or too close" {
+  expect folded_with_mark("04-29158", 2, 7, 101) == rejected(:folded, usual)
+  expect folded_with_mark("04-29158", 2, 7, 100) == rejected(:folded, none)
+  expect folded_with_mark(usual, 0, 9, 160) == rejected(:folded, usual)
+  expect folded_with_mark(usual, 0, 9, 161) == rejected(:folded, none)
+  expect sheet_from(folded(1370, numbered_page("--------"))) == rejected(:folded, none)
+}
+
+test "a rejected sheet's number has passed any check, and keeps its zeros" {
+  expect sheet_from(folded(1370, numbered_page("04729159"))) == rejected(:folded, none)
+  unchecked = numbered_page("04729159", with_grid(8, false))
+  expect sheet_from(folded(1370, unchecked)) == rejected(:folded, "04729159")
+  expect sheet_from(folded(1370, numbered_page("00000000"))) == rejected(:folded, "00000000")
+}
+
+test "trouble in the grid costs the number, and so may trouble just below it" {
+  expect sheet_from(folded(290)) == rejected(:folded, none)
+  expect sheet_from(numbered_page(), stall(290)) == rejected(:stalled, none)
+  uneven = patched([(412, 440, 24, 14, 55)], "04-29158")
+  expect sheet_from(uneven, stall(457, 40)) == rejected(:slipped, none)
+  expect [rejected(:folded, usual), rejected(:folded, none)].has(sheet_from(folded(570)))
+}
+
+test "each sheet in a stack gives its own number, whether it's read or rejected" {
+  var reader = Reader.new(Layout.numbered_a4())
+  sheets = reader.push(
+    folded(1370).scan()
+      + folded(290).scan()
+      + numbered_page("12345674").scan(stall(1370))
+      + numbered_page("04-29158").scan()
+      + numbered_page().scan()
+  )
+
+  expect sheets.map(sheet => sheet.number) == [0, 1, 2, 3, 4]
+  expect sheets[..3].map(sheet => sheet.outcome)
+    == [:rejected(:folded), :rejected(:folded), :rejected(:stalled)]
+  expect sheets[3].outcome is :read(reading) and reading.candidate is some(:incomplete(_))
+  expect sheets[4].outcome is :read(_)
+  expect sheets.map(sheet => sheet.candidate_number()) == [usual, none, "12345674", none, usual]
+}
+
+test "a sheet with no grid has no number" {
+  sound = sheet_from(answered_page_with([]))
+  expect sound.outcome is :read(_) and sound.candidate_number() is none
+  expect sheet_from(folded(1370, answered_page_with([]))) == rejected(:folded, none)
+}
+
+test "a harmless stall above or in the grid doesn't cost a folded sheet its number" {
+  expect sheet_from(folded(1370), stall(each(80, 310), 40)) == rejected(:folded, usual)
+}
+
+// With no check digit, and no mark in rows 0, 3, 9 or 10, rows that slide still give a whole
+// number.
+fn unchecked_page() -> Page {
+  var page = Page.new(with_grid(8, false))
+  page.mark_number("14728158")
+  page
+}
+
+fn with_bars(take page: Page, lost: [Int], added: [Int], sides: [Side] = Side.all) -> Page {
+  for side in sides {
+    for row in lost { page.paint_bar(side, page.row_top(row), paper_brightness) }
+    for row in added { page.paint_bar(side, page.row_top(row), ink_brightness) }
+  }
+
+  page
+}
+
+test "a fold doesn't hide that a lost pair and a false one in a margin have moved the digits" {
+  (lost, added) = each((40, -1), (0, 50), (3, 50))
+  var page = with_bars(unchecked_page(), [lost], [added])
+
+  // The second fold cuts a bar short, as if the paper had sped up.
+  (y, height) = each((1370, 2), (1360, 12))
+  page.paint(0, y, 1654, height, 120)
+  expect sheet_from(page) == rejected(:folded, none)
+}
+
+test "nor that a false pair between two later rows has made up the count" {
+  var page = folded(1370, with_bars(unchecked_page(), [each(0, 3)], []))
+  for x in [40, 1514] { page.paint(x, 1786, 40, 7, ink_brightness) }
+  expect sheet_from(page) == rejected(:folded, none)
+}
+
+test "nor that the first row is rubbed, and hadn't sped up" {
+  var page = folded(1370, patched([(300, 168, 24, 16, 105)], "-4729158"))
+  for x in [40, 1514] {
+    page.paint(x, 160, 40, 8, paper_brightness)
+    page.paint(x, 168, 40, 16, ink_brightness)
+  }
+
+  expect sheet_from(page) == rejected(:folded, none)
+}
+
+test "a stall doesn't hide that the grid's bars had the wrong partners" {
+  var page = with_bars(Page.new(with_grid(1, false, 90)), [each(19, 49)], [-1], [:left])
+  page.mark_number("4")
+  expect sheet_from(page, Feed { ..stall(850), tilt: -0.8 }) == rejected(:stalled, none)
+}
