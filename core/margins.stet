@@ -22,6 +22,10 @@ pub fn Margin.is_too_short(self, layout: Layout) -> Bool {
 // How much too long it certainly is. A stall lengthens it too.
 pub fn Margin.surplus(self) -> F64 { -@most_missing }
 
+pub fn Margin.is_too_long(self, layout: Layout) -> Bool {
+  @surplus() >= F64(layout.row_pitch) / 2.0
+}
+
 // A rubbed bar adds to its margin. If that has gained more than a bar, the rollers stalled in it.
 pub fn Margin.may_be_rubbed(self, layout: Layout) -> Bool {
   0.0 < @surplus() <= F64(layout.bar_height)

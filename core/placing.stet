@@ -5,39 +5,138 @@
 // rejected sheet's reason only names one fault, so it has to show that too.
 
 import ./damage { find_damage, may_split_a_gap }
-import ./layout { Layout }
+import ./layout { Layout, digit_rows }
 import ./margins { End }
 import ./timing { Passage }
 import ./track { Lines }
 
-// Takes all the bars of each edge, whose first ten are known to be partners. `trusts_margin` says
-// that the digits only hold if the first row isn't rubbed.
-pub fn is_grid_in_place(
+// What was seen of a sheet. The first ten bars of its two edges are known to be partners.
+pub data Outline {
   left: [Lines],
   right: [Lines],
   top: End,
   foot: End,
-  layout: Layout,
-  trusts_margin: Bool,
-) -> Bool {
-  if left.size != layout.rows or right.size != layout.rows { return false }
-  for at in 0..layout.rows {
-    if may_split_a_gap(left, at, layout) or may_split_a_gap(right, at, layout) { return false }
-  }
-
-  (above, below) = margins.measure(top, foot, undamaged_rows(left, right, layout), layout)
-  if above.is_too_short(layout) or (trusts_margin and above.may_be_rubbed(layout)) { return false }
-  not below.is_too_short(layout)
+  // The line where the paper's whole width last came back into view.
+  fold_end: Size?,
 }
 
-// A bar that's cut short would pass for a change of speed, and so excuse a short margin. The end
-// rows stay, since the margins are measured from them.
-fn undamaged_rows(left: [Lines], right: [Lines], layout: Layout) -> List<Passage> {
-  rows = List.filled_by(left.size, at => Passage { left: left[at], right: right[at] })
-  var kept = List<Passage>()
-  for at, row in rows {
-    if at == 0 or at == rows.size - 1 or find_damage(rows, at, layout) is none { kept.push(row) }
+// `trusts_margin` says that the digits only hold if the first row isn't rubbed.
+pub fn Outline.has_grid_in_place(self, layout: Layout, trusts_margin: Bool) -> Bool {
+  (left, right) = (@true_bars(@left, layout), @true_bars(@right, layout))
+  rows =
+    List.filled_by(min(left.size, right.size), at => Passage { left: left[at], right: right[at] })
+  (above, below) =
+    margins.measure(@top, @foot, undamaged(rows, layout) + [last_row(left, right)], layout)
+
+  // A false bar that wasn't found below the grid may be above it.
+  if max(left.size, right.size) > layout.rows or above.is_too_short(layout) { return false }
+  if trusts_margin and above.may_be_rubbed(layout) { return false }
+  if below.is_too_short(layout) { return false }
+
+  // What may be a lost row is only taken for a stall if no bar is missing, and the last are sound.
+  if above.is_too_long(layout) or has_room_in_grid(left, layout) {
+    return rows.size == layout.rows and find_damage(rows, rows.size - 1, layout) is none
+  }
+
+  [left, right].all(bars => bars.size + Int(@has_fold_on_a_row(bars, layout)) >= layout.rows)
+}
+
+fn has_room_in_grid(bars: [Lines], layout: Layout) -> Bool {
+  any at in 1..digit_rows { has_room_between(bars[at - 1], bars[at], layout) }
+}
+
+// Leaves out the false bars below the grid. A dark fold that's tilted makes one on each edge.
+fn Outline.true_bars(self, bars: [Lines], layout: Layout) -> List<Lines> {
+  var kept = List<Lines>()
+  for at, bar in bars {
+    if at < digit_rows or not is_in_a_gap(bars, at, layout) { kept.push(bar) }
+  }
+
+  // Below the last row, there's no gap to know it by.
+  if kept.size - 1 == layout.rows and @fold_end is some(fold) and fold > kept[layout.rows].start {
+    kept.truncate(layout.rows)
   }
 
   kept
+}
+
+fn is_in_a_gap(bars: [Lines], at: Size, layout: Layout) -> Bool {
+  (before, usual) = (bars[at - 1], usual_bar(bars, at))
+  after = bars.get(at + 1) else {
+    gap = F64(layout.row_pitch - layout.bar_height)
+    return length(bars[at].end - before.end, usual, layout) < gap
+  }
+
+  may_split_a_gap(bars, at, layout)
+    or not (has_room_between(before, after, layout)
+      or is_more_than_a_gap(after.start - before.end, usual, layout))
+}
+
+// How many lines the bars near this one took, though a few may hold stalls or folds.
+fn usual_bar(bars: [Lines], at: Size) -> Size {
+  sizes = bars[at - 3..].first_items(7).map(bar => bar.size()).sorted()
+  sizes[(sizes.size - 1) / 2]
+}
+
+// Whether there may have been a row between two bars. Either of them may hold a stall.
+fn has_room_between(before: Lines, after: Lines, layout: Layout) -> Bool {
+  is_more_than_a_gap(after.start - before.end, min(before.size(), after.size()), layout)
+}
+
+// A swing can make a gap seem longer, but by less than a third of a row.
+fn is_more_than_a_gap(lines: Int, bar_lines: Int, layout: Layout) -> Bool {
+  length(lines, bar_lines, layout) > F64(layout.row_pitch) * 4.0 / 3.0 - F64(layout.bar_height)
+}
+
+// How much paper went by in some lines, if a bar took `bar_lines`.
+fn length(lines: Int, bar_lines: Int, layout: Layout) -> F64 {
+  F64(lines) / F64(bar_lines) * F64(layout.bar_height)
+}
+
+// Whether a fold below the grid seems to have hidden a bar, or joined two into one.
+fn Outline.has_fold_on_a_row(self, bars: [Lines], layout: Layout) -> Bool {
+  fold = @fold_end else return false
+
+  // On a tilted sheet, another bar may begin before the fold has left the other edge.
+  begun = bars.count(bar => bar.start < fold)
+  for at in max(begun - 2, digit_rows)..begun {
+    (bar, usual) = (bars[at], usual_bar(bars, at))
+    is_double = length(bar.size() - usual, usual, layout) > F64(layout.row_pitch) * 2.0 / 3.0
+
+    // A fold that only hid the next bar's top has left its end where it was.
+    hides_next = match bars.get(at + 1) {
+      some(after) => has_room_between(bar, after, layout)
+        and is_more_than_a_gap(after.end - usual - bar.end, usual, layout)
+      none => is_more_than_a_gap(fold - bar.end, usual, layout)
+    }
+
+    if is_double or hides_next { return true }
+  }
+
+  false
+}
+
+// A bar that's cut short would pass for a change of speed, and so excuse a short margin. The first
+// row always stays, since the top margin is measured from it, and the last never does.
+fn undamaged(rows: [Passage], layout: Layout) -> List<Passage> {
+  var kept: List<Passage> = [rows[0]]
+  for at in 1..rows.size - 1 {
+    if find_damage(rows, at, layout) is none { kept.push(rows[at]) }
+  }
+
+  kept
+}
+
+// What the bottom margin is measured from. The two edges' last bars may not be partners, or may
+// have a stall between them, so the lower one stands for both.
+fn last_row(left: [Lines], right: [Lines]) -> Passage {
+  (last_left, last_right) = (last_bar(left), last_bar(right))
+  lower = if last_left.end > last_right.end { last_left } else { last_right }
+  Passage { left: lower, right: lower }
+}
+
+// Leaves off what a fold may have added to it.
+fn last_bar(bars: [Lines]) -> Lines {
+  (before, last) = (bars[bars.size - 2], bars[bars.size - 1])
+  Lines { start: last.start, end: min(last.end, last.start + before.size()) }
 }

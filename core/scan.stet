@@ -8,7 +8,7 @@ import ./layout { Count, Layout, Width }
 import ./line { Extent, sum_darkness }
 import ./margins { End, Sighting }
 import ./marks { Answer, Thresholds }
-import ./placing { is_grid_in_place }
+import ./placing { Outline }
 import ./report { BarCounts, Outcome, Reading, Rejection }
 import ./row { Row }
 import ./rows { Rows }
@@ -45,6 +45,10 @@ pub type Scan {
   // back.
   pub readonly gap: Size = 0,
   resumed_at: Size? = none,
+  // The last line that showed both edges, and the line where they last came back. A tilted fold
+  // may only hide one at a time.
+  whole_at: Size = 0,
+  whole_again_at: Size? = none,
   clock: RowClock,
   drift: Drift,
   // The drift up to the last row that could be read. Later bars may have the wrong partners.
@@ -177,6 +181,8 @@ fn Scan.follow_paper(edit self, extent: Extent, layout: Layout) {
     @offset = found
     @edges = extent
     @is_offset_fresh = true
+    if @lines > @whole_at + 1 { @whole_again_at = @lines }
+    @whole_at = @lines
   }
 }
 
@@ -270,10 +276,11 @@ pub fn Scan.rejected_candidate(self, layout: Layout) -> Text? {
 fn Scan.has_grid_in_place(self, layout: Layout) -> Bool {
   (left, right) = (@clock.left, @clock.right)
   (top, foot) = @ends(layout)
+  outline = Outline { left: left.kept, right: right.kept, top, foot, fold_end: @whole_again_at }
   left.kept.size == left.bars
     and right.kept.size == right.bars
     and @drift_before_fault.agrees_with_bars(layout)
-    and is_grid_in_place(left.kept, right.kept, top, foot, layout, @rows.sped_up.has(0))
+    and outline.has_grid_in_place(layout, @rows.sped_up.has(0))
 }
 
 fn Scan.ends(self, layout: Layout) -> (End, End) {

@@ -1,5 +1,5 @@
 // Whose sheet was rejected, on the numbered A4 page. Row r begins at y = 160 + 40r.
-import omr { Layout, Outcome, Reader, Rejection, Sheet }
+import omr { BarCounts, Layout, Reader, Rejection, Sheet }
 import ../simulator { Feed, Page, Side, Stall, ink_brightness, paper_brightness }
 import ./a4 { answered_page_with, numbered_page, patched, with_grid }
 
@@ -145,4 +145,37 @@ test "a stall doesn't hide that the grid's bars had the wrong partners" {
   var page = with_bars(Page.new(with_grid(1, false, 90)), [each(19, 49)], [-1], [:left])
   page.mark_number("4")
   expect sheet_from(page, Feed { ..stall(850), tilt: -0.8 }) == rejected(:stalled, none)
+}
+
+fn miscounted(left: Size, right: Size, take number: Text?) -> Sheet {
+  rejected(:wrong_bar_count(BarCounts { left, right }), number)
+}
+
+test "a dark, tilted fold that passes for a pair of bars doesn't cost the number" {
+  page = patched([(0, each(826, 1386, 2106, 2146, 2156), 1654, 6, 20)])
+  feed = each(Feed {}, Feed { first_speed: 0.8, last_speed: 1.3 }, Feed { wobble: 0.3 })
+  expect sheet_from(page, Feed { ..feed, tilt: 0.35 }) == miscounted(51, 51, usual)
+}
+
+test "nor does a fold that hides a pair, or joins two" {
+  page = patched([(0, each(1359, 1379, 2099, 2119), 1654, 22, 20)])
+  expect sheet_from(page, Feed { first_speed: 1.2, last_speed: 1.9 }) == miscounted(49, 49, usual)
+}
+
+test "a fold that passes for a pair of bars doesn't stand in for one that the grid has lost" {
+  var page = with_bars(unchecked_page(), [each(0, 3)], [])
+  page.paint(0, each(1386, 2146, 2156, 2200), 1654, 6, 20)
+  sheet = sheet_from(page, Feed { tilt: 0.35 })
+  expect sheet.outcome is :rejected(_) and sheet.candidate_number() is none
+}
+
+test "a stall beside a fold doesn't pass for the row that the grid has lost" {
+  page = folded(1370, with_bars(unchecked_page(), [each(0, 3)], []))
+  expect sheet_from(page, stall(1365, 40)) == miscounted(49, 49, none)
+}
+
+test "a false pair above the grid gives no number, though a stall or a swing hides the margin" {
+  page = with_bars(unchecked_page(), [], [-1])
+  feed = each(Feed {}, stall(50, 40), Feed { wobble: 0.3 })
+  expect sheet_from(page, feed) == miscounted(51, 51, none)
 }
