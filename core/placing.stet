@@ -31,6 +31,9 @@ pub fn Outline.has_grid_in_place(self, layout: Layout, trusts_margin: Bool) -> B
   // A false bar that wasn't found below the grid may be above it.
   if max(left.size, right.size) > layout.rows or above.is_too_short(layout) { return false }
   if trusts_margin and above.may_be_rubbed(layout) { return false }
+
+  // Without the paper's foot, the count says nothing. Only the count shows a lurch over a whole
+  // row.
   if below.is_too_short(layout) { return false }
 
   // What may be a lost row is only taken for a stall if no bar is missing, and the last are sound.
@@ -38,7 +41,8 @@ pub fn Outline.has_grid_in_place(self, layout: Layout, trusts_margin: Bool) -> B
     return rows.size == layout.rows and find_damage(rows, rows.size - 1, layout) is none
   }
 
-  [left, right].all(bars => bars.size + Int(@has_fold_on_a_row(bars, layout)) >= layout.rows)
+  // The grid's bars are partners, so it's enough that one edge has lost none.
+  [left, right].any(bars => bars.size + Int(@has_fold_on_a_row(bars, layout)) >= layout.rows)
 }
 
 fn has_room_in_grid(bars: [Lines], layout: Layout) -> Bool {

@@ -179,3 +179,55 @@ test "a false pair above the grid gives no number, though a stall or a swing hid
   feed = each(Feed {}, stall(50, 40), Feed { wobble: 0.3 })
   expect sheet_from(page, feed) == miscounted(51, 51, none)
 }
+
+test "one edge may lose a bar among the questions, but not in the grid" {
+  feed = Feed { tilt: each(0.0, -0.8, 0.8), last_speed: 1.3 }
+  expect sheet_from(with_bars(unchecked_page(), [each(16, 49)], [], [:left]), feed)
+    == miscounted(49, 50, "14728158")
+  expect sheet_from(with_bars(unchecked_page(), [0], [], [:left]), feed) == miscounted(49, 50, none)
+}
+
+// The two scans have the very same bars.
+test "a lost pair gives no number, since a stall and a lurch over a row of the grid look like it" {
+  expect sheet_from(with_bars(unchecked_page(), [29], [])) == miscounted(49, 49, none)
+  page = unchecked_page()
+  var bytes = page.scan(stall(1350, 40)), reader = Reader.new(page.layout)
+  bytes.remove_range(274 * 1920, 314 * 1920)
+  expect reader.push(bytes) == [miscounted(49, 49, none)]
+}
+
+fn cut_off(bytes: [u8], layout: Layout, y: Int) -> Sheet? {
+  var reader = Reader.new(layout)
+  expect reader.push(bytes[..(4 + y) * 1920]) == []
+  reader.finish()
+}
+
+test "a sheet that the input ends in has its number, if its foot had gone by" {
+  page = numbered_page()
+  expect cut_off(page.scan(), page.layout, 2310) == rejected(:cut_off, usual)
+  expect cut_off(page.scan(), page.layout, each(100, 530)) == rejected(:cut_off, none)
+}
+
+test "losing the sheet's foot doesn't hide a lurch over a row of the grid" {
+  var page = unchecked_page()
+  page.paint(0, 1770, 1654, 20, 120)
+  var bytes = page.scan(), reader = Reader.new(page.layout)
+  bytes.remove_range(274 * 1920, 314 * 1920)
+  expect cut_off(bytes, page.layout, 1370) == rejected(:cut_off, none)
+  expect reader.push(bytes).map(sheet => sheet.candidate_number()) == [none, none]
+}
+
+test "the answers below a long fold never become a number, even with a narrow top margin" {
+  var page = Page.new(Layout { ..with_grid(1, false, 180), top_margin: each(18, 160) })
+  page.mark(13, 0)
+  page.paint(0, page.row_top(20) - 38, 1654, 20, 120)
+  var reader = Reader.new(page.layout)
+  sheets = reader.push(page.scan())
+  expect sheets.size > 1 and sheets.all(sheet => sheet.candidate_number() is none)
+}
+
+test "two sheets that come back as one have no number" {
+  var reader = Reader.new(Layout.numbered_a4())
+  joined = numbered_page().scan()[..2304 * 1920] + numbered_page("12345674").scan()
+  expect reader.push(joined) == [miscounted(100, 100, none)]
+}
