@@ -32,8 +32,7 @@ pub fn Outline.has_grid_in_place(self, layout: Layout, trusts_margin: Bool) -> B
   if max(left.size, right.size) > layout.rows or above.is_too_short(layout) { return false }
   if trusts_margin and above.may_be_rubbed(layout) { return false }
 
-  // Without the paper's foot, the count says nothing. Only the count shows a lurch over a whole
-  // row.
+  // Without the paper's foot, the count says nothing, and only that shows a lurch over a whole row.
   if below.is_too_short(layout) { return false }
 
   // What may be a lost row is only taken for a stall if no bar is missing, and the last are sound.
@@ -56,12 +55,37 @@ fn Outline.true_bars(self, bars: [Lines], layout: Layout) -> List<Lines> {
     if at < digit_rows or not is_in_a_gap(bars, at, layout) { kept.push(bar) }
   }
 
-  // Below the last row, there's no gap to know it by.
-  if kept.size - 1 == layout.rows and @fold_end is some(fold) and fold > kept[layout.rows].start {
-    kept.truncate(layout.rows)
+  // If there's still one too many, less evidence will do for a bar that's at the fold.
+  if kept.size - 1 == layout.rows
+      and @bars_at_fold(kept).last_where(at => may_be_a_fold(kept, at, layout)) is some(at) {
+    _ = kept.remove(at)
   }
 
   kept
+}
+
+// The last bar below the grid to begin by the fold's end, and the one before it. On a tilted
+// sheet, the next may begin before the fold has left the other edge.
+fn Outline.bars_at_fold(self, bars: [Lines]) -> List<Size> {
+  fold = @fold_end else return []
+  begun = bars.count(bar => bar.start <= fold)
+  [begun - 2, begun - 1].filter(at => at >= digit_rows).map(at => Size(at))
+}
+
+fn may_be_a_fold(bars: [Lines], at: Size, layout: Layout) -> Bool {
+  // Below the last row, there's no gap to know it by.
+  some([before, bar, after]) = bars.slice(at - 1, at + 2) else return true
+  usual = usual_bar(bars, at)
+
+  // A fold at the paper's edge can move a narrow track off a bar, which breaks that in two or
+  // cuts off its top.
+  is_broken = 2 * (bar.end - before.start) < 3 * usual and bar.size() < usual
+  is_next_cut = 4 * after.size() < 3 * usual
+  nearest = if is_next_cut { before.size() } else { min(before.size(), after.size()) }
+
+  // The nearest bars follow a swing best, but they may hold stalls.
+  pace = nearest.clamp(usual, usual + usual / 2)
+  is_broken or not is_more_than_a_gap(after.start - before.end, pace, layout)
 }
 
 fn is_in_a_gap(bars: [Lines], at: Size, layout: Layout) -> Bool {
@@ -99,11 +123,7 @@ fn length(lines: Int, bar_lines: Int, layout: Layout) -> F64 {
 
 // Whether a fold below the grid seems to have hidden a bar, or joined two into one.
 fn Outline.has_fold_on_a_row(self, bars: [Lines], layout: Layout) -> Bool {
-  fold = @fold_end else return false
-
-  // On a tilted sheet, another bar may begin before the fold has left the other edge.
-  begun = bars.count(bar => bar.start < fold)
-  for at in max(begun - 2, digit_rows)..begun {
+  for at in @bars_at_fold(bars) {
     (bar, usual) = (bars[at], usual_bar(bars, at))
     is_double = length(bar.size() - usual, usual, layout) > F64(layout.row_pitch) * 2.0 / 3.0
 
@@ -111,7 +131,7 @@ fn Outline.has_fold_on_a_row(self, bars: [Lines], layout: Layout) -> Bool {
     hides_next = match bars.get(at + 1) {
       some(after) => has_room_between(bar, after, layout)
         and is_more_than_a_gap(after.end - usual - bar.end, usual, layout)
-      none => is_more_than_a_gap(fold - bar.end, usual, layout)
+      none => @fold_end is some(fold) and is_more_than_a_gap(fold - bar.end, usual, layout)
     }
 
     if is_double or hides_next { return true }

@@ -1,5 +1,5 @@
 // What the tests on the full A4 page share.
-import omr { Answer, ColumnCount, Grid, Layout, Outcome, Position, Reader, Width }
+import omr { Answer, ColumnCount, Grid, Layout, Outcome, Position, Reader, Sheet, Width }
 import ../simulator { Feed, Page }
 
 // Each patch is an x, a y, a width and a height.
@@ -36,6 +36,12 @@ pub fn with_grid(
   pitch: Width = 56,
 ) -> Layout {
   Layout { ..Layout.a4(), grid: Grid { first_column, pitch, columns, has_check_digit } }
+}
+
+pub fn sheet_from(page: Page, feed: Feed = Feed {}) -> Sheet {
+  var reader = Reader.new(page.layout)
+  [sheet] = reader.push(page.scan(feed)) else panic("one sheet was fed")
+  sheet
 }
 
 pub fn read(page: Page, feed: Feed = Feed {}) -> Outcome {

@@ -1,17 +1,17 @@
 // Random numbers, feeds and damage. What each column should hold comes from the mean darkness of
 // its bubbles on the paper, and never from the reader's own code.
-import omr { Answer, Candidate, Grid, Layout, Outcome }
+import omr { Answer, Candidate, Count, Grid, Layout, Outcome }
 import random
 import ../core/samples { held }
 import ../simulator { Feed, Page, Stall, ink_brightness, paper_brightness }
-import ./a4 { read, read_bytes }
+import ./a4 { read, read_bytes, sheet_from }
 import ./drawing { Wear, between, damage_bars, is_allowed, random_feed, scribble }
 
 const sensors = 440
 
 // A narrow form with the A4 form's bars and bubbles, 3 digits and 4 answered questions. The grid's
 // columns may line up with the choices, or partly, or not at all.
-fn random_form(edit rng: random.Rng) -> Page {
+fn random_form(edit rng: random.Rng, rows: Count = 14) -> Page {
   (first_column, pitch) = (rng.between(80, 110), rng.between(34, 40))
   var page = Page.new(Layout {
     ..Layout.a4(),
@@ -19,7 +19,7 @@ fn random_form(edit rng: random.Rng) -> Page {
     paper_width: 280,
     bar_width: 10,
     right_bar: 216,
-    rows: 14,
+    rows,
     top_margin: 60,
     bottom_margin: 60,
     blocks: [90],
@@ -44,8 +44,8 @@ fn corner(page: Page, column: Int, digit: Int) -> (Int, Int) {
 
 // One column may have an uneven mark in this row, with pencil beside it, and a rival in any row.
 // Firm marks in the others give the reader no more chances to reject the sheet.
-fn page_marked_in(row: Int, edit rng: random.Rng) -> Page {
-  var page = random_form(edit rng)
+fn page_marked_in(row: Int, edit rng: random.Rng, rows: Count = 14) -> Page {
+  var page = random_form(edit rng, rows)
   column = rng.below(3)
   for step in 1..3 {
     page.mark_digit((column + step) % 3, (row + rng.between(1, 9)) % 10)
@@ -184,4 +184,55 @@ test "a false pair between the grid's rows never stands in for a lost one" (seed
     feed.stalls.push(Stall { at: top + rng.between(-40, 40), lines: rng.below(40) })
     expect read(page, feed) is :rejected(_)
   }
+}
+
+// Adds a fold or a stall in rows 16 to 21, or the gaps between them.
+fn add_trouble(edit page: Page, edit feed: Feed, edit rng: random.Rng) {
+  y = rng.between(page.row_top(16), page.row_top(21) + 20)
+  if rng.chance(0.3) {
+    feed.stalls.push(Stall { at: y, lines: rng.below(300) })
+    return
+  }
+
+  // A fold is shorter than the least gap, even where the paper is slowest.
+  slowest = min(feed.first_speed, feed.last_speed) * (1.0 - feed.wobble)
+  page.paint(0, y, 280, rng.between(1, (14.0 * slowest).to_int_clamped(1, 14)), u8(rng.below(128)))
+}
+
+fn keeps_its_number(seed: Int) -> Bool {
+  var rng = random.new(seed)
+  var page = page_marked_in(rng.below(10), edit rng, rows: 22)
+  (max_tilt, max_wobble) = [(0.0, 0.4), (3.0, 0.4), (7.0, 0.05)][rng.below(3)]
+  var feed = feed_within(edit rng, max_tilt, max_wobble)
+  sound = sheet_from(page, feed)
+  add_trouble(edit page, edit feed, edit rng)
+  sound.outcome is :rejected(_)
+    or sheet_from(page, feed).candidate_number() == sound.candidate_number()
+}
+
+test "one fold or stall among the questions doesn't change or cost a number" (seed: Int) {
+  expect keeps_its_number(seed)
+}
+
+// In the first three it's in the slowest gap of a strong swing, and in the rest it breaks a bar.
+test "nor does a fold whose false bar is hard to find" {
+  expect keeps_its_number(each(7989, 11452, 27434, 4976, 10747, 11052, 20766))
+}
+
+test "a fold or a stall doesn't let lost or false bars give a wrong number" (seed: Int) {
+  var rng = random.new(seed)
+  var page = random_form(edit rng, rows: 22)
+  number = rng.below(1000).zero_pad(3)
+  page.mark_number(number)
+  (lost, added) = (rng.below(14), [-1, 22][rng.below(2)])
+  for (row, brightness) in [(lost, paper_brightness), (added, ink_brightness)] {
+    for x in [40, 216] {
+      if rng.chance(0.8) { page.paint(x, page.row_top(row), 10, 20, brightness) }
+    }
+  }
+
+  var feed = feed_within(edit rng, 3.0, 0.0)
+  add_trouble(edit page, edit feed, edit rng)
+  given = sheet_from(page, feed).candidate_number()
+  expect given is none or given == number
 }

@@ -164,3 +164,38 @@ test "a tight grid full of junk gets the same verdict however the bytes are cut"
 
   expect count > 50
 }
+
+// Sixteen sound rows with a 4 in the grid's only column, and then junk.
+fn grid_then_junk(edit rng: random.Rng, layout: Layout) -> List<u8> {
+  var bytes = List<u8>()
+  for at in 0..33 {
+    var line = List.filled(layout.sensors, u8(0))
+    line[..layout.paper_width].fill(255)
+    if at % 2 == 1 {
+      for x in [layout.left_bar, layout.right_bar] { line[x..][..layout.bar_width].fill(0) }
+    }
+
+    if at == 9 { line[layout.blocks[0]..][..layout.bubble_width].fill(0) }
+    bytes.extend(line)
+  }
+
+  bytes + random_bytes(edit rng, layout)[..rng.below(100) * layout.sensors]
+}
+
+test "junk below a grid may cost the number, but never changes it" {
+  var count = 0
+  for seed in 0..300 {
+    var rng = random.new(seed)
+    tight = random_layout(edit rng)
+    grid = Grid { first_column: tight.blocks[0], pitch: 1, columns: 1, has_check_digit: false }
+    layout = Layout { ..tight, row_pitch: 2, rows: rng.between(16, 24), grid }
+    options = Options { min_bar_lines: 1, is_always_upright: true }
+    bytes = grid_then_junk(edit rng, layout)
+    if read(bytes, layout, options, bytes.size)[0].candidate_number() is some(number) {
+      expect number == "4"
+      count += 1
+    }
+  }
+
+  expect count > 10
+}

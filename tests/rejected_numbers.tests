@@ -1,15 +1,9 @@
 // Whose sheet was rejected, on the numbered A4 page. Row r begins at y = 160 + 40r.
 import omr { BarCounts, Layout, Reader, Rejection, Sheet }
 import ../simulator { Feed, Page, Side, Stall, ink_brightness, paper_brightness }
-import ./a4 { answered_page_with, numbered_page, patched, with_grid }
+import ./a4 { answered_page_with, numbered_page, patched, sheet_from, with_grid }
 
 const usual = "04729158"
-
-fn sheet_from(page: Page, feed: Feed = Feed {}) -> Sheet {
-  var reader = Reader.new(page.layout)
-  [sheet] = reader.push(page.scan(feed)) else panic("one sheet was fed")
-  sheet
-}
 
 fn folded(y: Int, take page: Page = numbered_page()) -> Page {
   page.paint(0, y, 1654, 2, 120)
@@ -94,8 +88,10 @@ test "a sheet with no grid has no number" {
   expect sheet_from(folded(1370, answered_page_with([]))) == rejected(:folded, none)
 }
 
-test "a harmless stall above or in the grid doesn't cost a folded sheet its number" {
-  expect sheet_from(folded(1370), stall(each(80, 310), 40)) == rejected(:folded, usual)
+test "a harmless stall or fold above or in the grid doesn't cost the number" {
+  y = each(80, 310)
+  expect sheet_from(folded(1370), stall(y, 40)) == rejected(:folded, usual)
+  expect sheet_from(folded(y), stall(1370)) == rejected(:stalled, usual)
 }
 
 // With no check digit, and no mark in rows 0, 3, 9 or 10, rows that slide still give a whole
