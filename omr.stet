@@ -71,6 +71,10 @@ spec fn Reader.has_reported(self, sheets: [Sheet], first: Int) -> Bool {
     sheet.number == first + at
       and @finished.get(first + at) is some(scan)
       and scan.bears_out(sheet.outcome, @layout, @options)
+      and match sheet.outcome {
+        :read(_) => sheet.rejected_candidate is none
+        :rejected(_) => scan.bears_out_number(sheet.rejected_candidate, @layout, @options)
+      }
   }
 }
 
@@ -134,7 +138,10 @@ pub fn Reader.push(edit self, chunk: [u8]) -> List<Sheet> {
 pub fn Reader.finish(take self) -> Sheet? {
   claim (result is none) == (old @current is none)
   claim if result is some(sheet) {
-    sheet.number == old @sheets_done and sheet.outcome is :rejected(:cut_off)
+    sheet.number == old @sheets_done
+      and sheet.outcome is :rejected(:cut_off)
+      and old @current is some(scan)
+      and scan.bears_out_number(sheet.rejected_candidate, old @layout, old @options)
   }
 
   rejected_candidate = (try @current).rejected_candidate(@layout)

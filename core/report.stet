@@ -15,6 +15,12 @@ pub data Sheet {
 
 // Whose sheet it is, if the reader could tell.
 pub fn Sheet.candidate_number(self) -> Text? {
+  claim if @outcome is :read(reading) {
+    if reading.candidate is some(:number(number)) { result == number } else { result is none }
+  } else {
+    result == @rejected_candidate
+  }
+
   match @outcome {
     :read(reading) => if reading.candidate is some(:number(number)) { number } else { none }
     :rejected(_) => @rejected_candidate

@@ -44,6 +44,18 @@ pub spec fn Rows.is_sound(self, layout: Layout, thresholds: Thresholds) -> Bool 
     and @has_right_digits(layout, thresholds)
 }
 
+// Any digits come from the first ten rows, even once a later row has failed.
+pub spec fn Rows.has_sound_digits(self, layout: Layout, thresholds: Thresholds) -> Bool {
+  opaque
+
+  @digits.is_empty()
+    or (@grid.size == 10
+      and @digits.size == layout.grid_columns()
+      and (every at in 0..10 { @is_measured_right(at, layout) })
+      and @has_own_grid(layout)
+      and @has_right_digits(layout, thresholds))
+}
+
 spec fn Rows.is_lined_up(self) -> Bool {
   @passages.size == @added.size
     and (every at, row in @added { @passages[at] == row.passage })
@@ -126,7 +138,9 @@ pub fn Rows.new() -> Rows {
   claim result.passages.is_empty() and result.added.is_empty()
   claim every layout: Layout, lines: Size { result.keeps_little(layout, lines) }
   claim every layout: Layout, thresholds: Thresholds {
-    result.is_sound(layout, thresholds) and result.is_up_to_date(layout)
+    result.is_sound(layout, thresholds)
+      and result.has_sound_digits(layout, thresholds)
+      and result.is_up_to_date(layout)
   }
 
   Rows {}
@@ -137,6 +151,8 @@ pub fn Rows.add(edit self, take row: Row, layout: Layout, thresholds: Thresholds
   proved require @can_take_more(layout, thresholds)
   claim @added == old @added + [old row] and @passages == old @passages + [old row.passage]
   claim if succeeds { @is_sound(layout, thresholds) and @is_up_to_date(layout) }
+  claim @has_sound_digits(layout, thresholds)
+  claim (old @digits).is_empty() or @digits == old @digits
   claim every lines: Size {
     if old row.sums.size <= lines * layout.bubbles() { @keeps_little(layout, lines) }
   }
@@ -155,6 +171,7 @@ pub fn Rows.add(edit self, take row: Row, layout: Layout, thresholds: Thresholds
   if is_last { @measure_latest(layout) }
   while not @waiting.is_empty() and (is_last or @answers.size + horizon < @passages.size) {
     invariant @is_sound(layout, thresholds)
+    invariant (old @digits).is_empty() or @digits == old @digits
     invariant @answers.size >= max(@passages.size - horizon - 1, 0)
       and (is_last or @answers.size <= max(@passages.size - horizon, 0))
 
@@ -178,6 +195,8 @@ fn Rows.decide_next(edit self, layout: Layout, thresholds: Thresholds) fails Rej
     @is_sound(layout, thresholds) and @answers.size == old @answers.size + 1
   }
 
+  claim if fails { @has_sound_digits(layout, thresholds) }
+  claim (old @digits).is_empty() or @digits == old @digits
   claim @waiting == (old @waiting)[1..] and @keeps_one_grid(layout)
   claim @sped_up.size <= @answers.size <= @passages.size
 

@@ -1,6 +1,6 @@
 // One sheet on its way past the sensors.
 
-import ./candidate { identify }
+import ./candidate { Candidate, identify }
 import ./clock { RowClock }
 import ./drift { Drift }
 import ./history { History, darkness_in }
@@ -87,8 +87,9 @@ pub spec fn Scan.has_every_row(self, layout: Layout) -> Bool {
 pub spec fn Scan.is_sound(self, layout: Layout, options: Options) -> Bool {
   @has_every_row(layout)
     and @clock.is_before(@lines)
-    and (@fault is not none
-      or (@rows.is_sound(layout, options.thresholds) and @has_own_rows(layout)))
+    and @has_own_rows(layout)
+    and @rows.has_sound_digits(layout, options.thresholds)
+    and (@fault is not none or @rows.is_sound(layout, options.thresholds))
 }
 
 // The nth row is what this sheet's paper showed while the nth bar of each edge went by.
@@ -147,6 +148,8 @@ pub fn Scan.add_line(
     @keeps_little(layout, history.capacity)
   }
 
+  // No later trouble changes or loses what the grid's columns were found to hold.
+  claim (old @rows.digits).is_empty() or @rows.digits == old @rows.digits
   claim @papers == old @papers + @views_in(line, layout)
   claim @gap == if extent is none { old @gap + 1 } else { 0 }
 
@@ -267,10 +270,20 @@ spec fn Scan.has_candidate(self, reading: Reading, layout: Layout) -> Bool {
 
 // Whose sheet it is, if it's rejected and its grid can still be trusted.
 pub fn Scan.rejected_candidate(self, layout: Layout) -> Text? {
+  // It's the number that the sheet would have if it were read, unless the grid may have moved.
+  claim if result is some(number) { @has_number(number, layout) and @has_grid_in_place(layout) }
+  claim every number: Text {
+    if @has_number(number, layout) and @has_grid_in_place(layout) { result is not none }
+  }
+
   grid = try layout.grid
-  if @rows.digits.is_empty() { return none }
   :number(number) = identify(@rows.digits, grid.has_check_digit) else return none
   if @has_grid_in_place(layout) { number } else { none }
+}
+
+spec fn Scan.has_number(self, number: Text, layout: Layout) -> Bool {
+  layout.grid is some(grid)
+    and Candidate.number(number).is_verdict_on(@rows.digits, grid.has_check_digit)
 }
 
 fn Scan.has_grid_in_place(self, layout: Layout) -> Bool {
@@ -319,6 +332,20 @@ pub spec fn Scan.bears_out(self, outcome: Outcome, layout: Layout, options: Opti
         and @has_own_rows(layout)
         and @has_answers(reading.answers, layout)
         and @has_candidate(reading, layout)
+    } else {
+      true
+    }
+}
+
+// Whether a rejected sheet's number is its own. If it has one, each digit was decided beyond doubt,
+// from its own column in the first ten rows that went by, and any check has passed.
+pub spec fn Scan.bears_out_number(self, given: Text?, layout: Layout, options: Options) -> Bool {
+  @rejected_candidate(layout) returns _
+    and given == @rejected_candidate(layout)
+    and if given is some(number) {
+      @has_number(number, layout)
+        and @rows.has_sound_digits(layout, options.thresholds)
+        and @has_own_rows(layout)
     } else {
       true
     }
