@@ -114,8 +114,10 @@ pub fn Reader.push(edit self, chunk: [u8]) -> List<Sheet> {
   }
 
   while chunk.size - at >= sensors {
-    // Every line before `at` has been read, and every sheet that ended in one is in `sheets`.
+    // Every sheet that has ended is in `sheets`.
     invariant @has_reported(sheets, old @sheets_done)
+
+    // Every line before `at` has been read.
     invariant @consumed == old @consumed + old @partial_line + chunk[..at]
       and @partial_line.is_empty()
 
