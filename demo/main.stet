@@ -1,12 +1,10 @@
-// Simulates four sheets of a short quiz, and reads them as one stream of bytes.
+// Simulates five sheets of a short quiz, and reads them as one stream of bytes.
 import ../omr { Answer, Layout, Reader, Sheet }
 import ../simulator { Feed, Page, Stall, paper_brightness }
 
 const letters = "ABCDE"
 
-fn quiz_layout() -> Layout {
-  Layout { ..Layout.numbered_a4(), rows: 16, blocks: [180, 860] }
-}
+fn quiz_layout() -> Layout { Layout { ..Layout.numbered_a4(), rows: 22, blocks: [180] } }
 
 // Fills in a form from a number and a letter for each question. A dash leaves one out.
 fn filled_in(number: Str, answers: Str) -> Page {
@@ -34,10 +32,15 @@ fn sensor_bytes() -> List<u8> {
   var damaged = filled_in("00000018", "AAAAAABBBBBB")
   damaged.paint_bar(:left, damaged.row_top(2), paper_brightness)
 
+  // This sheet is folded across question 9, well below its number.
+  var folded = filled_in("27182815", "BADCEBADCEBA")
+  folded.paint(0, folded.row_top(18) + 10, 1654, 2, brightness: 120)
+
   neat.scan(Feed { tilt: 1.2, first_speed: 0.8, last_speed: 1.3, noise: 20 })
     + erased.scan(Feed { tilt: -0.3, stalls: [Stall { at: 245, lines: 70 }], noise: 20 })
     + undecided.scan(Feed { shift: 60, wobble: 0.3, noise: 20 })
     + damaged.scan(Feed { noise: 20 })
+    + folded.scan()
 }
 
 fn symbol(answer: Answer) -> Str {
@@ -50,7 +53,10 @@ fn symbol(answer: Answer) -> Str {
 
 fn print_sheet(sheet: Sheet) {
   match sheet.outcome {
-    :rejected(reason) => Console.print("sheet {sheet.number + 1}: rejected, {reason}")
+    :rejected(reason) => {
+      Console.print("sheet {sheet.number + 1}: rejected, {reason}")
+      if sheet.candidate_number() is some(number) { Console.print("  number: {number}") }
+    }
     :read(reading) => {
       Console.print("sheet {sheet.number + 1}: {reading.answers.map(symbol).join("")}")
       if reading.candidate is some(candidate) { Console.print("  number: {candidate}") }

@@ -1,6 +1,6 @@
 import system { FakeLog, FakeStdout }
 
-test "the demo reads three sheets and rejects the damaged one" {
+test "the demo reads three sheets, rejects two, and says whose the folded one is" {
   var stdout = FakeStdout.new()
   code = with Console = edit stdout, Log = FakeLog.new() { main() }
   expect code == 0
@@ -13,6 +13,8 @@ test "the demo reads three sheets and rejects the damaged one" {
     "  number: incomplete (314-5926)",
     "  needs a person",
     "  review question 8",
-    "sheet 4: rejected, wrong number of bars: 15 left and 16 right",
+    "sheet 4: rejected, wrong number of bars: 21 left and 22 right",
+    "sheet 5: rejected, a fold hid part of a row, or two sheets were fed too close together",
+    "  number: 27182815",
   ]
 }
