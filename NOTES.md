@@ -1,7 +1,7 @@
 # Notes
 
 ## Open questions
-None.
+1. **Should a sheet have a number if a long fold or the end of the input took its foot, or both edges lost a bar among the questions?** Today it has none. A lurch over a whole row of the grid gives the same bars with the digits slid, and only the count of bars shows that, so rule 11 wins. If the scanner never skips a row, or the check digit is thought enough, those sheets could have one.
 
 ## Rules that must always hold
 1. A sheet with the wrong number of bars on either edge is rejected whole. My answers never slide onto other questions. On a steady feed, that holds even if both edges lose a row's bars and have a false pair in a margin.
@@ -16,7 +16,7 @@ None.
 10. If my sheet is fed upside down, it's never read, unless the caller has ruled that out.
 11. If my sheet is given a number, whether it's read or rejected, each digit is the clear mark in its own column, and any check has passed. The reader never guesses, fills in or corrects a digit.
 12. Marks in the grid's bubbles never become answers, and marks in the questions' bubbles never become digits.
-13. If my sheet's only trouble is one fold or stall among the questions, more than six rows below the grid, it has the number that it would have had without it. Where that could break rule 11 or 12, it has none.
+13. If my sheet's only trouble is one stall, or one fold that's shorter than the least gap, more than six rows below the grid, it has the number that it would have had without it. Where that could break rule 11 or 12, it has none.
 
 What these notes say of a question and its answer holds for a column of the number grid and its digit too.
 
@@ -52,5 +52,6 @@ What these notes say of a question and its answer holds for a column of the numb
 - Pencil beside the grid, or under it and outside the questions' bubbles, is ignored, even in a row that slipped.
 - A number whose digits are all the same is still a number.
 - A rejected sheet has a whole number or none, and doesn't say why it has none. Whatever the reason for rejecting it, it has none if a lost or false bar may have moved the grid's rows.
+- Two sheets that come back as one have no number, unless one of them shows no bars.
 - A grid of one column may have any pitch.
 - An unfinished scan line at the end of the input is ignored.

@@ -1,5 +1,5 @@
 # omr: an answer sheet track reader
-Reads pencil-marked exam sheets from the raw bytes of a line of light sensors. Printed bars down both edges say when each row is passing, so the paper may speed up, stall or tilt. You push bytes in chunks of any size, and get back each sheet's answers, its candidate's number if the form has a grid for one, and the questions that a person has to review.
+Reads pencil-marked exam sheets from the raw bytes of a line of light sensors. Printed bars down both edges say when each row is passing, so the paper may speed up, stall or tilt. You push bytes in chunks of any size, and get back each sheet's answers, its candidate's number if the form has a grid for one, and the questions that a person has to review. A sheet that's rejected still comes with its number, if the reader can tell it.
 
 ## Use it
 Add the package with `stet add DIR board/omr`, where DIR is this folder. This program reads a scanner's bytes from standard input:
@@ -10,7 +10,10 @@ import board/omr { Layout, Reader, Sheet }
 
 fn report(sheet: Sheet) {
   match sheet.outcome {
-    :rejected(reason) => Console.print("sheet {sheet.number} is rejected: {reason}")
+    :rejected(reason) => {
+      Console.print("sheet {sheet.number} is rejected: {reason}")
+      if sheet.candidate_number() is some(number) { Console.print("candidate {number}") }
+    }
     :read(reading) => {
       Console.print("sheet {sheet.number}: {reading.answers}")
       match reading.candidate {
@@ -50,7 +53,7 @@ fn main() {
 }
 ```
 
-The demo has whole and incomplete numbers, an erasure, a double mark, a stall and a missing bar. Build it with `stet build demo/main.stet -o tmp/demo`, and run tmp/demo.
+The demo has whole and incomplete numbers, an erasure, a double mark, a stall, a missing bar, and a folded sheet that's rejected with its number. Build it with `stet build demo/main.stet -o tmp/demo`, and run tmp/demo.
 
 ## Input
 Each scan line is a byte for every sensor, from 0 for black to 255 for white. The backing is black, and at least `min_gap_lines` of it have to show after each sheet, even the last. Sheets that are fed closer than that come back as one, which changes the numbers of later sheets. Paper has to read 159 or more, and bars 95 or less.
@@ -69,7 +72,7 @@ A layout may have a number grid, such as `grid: Grid { first_column: 300, pitch:
 | `is_always_upright` | false | Accepts a layout with symmetric tracks. Set it only if no sheet can be fed upside down, since one would be read backward. |
 
 ## Output
-Sheets, questions and choices count from 0. An answer is `:marked(choice)`, `:blank` or `:too_close`, and `reviews` lists the questions that are too close. `needs_person()` says whether a sheet that's read has one of those, or a grid that gave no number. A rejected sheet has no answers or digits, and should be fed again or read by hand. Feeding it again won't mend a smudged or rubbed bar, so such a sheet may have to be read by hand.
+Sheets, questions and choices count from 0. An answer is `:marked(choice)`, `:blank` or `:too_close`, and `reviews` lists the questions that are too close. `needs_person()` says whether a sheet that's read has one of those, or a grid that gave no number. A rejected sheet has no answers, and should be fed again or read by hand. Feeding it again won't mend a smudged or rubbed bar, so such a sheet may have to be read by hand.
 
 | Rejection | Cause |
 |-|-|
@@ -92,6 +95,18 @@ Each column of a grid is decided as a question is, from its ten bubbles. `candid
 | `:incomplete(columns)` | Any column is blank. |
 | `:failed_check(columns)` | The last column is a check digit, and Luhn's check fails. |
 | `:number(text)` | Otherwise. It has every column's digit, including leading zeros and any check digit. |
+
+Never issue a number whose digits are all the same. It's still a number to the reader, and a stroke along one row of an empty grid reads as one.
+
+### Whose sheet was rejected
+`sheet.candidate_number()` gives any sheet's whole number, or none, whether it was read or rejected. A rejected sheet keeps it in `rejected_candidate`, and doesn't say why it has none, or what its columns held.
+
+If a sheet's only trouble is one stall, or one fold that's shorter than `min_gap_lines`, more than six rows below the grid, it has the number that it would have had without it. So has one with a slip, a damaged bar, a false bar between two rows, or a bar that only one edge has lost down there. It has no number if:
+- the layout has no grid, or the grid is missing, too close or incomplete, or fails its check
+- a fold or too long a stall is in one of the grid's rows, or a slip leaves a column in doubt. Trouble in the next six rows may cost the number too.
+- the bars can't show that the grid's rows are in place, since the digits might then have slid. That's so if a margin is too short, the tilt is false, a spare bar can't be found below the grid, or both edges have lost a bar where there's no fold. It's also so for two sheets that come back as one, and if a longer fold or the end of the input took the sheet's foot.
+
+A fold can also cost the number in a few rare cases. One is a fold that hides a bar or spoils the last row's, on a sheet that also stalled above the grid or between its rows, since that stall looks like a lost row. The others are a thick fold in a strong swing, or at a steep tilt on a form with narrow bars or margins.
 
 ## What it copes with
 What this section and the next say of questions and answers goes for a grid's columns and digits too.
@@ -121,13 +136,14 @@ A sheet that's read has the answers that are on its paper, even if its marks are
 - **A lost bar and a false one on one edge of a very short layout,** if the sheet is tilted by more than half a row.
 - **A lost pair of bars and a false pair in a margin, if a slip hides them.** The answers between then slide by one question. A stall in that margin can make up its length, and if the speed changes, the paper is taken to have crossed the margin as quickly as it can have. For a false pair that's one row out on an A4 sheet, that takes paper that's about an eighth faster somewhere than in the margin, or a swing of more than 10%. Less will do on a layout with fewer rows or longer margins, and there other damaged bars can pass for the slip. One or two rows can't always show their speed well enough, even on a steady feed.
 - **A lost pair of bars and a false pair between two rows, if a swing or a stall hides them.** That's rare, but it slides the answers too. Wherever rows slide in a grid, their digits change by one, which only a check digit can catch, and not always.
+- **A lost pair and a false pair on a rejected sheet, in those same cases.** Its number then has the slid digits. So may it if a lurch skipped a whole row of the grid, or the first pair is lost in a swing, and a false bar or a fold further down seems to make up the count.
 - **The difference between marks and a dark line along a row of the grid.** A thick stroke or a tilted fold there marks that digit in every column that's otherwise blank. So an empty grid with its first row struck through reads as 00000000, which passes the check.
 - **The difference between dust and paper, or between a long fold and the backing.** Dust that stays on three sensors side by side rejects every sheet. Two such specks that are far apart hide the gaps between sheets, which then come back as one rejected sheet. A fold that lasts for `min_gap_lines`, as it may if the rollers stall on it, makes two sheets of one. Both of those change the numbers of later sheets, so compare the count with what was fed.
 
 ## Memory and speed
 Between calls it keeps at most one line of bytes, `max_row_lines` lines of sums, and a copy of the latest row's: about four rows of the A4 sheet, in 14 to 23 KB. It also keeps two bytes for each bubble of up to six rows that are waiting to be decided, and when each of the sheet's bars went by. test/exam_day.stet reads 5,000 A4 sheets (22 GB, from memory) in about 3 seconds on one core of a Xeon server. A sheet that lurches in every row takes about three times as long.
 
-A grid adds no lines. It adds a sum to each for each of its columns (28 in place of 20 on the numbered A4 sheet), since a tilted line can cross the grid and a row of questions at once. The reader also keeps two bytes for each of the grid's bubbles, and what each column holds, until the sheet ends. With 20 columns, an A4 sheet takes about two thirds longer to read.
+A grid adds no lines. It adds a sum to each for each of its columns (28 in place of 20 on the numbered A4 sheet), since a tilted line can cross the grid and a row of questions at once. The reader also keeps two bytes for each of the grid's bubbles, and what each column holds, until the sheet ends, and a second list of when each edge's bars went by, with room for twice the layout's rows. Finding a rejected sheet's number adds about a twentieth to its time. With 20 columns, an A4 sheet takes about two thirds longer to read.
 
 ## What's proved
 These hold for any bytes, in any chunks, with any layout and options that `Reader.new` accepts.
@@ -146,6 +162,8 @@ These hold for any bytes, in any chunks, with any layout and options that `Reade
 - A sheet that's read has a verdict exactly when its layout has a grid. It's the first in the table that fits, and one without a number gives just what the columns held.
 - A number has one digit for each column, which is the one decided for that column. If there's a check digit, Luhn's check has passed.
 - Each column is decided by the rules above, with your thresholds, from its own bubbles in this sheet's first ten rows. No answer comes from those rows, and no digit from any other.
+- If a rejected sheet has a number, it's whole, any check has passed, and each digit was decided in that way from the first ten rows that went by. No later line changes what the columns were found to hold. That those ten rows were the grid's, and that later trouble doesn't withhold the number, are only tested.
+- `candidate_number()` gives a sheet that's read a number exactly when its verdict is that number.
 - `needs_person()` is true exactly when a question is too close, or there's a verdict that isn't a number.
 
 **What `push` returns**
@@ -166,6 +184,7 @@ The proofs show that the right sums reach the right question. They don't show th
 - finding the bars, with `min_bar_lines`, and placing the paper between its edges
 - which of a row's lines a bubble is in, and the bounds on its darkness after a slip or a rub
 - noticing a slip, a damaged or false bar, a false tilt, a short margin or a fold in a row
+- which rejected sheets have a number
 - that other chunks, or other sheets around it, give a sheet the very same verdict
 
 The tests use simulated sheets, marks of random shapes, random feeds and damage, junk bytes, and plain versions of the vector code. No real scanner has been tried.
