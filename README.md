@@ -146,44 +146,52 @@ Between calls it keeps at most one line of bytes, `max_row_lines` lines of sums,
 A grid adds no lines. It adds a sum to each for each of its columns (28 in place of 20 on the numbered A4 sheet), since a tilted line can cross the grid and a row of questions at once. The reader also keeps two bytes for each of the grid's bubbles, and what each column holds, until the sheet ends, and a second list of when each edge's bars went by, with room for twice the layout's rows. Finding a rejected sheet's number adds about a twentieth to its time. With 20 columns, an A4 sheet takes about two thirds longer to read.
 
 ## What's proved
-These hold for any bytes, in any chunks, with any layout and options that `Reader.new` accepts.
+These hold for any bytes, in any chunks, with any layout and options that `Reader.new` accepts. They're about the sheet as the reader measured it:
+- A bubble's darkness is what the reader worked out from the scan.
+- A row is a pair of bars that it found, counted from the top. If one pair is lost and another is false, those aren't the printed rows.
+- A sheet is what went by between two gaps.
+
+That those match the paper is only tested, and they don't always. See "What it can't see", and REVIEWS.md.
 
 **Layouts**
 - `Reader.new` accepts no layout in which a turned sheet's bars would fall on a track, unless it's told that sheets are always upright. That such a sheet is then rejected is only tested.
 - It accepts no layout that leaves no row for questions. The other refusals are only tested.
 
 **Deciding a question, or a column of the grid**
-- A question is blank exactly when none of its bubbles is above the threshold.
-- A choice is the answer exactly when it's above the threshold and far enough ahead of every other. Any other question is too close, so a tie never has a winner.
-- In a row that slipped or may be damaged, those rules are applied to the least darkness that each bubble can have. If the paper's darkness is within the bounds, a question with nothing above the threshold gets no answer, and whatever is decided is right, or would be if a threshold were moved by 12. A chosen bubble is darker than every other, however small `lead` is. Bounds that are no more than 12 apart, and less than `lead`, never leave an answer in doubt.
+- A question is blank exactly when none of its bubbles is measured as above the threshold.
+- A choice is the answer exactly when it's above the threshold and far enough ahead of every other. Any other question is too close, so two bubbles that measure the same never have a winner.
+- Where the reader sees a slip or suspects damage, each bubble gets a least and a most darkness, which are its bounds. The two rules above are applied to the least.
+- If the paper's darkness is within those bounds, whatever is decided is right, or would be if a threshold were moved by 12. A question with nothing above the threshold then gets no answer, and a chosen bubble is darker than every other, however small `lead` is.
+- An answer is never left in doubt if each bubble's bounds differ by at most 12, and by less than `lead`.
 - The review list has exactly the questions that are too close, each once and in order.
 
 **The candidate's number**
 - A sheet that's read has a verdict exactly when its layout has a grid. It's the first in the table that fits, and one without a number gives just what the columns held.
 - A number has one digit for each column, which is the one decided for that column. If there's a check digit, Luhn's check has passed.
 - Each column is decided by the rules above, with your thresholds, from its own bubbles in this sheet's first ten rows. No answer comes from those rows, and no digit from any other.
-- If a rejected sheet has a number, it's whole, any check has passed, and each digit was decided in that way from the first ten rows that went by. No later line changes what the columns were found to hold. That those ten rows were the grid's, and that later trouble doesn't withhold the number, are only tested.
+- If a rejected sheet has a number, it's whole, any check has passed, and each digit was decided in that way. No later line changes what the columns were found to hold. That the number is still given after later trouble is only tested.
 - `candidate_number()` gives a sheet that's read a number exactly when its verdict is that number.
 - `needs_person()` is true exactly when a question is too close, or there's a verdict that isn't a number.
 
 **What `push` returns**
 - Each sheet that ends is returned once, by the call that it ends in, and is numbered in its turn. `finish` rejects one that hasn't ended.
-- A sheet is rejected if the bars counted on either edge differ from the layout's rows, if any answer or column is in doubt, or if a bar was found to be certainly damaged. An end row may be judged as if it had only sped up. That its margin has to bear that out is only tested.
+- A sheet is rejected if the bars counted on either edge differ from the layout's rows, if any answer or column is in doubt, or if a bar was found to be certainly damaged. Slightly short bars in the first or last row may be put down to a speed-up. Checking the margin to rule out rubbed bars there is only tested.
 - A sheet that's read has one answer for each question. Each is decided by the rules above, with your thresholds, from the question's own bubbles in its own row.
 - The nth row is made of the lines in which the nth bars of the two edges went by. Each bubble is measured from the sums of its own sensors in those lines, and never from a line that was forgotten or left by an earlier sheet.
 
 **Bytes and memory**
 - However the input is cut, each byte is read once and in order, as soon as its line is whole.
-- A sheet begins at a line whose light sensors add up to half of its width, and whose outermost light runs span that much. A gap begins where those runs span less than a quarter, and lasts until they span a quarter and the light sensors add up to one. The sheet ends exactly when a gap has lasted for `min_gap_lines`.
-- The vector code finds the first and last runs of three light sensors, and adds up darkness exactly.
+- The vector code finds a line's edges, which are its first and last runs of three light sensors, and adds up darkness exactly.
+- A sheet begins when the distance between those edges and the count of light sensors both reach half of the paper's width. A gap begins when that distance is less than a quarter of the width, and lasts until both are back to a quarter. The sheet ends exactly when a gap has lasted for `min_gap_lines`.
 - Between calls, the reader holds less than a line of bytes, at most twice `max_row_lines` lines of sums, the bounds of six rows and one grid, and one sheet's times, answers and digits. That counts the items in its lists, and not their spare room.
 
 ## What's only tested
-The proofs show that the right sums reach the right question. They don't show that the darkness worked out from them is what's on the paper, and a reader that rejected every sheet would satisfy them. So these are only tested:
+The proofs don't show that what the reader measured is what's on the paper, and a reader that rejected every sheet would satisfy them. So these are only tested:
 - that a sound sheet is read, through tilts, swings and stalls
 - finding the bars, with `min_bar_lines`, and placing the paper between its edges
 - which of a row's lines a bubble is in, and the bounds on its darkness after a slip or a rub
 - noticing a slip, a damaged or false bar, a false tilt, a short margin or a fold in a row
+- that answers and digits don't slide on a sheet whose count of bars is right
 - which rejected sheets have a number
 - that other chunks, or other sheets around it, give a sheet the very same verdict
 
