@@ -45,3 +45,67 @@ README.md names each of these, and I saw each. All but the last give a wrong ans
 4. **An end row's bars can move unseen.** Move both of row 0's bars up by 10. Patch 180, 167, 24, 13, 55, which is 137, is read as blank.
 5. **Fast paper or a quick swing makes an answer of a stroke.** Patch 180, 966, 24, 6, 55, which is 74, is `:marked(0)` at speed 5. So is that patch at y = 972, with a wobble of 0.5 that repeats every half row. The default `min_bar_lines` is 3, though README.md says that a sound reading needs about 15.
 6. **Sheets can be miscounted.** A stall of 20 lines at 1390, on patch 0, 1390, 1654, 2, 120, makes two rejected sheets of one, and neither has a number. Dust on three sensors at each end of the line makes one rejected sheet of two.
+
+## 2027-01-08, second review, at 97d6d62
+Seven more bugs, numbered on from those above, which are still open. Bugs 4 to 7 give wrong answers with no warning. The rest reject a sound sheet or withhold a number.
+
+### What I tried
+The first review tried slips, folds and damaged bars, so I tried the sensors, the paper's sides, the print, the options and other forms. The cases use its terms and defaults. "Dust 320, 3, 235" sets 3 bytes of every scan line to 235, from sensor 320 on. A form that's given by its fields is `Layout.a4()` with those changed.
+- 120,000 sheets on random forms: sound, with a corner folded under, with stalls or a fold, or with other thresholds. Another 24,000 A4 sheets were sound, nicked or faintly printed.
+- 10,000 numbered sheets with one fold or stall among the questions, most with `min_bar_lines` or `max_row_lines` raised. All kept their number.
+- 150,000 tiny forms with several faults and extreme options. None panicked. Other chunks changed nothing in 20,000 of them, and nor did stacking 4,500 sheets in threes.
+- A form of 100,000 rows and a stall of 200,000 lines, which each took under 0.2 s. README.md's two programs work when added as it says.
+
+### Bug 4: dust on the sensors that the paper covers changes answers and digits
+Each of these sheets is read, and `needs_person()` is false. The marks are even and the feed is straight. Dust that stays would do the same to every sheet that's fed in that place.
+
+| Sheet | Dust | Right | Given |
+|-|-|-|-|
+| A4, with question 20's choice 0 at 180 and choice 1 at 200 | 320, 3, 235 | Too close | `:marked(1)` |
+| A4, with those at 200 and 150 | 313, 12, 235 | `:marked(0)` | `:marked(1)` |
+| A4, filled as usual | 313, 14, 235 | Questions 0, 5 and so on to 45 are `:marked(0)` | All ten are blank |
+| A4, with no marks at all | 313, 9, 10 | All blank | Questions 0 to 49 are `:marked(0)` |
+| Numbered A4 with no check digit, filled in as -4729158, with an erased 3 of 70 in column 0 | 440, 5, 10 | No number | 34729158 |
+
+Rejecting them would be right too, and it's what README.md promises: "Dust that stays on three sensors side by side rejects every sheet." That holds for light dust beside the paper, such as 20, 3, 235. So a board that sees no rejections would take its sensors to be clean. This breaks rules 2, 3, 4 and 11.
+
+### Bug 5: a shallow nick in the paper's edge changes that row's answers
+These are read too, on a straight feed, and `needs_person()` is false. Each is right without the nick. The marks are off to one side of their bubbles.
+
+| Layout | Patches | Nick | Right | Given |
+|-|-|-|-|-|
+| A4 | 172, 960, 24, 20, 55 and 236, 960, 24, 20, 55 | 0, 960, 6, 20, 10 | Question 20 is too close, since both marks are 140 | `:marked(1)`, or `:marked(0)` with the nick at x = 1648 |
+| A4 | 180, 960, 12, 20, 25 | The same | Question 20 is `:marked(0)`, since its only mark is 125 | `:blank` |
+| A4 | 197, 960, 24, 20, 25 | The same | Question 20 is blank, since its darkest bubble is 81 | `:marked(0)` |
+| Numbered A4 with no check digit, filled in as -4729158 | 292, 280, 24, 20, 55 and 308, 320, 24, 20, 55 | 0, 280, 6, 60, 10 | No number, since the 3 and the 4 in column 0 are both 140 | 44729158 |
+
+NOTES.md says that a nick is passed over, and one that's 7 deep is. The tie also gets a winner if the nick is pencil (brightness 55), or if the whole left edge is trimmed by 6, which NOTES.md allows. So it does if a deep nick begins with one shallow line: 0, 950, 6, 1, 10 and 0, 951, 20, 30, 10. Of 5,000 sheets with random uneven marks and one random nick, 3 were misread by more than README.md's 20, and none of 5,000 with no nick.
+
+### Bug 6: on some forms, a tilt of less than a row loses a firm mark or rejects a sound sheet
+- **Input:** the form `sensors: 1200, paper_width: 827, left_bar: 30, right_bar: 700, row_pitch: 80, rows: 10, top_margin: 200, bottom_margin: 200, blocks: [150, 400], bubble_pitch: 24, bubble_width: 12`, filled as usual, at a tilt of 5.614.
+- **Right:** every answer. README.md says that one edge may lead by just under a row, which is 6.8° here.
+- **Given:** it's read, needs no person, and question 4, which is filled at 200, is blank. That takes just that tilt, but at 5.7, 6 or 6.5 the sheet is rejected for having 0 or 1 bars on each edge. At 5.5 it's right.
+- Of 20,000 sound sheets with uneven marks on random forms, 28 were misread by more than 20. All were tilted by 2.8° or more, and 24 had bubbles 8 or 12 wide. The A4 form can't be read at such tilts, so it's safe from this.
+
+### Bug 7: an upside-down sheet is read backward, if its bars are narrow and its paper is trimmed
+- **Input:** the form `bar_width: 6, right_bar: 1601, choices: 4, bubble_pitch: 72, bubble_width: 48`, which `Reader.new` accepts. Only choice 0 of question 0 is filled. Patch 1642, 0, 12, 2300, 10 trims the paper by the quarter of a bubble that NOTES.md allows. Reverse the scan's bytes, and add 16 lines of backing.
+- **Right:** rejected, by rule 10, as it is if it isn't trimmed.
+- **Given:** it's read, needs no person, question 0 is blank and question 199 is `:marked(3)`. It takes an unusual form.
+
+### Bug 8: faint bars that README.md allows reject most tilted sheets
+- **Input:** the A4 sheet with every bar painted at a brightness of 95, or of 92, at a tilt of 0.3.
+- **Right:** read, since README.md asks only for "bars 95 or less".
+- **Given:** rejected as `:slipped`. Of 281 tilts from -1.4 to 1.4, 209 are rejected. With bars of 91, none is.
+
+### Bug 9: a fold that's shorter than a raised `min_gap_lines` costs the number
+- **Input:** the numbered A4 sheet, filled in as 04729158, with patch 0, 1360, 1654, 60, 120 and `min_gap_lines: 64`. Add 100 lines of backing.
+- **Right:** rejected, with 04729158. README.md promises that for one fold that's shorter than `min_gap_lines`, and none of its exceptions fits. If rule 13's last sentence is meant to cover a fold that hides two bars, README.md should say so.
+- **Given:** rejected for 48 and 48 bars, with no number. It's the same with the default options at speed 4.
+
+### Bug 10: a long stall in the last row is reported as a short margin
+- **Input:** the form `sensors: 1000, paper_width: 827, right_bar: 687, blocks: [180]`, with `max_row_lines: 1000`, a tilt of 0.3 and a stall of 800 lines at 2140.
+- **Right:** read, as it is with the stall at 2100. README.md says to raise that option for long stalls, and that a sound sheet is only `:short_margin` if it hurried through a margin.
+- **Given:** `:short_margin`. I couldn't make the A4 form do it.
+
+### A known gap, for the owner to decide
+7. **A double feed loses a sheet with no warning.** Let a second sheet lie under the numbered one and stick out by 100 at its foot. One sheet comes back, read as 04729158, and it needs no person. README.md says that close sheets come back as one, and NOTES.md that a long margin is taken for a stall. Should a caller be told that a margin was too long?
