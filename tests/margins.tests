@@ -34,6 +34,15 @@ test "a false pair between two rows doesn't make up for a lost one" {
   expect read(page) is :rejected(_)
 }
 
+test "nor does one that the rollers stall on" {
+  var page = answered_page_with([])
+  feed = Feed { stalls: [Stall { at: 710, lines: 21 }] }
+  expect has_each_choice_in_turn(read(page, feed))
+  paint_pair(edit page, 2120, paper_brightness)
+  for x in [40, 1514] { page.paint(x, 708, 40, 4, ink_brightness) }
+  expect read(page, feed) is :rejected(_)
+}
+
 test "a stall, a tilt or a change of speed isn't taken for a false pair" {
   stalled = [80, 1150, 1190, 2220].map(at => Feed { stalls: [Stall { at, lines: 40 }] })
   slowing = Feed { tilt: 1.0, noise: 20, first_speed: 1.3, last_speed: 0.8 }
