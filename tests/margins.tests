@@ -131,6 +131,18 @@ test "nor does one that's squeezed in beside any other row" (seed: Int) {
   expect read(page, steady_feed(edit rng, 8)) is :rejected(_)
 }
 
+test "nor does one between two rows, wherever in their gap the rollers stall" (seed: Int) {
+  set_time_limit(120s)
+  var rng = random.new(seed)
+  var page = random_page(edit rng, 6)
+  (rows, gap) = (page.layout.rows, page.layout.row_pitch - 20)
+  (next, height) = (rng.between(1, rows - 1), rng.between(4, gap - 4))
+  paint_pair(edit page, page.row_top((next + rng.between(1, rows - 2)) % rows), paper_brightness)
+  add_false_pair(edit page, page.row_top(next) - rng.between(height + 2, gap - 2), height)
+  stall = Stall { at: page.row_top(next) - rng.between(1, gap), lines: rng.below(60) }
+  expect read(page, Feed { ..steady_feed(edit rng, 8), stalls: [stall] }) is :rejected(_)
+}
+
 test "paper may be short by a quarter of a row, but not by half" (seed: Int) {
   set_time_limit(120s)
   var rng = random.new(seed)
