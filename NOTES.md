@@ -17,6 +17,7 @@
 11. If my sheet is given a number, whether it's read or rejected, each digit is the clear mark in its own column, and any check has passed. The reader never guesses, fills in or corrects a digit.
 12. Marks in the grid's bubbles never become answers, and marks in the questions' bubbles never become digits.
 13. If my sheet's only trouble is one stall, or one fold that's shorter than the least gap, more than six rows below the grid, it has the number that it would have had without it. Where that could break rule 11 or 12, it has none.
+14. If any row of my sheet may be a false pair between two rows, the sheet is rejected, however clear its marks look. A lurch of more than about a bar can look like that.
 
 What these notes say of a question and its answer holds for a column of the number grid and its digit too.
 
@@ -48,7 +49,6 @@ What these notes say of a question and its answer holds for a column of the numb
 - A bar that's certainly damaged rejects the sheet, even if its row is blank.
 - A sheet with several faults gets one reason. Being cut off comes first, then never showing both edges, then the count of bars.
 - A column that's in doubt rejects the sheet, even if another column already means that it would get no number.
-- A row of the grid that may be a false pair between two rows rejects the sheet, however clear the columns look, since the digits below it would be one too high. A lurch of more than about a bar can look like that.
 - Pencil beside the grid, or under it and outside the questions' bubbles, is ignored, even in a row that slipped.
 - A number whose digits are all the same is still a number.
 - A rejected sheet has a whole number or none, and doesn't say why it has none. Whatever the reason for rejecting it, it has none if a lost or false bar may have moved the grid's rows.

@@ -119,10 +119,10 @@ A sheet that's read has the answers that are on its paper, even if its marks are
 - **Stalls between rows** do no harm, except in some swings, as below.
 - **Slips in a row:** with evenly filled bubbles, stalls and changes of speed are read through if one edge leads by less than about half a bar (0.4°). Two stalls in one row may still reject the sheet. So, rarely, may an even mark that's close to a threshold, if the tilt is near that limit. So may a slip that looks like a rubbed bar: a sudden lurch beside a stall, a sudden change of speed of more than a quarter at the first or last row, or a swing on a layout of fewer than six rows.
 - **A brief speed-up** of up to a quarter is read through in any row of an A4 sheet, at those tilts, if the marks are firm and even and the other bubbles are clean. In a margin it may last for nearly two rows.
-- **Sudden lurches:** if the paper jumps over part of a row, what the sensors missed may be white or black. The sheet is read only if its answers hold either way. At 20 lines to a bar, firm marks and clean bubbles outlast a jump of about 6 lines, and faint marks, erasures and double marks often don't outlast one of 3. In a grid, a jump of more than about a bar can look like a false pair of bars, and then rejects the sheet whatever its marks.
+- **Sudden lurches:** if the paper jumps over part of a row, what the sensors missed may be white or black. The sheet is read only if its answers hold either way. At 20 lines to a bar, firm marks and clean bubbles outlast a jump of about 6 lines, and faint marks, erasures and double marks often don't outlast one of 3. A jump of more than about a bar can look like a false pair of bars, and then rejects the sheet whatever its marks.
 - **Swings:** under those terms, the speed may swing by 40% either way, if the swing takes three rows or more to repeat. A swing that repeats about every row or every two can look like rubbed bars, and may reject the sheet. So may a slow swing together with stalls between rows: about 1 A4 sheet in 1,000 with one stall, and up to 1 in 20 with stalls in half of the gaps. So, more rarely, may a strong swing with a stall in the first or last row.
 - **When a slip rejects a sheet:** the bars show that a row slipped, but not which of its lines did. So each bubble there gets the least and the most darkness that its lines allow. If those reach more than 12 past a threshold that decides an answer, the sheet is `:slipped`. That's common with uneven marks. A slip never sends a clear answer to review. Past about two thirds of a bar of tilt (0.5°), a change of speed of more than a quarter rejects the sheet whatever its marks.
-- **Damaged bars:** a smudge or a rub moves the end of a bar, so the bar gains what its gap loses, or the reverse, or its partner disagrees with it. That rejects the sheet as `:slipped`, and so does a false pair that's squeezed in between two rows. Where a slip would give the same bars, as at the margins, each bubble's least and most darkness allow for both, and the sheet is read only if they leave no doubt. Pencil that's beside a track, or doesn't change where a bar begins and ends, does no harm.
+- **Damaged bars:** a smudge or a rub moves the end of a bar, so the bar gains what its gap loses, or the reverse, or its partner disagrees with it. That rejects the sheet as `:slipped`, and so does any row that may be a false pair between two others, even if the rollers stalled on it. Where a slip would give the same bars, as at the margins, each bubble's least and most darkness allow for both, and the sheet is read only if they leave no doubt. Pencil that's beside a track, or doesn't change where a bar begins and ends, does no harm.
 
 ## What it can't see
 - **A brief or slight slip.** A slip shows if a bar takes 2 lines and a twentieth more than the gaps beside it, or that much less than all its neighbors. In the first and last rows it's 2 lines and a twelfth. At 20 lines to a bar, that's 3 or 4 lines, and rounding can hide one more. Gaps that are narrower than the bars hide more: up to about 6 lines if they're a fifth as tall. A smaller slip is read as steady, and can change an uneven mark by about 9 for each line.
@@ -135,7 +135,7 @@ A sheet that's read has the answers that are on its paper, even if its marks are
 - **Damage to both edges that looks like stalls between rows.** That's both bars of the first or last row moved less than half a row toward the margin, by a smudge at one end and a rub at the other. It's also both bars rubbed in so many rows that there aren't three sound rows together, or in a layout's only row.
 - **A lost bar and a false one on one edge of a very short layout,** if the sheet is tilted by more than half a row.
 - **A lost pair of bars and a false pair in a margin, if a slip hides them.** The answers between then slide by one question. A stall in that margin can make up its length, and if the speed changes, the paper is taken to have crossed the margin as quickly as it can have. For a false pair that's one row out on an A4 sheet, that takes paper that's about an eighth faster somewhere than in the margin, or a swing of more than 10%. Less will do on a layout with fewer rows or longer margins, and there other damaged bars can pass for the slip. One or two rows can't always show their speed well enough, even on a steady feed.
-- **A lost pair of bars and a false pair between two rows, if a swing or a stall hides them.** That's rare, but it slides the answers too. Wherever rows slide in a grid, their digits change by one, which only a check digit can catch, and not always.
+- **A lost pair of bars and a false pair between two rows, if a swing or several stalls hide them.** That's rare, but it slides the answers too. Wherever rows slide in a grid, their digits change by one, which only a check digit can catch, and not always.
 - **A lost pair and a false pair on a rejected sheet, in those same cases.** Its number then has the slid digits. So may it if a lurch skipped a whole row of the grid, or the first pair is lost in a swing, and a false bar or a fold further down seems to make up the count.
 - **The difference between marks and a dark line along a row of the grid.** A thick stroke or a tilted fold there marks that digit in every column that's otherwise blank. So an empty grid with its first row struck through reads as 00000000, which passes the check.
 - **The difference between dust and paper, or between a long fold and the backing.** Dust that stays on three sensors side by side rejects every sheet. Two such specks that are far apart hide the gaps between sheets, which then come back as one rejected sheet. A fold that lasts for `min_gap_lines`, as it may if the rollers stall on it, makes two sheets of one. Both of those change the numbers of later sheets, so compare the count with what was fed.

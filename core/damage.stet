@@ -69,6 +69,12 @@ fn is_squeezed_in(rows: [Passage], at: Size, layout: Layout) -> Bool {
     and rows.all(row => row.left == bar or 2 * row.left.size() > before.size())
 }
 
+// Whether a row may be a false pair between two rows.
+pub fn may_be_false(sheet: [Passage], row: Size, layout: Layout) -> Bool {
+  (rows, at) = (around(sheet, row, reach), min(row, reach))
+  may_split_a_gap(rows.map(near => near.left), at, layout)
+}
+
 // Whether an edge's bar may be a false one, which cut a gap into a bar and two slivers. One of the
 // three may hold a stall, so it's enough that the other two would fit in a gap. Only a long lurch
 // looks the same.
@@ -80,10 +86,14 @@ pub fn may_split_a_gap(bars: [track.Lines], row: Size, layout: Layout) -> Bool {
   (earlier, later) = (times[..bar - 1], times[bar + 2..])
 
   // The nearest times follow a swing best, but they may all hold stalls.
-  pace = min(least(earlier.last_items(2) + later.first_items(2)), 1.5 * least(earlier + later))
-  gap = pace * F64(layout.row_pitch - layout.bar_height) / F64(layout.bar_height)
+  quickest = least(earlier + later)
+  pace = min(least(earlier.last_items(2) + later.first_items(2)), 1.5 * quickest)
+  gap_size = F64(layout.row_pitch - layout.bar_height) / F64(layout.bar_height)
   (shorter, longer) = (min(above, below), max(above, below))
-  F64(2 * shorter) < gap and F64(shorter + min(longer, own.size())) < gap
+
+  // Without a thin sliver, it takes more than a swing could explain.
+  gap = gap_size * (if F64(2 * shorter) < gap_size * pace { pace } else { quickest })
+  F64(shorter + min(longer, own.size())) < gap
 }
 
 // The fewest and the most lines that a right bar was behind its partner, at their tops or bottoms.

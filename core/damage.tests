@@ -107,6 +107,18 @@ test "a stall in any other row doesn't hide the damage that a steady feed shows"
   }
 }
 
+test "a false pair is found in a wide gap, though a stall has lengthened its thinner sliver" {
+  layout = Layout { ..Layout.a4(), row_pitch: 56 }
+  var rows = List.filled_by(7, row => {
+    bar = Lines { start: 56 * row, end: 56 * row + 20 }
+    Passage { left: bar, right: bar }
+  })
+
+  expect not may_be_false(rows, 3, layout)
+  rows.insert(4, rows[3].moved(40, 32))
+  expect may_be_false(slipped(rows, 222, each(0, 18, 60)), 4, layout)
+}
+
 test "a rubbed bar is found on a short sheet" {
   var rows = copy steady()[..each(3..7)]
   rows[1] = rows[1].moved(0, -4)

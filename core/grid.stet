@@ -1,6 +1,6 @@
 // The number grid, whose columns are questions with a bubble in each of ten rows.
 
-import ./damage { Damage, find_damage, may_split_a_gap }
+import ./damage { Damage, find_damage }
 import ./layout { Layout, digit_rows }
 import ./marks { Answer, Bounds, Thresholds, decide_within }
 import ./row { allow_for, is_sure }
@@ -20,7 +20,6 @@ pub fn decide_grid(
     are_decided(columns, measured, sheet, layout, thresholds, trusts_margin)
   }
 
-  bars = sheet.map(row => row.left)
   var rows = List<List<Bounds>>()
   for digit in 0..digit_rows {
     invariant rows.size == digit and every done, bubbles in rows {
@@ -28,9 +27,6 @@ pub fn decide_grid(
         and bubbles == in_row(done, measured, sheet, layout, trusts_margin)
     }
 
-    // A false row would leave its own questions in doubt, but not a column that's marked in another
-    // row, though it moves that digit.
-    if may_split_a_gap(bars, digit, layout) { return none }
     rows.push(try allow_for(find_damage(sheet, digit, layout, trusts_margin), measured[digit]))
   }
 
