@@ -170,6 +170,16 @@ test "a stall beside a fold doesn't pass for the row that the grid has lost" {
   expect sheet_from(page, stall(1365, 40)) == miscounted(49, 49, none)
 }
 
+test "nor does a fold in a swing, which seems to have hidden a pair" {
+  (y, wobble, wobble_rows) = each((1480, 0.2, 5.5), (1160, 0.25, 6.0))
+  var page = Page.new(with_grid(8, false))
+  page.mark_number("12345674")
+  page.paint(0, y, 1654, 6, 100)
+  feed = Feed { wobble, wobble_rows }
+  expect sheet_from(page, feed) == rejected(:folded, "12345674")
+  expect sheet_from(with_bars(page, [0], []), feed) == miscounted(49, 49, none)
+}
+
 test "a false pair above the grid gives no number, though a stall or a swing hides the margin" {
   page = with_bars(unchecked_page(), [], [-1])
   feed = each(Feed {}, stall(50, 40), Feed { wobble: 0.3 })
