@@ -236,3 +236,23 @@ test "a fold or a stall doesn't let lost or false bars give a wrong number" (see
   given = sheet_from(page, feed).candidate_number()
   expect given is none or given == number
 }
+
+// The fold may hide a bar, cut one short, or pass for one, as far down as the bottom margin.
+fn gets_no_number_without_a_row(seed: Int) -> Bool {
+  var rng = random.new(seed)
+  var page = random_form(edit rng, rows: 22)
+  page.mark_number("{rng.between(3, 9)}{rng.between(3, 9)}{rng.between(3, 9)}")
+  page.paint(80, page.row_top(10) - 10, 130, 40, paper_brightness)
+  lost = rng.below(2)
+  for x in [40, 216] { page.paint(x, page.row_top(lost), 10, 20, paper_brightness) }
+  y = rng.between(page.row_top(16), page.height - 1)
+  page.paint(0, y, 280, rng.between(1, 7), u8(rng.below(128)))
+  feed = Feed { ..feed_within(edit rng, 3.0, 0.35), wobble_rows: between(edit rng, 3.0, 8.0) }
+  sheet_from(page, feed).candidate_number() is none
+}
+
+test "a sheet whose grid has lost a pair gets no number, whatever the fold and the swing" (
+  seed: Int,
+) {
+  expect gets_no_number_without_a_row(seed)
+}

@@ -211,7 +211,7 @@ fn cut_off(bytes: [u8], layout: Layout, y: Int) -> Sheet? {
 test "a sheet that the input ends in has its number, if its foot had gone by" {
   page = numbered_page()
   expect cut_off(page.scan(), page.layout, 2310) == rejected(:cut_off, usual)
-  expect cut_off(page.scan(), page.layout, each(100, 530)) == rejected(:cut_off, none)
+  expect cut_off(page.scan(), page.layout, each(100, 530, 2290)) == rejected(:cut_off, none)
 }
 
 test "losing the sheet's foot doesn't hide a lurch over a row of the grid" {
