@@ -1,7 +1,7 @@
 # Notes
 
 ## Open questions
-1. **Should a sheet have a number if a long fold or the end of the input took its foot, or both edges lost a bar among the questions?** Today it has none. A lurch over a whole row of the grid gives the same bars with the digits slid, and only the count of bars shows that, so rule 11 wins. If the scanner never skips a row, or the check digit is thought enough, those sheets could have one.
+None.
 
 ## Rules that must always hold
 1. A sheet with the wrong number of bars on either edge is rejected whole. My answers never slide onto other questions. On a steady feed, that holds even if both edges lose a row's bars and have a false pair in a margin.
@@ -16,8 +16,10 @@
 10. If my sheet is fed upside down, it's never read, unless the caller has ruled that out.
 11. If my sheet is given a number, whether it's read or rejected, each digit is the clear mark in its own column, and any check has passed. The reader never guesses, fills in or corrects a digit.
 12. Marks in the grid's bubbles never become answers, and marks in the questions' bubbles never become digits.
-13. If my sheet's only trouble is one stall, or one fold that's shorter than the least gap, more than six rows below the grid, it has the number that it would have had without it. Where that could break rule 11 or 12, it has none.
+13. If my sheet's only trouble is one stall, or one fold that's shorter than the least gap, more than six rows below the grid, it has the number that it would have had without it. Where that could break rule 11, 12 or 15, it has none.
 14. If any row of my sheet may be a false pair between two rows, the sheet is rejected, however clear its marks look. A lurch of more than about a bar can look like that.
+15. If my sheet is short of bars on both edges, not counting false ones, it has no number, even if a fold may have hidden them.
+16. If a long fold or the end of the input took my sheet's foot, it has no number.
 
 What these notes say of a question and its answer holds for a column of the number grid and its digit too.
 

@@ -104,9 +104,9 @@ Never issue a number whose digits are all the same. It's still a number to the r
 If a sheet's only trouble is one stall, or one fold that's shorter than `min_gap_lines`, more than six rows below the grid, it has the number that it would have had without it. So has one with a slip, a damaged bar, a false bar between two rows, or a bar that only one edge has lost down there. It has no number if:
 - the layout has no grid, or the grid is missing, too close or incomplete, or fails its check
 - a fold or too long a stall is in one of the grid's rows, or a slip leaves a column in doubt. Trouble in the next six rows may cost the number too.
-- the bars can't show that the grid's rows are in place, since the digits might then have slid. That's so if a margin is too short, the tilt is false, a spare bar can't be found below the grid, or both edges have lost a bar where there's no fold. It's also so for two sheets that come back as one, and if a longer fold or the end of the input took the sheet's foot.
+- the bars can't show that the grid's rows are in place, since the digits might then have slid. That's so if a margin is too short, the tilt is false, a spare bar can't be found below the grid, or both edges are short of bars, not counting false ones. A fold that hides a bar on both edges, or joins two, costs the number for that reason. It's also so for two sheets that come back as one, and if a longer fold or the end of the input took the sheet's foot.
 
-A fold can also cost the number in a few rare cases. One is a fold that hides a bar or spoils the last row's, on a sheet that also stalled above the grid or between its rows, since that stall looks like a lost row. The others are a thick fold in a strong swing, or at a steep tilt on a form with narrow bars or margins.
+A fold can also cost the number in a few rare cases. One is a fold that hides one edge's bar or spoils the last row's, on a sheet that also stalled above the grid or between its rows, since that stall looks like a lost row. The others are a thick fold in a strong swing, or at a steep tilt on a form with narrow bars or margins.
 
 ## What it copes with
 What this section and the next say of questions and answers goes for a grid's columns and digits too.
@@ -136,7 +136,7 @@ A sheet that's read has the answers that are on its paper, even if its marks are
 - **A lost bar and a false one on one edge of a very short layout,** if the sheet is tilted by more than half a row.
 - **A lost pair of bars and a false pair in a margin, if a slip hides them.** The answers between then slide by one question. A stall in that margin can make up its length, and if the speed changes, the paper is taken to have crossed the margin as quickly as it can have. For a false pair that's one row out on an A4 sheet, that takes paper that's about an eighth faster somewhere than in the margin, or a swing of more than 10%. Less will do on a layout with fewer rows or longer margins, and there other damaged bars can pass for the slip. One or two rows can't always show their speed well enough, even on a steady feed.
 - **A lost pair of bars and a false pair between two rows, if a swing or several stalls hide them.** That's rare, but it slides the answers too. Wherever rows slide in a grid, their digits change by one, which only a check digit can catch, and not always.
-- **A lost pair and a false pair on a rejected sheet, in those same cases.** Its number then has the slid digits. So may it if a lurch skipped a whole row of the grid, or the first pair is lost in a swing, and a false bar or a fold further down seems to make up the count.
+- **A lost pair and a false pair on a rejected sheet, in those same cases.** Its number then has the slid digits. So may it if a lurch skipped a whole row of the grid, or the first pair is lost in a swing, and a false bar further down seems to make up the count.
 - **The difference between marks and a dark line along a row of the grid.** A thick stroke or a tilted fold there marks that digit in every column that's otherwise blank. So an empty grid with its first row struck through reads as 00000000, which passes the check.
 - **The difference between dust and paper, or between a long fold and the backing.** Dust that stays on three sensors side by side rejects every sheet. Two such specks that are far apart hide the gaps between sheets, which then come back as one rejected sheet. A fold that lasts for `min_gap_lines`, as it may if the rollers stall on it, makes two sheets of one. Both of those change the numbers of later sheets, so compare the count with what was fed.
 

@@ -181,8 +181,10 @@ fn Reader.add_line(edit self, line: [u8], edit sheets: List<Sheet>) {
         + scan.views_in(line, @layout)
   }
 
-  claim if old @current is some(scan) and @current is none {
-    identical(@finished, old @finished + [scan])
+  claim if old @current is some(before) and @current is none {
+    @finished.last() is some(scan)
+      and identical(@finished, old @finished + [scan])
+      and scan.papers == before.papers + scan.views_in(line, @layout)
   } else {
     identical(@finished, old @finished)
   }
@@ -201,9 +203,8 @@ fn Reader.add_line(edit self, line: [u8], edit sheets: List<Sheet>) {
   // A line that's ruled on the paper doesn't begin a gap, and specks on the backing don't end one.
   is_in_view = 4 * in_view >= @layout.paper_width
     and (sheet.gap == 0 or 4 * count_light(line) >= @layout.paper_width)
-  if is_in_view or sheet.gap + 1 < @options.min_gap_lines {
-    sheet.add_line(line, if is_in_view { extent } else { none }, @layout, @options, edit @history)
-  } else {
+  sheet.add_line(line, if is_in_view { extent } else { none }, @layout, @options, edit @history)
+  if sheet.gap == @options.min_gap_lines {
     outcome = sheet.outcome(@layout)
     prove sheet.bears_out(outcome, @layout, @options)
     rejected_candidate = if outcome is :rejected(_) {

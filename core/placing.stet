@@ -16,8 +16,8 @@ pub data Outline {
   right: [Lines],
   top: End,
   foot: End,
-  // The line where the paper's whole width last came back into view.
-  fold_end: Size?,
+  // The last lines in which the paper's whole width was out of view, before it came back.
+  fold: Lines?,
 }
 
 // `trusts_margin` says that the digits only hold if the first row isn't rubbed.
@@ -35,13 +35,28 @@ pub fn Outline.has_grid_in_place(self, layout: Layout, trusts_margin: Bool) -> B
   // Without the paper's foot, the count says nothing, and only that shows a lurch over a whole row.
   if below.is_too_short(layout) { return false }
 
+  // Nor does it if a fold in the bottom margin has made it up.
+  if @ends_in_a_fold(left, right) { return false }
+
   // What may be a lost row is only taken for a stall if no bar is missing, and the last are sound.
   if above.is_too_long(layout) or has_room_in_grid(left, layout) {
     return rows.size == layout.rows and find_damage(rows, rows.size - 1, layout) is none
   }
 
-  // The grid's bars are partners, so it's enough that one edge has lost none.
-  [left, right].any(bars => bars.size + Int(@has_fold_on_a_row(bars, layout)) >= layout.rows)
+  // The grid's bars are partners, so it's enough that one edge has lost none. A bar that both have
+  // lost may be the grid's, even if there's a fold that could have hidden it.
+  max(left.size, right.size) == layout.rows
+}
+
+// Whether the last bars may be just a dark fold, which crosses the tracks before it leaves the
+// paper's edges. It may only show on one track, and is shorter there than a true bar.
+fn Outline.ends_in_a_fold(self, left: [Lines], right: [Lines]) -> Bool {
+  fold = @fold else return false
+  lasts = [left[left.size - 1], right[right.size - 1]]
+  usual = usual_bar(left, left.size - 1)
+  since = fold.end - max(lasts[0].end, lasts[1].end)
+  is_thin = lasts.any(bar => bar.size() <= min(fold.size() + 1, usual - 2))
+  since >= -1 and (left.size != right.size or (since < usual and is_thin))
 }
 
 fn has_room_in_grid(bars: [Lines], layout: Layout) -> Bool {
@@ -55,9 +70,8 @@ fn Outline.true_bars(self, bars: [Lines], layout: Layout) -> List<Lines> {
     if at < digit_rows or not is_in_a_gap(bars, at, layout) { kept.push(bar) }
   }
 
-  // If there's still one too many, less evidence will do for a bar that's at the fold.
-  if kept.size - 1 == layout.rows
-      and @bars_at_fold(kept).last_where(at => may_be_a_fold(kept, at, layout)) is some(at) {
+  // Less evidence will do for a bar that's at the fold.
+  if @bars_at_fold(kept).last_where(at => may_be_a_fold(kept, at, layout)) is some(at) {
     _ = kept.remove(at)
   }
 
@@ -67,14 +81,14 @@ fn Outline.true_bars(self, bars: [Lines], layout: Layout) -> List<Lines> {
 // The last bar below the grid to begin by the fold's end, and the one before it. On a tilted
 // sheet, the next may begin before the fold has left the other edge.
 fn Outline.bars_at_fold(self, bars: [Lines]) -> List<Size> {
-  fold = @fold_end else return []
-  begun = bars.count(bar => bar.start <= fold)
+  fold = @fold else return []
+  begun = bars.count(bar => bar.start <= fold.end)
   [begun - 2, begun - 1].filter(at => at >= digit_rows).map(at => Size(at))
 }
 
 fn may_be_a_fold(bars: [Lines], at: Size, layout: Layout) -> Bool {
-  // Below the last row, there's no gap to know it by.
-  some([before, bar, after]) = bars.slice(at - 1, at + 2) else return true
+  // Below the last row, there's no gap to know it by, so it has to be one too many.
+  some([before, bar, after]) = bars.slice(at - 1, at + 2) else return bars.size > layout.rows
   usual = usual_bar(bars, at)
 
   // A fold at the paper's edge can move a narrow track off a bar, which breaks that in two or
@@ -119,25 +133,6 @@ fn is_more_than_a_gap(lines: Int, bar_lines: Int, layout: Layout) -> Bool {
 // How much paper went by in some lines, if a bar took `bar_lines`.
 fn length(lines: Int, bar_lines: Int, layout: Layout) -> F64 {
   F64(lines) / F64(bar_lines) * F64(layout.bar_height)
-}
-
-// Whether a fold below the grid seems to have hidden a bar, or joined two into one.
-fn Outline.has_fold_on_a_row(self, bars: [Lines], layout: Layout) -> Bool {
-  for at in @bars_at_fold(bars) {
-    (bar, usual) = (bars[at], usual_bar(bars, at))
-    is_double = length(bar.size() - usual, usual, layout) > F64(layout.row_pitch) * 2.0 / 3.0
-
-    // A fold that only hid the next bar's top has left its end where it was.
-    hides_next = match bars.get(at + 1) {
-      some(after) => has_room_between(bar, after, layout)
-        and is_more_than_a_gap(after.end - usual - bar.end, usual, layout)
-      none => @fold_end is some(fold) and is_more_than_a_gap(fold - bar.end, usual, layout)
-    }
-
-    if is_double or hides_next { return true }
-  }
-
-  false
 }
 
 // A bar that's cut short would pass for a change of speed, and so excuse a short margin. The first

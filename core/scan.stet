@@ -13,6 +13,7 @@ import ./report { BarCounts, Outcome, Reading, Rejection }
 import ./row { Row }
 import ./rows { Rows }
 import ./timing { Passage }
+import ./track { Lines }
 
 pub data Options {
   thresholds: Thresholds = Thresholds {},
@@ -45,10 +46,10 @@ pub type Scan {
   // back.
   pub readonly gap: Size = 0,
   resumed_at: Size? = none,
-  // The last line that showed both edges, and the line where they last came back. A tilted fold
-  // may only hide one at a time.
+  // The last line that showed both edges, and the last lines that didn't before they came back. A
+  // tilted fold may only hide one at a time.
   whole_at: Size = 0,
-  whole_again_at: Size? = none,
+  fold: Lines? = none,
   clock: RowClock,
   drift: Drift,
   // The drift up to the last row that could be read. Later bars may have the wrong partners.
@@ -184,7 +185,7 @@ fn Scan.follow_paper(edit self, extent: Extent, layout: Layout) {
     @offset = found
     @edges = extent
     @is_offset_fresh = true
-    if @lines > @whole_at + 1 { @whole_again_at = @lines }
+    if @lines > @whole_at + 1 { @fold = Lines { start: @whole_at + 1, end: @lines } }
     @whole_at = @lines
   }
 }
@@ -289,8 +290,11 @@ spec fn Scan.has_number(self, number: Text, layout: Layout) -> Bool {
 fn Scan.has_grid_in_place(self, layout: Layout) -> Bool {
   (left, right) = (@clock.left, @clock.right)
   (top, foot) = @ends(layout)
-  outline = Outline { left: left.kept, right: right.kept, top, foot, fold_end: @whole_again_at }
-  left.kept.size == left.bars
+  outline = Outline { left: left.kept, right: right.kept, top, foot, fold: @fold }
+
+  // If the paper is still in view, the input ended before its foot.
+  @gap > 0
+    and left.kept.size == left.bars
     and right.kept.size == right.bars
     and @drift_before_fault.agrees_with_bars(layout)
     and outline.has_grid_in_place(layout, @rows.sped_up.has(0))

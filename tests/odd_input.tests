@@ -191,9 +191,13 @@ test "junk below a grid may cost the number, but never changes it" {
     layout = Layout { ..tight, row_pitch: 2, rows: rng.between(16, 24), grid }
     options = Options { min_bar_lines: 1, is_always_upright: true }
     bytes = grid_then_junk(edit rng, layout)
-    if read(bytes, layout, options, bytes.size)[0].candidate_number() is some(number) {
-      expect number == "4"
-      count += 1
+
+    // Only a sheet whose foot has gone by can have a number.
+    for input in [bytes, bytes + List.filled(layout.sensors, u8(0))] {
+      if read(input, layout, options, input.size)[0].candidate_number() is some(number) {
+        expect number == "4"
+        count += 1
+      }
     }
   }
 

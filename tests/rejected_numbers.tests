@@ -153,9 +153,9 @@ test "a dark, tilted fold that passes for a pair of bars doesn't cost the number
   expect sheet_from(page, Feed { ..feed, tilt: 0.35 }) == miscounted(51, 51, usual)
 }
 
-test "nor does a fold that hides a pair, or joins two" {
+test "a fold that hides a pair, or joins two, costs the number" {
   page = patched([(0, each(1359, 1379, 2099, 2119), 1654, 22, 20)])
-  expect sheet_from(page, Feed { first_speed: 1.2, last_speed: 1.9 }) == miscounted(49, 49, usual)
+  expect sheet_from(page, Feed { first_speed: 1.2, last_speed: 1.9 }) == miscounted(49, 49, none)
 }
 
 test "a fold that passes for a pair of bars doesn't stand in for one that the grid has lost" {
@@ -170,7 +170,7 @@ test "a stall beside a fold doesn't pass for the row that the grid has lost" {
   expect sheet_from(page, stall(1365, 40)) == miscounted(49, 49, none)
 }
 
-test "nor does a fold in a swing, which seems to have hidden a pair" {
+test "a fold in a swing doesn't pass for the row that the grid has lost" {
   (y, wobble, wobble_rows) = each((1480, 0.2, 5.5), (1160, 0.25, 6.0))
   var page = Page.new(with_grid(8, false))
   page.mark_number("12345674")
@@ -178,6 +178,13 @@ test "nor does a fold in a swing, which seems to have hidden a pair" {
   feed = Feed { wobble, wobble_rows }
   expect sheet_from(page, feed) == rejected(:folded, "12345674")
   expect sheet_from(with_bars(page, [0], []), feed) == miscounted(49, 49, none)
+}
+
+test "nor does a dark fold in the bottom margin, which passes for a pair of bars" {
+  var page = with_bars(unchecked_page(), [0], [])
+  page.paint(0, each(2155, 2160, 2170, 2190), 1654, each(4, 8), 20)
+  feed = Feed { tilt: each(-0.6, 0.35), wobble: 0.3, wobble_rows: each(5.5, 6.0) }
+  expect sheet_from(page, feed).candidate_number() is none
 }
 
 test "a false pair above the grid gives no number, though a stall or a swing hides the margin" {
