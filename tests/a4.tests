@@ -22,11 +22,31 @@ pub fn numbered_page(number: Str = "04729158", layout: Layout = Layout.numbered_
   page
 }
 
-// A patch is an x, a y, a width, a height and a brightness.
-pub fn patched(patches: [(Int, Int, Int, Int, u8)], number: Str = "04729158") -> Page {
-  var page = numbered_page(number)
+// An x, a y, a width, a height and a brightness.
+pub type Patch = (Int, Int, Int, Int, u8)
+
+pub fn painted(take page: Page, patches: [Patch]) -> Page {
   for (x, y, width, height, brightness) in patches { page.paint(x, y, width, height, brightness) }
   page
+}
+
+pub fn patched(patches: [Patch], number: Str = "04729158") -> Page {
+  painted(numbered_page(number), patches)
+}
+
+// The numbered page with no check digit, and its first column left for the patches.
+pub fn first_digit_patched(patches: [Patch]) -> Page {
+  painted(numbered_page("-4729158", with_grid(8, false)), patches)
+}
+
+// Each choice is filled in turn, but one question is left for the patches.
+pub fn question_patched(question: Size, patches: [Patch]) -> Page {
+  var page = Page.new(Layout.a4())
+  for other in 0..200 {
+    if other != question { page.mark(other, other % 5) }
+  }
+
+  painted(page, patches)
 }
 
 pub fn with_grid(
@@ -39,8 +59,12 @@ pub fn with_grid(
 }
 
 pub fn sheet_from(page: Page, feed: Feed = Feed {}) -> Sheet {
-  var reader = Reader.new(page.layout)
-  [sheet] = reader.push(page.scan(feed)) else panic("one sheet was fed")
+  sheet_in(page.scan(feed), page.layout)
+}
+
+pub fn sheet_in(bytes: [u8], layout: Layout) -> Sheet {
+  var reader = Reader.new(layout)
+  [sheet] = reader.push(bytes) else panic("one sheet was fed")
   sheet
 }
 
@@ -49,9 +73,7 @@ pub fn read(page: Page, feed: Feed = Feed {}) -> Outcome {
 }
 
 pub fn read_bytes(bytes: [u8], layout: Layout = Layout.a4()) -> Outcome {
-  var reader = Reader.new(layout)
-  [sheet] = reader.push(bytes) else panic("one sheet was fed")
-  sheet.outcome
+  sheet_in(bytes, layout).outcome
 }
 
 // Takes every fifth line out of an A4 scan, so that the paper goes a quarter faster there.
@@ -81,4 +103,11 @@ pub fn has_only(outcome: Outcome, question: Size, answer: Answer) -> Bool {
 pub fn has_each_choice_in_turn(outcome: Outcome) -> Bool {
   outcome is :read(reading)
     and reading.answers == List.filled_by(200, question => Answer.marked(question % 5))
+}
+
+// Whether the sheet was read with this answer, and each choice in turn for the other questions.
+pub fn has_among_the_usual(outcome: Outcome, question: Size, answer: Answer) -> Bool {
+  outcome is :read(reading)
+    and reading.answers
+      == List.filled_by(200, at => if at == question { answer } else { Answer.marked(at % 5) })
 }

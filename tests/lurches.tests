@@ -2,7 +2,8 @@
 import omr { Answer }
 import ../simulator { Feed, Stall, ink_brightness, paper_brightness }
 import ./a4 {
-  answered_page_with, has_each_choice_in_turn, has_only, page_with, read_bytes, read_sped_up,
+  answered_page_with, has_each_choice_in_turn, has_only, page_with, read_bytes, read_sped_up, Patch,
+  first_digit_patched, has_among_the_usual, question_patched, sheet_in,
 }
 
 // Row 10 is from 560 to 580 down the page, and the scan begins with 4 lines of backing.
@@ -13,6 +14,38 @@ test "a lurch doesn't lose a mark that it skips, or make an answer of the stroke
   bytes.remove_range((4 + 568) * 1920, (4 + 580) * 1920)
   outcome = read_bytes(bytes)
   expect outcome == :rejected(:slipped) or has_only(outcome, 10, answer)
+}
+
+fn lurched(bytes: [u8], at: Int, lines: Int) -> List<u8> {
+  bytes[..at * 1920] + bytes[(at + lines) * 1920..]
+}
+
+// The question has its answer on a steady feed. A lurch may reject the sheet, but not change that.
+fn survives_a_lurch(
+  question: Size,
+  patches: [Patch],
+  answer: Answer,
+  tilt: F64,
+  lurch: (Int, Int),
+) -> Bool {
+  bytes = question_patched(question, patches).scan(Feed { tilt })
+  outcome = read_bytes(lurched(bytes, lurch.0, lurch.1))
+  has_among_the_usual(read_bytes(bytes), question, answer)
+    and (outcome == :rejected(:slipped) or has_among_the_usual(outcome, question, answer))
+}
+
+test "a lurch beside a row doesn't hide a double mark, lose a mark or make one of a stroke" {
+  lurch = (each(948, 1008), 6)
+  tie: List<Patch> = [(180, 960, 24, 14, 55), (228, 966, 24, 14, 55)]
+  expect survives_a_lurch(20, tie, :too_close, -0.5, lurch)
+  expect survives_a_lurch(20, [(180, 968, 24, 13, 55)], :marked(0), -0.4, lurch)
+  expect survives_a_lurch(120, [(860, 967, 24, 7, 55)], :blank, -0.5, (952, 7))
+}
+
+test "nor does it give a tied column a digit" {
+  page = first_digit_patched([(300, 280, 24, 14, 55), (300, 440, 24, 14, 55)])
+  sheet = sheet_in(lurched(page.scan(Feed { tilt: -0.5 }), 268, 7), page.layout)
+  expect sheet.candidate_number() is none
 }
 
 test "firm marks are read through a brief speed-up, wherever it is" {
