@@ -119,13 +119,13 @@ A sheet that's read has the answers that are on its paper, even if its marks are
 - **Stalls between rows** do no harm, except in some swings, as below.
 - **Slips in a row:** with evenly filled bubbles, stalls and changes of speed are read through if one edge leads by less than about half a bar (0.4°). Two stalls in one row may still reject the sheet. So, rarely, may an even mark that's close to a threshold, if the tilt is near that limit. So may a slip that looks like a rubbed bar: a sudden lurch beside a stall, a sudden change of speed of more than a quarter at the first or last row, or a swing on a layout of fewer than six rows.
 - **A brief speed-up** of up to a quarter is read through in any row of an A4 sheet, at those tilts, if the marks are firm and even and the other bubbles are clean. In a margin it may last for nearly two rows.
-- **Sudden lurches:** if the paper jumps over part of a row, what the sensors missed may be white or black. The sheet is read only if its answers hold either way. At 20 lines to a bar, firm marks and clean bubbles outlast a jump of about 6 lines, and faint marks, erasures and double marks often don't outlast one of 3. A jump of more than about a bar can look like a false pair of bars, and then rejects the sheet whatever its marks.
+- **Sudden lurches:** if the paper jumps over part of a row, what the sensors missed may be white or black. The sheet is read only if its answers hold either way. At 20 lines to a bar, firm marks and clean bubbles outlast a jump of about 6 lines, and faint marks, erasures and double marks often don't outlast one of 3. A jump beside a row makes that row look slow, and may reject a tilted sheet with uneven marks there. A jump of more than about a bar can look like a false pair of bars, and then rejects the sheet whatever its marks.
 - **Swings:** under those terms, the speed may swing by 40% either way, if the swing takes three rows or more to repeat. A swing that repeats about every row or every two can look like rubbed bars, and may reject the sheet. So may a slow swing together with stalls between rows: about 1 A4 sheet in 1,000 with one stall, and up to 1 in 20 with stalls in half of the gaps. So, more rarely, may a strong swing with a stall in the first or last row.
 - **When a slip rejects a sheet:** the bars show that a row slipped, but not which of its lines did. So each bubble there gets the least and the most darkness that its lines allow. If those reach more than 12 past a threshold that decides an answer, the sheet is `:slipped`. That's common with uneven marks. A slip never sends a clear answer to review. Past about two thirds of a bar of tilt (0.5°), a change of speed of more than a quarter rejects the sheet whatever its marks.
 - **Damaged bars:** a smudge or a rub moves the end of a bar, so the bar gains what its gap loses, or the reverse, or its partner disagrees with it. That rejects the sheet as `:slipped`, and so does any row that may be a false pair between two others, even if the rollers stalled on it. Where a slip would give the same bars, as at the margins, each bubble's least and most darkness allow for both, and the sheet is read only if they leave no doubt. Pencil that's beside a track, or doesn't change where a bar begins and ends, does no harm.
 
 ## What it can't see
-- **A brief or slight slip.** A slip shows if a bar takes 2 lines and a twentieth more than the gaps beside it, or that much less than all its neighbors. In the first and last rows it's 2 lines and a twelfth. At 20 lines to a bar, that's 3 or 4 lines, and rounding can hide one more. Gaps that are narrower than the bars hide more: up to about 6 lines if they're a fifth as tall. A smaller slip is read as steady, and can change an uneven mark by about 9 for each line.
+- **A brief or slight slip.** A slip shows if a bar takes 2 lines and a twentieth more than the gaps beside it, or that much less than all its neighbors. In the first and last rows it's 2 lines and a twelfth. At 20 lines to a bar, that's 3 or 4 lines, and rounding can hide one more. Gaps that are narrower than the bars hide more: up to about 6 lines if they're a fifth as tall. A smaller slip, or a lurch that only takes that little from the end of a bar, is read as steady, and can change an uneven mark by about 9 for each line.
 - **A slip that makes a row look like its neighbors.** If they were slowed too, by a swing or by other stalls, a stall of up to about 15 lines can hide. A first or last row has only one neighbor, so a longer one can hide there, and a layout of one row has none.
 - **A swing that repeats about once a row, or faster.** It slows every row alike, or evens out within a bar, so it can change an uneven mark as a slight slip does, by more than 20 if it's strong.
 - **A short second stall** in the top or bottom of a tilted row, if it makes an uneven mark look just like an even one.

@@ -44,13 +44,26 @@ pub fn find_damage(
     if has_false_lag(rows[at], rows[..at] + rows[at + 1..], highest > 0) { return :certain }
   }
 
-  found = shortfalls(around(sheet, row, horizon), min(row, horizon), layout)
+  (near, own) = (around(sheet, row, horizon), min(row, horizon))
+  found = shortfalls(near, own, layout)
   if found.any(shortfall => shortfall.is_made_up()) { return :certain }
-  shares = found.filter_map(shortfall => {
+  var shares = found.filter_map(shortfall => {
     if trusts_margin { shortfall.if_sped_up else shortfall.hidden } else { shortfall.hidden }
   })
 
+  if share_skipped_between(near, own) is some(share) { shares.push(share) }
   :may_hide(try shares.max_by(share => share))
+}
+
+// On a steep row, a lurch may take a little of each bar and all the lines between them. Only the
+// time that the whole row took shows how much of a bubble that is.
+fn share_skipped_between(rows: [Passage], at: Size) -> F64? {
+  if rows[at].has_overlap() { return none }
+  others = rows[..at] + rows[at + 1..]
+  quickest = try others.min_by(other => other.whole().size())
+  usual = F64(quickest.whole().size())
+  skipped = usual - F64(rows[at].whole().size())
+  if skipped >= tolerance(usual) { min(skipped / F64(quickest.left.size()), 1.0) } else { none }
 }
 
 fn around<T>(items: [T], at: Size, distance: Size) -> [T] {

@@ -160,6 +160,13 @@ test "any row may hide as much of its bubbles as a lurch took from a bar" {
   }
 }
 
+test "a steep row may hide all that a lurch skipped, though its bars lost little of that" {
+  (lag, lines) = (each(-23, 23), each(7..12))
+  rows = slipped(steady(lag), 282 + min(lag, 0) + lines / 2, -lines)
+  expect damage_in(rows, 4) is some(damage)
+    and (damage is :certain or (damage is :may_hide(share) and share >= F64(lines) / 20.0))
+}
+
 test "a sudden change of speed, or a lurch in a gap, hides nothing of the rows around it" {
   (lag, speed) = (each(0, 8), each(5, 8, 13, 20))
   for at in 230..310 {

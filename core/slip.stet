@@ -5,7 +5,8 @@
 // bubble is at least as dark as the lightest lines that could have covered it, and at most as dark
 // as the darkest.
 //
-// A smudge that lengthens a bar can look just like a stall, so the bounds allow for that too.
+// A smudge that lengthens a bar can look just like a stall, and so can a lurch beside the row. The
+// bounds allow for those too.
 
 import ./marks { Bounds, rounded_down }
 import ./pace { Pace }
@@ -20,9 +21,27 @@ pub fn bounds(lines: [F64], passage: Passage, pace: Pace, part: F64) -> Bounds {
   require lines.size == passage.whole().size()
 
   from_leading = if passage.tilt() >= 0.0 { part } else { 1.0 - part }
-  slipped = if_slipped(lines, passage, pace, from_leading)
-  smudged = if_smudged(lines, passage, pace, from_leading) else return slipped
-  Bounds { low: min(slipped.low, smudged.low), high: max(slipped.high, smudged.high) }
+  var found = if_slipped(lines, passage, pace, from_leading)
+  for other in [
+    if_smudged(lines, passage, pace, from_leading),
+    if_steady(lines, passage, pace, part),
+  ] {
+    if other is some(also) {
+      found = Bounds { low: min(found.low, also.low), high: max(found.high, also.high) }
+    }
+  }
+
+  found
+}
+
+// A lurch beside a steady row makes both of its bars look slow, and gives it a false pace. It
+// returns none if the bars show that the row itself slipped.
+fn if_steady(lines: [F64], passage: Passage, pace: Pace, part: F64) -> Bounds? {
+  quicker = F64(min(passage.left.size(), passage.right.size()))
+  if quicker <= pace.bar + 1.0 or not passage.has_equal_bars() { return none }
+  span = passage.span_at(part)
+  (mean, _) = extremes(lines, span, span.size())
+  Bounds { low: rounded_down(mean), high: rounded_down(mean) }
 }
 
 // A smudged bar still covers its row, so the bubble is among the lines that both bars allow. It

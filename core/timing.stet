@@ -71,9 +71,11 @@ pub fn Passage.can_follow(self, previous: Passage?) -> Bool {
 }
 
 // Whether both bars were under the sensors for at least a third of a bar.
-fn Passage.has_overlap(self) -> Bool { 3 * @overlap_lines() >= min(@left.size(), @right.size()) }
+pub fn Passage.has_overlap(self) -> Bool {
+  3 * @overlap_lines() >= min(@left.size(), @right.size())
+}
 
-fn Passage.has_equal_bars(self) -> Bool { are_close(@left.size(), @right.size()) }
+pub fn Passage.has_equal_bars(self) -> Bool { are_close(@left.size(), @right.size()) }
 
 fn Passage.has_speed_of(self, other: Passage) -> Bool {
   @has_equal_bars() and other.has_equal_bars() and are_close(@duration(), other.duration())
