@@ -1,0 +1,40 @@
+// Forms whose rows are far apart for their width, so that a tilt of less than a row is steep.
+import omr { Answer, Layout, Outcome }
+import ../simulator { Feed, Page }
+import ./a4 { answered_page_with, has_each_choice_in_turn, read }
+
+// A row of tilt is 6.8 degrees.
+fn narrow_layout() -> Layout {
+  Layout {
+    ..Layout.a4(),
+    sensors: 1200,
+    paper_width: 827,
+    left_bar: 30,
+    right_bar: 700,
+    rows: 10,
+    row_pitch: 80,
+    top_margin: 200,
+    bottom_margin: 200,
+    blocks: [150, 400],
+    bubble_width: 12,
+    bubble_pitch: 24,
+  }
+}
+
+fn read_narrow(tilt: F64) -> Outcome {
+  var page = Page.new(narrow_layout())
+  for question in 0..20 { page.mark(question, question % 5) }
+  read(page, Feed { tilt })
+}
+
+fn is_usual(outcome: Outcome) -> Bool {
+  outcome is :read(reading) and reading.answers == List.filled_by(20, at => Answer.marked(at % 5))
+}
+
+test "a steep tilt doesn't lose a firm mark, or the bars" {
+  expect is_usual(read_narrow(each(1.0, -1.0) * each(2.0, 5.614, 5.7, 6.0, 6.5)))
+}
+
+test "the A4 form is read at a tilt of 1.4 degrees" {
+  expect has_each_choice_in_turn(read(answered_page_with([]), Feed { tilt: each(-1.4, 1.4) }))
+}
