@@ -1,5 +1,5 @@
-// Random marks, feeds and damage, for forms with the A4 form's bars and bubbles.
-import omr { Answer }
+// Random forms, marks, feeds and damage. Most are for forms with the A4 form's bars and bubbles.
+import omr { Answer, Layout, Outcome }
 import random
 import ../simulator { Feed, Page, paper_brightness }
 
@@ -77,4 +77,82 @@ pub fn damage_bars(edit page: Page, edit rng: random.Rng, row: Int, kinds: [Wear
       }
     }
   }
+}
+
+// The top left corner of the part of a bubble that's read, on a form with no grid.
+fn corner_of(page: Page, question: Int, choice: Int) -> (Int, Int) {
+  layout = page.layout
+  (layout.blocks[question / layout.rows] + choice * layout.bubble_pitch, page.row_top(question % layout.rows))
+}
+
+// Gives each question one or two marks that are the size of a bubble, but off center.
+pub fn marked_off_center(layout: Layout, edit rng: random.Rng) -> Page {
+  var page = Page.new(layout)
+  (width, height) = (layout.bubble_width, layout.bar_height)
+  for question in 0..layout.rows * layout.blocks.size {
+    for choice in rng.sample(List.filled_by(layout.choices, at => at), Size(rng.between(1, 2))) {
+      (x, y) = corner_of(page, question, choice)
+      (across, down) = (rng.between(-width / 2, width / 2), rng.between(-height / 4, height / 4))
+      page.paint(x + across, y + down, width, height, 55)
+    }
+  }
+
+  page
+}
+
+// Whether the sheet was read with answers that a picture of the page allows.
+pub fn has_allowed_answers(outcome: Outcome, page: Page) -> Bool {
+  :read(reading) = outcome else return false
+  (layout, picture) = (page.layout, page.scan())
+  left = (layout.sensors - layout.paper_width) / 2
+  for question, answer in reading.answers {
+    bubbles = List.filled_by(layout.choices, choice => {
+      (x, y) = corner_of(page, question, choice)
+      var total = 0
+      for line in 4 + y..4 + y + layout.bar_height {
+        total += picture[line * layout.sensors + left + x..][..layout.bubble_width].sum(byte => 255 - Int(byte))
+      }
+
+      F64(total) / F64(layout.bubble_width * layout.bar_height)
+    })
+
+    if not is_allowed(answer, bubbles) { return false }
+  }
+
+  true
+}
+
+// A short form whose rows are far apart for its width, so that a row of tilt is 3 to 12 degrees.
+pub fn steep_layout(edit rng: random.Rng) -> Layout {
+  (bar_width, bubble_width) = (8 * rng.between(1, 5), 4 * rng.between(2, 10))
+  (right_bar, row_pitch) = (2 * rng.between(220, 380), rng.between(40, 80))
+  paper_width = right_bar + 2 * bar_width + 60
+  Layout {
+    ..Layout.a4(),
+    sensors: paper_width + 160,
+    paper_width,
+    left_bar: 30,
+    right_bar,
+    bar_width,
+    rows: 4,
+    row_pitch,
+    top_margin: 2 * row_pitch,
+    bottom_margin: 2 * row_pitch,
+    blocks: [100, right_bar - 3 * bubble_width - 34],
+    choices: 2,
+    bubble_pitch: 2 * bubble_width + 4,
+    bubble_width,
+  }
+}
+
+// A steady feed, on which either edge leads by up to nine tenths of a row.
+pub fn tilted_feed(layout: Layout, edit rng: random.Rng) -> Feed {
+  slope = between(edit rng, -0.9, 0.9) * F64(layout.row_pitch) / F64(layout.right_bar - layout.left_bar)
+  Feed { tilt: slope.atan().to_degrees(), noise: 20, seed: rng.below(1000) }
+}
+
+// Whether any marks can be read at this tilt, and not just firm ones, as README.md says.
+pub fn is_gentle(feed: Feed, layout: Layout) -> Bool {
+  blur = feed.tilt.to_radians().tan().abs() * F64(2 * layout.bar_width + layout.bubble_width) / 2.0
+  blur <= 0.18 * F64(layout.bar_height)
 }

@@ -1,7 +1,9 @@
 // Forms whose rows are far apart for their width, so that a tilt of less than a row is steep.
 import omr { Answer, Layout, Outcome }
+import random
 import ../simulator { Feed, Page }
 import ./a4 { answered_page_with, has_each_choice_in_turn, read }
+import ./drawing { has_allowed_answers, is_gentle, marked_off_center, steep_layout, tilted_feed }
 
 // A row of tilt is 6.8 degrees.
 fn narrow_layout() -> Layout {
@@ -37,4 +39,20 @@ test "a steep tilt doesn't lose a firm mark, or the bars" {
 
 test "the A4 form is read at a tilt of 1.4 degrees" {
   expect has_each_choice_in_turn(read(answered_page_with([]), Feed { tilt: each(-1.4, 1.4) }))
+}
+
+test "firm marks are read at any tilt of less than a row, whatever the form" (seed: Int) {
+  var rng = random.new(seed)
+  var page = Page.new(steep_layout(edit rng))
+  for question in 0..8 { page.mark(question, question / 2 % 2) }
+  expect has_allowed_answers(read(page, tilted_feed(page.layout, edit rng)), page)
+}
+
+test "uneven marks are read right, or rejected if the tilt blurs them" (seed: Int) {
+  var rng = random.new(seed)
+  page = marked_off_center(steep_layout(edit rng), edit rng)
+  feed = tilted_feed(page.layout, edit rng)
+  outcome = read(page, feed)
+  expect has_allowed_answers(outcome, page)
+    or (outcome == :rejected(:slipped) and not is_gentle(feed, page.layout))
 }
