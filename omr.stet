@@ -195,7 +195,7 @@ fn Reader.add_line(edit self, line: [u8], edit sheets: List<Sheet>) {
   if @current is none
       and extent is some(top)
       and 2 * min(in_view, count_light(line)) >= @layout.paper_width {
-    @current = Scan.new(top, if @layout.grid is none { 0 } else { @layout.rows })
+    @current = Scan.new(top, @layout)
   }
 
   edit sheet = @current else return

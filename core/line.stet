@@ -9,6 +9,8 @@ const light: u8 = 128
 // The sensors from `left` up to, but not including, `right`.
 pub data Extent { left: Int, right: Int }
 
+pub fn Extent.size(self) -> Int { @right - @left }
+
 // Finds the paper's edges, which are the outer ends of the first and last runs of light sensors.
 pub simd fn find_paper(line: [u8]) -> Extent? {
   claim never panics

@@ -1,5 +1,6 @@
 // One sheet on its way past the sensors.
 
+import ./alignment { Alignment }
 import ./candidate { Candidate, identify }
 import ./clock { RowClock }
 import ./drift { Drift }
@@ -31,13 +32,11 @@ pub data Options {
 }
 
 pub type Scan {
-  // The sensor at the paper's left edge, once both edges have been seen. It drifts if the sheet is
-  // tilted.
-  offset: Size? = none,
-  // The edges that it was worked out from.
+  alignment: Alignment,
+  // The paper's edges, when both were last seen.
   edges: Extent = Extent { left: 0, right: 0 },
-  // Whether both edges have been seen since the last row, so that the offset is still good.
-  is_offset_fresh: Bool = false,
+  // Whether both edges have been seen since the last row.
+  has_seen_edges: Bool = false,
   // Lines count from the first that showed both edges, so the paper's top may be before line 0.
   lines: Size = 0,
   top: Sighting,
@@ -62,20 +61,25 @@ pub type Scan {
 }
   claim @papers.size == @lines
 
-// Takes where the paper is in the sheet's first line, which has yet to be added. The bars of
-// `rows_to_keep` rows are kept, to place the grid if the sheet is rejected.
-pub fn Scan.new(extent: Extent, rows_to_keep: Int = 0) -> Scan {
-  claim every layout: Layout, options: Options { result.is_sound(layout, options) }
-  claim every layout: Layout, history: History { result.is_remembered_by(history, layout) }
-  claim every layout: Layout, lines: Width {
-    if rows_to_keep <= layout.rows { result.keeps_little(layout, lines) }
-  }
-
+// Takes where the paper is in the sheet's first line, which has yet to be added.
+pub fn Scan.new(extent: Extent, layout: Layout) -> Scan {
+  claim every options: Options { result.is_sound(layout, options) }
+  claim every history: History { result.is_remembered_by(history, layout) }
+  claim every lines: Width { result.keeps_little(layout, lines) }
   claim result.papers.is_empty() and result.gap == 0
 
-  top = Sighting { line: 0, extent }
-  (clock, drift) = (RowClock.new(rows_to_keep), Drift.new())
-  Scan { top, foot: top, clock, drift, drift_before_fault: drift, rows: Rows.new() }
+  // The bars are kept to place the grid, if the sheet is rejected.
+  clock = RowClock.new(if layout.grid is none { 0 } else { layout.rows })
+  (top, drift) = (Sighting { line: 0, extent }, Drift.new())
+  Scan {
+    alignment: Alignment.new(layout),
+    top,
+    foot: top,
+    clock,
+    drift,
+    drift_before_fault: drift,
+    rows: Rows.new(),
+  }
 }
 
 // No row is skipped or read twice, and no more are kept than the sheet should have.
@@ -127,8 +131,7 @@ pub spec fn Scan.keeps_little(self, layout: Layout, max_row_lines: Int) -> Bool 
 
 // What a line adds to `papers`. It's nothing until both of the paper's edges have been seen.
 pub spec fn Scan.views_in(self, line: [u8], layout: Layout) -> [List<u8>] {
-  offset = @offset else return []
-  [line.slice(offset, offset + layout.paper_width) else []]
+  if @alignment.page is none { [] } else { [@alignment.view_of(line, layout)] }
 }
 
 // Takes the sheet's next scan line, in which the paper was found at `extent`, or was out of view.
@@ -155,9 +158,13 @@ pub fn Scan.add_line(
   claim @gap == if extent is none { old @gap + 1 } else { 0 }
 
   if extent is some(in_view) { @follow_paper(in_view, layout) } else { @gap += 1 }
-  if @offset is none { @top.line -= 1 }
-  offset = @offset else return
-  paper = line[offset..offset + layout.paper_width]
+  if @alignment.page is none { @top.line -= 1 }
+  page = @alignment.page else return
+
+  // A page that isn't stretched is read where it is, and not copied.
+  is_stretched = page.size() != layout.paper_width
+  squeezed = if is_stretched { @alignment.squeezed(line, layout) } else { List<u8>() }
+  paper = if is_stretched { squeezed[..] } else { line[page.left..page.right] }
   var tracks = [u32(0); 2]
   sum_darkness(paper, [layout.left_bar, layout.right_bar], layout.bar_width, edit tracks)
   (left, right) = (u8(tracks[0] / layout.bar_width), u8(tracks[1] / layout.bar_width))
@@ -181,22 +188,12 @@ fn Scan.follow_paper(edit self, extent: Extent, layout: Layout) {
   if @gap > 0 { @resumed_at = @lines }
   @gap = 0
   @foot = Sighting { line: @lines + 1, extent }
-  if paper_offset(extent, layout) is some(found) {
-    @offset = found
+  if @alignment.follow(extent, layout) {
     @edges = extent
-    @is_offset_fresh = true
+    @has_seen_edges = true
     if @lines > @whole_at + 1 { @fold = Lines { start: @whole_at + 1, end: @lines } }
     @whole_at = @lines
   }
-}
-
-// Where the paper's left edge is, if the line shows the paper's whole width. The tolerance allows
-// for blurred edges, and moves the bubbles by an eighth of their width at most.
-fn paper_offset(extent: Extent, layout: Layout) -> Size? {
-  excess = extent.right - extent.left - layout.paper_width
-  offset = extent.left + excess / 2
-  is_whole = excess.abs() <= max(layout.bubble_width / 4, 2)
-  if is_whole and 0 <= offset <= layout.sensors - layout.paper_width { offset } else { none }
 }
 
 fn Scan.read_row(
@@ -208,11 +205,11 @@ fn Scan.read_row(
 ) fails Rejection {
   proved require @rows.can_take_more(layout, thresholds)
 
-  if not @is_offset_fresh { fail :edges_lost }
+  if not @has_seen_edges { fail :edges_lost }
   if @resumed_at is some(line) and line >= passage.whole().start { fail :folded }
   if passage.whole().size() > history.capacity { fail :stalled }
   if not passage.can_follow(@rows.passages.last()) { fail :slipped }
-  @is_offset_fresh = false
+  @has_seen_edges = false
   @rows.add(history.row(passage), layout, thresholds)
 }
 
@@ -223,7 +220,7 @@ pub fn Scan.outcome(self, layout: Layout) -> Outcome {
   claim if not is_count_right { result is :rejected(_) }
   claim (result is :read(_))
     == (is_count_right
-      and @offset is not none
+      and @alignment.page is not none
       and @clock.is_in_step
       and @fault is none
       and @drift.agrees_with_bars(layout)
@@ -237,7 +234,7 @@ pub fn Scan.outcome(self, layout: Layout) -> Outcome {
       and @has_candidate(reading, layout)
   }
 
-  if @offset is none { return :rejected(:edges_lost) }
+  if @alignment.page is none { return :rejected(:edges_lost) }
   bars = BarCounts { left: @clock.left.bars, right: @clock.right.bars }
   if bars.left != layout.rows or bars.right != layout.rows {
     return :rejected(:wrong_bar_count(bars))

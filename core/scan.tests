@@ -92,16 +92,6 @@ test "a sheet is rejected if its edges can't be followed" {
   expect read(page) == :rejected(:edges_lost)
 }
 
-test "the paper's width may be out by a quarter of a bubble's, or by 2 sensors if that's more" {
-  (bubble_width, allowed) = each((24, 6), (4, 2))
-  layout = Layout { ..Layout.a4(), bubble_width }
-  for excess in -8..=8 {
-    extent = Extent { left: 100, right: 100 + layout.paper_width + excess }
-    expect paper_offset(extent, layout)
-      == if excess.abs() <= allowed { 100 + excess / 2 } else { none }
-  }
-}
-
 test "a sheet is rejected if the feed is too rough to read it" {
   stalls: List<Stall> = [Stall { at: 78, lines: 60 }]
   expect read(answered_page(), Feed { tilt: 7.0, stalls }) == :rejected(:slipped)
@@ -123,7 +113,7 @@ test "an endless sheet needs no more memory, and its bars are all counted" {
   layout = small_layout()
   one_row = copy answered_page().scan()[22 * layout.sensors..46 * layout.sensors]
   extent = Extent { left: 22, right: 202 }
-  var scan = Scan.new(extent), history = History.new(layout, 128)
+  var scan = Scan.new(extent, layout), history = History.new(layout, 128)
   for _ in 0..1000 {
     for line in one_row.chunks(layout.sensors) {
       scan.add_line(line, extent, layout, Options {}, edit history)

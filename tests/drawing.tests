@@ -82,7 +82,10 @@ pub fn damage_bars(edit page: Page, edit rng: random.Rng, row: Int, kinds: [Wear
 // The top left corner of the part of a bubble that's read, on a form with no grid.
 fn corner_of(page: Page, question: Int, choice: Int) -> (Int, Int) {
   layout = page.layout
-  (layout.blocks[question / layout.rows] + choice * layout.bubble_pitch, page.row_top(question % layout.rows))
+  (
+    layout.blocks[question / layout.rows] + choice * layout.bubble_pitch,
+    page.row_top(question % layout.rows),
+  )
 }
 
 // Gives each question one or two marks that are the size of a bubble, but off center.
@@ -110,7 +113,9 @@ pub fn has_allowed_answers(outcome: Outcome, page: Page) -> Bool {
       (x, y) = corner_of(page, question, choice)
       var total = 0
       for line in 4 + y..4 + y + layout.bar_height {
-        total += picture[line * layout.sensors + left + x..][..layout.bubble_width].sum(byte => 255 - Int(byte))
+        total += picture[line * layout.sensors + left + x..][..layout.bubble_width].sum(
+          byte => 255 - Int(byte)
+        )
       }
 
       F64(total) / F64(layout.bubble_width * layout.bar_height)
@@ -147,7 +152,8 @@ pub fn steep_layout(edit rng: random.Rng) -> Layout {
 
 // A steady feed, on which either edge leads by up to nine tenths of a row.
 pub fn tilted_feed(layout: Layout, edit rng: random.Rng) -> Feed {
-  slope = between(edit rng, -0.9, 0.9) * F64(layout.row_pitch) / F64(layout.right_bar - layout.left_bar)
+  slope =
+    between(edit rng, -0.9, 0.9) * F64(layout.row_pitch) / F64(layout.right_bar - layout.left_bar)
   Feed { tilt: slope.atan().to_degrees(), noise: 20, seed: rng.below(1000) }
 }
 
