@@ -80,7 +80,7 @@ Sheets, questions and choices count from 0. An answer is `:marked(choice)`, `:bl
 | `:out_of_step` | One edge got two bars ahead of the other. |
 | `:false_tilt` | The bars show another tilt than the paper's sideways drift does. |
 | `:short_margin` | The first or last bars are half a row or more too near the paper's end. They're false, or the paper is cut short. |
-| `:slipped` | A slip left an answer or a column in doubt, the paper lurched while steeply tilted, or a bar is smudged, rubbed or out of place. |
+| `:slipped` | A slip or a steep tilt left an answer or a column in doubt, the paper lurched while steeply tilted, or a bar is smudged, rubbed or out of place. |
 | `:stalled` | A row took more than `max_row_lines`. |
 | `:folded` | A fold hid part of a row, or a sheet that shows no bars was fed too close to this one. |
 | `:edges_lost` | The paper is torn, the wrong width, or partly off the sensors. |
@@ -113,7 +113,7 @@ What this section and the next say of questions and answers goes for a grid's co
 
 A sheet that's read has the answers that are on its paper, even if its marks are uneven or a bar is damaged. A question may go either way only if a change of 20 in its darkest bubble, or in that bubble's lead, would alter its answer. That needs about 15 scan lines to a bar, since with fewer, one line is too much of a bubble. Faster paper is still read, and may be misread, unless you raise `min_bar_lines` to reject it.
 
-- **Tilt:** one edge may lead by just under a row (1.5° on the A4 layout), if the speed changes smoothly: by up to about 5% from a bar to the next gap. A very short layout may only be tilted by less than half a row. That's one in which a row of tilt would move the paper sideways by about 2 sensors or less from its first row to its last, such as one or two rows of the A4 form.
+- **Tilt:** one edge may lead by just under a row (1.5° on the A4 layout), if the speed changes smoothly: by up to about 5% from a bar to the next gap. On a form that allows a steep tilt, the line crosses each bar and bubble at a slant, which blurs them. Any marks are read while the tilt's slope is at most `bar_height / (5 * bar_width + 2.5 * bubble_width)`. That's 5° with bars of 40 by 20 and bubbles 12 wide, and the A4 form never comes near it. Past that, firm marks are still read, and a sheet with an answer that the blur could change is `:slipped`. A very short layout may only be tilted by less than half a row. That's one in which a row of tilt would move the paper sideways by about 2 sensors or less from its first row to its last, such as one or two rows of the A4 form.
 - **Margins:** paper that's cut short by up to a quarter of a row is read, and so is a corner that's folded under. A sound sheet is only `:short_margin` if it hurried through a margin by more than its bars give reason to expect. That takes a jump of about half a row on the A4 layout. A smooth change of speed or a swing can do it if a margin is about as long as the track, or longer, and rarely if it's a fifth as long. On a layout of one or two rows, so can a stall in a row, or a cut of a quarter of a row.
 - **Folds:** a dark line from edge to edge that lasts for less than `min_gap_lines` is part of the sheet. If it takes the paper out of view, it does no harm in a margin or between rows, and rejects the sheet in a row. A tilted one may leave the paper in view, and then counts like any other darkness on the tracks and bubbles that it crosses.
 - **Stalls between rows** do no harm, except in some swings, as below.

@@ -47,3 +47,13 @@ pub fn Drift.agrees_with_bars(self, layout: Layout) -> Bool {
   // The sheet is too short to tell the pairings apart, so only the straightest is believed.
   lead.abs() < half_row and error <= half_row * per_lead + rounding
 }
+
+// How far out the tilt may have put a bubble's darkness, if that's more than any reading allows
+// for. A line crosses the top of a bar or a bubble at a slant, so the bar is seen late, and the
+// bubble's corners are cut.
+pub fn Drift.blur(self, layout: Layout) -> Int {
+  if @rows == 0 { return 0 }
+  width = F64(layout.bar_width) + F64(layout.bubble_width) / 2.0
+  bars = (@tilts / F64(@rows)).abs() * width / F64(layout.right_bar - layout.left_bar)
+  if bars <= 0.2 { 0 } else { (255.0 * bars / 5.0).ceil().to_int_clamped(0, 255) }
+}

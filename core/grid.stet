@@ -2,17 +2,19 @@
 
 import ./damage { Damage, find_damage }
 import ./layout { Layout, digit_rows }
-import ./marks { Answer, Bounds, Thresholds, decide_within }
+import ./marks { Answer, Bounds, Thresholds, decide_within, firmness_of }
 import ./row { allow_for, is_sure }
 import ./timing { Passage }
 
 // What each column holds, or none if a slip or a damaged bar leaves any of them in doubt. It takes
-// the bounds of the grid's bubbles, row by row, and what `find_damage` needs for those rows.
+// the bounds of the grid's bubbles, row by row, and what `find_damage` needs for those rows. It
+// lowers `firmness` to that of each column.
 pub fn decide_grid(
   measured: [List<Bounds>],
   sheet: [Passage],
   layout: Layout,
   thresholds: Thresholds,
+  edit firmness: Int,
   trusts_margin: Bool = false,
 ) -> List<Answer>? {
   proved require every bubbles in measured { bubbles.size == layout.grid_columns() }
@@ -34,7 +36,9 @@ pub fn decide_grid(
   for column in 0..layout.grid_columns() {
     bubbles = rows.map(row => row[column])
     prove bubbles == in_column(column, measured, sheet, layout, trusts_margin)
-    columns.push(try decide_within(bubbles, thresholds))
+    answer = try decide_within(bubbles, thresholds)
+    firmness = min(firmness, firmness_of(answer, bubbles, thresholds))
+    columns.push(answer)
   }
 
   columns

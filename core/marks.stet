@@ -65,19 +65,23 @@ const leeway = 12
 pub fn decide_within(bubbles: [Bounds], thresholds: Thresholds) -> Answer? {
   // A slip never gives an answer to a question with nothing above the threshold.
   claim every paper: [Darkness] {
-    if is_within(paper, bubbles) and result is some(answer) and answer is not :blank {
+    if is_within(paper, bubbles, 0) and result is some(answer) and answer is not :blank {
       any bubble in paper { bubble > thresholds.mark }
     }
   }
 
   // Nor does it lose a mark, make a choice of one that's too close, or send a clear one to review.
   claim every paper: [Darkness] {
-    if is_within(paper, bubbles) and result is some(answer) { is_near(answer, paper, thresholds) }
+    if is_within(paper, bubbles, 0) and result is some(answer) {
+      is_near(answer, paper, thresholds)
+    }
   }
 
   // Nobody is given a choice when another bubble may be as dark, whatever the thresholds are.
   claim every paper: [Darkness] {
-    if is_within(paper, bubbles) and result is some(:marked(choice)) { leads_by(paper, choice, 1) }
+    if is_within(paper, bubbles, 0) and result is some(:marked(choice)) {
+      leads_by(paper, choice, 1)
+    }
   }
 
   // Narrow bounds never leave any doubt, and exact ones give the usual answer.
@@ -104,6 +108,59 @@ pub fn decide_within(bubbles: [Bounds], thresholds: Thresholds) -> Answer? {
   answer
 }
 
+// How much wider every bubble's bounds could be, at both ends, before they left an answer in doubt.
+pub fn firmness_of(answer: Answer, bubbles: [Bounds], thresholds: Thresholds) -> Int {
+  // An error that's no greater loses no mark, invents none, and hides no double mark.
+  claim every paper: [Darkness] {
+    if answer == decide_within(bubbles, thresholds)
+        and result >= 0
+        and is_within(paper, bubbles, result) {
+      is_near(answer, paper, thresholds)
+        and (answer is :blank or any bubble in paper { bubble > thresholds.mark })
+    }
+  }
+
+  darkest = bubbles.find_max_by(bubble => bubble.low) else return 255
+  first = Int(bubbles[darkest].low)
+  var second = 0
+  for choice, bubble in bubbles {
+    invariant second == 0
+      or any other, rival in bubbles { other != darkest and rival.low == second }
+
+    if choice != darkest { second = max(second, bubble.low) }
+  }
+
+  var least = if answer is :blank { 255 } else { first - thresholds.mark - 1 }
+  for choice, bubble in bubbles {
+    invariant answer is :blank or least < first - thresholds.mark
+    invariant every done in 0..choice {
+      least <= room(
+        answer,
+        done,
+        bubbles[done],
+        if done == darkest { second } else { first },
+        thresholds,
+      )
+    }
+
+    rival = if choice == darkest { second } else { first }
+    least = min(least, room(answer, choice, bubble, rival, thresholds))
+  }
+
+  least
+}
+
+// That much for one bubble, whose darkest rival is certainly as dark as `rival`.
+fn room(answer: Answer, choice: Size, bubble: Bounds, rival: Int, thresholds: Thresholds) -> Int {
+  ahead = Int(bubble.high) - rival
+  match answer {
+    :blank => Int(thresholds.mark) + leeway - bubble.high
+    :marked(chosen) if chosen == choice => 255
+    :marked(_) => (-ahead - max(thresholds.lead - leeway, 1)).floor_div(2)
+    :too_close => (thresholds.lead + leeway - 1 - ahead).floor_div(2)
+  }
+}
+
 // Whether a choice could be ahead of every other by this much.
 fn may_lead(bubbles: [Bounds], choice: Size, lead: Int) -> Bool {
   require choice < bubbles.size
@@ -117,9 +174,9 @@ fn may_lead(bubbles: [Bounds], choice: Size, lead: Int) -> Bool {
   true
 }
 
-spec fn is_within(paper: [Darkness], bubbles: [Bounds]) -> Bool {
+spec fn is_within(paper: [Darkness], bubbles: [Bounds], error: Int) -> Bool {
   paper.size == bubbles.size
-    and every at, bubble in bubbles { bubble.low <= paper[at] <= bubble.high }
+    and every at, bubble in bubbles { bubble.low - error <= paper[at] <= bubble.high + error }
 }
 
 // Whether an answer is right for what's on the paper, or would be if a threshold were moved by 12.

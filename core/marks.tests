@@ -43,3 +43,15 @@ test "bounds that reach well past a threshold leave the answer in doubt" {
   expect within([(180, 231), (180, 180)]) == :too_close
   expect within([(180, 232), (180, 180)]) is none
 }
+
+fn firmness(bubbles: [Darkness]) -> Int {
+  firmness_of(decide(bubbles, usual), bubbles.map(it => Bounds { low: it, high: it }), usual)
+}
+
+test "an answer is as firm as the least change that would leave it in doubt" {
+  expect firmness([20, 70]) == 42
+  expect firmness([20, 200]) == 76
+  expect firmness([20, 110]) == 9
+  expect firmness([200, 20, 160]) == 6
+  expect firmness([200, 20, 180]) == 15
+}

@@ -91,7 +91,7 @@ Rejection is Shown {
       :out_of_step => "one edge got two bars ahead, from too much tilt or a false bar"
       :false_tilt => "the bars show another tilt than the paper's, so one may be false"
       :short_margin => "the first or last bars are too near the paper's end, so they may be false"
-      :slipped => "a slip or a damaged bar left a row in doubt"
+      :slipped => "a slip, a steep tilt or a damaged bar left a row in doubt"
       :stalled => "a row took more than max_row_lines to go by"
       :folded => "a fold hid part of a row, or two sheets were fed too close together"
       :edges_lost => "the paper is torn, the wrong width, or partly off the sensors"

@@ -2,7 +2,7 @@
 
 import ./damage { Damage }
 import ./layout { Layout, Width }
-import ./marks { Answer, Bounds, Darkness, Thresholds, decide_within, rounded_down }
+import ./marks { Answer, Bounds, Darkness, Thresholds, decide_within, firmness_of, rounded_down }
 import ./pace { Pace, find_slip }
 import ./slip
 import ./timing { Passage, Span }
@@ -38,12 +38,14 @@ pub fn Row.measure(self, before: Passage?, after: Passage?, layout: Layout) -> L
   }
 }
 
-// The answer for each block, or none if a slip or a damaged bar leaves any of them in doubt.
+// The answer for each block, or none if a slip or a damaged bar leaves any of them in doubt. It
+// lowers `firmness` to that of each answer.
 pub fn decide_row(
   take measured: List<Bounds>,
   damage: Damage?,
   layout: Layout,
   thresholds: Thresholds,
+  edit firmness: Int,
 ) -> List<Answer>? {
   proved require measured.size == layout.bubbles()
   claim if result is some(answers) {
@@ -61,8 +63,11 @@ pub fn decide_row(
   var answers = List<Answer>()
   for block in 0..layout.blocks.size {
     first = block * layout.choices
-    prove bubbles[first..first + layout.choices] == in_block(bubbles, block, layout)
-    answers.push(try decide_within(bubbles[first..first + layout.choices], thresholds))
+    choices = bubbles[first..first + layout.choices]
+    prove choices == in_block(bubbles, block, layout)
+    answer = try decide_within(choices, thresholds)
+    firmness = min(firmness, firmness_of(answer, choices, thresholds))
+    answers.push(answer)
   }
 
   answers

@@ -146,8 +146,15 @@ pub fn Rows.new() -> Rows {
   Rows {}
 }
 
-// Takes the sheet's next row, and fails if that leaves an answer in doubt.
-pub fn Rows.add(edit self, take row: Row, layout: Layout, thresholds: Thresholds) fails Rejection {
+// Takes the sheet's next row, and fails if that leaves an answer in doubt. It lowers `firmness` to
+// that of each answer and column that it decides.
+pub fn Rows.add(
+  edit self,
+  take row: Row,
+  layout: Layout,
+  thresholds: Thresholds,
+  edit firmness: Int,
+) fails Rejection {
   proved require @can_take_more(layout, thresholds)
   claim @added == old @added + [old row] and @passages == old @passages + [old row.passage]
   claim if succeeds { @is_sound(layout, thresholds) and @is_up_to_date(layout) }
@@ -175,7 +182,7 @@ pub fn Rows.add(edit self, take row: Row, layout: Layout, thresholds: Thresholds
     invariant @answers.size >= max(@passages.size - horizon - 1, 0)
       and (is_last or @answers.size <= max(@passages.size - horizon, 0))
 
-    @decide_next(layout, thresholds)
+    @decide_next(layout, thresholds, edit firmness)
   }
 }
 
@@ -187,7 +194,8 @@ fn Rows.measure_latest(edit self, layout: Layout) {
   @waiting.push(bounds)
 }
 
-fn Rows.decide_next(edit self, layout: Layout, thresholds: Thresholds) fails Rejection {
+fn Rows.decide_next(edit self, layout: Layout, thresholds: Thresholds, edit firmness: Int)
+    fails Rejection {
   proved require not @waiting.is_empty() and @waiting[0].size == layout.bubbles()
   proved require @is_sound(layout, thresholds)
   proved require @passages.size == min(@answers.size + horizon + 1, layout.rows)
@@ -207,33 +215,35 @@ fn Rows.decide_next(edit self, layout: Layout, thresholds: Thresholds) fails Rej
   if at < layout.grid_rows() {
     @answers.push([])
     @grid.push(bounds.last_items(layout.grid_columns()))
-    if @grid.size == digit_rows { @decide_digits(layout, thresholds) }
+    if @grid.size == digit_rows { @decide_digits(layout, thresholds, edit firmness) }
     return
   }
 
-  if decide_row(bounds, find_damage(@passages, at, layout), layout, thresholds) is some(answers) {
+  if decide_row(bounds, find_damage(@passages, at, layout), layout, thresholds, edit firmness)
+      is some(answers) {
     @answers.push(answers)
     return
   }
 
   damage = find_damage(@passages, at, layout, trusts_margin: true)
-  @answers.push(decide_row(bounds, damage, layout, thresholds) else fail :slipped)
+  @answers.push(decide_row(bounds, damage, layout, thresholds, edit firmness) else fail :slipped)
   @sped_up.push(at)
   prove every done in layout.grid_rows()..at { @is_decided_right(done, layout, thresholds) }
   prove @is_decided_right(at, layout, thresholds)
   prove @has_right_digits(layout, thresholds)
 }
 
-fn Rows.decide_digits(edit self, layout: Layout, thresholds: Thresholds) fails Rejection {
+fn Rows.decide_digits(edit self, layout: Layout, thresholds: Thresholds, edit firmness: Int)
+    fails Rejection {
   proved require every bubbles in @grid { bubbles.size == layout.grid_columns() }
 
-  if decide_grid(@grid, @passages, layout, thresholds) is some(digits) {
+  if decide_grid(@grid, @passages, layout, thresholds, edit firmness) is some(digits) {
     @digits = digits
     return
   }
 
   // Of the grid's rows, only the first is beside a margin.
-  @digits =
-    decide_grid(@grid, @passages, layout, thresholds, trusts_margin: true) else fail :slipped
+  @digits = decide_grid(@grid, @passages, layout, thresholds, edit firmness, trusts_margin: true)
+    else fail :slipped
   @sped_up.push(0)
 }

@@ -54,6 +54,9 @@ pub type Scan {
   // The drift up to the last row that could be read. Later bars may have the wrong partners.
   drift_before_fault: Drift,
   rows: Rows,
+  // How much further out every bubble's darkness could be, before an answer or a column so far was
+  // in doubt. It's for errors that aren't known until the sheet has gone by.
+  firmness: Int = 255,
   // The first reason why a row couldn't be read. No later row is read, but bars are still counted.
   fault: Rejection? = none,
   // For proofs, each line's view of the paper.
@@ -210,7 +213,7 @@ fn Scan.read_row(
   if passage.whole().size() > history.capacity { fail :stalled }
   if not passage.can_follow(@rows.passages.last()) { fail :slipped }
   @has_seen_edges = false
-  @rows.add(history.row(passage), layout, thresholds)
+  @rows.add(history.row(passage), layout, thresholds, edit @firmness)
 }
 
 // The verdict on a sheet that has gone by.
@@ -224,6 +227,7 @@ pub fn Scan.outcome(self, layout: Layout) -> Outcome {
       and @clock.is_in_step
       and @fault is none
       and @drift.agrees_with_bars(layout)
+      and @drift.blur(layout) <= @firmness
       and @margin_fault(layout) is none)
 
   // No bar of a sheet that's read was left without a partner, and each question gets the answer
@@ -243,6 +247,7 @@ pub fn Scan.outcome(self, layout: Layout) -> Outcome {
   if not @clock.is_in_step { return :rejected(:out_of_step) }
   if @fault is some(fault) { return :rejected(fault) }
   if not @drift.agrees_with_bars(layout) { return :rejected(:false_tilt) }
+  if @drift.blur(layout) > @firmness { return :rejected(:slipped) }
   if @margin_fault(layout) is some(fault) { return :rejected(fault) }
   (first, rows) = (layout.grid_rows(), layout.question_rows())
   answers =
@@ -294,6 +299,7 @@ fn Scan.has_grid_in_place(self, layout: Layout) -> Bool {
     and left.kept.size == left.bars
     and right.kept.size == right.bars
     and @drift_before_fault.agrees_with_bars(layout)
+    and @drift_before_fault.blur(layout) <= @firmness
     and outline.has_grid_in_place(layout, @rows.sped_up.has(0))
 }
 

@@ -37,6 +37,14 @@ test "a steep tilt doesn't lose a firm mark, or the bars" {
   expect is_usual(read_narrow(each(1.0, -1.0) * each(2.0, 5.614, 5.7, 6.0, 6.5)))
 }
 
+test "past 5 degrees, that form is only read if its marks are firm" {
+  var page = Page.new(narrow_layout())
+  page.mark(0, 0, darkness: 105)
+  expect read(page, Feed { tilt: each(-4.9, 4.9) }) is :read(reading)
+    and reading.answers[0] == :marked(0)
+  expect read(page, Feed { tilt: each(-5.1, 6.5) }) == :rejected(:slipped)
+}
+
 test "the A4 form is read at a tilt of 1.4 degrees" {
   expect has_each_choice_in_turn(read(answered_page_with([]), Feed { tilt: each(-1.4, 1.4) }))
 }
