@@ -1,11 +1,13 @@
 // Nicks, pencil and trimming at the paper's sides.
 import omr { Answer, Layout }
+import random
 import ../core/samples { held }
-import ../simulator { Feed }
+import ../simulator { Feed, Page }
 import ./a4 {
   Patch, answered_page_with, first_digit_patched, has_among_the_usual, has_each_choice_in_turn,
   painted, question_patched, read,
 }
+import ./drawing { has_allowed_answers, is_gentle, marked_off_center, steep_layout, tilted_feed }
 
 // Both marks are 140, and they're off center in opposite directions.
 const tie: List<Patch> = [(172, 960, 24, 20, 55), (236, 960, 24, 20, 55)]
@@ -40,4 +42,72 @@ test "trimmed paper is read right" {
   trim: Patch = (each(0, 1648), 0, 6, 2300, 10)
   expect has_among_the_usual(read(question_patched(20, tie + [trim])), 20, :too_close)
   expect has_each_choice_in_turn(read(painted(answered_page_with([]), [trim])))
+}
+
+// Four rows of the A4 form, or a form that allows a steep tilt.
+fn random_layout(edit rng: random.Rng) -> Layout {
+  if rng.chance(0.5) { return steep_layout(edit rng) }
+  Layout { ..Layout.a4(), rows: 4, top_margin: 60, bottom_margin: 60 }
+}
+
+fn cut_side(edit page: Page, is_left: Bool, y: Int, depth: Int, height: Int, brightness: u8 = 10) {
+  page.paint(
+    if is_left { 0 } else { page.layout.paper_width - depth },
+    y,
+    depth,
+    height,
+    brightness,
+  )
+}
+
+// A nick may be square or a wedge. One that's deep and as long as a row would be a tear.
+fn add_nick(edit page: Page, edit rng: random.Rng) {
+  shallow = max(page.layout.bubble_width / 4, 2)
+  is_shallow = rng.chance(0.7)
+  depth = rng.between(1, if is_shallow { shallow } else { 25 })
+  height = rng.between(1, if is_shallow { 150 } else { 35 })
+  (is_left, top, brightness) = (rng.chance(0.5), rng.below(page.height), u8(rng.below(100)))
+  is_wedge = rng.chance(0.5)
+  for down in 0..height {
+    here = if is_wedge { min(depth, 1 + min(down, height - 1 - down)) } else { depth }
+    cut_side(edit page, is_left, top + down, here, 1, brightness)
+  }
+}
+
+fn is_read_through_a_nick(seed: Int) -> Bool {
+  var rng = random.new(seed)
+  var page = marked_off_center(random_layout(edit rng), edit rng)
+  add_nick(edit page, edit rng)
+  feed = if rng.chance(0.3) { Feed {} } else { tilted_feed(page.layout, edit rng) }
+  outcome = read(page, feed)
+  has_allowed_answers(outcome, page)
+    or (outcome == :rejected(:slipped) and not is_gentle(feed, page.layout))
+}
+
+test "uneven marks are read right through any nick, at any tilt" (seed: Int) {
+  expect is_read_through_a_nick(seed)
+}
+
+fn trimmed(take page: Page, edit rng: random.Rng) -> Page {
+  total = rng.between(1, min(max(page.layout.bubble_width / 4, 2), page.layout.bar_width / 2))
+  left = [0, total, rng.between(0, total)][rng.below(3)]
+  cut_side(edit page, true, 0, left, page.height)
+  cut_side(edit page, false, 0, total - left, page.height)
+  page
+}
+
+fn is_trim_harmless(seed: Int) -> Bool {
+  var rng = random.new(seed)
+  layout = random_layout(edit rng)
+  feed = if rng.chance(0.3) { Feed {} } else { tilted_feed(layout, edit rng) }
+  uneven = trimmed(marked_off_center(layout, edit rng), edit rng)
+  var firm = trimmed(Page.new(layout), edit rng)
+  for question in 0..4 * layout.blocks.size { firm.mark(question, question % layout.choices) }
+  outcome = read(uneven, feed)
+  (outcome is :rejected(_) or has_allowed_answers(outcome, uneven))
+    and has_allowed_answers(read(firm, feed), firm)
+}
+
+test "trimmed paper is read right or rejected, and is read if its marks are firm" (seed: Int) {
+  expect is_trim_harmless(seed)
 }

@@ -33,6 +33,15 @@ test "tracks that differ by more than a bar's width reject a turned sheet" {
   expect read_turned(edit reader, answered(layout)) is :rejected(_)
 }
 
+test "a trim doesn't bring a turned sheet's narrow bars onto the tracks" {
+  narrow = Layout { ..Layout.a4(), rows: 4, bar_width: 6, right_bar: 1601 }
+  var page = answered(Layout { ..narrow, choices: 4, bubble_pitch: 72, bubble_width: 48 })
+  trim = each(1..=12)
+  page.paint(each(0, 1654 - trim), 0, trim, page.height, 10)
+  var reader = Reader.new(page.layout)
+  expect read_turned(edit reader, page) is :rejected(_)
+}
+
 test "no layout that's accepted lets a turned sheet be read" (seed: Int) {
   var rng = random.new(seed)
   bar_width = rng.between(1, 10)
