@@ -20,6 +20,7 @@ None.
 14. If any row of my sheet may be a false pair between two rows, the sheet is rejected, however clear its marks look. A lurch of more than about a bar can look like that.
 15. If my sheet is short of bars on both edges, not counting false ones, it has no number, even if a fold may have hidden them.
 16. If a long fold or the end of the input took my sheet's foot, it has no number.
+17. Within README.md's limits, no dust, nick, trim, tilt or lurch changes a clear answer of mine, invents one, or hides a double mark. Nor does any of them, or a fold, give my sheet someone else's number.
 
 What these notes say of a question and its answer holds for a column of the number grid and its digit too.
 
@@ -45,8 +46,8 @@ What these notes say of a question and its answer holds for a column of the numb
 - A margin that's too long is taken for a stall. But if the sheet has a fold too, and the surplus is more than both margins together, it may be two sheets, and is rejected.
 - A smooth change of speed may reject a sound sheet that has few rows, or very long margins. Its bars can't show the change, so the scan is that of a short margin on a steady feed, and reading it would let answers slide.
 - If the scan is too coarse to tell a quarter of a row from half, a margin that's certainly short, and may be short by half a row, rejects the sheet.
-- The paper may be wider or narrower than the layout says by a quarter of a bubble's width, or 2 sensors if that's more. It may also be wider by as much as a row of tilt would make it seem, if that's a sensor or more.
-- A nick in the paper's edge is passed over. A tear that lasts from the end of one row to the end of the next rejects the sheet.
+- The paper may be wider or narrower than the layout says by a quarter of a bubble's width, or 2 sensors if that's more. It may also be wider by as much as a row of tilt would make it seem, if that's a sensor or more. Less is allowed if a trim could bring a turned sheet's bars onto the tracks.
+- A tear, or nicks that together take more than that width, reject the sheet if they last from the end of one row to the end of the next.
 - `bar_height` and `row_pitch` have to match the print, or every row seems to have slipped, sheets with uneven marks are often rejected, and damage is harder to see.
 - A bar that's certainly damaged rejects the sheet, even if its row is blank.
 - A sheet with several faults gets one reason. Being cut off comes first, then never showing both edges, then the count of bars.

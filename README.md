@@ -83,7 +83,7 @@ Sheets, questions and choices count from 0. An answer is `:marked(choice)`, `:bl
 | `:slipped` | A slip or a steep tilt left an answer or a column in doubt, the paper lurched while steeply tilted, or a bar is smudged, rubbed or out of place. |
 | `:stalled` | A row took more than `max_row_lines`. |
 | `:folded` | A fold hid part of a row, or a sheet that shows no bars was fed too close to this one. |
-| `:edges_lost` | The paper is torn, the wrong width, or partly off the sensors. |
+| `:edges_lost` | The paper is torn, the wrong width, or partly off the sensors, or a trim left an answer in doubt. |
 | `:cut_off` | The input ended in the middle of the sheet, or before the gap after it was complete. |
 
 Each column of a grid is decided as a question is, from its ten bubbles. `candidate` is none if the layout has no grid, and otherwise the first of these that fits. The first four hold an `Answer` for each column, in which `:marked` has the digit, and print like `incomplete (04-29158)`.
@@ -115,6 +115,7 @@ A sheet that's read has the answers that are on its paper, even if its marks are
 
 - **Tilt:** one edge may lead by just under a row (1.5° on the A4 layout), if the speed changes smoothly: by up to about 5% from a bar to the next gap. On a form that allows a steep tilt, the line crosses each bar and bubble at a slant, which blurs them. Any marks are read while the tilt's slope is at most `bar_height / (5 * bar_width + 2.5 * bubble_width)`. That's 5° with bars of 40 by 20 and bubbles 12 wide, and the A4 form never comes near it. Past that, firm marks are still read, and a sheet with an answer that the blur could change is `:slipped`. A very short layout may only be tilted by less than half a row. That's one in which a row of tilt would move the paper sideways by about 2 sensors or less from its first row to its last, such as one or two rows of the A4 form.
 - **Margins:** paper that's cut short by up to a quarter of a row is read, and so is a corner that's folded under. A sound sheet is only `:short_margin` if it hurried through a margin by more than its bars give reason to expect. That takes a jump of about half a row on the A4 layout. A smooth change of speed or a swing can do it if a margin is about as long as the track, or longer, and rarely if it's a fifth as long. On a layout of one or two rows, so can a stall in a row, or a cut of a quarter of a row.
+- **Nicks and trims:** a nick or pencil at the paper's edge is passed over, however shallow. If the paper is trimmed or too wide, its bars show where the bubbles are. If they show that late, because the first are smudged or the tilt is steep, the sheet is read only if its marks are firm enough, and is otherwise `:edges_lost`. A nick that begins at the paper's top counts as a trim. So, rarely, does one on a tilted form whose row of tilt stretches the paper by a sensor or more, which the A4 form's doesn't. Narrow bars may be missed if the trim is more than half their width, or less at a steep tilt.
 - **Folds:** a dark line from edge to edge that lasts for less than `min_gap_lines` is part of the sheet. If it takes the paper out of view, it does no harm in a margin or between rows, and rejects the sheet in a row. A tilted one may leave the paper in view, and then counts like any other darkness on the tracks and bubbles that it crosses.
 - **Stalls between rows** do no harm, except in some swings, as below.
 - **Slips in a row:** with evenly filled bubbles, stalls and changes of speed are read through if one edge leads by less than about half a bar (0.4°). Two stalls in one row may still reject the sheet. So, rarely, may an even mark that's close to a threshold, if the tilt is near that limit. So may a slip that looks like a rubbed bar: a sudden lurch beside a stall, a sudden change of speed of more than a quarter at the first or last row, or a swing on a layout of fewer than six rows.
@@ -129,6 +130,8 @@ A sheet that's read has the answers that are on its paper, even if its marks are
 - **A slip that makes a row look like its neighbors.** If they were slowed too, by a swing or by other stalls, a stall of up to about 15 lines can hide. A first or last row has only one neighbor, so a longer one can hide there, and a layout of one row has none.
 - **A swing that repeats about once a row, or faster.** It slows every row alike, or evens out within a bar, so it can change an uneven mark as a slight slip does, by more than 20 if it's strong.
 - **A short second stall** in the top or bottom of a tilted row, if it makes an uneven mark look just like an even one.
+- **One sensor of a bubble that's less than 12 wide.** A tilted page that's also nicked or trimmed is only placed to within a sensor or so, which can change an off-center mark there by more than 20.
+- **Paper that's trimmed on one side and as much too wide on the other.** Its print is taken to be in the usual place.
 - **Slight damage.** Damage shows if it moves the end of a bar by 2 lines and a twentieth of a bar. That's 3 lines in 20, and rounding can hide one more. A smudge in the margin or beside a stall has to be as long as a slip that shows. Less than that is read as sound, and can change a mark by about 9 for each line.
 - **Damage or a sudden lurch that's hidden by a slip.** A swing hides about as many more lines as it makes the bars within six rows differ by, and so may a lurch that's that near. A stall in the same row can hide a rub or a lurch of any size, and so can two or more stalls within three rows of it.
 - **Damage that looks like a speed-up.** If both bars of the first or last row are rubbed at their outer ends and smudged at their inner ones, only the longer margin tells that from a speed-up. Paper that's also cut short there, a stall in that margin, or a change of speed can hide the smudge, up to 5 lines in 20.

@@ -1,52 +1,211 @@
 // Works out which sensors each part of the page is under.
 //
-// The line crosses a tilted page at a slant, which stretches it over more sensors.
+// The paper's edges show that in every line, but they may be nicked or trimmed. A nick moves only
+// one of them, and the bars show how much is missing from each. The line also crosses a tilted page
+// at a slant, which stretches it over more sensors.
 
 import ./layout { Layout }
-import ./line { Extent }
+import ./line { Extent, bar_misfit, is_dark_at }
 
 pub type Alignment {
+  // How far out the paper's width may be.
+  tolerance: Int,
   // The most sensors that a tilt of a row adds. It's 0 if that's less than one, as on the A4 form.
   most_stretch: Size,
-  // The sensors that the page is under, once both of its edges have been seen. It drifts if the
-  // sheet is tilted.
-  pub readonly page: Extent? = none,
+  // Where the paper's edges would be if they were sound, once both have been seen. They drift if
+  // the sheet is tilted.
+  pub readonly sides: Extent? = none,
+  // The paper's width where it isn't nicked, and how much has been trimmed from each side there. On
+  // a tilted sheet, rounding makes that width one less in some lines.
+  usual_width: Int = 0,
+  trims: (Int, Int) = (0, 0),
+  bars: [Fit; 2] = [Fit {}; 2],
+  // By how many sensors the sides may be out, until sound edges or a bar bear them out.
+  unsure_by: Int = 0,
+  // The most that they were found to be out, when it was too late for some of a row.
+  late_by: Int = 0,
+  // Whether the page moved in the last line that showed a nick.
+  has_drifted: Bool = false,
   is_odd_line: Bool = false,
+}
+
+// How well one side's bars fit the page.
+type Fit {
+  // How far the bar's ends were from their places in the last line, and in how many lines running.
+  misfit: Extent? = none,
+  lines: Size = 0,
+  // Whether a bar has borne this side out, and how many lines of rows have gone by since.
+  has_fitted: Bool = false,
+  unchecked_lines: Size = 0,
 }
 
 pub fn Alignment.new(layout: Layout) -> Alignment {
   slope = F64(layout.row_pitch) / F64(layout.right_bar - layout.left_bar)
   stretch = F64(layout.paper_width) * ((1.0 + slope * slope).sqrt() - 1.0)
-  Alignment {
-    most_stretch: if stretch < 1.0 { 0 } else { stretch.ceil().to_int_clamped(0, layout.sensors) },
-  }
+  most_stretch = if stretch < 1.0 { 0 } else { stretch.ceil().to_int_clamped(0, layout.sensors) }
+  Alignment { tolerance: width_tolerance(layout), most_stretch }
 }
 
-// Takes where the paper is in the next line, and returns whether that's its whole width.
-pub fn Alignment.follow(edit self, extent: Extent, layout: Layout) -> Bool {
+// Enough for blurred edges, unless a trim that deep could put a turned sheet's bars on the tracks.
+fn width_tolerance(layout: Layout) -> Int {
+  usual = max(layout.bubble_width / 4, 2)
+  if layout.asymmetry() <= layout.bar_width { return usual }
+  min(usual, 2 * (layout.asymmetry() - layout.bar_width / 2 - 1))
+}
+
+// Takes the next line and where the paper is in it, and returns whether that's its whole width.
+pub fn Alignment.follow(edit self, line: [u8], paper: Extent, layout: Layout) -> Bool {
   @is_odd_line = not @is_odd_line
-  @page = @page_within(extent, layout) else return false
-  true
+  centered = @centered_in(paper, layout)
+  excess = paper.size() - layout.paper_width
+  is_sound = 0 <= excess <= max(@most_stretch, 1)
+  if centered is some(middle) and @starts_again(paper.size(), is_sound) {
+    sides = if is_sound { paper } else { middle }
+    @trims = (paper.left - sides.left, sides.right - paper.right)
+    @usual_width = paper.size()
+    @unsure_by = if is_sound { 0 } else { (excess.abs() + 1) / 2 }
+  }
+
+  is_usual = centered is not none and (paper.size() - @usual_width).abs() <= 1
+  if is_usual { @usual_width = max(@usual_width, paper.size()) }
+  untrimmed = Extent { left: paper.left - @trims.0, right: paper.right + @trims.1 }
+  before = @sides
+  @sides = if is_usual {
+    untrimmed
+  } else {
+    @past_nick(untrimmed, before else return false, layout)
+  }
+
+  // Unless a tilt can hide a trim, edges that have the right width need nothing to bear them out.
+  if not (is_usual and is_sound and @most_stretch == 0 and @trims == (0, 0)) {
+    @follow_bars(line, untrimmed, layout)
+  }
+
+  centered is not none
 }
 
-// Where the page is, if the line shows the paper's whole width. The tolerance allows for blurred
-// edges, and moves the bubbles by an eighth of their width at most.
-fn Alignment.page_within(self, extent: Extent, layout: Layout) -> Extent? {
-  width = extent.size().clamp(layout.paper_width, layout.paper_width + @most_stretch)
-  excess = extent.size() - width
-  left = extent.left + excess / 2
-  is_whole = excess.abs() <= max(layout.bubble_width / 4, 2)
-  if is_whole and 0 <= left <= layout.sensors - width {
-    Extent { left, right: left + width }
+// Whether to go by this line's edges afresh. The earlier ones may have been at a corner or a nick.
+fn Alignment.starts_again(self, width: Int, is_sound: Bool) -> Bool {
+  @sides is none
+    or (@unsure_by > 0 and (is_sound or width > @usual_width))
+    or (is_sound and width > @usual_width + 1)
+}
+
+// Where the page is if it's midway between the paper's edges, and the line shows its whole width.
+fn Alignment.centered_in(self, paper: Extent, layout: Layout) -> Extent? {
+  width = paper.size().clamp(layout.paper_width, layout.paper_width + @most_stretch)
+  excess = paper.size() - width
+  left = paper.left + excess / 2
+  is_whole = excess.abs() <= @tolerance and 0 <= left <= layout.sensors - width
+  if is_whole { Extent { left, right: left + width } } else { none }
+}
+
+// The paper drifts slowly, so of two edges that disagree, the one that has hardly moved is
+// believed. If it moves in two lines running, it's at the start of a nick too.
+fn Alignment.past_nick(edit self, seen: Extent, before: Extent, layout: Layout) -> Extent {
+  // An edge that's off the sensors seems not to move at all.
+  by_left = if seen.left + @trims.0 > 0 { seen.left - before.left } else { 2 }
+  by_right = if seen.right - @trims.1 < layout.sensors { seen.right - before.right } else { 2 }
+  least = if by_left.abs() < by_right.abs() { by_left } else { by_right }
+  @has_drifted = least.abs() == 1 and by_left.abs() != by_right.abs() and not @has_drifted
+  if @has_drifted {
+    Extent { left: before.left + least, right: before.right + least }
   } else {
-    none
+    before
   }
+}
+
+// Moves each side so that its bar is where the layout says. `seen` is what the edges alone show.
+fn Alignment.follow_bars(edit self, line: [u8], seen: Extent, layout: Layout) {
+  before = @sides else panic("both edges have been seen")
+  was_unsure = @unsure_by > 0
+  var sides = before, is_in_row = false
+  for side, position in [layout.left_bar, layout.right_bar] {
+    exact = F64(sides.left) + F64(position) * F64(sides.size()) / F64(layout.paper_width)
+    at = exact.round().to_int() else panic("a position is finite")
+    is_in_row = is_in_row or is_dark_at(line, at + layout.bar_width / 2)
+    misfit = bar_misfit(line, at, layout.bar_width, min(@tolerance + 1, (layout.bar_width - 1) / 2))
+    if @bars[side].shift_for(misfit, exact - F64(at)) is some(shift) {
+      sides = @shifted(sides, side, shift, layout)
+      @note_fit(side, shift, layout)
+    }
+  }
+
+  for edit fit in @bars { fit.unchecked_lines += Int(is_in_row) }
+  @sides = sides
+
+  // An edge that was being followed is as far out in later lines.
+  if was_unsure or seen.left == before.left { @trims.0 += before.left - sides.left }
+  if was_unsure or seen.right == before.right { @trims.1 += sides.right - before.right }
+}
+
+// How far the side has to move to fit its bar, or none if this line doesn't show that. The bar's
+// exact place is `rounding` past the one that it was looked for at.
+fn Fit.shift_for(edit self, misfit: Extent?, rounding: F64) -> Int? {
+  @lines = if misfit == @misfit { @lines + 1 } else { 1 }
+  @misfit = misfit
+
+  // Pencil may widen a bar, so it's enough that the ink covers its place.
+  Extent { left, right } = try misfit
+  shift = Int(0).clamp(min(left, right), max(left, right))
+
+  // A tilted line only crosses part of a bar's top or bottom, so two lines have to agree. On a
+  // stretched page, rounding alone can put a bar one sensor out for a few more.
+  needed = if shift != 0 and (F64(shift) - rounding).abs() < 0.9 { 7 } else { 2 }
+  if right - left >= -1 and @lines >= needed { shift } else { none }
+}
+
+// The other side only moves as far as it must, unless nothing has borne it out.
+fn Alignment.shifted(self, sides: Extent, side: Size, shift: Int, layout: Layout) -> Extent {
+  (left, right) = (sides.left + shift, sides.right + shift)
+  (narrowest, widest) = (layout.paper_width, layout.paper_width + max(@most_stretch, 1))
+  if @unsure_by > 0 or shift == 0 {
+    Extent { left, right }
+  } else if side == 0 {
+    Extent { left, right: sides.right.clamp(left + narrowest, left + widest) }
+  } else {
+    Extent { left: sides.left.clamp(right - widest, right - narrowest), right }
+  }
+}
+
+fn Alignment.note_fit(edit self, side: Size, shift: Int, layout: Layout) {
+  // A few lines, or one sensor, are within what any reading allows for. On a stretched page, the
+  // last fit may have been a sensor out the other way.
+  slight = 1 + Int(@most_stretch > 0 and @bars[side].has_fitted)
+  if shift.abs() > slight and @bars[side].unchecked_lines > layout.bar_height / 4 {
+    @late_by = max(@late_by, shift.abs())
+  }
+
+  // A bar that pencil has widened only shows roughly where the page is.
+  if @bars[side].misfit is some(misfit) and misfit.size() <= 1 {
+    @unsure_by = 0
+    @bars[side].has_fitted = true
+    @bars[side].unchecked_lines = 0
+    if @most_stretch == 0 { @bars[1 - side].unchecked_lines = 0 }
+  }
+}
+
+// How far out a bubble's darkness may be, because the page wasn't where it was taken to be.
+pub fn Alignment.error(self, layout: Layout) -> Int {
+  (255 * max(@unsure_by, @late_by)).ceil_div(layout.bubble_width)
+}
+
+// The sensors that the page is under.
+pub fn Alignment.page(self, layout: Layout) -> Extent? {
+  sides = try @sides
+  width = sides.size().clamp(layout.paper_width, layout.paper_width + @most_stretch)
+  Extent { left: sides.left, right: sides.left + width }
+}
+
+// Whether a line has a sensor for each of the page's positions, and no more.
+pub fn is_as_printed(page: Extent, layout: Layout) -> Bool {
+  page.size() == layout.paper_width and 0 <= page.left and page.right <= layout.sensors
 }
 
 // The page's part of a line, with a byte for each of the layout's positions.
 pub spec fn Alignment.view_of(self, line: [u8], layout: Layout) -> List<u8> {
-  page = @page else return []
-  if page.size() == layout.paper_width {
+  page = @page(layout) else return []
+  if is_as_printed(page, layout) {
     line.slice(page.left, page.right) else []
   } else {
     @squeezed(line, layout)
@@ -54,16 +213,18 @@ pub spec fn Alignment.view_of(self, line: [u8], layout: Layout) -> List<u8> {
 }
 
 // Undoes the stretch, by leaving out sensors at even steps. Those differ in odd and even lines, so
-// that a bubble is in the right place on average.
+// that a bubble is in the right place on average. Whatever is off the sensors is black.
 pub fn Alignment.squeezed(self, line: [u8], layout: Layout) -> List<u8> {
-  page = @page else panic("the page has been found")
+  page = @page(layout) else panic("the page has been found")
   (width, stretch) = (layout.paper_width, page.size() - layout.paper_width)
-  var view = List<u8>()
-  view.reserve(width)
+  var view = List.filled(width, u8(0)), start = 0
   for left_out in 0..=stretch {
     quarters = 4 * left_out + (if @is_odd_line { 1 } else { 3 })
     end = if left_out == stretch { width } else { quarters * width / (4 * stretch) }
-    view.extend(line[page.left + left_out..][view.size..end])
+    shift = page.left + left_out
+    (from, to) = (max(start, -shift), min(end, line.size - shift))
+    if from < to { view[from..to].copy_from(line[from + shift..to + shift]) }
+    start = end
   }
 
   view

@@ -95,10 +95,12 @@ pub fn Layout.check(self, is_always_upright: Bool = false) fails LayoutError {
     if grid.columns == 1 and grid.has_check_digit { fail :only_check_digit }
   }
 
-  from_right_edge = @paper_width - @right_bar - @bar_width
-  if not is_always_upright and (@left_bar - from_right_edge).abs() <= @bar_width {
-    fail :symmetric_tracks
-  }
+  if not is_always_upright and @asymmetry() <= @bar_width { fail :symmetric_tracks }
+}
+
+// By how much the two tracks' distances from their edges differ.
+pub fn Layout.asymmetry(self) -> Int {
+  (@left_bar - (@paper_width - @right_bar - @bar_width)).abs()
 }
 
 // When a sheet is turned round, no sensor of one track sees the other track's bars.

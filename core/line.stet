@@ -31,6 +31,20 @@ pub simd fn find_paper(line: [u8]) -> Extent? {
 // How many sensors see paper. There may be few between the edges, if those are two specks of dust.
 pub fn count_light(line: [u8]) -> Size { line.count(byte => byte >= light) }
 
+pub fn is_dark_at(line: [u8], at: Int) -> Bool { line.get(at) is some(byte) and byte < light }
+
+// How far each end of a bar is from where it would be, if it were `width` wide from `at`. It's none
+// unless there's ink in the middle, and paper within `reach` of both ends.
+pub fn bar_misfit(line: [u8], at: Int, width: Width, reach: Int) -> Extent? {
+  if not is_dark_at(line, at + width / 2) { return none }
+  before = try line.slice(at - reach - 1, at + reach)
+  after = try line.slice(at + width - reach, at + width + reach + 1)
+  Extent {
+    left: (try before.find_last_where(byte => byte >= light)) - reach,
+    right: (try after.find_where(byte => byte >= light)) - reach,
+  }
+}
+
 spec fn has_run_at(line: [u8], at: Int) -> Bool {
   0 <= at <= line.size - 3 and line[at] >= 128 and line[at + 1] >= 128 and line[at + 2] >= 128
 }

@@ -1,6 +1,6 @@
 // One sheet on its way past the sensors.
 
-import ./alignment { Alignment }
+import ./alignment { Alignment, is_as_printed }
 import ./candidate { Candidate, identify }
 import ./clock { RowClock }
 import ./drift { Drift }
@@ -33,7 +33,7 @@ pub data Options {
 
 pub type Scan {
   alignment: Alignment,
-  // The paper's edges, when both were last seen.
+  // The page's sides, when both of the paper's edges were last seen.
   edges: Extent = Extent { left: 0, right: 0 },
   // Whether both edges have been seen since the last row.
   has_seen_edges: Bool = false,
@@ -134,7 +134,7 @@ pub spec fn Scan.keeps_little(self, layout: Layout, max_row_lines: Int) -> Bool 
 
 // What a line adds to `papers`. It's nothing until both of the paper's edges have been seen.
 pub spec fn Scan.views_in(self, line: [u8], layout: Layout) -> [List<u8>] {
-  if @alignment.page is none { [] } else { [@alignment.view_of(line, layout)] }
+  if @alignment.sides is none { [] } else { [@alignment.view_of(line, layout)] }
 }
 
 // Takes the sheet's next scan line, in which the paper was found at `extent`, or was out of view.
@@ -160,14 +160,14 @@ pub fn Scan.add_line(
   claim @papers == old @papers + @views_in(line, layout)
   claim @gap == if extent is none { old @gap + 1 } else { 0 }
 
-  if extent is some(in_view) { @follow_paper(in_view, layout) } else { @gap += 1 }
-  if @alignment.page is none { @top.line -= 1 }
-  page = @alignment.page else return
+  if extent is some(in_view) { @follow_paper(line, in_view, layout) } else { @gap += 1 }
+  if @alignment.sides is none { @top.line -= 1 }
+  page = @alignment.page(layout) else return
 
-  // A page that isn't stretched is read where it is, and not copied.
-  is_stretched = page.size() != layout.paper_width
-  squeezed = if is_stretched { @alignment.squeezed(line, layout) } else { List<u8>() }
-  paper = if is_stretched { squeezed[..] } else { line[page.left..page.right] }
+  // Most pages are read where they are, and not copied.
+  is_in_place = is_as_printed(page, layout)
+  squeezed = if is_in_place { List<u8>() } else { @alignment.squeezed(line, layout) }
+  paper = if is_in_place { line[page.left..page.right] } else { squeezed[..] }
   var tracks = [u32(0); 2]
   sum_darkness(paper, [layout.left_bar, layout.right_bar], layout.bar_width, edit tracks)
   (left, right) = (u8(tracks[0] / layout.bar_width), u8(tracks[1] / layout.bar_width))
@@ -187,12 +187,12 @@ pub fn Scan.add_line(
   @lines += 1
 }
 
-fn Scan.follow_paper(edit self, extent: Extent, layout: Layout) {
+fn Scan.follow_paper(edit self, line: [u8], extent: Extent, layout: Layout) {
   if @gap > 0 { @resumed_at = @lines }
   @gap = 0
   @foot = Sighting { line: @lines + 1, extent }
-  if @alignment.follow(extent, layout) {
-    @edges = extent
+  if @alignment.follow(line, extent, layout) {
+    @edges = @alignment.sides else panic("both edges have been seen")
     @has_seen_edges = true
     if @lines > @whole_at + 1 { @fold = Lines { start: @whole_at + 1, end: @lines } }
     @whole_at = @lines
@@ -223,11 +223,11 @@ pub fn Scan.outcome(self, layout: Layout) -> Outcome {
   claim if not is_count_right { result is :rejected(_) }
   claim (result is :read(_))
     == (is_count_right
-      and @alignment.page is not none
+      and @alignment.sides is not none
       and @clock.is_in_step
       and @fault is none
       and @drift.agrees_with_bars(layout)
-      and @drift.blur(layout) <= @firmness
+      and @error(layout) <= @firmness
       and @margin_fault(layout) is none)
 
   // No bar of a sheet that's read was left without a partner, and each question gets the answer
@@ -238,7 +238,7 @@ pub fn Scan.outcome(self, layout: Layout) -> Outcome {
       and @has_candidate(reading, layout)
   }
 
-  if @alignment.page is none { return :rejected(:edges_lost) }
+  if @alignment.sides is none { return :rejected(:edges_lost) }
   bars = BarCounts { left: @clock.left.bars, right: @clock.right.bars }
   if bars.left != layout.rows or bars.right != layout.rows {
     return :rejected(:wrong_bar_count(bars))
@@ -247,13 +247,21 @@ pub fn Scan.outcome(self, layout: Layout) -> Outcome {
   if not @clock.is_in_step { return :rejected(:out_of_step) }
   if @fault is some(fault) { return :rejected(fault) }
   if not @drift.agrees_with_bars(layout) { return :rejected(:false_tilt) }
-  if @drift.blur(layout) > @firmness { return :rejected(:slipped) }
+  if @error(layout) > @firmness {
+    return :rejected(if @alignment.error(layout) > 0 { :edges_lost } else { :slipped })
+  }
+
   if @margin_fault(layout) is some(fault) { return :rejected(fault) }
   (first, rows) = (layout.grid_rows(), layout.question_rows())
   answers =
     List.filled_by(rows * layout.blocks.size, at => @rows.answers[first + at % rows][at / rows])
   candidate = layout.grid.map(grid => identify(@rows.digits, grid.has_check_digit))
   :read(Reading.new(answers, candidate))
+}
+
+// How far out a bubble's darkness may be, beyond what its bounds allow for.
+fn Scan.error(self, layout: Layout) -> Int {
+  @drift_before_fault.blur(layout) + @alignment.error(layout)
 }
 
 // Questions count down one block and then the next, and a grid's ten rows hold none.
@@ -299,7 +307,7 @@ fn Scan.has_grid_in_place(self, layout: Layout) -> Bool {
     and left.kept.size == left.bars
     and right.kept.size == right.bars
     and @drift_before_fault.agrees_with_bars(layout)
-    and @drift_before_fault.blur(layout) <= @firmness
+    and @error(layout) <= @firmness
     and outline.has_grid_in_place(layout, @rows.sped_up.has(0))
 }
 

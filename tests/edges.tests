@@ -5,7 +5,7 @@ import ../core/samples { held }
 import ../simulator { Feed, Page }
 import ./a4 {
   Patch, answered_page_with, first_digit_patched, has_among_the_usual, has_each_choice_in_turn,
-  painted, question_patched, read,
+  painted, question_patched, read, read_bytes,
 }
 import ./drawing { has_allowed_answers, is_gentle, marked_off_center, steep_layout, tilted_feed }
 
@@ -61,12 +61,12 @@ fn cut_side(edit page: Page, is_left: Bool, y: Int, depth: Int, height: Int, bri
 }
 
 // A nick may be square or a wedge. One that's deep and as long as a row would be a tear.
-fn add_nick(edit page: Page, edit rng: random.Rng) {
+fn add_nick(edit page: Page, edit rng: random.Rng, top: Int) {
   shallow = max(page.layout.bubble_width / 4, 2)
   is_shallow = rng.chance(0.7)
   depth = rng.between(1, if is_shallow { shallow } else { 25 })
   height = rng.between(1, if is_shallow { 150 } else { 35 })
-  (is_left, top, brightness) = (rng.chance(0.5), rng.below(page.height), u8(rng.below(100)))
+  (is_left, brightness) = (rng.chance(0.5), u8(rng.below(100)))
   is_wedge = rng.chance(0.5)
   for down in 0..height {
     here = if is_wedge { min(depth, 1 + min(down, height - 1 - down)) } else { depth }
@@ -74,18 +74,20 @@ fn add_nick(edit page: Page, edit rng: random.Rng) {
   }
 }
 
-fn is_read_through_a_nick(seed: Int) -> Bool {
+test "uneven marks are read right through a nick, at any tilt" (seed: Int) {
   var rng = random.new(seed)
   var page = marked_off_center(random_layout(edit rng), edit rng)
-  add_nick(edit page, edit rng)
+  top = rng.below(page.height)
+  add_nick(edit page, edit rng, top)
   feed = if rng.chance(0.3) { Feed {} } else { tilted_feed(page.layout, edit rng) }
   outcome = read(page, feed)
-  has_allowed_answers(outcome, page)
-    or (outcome == :rejected(:slipped) and not is_gentle(feed, page.layout))
-}
 
-test "uneven marks are read right through any nick, at any tilt" (seed: Int) {
-  expect is_read_through_a_nick(seed)
+  // As README.md says, a nick at the paper's top is like a trim, and a stretch can hide a nick.
+  is_stretched = feed.tilt != 0.0 and page.layout.paper_width != 1654
+  expect has_allowed_answers(outcome, page)
+    or (outcome == :rejected(:slipped) and not is_gentle(feed, page.layout))
+    or (outcome == :rejected(:edges_lost) and is_stretched)
+    or (outcome is :rejected(_) and top < 25)
 }
 
 fn trimmed(take page: Page, edit rng: random.Rng) -> Page {
@@ -96,18 +98,39 @@ fn trimmed(take page: Page, edit rng: random.Rng) -> Page {
   page
 }
 
-fn is_trim_harmless(seed: Int) -> Bool {
+test "trimmed paper is read right or rejected, and is read if its marks are firm" (seed: Int) {
   var rng = random.new(seed)
   layout = random_layout(edit rng)
   feed = if rng.chance(0.3) { Feed {} } else { tilted_feed(layout, edit rng) }
   uneven = trimmed(marked_off_center(layout, edit rng), edit rng)
+  outcome = read(uneven, feed)
+  expect outcome is :rejected(_) or has_allowed_answers(outcome, uneven)
+
+  // A trim and a stretch together can take a track off narrow bars, as README.md says.
   var firm = trimmed(Page.new(layout), edit rng)
   for question in 0..4 * layout.blocks.size { firm.mark(question, question % layout.choices) }
-  outcome = read(uneven, feed)
-  (outcome is :rejected(_) or has_allowed_answers(outcome, uneven))
-    and has_allowed_answers(read(firm, feed), firm)
+  expect has_allowed_answers(read(firm, feed), firm)
+    or (read(firm, feed) is :rejected(_) and layout.bar_width < 16 and feed.tilt != 0.0)
 }
 
-test "trimmed paper is read right or rejected, and is read if its marks are firm" (seed: Int) {
-  expect is_trim_harmless(seed)
+test "a wedge isn't taken for drift, though the other edge is nicked too" {
+  var page = question_patched(20, tie)
+  cut_side(edit page, true, 900, 3, 120)
+  for down in 0..30 {
+    cut_side(edit page, false, 945 + down, 1 + min(down, 29 - down), 1)
+  }
+
+  expect has_among_the_usual(read(page, Feed { tilt: each(0.0, 0.2) }), 20, :too_close)
+}
+
+test "paper that's too wide on one side is read right, though the other is nicked as deep" {
+  var bytes = question_patched(20, tie + [(1650, 960, 4, 20, 10)]).scan()
+  for line in 4..4 + 2300 { bytes[line * 1920 + 129..][..4].fill(235) }
+  expect has_among_the_usual(read_bytes(bytes), 20, :too_close)
+}
+
+test "trimmed paper whose first bars don't show its place is only read if its marks are firm" {
+  hidden: List<Patch> = [(0, 0, 6, 2300, 10), (25, 160, 70, 20, 25), (1499, 160, 70, 20, 25)]
+  expect read(question_patched(20, tie + hidden)) == :rejected(:edges_lost)
+  expect has_each_choice_in_turn(read(painted(answered_page_with([]), hidden)))
 }
