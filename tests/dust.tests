@@ -1,10 +1,12 @@
 // Sensors that give the same byte in every line of a sheet's scan.
 import omr { Answer, Layout, Reader, Sheet }
+import random
 import ../simulator { Feed, Page }
 import ./a4 {
   answered_page_with, first_digit_patched, has_among_the_usual, has_each_choice_in_turn, page_with,
   painted, question_patched, read_bytes, sheet_in,
 }
+import ./drawing { has_allowed_answers, marked_off_center, steep_layout, tilted_feed }
 
 // The first sensor, how many there are, and their brightness.
 type Speck = (Int, Int, u8)
@@ -49,4 +51,23 @@ test "dust only rejects the sheet that it was on" {
   expect sheets.map(sheet => sheet.number) == [0, 1, 2]
   expect sheets.map(sheet => has_each_choice_in_turn(sheet.outcome)) == [true, false, true]
   expect sheets[1].outcome is :rejected(_)
+}
+
+// Dust of any brightness, mostly on a bubble, but also on a track or at an edge.
+fn random_speck(layout: Layout, edit rng: random.Rng) -> Speck {
+  bubble = layout.columns()[rng.below(layout.blocks.size * layout.choices)]
+  places = [bubble, bubble, bubble, layout.left_bar, layout.right_bar, 0, layout.paper_width]
+  left = (layout.sensors - layout.paper_width) / 2
+  first = left + places[rng.below(places.size)] + rng.between(-8, layout.bubble_width)
+  (first, rng.between(1, if rng.chance(0.5) { 3 } else { 16 }), u8(rng.below(256)))
+}
+
+test "a sheet with any dust is read right or rejected" (seed: Int) {
+  var rng = random.new(seed)
+  short = Layout { ..Layout.a4(), rows: 4, top_margin: 60, bottom_margin: 60 }
+  page = marked_off_center(if rng.chance(0.7) { short } else { steep_layout(edit rng) }, edit rng)
+  specks = List.filled_by(rng.between(1, 3), _ => random_speck(page.layout, edit rng))
+  feed = if rng.chance(0.5) { Feed {} } else { tilted_feed(page.layout, edit rng) }
+  outcome = read_bytes(dusty(page, specks, feed), page.layout)
+  expect outcome is :rejected(_) or has_allowed_answers(outcome, page)
 }
