@@ -49,8 +49,10 @@ What these notes say of a question and its answer holds for a column of the numb
 - The paper may be wider or narrower than the layout says by a quarter of a bubble's width, or 2 sensors if that's more. It may also be wider by as much as a row of tilt would make it seem, if that's a sensor or more. Less is allowed if a trim could bring a turned sheet's bars onto the tracks.
 - A tear, or nicks that together take more than that width, reject the sheet if they last from the end of one row to the end of the next.
 - `bar_height` and `row_pitch` have to match the print, or every row seems to have slipped, sheets with uneven marks are often rejected, and damage is harder to see.
+- Dust, a trim and a steep tilt are weighed against the sheet's least firm answer or digit, wherever that is. So dust over one bubble may reject a sheet for a faint mark in another, and firm marks are read through a little dust with no warning.
+- Dust on more than an eighth of a track, and more than one sensor, rejects the sheet whatever its marks.
 - A bar that's certainly damaged rejects the sheet, even if its row is blank.
-- A sheet with several faults gets one reason. Being cut off comes first, then never showing both edges, then the count of bars.
+- A sheet with several faults gets one reason. Being cut off comes first, then never showing both edges, then dirty sensors, then the count of bars.
 - A column that's in doubt rejects the sheet, even if another column already means that it would get no number.
 - Pencil beside the grid, or under it and outside the questions' bubbles, is ignored, even in a row that slipped.
 - A number whose digits are all the same is still a number.

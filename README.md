@@ -84,6 +84,7 @@ Sheets, questions and choices count from 0. An answer is `:marked(choice)`, `:bl
 | `:stalled` | A row took more than `max_row_lines`. |
 | `:folded` | A fold hid part of a row, or a sheet that shows no bars was fed too close to this one. |
 | `:edges_lost` | The paper is torn, the wrong width, or partly off the sensors, or a trim left an answer in doubt. |
+| `:dirty_sensors` | Dust on the sensors could have changed an answer or a digit, or covers much of a track. A dark line that's ruled down the whole page looks the same. Clean the sensors, since feeding it again won't help. |
 | `:cut_off` | The input ended in the middle of the sheet, or before the gap after it was complete. |
 
 Each column of a grid is decided as a question is, from its ten bubbles. `candidate` is none if the layout has no grid, and otherwise the first of these that fits. The first four hold an `Answer` for each column, in which `:marked` has the digit, and print like `incomplete (04-29158)`.
@@ -103,6 +104,7 @@ Never issue a number whose digits are all the same. It's still a number to the r
 
 If a sheet's only trouble is one stall, or one fold that's shorter than `min_gap_lines`, more than six rows below the grid, it has the number that it would have had without it. So has one with a slip, a damaged bar, a false bar between two rows, or a bar that only one edge has lost down there. It has no number if:
 - the layout has no grid, or the grid is missing, too close or incomplete, or fails its check
+- dust, a trim or a steep tilt leaves any of its answers or digits in doubt
 - a fold or too long a stall is in one of the grid's rows, or a slip leaves a column in doubt. Trouble in the next six rows may cost the number too.
 - the bars can't show that the grid's rows are in place, since the digits might then have slid. That's so if a margin is too short, the tilt is false, a spare bar can't be found below the grid, or both edges are short of bars, not counting false ones. A fold that hides a bar on both edges, or joins two, costs the number for that reason. It's also so for two sheets that come back as one, and if a longer fold or the end of the input took the sheet's foot.
 
@@ -116,6 +118,7 @@ A sheet that's read has the answers that are on its paper, even if its marks are
 - **Tilt:** one edge may lead by just under a row (1.5° on the A4 layout), if the speed changes smoothly: by up to about 5% from a bar to the next gap. On a form that allows a steep tilt, the line crosses each bar and bubble at a slant, which blurs them. Any marks are read while the tilt's slope is at most `bar_height / (5 * bar_width + 2.5 * bubble_width)`. That's 5° with bars of 40 by 20 and bubbles 12 wide, and the A4 form never comes near it. Past that, firm marks are still read, and a sheet with an answer that the blur could change is `:slipped`. A very short layout may only be tilted by less than half a row. That's one in which a row of tilt would move the paper sideways by about 2 sensors or less from its first row to its last, such as one or two rows of the A4 form.
 - **Margins:** paper that's cut short by up to a quarter of a row is read, and so is a corner that's folded under. A sound sheet is only `:short_margin` if it hurried through a margin by more than its bars give reason to expect. That takes a jump of about half a row on the A4 layout. A smooth change of speed or a swing can do it if a margin is about as long as the track, or longer, and rarely if it's a fifth as long. On a layout of one or two rows, so can a stall in a row, or a cut of a quarter of a row.
 - **Nicks and trims:** a nick or pencil at the paper's edge is passed over, however shallow. If the paper is trimmed or too wide, its bars show where the bubbles are. If they show that late, because the first are smudged or the tilt is steep, the sheet is read only if its marks are firm enough, and is otherwise `:edges_lost`. A nick that begins at the paper's top counts as a trim. So, rarely, does one on a tilted form whose row of tilt stretches the paper by a sensor or more, which the A4 form's doesn't. Narrow bars may be missed if the trim is more than half their width, or less at a steep tilt.
+- **Dust:** a sensor is dusty if it stays at 128 or more on the bare backing, or under 159 on the paper, from just before a sheet to the end of its gap. Each one over a bubble may have moved its darkness by 255 / `bubble_width`, which is 11 on the A4 form. The sheet is read only if every answer and digit would outlast that, as firm marks and clean bubbles do with up to 7 dusty sensors to a bubble. Dust between the bubbles does no harm, unless a tilted sheet drifts under it.
 - **Folds:** a dark line from edge to edge that lasts for less than `min_gap_lines` is part of the sheet. If it takes the paper out of view, it does no harm in a margin or between rows, and rejects the sheet in a row. A tilted one may leave the paper in view, and then counts like any other darkness on the tracks and bubbles that it crosses.
 - **Stalls between rows** do no harm, except in some swings, as below.
 - **Slips in a row:** with evenly filled bubbles, stalls and changes of speed are read through if one edge leads by less than about half a bar (0.4°). Two stalls in one row may still reject the sheet. So, rarely, may an even mark that's close to a threshold, if the tilt is near that limit. So may a slip that looks like a rubbed bar: a sudden lurch beside a stall, a sudden change of speed of more than a quarter at the first or last row, or a swing on a layout of fewer than six rows.
@@ -141,10 +144,12 @@ A sheet that's read has the answers that are on its paper, even if its marks are
 - **A lost pair of bars and a false pair between two rows, if a swing or several stalls hide them.** That's rare, but it slides the answers too. Wherever rows slide in a grid, their digits change by one, which only a check digit can catch, and not always.
 - **A lost pair and a false pair on a rejected sheet, in those same cases.** Its number then has the slid digits. So may it if a lurch skipped a whole row of the grid, or the first pair is lost in a swing, and a false bar further down seems to make up the count.
 - **The difference between marks and a dark line along a row of the grid.** A thick stroke or a tilted fold there marks that digit in every column that's otherwise blank. So an empty grid with its first row struck through reads as 00000000, which passes the check.
-- **The difference between dust and paper, or between a long fold and the backing.** Dust that stays on three sensors side by side rejects every sheet. Two such specks that are far apart hide the gaps between sheets, which then come back as one rejected sheet. A fold that lasts for `min_gap_lines`, as it may if the rollers stall on it, makes two sheets of one. Both of those change the numbers of later sheets, so compare the count with what was fed.
+- **Dust that comes or goes during a sheet, or only dims a sensor.** If a sensor reads under 128 on the backing and 159 or more on the paper, even once each, it may be taken for clean. What it gets wrong then changes the bubbles under it, with no warning.
+- **The difference between dust and paper.** Light dust on three sensors side by side, beside the paper, rejects every sheet as `:edges_lost`. On a tilted sheet, it can make a short margin look long enough even if it's between the bubbles. Light dust on a quarter of the paper's width hides the gaps between sheets, which then come back as one rejected sheet. So may two specks that are far apart, if they came after the sheet began or the input begins with the paper. A sound sheet can seem dusty if its last corner is still in view when its gap ends, and it has drifted by half of its width. That takes a long, steeply tilted form, and raising `min_gap_lines` mends it.
+- **The difference between a long fold and the backing.** A fold that lasts for `min_gap_lines`, as it may if the rollers stall on it, makes two sheets of one. That changes the numbers of later sheets, as hidden gaps do, so compare the count with what was fed.
 
 ## Memory and speed
-Between calls it keeps at most one line of bytes, `max_row_lines` lines of sums, and a copy of the latest row's: about four rows of the A4 sheet, in 14 to 23 KB. It also keeps two bytes for each bubble of up to six rows that are waiting to be decided, and when each of the sheet's bars went by. test/exam_day.stet reads 5,000 A4 sheets (22 GB, from memory) in about 3 seconds on one core of a Xeon server. A sheet that lurches in every row takes about three times as long.
+Between calls it keeps at most one line of bytes, `max_row_lines` lines of sums, and a copy of the latest row's: about four rows of the A4 sheet, in 14 to 23 KB. It also keeps three bytes for each sensor, to find dust, two bytes for each bubble of up to six rows that are waiting to be decided, and when each of the sheet's bars went by. test/exam_day.stet reads 5,000 A4 sheets (22 GB, from memory) in about 3 seconds on one core of a Xeon server. A sheet that lurches in every row takes about three times as long.
 
 A grid adds no lines. It adds a sum to each for each of its columns (28 in place of 20 on the numbered A4 sheet), since a tilted line can cross the grid and a row of questions at once. The reader also keeps two bytes for each of the grid's bubbles, and what each column holds, until the sheet ends, and a second list of when each edge's bars went by, with room for twice the layout's rows. Finding a rejected sheet's number adds about a twentieth to its time. With 20 columns, an A4 sheet takes about two thirds longer to read.
 

@@ -9,7 +9,7 @@ pub module
 import ./core/candidate
 import ./core/history { History }
 import ./core/layout
-import ./core/line { count_light, find_paper }
+import ./core/line { Extent, count_light, find_paper, is_light_at }
 import ./core/marks
 import ./core/report
 import ./core/scan { Scan }
@@ -43,6 +43,8 @@ pub unique type Reader {
   history: History,
   // The start of a line that the last chunk didn't finish.
   partial_line: List<u8> = [],
+  // The last line that ended a sheet, or came between two and showed little of either.
+  backing: List<u8> = [],
   // The sheet that's under the sensors.
   current: Scan? = none,
   sheets_done: Size = 0,
@@ -60,7 +62,7 @@ pub unique type Reader {
   claim if @current is some(scan) { scan.gap < @options.min_gap_lines }
 
   // What it keeps depends on the layout and the options, and never on the input.
-  claim @partial_line.size < @layout.sensors
+  claim @partial_line.size < @layout.sensors and @backing.size <= @layout.sensors
   claim @history.capacity == @options.max_row_lines
   claim @history.sums_kept() == @options.max_row_lines * @layout.bubbles()
   claim if @current is some(scan) { scan.keeps_little(@layout, @options.max_row_lines) }
@@ -162,7 +164,8 @@ fn Reader.add_line(edit self, line: [u8], edit sheets: List<Sheet>) {
   spec width = if find_paper(line) is some(paper) { paper.right - paper.left } else { 0 }
   spec lit = min(width, count_light(line))
   claim if old @current is some(before) {
-    shown = if before.gap == 0 { width } else { lit }
+    is_dust = find_paper(line) is some(paper) and is_between_specks(paper, old @backing)
+    shown = if before.gap == 0 and not is_dust { width } else { lit }
     gap = if 4 * shown >= @layout.paper_width { 0 } else { before.gap + 1 }
     if @current is some(scan) { scan.gap == gap } else { gap == @options.min_gap_lines }
   } else {
@@ -195,14 +198,19 @@ fn Reader.add_line(edit self, line: [u8], edit sheets: List<Sheet>) {
   if @current is none
       and extent is some(top)
       and 2 * min(in_view, count_light(line)) >= @layout.paper_width {
-    @current = Scan.new(top, @layout)
+    @current = Scan.new(top, @backing, @layout)
   }
 
-  edit sheet = @current else return
+  edit sheet = @current else {
+    if 4 * count_light(line) < @layout.paper_width { @backing = line }
+    return
+  }
 
-  // A line that's ruled on the paper doesn't begin a gap, and specks on the backing don't end one.
+  // A line that's ruled on the paper doesn't begin a gap. Specks on the backing don't end one, and
+  // nor do they put one off, if they were there before the sheet.
+  is_dust = extent is some(paper) and is_between_specks(paper, @backing)
   is_in_view = 4 * in_view >= @layout.paper_width
-    and (sheet.gap == 0 or 4 * count_light(line) >= @layout.paper_width)
+    and ((sheet.gap == 0 and not is_dust) or 4 * count_light(line) >= @layout.paper_width)
   sheet.add_line(line, if is_in_view { extent } else { none }, @layout, @options, edit @history)
   if sheet.gap == @options.min_gap_lines {
     outcome = sheet.outcome(@layout)
@@ -217,5 +225,11 @@ fn Reader.add_line(edit self, line: [u8], edit sheets: List<Sheet>) {
     @finished = proof_only(@finished + [sheet])
     @sheets_done += 1
     @current = none
+    @backing = line
   }
+}
+
+// Whether what seem to be the paper's edges were both light before it came.
+fn is_between_specks(paper: Extent, backing: [u8]) -> Bool {
+  is_light_at(backing, paper.left) and is_light_at(backing, paper.right - 1)
 }

@@ -4,7 +4,7 @@ import masks
 import ./layout { Width, paper_run }
 
 // A sensor sees paper if it's at least this bright.
-const light: u8 = 128
+pub const light: u8 = 128
 
 // The sensors from `left` up to, but not including, `right`.
 pub data Extent { left: Int, right: Int }
@@ -30,6 +30,8 @@ pub simd fn find_paper(line: [u8]) -> Extent? {
 
 // How many sensors see paper. There may be few between the edges, if those are two specks of dust.
 pub fn count_light(line: [u8]) -> Size { line.count(byte => byte >= light) }
+
+pub fn is_light_at(line: [u8], at: Int) -> Bool { line.get(at) is some(byte) and byte >= light }
 
 pub fn is_dark_at(line: [u8], at: Int) -> Bool { line.get(at) is some(byte) and byte < light }
 

@@ -83,6 +83,7 @@ pub type Rejection =
   | folded
   | edges_lost
   | cut_off
+  | dirty_sensors
 
 Rejection is Shown {
   fn text(self) -> Text {
@@ -96,6 +97,7 @@ Rejection is Shown {
       :folded => "a fold hid part of a row, or two sheets were fed too close together"
       :edges_lost => "the paper is torn, the wrong width, or partly off the sensors"
       :cut_off => "the input ended in the middle of the sheet"
+      :dirty_sensors => "the sensors are dirty, so clean them before feeding it again"
     }
   }
 }

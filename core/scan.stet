@@ -4,6 +4,7 @@ import ./alignment { Alignment, is_as_printed }
 import ./candidate { Candidate, identify }
 import ./clock { RowClock }
 import ./drift { Drift }
+import ./dust { Dust }
 import ./history { History, darkness_in }
 import ./layout { Count, Layout, Width }
 import ./line { Extent, sum_darkness }
@@ -33,6 +34,7 @@ pub data Options {
 
 pub type Scan {
   alignment: Alignment,
+  dust: Dust,
   // The page's sides, when both of the paper's edges were last seen.
   edges: Extent = Extent { left: 0, right: 0 },
   // Whether both edges have been seen since the last row.
@@ -64,8 +66,9 @@ pub type Scan {
 }
   claim @papers.size == @lines
 
-// Takes where the paper is in the sheet's first line, which has yet to be added.
-pub fn Scan.new(extent: Extent, layout: Layout) -> Scan {
+// Takes where the paper is in the sheet's first line, which has yet to be added, and the line
+// before that, if there was one.
+pub fn Scan.new(extent: Extent, before: [u8], layout: Layout) -> Scan {
   claim every options: Options { result.is_sound(layout, options) }
   claim every history: History { result.is_remembered_by(history, layout) }
   claim every lines: Width { result.keeps_little(layout, lines) }
@@ -76,6 +79,7 @@ pub fn Scan.new(extent: Extent, layout: Layout) -> Scan {
   (top, drift) = (Sighting { line: 0, extent }, Drift.new())
   Scan {
     alignment: Alignment.new(layout),
+    dust: Dust.new(before, layout),
     top,
     foot: top,
     clock,
@@ -128,6 +132,7 @@ pub spec fn Scan.is_remembered_by(self, history: History, layout: Layout) -> Boo
 
 pub spec fn Scan.keeps_little(self, layout: Layout, max_row_lines: Int) -> Bool {
   @rows.keeps_little(layout, max_row_lines)
+    and @dust.sensors() == layout.sensors
     and max(@clock.left.rows_to_keep, @clock.right.rows_to_keep) <= layout.rows
     and max(@clock.left.kept.size, @clock.right.kept.size) <= 2 * layout.rows
 }
@@ -160,6 +165,7 @@ pub fn Scan.add_line(
   claim @papers == old @papers + @views_in(line, layout)
   claim @gap == if extent is none { old @gap + 1 } else { 0 }
 
+  @dust.add_line(line, is_in_view: extent is not none)
   if extent is some(in_view) { @follow_paper(line, in_view, layout) } else { @gap += 1 }
   if @alignment.sides is none { @top.line -= 1 }
   page = @alignment.page(layout) else return
@@ -193,6 +199,7 @@ fn Scan.follow_paper(edit self, line: [u8], extent: Extent, layout: Layout) {
   @foot = Sighting { line: @lines + 1, extent }
   if @alignment.follow(line, extent, layout) {
     @edges = @alignment.sides else panic("both edges have been seen")
+    @dust.add_place(@edges, layout)
     @has_seen_edges = true
     if @lines > @whole_at + 1 { @fold = Lines { start: @whole_at + 1, end: @lines } }
     @whole_at = @lines
@@ -239,6 +246,10 @@ pub fn Scan.outcome(self, layout: Layout) -> Outcome {
   }
 
   if @alignment.sides is none { return :rejected(:edges_lost) }
+
+  // Feeding it again won't help, whatever else is wrong with it.
+  is_in_doubt = @error(layout) > @firmness
+  if is_in_doubt and @dust.error(layout) > 0 { return :rejected(:dirty_sensors) }
   bars = BarCounts { left: @clock.left.bars, right: @clock.right.bars }
   if bars.left != layout.rows or bars.right != layout.rows {
     return :rejected(:wrong_bar_count(bars))
@@ -247,7 +258,7 @@ pub fn Scan.outcome(self, layout: Layout) -> Outcome {
   if not @clock.is_in_step { return :rejected(:out_of_step) }
   if @fault is some(fault) { return :rejected(fault) }
   if not @drift.agrees_with_bars(layout) { return :rejected(:false_tilt) }
-  if @error(layout) > @firmness {
+  if is_in_doubt {
     return :rejected(if @alignment.error(layout) > 0 { :edges_lost } else { :slipped })
   }
 
@@ -261,7 +272,7 @@ pub fn Scan.outcome(self, layout: Layout) -> Outcome {
 
 // How far out a bubble's darkness may be, beyond what its bounds allow for.
 fn Scan.error(self, layout: Layout) -> Int {
-  @drift_before_fault.blur(layout) + @alignment.error(layout)
+  @drift_before_fault.blur(layout) + @alignment.error(layout) + @dust.error(layout)
 }
 
 // Questions count down one block and then the next, and a grid's ten rows hold none.

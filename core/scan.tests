@@ -113,7 +113,8 @@ test "an endless sheet needs no more memory, and its bars are all counted" {
   layout = small_layout()
   one_row = copy answered_page().scan()[22 * layout.sensors..46 * layout.sensors]
   extent = Extent { left: 22, right: 202 }
-  var scan = Scan.new(extent, layout), history = History.new(layout, 128)
+  var scan = Scan.new(extent, List.filled(layout.sensors, u8(0)), layout)
+  var history = History.new(layout, 128)
   for _ in 0..1000 {
     for line in one_row.chunks(layout.sensors) {
       scan.add_line(line, extent, layout, Options {}, edit history)

@@ -1,5 +1,5 @@
 // Sensors that give the same byte in every line of a sheet's scan.
-import omr { Answer, Layout, Reader, Sheet }
+import omr { Answer, Layout, Options, Reader, Sheet }
 import random
 import ../simulator { Feed, Page }
 import ./a4 {
@@ -24,19 +24,19 @@ test "dust doesn't hide a double mark" {
   var page = question_patched(20, [])
   page.mark(20, 0, 180)
   page.mark(20, 1, 200)
-  expect read_bytes(dusty(page, [(320, 3, 235)])) is :rejected(_)
+  expect read_bytes(dusty(page, [(320, 3, 235)])) == :rejected(:dirty_sensors)
 }
 
 test "dust doesn't lose firm answers, or give an empty sheet any" {
-  expect read_bytes(dusty(answered_page_with([]), [(313, 14, 235)])) is :rejected(_)
-  expect read_bytes(dusty(page_with([]), [(313, 9, 10)])) is :rejected(_)
+  expect read_bytes(dusty(answered_page_with([]), [(313, 14, 235)])) == :rejected(:dirty_sensors)
+  expect read_bytes(dusty(page_with([]), [(313, 9, 10)])) == :rejected(:dirty_sensors)
 }
 
 test "dust doesn't make a digit of an erasure, even on a sheet that's folded" {
   var page = first_digit_patched(each([], [(0, 1370, 1654, 2, 120)]))
   page.mark_digit(0, 3, 70)
   sheet = sheet_in(dusty(page, [(440, 5, 10)]), page.layout)
-  expect sheet.outcome is :rejected(_) and sheet.candidate_number() is none
+  expect sheet.outcome == :rejected(:dirty_sensors) and sheet.candidate_number() is none
 }
 
 test "one dusty sensor does no harm to firm marks" {
@@ -47,10 +47,45 @@ test "one dusty sensor does no harm to firm marks" {
 test "dust only rejects the sheet that it was on" {
   page = answered_page_with([])
   var reader = Reader.new(page.layout)
-  sheets = reader.push(page.scan() + dusty(page, [(313, 14, 235)]) + page.scan())
+
+  // The second pair are far enough apart to pass for the paper's edges.
+  specks: List<Speck> = each([(313, 14, 235)], [(313, 14, 235), (1340, 3, 235)])
+  feed = Feed { tilt: each(0.0, -1.0) }
+  sheets = reader.push(page.scan() + dusty(page, specks, feed) + page.scan())
   expect sheets.map(sheet => sheet.number) == [0, 1, 2]
   expect sheets.map(sheet => has_each_choice_in_turn(sheet.outcome)) == [true, false, true]
-  expect sheets[1].outcome is :rejected(_)
+  expect sheets[1].outcome == :rejected(:dirty_sensors)
+}
+
+test "dust is found though the input begins with the sheet, and ends with one line of backing" {
+  specks: List<Speck> = each([], [(313, 14, 235)], [(313, 14, 140)], [(313, 14, 10)])
+  bytes = dusty(answered_page_with([]), specks)
+  var reader = Reader.new(Layout.a4(), Options { min_gap_lines: 1 })
+  [sheet] = reader.push(bytes[4 * 1920..2305 * 1920]) else panic("one sheet was fed")
+  expect if specks.is_empty() {
+    has_each_choice_in_turn(sheet.outcome)
+  } else {
+    sheet.outcome == :rejected(:dirty_sensors)
+  }
+}
+
+test "dust between the bubbles does no harm, even to a mark that's barely an answer" {
+  var page = question_patched(20, [])
+  page.mark(20, 0, 101)
+  outcome = read_bytes(dusty(page, [(337, 24, each(235, 10))]))
+  expect has_among_the_usual(outcome, 20, :marked(0))
+}
+
+test "one dusty sensor doesn't make an answer of an erasure that's just under the threshold" {
+  var page = question_patched(20, [])
+  page.mark(20, 0, 98)
+  expect read_bytes(dusty(page, [(320, 1, 10)])) == :rejected(:dirty_sensors)
+}
+
+test "dust that covers a track, or moves both edges alike, is reported" {
+  page = question_patched(20, [(172, 960, 24, 20, 55), (236, 960, 24, 20, 55)])
+  specks: List<Speck> = each([(173, 20, 235)], [(1647, 20, 10)], [(128, 5, 235), (1782, 5, 10)])
+  expect read_bytes(dusty(page, specks)) == :rejected(:dirty_sensors)
 }
 
 // Dust of any brightness, mostly on a bubble, but also on a track or at an edge.
