@@ -121,8 +121,8 @@ pub fn firmness_of(answer: Answer, bubbles: [Bounds], thresholds: Thresholds) ->
   }
 
   darkest = bubbles.find_max_by(bubble => bubble.low) else return 255
-  first = Int(bubbles[darkest].low)
-  var second = 0
+  first = bubbles[darkest].low
+  var second: Darkness = 0
   for choice, bubble in bubbles {
     invariant second == 0
       or any other, rival in bubbles { other != darkest and rival.low == second }
@@ -130,9 +130,9 @@ pub fn firmness_of(answer: Answer, bubbles: [Bounds], thresholds: Thresholds) ->
     if choice != darkest { second = max(second, bubble.low) }
   }
 
-  var least = if answer is :blank { 255 } else { first - thresholds.mark - 1 }
+  var least = if answer is :blank { 255 } else { Int(first) - thresholds.mark - 1 }
   for choice, bubble in bubbles {
-    invariant answer is :blank or least < first - thresholds.mark
+    invariant answer is :blank or least + thresholds.mark < first
     invariant every done in 0..choice {
       least <= room(
         answer,
@@ -151,7 +151,13 @@ pub fn firmness_of(answer: Answer, bubbles: [Bounds], thresholds: Thresholds) ->
 }
 
 // That much for one bubble, whose darkest rival is certainly as dark as `rival`.
-fn room(answer: Answer, choice: Size, bubble: Bounds, rival: Int, thresholds: Thresholds) -> Int {
+fn room(
+  answer: Answer,
+  choice: Size,
+  bubble: Bounds,
+  rival: Darkness,
+  thresholds: Thresholds,
+) -> Int {
   ahead = Int(bubble.high) - rival
   match answer {
     :blank => Int(thresholds.mark) + leeway - bubble.high

@@ -66,8 +66,8 @@ pub type Scan {
 }
   claim @papers.size == @lines
 
-// Takes where the paper is in the sheet's first line, which has yet to be added, and the line
-// before that, if there was one.
+// Takes where the paper is in the sheet's first line, which has yet to be added, and a line of
+// backing from just before it, if there was one.
 pub fn Scan.new(extent: Extent, before: [u8], layout: Layout) -> Scan {
   claim every options: Options { result.is_sound(layout, options) }
   claim every history: History { result.is_remembered_by(history, layout) }
@@ -231,10 +231,10 @@ pub fn Scan.outcome(self, layout: Layout) -> Outcome {
   claim (result is :read(_))
     == (is_count_right
       and @alignment.sides is not none
+      and @error(layout) <= @firmness
       and @clock.is_in_step
       and @fault is none
       and @drift.agrees_with_bars(layout)
-      and @error(layout) <= @firmness
       and @margin_fault(layout) is none)
 
   // No bar of a sheet that's read was left without a partner, and each question gets the answer
