@@ -1,7 +1,7 @@
 # Notes
 
 ## Open questions
-None.
+1. **Should a caller be told of dust on a sheet that's still read right?** Today it isn't, so a board only hears of dust once it rejects a sheet. That may be at the first faint mark, or not until 8 sensors over one bubble are dusty.
 
 ## Rules that must always hold
 1. A sheet with the wrong number of bars on either edge is rejected whole. My answers never slide onto other questions. On a steady feed, that holds even if both edges lose a row's bars and have a false pair in a margin.

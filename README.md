@@ -102,7 +102,7 @@ Never issue a number whose digits are all the same. It's still a number to the r
 ### Whose sheet was rejected
 `sheet.candidate_number()` gives any sheet's whole number, or none, whether it was read or rejected. A rejected sheet keeps it in `rejected_candidate`, and doesn't say why it has none, or what its columns held.
 
-If a sheet's only trouble is one stall, or one fold that's shorter than `min_gap_lines`, more than six rows below the grid, it has the number that it would have had without it. So has one with a slip, a damaged bar, a false bar between two rows, or a bar that only one edge has lost down there. It has no number if:
+If a sheet's only trouble is one stall, or one fold that's shorter than `min_gap_lines`, more than six rows below the grid, it has the number that it would have had without it, unless the fold takes a bar from both edges. So has one with a slip, a damaged bar, a false bar between two rows, or a bar that only one edge has lost down there. It has no number if:
 - the layout has no grid, or the grid is missing, too close or incomplete, or fails its check
 - dust, a trim or a steep tilt leaves any of its answers or digits in doubt
 - a fold or too long a stall is in one of the grid's rows, or a slip leaves a column in doubt. Trouble in the next six rows may cost the number too.
@@ -149,7 +149,7 @@ A sheet that's read has the answers that are on its paper, even if its marks are
 - **The difference between a long fold and the backing.** A fold that lasts for `min_gap_lines`, as it may if the rollers stall on it, makes two sheets of one. That changes the numbers of later sheets, as hidden gaps do, so compare the count with what was fed.
 
 ## Memory and speed
-Between calls it keeps at most one line of bytes, `max_row_lines` lines of sums, and a copy of the latest row's: about four rows of the A4 sheet, in 14 to 23 KB. It also keeps three bytes for each sensor, to find dust, two bytes for each bubble of up to six rows that are waiting to be decided, and when each of the sheet's bars went by. test/exam_day.stet reads 5,000 A4 sheets (22 GB, from memory) in about 3 seconds on one core of a Xeon server. A sheet that lurches in every row takes about three times as long.
+Between calls it keeps at most one line of bytes, `max_row_lines` lines of sums, and a copy of the latest row's: about four rows of the A4 sheet, in 14 to 23 KB. It also keeps three bytes for each sensor, to find dust, two bytes for each bubble of up to six rows that are waiting to be decided, and when each of the sheet's bars went by. test/exam_day.stet reads 5,000 A4 sheets (22 GB, from memory) in about 3 seconds on one core of a Xeon server. A sheet that lurches in every row takes about three times as long. A form on which a row of tilt stretches the paper by a sensor or more takes up to two thirds longer, since its bars are checked in every line, and nearly three times as long at a steep tilt.
 
 A grid adds no lines. It adds a sum to each for each of its columns (28 in place of 20 on the numbered A4 sheet), since a tilted line can cross the grid and a row of questions at once. The reader also keeps two bytes for each of the grid's bubbles, and what each column holds, until the sheet ends, and a second list of when each edge's bars went by, with room for twice the layout's rows. Finding a rejected sheet's number adds about a twentieth to its time. With 20 columns, an A4 sheet takes about two thirds longer to read.
 
@@ -171,6 +171,7 @@ That those match the paper is only tested, and they don't always. See "What it c
 - Where the reader sees a slip or suspects damage, each bubble gets a least and a most darkness, which are its bounds. The two rules above are applied to the least.
 - If the paper's darkness is within those bounds, whatever is decided is right, or would be if a threshold were moved by 12. A question with nothing above the threshold then gets no answer, and a chosen bubble is darker than every other, however small `lead` is.
 - An answer is never left in doubt if each bubble's bounds differ by at most 12, and by less than `lead`.
+- An answer's firmness is safe: if no bubble is further outside its bounds than that, the answer is still right to within the same 12, and a question with nothing above the threshold has none.
 - The review list has exactly the questions that are too close, each once and in order.
 
 **The candidate's number**
@@ -184,25 +185,27 @@ That those match the paper is only tested, and they don't always. See "What it c
 **What `push` returns**
 - Each sheet that ends is returned once, by the call that it ends in, and is numbered in its turn. `finish` rejects one that hasn't ended.
 - A sheet is rejected if the bars counted on either edge differ from the layout's rows, if any answer or column is in doubt, or if a bar was found to be certainly damaged. Slightly short bars in the first or last row may be put down to a speed-up. Checking the margin to rule out rubbed bars there is only tested.
+- A sheet is also rejected if the error that the reader puts down to dust, a trim and a tilt is more than the firmness that it kept. Working out that error, and keeping the least firmness, are only tested.
 - A sheet that's read has one answer for each question. Each is decided by the rules above, with your thresholds, from the question's own bubbles in its own row.
-- The nth row is made of the lines in which the nth bars of the two edges went by. Each bubble is measured from the sums of its own sensors in those lines, and never from a line that was forgotten or left by an earlier sheet.
+- The nth row is made of the lines in which the nth bars of the two edges went by. Each bubble is measured from the sums of the sensors that it was taken to be under in those lines, and never from a line that was forgotten or left by an earlier sheet.
 
 **Bytes and memory**
 - However the input is cut, each byte is read once and in order, as soon as its line is whole.
 - The vector code finds a line's edges, which are its first and last runs of three light sensors, and adds up darkness exactly.
-- A sheet begins when the distance between those edges and the count of light sensors both reach half of the paper's width. A gap begins when that distance is less than a quarter of the width, and lasts until both are back to a quarter. The sheet ends exactly when a gap has lasted for `min_gap_lines`.
-- Between calls, the reader holds less than a line of bytes, at most twice `max_row_lines` lines of sums, the bounds of six rows and one grid, and one sheet's times, answers and digits. That counts the items in its lists, and not their spare room.
+- A sheet begins when the distance between those edges and the count of light sensors both reach half of the paper's width. A gap begins when that distance is less than a quarter of the width, or when the count is and both edges were light in the line of backing that the reader kept. It lasts until both are back to a quarter. The sheet ends exactly when a gap has lasted for `min_gap_lines`.
+- Between calls, the reader holds less than a line of input, three more bytes for each sensor, at most twice `max_row_lines` lines of sums, the bounds of six rows and one grid, and one sheet's times, answers and digits. That counts the items in its lists, and not their spare room.
 
 ## What's only tested
 The proofs don't show that what the reader measured is what's on the paper, and a reader that rejected every sheet would satisfy them. So these are only tested:
 - that a sound sheet is read, through tilts, swings and stalls
-- finding the bars, with `min_bar_lines`, and placing the paper between its edges
+- finding the bars, with `min_bar_lines`, and placing the page through nicks, trims and steep tilts
+- finding dust, and how much it may have changed
 - which of a row's lines a bubble is in, and the bounds on its darkness after a slip or a rub
 - noticing a slip, a damaged or false bar, a false tilt, a short margin or a fold in a row
 - that answers and digits don't slide on a sheet whose count of bars is right
 - which rejected sheets have a number
 - that other chunks, or other sheets around it, give a sheet the very same verdict
 
-The tests use simulated sheets, marks of random shapes, random feeds and damage, junk bytes, and plain versions of the vector code. No real scanner has been tried.
+The tests use simulated sheets, marks of random shapes, random feeds, damage, nicks and dust, junk bytes, and plain versions of the vector code. No real scanner has been tried.
 
 Indexes and arithmetic that the compiler couldn't prove safe are checked at run time, and so is that a row fits in the ring of sums. The proofs say nothing about a call that panics.

@@ -1,4 +1,5 @@
 # Reviews
+Bugs 1 and 4 to 7 have been fixed, and bug 9 is now the rule (15 in NOTES.md). Bugs 2, 3, 8 and 10 are open.
 
 ## 2027-01-08, at fae7d2c
 Three bugs. The first gives wrong answers with no warning, and the others withhold a number that was promised.
