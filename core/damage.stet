@@ -60,10 +60,15 @@ pub fn find_damage(
 fn share_skipped_between(rows: [Passage], at: Size) -> F64? {
   if rows[at].has_overlap() { return none }
   others = rows[..at] + rows[at + 1..]
-  quickest = try others.min_by(other => other.whole().size())
-  usual = F64(quickest.whole().size())
+  if others.is_empty() { return none }
+  times = others.map(other => F64(other.whole().size()))
+
+  // Unless the rest were steady, a smooth change of speed can make an end row a tenth quicker.
+  is_steady = times.size > 1 and times.all(time => time < least(times) + 2.0)
+  usual = least(times) * (if is_steady or 0 < at < others.size { 1.0 } else { 0.9 })
   skipped = usual - F64(rows[at].whole().size())
-  if skipped >= tolerance(usual) { min(skipped / F64(quickest.left.size()), 1.0) } else { none }
+  if skipped < tolerance(usual) { return none }
+  min(skipped / least(others.map(other => F64(min(other.left.size(), other.right.size())))), 1.0)
 }
 
 fn around<T>(items: [T], at: Size, distance: Size) -> [T] {

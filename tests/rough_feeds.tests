@@ -115,10 +115,18 @@ test "a row between two equal stalls isn't taken for a false one" {
   expect is_read_through_lurches_and_stalls(each(4933, 20548))
 }
 
-test "a steeply tilted sheet is read while its speed changes smoothly" (seed: Int) {
+fn is_read_while_steep(seed: Int) -> Bool {
   var rng = random.new(seed)
   script = random_script(edit rng)
-  expect is_right(read(script.page, random_feed(edit rng, 6.0, 0.03, 0)), script)
+  is_right(read(script.page, random_feed(edit rng, 6.0, 0.03, 0)), script)
+}
+
+test "a steeply tilted sheet is read while its speed changes smoothly" (seed: Int) {
+  expect is_read_while_steep(seed)
+}
+
+test "the quickest end of such a sheet isn't taken for a lurch" {
+  expect is_read_while_steep(-73973231027)
 }
 
 test "however rough the feed, a sheet is read correctly or rejected" (seed: Int) {
