@@ -270,9 +270,10 @@ pub fn Scan.outcome(self, layout: Layout) -> Outcome {
   :read(Reading.new(answers, candidate))
 }
 
-// How far out a bubble's darkness may be, beyond what its bounds allow for.
+// How far out a bubble's darkness may be, beyond what its bounds allow for. A page is only out of
+// place for part of a row, so that error has room for the blur in it.
 fn Scan.error(self, layout: Layout) -> Int {
-  @drift_before_fault.blur(layout) + @alignment.error(layout) + @dust.error(layout)
+  max(@drift_before_fault.blur(layout), @alignment.error(layout)) + @dust.error(layout)
 }
 
 // Questions count down one block and then the next, and a grid's ten rows hold none.

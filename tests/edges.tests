@@ -113,6 +113,16 @@ test "trimmed paper is read right or rejected, and is read if its marks are firm
     or (read(firm, feed) is :rejected(_) and layout.bar_width < 16 and feed.tilt != 0.0)
 }
 
+test "firm marks on narrow bubbles outlast a trim and a steep tilt together" {
+  var rng = random.new(each(1000219, 1000873, 1001326))
+  layout = random_layout(edit rng)
+  feed = if rng.chance(0.3) { Feed {} } else { tilted_feed(layout, edit rng) }
+  _ = trimmed(marked_off_center(layout, edit rng), edit rng)
+  var firm = trimmed(Page.new(layout), edit rng)
+  for question in 0..4 * layout.blocks.size { firm.mark(question, question % layout.choices) }
+  expect has_allowed_answers(read(firm, feed), firm)
+}
+
 test "a wedge isn't taken for drift, though the other edge is nicked too" {
   var page = question_patched(20, tie)
   cut_side(edit page, true, 900, 3, 120)
