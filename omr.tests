@@ -1,11 +1,15 @@
 import ./core/samples { answered_page, small_layout, small_page, usual_reading }
 import ./simulator { Feed, ink_brightness, paper_brightness }
+import ./tests/feeding { sheets_in, turned }
 
 const sensors = 224
 
-fn read_all(bytes: [u8], chunk_sizes: [Int] = []) -> List<Sheet> {
+fn read_all(bytes: [u8]) -> List<Sheet> { sheets_in(bytes, small_layout()) }
+
+// Pushes chunks of these sizes, and then the rest.
+fn read_in_chunks(bytes: [u8], sizes: [Int]) -> List<Sheet> {
   var reader = Reader.new(small_layout()), sheets = List<Sheet>(), at = 0
-  for size in chunk_sizes {
+  for size in sizes {
     end = min(at + size, bytes.size)
     sheets.append(reader.push(bytes[at..end]))
     at = end
@@ -42,11 +46,11 @@ test "sheets come back in order, and a rejected one doesn't disturb the next" {
 
 test "chunks of one size give the same sheets" {
   size = each(1, 2, sensors - 1, sensors, sensors + 1, 2 * sensors, 4096)
-  expect read_all(stack, List.filled(stack.size / size, size)) == expected_sheets()
+  expect read_in_chunks(stack, List.filled(stack.size / size, size)) == expected_sheets()
 }
 
 test "chunks of any sizes give the same sheets" (skip: u16, sizes: List<u8>) {
-  expect read_all(stack, [Int(skip)] + sizes.map(size => 3 * Int(size))) == expected_sheets()
+  expect read_in_chunks(stack, [Int(skip)] + sizes.map(size => 3 * Int(size))) == expected_sheets()
 }
 
 test "a sheet is returned with the line that completes the gap after it" {
@@ -88,8 +92,7 @@ test "a stuck sensor beside the paper does no harm" {
 
 test "a sheet that's upside down or face down is rejected" {
   no_bars: Outcome = :rejected(:wrong_bar_count(BarCounts { left: 0, right: 0 }))
-  expect outcomes(answered_page().scan()[..].reversed() + List.filled(16 * sensors, u8(0)))
-    == [no_bars]
+  expect outcomes(turned(answered_page())) == [no_bars]
   var back = small_page()
   back.paint(0, 0, 180, back.height, paper_brightness)
   expect outcomes(back.scan()) == [no_bars]

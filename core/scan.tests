@@ -1,12 +1,6 @@
-import ../omr { Reader }
 import ../simulator { Feed, Page, Side, Stall, ink_brightness, paper_brightness }
+import ../tests/feeding { read }
 import ./samples { answered_page, small_layout, small_page, usual_reading }
-
-fn read(page: Page, feed: Feed = Feed {}, options: Options = Options {}) -> Outcome {
-  var reader = Reader.new(page.layout, options)
-  [sheet] = reader.push(page.scan(feed)) else panic("one sheet was fed")
-  sheet.outcome
-}
 
 fn page_with_margins(margin: Width) -> Page {
   Page.new(Layout { ..small_layout(), top_margin: margin, bottom_margin: margin })

@@ -58,41 +58,6 @@ pub fn with_grid(
   Layout { ..Layout.a4(), grid: Grid { first_column, pitch, columns, has_check_digit } }
 }
 
-pub fn sheet_from(page: Page, feed: Feed = Feed {}) -> Sheet {
-  sheet_in(page.scan(feed), page.layout)
-}
-
-pub fn sheet_in(bytes: [u8], layout: Layout) -> Sheet {
-  var reader = Reader.new(layout)
-  [sheet] = reader.push(bytes) else panic("one sheet was fed")
-  sheet
-}
-
-pub fn read(page: Page, feed: Feed = Feed {}) -> Outcome {
-  read_bytes(page.scan(feed), page.layout)
-}
-
-pub fn read_bytes(bytes: [u8], layout: Layout = Layout.a4()) -> Outcome {
-  sheet_in(bytes, layout).outcome
-}
-
-// Takes every fifth line out of an A4 scan, so that the paper goes a quarter faster there.
-pub fn read_sped_up(
-  bytes: [u8],
-  first_line: Int,
-  lines_lost: Int,
-  layout: Layout = Layout.a4(),
-) -> Outcome {
-  var reader = Reader.new(layout), at = 0
-  for line in first_line..first_line + 5 * lines_lost by 5 {
-    expect reader.push(bytes[at..line * 1920]) == []
-    at = (line + 1) * 1920
-  }
-
-  [sheet] = reader.push(bytes[at..]) else panic("one sheet was fed")
-  sheet.outcome
-}
-
 // Whether the sheet was read with this answer, and every other question blank.
 pub fn has_only(outcome: Outcome, question: Size, answer: Answer) -> Bool {
   :read(reading) = outcome else return false

@@ -1,7 +1,8 @@
 // Smudged and rubbed edge bars, on the A4 page. Row 10 is from 560 to 580 down the page.
 import omr { Answer, Layout, Outcome }
 import ../simulator { Feed, Page, Stall, paper_brightness }
-import ./a4 { answered_page_with, has_each_choice_in_turn, has_only, page_with, read, read_bytes }
+import ./a4 { answered_page_with, has_each_choice_in_turn, has_only, page_with }
+import ./feeding { lurched, read, read_bytes }
 
 fn is_rejected_or_has_only(outcome: Outcome, question: Size, answer: Answer) -> Bool {
   outcome is :rejected(_) or has_only(outcome, question, answer)
@@ -100,10 +101,9 @@ test "pencil that doesn't change how a bar is seen does no harm" {
 
 test "sound bars are read through a sudden lurch, in any row" {
   page = answered_page_with([])
-  var bytes = page.scan(Feed { tilt: each(0.0, 0.2), noise: 20 })
+  bytes = page.scan(Feed { tilt: each(0.0, 0.2), noise: 20 })
   line = page.row_top(each(0, 1, 10, 49)) + each(12, 30)
-  bytes.remove_range(line * 1920, (line + 6) * 1920)
-  expect has_each_choice_in_turn(read_bytes(bytes))
+  expect has_each_choice_in_turn(read_bytes(lurched(bytes, line, 6)))
 }
 
 test "sound bars are read through swings and stalls, in the first and last rows too" {

@@ -4,8 +4,8 @@ import omr { Answer, Candidate, Count, Grid, Layout, Outcome }
 import random
 import ../core/samples { held }
 import ../simulator { Feed, Page, Stall, ink_brightness, paper_brightness }
-import ./a4 { read, read_bytes, sheet_from }
 import ./drawing { Wear, between, damage_bars, is_allowed, random_feed, scribble }
+import ./feeding { lurched, read, read_bytes, sheet_from }
 
 const sensors = 440
 
@@ -149,10 +149,9 @@ test "a sudden lurch may reject a sheet, but never changes a clear digit" (seed:
   var rng = random.new(seed)
   row = rng.below(10)
   page = page_marked_in(row, edit rng)
-  var bytes = page.scan(Feed { tilt: between(edit rng, -3.0, 3.0), noise: 20, seed })
+  bytes = page.scan(Feed { tilt: between(edit rng, -3.0, 3.0), noise: 20, seed })
   (at, lines) = (page.row_top(row) + rng.below(25), rng.between(5, 19))
-  bytes.remove_range(at * sensors, (at + lines) * sensors)
-  outcome = read_bytes(bytes, page.layout)
+  outcome = read_bytes(lurched(bytes, at, lines, sensors), page.layout)
   expect outcome is :rejected(_) or is_right(outcome, page)
 }
 

@@ -4,6 +4,7 @@ import omr { Answer, Layout, Options, Outcome, Reader }
 import random
 import ../simulator { Feed, Page, Stall }
 import ./drawing { Wear, between, damage_bars, is_allowed, random_feed, scribble }
+import ./feeding { lurched, read, read_bytes }
 
 const rows = 4
 const margin = 50
@@ -49,12 +50,6 @@ fn is_right(outcome: Outcome, page: Page) -> Bool {
   }
 
   true
-}
-
-fn read(page: Page, feed: Feed, options: Options = Options {}) -> Outcome {
-  var reader = Reader.new(short_layout(), options)
-  [sheet] = reader.push(page.scan(feed)) else panic("one sheet was fed")
-  sheet.outcome
 }
 
 test "uneven marks are read at any tilt while the speed changes smoothly" (seed: Int) {
@@ -190,9 +185,8 @@ test "a sudden lurch may reject a sheet, but never changes a clear answer" (seed
   // Shorter lurches than these may not show in the bars, as README.md says.
   for lines in 5..20 {
     at = page.row_top(row) + rng.below(25)
-    var reader = Reader.new(short_layout())
-    sheets = reader.push(steady[..at * 1920]) + reader.push(steady[(at + lines) * 1920..])
-    expect sheets is [sheet] and (sheet.outcome is :rejected(_) or is_right(sheet.outcome, page))
+    outcome = read_bytes(lurched(steady, at, lines), page.layout)
+    expect outcome is :rejected(_) or is_right(outcome, page)
   }
 }
 

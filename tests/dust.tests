@@ -4,9 +4,10 @@ import random
 import ../simulator { Feed, Page }
 import ./a4 {
   answered_page_with, first_digit_patched, has_among_the_usual, has_each_choice_in_turn, page_with,
-  painted, question_patched, read_bytes, sheet_in,
+  painted, question_patched,
 }
 import ./drawing { has_allowed_answers, marked_off_center, steep_layout, tilted_feed }
+import ./feeding { read_bytes, sheet_in }
 
 // The first sensor, how many there are, and their brightness.
 type Speck = (Int, Int, u8)
@@ -60,8 +61,7 @@ test "dust only rejects the sheet that it was on" {
 test "dust is found though the input begins with the sheet, and ends with one line of backing" {
   specks: List<Speck> = each([], [(313, 14, 235)], [(313, 14, 140)], [(313, 14, 10)])
   bytes = dusty(answered_page_with([]), specks)
-  var reader = Reader.new(Layout.a4(), Options { min_gap_lines: 1 })
-  [sheet] = reader.push(bytes[4 * 1920..2305 * 1920]) else panic("one sheet was fed")
+  sheet = sheet_in(bytes[4 * 1920..2305 * 1920], Layout.a4(), Options { min_gap_lines: 1 })
   expect if specks.is_empty() {
     has_each_choice_in_turn(sheet.outcome)
   } else {

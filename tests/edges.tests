@@ -5,9 +5,10 @@ import ../core/samples { held }
 import ../simulator { Feed, Page }
 import ./a4 {
   Patch, answered_page_with, first_digit_patched, has_among_the_usual, has_each_choice_in_turn,
-  painted, question_patched, read, read_bytes,
+  painted, question_patched,
 }
 import ./drawing { has_allowed_answers, is_gentle, marked_off_center, steep_layout, tilted_feed }
+import ./feeding { read, read_bytes }
 
 // Both marks are 140, and they're off center in opposite directions.
 const tie: List<Patch> = [(172, 960, 24, 20, 55), (236, 960, 24, 20, 55)]

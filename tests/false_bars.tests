@@ -3,6 +3,7 @@
 import omr { Answer, Layout, Outcome, Reader }
 import random
 import ../simulator { Feed, Page, Side, ink_brightness, paper_brightness }
+import ./feeding { read }
 
 // No two neighboring questions have the same answer.
 fn answered(layout: Layout) -> Page {
@@ -16,17 +17,11 @@ fn move_bar(edit page: Page, side: Side, from: Int, to: Int) {
   page.paint_bar(side, page.row_top(to), ink_brightness)
 }
 
-fn read(page: Page, layout: Layout, feed: Feed) -> Outcome {
-  var reader = Reader.new(layout)
-  [sheet] = reader.push(page.scan(feed)) else panic("one sheet was fed")
-  sheet.outcome
-}
-
 test "a false bar and a lost one don't slide the answers of a short quiz" {
   layout = Layout { ..Layout.a4(), rows: 4, top_margin: 120, bottom_margin: 120 }
   var page = answered(layout)
   move_bar(edit page, :left, from: 3, to: -1)
-  expect read(page, layout, Feed { tilt: -0.2 }) == :rejected(:false_tilt)
+  expect read(page, Feed { tilt: -0.2 }) == :rejected(:false_tilt)
 }
 
 fn random_layout(edit rng: random.Rng) -> Layout {
@@ -53,7 +48,7 @@ test "bars are never paired with another row's, whatever the layout" (seed: Int)
   (from, to) = if rng.chance(0.5) { (0, layout.rows) } else { (layout.rows - 1, -1) }
   move_bar(edit page, Side.all[rng.below(2)], from, to)
   feed = random_feed(edit rng, layout, if shows_its_tilt(layout) { 1.5 } else { 0.45 })
-  expect read(page, layout, feed) is :rejected(_)
+  expect read(page, feed) is :rejected(_)
 }
 
 test "sound bars are paired whatever the layout, though an edge of the paper is nicked" (
@@ -65,6 +60,6 @@ test "sound bars are paired whatever the layout, though an edge of the paper is 
   (depth, top) = (rng.below(6), page.row_top(rng.below(layout.rows)))
   page.paint(if rng.chance(0.5) { 0 } else { 1654 - depth }, top + rng.below(20), depth, 20, 0)
   feed = random_feed(edit rng, layout, if shows_its_tilt(layout) { 0.9 } else { 0.45 })
-  expect read(page, layout, feed) is :read(reading)
+  expect read(page, feed) is :read(reading)
     and reading.answers == List.filled_by(4 * layout.rows, question => Answer.marked(question % 5))
 }

@@ -4,12 +4,7 @@ import random
 import ../core/samples { answered_page, small_layout, usual_reading }
 import ../simulator { Feed }
 import ./a4 { answered_page_with, has_each_choice_in_turn }
-
-fn read_all(bytes: [u8], layout: Layout, options: Options = Options {}) -> List<Sheet> {
-  var reader = Reader.new(layout, options)
-  sheets = reader.push(bytes)
-  if reader.finish() is some(sheet) { sheets + [sheet] } else { sheets }
-}
+import ./feeding { sheets_in }
 
 // Three A4 sheets, with a fold in the second.
 fn three_sheets(y: Int, height: Int, brightness: u8) -> List<u8> {
@@ -20,13 +15,13 @@ fn three_sheets(y: Int, height: Int, brightness: u8) -> List<u8> {
 }
 
 test "a fold in a margin or between rows does no harm" {
-  sheets = read_all(three_sheets(each(80, 1150, 2220), 2, 120), Layout.a4())
+  sheets = sheets_in(three_sheets(each(80, 1150, 2220), 2, 120), Layout.a4())
   expect sheets.map(sheet => sheet.number) == [0, 1, 2]
   expect sheets.all(sheet => has_each_choice_in_turn(sheet.outcome))
 }
 
 test "a fold across a row rejects only its own sheet" {
-  sheets = read_all(three_sheets(1162, 15, 10), Layout.a4())
+  sheets = sheets_in(three_sheets(1162, 15, 10), Layout.a4())
   expect sheets.map(sheet => has_each_choice_in_turn(sheet.outcome)) == [true, false, true]
   expect sheets[1].outcome == :rejected(:folded)
 }
@@ -34,7 +29,7 @@ test "a fold across a row rejects only its own sheet" {
 test "with a least gap of 1, a fold ends the sheet" {
   (y, height, brightness) = each((80, 2, u8(120)), (1150, 2, 120), (2220, 2, 120), (1162, 15, 10))
   bytes = three_sheets(y, height, brightness)
-  expect read_all(bytes, Layout.a4(), Options { min_gap_lines: 1 }).size == 4
+  expect sheets_in(bytes, Layout.a4(), Options { min_gap_lines: 1 }).size == 4
 }
 
 test "a sheet is cut off until 16 lines of backing have followed it" {
@@ -58,7 +53,7 @@ test "a sheet with any short fold comes back once, and is right or rejected" (se
   height = rng.between(1, (14.0 * speed).to_int_clamped(1, 14))
   brightness = u8(rng.below(128))
   page.paint(0, rng.below(page.height), 180, height, brightness)
-  sheets = read_all(sound + page.scan(feed) + sound, small_layout())
+  sheets = sheets_in(sound + page.scan(feed) + sound, small_layout())
   expect sheets.map(sheet => sheet.number) == [0, 1, 2]
   expect sheets[0].outcome == usual_reading() and sheets[2].outcome == usual_reading()
 

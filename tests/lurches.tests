@@ -2,22 +2,18 @@
 import omr { Answer }
 import ../simulator { Feed, Stall, ink_brightness, paper_brightness }
 import ./a4 {
-  answered_page_with, has_each_choice_in_turn, has_only, page_with, read_bytes, read_sped_up, Patch,
-  first_digit_patched, has_among_the_usual, question_patched, sheet_in,
+  answered_page_with, has_each_choice_in_turn, has_only, page_with, Patch, first_digit_patched,
+  has_among_the_usual, question_patched,
 }
+import ./feeding { lurched, read_bytes, sheet_in, sped_up }
 
 // Row 10 is from 560 to 580 down the page, and the scan begins with 4 lines of backing.
 test "a lurch doesn't lose a mark that it skips, or make an answer of the stroke that's left" {
   (patch, answer) = each(((276, 568, 24, 12), Answer.marked(2)), ((276, 560, 24, 8), Answer.blank))
-  var bytes = page_with([patch]).scan()
+  bytes = page_with([patch]).scan()
   expect has_only(read_bytes(bytes), 10, answer)
-  bytes.remove_range((4 + 568) * 1920, (4 + 580) * 1920)
-  outcome = read_bytes(bytes)
+  outcome = read_bytes(lurched(bytes, 4 + 568, 12))
   expect outcome == :rejected(:slipped) or has_only(outcome, 10, answer)
-}
-
-fn lurched(bytes: [u8], at: Int, lines: Int) -> List<u8> {
-  bytes[..at * 1920] + bytes[(at + lines) * 1920..]
 }
 
 // The question has its answer on a steady feed. A lurch may reject the sheet, but not change that.
@@ -52,7 +48,8 @@ test "firm marks are read through a brief speed-up, wherever it is" {
   set_time_limit(120s)
   bytes = answered_page_with([]).scan()
   places = List.filled_by(225, step => 10 * step)
-  expect places.filter(y => not has_each_choice_in_turn(read_sped_up(bytes, 4 + y, 12))) == []
+  expect places.filter(y => not has_each_choice_in_turn(read_bytes(sped_up(bytes, 4 + y, 12))))
+    == []
 }
 
 test "so they are at the first and last rows, whatever its length, the speed and the tilt" {
@@ -63,7 +60,7 @@ test "so they are at the first and last rows, whatever its length, the speed and
   bytes = answered_page_with([]).scan(feed)
   (from, lines_lost) = (each(120, 2060), each(4, 8, 13))
   for y in from..from + 80 by 7 {
-    expect has_each_choice_in_turn(read_sped_up(bytes, y * 10 / tenths, lines_lost))
+    expect has_each_choice_in_turn(read_bytes(sped_up(bytes, y * 10 / tenths, lines_lost)))
   }
 }
 

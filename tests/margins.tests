@@ -3,7 +3,8 @@
 import omr { Answer, Layout, Outcome }
 import random
 import ../simulator { Feed, Page, Side, Stall, ink_brightness, paper_brightness }
-import ./a4 { answered_page_with, has_each_choice_in_turn, read }
+import ./a4 { answered_page_with, has_each_choice_in_turn }
+import ./feeding { read }
 
 fn paint_pair(edit page: Page, top: Int, brightness: u8) {
   for side in Side.all { page.paint_bar(side, top, brightness) }

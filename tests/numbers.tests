@@ -3,9 +3,8 @@
 import omr { Answer, BarCounts, Candidate, Layout, Outcome, Reader }
 import ../core/samples { held }
 import ../simulator { Feed, Page, Side, Stall, ink_brightness, paper_brightness }
-import ./a4 {
-  answered_page_with, numbered_page, patched, read, read_bytes, read_sped_up, with_grid,
-}
+import ./a4 { answered_page_with, numbered_page, patched, with_grid }
+import ./feeding { read, read_bytes, sheets_in, sped_up, turned }
 
 fn usual_answers() -> List<Answer> { List.filled_by(160, question => :marked(question % 5)) }
 
@@ -28,12 +27,8 @@ fn is_right(outcome: Outcome) -> Bool { has_verdict(outcome, :number("04729158")
 test "a number is read, whole or a byte at a time" {
   bytes = numbered_page().scan()
   expect is_right(read_bytes(bytes, Layout.numbered_a4()))
-  var reader = Reader.new(Layout.numbered_a4()), outcomes = List<Outcome>()
-  for byte in bytes.chunks(1) {
-    for sheet in reader.push(byte) { outcomes.push(sheet.outcome) }
-  }
-
-  expect outcomes is [outcome] and is_right(outcome)
+  expect sheets_in(bytes, Layout.numbered_a4(), chunk_size: 1) is [sheet]
+    and is_right(sheet.outcome)
 }
 
 test "a number is read through a tilt, a change of speed or a stall" {
@@ -59,7 +54,7 @@ test "nor does a stall on a stray stroke, where a row of the other kind has a bu
 test "a number is read through a brief speed-up" {
   bytes = numbered_page().scan()
   for y in 0..=600 by 10 {
-    expect is_right(read_sped_up(bytes, 4 + y, 12, Layout.numbered_a4()))
+    expect is_right(read_bytes(sped_up(bytes, 4 + y, 12), Layout.numbered_a4()))
   }
 }
 
@@ -138,8 +133,7 @@ test "a lost bar, a false pair or a fold in the grid rejects the sheet" {
 }
 
 test "a numbered sheet that's upside down shows no bars" {
-  turned = numbered_page().scan()[..].reversed() + List.filled(16 * 1920, u8(0))
-  expect read_bytes(turned, Layout.numbered_a4())
+  expect read_bytes(turned(numbered_page()), Layout.numbered_a4())
     == :rejected(:wrong_bar_count(BarCounts { left: 0, right: 0 }))
 }
 

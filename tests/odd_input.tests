@@ -1,6 +1,7 @@
 // Tiny layouts, and bytes that no real sheet would give.
 import omr { Grid, Layout, Options, Position, Reader, Sheet, Thresholds }
 import random
+import ./feeding { sheets_in }
 
 // As tight as a layout can be, or nearly, with bubbles that may be wider than a vector.
 fn random_layout(edit rng: random.Rng) -> Layout {
@@ -53,13 +54,6 @@ fn random_bytes(edit rng: random.Rng, layout: Layout) -> List<u8> {
   bytes
 }
 
-fn read(bytes: [u8], layout: Layout, options: Options, chunk_size: Int) -> List<Sheet> {
-  var reader = Reader.new(layout, options), sheets = List<Sheet>()
-  for chunk in bytes.chunks(chunk_size) { sheets.append(reader.push(chunk)) }
-  if reader.finish() is some(sheet) { sheets.push(sheet) }
-  sheets
-}
-
 // Returns how many sheets were read.
 fn check_stream(seed: Int, thresholds: Thresholds) -> Int {
   var rng = random.new(seed)
@@ -73,8 +67,8 @@ fn check_stream(seed: Int, thresholds: Thresholds) -> Int {
   }
 
   bytes = random_bytes(edit rng, layout)
-  sheets = read(bytes, layout, options, bytes.size)
-  expect read(bytes, layout, options, rng.between(1, 3 * layout.sensors)) == sheets
+  sheets = sheets_in(bytes, layout, options)
+  expect sheets_in(bytes, layout, options, rng.between(1, 3 * layout.sensors)) == sheets
   for number, sheet in sheets {
     expect sheet.number == number
     if sheet.outcome is :read(reading) {
@@ -108,12 +102,8 @@ test "a layout that's slightly off is refused, or else can be read" (seed: Int) 
 
   layout.check(is_always_upright: true) catch _ { return }
   bytes = random_bytes(edit rng, layout)
-  expect not read(
-    bytes,
-    layout,
-    Options { min_bar_lines: 1, min_gap_lines: 1, is_always_upright: true },
-    100,
-  ).is_empty()
+  options = Options { min_bar_lines: 1, min_gap_lines: 1, is_always_upright: true }
+  expect not sheets_in(bytes, layout, options, chunk_size: 100).is_empty()
 }
 
 // One sheet of random grays, whose bars and gaps mostly take about 4 lines each.
@@ -153,8 +143,8 @@ test "a tight grid full of junk gets the same verdict however the bytes are cut"
     layout = Layout { ..tight, row_pitch: 2, rows: rng.between(11, 18), grid }
     options = Options { min_bar_lines: 1, min_gap_lines: 1, is_always_upright: true }
     bytes = jittery_sheet(edit rng, layout) + random_bytes(edit rng, layout)
-    sheets = read(bytes, layout, options, bytes.size)
-    expect read(bytes, layout, options, rng.between(1, 3 * layout.sensors)) == sheets
+    sheets = sheets_in(bytes, layout, options)
+    expect sheets_in(bytes, layout, options, rng.between(1, 3 * layout.sensors)) == sheets
     if sheets[0].outcome is :read(reading) {
       expect reading.candidate is not none
       expect reading.answers.size == (layout.rows - 10) * layout.blocks.size
@@ -194,7 +184,7 @@ test "junk below a grid may cost the number, but never changes it" {
 
     // Only a sheet whose foot has gone by can have a number.
     for input in [bytes, bytes + List.filled(layout.sensors, u8(0))] {
-      if read(input, layout, options, input.size)[0].candidate_number() is some(number) {
+      if sheets_in(input, layout, options)[0].candidate_number() is some(number) {
         expect number == "4"
         count += 1
       }

@@ -2,12 +2,7 @@
 import omr { Answer, Options, Outcome, Reader, Thresholds }
 import ../core/samples { answered_page, small_layout, small_page, usual_reading }
 import ../simulator { Feed, Page, Side, Stall, ink_brightness, paper_brightness }
-
-fn read(page: Page, options: Options, feed: Feed = Feed {}) -> Outcome {
-  var reader = Reader.new(small_layout(), options)
-  [sheet] = reader.push(page.scan(feed)) else panic("one sheet was fed")
-  sheet.outcome
-}
+import ./feeding { read }
 
 // What befalls the first row, which is from 24 to 36 down the page.
 type Mishap = nothing | stall | rub
@@ -24,7 +19,7 @@ fn first_row(mishap: Mishap, thresholds: Thresholds) -> List<Answer> {
     :rub => for side in Side.all { page.paint_bar(side, 14, paper_brightness) }
   }
 
-  :read(reading) = read(page, Options { thresholds }, feed) else panic("the sheet was rejected")
+  :read(reading) = read(page, feed, Options { thresholds }) else panic("the sheet was rejected")
   [reading.answers[0], reading.answers[6]]
 }
 
@@ -39,9 +34,9 @@ test "ink on a track is a bar once it lasts for the caller's min_bar_lines" {
   (min_bar_lines, x) = (each(1..=12), each(6, 154))
   var page = answered_page()
   page.paint(x, 6, 8, min_bar_lines - 1, ink_brightness)
-  expect read(page, Options { min_bar_lines }) == usual_reading()
+  expect read(page, options: Options { min_bar_lines }) == usual_reading()
   page.paint(x, 6, 8, min_bar_lines, ink_brightness)
-  expect read(page, Options { min_bar_lines }) is :rejected(:wrong_bar_count(bars))
+  expect read(page, options: Options { min_bar_lines }) is :rejected(:wrong_bar_count(bars))
     and (bars.left, bars.right) == (if x == 6 { (7, 6) } else { (6, 7) })
 }
 
@@ -49,7 +44,7 @@ test "a row may take exactly the caller's max_row_lines, below or above the defa
   max_row_lines = each(12, 40, 128, 500)
   for (lines, outcome) in [(0, usual_reading()), (1, :rejected(:stalled))] {
     feed = Feed { stalls: [Stall { at: 78, lines: max_row_lines - 12 + lines }] }
-    expect read(answered_page(), Options { max_row_lines }, feed) == outcome
+    expect read(answered_page(), feed, Options { max_row_lines }) == outcome
   }
 }
 
@@ -60,7 +55,7 @@ test "a stall doesn't pick a winner from a tie, though the caller asks for only 
   page.paint(38, 72, 8, 6, 115)
   page.paint(38, 78, 8, 6, 95)
   options = Options { thresholds: Thresholds { lead: 5 } }
-  expect read(page, options) is :read(steady) and steady.reviews == [2]
-  stalled = read(page, options, Feed { stalls: [Stall { at: 74, lines: 30 }] })
-  expect stalled == :rejected(:slipped) or stalled == read(page, options)
+  expect read(page, options: options) is :read(steady) and steady.reviews == [2]
+  stalled = read(page, Feed { stalls: [Stall { at: 74, lines: 30 }] }, options)
+  expect stalled == :rejected(:slipped) or stalled == read(page, options: options)
 }

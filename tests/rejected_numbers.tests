@@ -1,7 +1,8 @@
 // Whose sheet was rejected, on the numbered A4 page. Row r begins at y = 160 + 40r.
 import omr { BarCounts, Layout, Reader, Rejection, Sheet }
 import ../simulator { Feed, Page, Side, Stall, ink_brightness, paper_brightness }
-import ./a4 { answered_page_with, numbered_page, patched, sheet_from, with_grid }
+import ./a4 { answered_page_with, numbered_page, patched, with_grid }
+import ./feeding { lurched, sheet_from, sheet_in, sheets_in }
 
 const usual = "04729158"
 
@@ -19,9 +20,7 @@ fn rejected(reason: Rejection, take number: Text?) -> Sheet {
 test "a sheet that's folded among the questions has its number, whole or a byte at a time" {
   page = folded(each(810, 1370, 2130))
   expect sheet_from(page) == rejected(:folded, usual)
-  var reader = Reader.new(page.layout), sheets = List<Sheet>()
-  for byte in page.scan().chunks(1) { sheets.append(reader.push(byte)) }
-  expect sheets == [rejected(:folded, usual)]
+  expect sheets_in(page.scan(), page.layout, chunk_size: 1) == [rejected(:folded, usual)]
 }
 
 test "so has one that stalled there" {
@@ -204,9 +203,8 @@ test "one edge may lose a bar among the questions, but not in the grid" {
 test "a lost pair gives no number, since a stall and a lurch over a row of the grid look like it" {
   expect sheet_from(with_bars(unchecked_page(), [29], [])) == miscounted(49, 49, none)
   page = unchecked_page()
-  var bytes = page.scan(stall(1350, 40)), reader = Reader.new(page.layout)
-  bytes.remove_range(274 * 1920, 314 * 1920)
-  expect reader.push(bytes) == [miscounted(49, 49, none)]
+  bytes = lurched(page.scan(stall(1350, 40)), 274, 40)
+  expect sheet_in(bytes, page.layout) == miscounted(49, 49, none)
 }
 
 fn cut_off(bytes: [u8], layout: Layout, y: Int) -> Sheet? {
@@ -224,23 +222,20 @@ test "a sheet that the input ends in has its number, if its foot had gone by" {
 test "losing the sheet's foot doesn't hide a lurch over a row of the grid" {
   var page = unchecked_page()
   page.paint(0, 1770, 1654, 20, 120)
-  var bytes = page.scan(), reader = Reader.new(page.layout)
-  bytes.remove_range(274 * 1920, 314 * 1920)
+  bytes = lurched(page.scan(), 274, 40)
   expect cut_off(bytes, page.layout, 1370) == rejected(:cut_off, none)
-  expect reader.push(bytes).map(sheet => sheet.candidate_number()) == [none, none]
+  expect sheets_in(bytes, page.layout).map(sheet => sheet.candidate_number()) == [none, none]
 }
 
 test "the answers below a long fold never become a number, even with a narrow top margin" {
   var page = Page.new(Layout { ..with_grid(1, false, 180), top_margin: each(18, 160) })
   page.mark(13, 0)
   page.paint(0, page.row_top(20) - 38, 1654, 20, 120)
-  var reader = Reader.new(page.layout)
-  sheets = reader.push(page.scan())
+  sheets = sheets_in(page.scan(), page.layout)
   expect sheets.size > 1 and sheets.all(sheet => sheet.candidate_number() is none)
 }
 
 test "two sheets that come back as one have no number" {
-  var reader = Reader.new(Layout.numbered_a4())
   joined = numbered_page().scan()[..2304 * 1920] + numbered_page("12345674").scan()
-  expect reader.push(joined) == [miscounted(100, 100, none)]
+  expect sheet_in(joined, Layout.numbered_a4()) == miscounted(100, 100, none)
 }

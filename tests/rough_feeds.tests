@@ -4,6 +4,7 @@ import omr { Answer, Outcome, Reader }
 import random
 import ../core/samples { small_layout, small_page }
 import ../simulator { Feed, Page, Side, Stall, ink_brightness, paper_brightness }
+import ./feeding { read }
 
 type Script { page: Page, answers: List<Answer> }
 
@@ -44,13 +45,6 @@ fn random_feed(edit rng: random.Rng, max_tilt: F64, max_wobble: F64, stalls: Siz
     noise: 15,
     seed: rng.below(1000),
   }
-}
-
-fn read(page: Page, feed: Feed) -> Outcome {
-  var reader = Reader.new(small_layout())
-  sheets = reader.push(page.scan(feed))
-  expect sheets.size == 1 and reader.finish() is none
-  sheets[0].outcome
 }
 
 fn is_right(outcome: Outcome, script: Script) -> Bool {

@@ -3,7 +3,8 @@ import math { tau }
 import omr { Answer, Layout, Reader }
 import random
 import ../simulator { Feed, Page, Stall }
-import ./a4 { has_each_choice_in_turn, has_only, read }
+import ./a4 { has_each_choice_in_turn, has_only }
+import ./feeding { read }
 
 // The speed is 1 + 0.4 sin(y / 54), where y is how far down the page the sensors are.
 const slow_swing = Feed { wobble: 0.4, wobble_rows: tau * 54.0 / 40.0 }
@@ -40,8 +41,6 @@ test "even marks are read through a swing of any slow rate" (seed: Int) {
     wobble_rows: 3.0 + 12.0 * rng.float(),
   }
 
-  var reader = Reader.new(layout)
-  [sheet] = reader.push(page.scan(feed)) else panic("one sheet was fed")
-  expect sheet.outcome is :read(reading)
+  expect read(page, feed) is :read(reading)
     and reading.answers == List.filled_by(32, question => Answer.marked(question % 5))
 }

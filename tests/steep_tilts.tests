@@ -2,8 +2,9 @@
 import omr { Answer, Layout, Outcome }
 import random
 import ../simulator { Feed, Page }
-import ./a4 { answered_page_with, has_each_choice_in_turn, read }
+import ./a4 { answered_page_with, has_each_choice_in_turn }
 import ./drawing { has_allowed_answers, is_gentle, marked_off_center, steep_layout, tilted_feed }
+import ./feeding { read }
 
 // A row of tilt is 6.8 degrees.
 fn narrow_layout() -> Layout {

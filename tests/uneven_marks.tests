@@ -1,7 +1,8 @@
 // Marks that don't fill their bubbles, on the A4 page.
 import omr { Answer, Layout }
 import ../simulator { Feed, Page, Stall }
-import ./a4 { has_each_choice_in_turn, has_only, page_with, read }
+import ./a4 { has_each_choice_in_turn, has_only, page_with }
+import ./feeding { read }
 
 test "a slight tilt doesn't lose a mark in the first row" {
   outcome = read(page_with([(180, 160, 24, 14)]), Feed { tilt: each(0.4, 0.5, 0.6) })

@@ -4,6 +4,7 @@ import random
 import ../core/samples { small_layout }
 import ../simulator { Feed, Page }
 import ./a4 { has_each_choice_in_turn }
+import ./feeding { read, read_bytes, turned }
 
 fn answered(layout: Layout) -> Page {
   var page = Page.new(layout)
@@ -14,23 +15,20 @@ fn answered(layout: Layout) -> Page {
   page
 }
 
-fn read_turned(edit reader: Reader, page: Page, feed: Feed = Feed {}) -> Outcome {
-  backing = List.filled(16 * page.layout.sensors, u8(0))
-  [sheet] = reader.push(page.scan(feed).reversed() + backing) else panic("one sheet was fed")
-  sheet.outcome
+fn read_turned(page: Page, feed: Feed = Feed {}) -> Outcome {
+  read_bytes(turned(page, feed), page.layout)
 }
 
 test "tracks that are about equally far from their edges need sheets that are always upright" {
   layout = Layout { ..Layout.a4(), right_bar: each(1574, 1565, 1534) }
   expect Reader.new(layout) fails :symmetric_tracks
-  var reader = Reader.new(layout, Options { is_always_upright: true })
-  expect reader.push(answered(layout).scan()) is [sheet] and has_each_choice_in_turn(sheet.outcome)
+  options = Options { is_always_upright: true }
+  expect has_each_choice_in_turn(read(answered(layout), Feed {}, options))
 }
 
 test "tracks that differ by more than a bar's width reject a turned sheet" {
   layout = Layout { ..Layout.a4(), right_bar: each(1533, 1514) }
-  var reader = Reader.new(layout)
-  expect read_turned(edit reader, answered(layout)) is :rejected(_)
+  expect read_turned(answered(layout)) is :rejected(_)
 }
 
 test "a trim doesn't bring a turned sheet's narrow bars onto the tracks" {
@@ -38,8 +36,7 @@ test "a trim doesn't bring a turned sheet's narrow bars onto the tracks" {
   var page = answered(Layout { ..narrow, choices: 4, bubble_pitch: 72, bubble_width: 48 })
   trim = each(1..=12)
   page.paint(each(0, 1654 - trim), 0, trim, page.height, 10)
-  var reader = Reader.new(page.layout)
-  expect read_turned(edit reader, page) is :rejected(_)
+  expect read_turned(page) is :rejected(_)
 }
 
 test "no layout that's accepted lets a turned sheet be read" (seed: Int) {
@@ -52,7 +49,7 @@ test "no layout that's accepted lets a turned sheet be read" (seed: Int) {
     right_bar: rng.between(142, 177 - bar_width),
   }
 
-  var reader = Reader.new(layout) catch _ { return }
+  _ = Reader.new(layout) catch _ { return }
   feed = Feed { tilt: 8.0 * rng.float() - 4.0, shift: rng.between(-6, 6), noise: 15, seed }
-  expect read_turned(edit reader, answered(layout), feed) is :rejected(_)
+  expect read_turned(answered(layout), feed) is :rejected(_)
 }
