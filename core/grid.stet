@@ -1,6 +1,6 @@
 // The number grid, whose columns are questions with a bubble in each of ten rows.
 
-import ./damage { Damage, find_damage }
+import ./damage { find_damage }
 import ./layout { Layout, digit_rows }
 import ./marks { Answer, Bounds, Thresholds, decide_within, firmness_of }
 import ./row { allow_for, is_sure }

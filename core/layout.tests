@@ -1,4 +1,4 @@
-import ./samples { small_layout }
+import ./samples { small_layout, with_grid }
 
 test "the columns run through each block in turn" {
   expect small_layout().columns() == [24, 38, 52, 66, 92, 106, 120, 134]
@@ -34,38 +34,29 @@ test "a layout that can't be read is refused, with the reason" {
   expect Layout { ..small_layout(), blocks: [105] }.check() fails :bubbles_beyond_bars
 }
 
-fn with_grid(
-  first_column: Position,
-  pitch: Width,
-  columns: ColumnCount,
-  has_check_digit: Bool = true,
-) -> Layout {
-  Layout { ..Layout.a4(), grid: Grid { first_column, pitch, columns, has_check_digit } }
-}
-
 test "the numbered A4 layout is the plain one with a grid" {
-  expect Layout.numbered_a4() == with_grid(300, 56, 8)
+  expect Layout.numbered_a4() == with_grid(8)
   expect Layout.numbered_a4().question_rows() == 40 and Layout.a4().question_rows() == 50
 }
 
 test "the grid's columns come after the questions'" {
-  expect with_grid(300, 56, 3).columns() == Layout.a4().columns() + [300, 356, 412]
+  expect with_grid(3).columns() == Layout.a4().columns() + [300, 356, 412]
 }
 
 test "a grid may be as tight as it can be read" {
   Layout { ..Layout.numbered_a4(), rows: 11 }.check()
-  with_grid(300, 24, 8).check()
-  with_grid(80, 56, 8).check()
-  with_grid(1098, 56, 8).check()
-  with_grid(300, 56, 2).check()
-  with_grid(300, 56, 20).check()
-  with_grid(300, each(1, 56), 1, has_check_digit: false).check()
+  with_grid(8, pitch: 24).check()
+  with_grid(8, first_column: 80).check()
+  with_grid(8, first_column: 1098).check()
+  with_grid(2).check()
+  with_grid(20).check()
+  with_grid(1, has_check_digit: false, pitch: each(1, 56)).check()
 }
 
 test "a grid that can't be read is refused, with the reason" {
   expect Layout { ..Layout.numbered_a4(), rows: each(1, 10) }.check() fails :no_question_rows
-  expect with_grid(300, 23, 8).check() fails :grid_overlaps
-  expect with_grid(79, 56, 8).check() fails :grid_beyond_bars
-  expect with_grid(1099, 56, 8).check() fails :grid_beyond_bars
-  expect with_grid(300, 56, 1).check() fails :only_check_digit
+  expect with_grid(8, pitch: 23).check() fails :grid_overlaps
+  expect with_grid(8, first_column: 79).check() fails :grid_beyond_bars
+  expect with_grid(8, first_column: 1099).check() fails :grid_beyond_bars
+  expect with_grid(1).check() fails :only_check_digit
 }

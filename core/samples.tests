@@ -1,6 +1,6 @@
 // What the tests of several modules share.
 import ../simulator { Page }
-import ./layout { Layout }
+import ./layout { ColumnCount, Grid, Layout, Position, Width }
 import ./marks { Answer }
 import ./report { Outcome, Reading }
 
@@ -27,16 +27,29 @@ pub fn small_layout() -> Layout {
 // Its rows start at 24, 48, 72, 96, 120 and 144.
 pub fn small_page() -> Page { Page.new(small_layout()) }
 
-// A small page on which no two neighboring questions have the same answer.
-pub fn answered_page() -> Page {
-  var page = small_page()
-  for question in 0..12 { page.mark(question, question % 4) }
+// Each choice is filled in turn, so no two neighboring questions have the same answer.
+pub fn answered_page(layout: Layout = small_layout()) -> Page {
+  var page = Page.new(layout)
+  for question in 0..layout.question_rows() * layout.blocks.size {
+    page.mark(question, question % layout.choices)
+  }
+
   page
 }
 
-// What answered_page says.
+// What the small answered page says.
 pub fn usual_reading() -> Outcome {
   :read(Reading.new(List.filled_by(12, question => :marked(question % 4))))
+}
+
+// The A4 form with a number grid.
+pub fn with_grid(
+  columns: ColumnCount,
+  has_check_digit: Bool = true,
+  first_column: Position = 300,
+  pitch: Width = 56,
+) -> Layout {
+  Layout { ..Layout.a4(), grid: Grid { first_column, pitch, columns, has_check_digit } }
 }
 
 // What a grid's columns hold, from a digit for each, or - for a blank, or ? if it's too close.

@@ -1,62 +1,38 @@
-// What the tests on the full A4 page share.
-import omr { Answer, ColumnCount, Grid, Layout, Outcome, Position, Reader, Sheet, Width }
-import ../simulator { Feed, Page }
+// The full A4 pages that tests start from, and what they should say.
+import omr { Answer, Layout, Outcome }
+import ../core/samples { answered_page, with_grid }
+import ../simulator { Page }
 
-// Each patch is an x, a y, a width and a height.
-pub fn page_with(patches: [(Int, Int, Int, Int)]) -> Page {
-  var page = Page.new(Layout.a4())
-  for (x, y, width, height) in patches { page.paint(x, y, width, height, 55) }
-  page
-}
-
-pub fn answered_page_with(patches: [(Int, Int, Int, Int)]) -> Page {
-  var page = page_with(patches)
-  for question in 0..200 { page.mark(question, question % 5) }
-  page
-}
-
-pub fn numbered_page(number: Str = "04729158", layout: Layout = Layout.numbered_a4()) -> Page {
-  var page = Page.new(layout)
-  page.mark_number(number)
-  for question in 0..4 * (layout.rows - 10) { page.mark(question, question % 5) }
-  page
-}
-
-// An x, a y, a width, a height and a brightness.
+// An x, a y, a width, a height and a brightness. Firm pencil has a brightness of 55.
 pub type Patch = (Int, Int, Int, Int, u8)
 
-pub fn painted(take page: Page, patches: [Patch]) -> Page {
+pub fn patched(take page: Page, patches: [Patch]) -> Page {
   for (x, y, width, height, brightness) in patches { page.paint(x, y, width, height, brightness) }
   page
 }
 
-pub fn patched(patches: [Patch], number: Str = "04729158") -> Page {
-  painted(numbered_page(number), patches)
-}
+pub fn blank_a4() -> Page { Page.new(Layout.a4()) }
 
-// The numbered page with no check digit, and its first column left for the patches.
-pub fn first_digit_patched(patches: [Patch]) -> Page {
-  painted(numbered_page("-4729158", with_grid(8, false)), patches)
-}
+pub fn answered_a4() -> Page { answered_page(Layout.a4()) }
 
-// Each choice is filled in turn, but one question is left for the patches.
-pub fn question_patched(question: Size, patches: [Patch]) -> Page {
-  var page = Page.new(Layout.a4())
+// Each choice is filled in turn, but one question is left for the test to mark.
+pub fn answered_but(question: Size) -> Page {
+  var page = blank_a4()
   for other in 0..200 {
     if other != question { page.mark(other, other % 5) }
   }
 
-  painted(page, patches)
+  page
 }
 
-pub fn with_grid(
-  columns: ColumnCount,
-  has_check_digit: Bool,
-  first_column: Position = 300,
-  pitch: Width = 56,
-) -> Layout {
-  Layout { ..Layout.a4(), grid: Grid { first_column, pitch, columns, has_check_digit } }
+pub fn numbered_page(number: Str = "04729158", layout: Layout = Layout.numbered_a4()) -> Page {
+  var page = answered_page(layout)
+  page.mark_number(number)
+  page
 }
+
+// The grid has no check digit, and its first column is left for the test to mark.
+pub fn numbered_but_first_digit() -> Page { numbered_page("-4729158", with_grid(8, false)) }
 
 // Whether the sheet was read with this answer, and every other question blank.
 pub fn has_only(outcome: Outcome, question: Size, answer: Answer) -> Bool {

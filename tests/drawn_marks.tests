@@ -1,6 +1,6 @@
 // Random marks of every shape, on the first rows of the A4 form. The right answers come from the
 // mean darkness of each bubble on the paper, and never from the reader's own code.
-import omr { Answer, Layout, Options, Outcome, Reader }
+import omr { Layout, Options, Outcome }
 import random
 import ../simulator { Feed, Page, Stall }
 import ./drawing { Wear, between, damage_bars, is_allowed, random_feed, scribble }

@@ -1,10 +1,10 @@
 // Sensors that give the same byte in every line of a sheet's scan.
-import omr { Answer, Layout, Options, Reader, Sheet }
+import omr { Layout, Options, Reader }
 import random
 import ../simulator { Feed, Page }
 import ./a4 {
-  answered_page_with, first_digit_patched, has_among_the_usual, has_each_choice_in_turn, page_with,
-  painted, question_patched,
+  answered_a4, answered_but, blank_a4, has_among_the_usual, has_each_choice_in_turn,
+  numbered_but_first_digit, patched,
 }
 import ./drawing { has_allowed_answers, marked_off_center, steep_layout, tilted_feed }
 import ./feeding { read_bytes, sheet_in }
@@ -22,31 +22,31 @@ fn dusty(page: Page, specks: [Speck], feed: Feed = Feed {}) -> List<u8> {
 }
 
 test "dust doesn't hide a double mark" {
-  var page = question_patched(20, [])
+  var page = answered_but(20)
   page.mark(20, 0, 180)
   page.mark(20, 1, 200)
   expect read_bytes(dusty(page, [(320, 3, 235)])) == :rejected(:dirty_sensors)
 }
 
 test "dust doesn't lose firm answers, or give an empty sheet any" {
-  expect read_bytes(dusty(answered_page_with([]), [(313, 14, 235)])) == :rejected(:dirty_sensors)
-  expect read_bytes(dusty(page_with([]), [(313, 9, 10)])) == :rejected(:dirty_sensors)
+  expect read_bytes(dusty(answered_a4(), [(313, 14, 235)])) == :rejected(:dirty_sensors)
+  expect read_bytes(dusty(blank_a4(), [(313, 9, 10)])) == :rejected(:dirty_sensors)
 }
 
 test "dust doesn't make a digit of an erasure, even on a sheet that's folded" {
-  var page = first_digit_patched(each([], [(0, 1370, 1654, 2, 120)]))
+  var page = patched(numbered_but_first_digit(), each([], [(0, 1370, 1654, 2, 120)]))
   page.mark_digit(0, 3, 70)
   sheet = sheet_in(dusty(page, [(440, 5, 10)]), page.layout)
   expect sheet.outcome == :rejected(:dirty_sensors) and sheet.candidate_number() is none
 }
 
 test "one dusty sensor does no harm to firm marks" {
-  bytes = dusty(answered_page_with([]), [(320, 1, each(235, 10))], Feed { tilt: each(0.0, 0.3) })
+  bytes = dusty(answered_a4(), [(320, 1, each(235, 10))], Feed { tilt: each(0.0, 0.3) })
   expect has_each_choice_in_turn(read_bytes(bytes))
 }
 
 test "dust only rejects the sheet that it was on" {
-  page = answered_page_with([])
+  page = answered_a4()
   var reader = Reader.new(page.layout)
 
   // The second pair are far enough apart to pass for the paper's edges.
@@ -60,7 +60,7 @@ test "dust only rejects the sheet that it was on" {
 
 test "dust is found though the input begins with the sheet, and ends with one line of backing" {
   specks: List<Speck> = each([], [(313, 14, 235)], [(313, 14, 140)], [(313, 14, 10)])
-  bytes = dusty(answered_page_with([]), specks)
+  bytes = dusty(answered_a4(), specks)
   sheet = sheet_in(bytes[4 * 1920..2305 * 1920], Layout.a4(), Options { min_gap_lines: 1 })
   expect if specks.is_empty() {
     has_each_choice_in_turn(sheet.outcome)
@@ -70,20 +70,20 @@ test "dust is found though the input begins with the sheet, and ends with one li
 }
 
 test "dust between the bubbles does no harm, even to a mark that's barely an answer" {
-  var page = question_patched(20, [])
+  var page = answered_but(20)
   page.mark(20, 0, 101)
   outcome = read_bytes(dusty(page, [(337, 24, each(235, 10))]))
   expect has_among_the_usual(outcome, 20, :marked(0))
 }
 
 test "one dusty sensor doesn't make an answer of an erasure that's just under the threshold" {
-  var page = question_patched(20, [])
+  var page = answered_but(20)
   page.mark(20, 0, 98)
   expect read_bytes(dusty(page, [(320, 1, 10)])) == :rejected(:dirty_sensors)
 }
 
 test "dust that covers a track, or moves both edges alike, is reported" {
-  page = question_patched(20, [(172, 960, 24, 20, 55), (236, 960, 24, 20, 55)])
+  page = patched(answered_but(20), [(172, 960, 24, 20, 55), (236, 960, 24, 20, 55)])
   specks: List<Speck> = each([(173, 20, 235)], [(1647, 20, 10)], [(128, 5, 235), (1782, 5, 10)])
   expect read_bytes(dusty(page, specks)) == :rejected(:dirty_sensors)
 }

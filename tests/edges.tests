@@ -4,8 +4,8 @@ import random
 import ../core/samples { held }
 import ../simulator { Feed, Page }
 import ./a4 {
-  Patch, answered_page_with, first_digit_patched, has_among_the_usual, has_each_choice_in_turn,
-  painted, question_patched,
+  Patch, answered_a4, answered_but, has_among_the_usual, has_each_choice_in_turn,
+  numbered_but_first_digit, patched,
 }
 import ./drawing { has_allowed_answers, is_gentle, marked_off_center, steep_layout, tilted_feed }
 import ./feeding { read, read_bytes }
@@ -22,27 +22,28 @@ test "a shallow nick or pencil at the edge doesn't give a tie a winner" {
     [(0, 950, 6, 1, 10), (0, 951, 20, 30, 10)],
   )
 
-  expect has_among_the_usual(read(question_patched(20, tie + damage)), 20, :too_close)
+  expect has_among_the_usual(read(patched(answered_but(20), tie + damage)), 20, :too_close)
 }
 
 test "nor does it lose a mark, or make one of a stroke" {
-  expect has_among_the_usual(
-    read(question_patched(20, [nick, (180, 960, 12, 20, 25)])),
-    20,
-    :marked(0),
-  )
-  expect has_among_the_usual(read(question_patched(20, [nick, (197, 960, 24, 20, 25)])), 20, :blank)
+  (x, width, answer) = each((180, 12, Answer.marked(0)), (197, 24, Answer.blank))
+  page = patched(answered_but(20), [nick, (x, 960, width, 20, 25)])
+  expect has_among_the_usual(read(page), 20, answer)
 }
 
 test "nor does it give a tied column a digit" {
-  page = first_digit_patched([(292, 280, 24, 20, 55), (308, 320, 24, 20, 55), (0, 280, 6, 60, 10)])
+  page = patched(numbered_but_first_digit(), [
+    (292, 280, 24, 20, 55),
+    (308, 320, 24, 20, 55),
+    (0, 280, 6, 60, 10),
+  ])
   expect read(page) is :read(reading) and reading.candidate == some(:too_close(held("?4729158")))
 }
 
 test "trimmed paper is read right" {
   trim: Patch = (each(0, 1648), 0, 6, 2300, 10)
-  expect has_among_the_usual(read(question_patched(20, tie + [trim])), 20, :too_close)
-  expect has_each_choice_in_turn(read(painted(answered_page_with([]), [trim])))
+  expect has_among_the_usual(read(patched(answered_but(20), tie + [trim])), 20, :too_close)
+  expect has_each_choice_in_turn(read(patched(answered_a4(), [trim])))
 }
 
 // Four rows of the A4 form, or a form that allows a steep tilt.
@@ -125,7 +126,7 @@ test "firm marks on narrow bubbles outlast a trim and a steep tilt together" {
 }
 
 test "a wedge isn't taken for drift, though the other edge is nicked too" {
-  var page = question_patched(20, tie)
+  var page = patched(answered_but(20), tie)
   cut_side(edit page, true, 900, 3, 120)
   for down in 0..30 {
     cut_side(edit page, false, 945 + down, 1 + min(down, 29 - down), 1)
@@ -135,13 +136,13 @@ test "a wedge isn't taken for drift, though the other edge is nicked too" {
 }
 
 test "paper that's too wide on one side is read right, though the other is nicked as deep" {
-  var bytes = question_patched(20, tie + [(1650, 960, 4, 20, 10)]).scan()
+  var bytes = patched(answered_but(20), tie + [(1650, 960, 4, 20, 10)]).scan()
   for line in 4..4 + 2300 { bytes[line * 1920 + 129..][..4].fill(235) }
   expect has_among_the_usual(read_bytes(bytes), 20, :too_close)
 }
 
 test "trimmed paper whose first bars don't show its place is only read if its marks are firm" {
   hidden: List<Patch> = [(0, 0, 6, 2300, 10), (25, 160, 70, 20, 25), (1499, 160, 70, 20, 25)]
-  expect read(question_patched(20, tie + hidden)) == :rejected(:edges_lost)
-  expect has_each_choice_in_turn(read(painted(answered_page_with([]), hidden)))
+  expect read(patched(answered_but(20), tie + hidden)) == :rejected(:edges_lost)
+  expect has_each_choice_in_turn(read(patched(answered_a4(), hidden)))
 }

@@ -1,16 +1,10 @@
 // One edge has a false bar beyond one end of its track, and has lost the bar at the other end. The
 // count is right, but each of its bars is paired with another row's.
-import omr { Answer, Layout, Outcome, Reader }
+import omr { Answer, Layout }
 import random
+import ../core/samples { answered_page }
 import ../simulator { Feed, Page, Side, ink_brightness, paper_brightness }
 import ./feeding { read }
-
-// No two neighboring questions have the same answer.
-fn answered(layout: Layout) -> Page {
-  var page = Page.new(layout)
-  for question in 0..4 * layout.rows { page.mark(question, question % 5) }
-  page
-}
 
 fn move_bar(edit page: Page, side: Side, from: Int, to: Int) {
   page.paint_bar(side, page.row_top(from), paper_brightness)
@@ -19,7 +13,7 @@ fn move_bar(edit page: Page, side: Side, from: Int, to: Int) {
 
 test "a false bar and a lost one don't slide the answers of a short quiz" {
   layout = Layout { ..Layout.a4(), rows: 4, top_margin: 120, bottom_margin: 120 }
-  var page = answered(layout)
+  var page = answered_page(layout)
   move_bar(edit page, :left, from: 3, to: -1)
   expect read(page, Feed { tilt: -0.2 }) == :rejected(:false_tilt)
 }
@@ -44,7 +38,7 @@ fn random_feed(edit rng: random.Rng, layout: Layout, rows: F64) -> Feed {
 test "bars are never paired with another row's, whatever the layout" (seed: Int) {
   var rng = random.new(seed)
   layout = random_layout(edit rng)
-  var page = answered(layout)
+  var page = answered_page(layout)
   (from, to) = if rng.chance(0.5) { (0, layout.rows) } else { (layout.rows - 1, -1) }
   move_bar(edit page, Side.all[rng.below(2)], from, to)
   feed = random_feed(edit rng, layout, if shows_its_tilt(layout) { 1.5 } else { 0.45 })
@@ -56,7 +50,7 @@ test "sound bars are paired whatever the layout, though an edge of the paper is 
 ) {
   var rng = random.new(seed)
   layout = random_layout(edit rng)
-  var page = answered(layout)
+  var page = answered_page(layout)
   (depth, top) = (rng.below(6), page.row_top(rng.below(layout.rows)))
   page.paint(if rng.chance(0.5) { 0 } else { 1654 - depth }, top + rng.below(20), depth, 20, 0)
   feed = random_feed(edit rng, layout, if shows_its_tilt(layout) { 0.9 } else { 0.45 })

@@ -3,12 +3,12 @@ import omr { Layout, Options, Reader, Sheet }
 import random
 import ../core/samples { answered_page, small_layout, usual_reading }
 import ../simulator { Feed }
-import ./a4 { answered_page_with, has_each_choice_in_turn }
+import ./a4 { answered_a4, has_each_choice_in_turn }
 import ./feeding { sheets_in }
 
 // Three A4 sheets, with a fold in the second.
 fn three_sheets(y: Int, height: Int, brightness: u8) -> List<u8> {
-  var page = answered_page_with([])
+  var page = answered_a4()
   sound = page.scan()
   page.paint(0, y, 1654, height, brightness)
   sound + page.scan() + sound
@@ -33,7 +33,7 @@ test "with a least gap of 1, a fold ends the sheet" {
 }
 
 test "a sheet is cut off until 16 lines of backing have followed it" {
-  bytes = answered_page_with([]).scan()
+  bytes = answered_a4().scan()
   end = (4 + 2300 + 15) * 1920
   var reader = Reader.new(Layout.a4())
   expect reader.push(bytes[..end]) == []

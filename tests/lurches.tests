@@ -2,15 +2,15 @@
 import omr { Answer }
 import ../simulator { Feed, Stall, ink_brightness, paper_brightness }
 import ./a4 {
-  answered_page_with, has_each_choice_in_turn, has_only, page_with, Patch, first_digit_patched,
-  has_among_the_usual, question_patched,
+  Patch, answered_a4, answered_but, blank_a4, has_among_the_usual, has_each_choice_in_turn,
+  has_only, numbered_but_first_digit, patched,
 }
 import ./feeding { lurched, read_bytes, sheet_in, sped_up }
 
 // Row 10 is from 560 to 580 down the page, and the scan begins with 4 lines of backing.
 test "a lurch doesn't lose a mark that it skips, or make an answer of the stroke that's left" {
-  (patch, answer) = each(((276, 568, 24, 12), Answer.marked(2)), ((276, 560, 24, 8), Answer.blank))
-  bytes = page_with([patch]).scan()
+  (y, height, answer) = each((568, 12, Answer.marked(2)), (560, 8, Answer.blank))
+  bytes = patched(blank_a4(), [(276, y, 24, height, 55)]).scan()
   expect has_only(read_bytes(bytes), 10, answer)
   outcome = read_bytes(lurched(bytes, 4 + 568, 12))
   expect outcome == :rejected(:slipped) or has_only(outcome, 10, answer)
@@ -24,7 +24,7 @@ fn survives_a_lurch(
   tilt: F64,
   lurch: (Int, Int),
 ) -> Bool {
-  bytes = question_patched(question, patches).scan(Feed { tilt })
+  bytes = patched(answered_but(question), patches).scan(Feed { tilt })
   outcome = read_bytes(lurched(bytes, lurch.0, lurch.1))
   has_among_the_usual(read_bytes(bytes), question, answer)
     and (outcome == :rejected(:slipped) or has_among_the_usual(outcome, question, answer))
@@ -39,14 +39,14 @@ test "a lurch beside a row doesn't hide a double mark, lose a mark or make one o
 }
 
 test "nor does it give a tied column a digit" {
-  page = first_digit_patched([(300, 280, 24, 14, 55), (300, 440, 24, 14, 55)])
+  page = patched(numbered_but_first_digit(), [(300, 280, 24, 14, 55), (300, 440, 24, 14, 55)])
   sheet = sheet_in(lurched(page.scan(Feed { tilt: -0.5 }), 268, 7), page.layout)
   expect sheet.candidate_number() is none
 }
 
 test "firm marks are read through a brief speed-up, wherever it is" {
   set_time_limit(120s)
-  bytes = answered_page_with([]).scan()
+  bytes = answered_a4().scan()
   places = List.filled_by(225, step => 10 * step)
   expect places.filter(y => not has_each_choice_in_turn(read_bytes(sped_up(bytes, 4 + y, 12))))
     == []
@@ -57,7 +57,7 @@ test "so they are at the first and last rows, whatever its length, the speed and
   (tenths, tilt) = each((8, 0.1), (10, -0.4), (12, 0.25))
   speed = F64(tenths) / 10.0
   feed = Feed { tilt, first_speed: speed, last_speed: speed, noise: 20 }
-  bytes = answered_page_with([]).scan(feed)
+  bytes = answered_a4().scan(feed)
   (from, lines_lost) = (each(120, 2060), each(4, 8, 13))
   for y in from..from + 80 by 7 {
     expect has_each_choice_in_turn(read_bytes(sped_up(bytes, y * 10 / tenths, lines_lost)))
@@ -68,7 +68,7 @@ test "so they are at the first and last rows, whatever its length, the speed and
 // the bars now show, but only has a darkness of 98 over the bubble itself.
 test "damage that gives an end row the bars of a speed-up doesn't give me an answer" {
   (rubbed, bar) = each((160, 168), (2132, 2116))
-  var page = page_with([])
+  var page = blank_a4()
   for x in [40, 1514] {
     page.paint(x, rubbed, 40, 8, paper_brightness)
     page.paint(x, bar, 40, 16, ink_brightness)

@@ -2,8 +2,9 @@
 // in a margin, the bars are those of a stall between rows, and only the paper's end gives it away.
 import omr { Answer, Layout, Outcome }
 import random
+import ../core/samples { answered_page }
 import ../simulator { Feed, Page, Side, Stall, ink_brightness, paper_brightness }
-import ./a4 { answered_page_with, has_each_choice_in_turn }
+import ./a4 { answered_a4, has_each_choice_in_turn, patched }
 import ./feeding { read }
 
 fn paint_pair(edit page: Page, top: Int, brightness: u8) {
@@ -12,14 +13,14 @@ fn paint_pair(edit page: Page, top: Int, brightness: u8) {
 
 test "a lost pair of bars and a false pair in a margin reject the sheet" {
   (lost, false_top) = each((25, 120), (25, 2160), (49, 120), (0, 2160))
-  var page = answered_page_with([])
+  var page = answered_a4()
   paint_pair(edit page, page.row_top(lost), paper_brightness)
   paint_pair(edit page, false_top, ink_brightness)
   expect read(page, Feed { tilt: each(-0.2, 0.0, 0.2, 1.0) }) is :rejected(_)
 }
 
 test "two small false pairs in a margin don't pass for faster paper" {
-  var page = answered_page_with([])
+  var page = answered_a4()
   for top in each([104, 132], [2154, 2182]) {
     for x in [40, 1514] { page.paint(x, top, 40, 14, ink_brightness) }
   }
@@ -29,14 +30,14 @@ test "two small false pairs in a margin don't pass for faster paper" {
 }
 
 test "a false pair between two rows doesn't make up for a lost one" {
-  var page = answered_page_with([(40, 583, 40, 14), (1514, 583, 40, 14)])
+  var page = patched(answered_a4(), [(40, 583, 40, 14, 55), (1514, 583, 40, 14, 55)])
   paint_pair(edit page, page.row_top(25), paper_brightness)
   page.paint(100, 580, 1400, 20, paper_brightness)
   expect read(page) is :rejected(_)
 }
 
 test "nor does one that the rollers stall on" {
-  var page = answered_page_with([])
+  var page = answered_a4()
   feed = Feed { stalls: [Stall { at: 710, lines: 21 }] }
   expect has_each_choice_in_turn(read(page, feed))
   paint_pair(edit page, 2120, paper_brightness)
@@ -48,12 +49,12 @@ test "a stall, a tilt or a change of speed isn't taken for a false pair" {
   stalled = [80, 1150, 1190, 2220].map(at => Feed { stalls: [Stall { at, lines: 40 }] })
   slowing = Feed { tilt: 1.0, noise: 20, first_speed: 1.3, last_speed: 0.8 }
   feed = each(stalled + [Feed { tilt: 1.4 }, slowing])
-  expect has_each_choice_in_turn(read(answered_page_with([]), feed))
+  expect has_each_choice_in_turn(read(answered_a4(), feed))
 }
 
 test "paper that's cut a little short, or has its corners folded under, is read" {
   (width, height) = each((1654, 10), (30, 100), (400, 100))
-  var page = answered_page_with([])
+  var page = answered_a4()
   page.paint(0, 0, width, height, 10)
   page.paint(1654 - width, 2300 - height, width, height, 10)
   expect has_each_choice_in_turn(read(page, Feed { tilt: each(-1.0, 0.0, 1.0) }))
@@ -62,7 +63,7 @@ test "paper that's cut a little short, or has its corners folded under, is read"
 // A narrow form with the A4 form's bars, which is quick to scan at any length.
 fn random_page(edit rng: random.Rng, fewest_rows: Int) -> Page {
   row_pitch = 4 * rng.between(8, 15)
-  var page = Page.new(Layout {
+  answered_page(Layout {
     ..Layout.a4(),
     sensors: 900,
     paper_width: 600,
@@ -73,9 +74,6 @@ fn random_page(edit rng: random.Rng, fewest_rows: Int) -> Page {
     top_margin: rng.between(3 * row_pitch, 5 * row_pitch),
     bottom_margin: rng.between(3 * row_pitch, 5 * row_pitch),
   })
-
-  for question in 0..page.layout.rows { page.mark(question, question % 5) }
-  page
 }
 
 fn is_right(outcome: Outcome, page: Page) -> Bool {

@@ -1,9 +1,9 @@
 // The candidate's number, on the numbered A4 page. Row r begins at y = 160 + 40r, and column c at
 // x = 300 + 56c.
 import omr { Answer, BarCounts, Candidate, Layout, Outcome, Reader }
-import ../core/samples { held }
+import ../core/samples { held, with_grid }
 import ../simulator { Feed, Page, Side, Stall, ink_brightness, paper_brightness }
-import ./a4 { answered_page_with, numbered_page, patched, with_grid }
+import ./a4 { answered_a4, numbered_page, patched }
 import ./feeding { read, read_bytes, sheets_in, sped_up, turned }
 
 fn usual_answers() -> List<Answer> { List.filled_by(160, question => :marked(question % 5)) }
@@ -40,13 +40,13 @@ test "a number is read through a tilt, a change of speed or a stall" {
 }
 
 test "a fold under the grid, or stray pencil around it, does no harm" {
-  expect is_right(read(patched([(0, 550, 1654, 2, 120)])))
-  expect is_right(read(patched([(860, 160, 24, 20, 55), (468, 560, 24, 20, 55)])))
+  expect is_right(read(patched(numbered_page(), [(0, 550, 1654, 2, 120)])))
+  expect is_right(read(patched(numbered_page(), [(860, 160, 24, 20, 55), (468, 560, 24, 20, 55)])))
 }
 
 test "nor does a stall on a stray stroke, where a row of the other kind has a bubble" {
   (x, y) = each((860, 520), (468, 560))
-  expect is_right(read(patched([(x, y, 24, 6, 55)]), Feed {
+  expect is_right(read(patched(numbered_page(), [(x, y, 24, 6, 55)]), Feed {
     stalls: [Stall { at: y + 3, lines: 40 }],
   }))
 }
@@ -111,18 +111,18 @@ test "a sheet with a number still needs a person for a double mark" {
 test "a stall doesn't make a digit of a stroke, or lose one that's unevenly filled" {
   (height, at, verdict) =
     each((6, 443, Candidate.incomplete(held("04-29158"))), (14, 457, Candidate.number("04729158")))
-  page = patched([(412, 440, 24, height, 55)], "04-29158")
+  page = patched(numbered_page("04-29158"), [(412, 440, 24, height, 55)])
   expect has_verdict(read(page), verdict)
   stalled = read(page, Feed { stalls: [Stall { at, lines: 40 }] })
   expect has_verdict(stalled, verdict) or stalled == :rejected(:slipped)
 }
 
-fn page_with_lost_bar() -> Page { patched([(40, 280, 40, 20, 235)]) }
+fn page_with_lost_bar() -> Page { patched(numbered_page(), [(40, 280, 40, 20, 235)]) }
 
 test "a lost bar, a false pair or a fold in the grid rejects the sheet" {
   expect read(page_with_lost_bar())
     == :rejected(:wrong_bar_count(BarCounts { left: 49, right: 50 }))
-  expect read(patched([(0, 290, 1654, 2, 120)])) == :rejected(:folded)
+  expect read(patched(numbered_page(), [(0, 290, 1654, 2, 120)])) == :rejected(:folded)
   var page = numbered_page()
   for side in Side.all {
     page.paint_bar(side, page.row_top(9), paper_brightness)
@@ -167,7 +167,7 @@ test "a grid needs just one row of questions below it" {
 }
 
 test "a sheet with no grid has no verdict, and needs a person only for a question" {
-  var page = answered_page_with([])
+  var page = answered_a4()
   has_double_mark = each(false, true)
   if has_double_mark { page.mark(40, 1) }
   :read(reading) = read(page) else panic("the sheet was rejected")
@@ -190,7 +190,7 @@ test "a false pair in the middle of a gap doesn't move the digits below it" {
 // Both bars lose 8 lines at their tops and gain 4 at their bottoms. The pencil fills what the bars
 // now show, but only has a darkness of 98 over the bubble itself.
 test "damage that gives the first row the bars of a speed-up doesn't give me a digit" {
-  var page = patched([(300, 168, 24, 16, 105)], "-4729158")
+  var page = patched(numbered_page("-4729158"), [(300, 168, 24, 16, 105)])
   for x in [40, 1514] {
     page.paint(x, 160, 40, 8, paper_brightness)
     page.paint(x, 168, 40, 16, ink_brightness)

@@ -1,5 +1,5 @@
 // Tiny layouts, and bytes that no real sheet would give.
-import omr { Grid, Layout, Options, Position, Reader, Sheet, Thresholds }
+import omr { Grid, Layout, Options, Position, Thresholds }
 import random
 import ./feeding { sheets_in }
 

@@ -1,7 +1,7 @@
 // The caller's options have to reach every way that a row can be read.
-import omr { Answer, Options, Outcome, Reader, Thresholds }
-import ../core/samples { answered_page, small_layout, small_page, usual_reading }
-import ../simulator { Feed, Page, Side, Stall, ink_brightness, paper_brightness }
+import omr { Answer, Options, Thresholds }
+import ../core/samples { answered_page, small_page, usual_reading }
+import ../simulator { Feed, Side, Stall, ink_brightness, paper_brightness }
 import ./feeding { read }
 
 // What befalls the first row, which is from 24 to 36 down the page.

@@ -1,7 +1,8 @@
 // Whose sheet was rejected, on the numbered A4 page. Row r begins at y = 160 + 40r.
 import omr { BarCounts, Layout, Reader, Rejection, Sheet }
+import ../core/samples { with_grid }
 import ../simulator { Feed, Page, Side, Stall, ink_brightness, paper_brightness }
-import ./a4 { answered_page_with, numbered_page, patched, with_grid }
+import ./a4 { answered_a4, numbered_page, patched }
 import ./feeding { lurched, sheet_from, sheet_in, sheets_in }
 
 const usual = "04729158"
@@ -30,7 +31,7 @@ test "so has one that stalled there" {
 }
 
 test "so has one that slipped there" {
-  page = patched([(170, 1350, 44, 40, paper_brightness), (180, 1360, 24, 14, 55)])
+  page = patched(numbered_page(), [(170, 1350, 44, 40, paper_brightness), (180, 1360, 24, 14, 55)])
   expect sheet_from(page, stall(1377, 40)) == rejected(:slipped, usual)
 }
 
@@ -58,7 +59,7 @@ test "a rejected sheet's number has passed any check, and keeps its zeros" {
 test "trouble in the grid costs the number, and so may trouble just below it" {
   expect sheet_from(folded(290)) == rejected(:folded, none)
   expect sheet_from(numbered_page(), stall(290)) == rejected(:stalled, none)
-  uneven = patched([(412, 440, 24, 14, 55)], "04-29158")
+  uneven = patched(numbered_page("04-29158"), [(412, 440, 24, 14, 55)])
   expect sheet_from(uneven, stall(457, 40)) == rejected(:slipped, none)
   expect [rejected(:folded, usual), rejected(:folded, none)].has(sheet_from(folded(570)))
 }
@@ -82,9 +83,9 @@ test "each sheet in a stack gives its own number, whether it's read or rejected"
 }
 
 test "a sheet with no grid has no number" {
-  sound = sheet_from(answered_page_with([]))
+  sound = sheet_from(answered_a4())
   expect sound.outcome is :read(_) and sound.candidate_number() is none
-  expect sheet_from(folded(1370, answered_page_with([]))) == rejected(:folded, none)
+  expect sheet_from(folded(1370, answered_a4())) == rejected(:folded, none)
 }
 
 test "a harmless stall or fold above or in the grid doesn't cost the number" {
@@ -127,7 +128,7 @@ test "nor that a false pair between two later rows has made up the count" {
 }
 
 test "nor that the first row is rubbed, and hadn't sped up" {
-  var page = folded(1370, patched([(300, 168, 24, 16, 105)], "-4729158"))
+  var page = folded(1370, patched(numbered_page("-4729158"), [(300, 168, 24, 16, 105)]))
   for x in [40, 1514] {
     page.paint(x, 160, 40, 8, paper_brightness)
     page.paint(x, 168, 40, 16, ink_brightness)
@@ -147,13 +148,13 @@ fn miscounted(left: Size, right: Size, take number: Text?) -> Sheet {
 }
 
 test "a dark, tilted fold that passes for a pair of bars doesn't cost the number" {
-  page = patched([(0, each(826, 1386, 2106, 2146, 2156), 1654, 6, 20)])
+  page = patched(numbered_page(), [(0, each(826, 1386, 2106, 2146, 2156), 1654, 6, 20)])
   feed = each(Feed {}, Feed { first_speed: 0.8, last_speed: 1.3 }, Feed { wobble: 0.3 })
   expect sheet_from(page, Feed { ..feed, tilt: 0.35 }) == miscounted(51, 51, usual)
 }
 
 test "a fold that hides a pair, or joins two, costs the number" {
-  page = patched([(0, each(1359, 1379, 2099, 2119), 1654, 22, 20)])
+  page = patched(numbered_page(), [(0, each(1359, 1379, 2099, 2119), 1654, 22, 20)])
   expect sheet_from(page, Feed { first_speed: 1.2, last_speed: 1.9 }) == miscounted(49, 49, none)
 }
 

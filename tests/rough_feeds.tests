@@ -1,9 +1,10 @@
 // Random candidates, feeds and damage. The right answers come from what was drawn on the page, and
 // never from the reader's own code.
-import omr { Answer, Outcome, Reader }
+import omr { Answer, Outcome }
 import random
-import ../core/samples { small_layout, small_page }
+import ../core/samples { small_page }
 import ../simulator { Feed, Page, Side, Stall, ink_brightness, paper_brightness }
+import ./drawing { between }
 import ./feeding { read }
 
 type Script { page: Page, answers: List<Answer> }
@@ -30,8 +31,6 @@ fn random_script(edit rng: random.Rng) -> Script {
 
   Script { page, answers }
 }
-
-fn between(edit rng: random.Rng, low: F64, high: F64) -> F64 { low + (high - low) * rng.float() }
 
 // On the small page, a tilt of 4.6 degrees is a bar's height, and 9.2 is a row.
 fn random_feed(edit rng: random.Rng, max_tilt: F64, max_wobble: F64, stalls: Size) -> Feed {

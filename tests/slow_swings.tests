@@ -1,16 +1,16 @@
 // Sound sheets, on rollers whose speed swings more slowly than the simulator's usual three rows.
 import math { tau }
-import omr { Answer, Layout, Reader }
+import omr { Answer, Layout }
 import random
 import ../simulator { Feed, Page, Stall }
-import ./a4 { has_each_choice_in_turn, has_only }
+import ./a4 { answered_a4, blank_a4, has_each_choice_in_turn, has_only }
 import ./feeding { read }
 
 // The speed is 1 + 0.4 sin(y / 54), where y is how far down the page the sensors are.
 const slow_swing = Feed { wobble: 0.4, wobble_rows: tau * 54.0 / 40.0 }
 
 test "a blank sheet is read through a slow swing" {
-  expect has_only(read(Page.new(Layout.a4()), slow_swing), 0, :blank)
+  expect has_only(read(blank_a4(), slow_swing), 0, :blank)
 }
 
 // The margin sets where in the swing the first and last rows fall.
@@ -23,8 +23,7 @@ test "marks just above the threshold are read, wherever the sheet begins in a sl
 }
 
 test "a slow swing is read through stalls in every gap" {
-  var page = Page.new(Layout.a4())
-  for question in 0..200 { page.mark(question, question % 5) }
+  page = answered_a4()
   stalls = List.filled_by(50, row => Stall { at: page.row_top(row) + 30, lines: 15 })
   expect has_each_choice_in_turn(read(page, Feed { ..slow_swing, stalls }))
 }

@@ -1,8 +1,9 @@
 // Forms whose rows are far apart for their width, so that a tilt of less than a row is steep.
 import omr { Answer, Layout, Outcome }
 import random
+import ../core/samples { answered_page }
 import ../simulator { Feed, Page }
-import ./a4 { answered_page_with, has_each_choice_in_turn }
+import ./a4 { answered_a4, has_each_choice_in_turn }
 import ./drawing { has_allowed_answers, is_gentle, marked_off_center, steep_layout, tilted_feed }
 import ./feeding { read }
 
@@ -24,11 +25,7 @@ fn narrow_layout() -> Layout {
   }
 }
 
-fn read_narrow(tilt: F64) -> Outcome {
-  var page = Page.new(narrow_layout())
-  for question in 0..20 { page.mark(question, question % 5) }
-  read(page, Feed { tilt })
-}
+fn read_narrow(tilt: F64) -> Outcome { read(answered_page(narrow_layout()), Feed { tilt }) }
 
 fn is_usual(outcome: Outcome) -> Bool {
   outcome is :read(reading) and reading.answers == List.filled_by(20, at => Answer.marked(at % 5))
@@ -47,7 +44,7 @@ test "past 5 degrees, that form is only read if its marks are firm" {
 }
 
 test "the A4 form is read at a tilt of 1.4 degrees" {
-  expect has_each_choice_in_turn(read(answered_page_with([]), Feed { tilt: each(-1.4, 1.4) }))
+  expect has_each_choice_in_turn(read(answered_a4(), Feed { tilt: each(-1.4, 1.4) }))
 }
 
 test "firm marks are read at any tilt of less than a row, whatever the form" (seed: Int) {
