@@ -1,4 +1,5 @@
 // Random forms, marks, feeds and damage. Most are for forms with the A4 form's bars and bubbles.
+// The right answers come from a picture of the page, and never from the reader's own code.
 import omr { Answer, Layout, Outcome }
 import random
 import ../simulator { Feed, Page, paper_brightness }
@@ -19,17 +20,6 @@ pub fn scribble(edit page: Page, edit rng: random.Rng, corner: (Int, Int)) {
         page.paint(middle_x - reach, middle_y + rise, 2 * reach, 1, brightness)
       }
     }
-  }
-}
-
-// Whether an answer is right, or would be after a change of 20 in the darkest bubble or its lead.
-pub fn is_allowed(answer: Answer, bubbles: [F64]) -> Bool {
-  ranked = bubbles.sorted_by(darkness => -darkness)
-  (darkest, lead) = (ranked[0], ranked[0] - ranked[1])
-  match answer {
-    :blank => darkest <= 120.0
-    :marked(choice) => bubbles[choice] == darkest and darkest > 80.0 and lead >= 20.0
-    :too_close => darkest > 80.0 and lead < 60.0
   }
 }
 
@@ -80,12 +70,18 @@ pub fn damage_bars(edit page: Page, edit rng: random.Rng, row: Int, kinds: [Wear
 }
 
 // The top left corner of the part of a bubble that's read, on a form with no grid.
-fn corner_of(page: Page, question: Int, choice: Int) -> (Int, Int) {
+pub fn corner_of(page: Page, question: Int, choice: Int) -> (Int, Int) {
   layout = page.layout
   (
     layout.blocks[question / layout.rows] + choice * layout.bubble_pitch,
     page.row_top(question % layout.rows),
   )
+}
+
+// The same corner of a bubble in the number grid.
+pub fn corner_in_grid(page: Page, column: Int, digit: Int) -> (Int, Int) {
+  grid = page.layout.grid else panic("the form has a grid")
+  (grid.first_column + column * grid.pitch, page.row_top(digit))
 }
 
 // Gives each question one or two marks that are the size of a bubble, but off center.
@@ -106,25 +102,53 @@ pub fn marked_off_center(layout: Layout, edit rng: random.Rng) -> Page {
 // Whether the sheet was read with answers that a picture of the page allows.
 pub fn has_allowed_answers(outcome: Outcome, page: Page) -> Bool {
   :read(reading) = outcome else return false
-  (layout, picture) = (page.layout, page.scan())
-  left = (layout.sensors - layout.paper_width) / 2
-  for question, answer in reading.answers {
-    bubbles = List.filled_by(layout.choices, choice => {
-      (x, y) = corner_of(page, question, choice)
-      var total = 0
-      for line in 4 + y..4 + y + layout.bar_height {
-        total += picture[line * layout.sensors + left + x..][..layout.bubble_width].sum(
-          byte => 255 - Int(byte)
-        )
-      }
+  layout = page.layout
+  are_allowed(reading.answers, page, List.filled_by(layout.rows * layout.blocks.size, question => {
+    List.filled_by(layout.choices, choice => corner_of(page, question, choice))
+  }))
+}
 
-      F64(total) / F64(layout.bubble_width * layout.bar_height)
-    })
+// Whether the picture allows what the grid's columns were found to hold.
+pub fn are_allowed_digits(columns: [Answer], page: Page) -> Bool {
+  are_allowed(columns, page, List.filled_by(page.layout.grid_columns(), column => {
+    List.filled_by(10, digit => corner_in_grid(page, column, digit))
+  }))
+}
 
+// Takes the corners of each answer's bubbles.
+fn are_allowed(answers: [Answer], page: Page, corners: [List<(Int, Int)>]) -> Bool {
+  if answers.size != corners.size { return false }
+  picture = page.scan()
+  for at, answer in answers {
+    bubbles = corners[at].map(corner => darkness_on_paper(picture, page.layout, corner))
     if not is_allowed(answer, bubbles) { return false }
   }
 
   true
+}
+
+// A bubble's mean darkness. The picture is a straight scan, which begins with 4 lines of backing.
+fn darkness_on_paper(picture: [u8], layout: Layout, corner: (Int, Int)) -> F64 {
+  (left, top) = ((layout.sensors - layout.paper_width) / 2 + corner.0, 4 + corner.1)
+  var total = 0
+  for line in top..top + layout.bar_height {
+    total += picture[line * layout.sensors + left..][..layout.bubble_width].sum(
+      byte => 255 - Int(byte)
+    )
+  }
+
+  F64(total) / F64(layout.bubble_width * layout.bar_height)
+}
+
+// Whether an answer is right, or would be after a change of 20 in the darkest bubble or its lead.
+fn is_allowed(answer: Answer, bubbles: [F64]) -> Bool {
+  ranked = bubbles.sorted_by(darkness => -darkness)
+  (darkest, lead) = (ranked[0], ranked[0] - ranked[1])
+  match answer {
+    :blank => darkest <= 120.0
+    :marked(choice) => bubbles[choice] == darkest and darkest > 80.0 and lead >= 20.0
+    :too_close => darkest > 80.0 and lead < 60.0
+  }
 }
 
 // A short form whose rows are far apart for its width, so that a row of tilt is 3 to 12 degrees.

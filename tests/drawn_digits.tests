@@ -4,7 +4,9 @@ import omr { Answer, Candidate, Count, Grid, Layout, Outcome }
 import random
 import ../core/samples { held }
 import ../simulator { Feed, Page, Stall, ink_brightness, paper_brightness }
-import ./drawing { Wear, between, damage_bars, is_allowed, random_feed, scribble }
+import ./drawing {
+  Wear, are_allowed_digits, between, corner_in_grid, damage_bars, random_feed, scribble,
+}
 import ./feeding { lurched, read, read_bytes, sheet_from }
 
 const sensors = 440
@@ -37,11 +39,6 @@ fn feed_within(edit rng: random.Rng, max_tilt: F64, max_wobble: F64) -> Feed {
   Feed { ..random_feed(edit rng, max_tilt, max_wobble), shift: 0 }
 }
 
-fn corner(page: Page, column: Int, digit: Int) -> (Int, Int) {
-  grid = page.layout.grid else panic("the form has a grid")
-  (grid.first_column + column * grid.pitch, page.row_top(digit))
-}
-
 // One column may have an uneven mark in this row, with pencil beside it, and a rival in any row.
 // Firm marks in the others give the reader no more chances to reject the sheet.
 fn page_marked_in(row: Int, edit rng: random.Rng, rows: Count = 14) -> Page {
@@ -51,14 +48,14 @@ fn page_marked_in(row: Int, edit rng: random.Rng, rows: Count = 14) -> Page {
     page.mark_digit((column + step) % 3, (row + rng.between(1, 9)) % 10)
   }
 
-  (x, y) = corner(page, column, row)
+  (x, y) = corner_in_grid(page, column, row)
   if rng.chance(0.8) { scribble(edit page, edit rng, (x, y)) }
   if rng.chance(0.3) {
     page.paint(x, if rng.chance(0.5) { y - 12 } else { y + 20 }, 24, 12, 55)
   }
 
   if rng.chance(0.6) {
-    scribble(edit page, edit rng, corner(page, column, rng.below(10)))
+    scribble(edit page, edit rng, corner_in_grid(page, column, rng.below(10)))
   }
 
   page
@@ -79,24 +76,10 @@ fn columns_in(verdict: Candidate) -> List<Answer> {
 }
 
 fn is_right(outcome: Outcome, page: Page) -> Bool {
-  :read(reading) = outcome else return false
-  columns = columns_in(reading.candidate else return false)
-  picture = page.scan()
-  for column in 0..3 {
-    on_paper = List.filled_by(10, digit => {
-      (x, y) = corner(page, column, digit)
-      var total = 0
-      for line in 4 + y..4 + y + 20 {
-        total += picture[line * sensors + 80 + x..][..24].sum(byte => 255 - Int(byte))
-      }
-
-      F64(total) / 480.0
-    })
-
-    if not is_allowed(columns[column], on_paper) { return false }
-  }
-
-  reading.answers == [:marked(0), :marked(1), :marked(2), :marked(0)]
+  outcome is :read(reading)
+    and reading.candidate is some(verdict)
+    and are_allowed_digits(columns_in(verdict), page)
+    and reading.answers == [:marked(0), :marked(1), :marked(2), :marked(0)]
 }
 
 test "uneven digits are read at any tilt while the speed changes smoothly" (seed: Int) {

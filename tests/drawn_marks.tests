@@ -1,9 +1,11 @@
 // Random marks of every shape, on the first rows of the A4 form. The right answers come from the
 // mean darkness of each bubble on the paper, and never from the reader's own code.
-import omr { Layout, Options, Outcome }
+import omr { Layout, Options }
 import random
 import ../simulator { Feed, Page, Stall }
-import ./drawing { Wear, between, damage_bars, is_allowed, random_feed, scribble }
+import ./drawing {
+  Wear, between, corner_of, damage_bars, has_allowed_answers, random_feed, scribble,
+}
 import ./feeding { lurched, read, read_bytes }
 
 const rows = 4
@@ -13,49 +15,21 @@ fn short_layout() -> Layout {
   Layout { ..Layout.a4(), rows, top_margin: margin, bottom_margin: margin }
 }
 
-// The top left corner of the part of a bubble that's read, which is 24 by 20.
-fn corner(question: Int, choice: Int) -> (Int, Int) {
-  (180 + 340 * (question / rows) + 48 * choice, margin + 40 * (question % rows))
-}
-
 fn scribbled_page(edit rng: random.Rng) -> Page {
   var page = Page.new(short_layout())
   for question in 0..4 * rows {
     for choice in rng.sample([0, 1, 2, 3, 4], Size(rng.below(3))) {
-      scribble(edit page, edit rng, corner(question, choice))
+      scribble(edit page, edit rng, corner_of(page, question, choice))
     }
   }
 
   page
 }
 
-// Each question's bubbles, from a picture of the page.
-fn darkness_on_paper(page: Page) -> List<List<F64>> {
-  picture = page.scan()
-  List.filled_by(4 * rows, question => List.filled_by(5, choice => {
-    (x, y) = corner(question, choice)
-    var total = 0
-    for line in 4 + y..4 + y + 20 {
-      total += picture[line * 1920 + 133 + x..][..24].sum(byte => 255 - Int(byte))
-    }
-
-    F64(total) / 480.0
-  }))
-}
-
-fn is_right(outcome: Outcome, page: Page) -> Bool {
-  :read(reading) = outcome else return false
-  for question, bubbles in darkness_on_paper(page) {
-    if not is_allowed(reading.answers[question], bubbles) { return false }
-  }
-
-  true
-}
-
 test "uneven marks are read at any tilt while the speed changes smoothly" (seed: Int) {
   var rng = random.new(seed)
   page = scribbled_page(edit rng)
-  expect is_right(read(page, random_feed(edit rng, 1.4, 0.05)), page)
+  expect has_allowed_answers(read(page, random_feed(edit rng, 1.4, 0.05)), page)
 }
 
 test "uneven marks are read through stalls between the rows" (seed: Int) {
@@ -68,7 +42,7 @@ test "uneven marks are read through stalls between the rows" (seed: Int) {
     }
   }
 
-  expect is_right(read(page, feed), page)
+  expect has_allowed_answers(read(page, feed), page)
 }
 
 fn random_stall(edit rng: random.Rng, shortest: Int = 4) -> Stall {
@@ -87,7 +61,7 @@ test "a slip may reject a sheet, but never changes a clear answer" (seed: Int) {
   shortest = if feed.wobble == 0.0 and count == 1 { 5 } else { 15 }
   feed.stalls = List.filled_by(count, _ => random_stall(edit rng, shortest))
   outcome = read(page, feed)
-  expect outcome is :rejected(:slipped | :stalled) or is_right(outcome, page)
+  expect outcome is :rejected(:slipped | :stalled) or has_allowed_answers(outcome, page)
 }
 
 test "a slow swing may reject uneven marks, but never changes a clear answer" (seed: Int) {
@@ -95,7 +69,7 @@ test "a slow swing may reject uneven marks, but never changes a clear answer" (s
   page = scribbled_page(edit rng)
   feed = Feed { ..random_feed(edit rng, 1.4, 0.4), wobble_rows: between(edit rng, 3.0, 30.0) }
   outcome = read(page, feed)
-  expect outcome is :rejected(:slipped | :stalled) or is_right(outcome, page)
+  expect outcome is :rejected(:slipped | :stalled) or has_allowed_answers(outcome, page)
 }
 
 // Any darkness, so that many are close to a threshold or to each other.
@@ -117,7 +91,7 @@ test "even marks of any darkness are read through lurches and a stall" (seed: In
   feed.stalls.push(random_stall(edit rng))
 
   // The slowest of these rows takes about 75 lines, and its stall 90 more.
-  expect is_right(read(page, feed, Options { max_row_lines: 192 }), page)
+  expect has_allowed_answers(read(page, feed, Options { max_row_lines: 192 }), page)
 }
 
 test "a long stall in a slow swing needs a higher limit on a row's lines" {
@@ -126,7 +100,7 @@ test "a long stall in a slow swing needs a higher limit on a row's lines" {
   swinging = Feed { tilt: -0.24, first_speed: 0.81, last_speed: 0.75, wobble: 0.4 }
   feed = Feed { ..swinging, stalls: [Stall { at: 91, lines: 82 }], noise: 20 }
   expect read(page, feed) == :rejected(:stalled)
-  expect is_right(read(page, feed, Options { max_row_lines: 192 }), page)
+  expect has_allowed_answers(read(page, feed, Options { max_row_lines: 192 }), page)
 }
 
 test "even marks are read through a stall that's just beside them" {
@@ -134,14 +108,14 @@ test "even marks are read through a stall that's just beside them" {
   var page = Page.new(short_layout())
   for question in 0..4 * rows {
     for (choice, brightness) in [(0, u8(55)), (4, if question % 2 == 0 { 80 } else { 110 })] {
-      (x, y) = corner(question, choice)
+      (x, y) = corner_of(page, question, choice)
       page.paint(x, y, 24, 20, brightness)
     }
   }
 
   stall = Stall { at: margin + 40 + each(-6..26), lines: 60 }
   feed = Feed { tilt: each(-0.39, 0.39), stalls: [stall], noise: 20 }
-  expect is_right(read(page, feed), page)
+  expect has_allowed_answers(read(page, feed), page)
 }
 
 test "a stall in the first row is allowed for, though the paper is slower after it" {
@@ -157,7 +131,7 @@ test "a stall in the first row is allowed for, though the paper is slower after 
   }
 
   outcome = read(page, Feed { ..swinging, stalls, noise: 20, seed: 211 })
-  expect outcome == :rejected(:slipped) or is_right(outcome, page)
+  expect outcome == :rejected(:slipped) or has_allowed_answers(outcome, page)
 }
 
 // One question is marked, with some pencil above or below its bubbles. Any other marks would only
@@ -166,8 +140,11 @@ fn page_marked_in(row: Int, edit rng: random.Rng) -> Page {
   var page = Page.new(short_layout())
   question = row + rows * rng.below(4)
   for choice in rng.sample([0, 1, 2, 3, 4], Size(rng.between(1, 2))) {
-    (x, y) = corner(question, choice)
-    if rng.chance(0.8) { scribble(edit page, edit rng, corner(question, choice)) }
+    (x, y) = corner_of(page, question, choice)
+    if rng.chance(0.8) {
+      scribble(edit page, edit rng, corner_of(page, question, choice))
+    }
+
     if rng.chance(0.3) {
       page.paint(x, if rng.chance(0.5) { y - 12 } else { y + 20 }, 24, 12, 55)
     }
@@ -186,7 +163,7 @@ test "a sudden lurch may reject a sheet, but never changes a clear answer" (seed
   for lines in 5..20 {
     at = page.row_top(row) + rng.below(25)
     outcome = read_bytes(lurched(steady, at, lines), page.layout)
-    expect outcome is :rejected(_) or is_right(outcome, page)
+    expect outcome is :rejected(_) or has_allowed_answers(outcome, page)
   }
 }
 
@@ -196,7 +173,7 @@ test "a damaged bar may reject a sheet, but never changes a clear answer" (seed:
   var page = page_marked_in(row, edit rng)
   damage_bars(edit page, edit rng, row, Wear.all, 5)
   outcome = read(page, random_feed(edit rng, if rng.chance(0.8) { 0.5 } else { 1.4 }, 0.0))
-  expect outcome is :rejected(_) or is_right(outcome, page)
+  expect outcome is :rejected(_) or has_allowed_answers(outcome, page)
 }
 
 test "a damaged bar changes no clear answer, though the rollers stall between rows" (seed: Int) {
@@ -212,7 +189,7 @@ test "a damaged bar changes no clear answer, though the rollers stall between ro
   }
 
   outcome = read(page, feed)
-  expect outcome is :rejected(_) or is_right(outcome, page)
+  expect outcome is :rejected(_) or has_allowed_answers(outcome, page)
 }
 
 test "a smudged bar changes no clear answer, though the rollers stall in its row" (seed: Int) {
@@ -223,5 +200,5 @@ test "a smudged bar changes no clear answer, though the rollers stall in its row
   var feed = random_feed(edit rng, 0.5, 0.0)
   feed.stalls.push(Stall { at: page.row_top(row) + rng.between(-5, 25), lines: rng.below(60) })
   outcome = read(page, feed)
-  expect outcome is :rejected(_) or is_right(outcome, page)
+  expect outcome is :rejected(_) or has_allowed_answers(outcome, page)
 }
