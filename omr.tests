@@ -105,7 +105,7 @@ test "two sheets with too short a gap between them are rejected together" {
   expect outcomes(joined) == [:rejected(:wrong_bar_count(BarCounts { left: 12, right: 12 }))]
 }
 
-test "so they are if one of them shows no bars" {
+test "two sheets that are too close are rejected together, though one of them shows no bars" {
   var back = small_page()
   back.paint(0, 0, 180, back.height, paper_brightness)
   (first, second) = each((back, answered_page()), (answered_page(), back))

@@ -270,7 +270,7 @@ test "a slow swing isn't damage, wherever the sheet begins in it" {
   for phase in 0..40 { expect is_sound(swinging(depth, period, F64(phase) / 40.0)) }
 }
 
-test "nor is a stall in any gap of a slow swing" {
+test "a stall in any gap of a slow swing isn't damage" {
   (depth, period) = (each(0.2, 0.4), each(4.0, 5.5, 7.0, 8.5, 11.0))
   for phase in 0..10 {
     rows = swinging(depth, period, F64(phase) / 10.0)
@@ -280,7 +280,7 @@ test "nor is a stall in any gap of a slow swing" {
   }
 }
 
-test "nor are long stalls in every gap of a gentle one" {
+test "long stalls in every gap of a gentle swing aren't damage" {
   for phase in 0..40 {
     var rows = swinging(0.2, 5.5, F64(phase) / 40.0)
     for row in reverse 0..rows.size { rows = slipped(rows, rows[row].left.end + 1, 60) }
@@ -307,7 +307,7 @@ test "more damage further on doesn't pass for a swing" {
   expect damage_in(rows, 0) == Damage.may_hide(0.25)
 }
 
-test "nor do two rubbed bars together" {
+test "two rubbed bars together don't pass for a swing" {
   (first, second) = (each((5, 0), (0, -5)), each((5, 0), (0, -5)))
   var rows = steady()
   rows[0] = rows[0].moved(5, 0)

@@ -197,7 +197,7 @@ test "one fold or stall among the questions doesn't change or cost a number" (se
 }
 
 // In the first three it's in the slowest gap of a strong swing, and in the rest it breaks a bar.
-test "nor does a fold whose false bar is hard to find" {
+test "a fold whose false bar is hard to find doesn't change or cost a number" {
   expect keeps_its_number(each(7989, 11452, 27434, 4976, 10747, 11052, 20766))
 }
 

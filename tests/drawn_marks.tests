@@ -84,7 +84,7 @@ fn evenly_marked_page(edit rng: random.Rng) -> Page {
   page
 }
 
-test "even marks of any darkness are read through lurches and a stall" (seed: Int) {
+test "even marks of any darkness are read through a swing and a stall" (seed: Int) {
   var rng = random.new(seed)
   page = evenly_marked_page(edit rng)
   var feed = random_feed(edit rng, 0.4, 0.4)

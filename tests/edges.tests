@@ -1,7 +1,7 @@
 // Nicks, pencil and trimming at the paper's sides.
 import omr { Answer, Layout }
 import random
-import ../core/samples { held }
+import ../core/samples { answered_page, held }
 import ../simulator { Feed, Page }
 import ./a4 {
   Patch, answered_a4, answered_but, has_among_the_usual, has_each_choice_in_turn,
@@ -25,13 +25,13 @@ test "a shallow nick or pencil at the edge doesn't give a tie a winner" {
   expect has_among_the_usual(read(patched(answered_but(20), tie + damage)), 20, :too_close)
 }
 
-test "nor does it lose a mark, or make one of a stroke" {
+test "a shallow nick doesn't lose a mark, or make one of a stroke" {
   (x, width, answer) = each((180, 12, Answer.marked(0)), (197, 24, Answer.blank))
   page = patched(answered_but(20), [nick, (x, 960, width, 20, 25)])
   expect has_among_the_usual(read(page), 20, answer)
 }
 
-test "nor does it give a tied column a digit" {
+test "a shallow nick doesn't give a tied column a digit" {
   page = patched(numbered_but_first_digit(), [
     (292, 280, 24, 20, 55),
     (308, 320, 24, 20, 55),
@@ -100,28 +100,30 @@ fn trimmed(take page: Page, edit rng: random.Rng) -> Page {
   page
 }
 
-test "trimmed paper is read right or rejected, and is read if its marks are firm" (seed: Int) {
+// Two trimmed pages of one form, and a feed for both.
+type TrimmedPages { uneven: Page, firm: Page, feed: Feed }
+
+fn trimmed_pages(seed: Int) -> TrimmedPages {
   var rng = random.new(seed)
   layout = random_layout(edit rng)
   feed = if rng.chance(0.3) { Feed {} } else { tilted_feed(layout, edit rng) }
   uneven = trimmed(marked_off_center(layout, edit rng), edit rng)
+  TrimmedPages { uneven, firm: trimmed(answered_page(layout), edit rng), feed }
+}
+
+test "trimmed paper is read right or rejected, and is read if its marks are firm" (seed: Int) {
+  TrimmedPages { uneven, firm, feed } = trimmed_pages(seed)
   outcome = read(uneven, feed)
   expect outcome is :rejected(_) or has_allowed_answers(outcome, uneven)
 
   // A trim and a stretch together can take a track off narrow bars, as README.md says.
-  var firm = trimmed(Page.new(layout), edit rng)
-  for question in 0..4 * layout.blocks.size { firm.mark(question, question % layout.choices) }
   expect has_allowed_answers(read(firm, feed), firm)
-    or (read(firm, feed) is :rejected(_) and layout.bar_width < 16 and feed.tilt != 0.0)
+    or (read(firm, feed) is :rejected(_) and firm.layout.bar_width < 16 and feed.tilt != 0.0)
 }
 
+// The test above once failed with these seeds.
 test "firm marks on narrow bubbles outlast a trim and a steep tilt together" {
-  var rng = random.new(each(1000219, 1000873, 1001326))
-  layout = random_layout(edit rng)
-  feed = if rng.chance(0.3) { Feed {} } else { tilted_feed(layout, edit rng) }
-  _ = trimmed(marked_off_center(layout, edit rng), edit rng)
-  var firm = trimmed(Page.new(layout), edit rng)
-  for question in 0..4 * layout.blocks.size { firm.mark(question, question % layout.choices) }
+  TrimmedPages { firm, feed, .. } = trimmed_pages(each(1000219, 1000873, 1001326))
   expect has_allowed_answers(read(firm, feed), firm)
 }
 

@@ -38,7 +38,7 @@ test "a lurch beside a row doesn't hide a double mark, lose a mark or make one o
   expect survives_a_lurch(120, [(860, 967, 24, 7, 55)], :blank, -0.5, (952, 7))
 }
 
-test "nor does it give a tied column a digit" {
+test "a lurch beside a row of the grid doesn't give a tied column a digit" {
   page = patched(numbered_but_first_digit(), [(300, 280, 24, 14, 55), (300, 440, 24, 14, 55)])
   sheet = sheet_in(lurched(page.scan(Feed { tilt: -0.5 }), 268, 7), page.layout)
   expect sheet.candidate_number() is none
@@ -52,7 +52,7 @@ test "firm marks are read through a brief speed-up, wherever it is" {
     == []
 }
 
-test "so they are at the first and last rows, whatever its length, the speed and the tilt" {
+test "firm marks in an end row outlast a brief speed-up, whatever its length, speed and tilt" {
   set_time_limit(120s)
   (tenths, tilt) = each((8, 0.1), (10, -0.4), (12, 0.25))
   speed = F64(tenths) / 10.0

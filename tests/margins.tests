@@ -36,7 +36,7 @@ test "a false pair between two rows doesn't make up for a lost one" {
   expect read(page) is :rejected(_)
 }
 
-test "nor does one that the rollers stall on" {
+test "a false pair that the rollers stall on doesn't make up for a lost one" {
   var page = answered_a4()
   feed = Feed { stalls: [Stall { at: 710, lines: 21 }] }
   expect has_each_choice_in_turn(read(page, feed))
@@ -118,7 +118,7 @@ test "on a steady feed, no false pair in a margin stands in for a lost one" (see
 }
 
 // A false pair that's next to the lost one is only a row that has moved.
-test "nor does one that's squeezed in beside any other row" (seed: Int) {
+test "no false pair that's squeezed in beside another row stands in for a lost one" (seed: Int) {
   set_time_limit(120s)
   var rng = random.new(seed)
   var page = random_page(edit rng, 3)
@@ -130,7 +130,9 @@ test "nor does one that's squeezed in beside any other row" (seed: Int) {
   expect read(page, steady_feed(edit rng, 8)) is :rejected(_)
 }
 
-test "nor does one between two rows, wherever in their gap the rollers stall" (seed: Int) {
+test "no false pair in a gap stands in for a lost one, wherever there the rollers stall" (
+  seed: Int,
+) {
   set_time_limit(120s)
   var rng = random.new(seed)
   var page = random_page(edit rng, 6)

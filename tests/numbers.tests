@@ -44,7 +44,7 @@ test "a fold under the grid, or stray pencil around it, does no harm" {
   expect is_right(read(patched(numbered_page(), [(860, 160, 24, 20, 55), (468, 560, 24, 20, 55)])))
 }
 
-test "nor does a stall on a stray stroke, where a row of the other kind has a bubble" {
+test "a stall on a stray stroke does no harm, where a row of the other kind has a bubble" {
   (x, y) = each((860, 520), (468, 560))
   expect is_right(read(patched(numbered_page(), [(x, y, 24, 6, 55)]), Feed {
     stalls: [Stall { at: y + 3, lines: 40 }],

@@ -83,7 +83,7 @@ test "any bytes give whole sheets, however they're cut" (seed: Int, thresholds: 
   _ = check_stream(seed, thresholds)
 }
 
-test "those bytes do reach the code that reads a sheet" {
+test "the random bytes do reach the code that reads a sheet" {
   var count = 0
   for seed in 0..200 { count += check_stream(seed, Thresholds {}) }
   expect count > 100

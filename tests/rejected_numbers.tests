@@ -24,13 +24,13 @@ test "a sheet that's folded among the questions has its number, whole or a byte 
   expect sheets_in(page.scan(), page.layout, chunk_size: 1) == [rejected(:folded, usual)]
 }
 
-test "so has one that stalled there" {
+test "a sheet that stalled among the questions has its number" {
   (tilt, noise) = each((0.0, u8(0)), (0.3, 20))
   feed = Feed { ..stall(each(810, 1370, 2130)), tilt, noise }
   expect sheet_from(numbered_page(), feed) == rejected(:stalled, usual)
 }
 
-test "so has one that slipped there" {
+test "a sheet that slipped among the questions has its number" {
   page = patched(numbered_page(), [(170, 1350, 44, 40, paper_brightness), (180, 1360, 24, 14, 55)])
   expect sheet_from(page, stall(1377, 40)) == rejected(:slipped, usual)
 }
@@ -121,13 +121,13 @@ test "a fold doesn't hide that a lost pair and a false one in a margin have move
   expect sheet_from(page) == rejected(:folded, none)
 }
 
-test "nor that a false pair between two later rows has made up the count" {
+test "a fold doesn't hide that a false pair between two later rows has made up the count" {
   var page = folded(1370, with_bars(unchecked_page(), [each(0, 3)], []))
   for x in [40, 1514] { page.paint(x, 1786, 40, 7, ink_brightness) }
   expect sheet_from(page) == rejected(:folded, none)
 }
 
-test "nor that the first row is rubbed, and hadn't sped up" {
+test "a fold doesn't hide that the first row is rubbed, and hadn't sped up" {
   var page = folded(1370, patched(numbered_page("-4729158"), [(300, 168, 24, 16, 105)]))
   for x in [40, 1514] {
     page.paint(x, 160, 40, 8, paper_brightness)
@@ -180,7 +180,7 @@ test "a fold in a swing doesn't pass for the row that the grid has lost" {
   expect sheet_from(with_bars(page, [0], []), feed) == miscounted(49, 49, none)
 }
 
-test "nor does a dark fold in the bottom margin, which passes for a pair of bars" {
+test "a dark fold in the bottom margin doesn't pass for the pair of bars that the grid has lost" {
   var page = with_bars(unchecked_page(), [0], [])
   page.paint(0, each(2155, 2160, 2170, 2190), 1654, each(4, 8), 20)
   feed = Feed { tilt: each(-0.6, 0.35), wobble: 0.3, wobble_rows: each(5.5, 6.0) }

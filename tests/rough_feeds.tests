@@ -51,7 +51,7 @@ fn is_right(outcome: Outcome, script: Script) -> Bool {
 }
 
 // The stalls are in different rows. Two in one row may be rejected, and the rough feeds try those.
-fn with_lurches_and_stalls(seed: Int) -> (Script, Feed) {
+fn with_swings_and_stalls(seed: Int) -> (Script, Feed) {
   var rng = random.new(seed)
   script = random_script(edit rng)
   var feed = random_feed(edit rng, 1.5, 0.4, 0)
@@ -62,15 +62,16 @@ fn with_lurches_and_stalls(seed: Int) -> (Script, Feed) {
   (script, feed)
 }
 
-fn is_read_through_lurches_and_stalls(seed: Int) -> Bool {
-  (script, feed) = with_lurches_and_stalls(seed)
+fn is_read_through_swings_and_stalls(seed: Int) -> Bool {
+  (script, feed) = with_swings_and_stalls(seed)
   is_right(read(script.page, feed), script)
 }
 
-// A sound sheet may be rejected if a stall lengthens the gap that would show its swing, as NOTES.md
-// says. That takes both, so the sheet has to be read without the swing, and without that stall.
+// A sound sheet may be rejected if a stall lengthens the gap that would show its swing, as
+// README.md says. That takes both, so the sheet has to be read without the swing, and without that
+// stall.
 fn is_rejected_for_a_hidden_swing(seed: Int) -> Bool {
-  (script, feed) = with_lurches_and_stalls(seed)
+  (script, feed) = with_swings_and_stalls(seed)
   read(script.page, feed) == :rejected(:slipped)
     and is_right(read(script.page, Feed { ..feed, wobble: 0.0 }), script)
     and feed.stalls.filter(is_between_rows).any(stall => {
@@ -84,8 +85,8 @@ fn is_between_rows(stall: Stall) -> Bool {
   [36, 60, 84, 108, 132].any(top => top - 2 <= stall.at <= top + 12 + 2)
 }
 
-test "a slightly tilted sheet is read through lurches and stalls" (seed: Int) {
-  expect is_read_through_lurches_and_stalls(seed) or is_rejected_for_a_hidden_swing(seed)
+test "a slightly tilted sheet is read through swings and stalls" (seed: Int) {
+  expect is_read_through_swings_and_stalls(seed) or is_rejected_for_a_hidden_swing(seed)
 }
 
 test "a stall between rows can hide a swing, and leave the bars that a rub would" {
@@ -93,19 +94,19 @@ test "a stall between rows can hide a swing, and leave the bars that a rub would
 }
 
 test "a quick first row isn't taken for a rubbed one, though a stall lengthens its margin" {
-  expect is_read_through_lurches_and_stalls(22993)
+  expect is_read_through_swings_and_stalls(22993)
 }
 
 test "the quick part of a swing isn't a sudden lurch, though stalls make the rest look steady" {
-  expect is_read_through_lurches_and_stalls(each(173, 2828, 20320))
+  expect is_read_through_swings_and_stalls(each(173, 2828, 20320))
 }
 
 test "a swing's slowest bar isn't taken for a stall, though the times are rounded" {
-  expect is_read_through_lurches_and_stalls(each(2719, 24553))
+  expect is_read_through_swings_and_stalls(each(2719, 24553))
 }
 
 test "a row between two equal stalls isn't taken for a false one" {
-  expect is_read_through_lurches_and_stalls(each(4933, 20548))
+  expect is_read_through_swings_and_stalls(each(4933, 20548))
 }
 
 fn is_read_while_steep(seed: Int) -> Bool {
@@ -118,7 +119,7 @@ test "a steeply tilted sheet is read while its speed changes smoothly" (seed: In
   expect is_read_while_steep(seed)
 }
 
-test "the quickest end of such a sheet isn't taken for a lurch" {
+test "the quickest end of a steeply tilted sheet isn't taken for a lurch" {
   expect is_read_while_steep(-73973231027)
 }
 

@@ -35,7 +35,7 @@ test "a steep tilt doesn't lose a firm mark, or the bars" {
   expect is_usual(read_narrow(each(1.0, -1.0) * each(2.0, 5.614, 5.7, 6.0, 6.5)))
 }
 
-test "past 5 degrees, that form is only read if its marks are firm" {
+test "past 5 degrees, the narrow form is only read if its marks are firm" {
   var page = Page.new(narrow_layout())
   page.mark(0, 0, darkness: 105)
   expect read(page, Feed { tilt: each(-4.9, 4.9) }) is :read(reading)
