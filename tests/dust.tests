@@ -1,13 +1,13 @@
 // Sensors that give the same byte in every line of a sheet's scan.
-import omr { Layout, Options, Reader }
+import omr { BarCounts, Layout, Options, Outcome, Reader, Sheet }
 import random
 import ../simulator { Feed, Page }
 import ./a4 {
   answered_a4, answered_but, blank_a4, has_among_the_usual, has_each_choice_in_turn,
-  numbered_but_first_digit, patched,
+  numbered_but_first_digit, numbered_page, patched,
 }
 import ./drawing { has_allowed_answers, marked_off_center, steep_layout, tilted_feed }
-import ./feeding { read_bytes, sheet_in }
+import ./feeding { read_bytes, sheet_in, sheets_in }
 
 // The first sensor, how many there are, and their brightness.
 type Speck = (Int, Int, u8)
@@ -21,16 +21,20 @@ fn dusty(page: Page, specks: [Speck], feed: Feed = Feed {}) -> List<u8> {
   bytes
 }
 
+fn read_dusty(page: Page, specks: [Speck]) -> Outcome {
+  read_bytes(dusty(page, specks), page.layout)
+}
+
 test "dust doesn't hide a double mark" {
   var page = answered_but(20)
   page.mark(20, 0, 180)
   page.mark(20, 1, 200)
-  expect read_bytes(dusty(page, [(320, 3, 235)])) == :rejected(:dirty_sensors)
+  expect read_dusty(page, [(320, 3, 235)]) == :rejected(:dirty_sensors)
 }
 
 test "dust doesn't lose firm answers, or give an empty sheet any" {
-  expect read_bytes(dusty(answered_a4(), [(313, 14, 235)])) == :rejected(:dirty_sensors)
-  expect read_bytes(dusty(blank_a4(), [(313, 9, 10)])) == :rejected(:dirty_sensors)
+  expect read_dusty(answered_a4(), [(313, 14, 235)]) == :rejected(:dirty_sensors)
+  expect read_dusty(blank_a4(), [(313, 9, 10)]) == :rejected(:dirty_sensors)
 }
 
 test "dust doesn't make a digit of an erasure, even on a sheet that's folded" {
@@ -72,20 +76,63 @@ test "dust is found though the input begins with the sheet, and ends with one li
 test "dust between the bubbles does no harm, even to a mark that's barely an answer" {
   var page = answered_but(20)
   page.mark(20, 0, 101)
-  outcome = read_bytes(dusty(page, [(337, 24, each(235, 10))]))
+  outcome = read_dusty(page, [(337, 24, each(235, 10))])
   expect has_among_the_usual(outcome, 20, :marked(0))
 }
 
 test "one dusty sensor doesn't make an answer of an erasure that's just under the threshold" {
   var page = answered_but(20)
   page.mark(20, 0, 98)
-  expect read_bytes(dusty(page, [(320, 1, 10)])) == :rejected(:dirty_sensors)
+  expect read_dusty(page, [(320, 1, 10)]) == :rejected(:dirty_sensors)
 }
 
 test "dust that covers a track, or moves both edges alike, is reported" {
   page = patched(answered_but(20), [(172, 960, 24, 20, 55), (236, 960, 24, 20, 55)])
   specks: List<Speck> = each([(173, 20, 235)], [(1647, 20, 10)], [(128, 5, 235), (1782, 5, 10)])
-  expect read_bytes(dusty(page, specks)) == :rejected(:dirty_sensors)
+  expect read_dusty(page, specks) == :rejected(:dirty_sensors)
+}
+
+test "firm marks outlast 4 dusty sensors to a bubble, or 5 light ones" {
+  (page, (most, brightness)) = (answered_a4(), each((5, u8(235)), (4, 10)))
+  expect has_each_choice_in_turn(read_dusty(page, [(313, most, brightness)]))
+  expect read_dusty(page, [(313, most + 1, brightness)]) == :rejected(:dirty_sensors)
+}
+
+test "dust may cover an eighth of a track, and no more" {
+  (page, (first, brightness)) = (answered_a4(), each((173, u8(235)), (1647, 10)))
+  expect has_each_choice_in_turn(read_dusty(page, [(first, 5, brightness)]))
+  expect read_dusty(page, [(first, 6, brightness)]) == :rejected(:dirty_sensors)
+}
+
+test "three light sensors side by side, beside the paper, pass for its edge" {
+  expect has_each_choice_in_turn(read_dusty(answered_a4(), [(20, 2, 235)]))
+  expect read_dusty(answered_a4(), [(20, 3, 235)]) == :rejected(:edges_lost)
+}
+
+test "dust is weighed against the least firm answer, wherever that is" {
+  var page = answered_a4()
+  page.mark(199, 4, 112)
+  expect has_each_choice_in_turn(read_dusty(page, [(320, 1, 235)]))
+  page.mark(199, 4, 111)
+  expect read_dusty(page, [(320, 1, 235)]) == :rejected(:dirty_sensors)
+}
+
+test "dust over no column of the grid costs a folded sheet its number, once it's too much" {
+  page = patched(numbered_page(), [(0, 1370, 1654, 2, 120)])
+  expect sheet_in(dusty(page, [(1333, 5, 235)]), page.layout)
+    == Sheet { number: 0, outcome: :rejected(:folded), rejected_candidate: "04729158" }
+  expect sheet_in(dusty(page, [(1333, 6, 235)]), page.layout)
+    == Sheet { number: 0, outcome: :rejected(:dirty_sensors), rejected_candidate: none }
+}
+
+test "a sheet's one reason is being cut off, or else lost edges, then dust, then its bars" {
+  page = patched(answered_a4(), [(40, 1160, 40, 20, 235)])
+  expect read_dusty(page, []) == :rejected(:wrong_bar_count(BarCounts { left: 49, right: 50 }))
+  expect read_dusty(page, [(313, 14, 235)]) == :rejected(:dirty_sensors)
+  bytes = dusty(page, [(313, 14, 235), (20, 3, 235)])
+  expect read_bytes(bytes) == :rejected(:edges_lost)
+  expect sheets_in(bytes[..1000 * 1920], page.layout)
+    == [Sheet { number: 0, outcome: :rejected(:cut_off) }]
 }
 
 // Dust of any brightness, mostly on a bubble, but also on a track or at an edge.

@@ -3,7 +3,7 @@
 import omr { Answer, BarCounts, Candidate, Layout, Outcome, Reader }
 import ../core/samples { held, with_grid }
 import ../simulator { Feed, Page, Side, Stall, ink_brightness, paper_brightness }
-import ./a4 { answered_a4, numbered_page, patched }
+import ./a4 { Patch, answered_a4, numbered_page, patched }
 import ./feeding { read, read_bytes, sheets_in, sped_up, turned }
 
 fn usual_answers() -> List<Answer> { List.filled_by(160, question => :marked(question % 5)) }
@@ -79,6 +79,14 @@ test "digits that don't add up are a number only if there's no check digit" {
   number = each("04729159", "07429158")
   expect has_verdict(read(numbered_page(number)), :failed_check(held(number)))
   expect has_verdict(read(numbered_page(number, with_grid(8, false))), :number(number))
+}
+
+test "a stray stroke in a blank column is a digit, which only a check digit can catch" {
+  stroke: List<Patch> = [(400, 283, 50, 14, 55)]
+  checked = patched(numbered_page("04-29158"), stroke)
+  expect has_verdict(read(checked), :failed_check(held("04329158")))
+  unchecked = patched(numbered_page("04-29158", with_grid(8, false)), stroke)
+  expect has_verdict(read(unchecked), :number("04329158"))
 }
 
 test "a number needs every column, and keeps its zeros" {
