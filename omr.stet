@@ -11,6 +11,7 @@ import ./core/history { History }
 import ./core/layout
 import ./core/line { Extent, count_light, find_paper, is_light_at }
 import ./core/marks
+import ./core/options
 import ./core/report
 import ./core/scan { Scan }
 
@@ -22,7 +23,7 @@ pub type Position = layout.Position
 pub type Width = layout.Width
 pub type Count = layout.Count
 
-pub type Options = scan.Options
+pub type Options = options.Options
 pub type Thresholds = marks.Thresholds
 pub type Darkness = marks.Darkness
 pub type Lead = marks.Lead
@@ -59,7 +60,7 @@ pub unique type Reader {
     scan.is_sound(@layout, @options) and scan.is_remembered_by(@history, @layout)
   }
 
-  claim if @current is some(scan) { scan.gap < @options.min_gap_lines }
+  claim if @current is some(scan) { scan.paper.gap() < @options.min_gap_lines }
 
   // What it keeps depends on the layout and the options, and never on the input.
   claim @partial_line.size < @layout.sensors and @backing.size <= @layout.sensors
@@ -165,11 +166,12 @@ fn Reader.add_line(edit self, line: [u8], edit sheets: List<Sheet>) {
   spec lit = min(width, count_light(line))
   claim if old @current is some(before) {
     is_dust = find_paper(line) is some(paper) and is_between_specks(paper, old @backing)
-    shown = if before.gap == 0 and not is_dust { width } else { lit }
-    gap = if 4 * shown >= @layout.paper_width { 0 } else { before.gap + 1 }
-    if @current is some(scan) { scan.gap == gap } else { gap == @options.min_gap_lines }
+    shown = if before.paper.gap() == 0 and not is_dust { width } else { lit }
+    gap = if 4 * shown >= @layout.paper_width { 0 } else { before.paper.gap() + 1 }
+    if @current is some(scan) { scan.paper.gap() == gap } else { gap == @options.min_gap_lines }
   } else {
-    (@current is not none) == (2 * lit >= @layout.paper_width) and (@current?.gap else 0) == 0
+    (@current is not none) == (2 * lit >= @layout.paper_width)
+      and (@current?.paper.gap() else 0) == 0
   }
 
   // No scraps or specks make a sheet, unless together they're as wide as half of one.
@@ -210,9 +212,9 @@ fn Reader.add_line(edit self, line: [u8], edit sheets: List<Sheet>) {
   // nor do they put one off, if they were there before the sheet.
   is_dust = extent is some(paper) and is_between_specks(paper, @backing)
   is_in_view = 4 * in_view >= @layout.paper_width
-    and ((sheet.gap == 0 and not is_dust) or 4 * count_light(line) >= @layout.paper_width)
+    and ((sheet.paper.gap() == 0 and not is_dust) or 4 * count_light(line) >= @layout.paper_width)
   sheet.add_line(line, if is_in_view { extent } else { none }, @layout, @options, edit @history)
-  if sheet.gap == @options.min_gap_lines {
+  if sheet.paper.gap() == @options.min_gap_lines {
     outcome = sheet.outcome(@layout)
     prove sheet.bears_out(outcome, @layout, @options)
     rejected_candidate = if outcome is :rejected(_) {

@@ -7,6 +7,7 @@
 import ./damage { find_damage, may_split_a_gap }
 import ./layout { Layout, digit_rows }
 import ./margins { End }
+import ./paper { Fold }
 import ./timing { Passage }
 import ./track { Lines }
 
@@ -16,8 +17,8 @@ pub data Outline {
   right: [Lines],
   top: End,
   foot: End,
-  // The last lines in which the paper's whole width was out of view, before it came back.
-  fold: Lines?,
+  // The last fold that hid either of the paper's edges.
+  fold: Fold?,
 }
 
 // `trusts_margin` says that the digits only hold if the first row isn't rubbed.
@@ -55,7 +56,7 @@ fn Outline.ends_in_a_fold(self, left: [Lines], right: [Lines]) -> Bool {
   lasts = [left[left.size - 1], right[right.size - 1]]
   usual = usual_bar(left, left.size - 1)
   since = fold.end - max(lasts[0].end, lasts[1].end)
-  is_thin = lasts.any(bar => bar.size() <= min(fold.size() + 1, usual - 2))
+  is_thin = lasts.any(bar => bar.size() <= min(fold.size + 1, usual - 2))
   since >= -1 and (left.size != right.size or (since < usual and is_thin))
 }
 

@@ -1,56 +1,26 @@
 // One sheet on its way past the sensors.
 
-import ./alignment { Alignment, is_as_printed }
+import ./alignment { is_as_printed }
 import ./candidate { Candidate, identify }
 import ./clock { RowClock }
 import ./drift { Drift }
-import ./dust { Dust }
 import ./history { History, darkness_in }
-import ./layout { Count, Layout, Width }
+import ./layout { Layout, Width }
 import ./line { Extent, sum_darkness }
-import ./margins { End, Sighting }
+import ./margins { End }
 import ./marks { Answer, Thresholds }
+import ./options { Options }
+import ./paper { Paper }
 import ./placing { Outline }
 import ./report { BarCounts, Outcome, Reading, Rejection }
 import ./row { Row }
 import ./rows { Rows }
 import ./timing { Passage }
-import ./track { Lines }
-
-pub data Options {
-  thresholds: Thresholds = Thresholds {},
-  // Ink on a track that lasts for fewer scan lines than this is a speck, and not a bar.
-  min_bar_lines: Width = 3,
-  // The most scan lines that a row may take, from the start of its first bar to the end of its
-  // second. The reader keeps this many lines of sums, and a copy of one row's, at 4 bytes for each
-  // bubble in a line.
-  max_row_lines: Width = 128,
-  // The least gap between sheets. If the paper is out of view for fewer scan lines than this,
-  // that's a fold, and the same sheet goes on.
-  min_gap_lines: Count = 16,
-  // Says that no sheet is ever fed upside down, so a layout needn't be able to show that.
-  is_always_upright: Bool = false,
-}
 
 pub type Scan {
-  alignment: Alignment,
-  dust: Dust,
-  // The page's sides, when both of the paper's edges were last seen.
-  edges: Extent = Extent { left: 0, right: 0 },
-  // Whether both edges have been seen since the last row.
-  has_seen_edges: Bool = false,
-  // Lines count from the first that showed both edges, so the paper's top may be before line 0.
+  pub readonly paper: Paper,
+  // Lines count from the first that showed both of the paper's edges.
   lines: Size = 0,
-  top: Sighting,
-  foot: Sighting,
-  // For how many lines running the paper has been out of view, and the line where it last came
-  // back.
-  pub readonly gap: Size = 0,
-  resumed_at: Size? = none,
-  // The last line that showed both edges, and the last lines that didn't before they came back. A
-  // tilted fold may only hide one at a time.
-  whole_at: Size = 0,
-  fold: Lines? = none,
   clock: RowClock,
   drift: Drift,
   // The drift up to the last row that could be read. Later bars may have the wrong partners.
@@ -72,16 +42,13 @@ pub fn Scan.new(extent: Extent, before: [u8], layout: Layout) -> Scan {
   claim every options: Options { result.is_sound(layout, options) }
   claim every history: History { result.is_remembered_by(history, layout) }
   claim every lines: Width { result.keeps_little(layout, lines) }
-  claim result.papers.is_empty() and result.gap == 0
+  claim result.papers.is_empty() and result.paper.gap() == 0
 
   // The bars are kept to place the grid, if the sheet is rejected.
   clock = RowClock.new(if layout.grid is none { 0 } else { layout.rows })
-  (top, drift) = (Sighting { line: 0, extent }, Drift.new())
+  drift = Drift.new()
   Scan {
-    alignment: Alignment.new(layout),
-    dust: Dust.new(before, layout),
-    top,
-    foot: top,
+    paper: Paper.new(extent, before, layout),
     clock,
     drift,
     drift_before_fault: drift,
@@ -132,14 +99,14 @@ pub spec fn Scan.is_remembered_by(self, history: History, layout: Layout) -> Boo
 
 pub spec fn Scan.keeps_little(self, layout: Layout, max_row_lines: Int) -> Bool {
   @rows.keeps_little(layout, max_row_lines)
-    and @dust.sensors() == layout.sensors
+    and @paper.dust.sensors() == layout.sensors
     and max(@clock.left.rows_to_keep, @clock.right.rows_to_keep) <= layout.rows
     and max(@clock.left.kept.size, @clock.right.kept.size) <= 2 * layout.rows
 }
 
 // What a line adds to `papers`. It's nothing until both of the paper's edges have been seen.
 pub spec fn Scan.views_in(self, line: [u8], layout: Layout) -> [List<u8>] {
-  if @alignment.sides is none { [] } else { [@alignment.view_of(line, layout)] }
+  if @paper.alignment.sides is none { [] } else { [@paper.alignment.view_of(line, layout)] }
 }
 
 // Takes the sheet's next scan line, in which the paper was found at `extent`, or was out of view.
@@ -163,47 +130,32 @@ pub fn Scan.add_line(
   // No later trouble changes or loses what the grid's columns were found to hold.
   claim (old @rows.digits).is_empty() or @rows.digits == old @rows.digits
   claim @papers == old @papers + @views_in(line, layout)
-  claim @gap == if extent is none { old @gap + 1 } else { 0 }
+  claim @paper.gap() == if extent is none { old @paper.gap() + 1 } else { 0 }
 
-  @dust.add_line(line, is_in_view: extent is not none)
-  if extent is some(in_view) { @follow_paper(line, in_view, layout) } else { @gap += 1 }
-  if @alignment.sides is none { @top.line -= 1 }
-  page = @alignment.page(layout) else return
+  @paper.add_line(@lines, line, extent, layout)
+  page = @paper.alignment.page(layout) else return
 
   // Most pages are read where they are, and not copied.
   is_in_place = is_as_printed(page, layout)
-  squeezed = if is_in_place { List<u8>() } else { @alignment.squeezed(line, layout) }
-  paper = if is_in_place { line[page.left..page.right] } else { squeezed[..] }
+  squeezed = if is_in_place { List<u8>() } else { @paper.alignment.squeezed(line, layout) }
+  view = if is_in_place { line[page.left..page.right] } else { squeezed[..] }
   var tracks = [u32(0); 2]
-  sum_darkness(paper, [layout.left_bar, layout.right_bar], layout.bar_width, edit tracks)
+  sum_darkness(view, [layout.left_bar, layout.right_bar], layout.bar_width, edit tracks)
   (left, right) = (u8(tracks[0] / layout.bar_width), u8(tracks[1] / layout.bar_width))
 
   // In a gap, the tracks see a fold, or perhaps the next sheet's corner, and neither makes a bar.
   if extent is not none
       and @clock.step(@lines, left, right, options.min_bar_lines) is some(passage) {
-    @drift.add_row(@edges, passage.tilt())
+    @drift.add_row(@paper.edges, passage.tilt())
     if @fault is none and @rows.passages.size < layout.rows {
       @read_row(passage, layout, options.thresholds, history) catch fault { @fault = fault }
       if @fault is none { @drift_before_fault = @drift }
     }
   }
 
-  if @clock.is_in_row() { history.record(@lines, paper) }
-  @papers = proof_only(@papers + [paper])
+  if @clock.is_in_row() { history.record(@lines, view) }
+  @papers = proof_only(@papers + [view])
   @lines += 1
-}
-
-fn Scan.follow_paper(edit self, line: [u8], extent: Extent, layout: Layout) {
-  if @gap > 0 { @resumed_at = @lines }
-  @gap = 0
-  @foot = Sighting { line: @lines + 1, extent }
-  if @alignment.follow(line, extent, layout) {
-    @edges = @alignment.sides else panic("both edges have been seen")
-    @dust.add_place(@edges, layout)
-    @has_seen_edges = true
-    if @lines > @whole_at + 1 { @fold = Lines { start: @whole_at + 1, end: @lines } }
-    @whole_at = @lines
-  }
 }
 
 fn Scan.read_row(
@@ -215,11 +167,16 @@ fn Scan.read_row(
 ) fails Rejection {
   proved require @rows.can_take_more(layout, thresholds)
 
-  if not @has_seen_edges { fail :edges_lost }
-  if @resumed_at is some(line) and line >= passage.whole().start { fail :folded }
-  if passage.whole().size() > history.capacity { fail :stalled }
-  if not passage.can_follow(@rows.passages.last()) { fail :slipped }
-  @has_seen_edges = false
+  (lines, previous) = (passage.whole(), @rows.passages.last())
+
+  // The paper's whole width has to show between the end of one row and the end of the next.
+  if previous is some(row) and @paper.edges_lost_for() >= lines.end - row.whole().end {
+    fail :edges_lost
+  }
+
+  if @paper.has_reappeared_since(lines.start) { fail :folded }
+  if lines.size() > history.capacity { fail :stalled }
+  if not passage.can_follow(previous) { fail :slipped }
   @rows.add(history.row(passage), layout, thresholds, edit @firmness)
 }
 
@@ -230,7 +187,7 @@ pub fn Scan.outcome(self, layout: Layout) -> Outcome {
   claim if not is_count_right { result is :rejected(_) }
   claim (result is :read(_))
     == (is_count_right
-      and @alignment.sides is not none
+      and @paper.alignment.sides is not none
       and @error(layout) <= @firmness
       and @clock.is_in_step
       and @fault is none
@@ -245,11 +202,11 @@ pub fn Scan.outcome(self, layout: Layout) -> Outcome {
       and @has_candidate(reading, layout)
   }
 
-  if @alignment.sides is none { return :rejected(:edges_lost) }
+  if @paper.alignment.sides is none { return :rejected(:edges_lost) }
 
   // Feeding it again won't help, whatever else is wrong with it.
   is_in_doubt = @error(layout) > @firmness
-  if is_in_doubt and @dust.error(layout) > 0 { return :rejected(:dirty_sensors) }
+  if is_in_doubt and @paper.dust.error(layout) > 0 { return :rejected(:dirty_sensors) }
   bars = BarCounts { left: @clock.left.bars, right: @clock.right.bars }
   if bars.left != layout.rows or bars.right != layout.rows {
     return :rejected(:wrong_bar_count(bars))
@@ -259,7 +216,7 @@ pub fn Scan.outcome(self, layout: Layout) -> Outcome {
   if @fault is some(fault) { return :rejected(fault) }
   if not @drift.agrees_with_bars(layout) { return :rejected(:false_tilt) }
   if is_in_doubt {
-    return :rejected(if @alignment.error(layout) > 0 { :edges_lost } else { :slipped })
+    return :rejected(if @paper.alignment.error(layout) > 0 { :edges_lost } else { :slipped })
   }
 
   if @margin_fault(layout) is some(fault) { return :rejected(fault) }
@@ -273,7 +230,7 @@ pub fn Scan.outcome(self, layout: Layout) -> Outcome {
 // How far out a bubble's darkness may be, beyond what its bounds allow for. A page is only out of
 // place for part of a row, so that error has room for the blur in it.
 fn Scan.error(self, layout: Layout) -> Int {
-  max(@drift_before_fault.blur(layout), @alignment.error(layout)) + @dust.error(layout)
+  max(@drift_before_fault.blur(layout), @paper.alignment.error(layout)) + @paper.dust.error(layout)
 }
 
 // Questions count down one block and then the next, and a grid's ten rows hold none.
@@ -312,10 +269,16 @@ spec fn Scan.has_number(self, number: Text, layout: Layout) -> Bool {
 fn Scan.has_grid_in_place(self, layout: Layout) -> Bool {
   (left, right) = (@clock.left, @clock.right)
   (top, foot) = @ends(layout)
-  outline = Outline { left: left.kept, right: right.kept, top, foot, fold: @fold }
+  outline = Outline {
+    left: left.kept,
+    right: right.kept,
+    top,
+    foot,
+    fold: @paper.last_fold_at_edges(),
+  }
 
   // If the paper is still in view, the input ended before its foot.
-  @gap > 0
+  @paper.gap() > 0
     and left.kept.size == left.bars
     and right.kept.size == right.bars
     and @drift_before_fault.agrees_with_bars(layout)
@@ -324,8 +287,8 @@ fn Scan.has_grid_in_place(self, layout: Layout) -> Bool {
 }
 
 fn Scan.ends(self, layout: Layout) -> (End, End) {
-  top = End { seen: @top, edges: @drift.first, margin: layout.top_margin }
-  foot = End { seen: @foot, edges: @drift.last, margin: layout.bottom_margin }
+  top = End { seen: @paper.top, edges: @drift.first, margin: layout.top_margin }
+  foot = End { seen: @paper.foot, edges: @drift.last, margin: layout.bottom_margin }
   (top, foot)
 }
 
@@ -338,7 +301,7 @@ fn Scan.margin_fault(self, layout: Layout) -> Rejection? {
 
     // What seemed a fold may have been the gap beside another sheet, which showed no bars.
     is_far_too_long = margin.surplus() > F64(layout.top_margin + layout.bottom_margin)
-    if @resumed_at is not none and is_far_too_long { return :folded }
+    if @paper.has_reappeared_since(0) and is_far_too_long { return :folded }
   }
 
   none
