@@ -13,7 +13,9 @@ import ./core/line { Extent, count_light, find_paper, is_light_at }
 import ./core/marks
 import ./core/options
 import ./core/report
+import ./core/salvage { bears_out_number, rejected_number }
 import ./core/scan { Scan }
+import ./core/verdict { bears_out, outcome_of }
 
 pub type Layout = layout.Layout
 pub type LayoutError = layout.LayoutError
@@ -73,10 +75,10 @@ spec fn Reader.has_reported(self, sheets: [Sheet], first: Int) -> Bool {
   first + sheets.size == @finished.size and every at, sheet in sheets {
     sheet.number == first + at
       and @finished.get(first + at) is some(scan)
-      and scan.bears_out(sheet.outcome, @layout, @options)
+      and bears_out(scan, sheet.outcome, @layout, @options)
       and match sheet.outcome {
         :read(_) => sheet.rejected_candidate is none
-        :rejected(_) => scan.bears_out_number(sheet.rejected_candidate, @layout, @options)
+        :rejected(_) => bears_out_number(scan, sheet.rejected_candidate, @layout, @options)
       }
   }
 }
@@ -146,10 +148,10 @@ pub fn Reader.finish(take self) -> Sheet? {
     sheet.number == old @sheets_done
       and sheet.outcome is :rejected(:cut_off)
       and old @current is some(scan)
-      and scan.bears_out_number(sheet.rejected_candidate, old @layout, old @options)
+      and bears_out_number(scan, sheet.rejected_candidate, old @layout, old @options)
   }
 
-  rejected_candidate = (try @current).rejected_candidate(@layout)
+  rejected_candidate = rejected_number(try @current, @layout)
   Sheet { number: @sheets_done, outcome: :rejected(:cut_off), rejected_candidate }
 }
 
@@ -215,10 +217,10 @@ fn Reader.add_line(edit self, line: [u8], edit sheets: List<Sheet>) {
     and ((sheet.paper.gap() == 0 and not is_dust) or 4 * count_light(line) >= @layout.paper_width)
   sheet.add_line(line, if is_in_view { extent } else { none }, @layout, @options, edit @history)
   if sheet.paper.gap() == @options.min_gap_lines {
-    outcome = sheet.outcome(@layout)
-    prove sheet.bears_out(outcome, @layout, @options)
+    outcome = outcome_of(sheet, @layout)
+    prove bears_out(sheet, outcome, @layout, @options)
     rejected_candidate = if outcome is :rejected(_) {
-      sheet.rejected_candidate(@layout)
+      rejected_number(sheet, @layout)
     } else {
       none
     }

@@ -67,7 +67,10 @@ pub fn Paper.gap(self) -> Size { @any_part.hidden_for }
 // For how many lines running it hasn't shown both edges.
 pub fn Paper.edges_lost_for(self) -> Size { @both_edges.hidden_for }
 
-// Whether it came back from a fold that hid all of it, in this line or a later one.
+// Whether it ever came back from a fold that hid all of it.
+pub fn Paper.has_reappeared(self) -> Bool { @any_part.last_fold is not none }
+
+// Whether it did so in this line or a later one.
 pub fn Paper.has_reappeared_since(self, line: Size) -> Bool {
   @any_part.last_fold is some(fold) and fold.end >= line
 }

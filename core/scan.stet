@@ -1,18 +1,17 @@
-// One sheet on its way past the sensors.
+// Reads the rows of one sheet, on its way past the sensors. Once it has gone by, verdict.stet
+// judges it, and salvage.stet finds its number if it's rejected.
 
 import ./alignment { is_as_printed }
-import ./candidate { Candidate, identify }
 import ./clock { RowClock }
 import ./drift { Drift }
 import ./history { History, darkness_in }
 import ./layout { Layout, Width }
 import ./line { Extent, sum_darkness }
 import ./margins { End }
-import ./marks { Answer, Thresholds }
+import ./marks { Thresholds }
 import ./options { Options }
 import ./paper { Paper }
-import ./placing { Outline }
-import ./report { BarCounts, Outcome, Reading, Rejection }
+import ./report { Rejection }
 import ./row { Row }
 import ./rows { Rows }
 import ./timing { Passage }
@@ -21,16 +20,16 @@ pub type Scan {
   pub readonly paper: Paper,
   // Lines count from the first that showed both of the paper's edges.
   lines: Size = 0,
-  clock: RowClock,
-  drift: Drift,
+  pub readonly clock: RowClock,
+  pub readonly drift: Drift,
   // The drift up to the last row that could be read. Later bars may have the wrong partners.
-  drift_before_fault: Drift,
-  rows: Rows,
+  pub readonly drift_before_fault: Drift,
+  pub readonly rows: Rows,
   // How much further out every bubble's darkness could be, before an answer or a column so far was
   // in doubt. It's for errors that aren't known until the sheet has gone by.
-  firmness: Int = 255,
+  pub readonly firmness: Int = 255,
   // The first reason why a row couldn't be read. No later row is read, but bars are still counted.
-  fault: Rejection? = none,
+  pub readonly fault: Rejection? = none,
   // For proofs, each line's view of the paper.
   pub readonly papers: ProofOnly<List<List<u8>>> = proof_only([]),
 }
@@ -72,7 +71,7 @@ pub spec fn Scan.is_sound(self, layout: Layout, options: Options) -> Bool {
 }
 
 // The nth row is what this sheet's paper showed while the nth bar of each edge went by.
-spec fn Scan.has_own_rows(self, layout: Layout) -> Bool {
+pub spec fn Scan.has_own_rows(self, layout: Layout) -> Bool {
   every at, row in @rows.added {
     @clock.has_pair(at, row.passage) and is_view_of(row, @papers, layout)
   }
@@ -180,163 +179,15 @@ fn Scan.read_row(
   @rows.add(history.row(passage), layout, thresholds, edit @firmness)
 }
 
-// The verdict on a sheet that has gone by.
-pub fn Scan.outcome(self, layout: Layout) -> Outcome {
-  spec is_count_right = @clock.left.bars == layout.rows and @clock.right.bars == layout.rows
-
-  claim if not is_count_right { result is :rejected(_) }
-  claim (result is :read(_))
-    == (is_count_right
-      and @paper.alignment.sides is not none
-      and @error(layout) <= @firmness
-      and @clock.is_in_step
-      and @fault is none
-      and @drift.agrees_with_bars(layout)
-      and @margin_fault(layout) is none)
-
-  // No bar of a sheet that's read was left without a partner, and each question gets the answer
-  // from its own row and block.
-  claim if result is :read(reading) {
-    @clock.rows == layout.rows
-      and @has_answers(reading.answers, layout)
-      and @has_candidate(reading, layout)
-  }
-
-  if @paper.alignment.sides is none { return :rejected(:edges_lost) }
-
-  // Feeding it again won't help, whatever else is wrong with it.
-  is_in_doubt = @error(layout) > @firmness
-  if is_in_doubt and @paper.dust.error(layout) > 0 { return :rejected(:dirty_sensors) }
-  bars = BarCounts { left: @clock.left.bars, right: @clock.right.bars }
-  if bars.left != layout.rows or bars.right != layout.rows {
-    return :rejected(:wrong_bar_count(bars))
-  }
-
-  if not @clock.is_in_step { return :rejected(:out_of_step) }
-  if @fault is some(fault) { return :rejected(fault) }
-  if not @drift.agrees_with_bars(layout) { return :rejected(:false_tilt) }
-  if is_in_doubt {
-    return :rejected(if @paper.alignment.error(layout) > 0 { :edges_lost } else { :slipped })
-  }
-
-  if @margin_fault(layout) is some(fault) { return :rejected(fault) }
-  (first, rows) = (layout.grid_rows(), layout.question_rows())
-  answers =
-    List.filled_by(rows * layout.blocks.size, at => @rows.answers[first + at % rows][at / rows])
-  candidate = layout.grid.map(grid => identify(@rows.digits, grid.has_check_digit))
-  :read(Reading.new(answers, candidate))
-}
-
 // How far out a bubble's darkness may be, beyond what its bounds allow for. A page is only out of
 // place for part of a row, so that error has room for the blur in it.
-fn Scan.error(self, layout: Layout) -> Int {
+pub fn Scan.error(self, layout: Layout) -> Int {
   max(@drift_before_fault.blur(layout), @paper.alignment.error(layout)) + @paper.dust.error(layout)
 }
 
-// Questions count down one block and then the next, and a grid's ten rows hold none.
-spec fn Scan.has_answers(self, answers: [Answer], layout: Layout) -> Bool {
-  first = if layout.grid is none { 0 } else { 10 }
-  rows = layout.rows - first
-  answers.size == rows * layout.blocks.size and every question, answer in answers {
-    (@rows.answers.get(first + question % rows) else []).get(question / rows) == answer
-  }
-}
-
-// Only a sheet with a grid has a verdict, and that's on its own columns.
-spec fn Scan.has_candidate(self, reading: Reading, layout: Layout) -> Bool {
-  grid = layout.grid else return reading.candidate is none
-  reading.candidate is some(verdict) and verdict.is_verdict_on(@rows.digits, grid.has_check_digit)
-}
-
-// Whose sheet it is, if it's rejected and its grid can still be trusted.
-pub fn Scan.rejected_candidate(self, layout: Layout) -> Text? {
-  // It's the number that the sheet would have if it were read, unless the grid may have moved.
-  claim if result is some(number) { @has_number(number, layout) and @has_grid_in_place(layout) }
-  claim every number: Text {
-    if @has_number(number, layout) and @has_grid_in_place(layout) { result is not none }
-  }
-
-  grid = try layout.grid
-  :number(number) = identify(@rows.digits, grid.has_check_digit) else return none
-  if @has_grid_in_place(layout) { number } else { none }
-}
-
-spec fn Scan.has_number(self, number: Text, layout: Layout) -> Bool {
-  layout.grid is some(grid)
-    and Candidate.number(number).is_verdict_on(@rows.digits, grid.has_check_digit)
-}
-
-fn Scan.has_grid_in_place(self, layout: Layout) -> Bool {
-  (left, right) = (@clock.left, @clock.right)
-  (top, foot) = @ends(layout)
-  outline = Outline {
-    left: left.kept,
-    right: right.kept,
-    top,
-    foot,
-    fold: @paper.last_fold_at_edges(),
-  }
-
-  // If the paper is still in view, the input ended before its foot.
-  @paper.gap() > 0
-    and left.kept.size == left.bars
-    and right.kept.size == right.bars
-    and @drift_before_fault.agrees_with_bars(layout)
-    and @error(layout) <= @firmness
-    and outline.has_grid_in_place(layout, @rows.sped_up.has(0))
-}
-
-fn Scan.ends(self, layout: Layout) -> (End, End) {
+// The paper's top and its foot, which its margins are measured from.
+pub fn Scan.ends(self, layout: Layout) -> (End, End) {
   top = End { seen: @paper.top, edges: @drift.first, margin: layout.top_margin }
   foot = End { seen: @paper.foot, edges: @drift.last, margin: layout.bottom_margin }
   (top, foot)
-}
-
-fn Scan.margin_fault(self, layout: Layout) -> Rejection? {
-  (top, foot) = @ends(layout)
-  (above, below) = margins.measure(top, foot, @rows.passages, layout)
-  for (row, margin) in [(0, above), (layout.rows - 1, below)] {
-    if margin.is_too_short(layout) { return :short_margin }
-    if margin.may_be_rubbed(layout) and @rows.sped_up.has(Size(row)) { return :slipped }
-
-    // What seemed a fold may have been the gap beside another sheet, which showed no bars.
-    is_far_too_long = margin.surplus() > F64(layout.top_margin + layout.bottom_margin)
-    if @paper.has_reappeared_since(0) and is_far_too_long { return :folded }
-  }
-
-  none
-}
-
-// Whether a verdict is this sheet's. If it's a reading, then each edge had a bar for every row, and
-// each answer was decided beyond doubt, from the question's own row and block on this sheet. So
-// was each digit, from its own column.
-pub spec fn Scan.bears_out(self, outcome: Outcome, layout: Layout, options: Options) -> Bool {
-  @outcome(layout) returns _
-    and outcome == @outcome(layout)
-    and if outcome is :read(reading) {
-      @clock.left.bars == layout.rows
-        and @clock.right.bars == layout.rows
-        and @rows.answers.size == layout.rows
-        and @rows.is_sound(layout, options.thresholds)
-        and @rows.digits.size == layout.grid_columns()
-        and @has_own_rows(layout)
-        and @has_answers(reading.answers, layout)
-        and @has_candidate(reading, layout)
-    } else {
-      true
-    }
-}
-
-// Whether a rejected sheet's number is its own. If it has one, each digit was decided beyond doubt,
-// from its own column in the first ten rows that went by, and any check has passed.
-pub spec fn Scan.bears_out_number(self, given: Text?, layout: Layout, options: Options) -> Bool {
-  @rejected_candidate(layout) returns _
-    and given == @rejected_candidate(layout)
-    and if given is some(number) {
-      @has_number(number, layout)
-        and @rows.has_sound_digits(layout, options.thresholds)
-        and @has_own_rows(layout)
-    } else {
-      true
-    }
 }

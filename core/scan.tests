@@ -1,6 +1,8 @@
 import ../simulator { Feed, Page, Side, Stall, ink_brightness, paper_brightness }
 import ../tests/feeding { read }
+import ./report { BarCounts, Outcome }
 import ./samples { answered_page, small_layout, small_page, usual_reading }
+import ./verdict { outcome_of }
 
 fn page_with_margins(margin: Width) -> Page {
   Page.new(Layout { ..small_layout(), top_margin: margin, bottom_margin: margin })
@@ -117,5 +119,5 @@ test "an endless sheet needs no more memory, and its bars are all counted" {
 
   expect scan.rows.answers.size == 6 and scan.rows.passages.size == 6
   expect scan.rows.waiting.is_empty() and scan.rows.latest is none
-  expect scan.outcome(layout) == miscounted(1000, 1000)
+  expect outcome_of(scan, layout) == miscounted(1000, 1000)
 }
