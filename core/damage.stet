@@ -25,13 +25,13 @@ pub type Damage =
 // row's bars are sound, as far as their timing can show.
 //
 // If an end row's bar and its gap are both a little short, the paper sped up, or else the bar is
-// rubbed at its outer end and smudged at its inner one. That would make the margin too long, so
-// `trusts_margin` rules it out.
+// rubbed at its outer end and smudged at its inner one. `assumes_speed_up` rules the damage
+// out, and leaves it to the caller to check the margin, which that would make too long.
 pub fn find_damage(
   sheet: [Passage],
   row: Size,
   layout: Layout,
-  trusts_margin: Bool = false,
+  assumes_speed_up: Bool = false,
 ) -> Damage? {
   (rows, at) = (around(sheet, row, reach), min(row, reach))
   if is_squeezed_in(rows, at, layout) { return :certain }
@@ -45,12 +45,9 @@ pub fn find_damage(
   }
 
   (near, own) = (around(sheet, row, horizon), min(row, horizon))
-  found = shortfalls(near, own, layout)
+  found = shortfalls(near, own, layout, assumes_speed_up)
   if found.any(shortfall => shortfall.is_made_up()) { return :certain }
-  var shares = found.filter_map(shortfall => {
-    if trusts_margin { shortfall.if_sped_up else shortfall.hidden } else { shortfall.hidden }
-  })
-
+  var shares = found.filter_map(shortfall => shortfall.hidden)
   if share_skipped_between(near, own) is some(share) { shares.push(share) }
   :may_hide(try shares.max_by(share => share))
 }
@@ -144,27 +141,44 @@ fn has_false_lag(row: Passage, others: [Passage], is_left_first: Bool) -> Bool {
 
 // A bar, or a gap beside it, was clearly too quick. These are the lines that the bar and its gaps
 // lost and gained, and the share of the row that may have gone unmeasured.
-type Shortfall {
-  lost: F64,
-  gained: F64,
-  hidden: F64?,
-  // That share, in an end row, if a speed-up of no more than a quarter would explain it.
-  if_sped_up: F64? = none,
-}
+type Shortfall { lost: F64, gained: F64, hidden: F64? }
 
 // A lurch gains nothing, or a line by rounding. Damage gains all that it lost, but rounding may
 // hide some of that.
 fn Shortfall.is_made_up(self) -> Bool { @gained > 1.0 and @gained >= @lost / 2.0 - 1.0 }
 
-fn shortfalls(rows: [Passage], at: Size, layout: Layout) -> List<Shortfall> {
+fn shortfalls(
+  rows: [Passage],
+  at: Size,
+  layout: Layout,
+  assumes_speed_up: Bool,
+) -> List<Shortfall> {
   left = Edge.new(rows.map(row => row.left), layout)
   right = Edge.new(rows.map(row => row.right), layout)
-  shortfalls_on(left.times, around(right.times, 2 * at, 2 * reach), 2 * at, layout)
-    + shortfalls_on(right.times, around(left.times, 2 * at, 2 * reach), 2 * at, layout)
+  shortfalls_on(
+    left.times,
+    around(right.times, 2 * at, 2 * reach),
+    2 * at,
+    layout,
+    assumes_speed_up,
+  )
+    + shortfalls_on(
+      right.times,
+      around(left.times, 2 * at, 2 * reach),
+      2 * at,
+      layout,
+      assumes_speed_up,
+    )
 }
 
 // `bar` is the row's place among an edge's times. `opposite` has the other edge's, within reach.
-fn shortfalls_on(times: [F64], opposite: [F64], bar: Size, layout: Layout) -> List<Shortfall> {
+fn shortfalls_on(
+  times: [F64],
+  opposite: [F64],
+  bar: Size,
+  layout: Layout,
+  assumes_speed_up: Bool,
+) -> List<Shortfall> {
   (first, end) = (max(bar - 1, 0), min(bar + 2, times.size))
   quickest = least(times[first..end])
 
@@ -186,8 +200,10 @@ fn shortfalls_on(times: [F64], opposite: [F64], bar: Size, layout: Layout) -> Li
       return Shortfall { lost, gained, hidden: share_skipped(times, bar, usual) }
     }
 
-    if_sped_up = if quickest + 1.0 >= usual / 1.25 { 1.0 - quickest / usual } else { none }
-    Shortfall { lost, gained, hidden: min(lost / usual, 1.0), if_sped_up }
+    // Only a speed-up of no more than a quarter is assumed.
+    is_speed_up = assumes_speed_up and quickest + 1.0 >= usual / 1.25
+    hidden = if is_speed_up { 1.0 - quickest / usual } else { min(lost / usual, 1.0) }
+    Shortfall { lost, gained, hidden }
   })
 }
 

@@ -1,47 +1,45 @@
 // The number grid, whose columns are questions with a bubble in each of ten rows.
 
 import ./damage { find_damage }
+import ./decision { Decision }
 import ./layout { Layout, digit_rows }
-import ./marks { Answer, Bounds, Thresholds, decide_within, firmness_of }
+import ./marks { Answer, Bounds, Thresholds }
 import ./row { allow_for, is_sure }
 import ./timing { Passage }
 
-// What each column holds, or none if a slip or a damaged bar leaves any of them in doubt. It takes
-// the bounds of the grid's bubbles, row by row, and what `find_damage` needs for those rows. It
-// lowers `firmness` to that of each column.
+// What each column holds. It takes the bounds of the grid's bubbles, row by row, and what
+// `find_damage` needs for those rows.
 pub fn decide_grid(
   measured: [List<Bounds>],
   sheet: [Passage],
   layout: Layout,
   thresholds: Thresholds,
-  edit firmness: Int,
-  trusts_margin: Bool = false,
-) -> List<Answer>? {
+  assumes_speed_up: Bool,
+) -> Decision {
   proved require every bubbles in measured { bubbles.size == layout.grid_columns() }
-  claim if result is some(columns) {
-    are_decided(columns, measured, sheet, layout, thresholds, trusts_margin)
+  claim if result.answers is some(columns) {
+    are_decided(columns, measured, sheet, layout, thresholds, assumes_speed_up)
   }
 
   var rows = List<List<Bounds>>()
   for digit in 0..digit_rows {
     invariant rows.size == digit and every done, bubbles in rows {
       bubbles.size == layout.grid_columns()
-        and bubbles == in_row(done, measured, sheet, layout, trusts_margin)
+        and bubbles == in_row(done, measured, sheet, layout, assumes_speed_up)
     }
 
-    rows.push(try allow_for(find_damage(sheet, digit, layout, trusts_margin), measured[digit]))
+    damage = find_damage(sheet, digit, layout, assumes_speed_up)
+    rows.push(allow_for(damage, measured[digit]) else return Decision { answers: none })
   }
 
-  var columns = List<Answer>()
+  var decision = Decision { answers: [] }
   for column in 0..layout.grid_columns() {
     bubbles = rows.map(row => row[column])
-    prove bubbles == in_column(column, measured, sheet, layout, trusts_margin)
-    answer = try decide_within(bubbles, thresholds)
-    firmness = min(firmness, firmness_of(answer, bubbles, thresholds))
-    columns.push(answer)
+    prove bubbles == in_column(column, measured, sheet, layout, assumes_speed_up)
+    decision.add(bubbles, thresholds)
   }
 
-  columns
+  decision
 }
 
 // Whether no row's bars are certainly damaged, and each column is beyond doubt, and comes from that
@@ -52,14 +50,14 @@ pub spec fn are_decided(
   sheet: [Passage],
   layout: Layout,
   thresholds: Thresholds,
-  trusts_margin: Bool,
+  assumes_speed_up: Bool,
 ) -> Bool {
   columns.size == layout.grid_columns()
     and (every digit in 0..10 {
-      in_row(digit, measured, sheet, layout, trusts_margin).size == columns.size
+      in_row(digit, measured, sheet, layout, assumes_speed_up).size == columns.size
     })
     and every column, answer in columns {
-      is_sure(answer, in_column(column, measured, sheet, layout, trusts_margin), thresholds)
+      is_sure(answer, in_column(column, measured, sheet, layout, assumes_speed_up), thresholds)
     }
 }
 
@@ -68,10 +66,10 @@ spec fn in_column(
   measured: [List<Bounds>],
   sheet: [Passage],
   layout: Layout,
-  trusts_margin: Bool,
+  assumes_speed_up: Bool,
 ) -> [Bounds] {
   range_list(0, 10).map(digit => {
-    in_row(digit, measured, sheet, layout, trusts_margin).get(column)
+    in_row(digit, measured, sheet, layout, assumes_speed_up).get(column)
       else Bounds { low: 0, high: 255 }
   })
 }
@@ -82,12 +80,12 @@ spec fn in_row(
   measured: [List<Bounds>],
   sheet: [Passage],
   layout: Layout,
-  trusts_margin: Bool,
+  assumes_speed_up: Bool,
 ) -> [Bounds] {
   if measured.get(digit) is some(bounds)
-      and find_damage(sheet, digit, layout, trusts_margin) returns _
-      and allow_for(find_damage(sheet, digit, layout, trusts_margin), bounds) returns _
-      and allow_for(find_damage(sheet, digit, layout, trusts_margin), bounds) is some(bubbles) {
+      and find_damage(sheet, digit, layout, assumes_speed_up) returns _
+      and allow_for(find_damage(sheet, digit, layout, assumes_speed_up), bounds) returns _
+      and allow_for(find_damage(sheet, digit, layout, assumes_speed_up), bounds) is some(bubbles) {
     bubbles
   } else {
     []

@@ -21,8 +21,8 @@ pub data Outline {
   fold: Fold?,
 }
 
-// `trusts_margin` says that the digits only hold if the first row isn't rubbed.
-pub fn Outline.has_grid_in_place(self, layout: Layout, trusts_margin: Bool) -> Bool {
+// `assumes_speed_up` says that the digits only hold if the first row sped up, and isn't rubbed.
+pub fn Outline.has_grid_in_place(self, layout: Layout, assumes_speed_up: Bool) -> Bool {
   (left, right) = (@true_bars(@left, layout), @true_bars(@right, layout))
   rows =
     List.filled_by(min(left.size, right.size), at => Passage { left: left[at], right: right[at] })
@@ -31,7 +31,7 @@ pub fn Outline.has_grid_in_place(self, layout: Layout, trusts_margin: Bool) -> B
 
   // A false bar that wasn't found below the grid may be above it.
   if max(left.size, right.size) > layout.rows or above.is_too_short(layout) { return false }
-  if trusts_margin and above.may_be_rubbed(layout) { return false }
+  if assumes_speed_up and above.may_be_rubbed(layout) { return false }
 
   // Without the paper's foot, the count says nothing, and only that shows a lurch over a whole row.
   if below.is_too_short(layout) { return false }

@@ -1,8 +1,9 @@
 // One row of bubbles, as the sensors saw it.
 
 import ./damage { Damage }
+import ./decision { Decision }
 import ./layout { Layout, Width }
-import ./marks { Answer, Bounds, Darkness, Thresholds, decide_within, firmness_of, rounded_down }
+import ./marks { Answer, Bounds, Darkness, Thresholds, decide_within, rounded_down }
 import ./pace { Pace, find_slip }
 import ./slip
 import ./timing { Passage, Span }
@@ -38,39 +39,35 @@ pub fn Row.measure(self, before: Passage?, after: Passage?, layout: Layout) -> L
   }
 }
 
-// The answer for each block, or none if a slip or a damaged bar leaves any of them in doubt. It
-// lowers `firmness` to that of each answer.
+// The answer for each block.
 pub fn decide_row(
   take measured: List<Bounds>,
   damage: Damage?,
   layout: Layout,
   thresholds: Thresholds,
-  edit firmness: Int,
-) -> List<Answer>? {
+) -> Decision {
   proved require measured.size == layout.bubbles()
-  claim if result is some(answers) {
+  claim if result.answers is some(answers) {
     is_decided(answers, old measured, damage, layout, thresholds)
   }
 
-  // Nothing else makes it give up.
-  claim if result is none and allow_for(damage, old measured) is some(bubbles) {
+  // Only certain damage, or a question that's in doubt, makes it give up.
+  claim if result.answers is none and allow_for(damage, old measured) is some(bubbles) {
     any block in 0..layout.blocks.size {
       decide_within(in_block(bubbles, block, layout), thresholds) is none
     }
   }
 
-  bubbles = try allow_for(damage, measured)
-  var answers = List<Answer>()
+  bubbles = allow_for(damage, measured) else return Decision { answers: none }
+  var decision = Decision { answers: [] }
   for block in 0..layout.blocks.size {
     first = block * layout.choices
     choices = bubbles[first..first + layout.choices]
     prove choices == in_block(bubbles, block, layout)
-    answer = try decide_within(choices, thresholds)
-    firmness = min(firmness, firmness_of(answer, choices, thresholds))
-    answers.push(answer)
+    decision.add(choices, thresholds)
   }
 
-  answers
+  decision
 }
 
 // Whether each block's answer is beyond doubt, and comes from that block's own bubbles.

@@ -5,6 +5,7 @@
 // together, when its last row's turn comes.
 
 import ./damage { find_damage, horizon, may_be_false }
+import ./decision { Decision, firmest, with_second_try }
 import ./grid { are_decided, decide_grid }
 import ./layout { Layout, digit_rows }
 import ./marks { Answer, Bounds, Thresholds }
@@ -23,9 +24,11 @@ pub type Rows {
   // The bounds of the grid's bubbles, row by row, and what its columns hold once it's decided.
   pub readonly grid: List<List<Bounds>> = [],
   pub readonly digits: List<Answer> = [],
-  // The end rows whose answers only hold if their margins aren't too long. That isn't known until
-  // the sheet has gone by.
-  pub readonly sped_up: List<Size> = [],
+  // What the answers and digits still depend on, which isn't known until the sheet has gone by.
+  // Dust, a trim and a tilt mustn't have moved any bubble's darkness by more than `firmness`, and
+  // the end rows that were assumed to have sped up mustn't have the margin of a rubbed one.
+  pub readonly firmness: Int = firmest,
+  assumed_speed_ups: List<Size> = [],
   // For proofs, every row that was added, and the bounds of each that was measured.
   pub readonly added: ProofOnly<List<Row>> = proof_only([]),
   measured: ProofOnly<List<List<Bounds>>> = proof_only([]),
@@ -59,8 +62,8 @@ pub spec fn Rows.has_sound_digits(self, layout: Layout, thresholds: Thresholds) 
 spec fn Rows.is_lined_up(self) -> Bool {
   @passages.size == @added.size
     and (every at, row in @added { @passages[at] == row.passage })
-    and @sped_up.size <= @answers.size <= @measured.size
-    and (every at in @sped_up { at < @answers.size })
+    and @assumed_speed_ups.size <= @answers.size <= @measured.size
+    and (every at in @assumed_speed_ups { at < @answers.size })
     and @waiting == @measured[@answers.size..]
     and @measured.size + Int(@latest is not none) == @added.size
     and (@latest is none or @latest == @added.last())
@@ -78,11 +81,11 @@ spec fn Rows.is_decided_right(self, at: Int, layout: Layout, thresholds: Thresho
   @answers.get(at) is some(answers)
     and @measured.get(at) is some(bounds)
     and @passages.slice(0, min(at + horizon + 1, layout.rows)) is some(known)
-    and find_damage(known, at, layout, @sped_up.has(at)) returns _
+    and find_damage(known, at, layout, @assumed_speed_ups.has(at)) returns _
     and is_decided(
       answers,
       bounds,
-      find_damage(known, at, layout, @sped_up.has(at)),
+      find_damage(known, at, layout, @assumed_speed_ups.has(at)),
       layout,
       thresholds,
     )
@@ -98,11 +101,11 @@ spec fn Rows.has_own_grid(self, layout: Layout) -> Bool {
 
 spec fn Rows.has_right_digits(self, layout: Layout, thresholds: Thresholds) -> Bool {
   if @grid.size < 10 {
-    return @digits.is_empty() and (layout.grid is none or @sped_up.is_empty())
+    return @digits.is_empty() and (layout.grid is none or @assumed_speed_ups.is_empty())
   }
 
   @passages.slice(0, min(10 + horizon, layout.rows)) is some(known)
-    and are_decided(@digits, @grid, known, layout, thresholds, @sped_up.has(0))
+    and are_decided(@digits, @grid, known, layout, thresholds, @assumed_speed_ups.has(0))
 }
 
 // How many rows have got to each stage.
@@ -125,7 +128,7 @@ pub spec fn Rows.keeps_little(self, layout: Layout, max_row_lines: Int) -> Bool 
     and @waiting.size <= 6
     and (every bounds in @waiting { bounds.size == layout.bubbles() })
     and @keeps_one_grid(layout)
-    and @sped_up.size <= @answers.size <= @passages.size <= layout.rows
+    and @assumed_speed_ups.size <= @answers.size <= @passages.size <= layout.rows
 }
 
 spec fn Rows.keeps_one_grid(self, layout: Layout) -> Bool {
@@ -146,15 +149,8 @@ pub fn Rows.new() -> Rows {
   Rows {}
 }
 
-// Takes the sheet's next row, and fails if that leaves an answer in doubt. It lowers `firmness` to
-// that of each answer and column that it decides.
-pub fn Rows.add(
-  edit self,
-  take row: Row,
-  layout: Layout,
-  thresholds: Thresholds,
-  edit firmness: Int,
-) fails Rejection {
+// Takes the sheet's next row, and fails if that leaves an answer in doubt.
+pub fn Rows.add(edit self, take row: Row, layout: Layout, thresholds: Thresholds) fails Rejection {
   proved require @can_take_more(layout, thresholds)
   claim @added == old @added + [old row] and @passages == old @passages + [old row.passage]
   claim if succeeds { @is_sound(layout, thresholds) and @is_up_to_date(layout) }
@@ -182,7 +178,7 @@ pub fn Rows.add(
     invariant @answers.size >= max(@passages.size - horizon - 1, 0)
       and (is_last or @answers.size <= max(@passages.size - horizon, 0))
 
-    @decide_next(layout, thresholds, edit firmness)
+    @decide_next(layout, thresholds)
   }
 }
 
@@ -194,8 +190,7 @@ fn Rows.measure_latest(edit self, layout: Layout) {
   @waiting.push(bounds)
 }
 
-fn Rows.decide_next(edit self, layout: Layout, thresholds: Thresholds, edit firmness: Int)
-    fails Rejection {
+fn Rows.decide_next(edit self, layout: Layout, thresholds: Thresholds) fails Rejection {
   proved require not @waiting.is_empty() and @waiting[0].size == layout.bubbles()
   proved require @is_sound(layout, thresholds)
   proved require @passages.size == min(@answers.size + horizon + 1, layout.rows)
@@ -206,7 +201,7 @@ fn Rows.decide_next(edit self, layout: Layout, thresholds: Thresholds, edit firm
   claim if fails { @has_sound_digits(layout, thresholds) }
   claim (old @digits).is_empty() or @digits == old @digits
   claim @waiting == (old @waiting)[1..] and @keeps_one_grid(layout)
-  claim @sped_up.size <= @answers.size <= @passages.size
+  claim @assumed_speed_ups.size <= @answers.size <= @passages.size
 
   (at, bounds) = (@answers.size, @waiting.remove(0))
 
@@ -215,35 +210,39 @@ fn Rows.decide_next(edit self, layout: Layout, thresholds: Thresholds, edit firm
   if at < layout.grid_rows() {
     @answers.push([])
     @grid.push(bounds.last_items(layout.grid_columns()))
-    if @grid.size == digit_rows { @decide_digits(layout, thresholds, edit firmness) }
+    if @grid.size == digit_rows { @decide_digits(layout, thresholds) }
     return
   }
 
-  if decide_row(bounds, find_damage(@passages, at, layout), layout, thresholds, edit firmness)
-      is some(answers) {
-    @answers.push(answers)
-    return
-  }
+  decision = with_second_try(assumes_speed_up => {
+    decide_row(bounds, find_damage(@passages, at, layout, assumes_speed_up), layout, thresholds)
+  })
 
-  damage = find_damage(@passages, at, layout, trusts_margin: true)
-  @answers.push(decide_row(bounds, damage, layout, thresholds, edit firmness) else fail :slipped)
-  @sped_up.push(at)
+  answers = @accept(decision, at)
+  @answers.push(answers)
   prove every done in layout.grid_rows()..at { @is_decided_right(done, layout, thresholds) }
   prove @is_decided_right(at, layout, thresholds)
   prove @has_right_digits(layout, thresholds)
 }
 
-fn Rows.decide_digits(edit self, layout: Layout, thresholds: Thresholds, edit firmness: Int)
-    fails Rejection {
+fn Rows.decide_digits(edit self, layout: Layout, thresholds: Thresholds) fails Rejection {
   proved require every bubbles in @grid { bubbles.size == layout.grid_columns() }
 
-  if decide_grid(@grid, @passages, layout, thresholds, edit firmness) is some(digits) {
-    @digits = digits
-    return
-  }
+  decision = with_second_try(assumes_speed_up => {
+    decide_grid(@grid, @passages, layout, thresholds, assumes_speed_up)
+  })
 
   // Of the grid's rows, only the first is beside a margin.
-  @digits = decide_grid(@grid, @passages, layout, thresholds, edit firmness, trusts_margin: true)
-    else fail :slipped
-  @sped_up.push(0)
+  @digits = @accept(decision, row: 0)
 }
+
+// Returns a decision's answers, and keeps what they depend on.
+fn Rows.accept(edit self, take decision: Decision, row: Size) -> List<Answer> fails Rejection {
+  @firmness = min(@firmness, decision.firmness)
+  answers = take decision.answers else fail :slipped
+  if decision.assumes_speed_up { @assumed_speed_ups.push(row) }
+  answers
+}
+
+// Whether a row's answers only hold if it sped up, and so if its margin isn't that of a rubbed row.
+pub fn Rows.assumes_speed_up(self, row: Size) -> Bool { @assumed_speed_ups.has(row) }

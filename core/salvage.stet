@@ -40,8 +40,8 @@ fn can_trust_grid(scan: Scan, layout: Layout) -> Bool {
     and left.kept.size == left.bars
     and right.kept.size == right.bars
     and scan.drift_before_fault.agrees_with_bars(layout)
-    and scan.error(layout) <= scan.firmness
-    and outline.has_grid_in_place(layout, scan.rows.sped_up.has(0))
+    and scan.error(layout) <= scan.rows.firmness
+    and outline.has_grid_in_place(layout, scan.rows.assumes_speed_up(0))
 }
 
 spec fn has_number(scan: Scan, number: Text, layout: Layout) -> Bool {

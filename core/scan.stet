@@ -25,9 +25,6 @@ pub type Scan {
   // The drift up to the last row that could be read. Later bars may have the wrong partners.
   pub readonly drift_before_fault: Drift,
   pub readonly rows: Rows,
-  // How much further out every bubble's darkness could be, before an answer or a column so far was
-  // in doubt. It's for errors that aren't known until the sheet has gone by.
-  pub readonly firmness: Int = 255,
   // The first reason why a row couldn't be read. No later row is read, but bars are still counted.
   pub readonly fault: Rejection? = none,
   // For proofs, each line's view of the paper.
@@ -176,7 +173,7 @@ fn Scan.read_row(
   if @paper.has_reappeared_since(lines.start) { fail :folded }
   if lines.size() > history.capacity { fail :stalled }
   if not passage.can_follow(previous) { fail :slipped }
-  @rows.add(history.row(passage), layout, thresholds, edit @firmness)
+  @rows.add(history.row(passage), layout, thresholds)
 }
 
 // How far out a bubble's darkness may be, beyond what its bounds allow for. A page is only out of

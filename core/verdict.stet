@@ -16,7 +16,7 @@ pub fn outcome_of(scan: Scan, layout: Layout) -> Outcome {
   claim (result is :read(_))
     == (is_count_right
       and scan.paper.alignment.sides is not none
-      and scan.error(layout) <= scan.firmness
+      and scan.error(layout) <= scan.rows.firmness
       and scan.clock.is_in_step
       and scan.fault is none
       and scan.drift.agrees_with_bars(layout)
@@ -33,7 +33,7 @@ pub fn outcome_of(scan: Scan, layout: Layout) -> Outcome {
   if scan.paper.alignment.sides is none { return :rejected(:edges_lost) }
 
   // Feeding it again won't help, whatever else is wrong with it.
-  is_in_doubt = scan.error(layout) > scan.firmness
+  is_in_doubt = scan.error(layout) > scan.rows.firmness
   if is_in_doubt and scan.paper.dust.error(layout) > 0 { return :rejected(:dirty_sensors) }
   bars = BarCounts { left: scan.clock.left.bars, right: scan.clock.right.bars }
   if bars.left != layout.rows or bars.right != layout.rows {
@@ -60,7 +60,7 @@ fn margin_fault(scan: Scan, layout: Layout) -> Rejection? {
   (above, below) = margins.measure(top, foot, scan.rows.passages, layout)
   for (row, margin) in [(0, above), (layout.rows - 1, below)] {
     if margin.is_too_short(layout) { return :short_margin }
-    if margin.may_be_rubbed(layout) and scan.rows.sped_up.has(Size(row)) { return :slipped }
+    if margin.may_be_rubbed(layout) and scan.rows.assumes_speed_up(Size(row)) { return :slipped }
 
     // What seemed a fold may have been the gap beside another sheet, which showed no bars.
     is_far_too_long = margin.surplus() > F64(layout.top_margin + layout.bottom_margin)
