@@ -2,17 +2,18 @@
 //
 // A stall or a lurch changes how long one stretch of paper takes. Damage moves the end of a bar, so
 // the bar loses what its gap gains, or gains what its gap loses.
+//
+// A row that's certainly false counts as damaged too. false_bars.stet judges that.
 
+import ./false_bars { is_squeezed_in }
 import ./layout { Layout }
+import ./neighbors { around, reach }
 import ./pace { Edge, least }
 import ./timing { Passage }
-import ./track
 
-// How many rows on each side of a row it's compared with.
-const reach = 3
-
-// Those rows may all be in the slow part of a swing, where the speed hardly changes. Then the paper
-// is as quick again within this many rows, so the row isn't taken for one whose bar is too short.
+// The rows within `reach` may all be in the slow part of a swing, where the speed hardly changes.
+// Then the paper is as quick again within this many rows, so the row isn't taken for one whose bar
+// is too short.
 pub const horizon = 6
 
 pub type Damage =
@@ -33,10 +34,10 @@ pub fn find_damage(
   layout: Layout,
   assumes_speed_up: Bool = false,
 ) -> Damage? {
-  (rows, at) = (around(sheet, row, reach), min(row, reach))
-  if is_squeezed_in(rows, at, layout) { return :certain }
+  if is_squeezed_in(sheet, row, layout) { return :certain }
 
   // Most lags differ only by rounding, and need no closer look.
+  (rows, at) = (around(sheet, row, reach), min(row, reach))
   (lowest, highest) = lag_range(rows)
   if highest - lowest >= 3 {
     // No slip changes which edge leads.
@@ -66,49 +67,6 @@ fn share_skipped_between(rows: [Passage], at: Size) -> F64? {
   skipped = usual - F64(rows[at].whole().size())
   if skipped < tolerance(usual) { return none }
   min(skipped / least(others.map(other => F64(min(other.left.size(), other.right.size())))), 1.0)
-}
-
-fn around<T>(items: [T], at: Size, distance: Size) -> [T] {
-  items[max(at - distance, 0)..min(at + distance + 1, items.size)]
-}
-
-// Whether a row is false, because those on each side of it are just one row apart. Equal stalls in
-// those could look the same, but would leave this bar as quick as its gaps, and the rest quick too.
-fn is_squeezed_in(rows: [Passage], at: Size, layout: Layout) -> Bool {
-  if at == 0 or at == rows.size - 1 { return false }
-  (before, bar, after) = (rows[at - 1].left, rows[at].left, rows[at + 1].left)
-  gap_size = F64(layout.row_pitch - layout.bar_height) / F64(layout.bar_height)
-  (before.size() - after.size()).abs() <= 2
-    and (F64(after.start - before.end) - gap_size * F64(before.size())).abs() <= 2.0 + gap_size
-    and F64(min(bar.start - before.end, after.start - bar.end)) < 0.75 * gap_size * F64(bar.size())
-    and rows.all(row => row.left == bar or 2 * row.left.size() > before.size())
-}
-
-// Whether a row may be a false pair between two rows.
-pub fn may_be_false(sheet: [Passage], row: Size, layout: Layout) -> Bool {
-  (rows, at) = (around(sheet, row, reach), min(row, reach))
-  may_split_a_gap(rows.map(near => near.left), at, layout)
-}
-
-// Whether an edge's bar may be a false one, which cut a gap into a bar and two slivers. One of the
-// three may hold a stall, so it's enough that the other two would fit in a gap. Only a long lurch
-// looks the same.
-pub fn may_split_a_gap(bars: [track.Lines], row: Size, layout: Layout) -> Bool {
-  some([before, own, after]) = bars.slice(row - 1, row + 2) else return false
-  (above, below) = (own.start - before.end, after.start - own.end)
-  times = Edge.new(around(bars, row, reach), layout).times
-  bar = 2 * min(row, reach)
-  (earlier, later) = (times[..bar - 1], times[bar + 2..])
-
-  // The nearest times follow a swing best, but they may all hold stalls.
-  quickest = least(earlier + later)
-  pace = min(least(earlier.last_items(2) + later.first_items(2)), 1.5 * quickest)
-  gap_size = F64(layout.row_pitch - layout.bar_height) / F64(layout.bar_height)
-  (shorter, longer) = (min(above, below), max(above, below))
-
-  // Without a thin sliver, it takes more than a swing could explain.
-  gap = gap_size * (if F64(2 * shorter) < gap_size * pace { pace } else { quickest })
-  F64(shorter + min(longer, own.size())) < gap
 }
 
 // The fewest and the most lines that a right bar was behind its partner, at their tops or bottoms.
@@ -185,12 +143,11 @@ fn shortfalls_on(
   // Most rows are within rounding of every bar around, which saves working out the baselines.
   slowest = max(slowest_bar(around(times, bar, 2 * reach)), slowest_bar(opposite))
   if slowest - quickest <= 2.0 { return [] }
-  gap_size = F64(layout.row_pitch - layout.bar_height) / F64(layout.bar_height)
   baselines(times, opposite, bar).filter_map(baseline => {
     if not baseline.is_undercut_by(quickest) { return none }
     var lost = 0.0, gained = 0.0
     for at in first..end {
-      size = if at == bar { 1.0 } else { gap_size }
+      size = if at == bar { 1.0 } else { layout.gap_per_bar() }
       lost += size * max(baseline.quickest - times[at], 0.0)
       gained += size * max(times[at] - baseline.slowest(), 0.0)
     }
@@ -266,10 +223,11 @@ fn Baseline.of_short_sheet(times: [F64], bar: Size) -> Baseline {
   slowest = max(slowest_bar(before), slowest_bar(after))
   has_lurched = times[bar] < usual and rest.size > 1 and rest.all(time => time < usual + 2.0)
 
-  // A swing doesn't halve one bar alone. That may be a false one, and a long gap a lost row.
-  may_be_false = times[bar] < 0.6 * usual and rest.size > 1 and slowest < usual + 2.0
+  // So it does if this bar alone is halved, which no swing does. That may be a false one, and
+  // a long gap a lost row.
+  is_halved_alone = times[bar] < 0.6 * usual and rest.size > 1 and slowest < usual + 2.0
   Baseline {
-    quickest: if has_lurched or may_be_false { usual } else { times.sorted_by(time => time)[1] },
+    quickest: if has_lurched or is_halved_alone { usual } else { times.sorted_by(time => time)[1] },
     slowest_bar: min(slowest, swing_limit(rest)),
   }
 }

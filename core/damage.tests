@@ -1,4 +1,5 @@
 import math { tau }
+import ./false_bars { may_be_a_false_row }
 import ./track { Lines }
 
 // Nine rows of the A4 form, whose bars and gaps take 20 lines each. The right bar is `lag` lines
@@ -114,9 +115,16 @@ test "a false pair is found in a wide gap, though a stall has lengthened its thi
     Passage { left: bar, right: bar }
   })
 
-  expect not may_be_false(rows, 3, layout)
+  expect not may_be_a_false_row(rows, 3, layout)
   rows.insert(4, rows[3].moved(40, 32))
-  expect may_be_false(slipped(rows, 222, each(0, 18, 60)), 4, layout)
+  expect may_be_a_false_row(slipped(rows, 222, each(0, 18, 60)), 4, layout)
+}
+
+test "a false pair is found between two steady rows, though a lurch has shortened a gap nearby" {
+  var rows = steady()
+  rows.insert(4, rows[3].moved(24, 14))
+  lurched = slipped(rows, 178, -16)
+  expect is_squeezed_in(lurched, 4, Layout.a4()) and damage_in(lurched, 4) == Damage.certain
 }
 
 test "a rubbed bar is found on a short sheet" {

@@ -103,6 +103,14 @@ pub fn Layout.asymmetry(self) -> Int {
   (@left_bar - (@paper_width - @right_bar - @bar_width)).abs()
 }
 
+// The paper between one bar and the next.
+internal fn Layout.gap_height(self) -> Int { @row_pitch - @bar_height }
+
+internal fn Layout.gap_per_bar(self) -> F64 { F64(@gap_height()) / F64(@bar_height) }
+
+// Dividing by `gap_per_bar` would round differently, which can tip a time that's just at a limit.
+internal fn Layout.bar_per_gap(self) -> F64 { F64(@bar_height) / F64(@gap_height()) }
+
 // When a sheet is turned round, no sensor of one track sees the other track's bars.
 pub spec fn Layout.shows_no_bars_if_turned(self) -> Bool {
   every sensor in @left_bar..@left_bar + @bar_width {

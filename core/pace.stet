@@ -50,7 +50,7 @@ pub fn find_slip(before: Passage?, row: Passage, after: Passage?, layout: Layout
 pub type Edge { pub readonly times: List<F64> }
 
 pub fn Edge.new(bars: [Lines], layout: Layout) -> Edge {
-  scale = F64(layout.bar_height) / F64(layout.row_pitch - layout.bar_height)
+  scale = layout.bar_per_gap()
 
   // A narrow gap that was rounded down by a line mustn't make the bars look slow.
   rounding = max(scale - 1.0, 0.0)

@@ -4,8 +4,9 @@
 // `horizon` more have, which show whether its bars are damaged. A number grid's rows are decided
 // together, when its last row's turn comes.
 
-import ./damage { find_damage, horizon, may_be_false }
+import ./damage { find_damage, horizon }
 import ./decision { Decision, firmest, with_second_try }
+import ./false_bars { may_be_a_false_row }
 import ./grid { are_decided, decide_grid }
 import ./layout { Layout, digit_rows }
 import ./marks { Answer, Bounds, Thresholds }
@@ -206,7 +207,7 @@ fn Rows.decide_next(edit self, layout: Layout, thresholds: Thresholds) fails Rej
   (at, bounds) = (@answers.size, @waiting.remove(0))
 
   // A false row moves every answer and digit below it, however clear its own bubbles look.
-  if may_be_false(@passages, at, layout) { fail :slipped }
+  if may_be_a_false_row(@passages, at, layout) { fail :slipped }
   if at < layout.grid_rows() {
     @answers.push([])
     @grid.push(bounds.last_items(layout.grid_columns()))
