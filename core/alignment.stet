@@ -7,10 +7,26 @@
 import ./layout { Layout }
 import ./line { Extent, bar_misfit, is_dark_at }
 
+table Side | other: Side {
+  left     | :right
+  right    | :left
+}
+
+// A form is rigid if a row of tilt stretches it by less than a sensor, as the A4 form is. Any other
+// may seem to have a range of widths, so one side says less about the other.
+// - `trusts_edges`: edges that are the right distance apart need no bar to bear them out. A stretch
+//   could be hiding a trim.
+// - `checks_both_sides`: a bar that fits shows that the other side is in place too.
+// - `fit_error`: by how many sensors a side may still be out, once its bar has fitted.
+table Form | trusts_edges: Bool | checks_both_sides: Bool | fit_error: Int {
+  rigid    | true               | true                    | 0
+  stretchy | false              | false                   | 1
+}
+
 pub type Alignment {
   // How far out the paper's width may be.
   tolerance: Int,
-  // The most sensors that a tilt of a row adds. It's 0 if that's less than one, as on the A4 form.
+  // The most sensors that a tilt of a row adds. It's 0 if the form is rigid.
   most_stretch: Size,
   // Where the paper's edges would be if they were sound, once both have been seen. They drift if
   // the sheet is tilted.
@@ -18,8 +34,9 @@ pub type Alignment {
   // The paper's width where it isn't nicked, and how much has been trimmed from each side there. On
   // a tilted sheet, rounding makes that width one less in some lines.
   usual_width: Int = 0,
-  trims: (Int, Int) = (0, 0),
-  bars: [Fit; 2] = [Fit {}; 2],
+  trims: Trims = Trims {},
+  left_fit: Fit = Fit {},
+  right_fit: Fit = Fit {},
   // By how many sensors the sides may be out, until sound edges or a bar bear them out.
   unsure_by: Int = 0,
   // The most that they were found to be out, when it was too late for some of a row.
@@ -28,6 +45,9 @@ pub type Alignment {
   has_drifted: Bool = false,
   is_odd_line: Bool = false,
 }
+
+// They're negative where the paper is too wide.
+type Trims { left: Int = 0, right: Int = 0 }
 
 // How well one side's bars fit the page.
 type Fit {
@@ -48,47 +68,45 @@ pub fn Alignment.new(layout: Layout) -> Alignment {
 
 // Enough for blurred edges, unless a trim that deep could put a turned sheet's bars on the tracks.
 fn width_tolerance(layout: Layout) -> Int {
-  usual = max(layout.bubble_width / 4, 2)
-  if layout.asymmetry() <= layout.bar_width { return usual }
-  min(usual, 2 * (layout.asymmetry() - layout.bar_width / 2 - 1))
+  if layout.asymmetry() <= layout.bar_width { return layout.edge_tolerance() }
+  min(layout.edge_tolerance(), 2 * (layout.asymmetry() - layout.bar_width / 2 - 1))
+}
+
+fn Alignment.form(self) -> Form {
+  if @most_stretch == 0 { :rigid } else { :stretchy }
+}
+
+fn Alignment.fit_on(self, side: Side) -> edit Fit {
+  if side is :left { @left_fit } else { @right_fit }
+}
+
+// The widest that sound paper can seem. Rounding alone can add a sensor to a rigid form.
+fn Alignment.widest(self, layout: Layout) -> Int { layout.paper_width + max(@most_stretch, 1) }
+
+fn Alignment.is_sound(self, paper: Extent, layout: Layout) -> Bool {
+  layout.paper_width <= paper.size() <= @widest(layout)
+}
+
+// Where the paper's edges would be without the trims.
+fn Alignment.untrimmed(self, paper: Extent) -> Extent {
+  Extent { left: paper.left - @trims.left, right: paper.right + @trims.right }
 }
 
 // Takes the next line and where the paper is in it, and returns whether that's its whole width.
 pub fn Alignment.follow(edit self, line: [u8], paper: Extent, layout: Layout) -> Bool {
   @is_odd_line = not @is_odd_line
   centered = @centered_in(paper, layout)
-  excess = paper.size() - layout.paper_width
-  is_sound = 0 <= excess <= max(@most_stretch, 1)
-  if centered is some(middle) and @starts_again(paper.size(), is_sound) {
-    sides = if is_sound { paper } else { middle }
-    @trims = (paper.left - sides.left, sides.right - paper.right)
-    @usual_width = paper.size()
-    @unsure_by = if is_sound { 0 } else { (excess.abs() + 1) / 2 }
+  if centered is some(middle) and @should_start_again(paper, layout) {
+    @start_again(paper, middle, layout)
   }
 
-  is_usual = centered is not none and (paper.size() - @usual_width).abs() <= 1
-  if is_usual { @usual_width = max(@usual_width, paper.size()) }
-  untrimmed = Extent { left: paper.left - @trims.0, right: paper.right + @trims.1 }
-  before = @sides
-  @sides = if is_usual {
-    untrimmed
+  if centered is not none and (paper.size() - @usual_width).abs() <= 1 {
+    @follow_edges(line, paper, layout)
   } else {
-    @past_nick(untrimmed, before else return false, layout)
-  }
-
-  // Unless a tilt can hide a trim, edges that have the right width need nothing to bear them out.
-  if not (is_usual and is_sound and @most_stretch == 0 and @trims == (0, 0)) {
-    @follow_bars(line, untrimmed, layout)
+    @follow_past_nick(line, paper, layout)
   }
 
   centered is not none
-}
-
-// Whether to go by this line's edges afresh. The earlier ones may have been at a corner or a nick.
-fn Alignment.starts_again(self, width: Int, is_sound: Bool) -> Bool {
-  @sides is none
-    or (@unsure_by > 0 and (is_sound or width > @usual_width))
-    or (is_sound and width > @usual_width + 1)
 }
 
 // Where the page is if it's midway between the paper's edges, and the line shows its whole width.
@@ -100,43 +118,74 @@ fn Alignment.centered_in(self, paper: Extent, layout: Layout) -> Extent? {
   if is_whole { Extent { left, right: left + width } } else { none }
 }
 
-// The paper drifts slowly, so of two edges that disagree, the one that has hardly moved is
-// believed. If it moves in two lines running, it's at the start of a nick too.
-fn Alignment.past_nick(edit self, seen: Extent, before: Extent, layout: Layout) -> Extent {
-  // An edge that's off the sensors seems not to move at all.
-  by_left = if seen.left + @trims.0 > 0 { seen.left - before.left } else { 2 }
-  by_right = if seen.right - @trims.1 < layout.sensors { seen.right - before.right } else { 2 }
-  least = if by_left.abs() < by_right.abs() { by_left } else { by_right }
-  @has_drifted = least.abs() == 1 and by_left.abs() != by_right.abs() and not @has_drifted
-  if @has_drifted {
-    Extent { left: before.left + least, right: before.right + least }
+// Whether to go by this line's edges afresh. The earlier ones may have been at a corner or a nick.
+fn Alignment.should_start_again(self, paper: Extent, layout: Layout) -> Bool {
+  is_sound = @is_sound(paper, layout)
+  @sides is none
+    or (@unsure_by > 0 and (is_sound or paper.size() > @usual_width))
+    or (is_sound and paper.size() > @usual_width + 1)
+}
+
+// Paper of the wrong width is taken to be trimmed equally on both sides, until a bar shows better.
+fn Alignment.start_again(edit self, paper: Extent, centered: Extent, layout: Layout) {
+  @usual_width = paper.size()
+  if @is_sound(paper, layout) {
+    @trims = Trims {}
+    @unsure_by = 0
   } else {
-    before
+    @trims = Trims { left: paper.left - centered.left, right: centered.right - paper.right }
+    @unsure_by = ((paper.size() - layout.paper_width).abs() + 1) / 2
   }
 }
 
-// Moves each side so that its bar is where the layout says. `seen` is what the edges alone show.
-fn Alignment.follow_bars(edit self, line: [u8], seen: Extent, layout: Layout) {
+// The paper has its usual width in this line, so both of its edges are believed.
+fn Alignment.follow_edges(edit self, line: [u8], paper: Extent, layout: Layout) {
+  @usual_width = max(@usual_width, paper.size())
+  @sides = @untrimmed(paper)
+  is_trusted = @form().trusts_edges and @is_sound(paper, layout) and @trims == Trims {}
+  if not is_trusted { @follow_bars(line, paper, layout) }
+}
+
+// The paper drifts slowly, so of two edges that disagree, the one that has hardly moved is
+// believed. If it moves in two lines running, it's at the start of a nick too.
+fn Alignment.follow_past_nick(edit self, line: [u8], paper: Extent, layout: Layout) {
+  before = @sides else return
+  seen = @untrimmed(paper)
+  (by_left, by_right) = (seen.left - before.left, seen.right - before.right)
+
+  // An edge that's off the sensors only seems not to move.
+  is_left_steady = by_left.abs() <= 1 and paper.left > 0
+  is_right_steady = by_right.abs() <= 1 and paper.right < layout.sensors
+  drift = if is_left_steady { by_left } else { by_right }
+  @has_drifted = is_left_steady != is_right_steady and drift != 0 and not @has_drifted
+  if @has_drifted { @sides = before.moved(drift) }
+  @follow_bars(line, paper, layout)
+}
+
+// Moves each side so that its bar is where the layout says.
+fn Alignment.follow_bars(edit self, line: [u8], paper: Extent, layout: Layout) {
   before = @sides else panic("both edges have been seen")
   was_unsure = @unsure_by > 0
   var sides = before, is_in_row = false
-  for side, position in [layout.left_bar, layout.right_bar] {
+  for (side, position) in [(Side.left, layout.left_bar), (Side.right, layout.right_bar)] {
     exact = F64(sides.left) + F64(position) * F64(sides.size()) / F64(layout.paper_width)
     at = exact.round().to_int() else panic("a position is finite")
     is_in_row = is_in_row or is_dark_at(line, at + layout.bar_width / 2)
     misfit = bar_misfit(line, at, layout.bar_width, min(@tolerance + 1, (layout.bar_width - 1) / 2))
-    if @bars[side].shift_for(misfit, exact - F64(at)) is some(shift) {
+    if @fit_on(side).shift_for(misfit, exact - F64(at)) is some(shift) {
       sides = @shifted(sides, side, shift, layout)
       @note_fit(side, shift, layout)
     }
   }
 
-  for edit fit in @bars { fit.unchecked_lines += Int(is_in_row) }
+  @left_fit.unchecked_lines += Int(is_in_row)
+  @right_fit.unchecked_lines += Int(is_in_row)
   @sides = sides
 
   // An edge that was being followed is as far out in later lines.
-  if was_unsure or seen.left == before.left { @trims.0 += before.left - sides.left }
-  if was_unsure or seen.right == before.right { @trims.1 += sides.right - before.right }
+  seen = @untrimmed(paper)
+  if was_unsure or seen.left == before.left { @trims.left += before.left - sides.left }
+  if was_unsure or seen.right == before.right { @trims.right += sides.right - before.right }
 }
 
 // How far the side has to move to fit its bar, or none if this line doesn't show that. The bar's
@@ -156,33 +205,35 @@ fn Fit.shift_for(edit self, misfit: Extent?, rounding: F64) -> Int? {
 }
 
 // The other side only moves as far as it must, unless nothing has borne it out.
-fn Alignment.shifted(self, sides: Extent, side: Size, shift: Int, layout: Layout) -> Extent {
-  (left, right) = (sides.left + shift, sides.right + shift)
-  (narrowest, widest) = (layout.paper_width, layout.paper_width + max(@most_stretch, 1))
-  if @unsure_by > 0 or shift == 0 {
-    Extent { left, right }
-  } else if side == 0 {
-    Extent { left, right: sides.right.clamp(left + narrowest, left + widest) }
-  } else {
-    Extent { left: sides.left.clamp(right - widest, right - narrowest), right }
+fn Alignment.shifted(self, sides: Extent, side: Side, shift: Int, layout: Layout) -> Extent {
+  if @unsure_by > 0 or shift == 0 { return sides.moved(shift) }
+  Extent { left, right } = sides.moved(shift)
+  (narrowest, widest) = (layout.paper_width, @widest(layout))
+  match side {
+    :left => Extent { left, right: sides.right.clamp(left + narrowest, left + widest) }
+    :right => Extent { left: sides.left.clamp(right - widest, right - narrowest), right }
   }
 }
 
-fn Alignment.note_fit(edit self, side: Size, shift: Int, layout: Layout) {
-  // A few lines, or one sensor, are within what any reading allows for. On a stretched page, the
-  // last fit may have been a sensor out the other way.
-  slight = 1 + Int(@most_stretch > 0 and @bars[side].has_fitted)
-  if shift.abs() > slight and @bars[side].unchecked_lines > layout.bar_height / 4 {
-    @late_by = max(@late_by, shift.abs())
-  }
+// Records what a side's bar has shown: how far out the page was, and that it's now in place.
+fn Alignment.note_fit(edit self, side: Side, shift: Int, layout: Layout) {
+  form = @form()
+  edit fit = @fit_on(side)
+
+  // A few lines, or one sensor, are within what any reading allows for.
+  slight = 1 + (if fit.has_fitted { form.fit_error } else { 0 })
+  is_late = shift.abs() > slight and fit.unchecked_lines > layout.bar_height / 4
 
   // A bar that pencil has widened only shows roughly where the page is.
-  if @bars[side].misfit is some(misfit) and misfit.size() <= 1 {
+  is_exact = fit.misfit is some(misfit) and misfit.size() <= 1
+  if is_exact {
+    fit.has_fitted = true
+    fit.unchecked_lines = 0
+    if form.checks_both_sides { @fit_on(side.other).unchecked_lines = 0 }
     @unsure_by = 0
-    @bars[side].has_fitted = true
-    @bars[side].unchecked_lines = 0
-    if @most_stretch == 0 { @bars[1 - side].unchecked_lines = 0 }
   }
+
+  if is_late { @late_by = max(@late_by, shift.abs()) }
 }
 
 // How far out a bubble's darkness may be, because the page wasn't where it was taken to be.

@@ -103,6 +103,9 @@ pub fn Layout.asymmetry(self) -> Int {
   (@left_bar - (@paper_width - @right_bar - @bar_width)).abs()
 }
 
+// By how many sensors a blurred or trimmed edge may be out of place.
+internal fn Layout.edge_tolerance(self) -> Int { max(@bubble_width / 4, 2) }
+
 // The paper between one bar and the next.
 internal fn Layout.gap_height(self) -> Int { @row_pitch - @bar_height }
 

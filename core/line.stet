@@ -11,6 +11,8 @@ pub data Extent { left: Int, right: Int }
 
 pub fn Extent.size(self) -> Int { @right - @left }
 
+pub fn Extent.moved(self, by: Int) -> Extent { Extent { left: @left + by, right: @right + by } }
+
 // Finds the paper's edges, which are the outer ends of the first and last runs of light sensors.
 pub simd fn find_paper(line: [u8]) -> Extent? {
   claim never panics
