@@ -5,8 +5,8 @@ must only panic explicitly
 import ./marks { Darkness }
 
 // A bar begins and ends at different levels, so that noise on its blurred border can't split it.
-const ink: Darkness = 160
-const paper: Darkness = 96
+const lightest_ink: Darkness = 160
+pub const darkest_paper: Darkness = 96
 
 // The scan lines from `start` up to, but not including, `end`.
 pub data Lines { start: Size, end: Size } where start < end
@@ -50,8 +50,8 @@ pub fn Track.step(edit self, line: Size, darkness: Darkness, min_lines: Int) -> 
     if @needs(earlier) { (old self).needs(earlier) }
   }
 
-  if darkness >= ink and @surface is :paper { @surface = :bar_since(line) }
-  if darkness > paper { return none }
+  if darkness >= lightest_ink and @surface is :paper { @surface = :bar_since(line) }
+  if darkness > darkest_paper { return none }
   :bar_since(start) = replace(edit @surface, :paper) else return none
   if line - start < min_lines { return none }
   @bars += 1
