@@ -30,7 +30,7 @@ pub fn Decision.add(edit self, bubbles: [Bounds], thresholds: Thresholds) {
 // the margin, so that has to be checked once the sheet has gone by.
 pub fn with_second_try(decide_assuming_speed_up: fn(Bool) -> Decision) -> Decision {
   first = decide_assuming_speed_up(false)
-  if first.answers is not none { return first }
+  if first.answers is not none { return Decision { ..first, assumes_speed_up: false } }
   second = decide_assuming_speed_up(true)
   Decision { ..second, firmness: min(first.firmness, second.firmness), assumes_speed_up: true }
 }

@@ -1,7 +1,7 @@
 // The number grid, whose columns are questions with a bubble in each of ten rows.
 
 import ./damage { find_damage }
-import ./decision { Decision }
+import ./decision { Decision, with_second_try }
 import ./layout { Layout, digit_rows }
 import ./marks { Answer, Bounds, Thresholds }
 import ./row { allow_for, is_sure }
@@ -10,6 +10,22 @@ import ./timing { Passage }
 // What each column holds. It takes the bounds of the grid's bubbles, row by row, and what
 // `find_damage` needs for those rows.
 pub fn decide_grid(
+  measured: [List<Bounds>],
+  sheet: [Passage],
+  layout: Layout,
+  thresholds: Thresholds,
+) -> Decision {
+  proved require every bubbles in measured { bubbles.size == layout.grid_columns() }
+  claim if result.answers is some(columns) {
+    are_decided(columns, measured, sheet, layout, thresholds, result.assumes_speed_up)
+  }
+
+  with_second_try(
+    assumes_speed_up => try_grid(measured, sheet, layout, thresholds, assumes_speed_up)
+  )
+}
+
+fn try_grid(
   measured: [List<Bounds>],
   sheet: [Passage],
   layout: Layout,
@@ -34,6 +50,12 @@ pub fn decide_grid(
 
   var decision = Decision { answers: [] }
   for column in 0..layout.grid_columns() {
+    invariant if decision.answers is some(answers) {
+      answers.size == column and every done, answer in answers {
+        is_sure(answer, in_column(done, measured, sheet, layout, assumes_speed_up), thresholds)
+      }
+    }
+
     bubbles = rows.map(row => row[column])
     prove bubbles == in_column(column, measured, sheet, layout, assumes_speed_up)
     decision.add(bubbles, thresholds)

@@ -1,7 +1,7 @@
 // One row of bubbles, as the sensors saw it.
 
-import ./damage { Damage }
-import ./decision { Decision }
+import ./damage { Damage, find_damage }
+import ./decision { Decision, with_second_try }
 import ./layout { Layout, Width }
 import ./marks { Answer, Bounds, Darkness, Thresholds, decide_within, rounded_down }
 import ./pace { Pace, find_slip }
@@ -39,8 +39,32 @@ pub fn Row.measure(self, before: Passage?, after: Passage?, layout: Layout) -> L
   }
 }
 
-// The answer for each block.
+// The answer for each block. It takes the row's bounds, and what `find_damage` needs for it.
 pub fn decide_row(
+  measured: List<Bounds>,
+  sheet: [Passage],
+  row: Size,
+  layout: Layout,
+  thresholds: Thresholds,
+) -> Decision {
+  proved require measured.size == layout.bubbles()
+  claim if result.answers is some(answers) {
+    find_damage(sheet, row, layout, result.assumes_speed_up) returns _
+      and is_decided(
+        answers,
+        measured,
+        find_damage(sheet, row, layout, result.assumes_speed_up),
+        layout,
+        thresholds,
+      )
+  }
+
+  with_second_try(assumes_speed_up => {
+    try_row(measured, find_damage(sheet, row, layout, assumes_speed_up), layout, thresholds)
+  })
+}
+
+fn try_row(
   take measured: List<Bounds>,
   damage: Damage?,
   layout: Layout,

@@ -5,7 +5,7 @@
 // together, when its last row's turn comes.
 
 import ./damage { find_damage, horizon }
-import ./decision { Decision, firmest, with_second_try }
+import ./decision { Decision, firmest }
 import ./false_bars { may_be_a_false_row }
 import ./grid { are_decided, decide_grid }
 import ./layout { Layout, digit_rows }
@@ -211,30 +211,19 @@ fn Rows.decide_next(edit self, layout: Layout, thresholds: Thresholds) fails Rej
   if at < layout.grid_rows() {
     @answers.push([])
     @grid.push(bounds.last_items(layout.grid_columns()))
-    if @grid.size == digit_rows { @decide_digits(layout, thresholds) }
+    if @grid.size == digit_rows {
+      // Of the grid's rows, only the first is beside a margin.
+      @digits = @accept(decide_grid(@grid, @passages, layout, thresholds), row: 0)
+    }
+
     return
   }
 
-  decision = with_second_try(assumes_speed_up => {
-    decide_row(bounds, find_damage(@passages, at, layout, assumes_speed_up), layout, thresholds)
-  })
-
-  answers = @accept(decision, at)
+  answers = @accept(decide_row(bounds, @passages, at, layout, thresholds), at)
   @answers.push(answers)
   prove every done in layout.grid_rows()..at { @is_decided_right(done, layout, thresholds) }
   prove @is_decided_right(at, layout, thresholds)
   prove @has_right_digits(layout, thresholds)
-}
-
-fn Rows.decide_digits(edit self, layout: Layout, thresholds: Thresholds) fails Rejection {
-  proved require every bubbles in @grid { bubbles.size == layout.grid_columns() }
-
-  decision = with_second_try(assumes_speed_up => {
-    decide_grid(@grid, @passages, layout, thresholds, assumes_speed_up)
-  })
-
-  // Of the grid's rows, only the first is beside a margin.
-  @digits = @accept(decision, row: 0)
 }
 
 // Returns a decision's answers, and keeps what they depend on.
