@@ -166,26 +166,41 @@ fn Alignment.follow_past_nick(edit self, line: [u8], paper: Extent, layout: Layo
 fn Alignment.follow_bars(edit self, line: [u8], paper: Extent, layout: Layout) {
   before = @sides else panic("both edges have been seen")
   was_unsure = @unsure_by > 0
-  var sides = before, is_in_row = false
-  for (side, position) in [(Side.left, layout.left_bar), (Side.right, layout.right_bar)] {
-    exact = F64(sides.left) + F64(position) * F64(sides.size()) / F64(layout.paper_width)
-    at = exact.round().to_int() else panic("a position is finite")
-    is_in_row = is_in_row or is_dark_at(line, at + layout.bar_width / 2)
-    misfit = bar_misfit(line, at, layout.bar_width, min(@tolerance + 1, (layout.bar_width - 1) / 2))
-    if @fit_on(side).shift_for(misfit, exact - F64(at)) is some(shift) {
-      sides = @shifted(sides, side, shift, layout)
-      @note_fit(side, shift, layout)
-    }
+  var sides = before
+  is_on_left_bar = @follow_bar(edit sides, :left, line, layout)
+  is_on_right_bar = @follow_bar(edit sides, :right, line, layout)
+  if is_on_left_bar or is_on_right_bar {
+    @left_fit.unchecked_lines += 1
+    @right_fit.unchecked_lines += 1
   }
 
-  @left_fit.unchecked_lines += Int(is_in_row)
-  @right_fit.unchecked_lines += Int(is_in_row)
+  if sides == before { return }
   @sides = sides
 
   // An edge that was being followed is as far out in later lines.
   seen = @untrimmed(paper)
   if was_unsure or seen.left == before.left { @trims.left += before.left - sides.left }
   if was_unsure or seen.right == before.right { @trims.right += sides.right - before.right }
+}
+
+// Does that for one side, and returns whether there's ink on its track.
+inline fn Alignment.follow_bar(
+  edit self,
+  edit sides: Extent,
+  side: Side,
+  line: [u8],
+  layout: Layout,
+) -> Bool {
+  position = if side is :left { layout.left_bar } else { layout.right_bar }
+  exact = F64(sides.left) + F64(position) * F64(sides.size()) / F64(layout.paper_width)
+  at = exact.round().to_int() else panic("a position is finite")
+  misfit = bar_misfit(line, at, layout.bar_width, min(@tolerance + 1, (layout.bar_width - 1) / 2))
+  if @fit_on(side).shift_for(misfit, exact - F64(at)) is some(shift) {
+    sides = @shifted(sides, side, shift, layout)
+    @note_fit(side, shift, layout)
+  }
+
+  is_dark_at(line, at + layout.bar_width / 2)
 }
 
 // How far the side has to move to fit its bar, or none if this line doesn't show that. The bar's

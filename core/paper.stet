@@ -14,8 +14,12 @@ pub data Fold { size: Size, end: Size }
 type Visibility { hidden_for: Size = 0, last_fold: Fold? = none }
 
 fn Visibility.add_line(edit self, number: Size, is_in_view: Bool) {
-  if is_in_view and @hidden_for > 0 { @last_fold = Fold { size: @hidden_for, end: number } }
-  @hidden_for = if is_in_view { 0 } else { @hidden_for + 1 }
+  if not is_in_view {
+    @hidden_for += 1
+  } else if @hidden_for > 0 {
+    @last_fold = Fold { size: @hidden_for, end: number }
+    @hidden_for = 0
+  }
 }
 
 pub type Paper {
